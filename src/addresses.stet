@@ -1,0 +1,73 @@
+// The one spelling of an address that files and requests are compared by.
+import system
+
+// A path from the top of the site, such as /news/caf%C3%A9.html, encoded as a browser sends it. It
+// has no spaces or control characters, so it's safe in the redirect table and on a terminal.
+pub type Address = Text
+
+// The address of the site's own folder, which every other address is below.
+pub const top = ""
+
+// The page that a server sends for a folder's address.
+pub const index_name = "index.html"
+
+const unescaped =
+  ascii_set_where(c => { c.is_letter() or c.is_digit() or "/-._~!$&'()*+,;=:@".has(c) })
+
+const scratch_endings: List<Text> = ["~", ".bak", ".old", ".orig", ".part", ".swp", ".tmp"]
+
+// Returns the address of a file or a folder, given its path below the site's folder.
+pub fn of_file(path: [u8]) -> Address {
+  if path.is_empty() { top } else { "/{path.percent_encode(unescaped)}" }
+}
+
+// The reverse of `of_file`.
+pub fn file_path(address: Str) -> Text { system.decode_file_name(decode(address.trim_prefix("/"))) }
+
+// Returns the address that a request asks for, or none if its target isn't a path or a URL.
+pub fn of_request(target: [u8]) -> Address? {
+  path = decode(try path_of(target.cut('?').0.cut('#').0))
+  var names = List<Text>(), is_folder = false
+  for name in path.split('/') {
+    is_folder = name == "" or name == "." or name == ".."
+    if name == ".." { _ = names.pop() }
+    if not is_folder { names.push(name.percent_encode(unescaped)) }
+  }
+
+  if is_folder { names.push("") }
+  "/{names.join("/")}"
+}
+
+fn path_of(target: [u8]) -> [u8]? {
+  if target.starts_with("/") { return target }
+  rest = try (target.strip_prefix("http://") else target.strip_prefix("https://"))
+  rest[rest.find_or_end('/')..]
+}
+
+// A % that doesn't begin an escape stands for itself, as in a link to /100%.html.
+pub fn decode(encoded: [u8]) -> List<u8> { encoded.percent_decode() else copy encoded }
+
+// Returns the address and those of the folders that it's in, from the nearest to `top`.
+pub fn with_folders(address: Str) -> List<Str> {
+  var found: List<Str> = [address], rest = address
+  while rest.cut_last('/') is (folder, some(_)) {
+    found.push(folder)
+    rest = folder
+  }
+
+  found
+}
+
+// Whether the address is one of the places, or is below one.
+pub fn is_within(address: Str, places: Set<Address>) -> Bool {
+  not places.is_empty() and with_folders(address).any(place => places.has(place))
+}
+
+// Whether a path ends in a hidden name, or one that editors give to backups and unfinished files.
+// Those aren't pages, so readers are never sent to one.
+pub fn is_scratch(path: [u8]) -> Bool {
+  name = path.cut_last('/').1 else path
+  name.starts_with(".")
+    or name.starts_with("#")
+    or scratch_endings.any(ending => name.ends_with(ending))
+}
