@@ -1,0 +1,48 @@
+fn Journal.rename(edit self, source: Str, target: Str) {
+  move_id = @event_count + 1
+  @record(unix.Change { id: 1, kind: :moved_away, move_id, name: source.bytes })
+  @record(unix.Change { id: 1, kind: :moved_here, move_id, name: target.bytes })
+}
+
+fn trail_of(start: Str, renames: [(Str, Str)], pages: [Str]) -> Text {
+  var journal = Journal.new()
+  for (source, target) in renames { journal.rename(source, target) }
+  journal.trail(Stop { address: start, event: before_any_event }, page => pages.has(page)).join(" ")
+}
+
+test "a file is followed through its own renames and its folders'" {
+  renames = [("a", "news/a"), ("news", "archive"), ("archive/a", "archive/b")]
+  expect trail_of("/a", renames, ["/archive/b"]) == "/a /news/a /archive/a /archive/b"
+}
+
+test "a rename that came before the file got there doesn't count" {
+  expect trail_of("/a", [("b", "c"), ("a", "b")], ["/b", "/c"]) == "/a /b"
+}
+
+test "a folder whose name only begins alike doesn't count" {
+  expect trail_of("/newsletter", [("news", "old")], ["/oldletter"]) == ""
+}
+
+test "a file that was renamed aside and removed is continued by its replacement" {
+  expect trail_of("/a", [("a", "aside")], ["/a"]) == "/a"
+  expect trail_of("/a", [("a", "aside"), ("a", "b")], ["/b"]) == "/a /b"
+}
+
+test "halves of different renames aren't joined" {
+  var journal = Journal.new()
+  journal.record(unix.Change { id: 1, kind: :moved_away, move_id: 1, name: "a".bytes })
+  journal.record(unix.Change { id: 1, kind: :moved_here, move_id: 2, name: "b".bytes })
+  expect journal.trail(Stop { address: "/a", event: 0 }, page => page == "/b").is_empty()
+  expect journal.touched == Set.of<Address>(["/a", "/b"])
+}
+
+test "after lost events, the whole tree is looked at again" {
+  var journal = Journal.new()
+  journal.record(unix.Change { id: -1, kind: :events_lost })
+  expect addresses.is_within("/any/page", journal.touched)
+}
+
+test "a file that goes back and forth many times and is then removed doesn't hold things up" {
+  renames = List.filled_by(20_000, turn => if turn % 2 == 0 { ("a", "b") } else { ("b", "a") })
+  expect trail_of("/a", renames, []) == ""
+}
