@@ -1,0 +1,151 @@
+// The site as it was when it last settled: its pages, and what became of each address that used to
+// have one.
+import bytes { Bytes }
+import ./addresses { Address }
+import ./journal { Journal, Stop }
+
+// Identifies a file whatever its name. A disk soon gives a removed file's inode number to another
+// file, so the number alone proves nothing.
+pub data FileId { inode: Int, stamp: Stamp }
+
+// Not every disk records when a file was created. A rename keeps the other two facts as well.
+pub type Stamp = created(nanos: Int) | modified(seconds: Int, nanos: Int, size: Int)
+
+// What's on the disk. Symbolic links aren't followed, so what's at or below one is unknown.
+pub data Tree { pages: Map<Address, FileId> = Map(), links: Set<Address> = Set() }
+
+// Where a page was last seen, and as which file.
+pub data Sighting { address: Address, file: FileId, at: Moment }
+
+pub type Site {
+  pub readonly tree: Tree,
+  // For each old address of a page that still exists, where that page is now.
+  pub readonly moved: Map<Address, Address>,
+  // For each old address of a page that's gone, where it was last.
+  pub readonly deleted: Map<Address, Sighting>,
+}
+  // A move ends at a page and doesn't begin at one, which leaves no room for a chain or a loop.
+  claim every source, target in @moved { @tree.pages.has(target) and not @tree.pages.has(source) }
+  claim every address, _ in @deleted { not @tree.pages.has(address) }
+  // No method forgets an address.
+  claim every method {
+    every address: Text {
+      if (old self).knows(address) { @knows(address) }
+    }
+  }
+
+pub Site is Bytes { is_saved = true }
+
+pub fn Site.empty() -> Site { Site { tree: Tree {}, moved: Map(), deleted: Map() } }
+
+pub fn Site.knows(self, address: Str) -> Bool {
+  @tree.pages.has(address) or @moved.has(address) or @deleted.has(address)
+}
+
+// Returns the site as it is now that the disk has `tree`. A page that's back within `max_gap` of
+// being deleted was only being saved.
+pub fn Site.settled(
+  self,
+  take tree: Tree,
+  events: Journal,
+  now: Moment,
+  max_gap: Duration,
+) -> Site {
+  // The pages are those on the disk, and no address is ever forgotten.
+  claim identical(result.tree, old tree)
+  claim every address, _ in @tree.pages { result.knows(address) }
+  claim every address, _ in @moved { result.knows(address) }
+  claim every address, _ in @deleted { result.knows(address) }
+
+  evidence = Evidence { events, arrivals: arrivals(@tree, tree), now, max_gap }
+  var next = Site { tree, moved: Map(), deleted: Map() }
+
+  for address, last in @deleted { next.trace(address, last, evidence) }
+  for address, target in @moved { next.trace(address, @sighting(target, now), evidence) }
+
+  // A page that passed through an address overrules what was known of it before. But links to an
+  // address that had a settled page mean that page, so those come last.
+  for start in events.created { next.add_new_page_stops(start, events, @tree) }
+  for address, _ in @tree.pages { next.add_page_stops(@sighting(address, now), evidence) }
+  for address, _ in @tree.pages { next.trace(address, @sighting(address, now), evidence) }
+
+  next
+}
+
+fn Site.sighting(self, page: Str, now: Moment) -> Sighting {
+  proved require @tree.pages.has(page)
+
+  Sighting { address: page, file: @tree.pages[page], at: now }
+}
+
+// All that can prove a move. How alike two names or two files are is no part of it.
+type Evidence {
+  events: read Journal,
+  arrivals: Map<FileId, Address>,
+  now: Moment,
+  max_gap: Duration,
+}
+
+// The files that are at an address where they weren't before.
+fn arrivals(before: Tree, after: Tree) -> Map<FileId, Address> {
+  var arrived = Map<FileId, Address>()
+  for address, file in after.pages {
+    if before.pages.get(address) != file { arrived[file] = address }
+  }
+
+  arrived
+}
+
+// Finds the address that a page has now. The file's identity comes first, since events can be lost,
+// and can lag behind the disk. The renames find a page that was also saved as a new file.
+fn Evidence.locate(self, last: Sighting, tree: Tree) -> Address? {
+  if tree.pages.get(last.address) == last.file { return last.address }
+  trail = if @now - last.at <= @max_gap { @trail(last.address, tree) } else { [] }
+
+  // A file with hard links can arrive at several addresses, and then a rename says which is meant.
+  if trail.last() is some(end) and tree.pages.get(end) == last.file { return end }
+  try (@arrivals.get(last.file) else trail.last())
+}
+
+fn Evidence.trail(self, address: Str, tree: Tree) -> List<Address> {
+  @events.trail(Stop { address, event: journal.before_any_event }, stop => tree.pages.has(stop))
+}
+
+// Records what became of an address that led to the page in `last`.
+fn Site.trace(edit self, address: Str, last: Sighting, evidence: Evidence) {
+  claim @knows(address)
+
+  if @tree.pages.has(address) { return }
+  if evidence.locate(last, @tree) is some(target) and @tree.pages.has(target) {
+    @add_move(address, target)
+  } else {
+    _ = @moved.swap_remove(address)
+    @deleted[address] = last
+  }
+}
+
+// A page that moved twice before the site settled had an address in between.
+fn Site.add_page_stops(edit self, last: Sighting, evidence: Evidence) {
+  trail = evidence.trail(last.address, @tree)
+  if trail.last() is some(end) and evidence.locate(last, @tree) == end {
+    for address in trail { @add_move(address, end) }
+  }
+}
+
+// So did a page that was created and then moved. But a new file that ends up in place of a page was
+// only a temporary file of that page's save.
+fn Site.add_new_page_stops(edit self, start: Stop, events: Journal, before: Tree) {
+  trail = events.trail(start, stop => @tree.pages.has(stop))
+  if trail.last() is some(end) and not before.pages.has(end) {
+    for address in trail { @add_move(address, end) }
+  }
+}
+
+// Does nothing if `source` has a page again.
+fn Site.add_move(edit self, source: Str, target: Str) {
+  proved require @tree.pages.has(target)
+
+  if @tree.pages.has(source) { return }
+  _ = @deleted.swap_remove(source)
+  @moved[source] = target
+}
