@@ -65,7 +65,7 @@ pub fn Site.settled(
 
   // A page that passed through an address overrules what was known of it before. But links to an
   // address that had a settled page mean that page, so those come last.
-  for start in events.created { next.add_new_page_stops(start, events, @tree) }
+  for start in events.created { next.add_new_page_stops(start, evidence, self) }
   for address, _ in @tree.pages { next.add_page_stops(@sighting(address, now), evidence) }
   for address, _ in @tree.pages { next.trace(address, @sighting(address, now), evidence) }
 
@@ -134,11 +134,13 @@ fn Site.add_page_stops(edit self, last: Sighting, evidence: Evidence) {
 
 // So did a page that was created and then moved. But a new file that ends up in place of a page was
 // only a temporary file of that page's save.
-fn Site.add_new_page_stops(edit self, start: Stop, events: Journal, before: Tree) {
-  trail = events.trail(start, stop => @tree.pages.has(stop))
-  if trail.last() is some(end) and not before.pages.has(end) {
-    for address in trail { @add_move(address, end) }
-  }
+fn Site.add_new_page_stops(edit self, start: Stop, evidence: Evidence, before: Site) {
+  trail = evidence.events.trail(start, stop => @tree.pages.has(stop))
+  end = trail.last() else return
+  is_save = before.tree.pages.has(end)
+    and evidence.locate(before.sighting(end, evidence.now), @tree) == end
+  if is_save { return }
+  for address in trail { @add_move(address, end) }
 }
 
 // Does nothing if `source` has a page again.

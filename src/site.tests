@@ -138,6 +138,15 @@ test "a page that's moved as soon as it's created is followed" {
   expect desk.moves() == "/a>/b"
 }
 
+test "a new page that takes a moved page's place isn't mistaken for a save" {
+  var desk = desk_with(["c"])
+  desk.rename("c", "d")
+  desk.create("a")
+  desk.rename("a", "c")
+  desk.settle()
+  expect desk.moves() == "/a>/c"
+}
+
 test "removing one page and creating another isn't a move, even with the same inode number" {
   var desk = desk_with(["a"])
   _ = desk.remove("a")
@@ -180,4 +189,75 @@ test "a hard link that was there all along isn't where a page went" {
   desk.save("b", :rename_over)
   desk.settle()
   expect desk.moves() == "/a>/b"
+}
+
+type Name = a | b | c | d
+type Step = create(Name) | rename(Name, Name) | save(Name, SaveStyle) | delete(Name) | settle
+
+// The model knows which article is which, where the watcher has to work that out.
+type Model {
+  articles: Map<Name, Int> = Map(),
+  settled: Map<Name, Int> = Map(),
+  passed_through: List<(Name, Int)> = [],
+  // The articles that a link to an address may mean. Only a tie between passers-by leaves several.
+  meant: Map<Name, List<Int>> = Map(),
+}
+
+fn Model.settle(edit self) {
+  for name in Name.all {
+    passers = @passed_through.filter(stop => stop.0 == name).map(stop => stop.1)
+    if not passers.is_empty() { @meant[name] = passers }
+    if (@articles.get(name) else @settled.get(name)) is some(article) { @meant[name] = [article] }
+  }
+
+  @settled = @articles
+  @passed_through.clear()
+}
+
+fn settle_and_compare(edit desk: Desk, edit model: Model) {
+  desk.settle()
+  desk.now += 1h
+  model.settle()
+  for name in Name.all {
+    meant = model.meant.get(name) else []
+    homes = model.articles.filter_map((home, article) => {
+      if meant.has(article) { some("/{home}") } else { none }
+    })
+
+    target = desk.site.moved.get("/{name}")
+    if model.articles.has(name) or homes.is_empty() { expect target is none }
+    if target is some(address) { expect homes.has(address) }
+    if not model.articles.has(name) and meant.size == 1 { expect target == homes.first() }
+  }
+}
+
+test "each old address leads to the article that it had, whatever editors do" (steps: List<Step>) {
+  var desk = desk_with(["a", "b"])
+  var model = Model { articles: Map.of_pairs([(Name.a, -1), (Name.b, -2)]) }
+  model.settle()
+  for number, step in steps {
+    match step {
+      :create(name) => if not model.articles.has(name) {
+        desk.create(name.name)
+        model.articles[name] = number
+      }
+      :rename(source, target) => if not model.articles.has(target) {
+        article = model.articles.swap_remove(source) else continue
+        desk.rename(source.name, target.name)
+        model.articles[target] = article
+        model.passed_through.push((source, article))
+      }
+      :save(name, style) => if model.articles.has(name) { desk.save(name.name, style) }
+      // A deletion stands alone, since one that's followed at once by a new file is a save.
+      :delete(name) => if model.articles.has(name) {
+        settle_and_compare(edit desk, edit model)
+        _ = desk.remove(name.name)
+        _ = model.articles.swap_remove(name)
+        settle_and_compare(edit desk, edit model)
+      }
+      :settle => settle_and_compare(edit desk, edit model)
+    }
+  }
+
+  settle_and_compare(edit desk, edit model)
 }
