@@ -137,8 +137,8 @@ fn Site.add_page_stops(edit self, last: Sighting, evidence: Evidence) {
 fn Site.add_new_page_stops(edit self, start: Stop, evidence: Evidence, before: Site) {
   trail = evidence.events.trail(start, stop => @tree.pages.has(stop))
   end = trail.last() else return
-  is_save = before.tree.pages.has(end)
-    and evidence.locate(before.sighting(end, evidence.now), @tree) == end
+  is_save =
+    before.tree.pages.has(end) and evidence.locate(before.sighting(end, evidence.now), @tree) == end
   if is_save { return }
   for address in trail { @add_move(address, end) }
 }

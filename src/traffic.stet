@@ -1,0 +1,30 @@
+// How often each address has failed, and when it last did.
+import ./addresses { Address }
+
+pub data Miss { hits: Int, last: Moment }
+
+pub type Traffic { pub readonly misses: Map<Address, Miss> = Map() }
+
+pub fn Traffic.new() -> Traffic { Traffic {} }
+
+pub fn Traffic.hits(self, address: Str) -> Int { @misses.get(address)?.hits else 0 }
+
+pub fn Traffic.count(edit self, address: Str, at: Moment) {
+  claim @hits(address) == (old self).hits(address) + 1
+  claim every other: Text {
+    other == address or @misses.get(other) == (old @misses).get(other)
+  }
+
+  edit miss = @misses.get_or_insert(address, Miss { hits: 0, last: at })
+  miss.hits += 1
+
+  // Rotated logs aren't read in order of time.
+  if at > miss.last { miss.last = at }
+}
+
+test "hits add up, and the latest time is kept" {
+  var traffic = Traffic.new()
+  for second in [5, 9, 2] { traffic.count("/a", Moment.from_seconds(second)) }
+  expect traffic.misses["/a"] == Miss { hits: 3, last: Moment.from_seconds(9) }
+  expect traffic.hits("/b") == 0
+}
