@@ -1,0 +1,81 @@
+// Looks at the site's files.
+import io
+import system
+import unix
+import ./addresses { Address }
+import ./site { FileId, Tree }
+
+// Returns the tree that's below `top` now, given that only the `touched` parts of `known` may have
+// changed. The disk may change during the look, and the events for that then lead to another one.
+pub fn look(top: Path, known: Tree, touched: Set<Address>) -> Tree {
+  folder = io.Folder.open_to_read(top) catch io.Error { reason: :missing | :not_folder, .. } {
+    return Tree {}
+  }
+
+  var found = Tree {}, unreadable = Set<Address>()
+  var waiting = touched.keys().filter(place => {
+    not addresses.with_folders(place)[1..].any(above => touched.has(above))
+  })
+
+  while waiting.pop() is some(address) {
+    visit(folder, address, edit found, edit waiting) catch e {
+      match e.reason {
+        // It was removed or replaced a moment ago.
+        :missing | :not_folder | :is_folder | :not_file | :link => {}
+        :denied | :invalid => {
+          Log.line("can't look at {e}")
+          unreadable.add(address)
+        }
+        else => fail e
+      }
+    }
+  }
+
+  // Being unable to see a page doesn't show that it was deleted.
+  for address, file in known.pages {
+    if is_unchecked(address, touched, unreadable) { found.pages[address] = file }
+  }
+
+  for address in known.links {
+    if is_unchecked(address, touched, unreadable) { found.links.add(address) }
+  }
+
+  found
+}
+
+fn is_unchecked(address: Str, touched: Set<Address>, unreadable: Set<Address>) -> Bool {
+  not addresses.is_within(address, touched) or addresses.is_within(address, unreadable)
+}
+
+fn visit(top: io.Folder, address: Str, edit found: Tree, edit waiting: List<Address>) {
+  path = addresses.file_path(address)
+  stat = top.stat(path) else return
+  match stat.kind {
+    :file => found.pages[address] = identify(top, path, stat)
+    :link => found.links.add(address)
+    :folder => for name in top.list_names(path) {
+      raw_name = system.raw_name_bytes(name)
+      if not addresses.is_scratch(raw_name) { waiting.push(address + addresses.of_file(raw_name)) }
+    }
+    :pipe | :socket | :char_device | :block_device | :unknown => {}
+  }
+}
+
+fn identify(top: io.Folder, path: Str, stat: io.Stat) -> FileId {
+  // Only an open file tells when it was created.
+  file = top.open(path) catch io.Error { reason: :denied, .. } { return id_by_modification(stat) }
+  opened = file.stat()
+  match FileInfo.id_of(file.handle) {
+    :ok(identity) if identity.created is some(nanos) => FileId {
+      inode: opened.inode,
+      stamp: :created(nanos),
+    }
+    :ok(_) | :unsupported => id_by_modification(opened)
+    :failed(reason) => fail file.error(reason)
+  }
+}
+
+fn id_by_modification(stat: io.Stat) -> FileId {
+  time = stat.modified
+  FileId { inode: stat.inode, stamp: :modified(time.seconds, time.subsecond_nanos, stat.size) }
+}
