@@ -1,0 +1,161 @@
+// Follows a request log through its rotations.
+//
+// Rotating may rename the file, or copy it and then empty it, and may happen while the watcher is
+// down. So a generation of the log is known by its first line, which has a time in it, and not by
+// its name. Each read looks at the log and at the rotated files beside it.
+import file_details
+import fnv
+import io
+
+// How much of one generation has been read.
+pub data Cursor { first_line_hash: u64, inode: Int, offset: Size }
+
+// The most that one read takes from a file. A line that's longer still isn't a request.
+const chunk_bytes = 1 << 20
+const first_line_bytes = 4096
+
+// A server goes on writing to a rotated file until it's told to reopen its log.
+const linger = 1m
+
+const suffix_characters = ascii_set("0123456789.-_")
+
+pub type Follower {
+  folder: Path,
+  name: Text,
+  // The files that had the log's name lately, by inode. They're kept open, so that their last lines
+  // can be read even after they're compressed, removed or moved to another folder.
+  held: Map<Int, Held> = Map(),
+  has_started: Bool = false,
+}
+
+type Held { file: io.File, last_active: MonotonicTime }
+
+pub fn Follower.new(folder: Path, name: Str) -> Follower { Follower { folder, name } }
+
+// Such as access.log.1 or access.log-20270109, but not access.log.2.gz.
+fn is_rotation_of(log: Str, name: Str) -> Bool {
+  suffix = name.strip_prefix(log) else return false
+  suffix.get(0) is some('.' | '-' | '_') and suffix.skip(0, suffix_characters) == suffix.size
+}
+
+// Passes on some of the whole lines that `cursors` haven't covered, and advances those. Returns
+// whether any advanced. A file that can't be read is reported, and doesn't hold up the others.
+pub fn Follower.read(
+  edit self,
+  edit cursors: List<Cursor>,
+  each_line: fn([u8]),
+  on_failure: fn(io.Error),
+) -> Bool {
+  before = copy cursors
+  now = Clock.monotonic()
+  rotated = @list_rotated() catch e {
+    on_failure(e)
+    []
+  }
+
+  @hold_current(now) catch e { on_failure(e) }
+
+  role: Role = if @has_started {
+    :watched
+  } else {
+    :resumed(rotated.map(entry => entry.stat.inode))
+  }
+
+  @has_started = true
+  for _, edit held in @held {
+    if read_chunk(held.file, role, edit cursors, each_line) catch e {
+      on_failure(e)
+      false
+    } {
+      held.last_active = now
+    }
+  }
+
+  @held.retain((_, held) => now - held.last_active < linger)
+  for entry in rotated {
+    _ = (@open(entry.name)
+        .map(file => read_chunk(file, :rotated, edit cursors, each_line))) catch e {
+      on_failure(e)
+    }
+  }
+
+  cursors != before
+}
+
+fn Follower.list_rotated(self) -> List<io.Entry> {
+  io.list(@folder).filter(entry => entry.stat.kind is :file and is_rotation_of(@name, entry.name))
+}
+
+fn Follower.hold_current(edit self, now: MonotonicTime) {
+  file = @open(@name) else return
+  inode = file.stat().inode
+  @held[inode] = Held { file, last_active: now }
+}
+
+// In the middle of a rotation, any of the names may be missing.
+fn Follower.open(self, name: Str) -> io.File? {
+  path: Path = "{@folder}/{name}"
+  file_details.open_regular_file(path.any_links()) catch io.Error { reason: :missing, .. } { none }
+}
+
+type Role =
+  | resumed(rotated_inodes: List<Int>)  // It had the log's name when the watcher started.
+  | watched                             // It has had the log's name since then.
+  | rotated
+
+// Returns whether there was anything new.
+fn read_chunk(file: io.File, role: Role, edit cursors: List<Cursor>, each_line: fn([u8])) -> Bool {
+  first_line_hash = hash_first_line(file) else return false
+  size = file.size()
+  whole = Cursor { first_line_hash, inode: file.stat().inode, offset: size }
+  edit cursor = cursors[choose_cursor(edit cursors, whole, role)]
+  if size <= cursor.offset { return false }
+
+  chunk = file.read_exact(cursor.offset, min(size - cursor.offset, chunk_bytes)) else return false
+  if chunk.find_last('\n') is some(end) {
+    for line in chunk[..end].split('\n') { each_line(line) }
+    cursor.offset += end + 1
+  } else if chunk.size == chunk_bytes {
+    cursor.offset += chunk_bytes
+  } else {
+    return false  // The server hasn't finished this line.
+  }
+
+  true
+}
+
+// Returns none until there's a whole line.
+fn hash_first_line(file: io.File) -> u64? {
+  var head = List.filled(first_line_bytes, u8(0))
+  size = file.read_at(0, edit head)
+  (line, rest) = head[..size].cut('\n')
+  if rest is none and size < first_line_bytes { none } else { fnv.hash_64(line) }
+}
+
+// Returns the position of a file's cursor, and adds one if the file is a new generation. `whole` is
+// the cursor that the file would have if all of it had been read.
+fn choose_cursor(edit cursors: List<Cursor>, whole: Cursor, role: Role) -> Int {
+  begins_alike = cursors.find_last_where(each => each.first_line_hash == whole.first_line_hash)
+  own = cursors.find_last_where(each => each == Cursor { ..whole, offset: each.offset })
+  match role {
+    // If it has shrunk, it was emptied and happens to begin as it did.
+    :watched => if own is some(at) and cursors[at].offset <= whole.offset { return at }
+    // A copy shares the original's cursor, whether or not it's finished.
+    :rotated => if (own else furthest(cursors, whole)) is some(at) { return at }
+    :resumed(rotated_inodes) => if (own else begins_alike) is some(at)
+        and not rotated_inodes.has(cursors[at].inode) {
+      // The log may have been moved to another disk, or have lost its end in a power cut.
+      cursors[at] = Cursor { ..whole, offset: min(whole.offset, cursors[at].offset) }
+      return at
+    }
+  }
+
+  cursors.push(Cursor { ..whole, offset: 0 })
+  cursors.size - 1
+}
+
+// Of the generations that begin as `whole` does, the one that was read furthest.
+fn furthest(cursors: [Cursor], whole: Cursor) -> Int? {
+  alike = cursors.filter(each => each.first_line_hash == whole.first_line_hash)
+  cursors.find(try alike.max_by(each => each.offset))
+}
