@@ -1,9 +1,12 @@
 // How often each address has failed, and when it last did.
+import bytes { Bytes }
 import ./addresses { Address }
 
 pub data Miss { hits: Int, last: Moment }
 
 pub type Traffic { pub readonly misses: Map<Address, Miss> = Map() }
+
+pub Traffic is Bytes
 
 pub fn Traffic.new() -> Traffic { Traffic {} }
 

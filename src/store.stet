@@ -1,0 +1,63 @@
+// The state folder. Each file in it is replaced whole, and makes sense beside any version of the
+// others, so a crash between two saves does no harm.
+import bytes { Bytes }
+import file_changes
+import io
+import ./log_files { Cursor }
+import ./redirects
+import ./site { Site }
+import ./traffic { Traffic }
+
+// The counts are saved with the positions that they're up to, so that no line is counted twice.
+pub data Reading { traffic: Traffic, cursors: List<Cursor> }
+
+pub Reading is Bytes { is_saved = true }
+
+pub data Damaged { file: Text }
+
+pub Damaged is Shown {
+  fn text(self) -> LogLine { "{@file} is damaged, or was written by a newer version" }
+}
+
+pub type Store { folder: Path }
+
+pub fn Store.at(folder: Path) -> Store { Store { folder } }
+
+// Makes this process the only one that saves here, until the lock is dropped.
+pub fn Store.lock(self) -> io.Lock {
+  io.make_folders(@folder)
+  lock = io.lock("{@folder}/lock", 0s)
+  _ = file_changes.remove_temps(@folder)
+  lock
+}
+
+// Returns none if no watcher has saved here yet.
+pub fn Store.load_site(self) -> Site? { load<Site>("{@folder}/site.bin") }
+pub fn Store.save_site(self, site: Site) { io.save("{@folder}/site.bin", bytes.encode(site)) }
+
+pub fn Store.load_reading(self) -> Reading {
+  load<Reading>("{@folder}/traffic.bin") else Reading { traffic: Traffic.new(), cursors: [] }
+}
+
+pub fn Store.save_reading(self, reading: Reading) {
+  io.save("{@folder}/traffic.bin", bytes.encode(reading))
+}
+
+// Leaves a table that's already right alone, since a server may reload whenever it's replaced.
+pub fn Store.publish(self, site: Site, traffic: Traffic) {
+  path: Path = "{@folder}/redirects.txt"
+  rows = redirects.table(site, traffic)
+  text = redirects.render(rows)
+  if read_if_present(path) is some(published) and published == text.bytes { return }
+  io.save(path, text)
+  Log.line("published {rows.size.with_noun("redirect", "redirects")}")
+}
+
+fn load<T: Bytes<bytes.Anywhere> + Owned>(path: Path) -> T? {
+  saved = try read_if_present(path)
+  some(bytes.try_decode<T>(saved) else fail Damaged { file: path.display() })
+}
+
+fn read_if_present(path: Path) -> List<u8>? {
+  io.read(path) catch io.Error { reason: :missing, .. } { none }
+}

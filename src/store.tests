@@ -1,0 +1,31 @@
+import system { FakeDisk, FakeLog }
+import ./sites { site_after, traffic_of }
+
+with Fs, Disk, FileInfo, FileControl = FakeDisk.new(), Log = FakeLog.new()
+
+test "what's saved is loaded again" {
+  store = Store.at("state")
+  _lock = store.lock()
+  expect store.load_site() is none and store.load_reading().traffic.misses.is_empty()
+
+  site = site_after(["/a=1 /b=2", "/c=1 /d=link"])
+  cursor = Cursor { first_line_hash: 1, inode: 2, offset: 3 }
+  reading = Reading { traffic: traffic_of("/a /a"), cursors: [cursor] }
+  store.save_site(site)
+  store.save_reading(reading)
+  expect store.load_site() == site and store.load_reading() == reading
+}
+
+test "a damaged file isn't taken for an empty one" {
+  Fs.files["state/site.bin"] = copy "nonsense".bytes
+  expect Store.at("state").load_site() fails Damaged { .. }
+}
+
+test "the table is only replaced when it changes" {
+  store = Store.at("state")
+  _lock = store.lock()
+  site = site_after(["/a=1", "/b=1"])
+  store.publish(site, traffic_of("/a"))
+  store.publish(site, traffic_of("/a /a /other"))
+  expect Fs.files["state/redirects.txt"] == "/a /b\n" and Log.lines.size == 1
+}

@@ -1,0 +1,37 @@
+import system { Disks, FakeDisk }
+import unix { FakeWatch }
+
+with Fs, Disk, Disks, FileInfo, FileControl = FakeDisk.new(), Watch = FakeWatch.new()
+
+fn started() -> TreeEvents {
+  io.make_folders("site/news")
+  var events = TreeEvents.new("site")
+  expect events.next(1s) == [events_lost]
+  events
+}
+
+fn TreeEvents.drain(edit self) -> List<unix.Change> {
+  var changes = List<unix.Change>()
+  for _ in 0..5 { changes.append(@next(1s)) }
+  changes
+}
+
+test "a rename is reported, and a hidden folder isn't" {
+  var events = started()
+  io.make_folders("site/.git/objects")
+  io.rename("site/news", "site/archive")
+  expect events.drain().map(change => change.name.utf8_lossy()).first_items(2).join(" ")
+    == "news archive"
+}
+
+test "the watch moves to a folder that takes the site's place" {
+  var events = started()
+  io.rename("site", "previous")
+  if each(true, false) { expect events.drain().has(events_lost) }
+  io.make_folders("site")
+  expect events.drain().has(events_lost)
+
+  io.make_folders("previous/unwatched")
+  io.make_folders("site/watched")
+  expect events.drain().map(change => change.name.utf8_lossy()) == ["watched"]
+}
