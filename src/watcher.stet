@@ -1,0 +1,185 @@
+// The event loop. It follows the tree and the log, and keeps the state folder up to date.
+import sockets
+import ./journal { Journal }
+import ./log_files { Follower }
+import ./redirects
+import ./requests
+import ./scan
+import ./site { Site }
+import ./store { Reading, Store }
+import ./tree_events { TreeEvents }
+
+pub data Options { site: Path, settle: Duration, max_gap: Duration }
+
+// How often the log is read, and the longest that a signal waits.
+const tick = 250ms
+
+// A tree that's never quiet is settled anyway after this many settling times.
+const patience = 5
+
+const min_rest_between_saves = 1s
+const rest_between_complaints = 1m
+
+type Watcher {
+  options: Options,
+  store: Store,
+  site: Site,
+  reading: Reading,
+  events: TreeEvents,
+  follower: Follower,
+  journal: Journal = Journal.new(),
+  unsettled: Unsettled? = none,
+  next_read: MonotonicTime,
+  // The files that are out of date, and when each may next be saved.
+  stale: Set<Output> = Set(),
+  rests_until: Map<Output, MonotonicTime> = Map(),
+  complaints: Complaints = Complaints {},
+}
+
+type Unsettled { first_change: MonotonicTime, last_change: MonotonicTime }
+type Output = site | reading | redirects
+
+// Runs until a signal arrives. Returns whether all that it had seen by then was saved.
+pub fn run(
+  options: Options,
+  store: Store,
+  take follower: Follower,
+  signals: sockets.SignalQueue,
+) -> Bool {
+  var watcher = Watcher {
+    options,
+    store,
+    site: store.load_site() else Site.empty(),
+    reading: store.load_reading(),
+    events: TreeEvents.new(options.site),
+    follower,
+    next_read: Clock.monotonic(),
+    stale: Set.of(Output.all),
+  }
+
+  // The watch begins before the first look, so that nothing can change unseen between the two.
+  watcher.take_events(tick)
+  watcher.settle()
+  Log.line("watching {watcher.site.tree.pages.size.with_noun("page", "pages")}")
+
+  while signals.next(wait: 0s) is none {
+    watcher.round() catch e {
+      _ = watcher.finish()
+      fail e
+    }
+  }
+
+  // Renames that are still in the kernel's queue may be the only proof of a move.
+  watcher.take_events(tick)
+  watcher.finish()
+}
+
+// This fails only if the tree can't be watched. Other failures are logged, and tried again.
+fn Watcher.round(edit self) {
+  if Clock.monotonic() >= @next_read { @read_log() }
+  if @is_time_to_settle() { @try_to_settle() }
+  for output in Output.all {
+    is_resting = @rests_until.get(output) is some(until) and Clock.monotonic() < until
+    if not is_resting { @save_if_stale(output) }
+  }
+
+  @take_events(max(@next_read - Clock.monotonic(), 1ms))
+}
+
+fn Watcher.finish(edit self) -> Bool {
+  @read_log()
+  if @unsettled is not none { @try_to_settle() }
+  for output in Output.all { @save_if_stale(output) }
+  @unsettled is none and @stale.is_empty()
+}
+
+fn Watcher.take_events(edit self, wait: Duration) {
+  changes = @events.next(wait).filter(journal.is_relevant)
+  if changes.is_empty() { return }
+  for change in changes { @journal.record(change) }
+
+  now = Clock.monotonic()
+  @unsettled = Unsettled { first_change: @unsettled?.first_change else now, last_change: now }
+}
+
+fn Watcher.is_time_to_settle(self) -> Bool {
+  changes = @unsettled else return false
+  now = Clock.monotonic()
+  now - changes.last_change >= @options.settle
+    or now - changes.first_change >= @options.settle * patience
+}
+
+fn Watcher.settle(edit self) {
+  tree = scan.look(@options.site, @site.tree, @journal.touched)
+  settled = @site.settled(tree, @journal, Clock.now(), @options.max_gap)
+  if settled != @site { @stale.extend([:site, :redirects]) }
+  (@site, @journal, @unsettled) = (settled, Journal.new(), none)
+}
+
+fn Watcher.try_to_settle(edit self) {
+  @settle() catch e {
+    @complaints.add("can't look at the site: {e}")
+    now = Clock.monotonic()
+    @unsettled = Unsettled { first_change: now, last_change: now }
+  }
+}
+
+fn Watcher.read_log(edit self) {
+  var failures = List<(Text, Moment)>(), has_malformed_lines = false
+  has_advanced = @follower.read(
+    edit @reading.cursors,
+    line => match requests.parse(line) {
+      :failure(address, at) => failures.push((address, at))
+      :other_request => {}
+      :malformed => has_malformed_lines = true
+    },
+    e => @complaints.add("can't read the log: {e}"),
+  )
+
+  if has_malformed_lines {
+    @complaints.add("skipping log lines that aren't in the Common format")
+  }
+
+  for (address, at) in failures { @count_failure(address, at) }
+
+  // A long log is read a piece at a time, between the other work.
+  @next_read = Clock.monotonic() + if has_advanced { 0s } else { tick }
+}
+
+fn Watcher.count_failure(edit self, address: Str, at: Moment) {
+  is_first = not @reading.traffic.misses.has(address)
+  if is_first and redirects.fate(@site, address) is :moved(_) { @stale.add(:redirects) }
+  @reading.traffic.count(address, at)
+  @stale.add(:reading)
+}
+
+fn Watcher.save_if_stale(edit self, output: Output) {
+  if not @stale.has(output) { return }
+  started = Clock.monotonic()
+  _ = {
+    match output {
+      :site => @store.save_site(@site)
+      :reading => @store.save_reading(@reading)
+      :redirects => @store.publish(@site, @reading.traffic)
+    }
+
+    @stale.swap_remove(output)
+  } catch e {
+    @complaints.add("can't save: {e}")
+  }
+
+  // However large a file grows, saving it takes no more than about a tenth of the time.
+  ended = Clock.monotonic()
+  @rests_until[output] = ended + max((ended - started) * 10, min_rest_between_saves)
+}
+
+// Keeps a problem that comes up in every round from flooding the watcher's own log.
+type Complaints { last_logged: Map<Text, MonotonicTime> = Map() }
+
+fn Complaints.add(edit self, message: LogLine) {
+  now = Clock.monotonic()
+  @last_logged.retain((_, at) => now - at < rest_between_complaints)
+  if @last_logged.has("{message}") { return }
+  @last_logged["{message}"] = now
+  Log.line(message)
+}
