@@ -1,14 +1,17 @@
 // missing-pages watch --site FOLDER --log FILE --state FOLDER [--settle DURATION] [--gap DURATION]
+// missing-pages report --state FOLDER [--top N]
 import cli
 import io
 import sockets
 import ./log_files { Follower }
+import ./report
 import ./store { Store }
 import ./watcher
 
 // Finds out why a site's pages are missing, and redirects the ones that moved.
 type Command =
-  | watch(Watch)  // follow the site and its log, and keep redirects.txt up to date
+  | watch(Watch)    // follow the site and its log, and keep redirects.txt up to date
+  | report(Report)  // rank the failures that no redirect mends
 
 data Watch {
   site: cli.File,       // the folder that the server sends pages from
@@ -18,9 +21,15 @@ data Watch {
   gap: Duration = 1m,   // a page that's back within this time was only being saved
 }
 
+data Report {
+  state: cli.File,  // the watcher's folder
+  top: Size = 50,   // how many addresses to list
+}
+
 type Settle = Duration where it > 0s, "has to be above 0"
 
 Command is cli.Cli
+Report is cli.Cli { state as "--state FOLDER" }
 
 Watch is cli.Cli {
   site as "--site FOLDER"
@@ -58,6 +67,14 @@ fn watch(arguments: Watch) -> u8 {
   if is_saved { 0 } else { complain(1, "stopped before the latest changes were saved") }
 }
 
+fn print_report(arguments: Report) -> u8 {
+  state = Store.at(arguments.state.path())
+  site = state.load_site() else return complain(1, "no watcher has used {arguments.state} yet")
+  text = report.render(site, state.load_reading().traffic, arguments.top)
+  io.with_stdout(print => print(text))
+  0
+}
+
 fn complain(exit_code: u8, message: LogLine) -> u8 {
   io.report(exit_code, "missing-pages: {message}")
 }
@@ -66,6 +83,7 @@ fn main() -> u8 {
   command = cli.read<Command>("missing-pages") catch e { return cli.report(e) }
   match command {
     :watch(arguments) => watch(arguments)
+    :report(arguments) => print_report(arguments)
   } catch e {
     complain(1, "{e}")
   }

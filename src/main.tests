@@ -147,3 +147,54 @@ test "a damaged state file stops the watcher, and isn't replaced" {
     expect read_file("state/site.bin") == "nonsense"
   })
 }
+
+// The report's rows, without their times and notes.
+fn settled_report() -> Text {
+  wait(a_while)
+  result = run_command("report --state state")
+  expect result.exit_code == 0
+  rows = result.stdout.lines().map(line => line.words().list()).filter(row => row.size > 6)
+  rows.map(row => "{row[0]} {row[3]} {row[4]}").join(", ")
+}
+
+test "the report ranks what isn't redirected, while the watcher runs" {
+  with_site(() => {
+    expect run_command("report --state state") == refusal(1, "no watcher has used state yet")
+    _ = start_watcher()
+    move("news", "archive")
+    move("about.html", ".about.html")
+    miss("/wp-admin /about.html /news/merger.html /about.html")
+    expect settled_report() == "2 deleted /about.html, 1 unknown /wp-admin"
+  })
+}
+
+test "whatever fails, each request is counted once and the move is redirected" {
+  with_site(() => {
+    first = start_watcher()
+    move("about.html", "company.html")
+    miss("/about.html /wp-admin")
+    on_machine(() => io.rename("logs/access.log", "logs/access.log.1"))
+    miss("/wp-admin /about.html")
+    simulate(() => wait(a_while))
+
+    first.signal(:kill)
+    _ = first.wait_for_exit(a_while)
+    _ = start_watcher()
+    miss("/wp-admin")
+    expect settled_report() == "3 unknown /wp-admin"
+    expect settled_table() == "/about.html /company.html\n"
+  })
+}
+
+test "a power cut at any moment loses no move, and counts no request twice" {
+  with_site(() => {
+    _ = start_watcher()
+    move("about.html", "company.html")
+    miss("/about.html /wp-admin")
+    wait(200ms * each(0..15))
+    power_loss()
+    _ = start_watcher()
+    expect settled_report() == "1 unknown /wp-admin"
+    expect settled_table() == "/about.html /company.html\n"
+  })
+}

@@ -1,0 +1,83 @@
+// The failures that no redirect mends, ranked, each with its likely cause.
+import unicode
+import zone
+import ./addresses { Address }
+import ./redirects
+import ./site { Sighting, Site }
+import ./traffic { Miss, Traffic }
+
+pub data Failure { address: Address, miss: Miss }
+
+pub fn ranked(site: Site, traffic: Traffic) -> List<Failure> {
+  claim every at in 1..result.size { result[at - 1].miss.hits >= result[at].miss.hits }
+  claim every failure in result {
+    traffic.misses.get(failure.address) == failure.miss and not is_redirected(site, failure.address)
+  }
+
+  claim every address, miss in traffic.misses {
+    is_redirected(site, address) or result.has(Failure { address, miss })
+  }
+
+  var failures = List<Failure>()
+  for address, miss in traffic.misses {
+    if not is_redirected(site, address) { failures.push(Failure { address, miss }) }
+  }
+
+  // The second sort is stable, so ties stay in the order of their addresses.
+  failures.sort_by(failure => failure.address[..])
+  failures.sort_by(failure => -failure.miss.hits)
+  failures
+}
+
+fn is_redirected(site: Site, address: Str) -> Bool { redirects.fate(site, address) is :moved(_) }
+
+table Cause | label: Str {
+  deleted   | "deleted"
+  published | "exists"
+  linked    | "link"
+  unknown   | "unknown"
+}
+
+data Diagnosis { cause: Cause, note: Text }
+
+fn diagnose(site: Site, failure: Failure) -> Diagnosis {
+  match redirects.fate(site, failure.address) {
+    :moved(_) => panic("a redirected address isn't ranked")
+    :deleted(last) => Diagnosis { cause: :deleted, note: describe_deletion(failure.address, last) }
+    :page(_) => Diagnosis { cause: :published, note: "the page is there now" }
+    :behind_link => Diagnosis { cause: :linked, note: "symbolic links aren't followed" }
+    :unknown => Diagnosis { cause: :unknown, note: "no page was ever seen there" }
+  }
+}
+
+fn describe_deletion(address: Str, last: Sighting) -> Text {
+  has_moved = last.address != address and last.address != redirects.index_of(address)
+  route = if has_moved { "moved to {redirects.public_address(last.address)}, and " } else { "" }
+  "{route}gone since {minute(last.at)}"
+}
+
+fn minute(at: Moment) -> Text { zone.format("%Y-%m-%d %H:%M", at) }
+
+pub fn render(site: Site, traffic: Traffic, max_rows: Size) -> Text {
+  failures = ranked(site, traffic)
+  shown = failures.first_items(max_rows)
+  redirected = traffic.misses.size - failures.size
+  summary = "Failed addresses: {redirected} redirected, {failures.size} remaining"
+  if shown.is_empty() { return "{summary}\n" }
+
+  var rows: List<List<Text>> = [["HITS", "LAST (UTC)", "CAUSE", "ADDRESS"]]
+  for failure in shown {
+    Diagnosis { cause, note } = diagnose(site, failure)
+
+    // The note shares the last column, so that one very long address doesn't widen every row.
+    rows.push([
+      "{failure.miss.hits}",
+      minute(failure.miss.last),
+      cause.label,
+      "{failure.address}  ({note})",
+    ])
+  }
+
+  cut = if shown.size < failures.size { ", {shown.size} shown" } else { "" }
+  "{unicode.format_table(rows, [:right])}\n{summary}{cut}\n"
+}
