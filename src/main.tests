@@ -168,6 +168,25 @@ test "the report ranks what isn't redirected, while the watcher runs" {
   })
 }
 
+test "a request in the middle of a save is blamed on it, and the redirects to the page survive" {
+  with_site(() => {
+    _ = start_watcher()
+    move("about.html", "company.html")
+    miss("/about.html")
+    wait(a_while)
+
+    move("company.html", "company.html~")
+    miss("/company.html")
+    wait(each(0s, 1s, 30s))
+    on_machine(() => io.save("site/company.html", "rewritten"))
+    expect settled_report() == "1 saving /company.html"
+    expect settled_table() == "/about.html /company.html\n"
+
+    miss("/company.html")
+    expect settled_report() == "2 exists /company.html"
+  })
+}
+
 test "whatever fails, each request is counted once and the move is redirected" {
   with_site(() => {
     first = start_watcher()

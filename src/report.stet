@@ -33,6 +33,7 @@ fn is_redirected(site: Site, address: Str) -> Bool { redirects.fate(site, addres
 
 table Cause | label: Str {
   deleted   | "deleted"
+  saving    | "saving"
   published | "exists"
   linked    | "link"
   unknown   | "unknown"
@@ -44,6 +45,9 @@ fn diagnose(site: Site, failure: Failure) -> Diagnosis {
   match redirects.fate(site, failure.address) {
     :moved(_) => panic("a redirected address isn't ranked")
     :deleted(last) => Diagnosis { cause: :deleted, note: describe_deletion(failure.address, last) }
+    :page(_) if failure.miss.met_gap => {
+      Diagnosis { cause: :saving, note: "missing for a moment while it was saved" }
+    }
     :page(_) => Diagnosis { cause: :published, note: "the page is there now" }
     :behind_link => Diagnosis { cause: :linked, note: "symbolic links aren't followed" }
     :unknown => Diagnosis { cause: :unknown, note: "no page was ever seen there" }

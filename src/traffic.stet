@@ -2,7 +2,11 @@
 import bytes { Bytes }
 import ./addresses { Address }
 
-pub data Miss { hits: Int, last: Moment }
+pub data Miss {
+  hits: Int,
+  last: Moment,
+  met_gap: Bool = false,  // The page was being saved at the time of the last hit.
+}
 
 pub type Traffic { pub readonly misses: Map<Address, Miss> = Map() }
 
@@ -22,7 +26,18 @@ pub fn Traffic.count(edit self, address: Str, at: Moment) {
   miss.hits += 1
 
   // Rotated logs aren't read in order of time.
-  if at > miss.last { miss.last = at }
+  if at > miss.last { (miss.last, miss.met_gap) = (at, false) }
+}
+
+// Marks an address whose last hit came at a time when `was_saving` says that it was being saved.
+// Returns whether it did.
+pub fn Traffic.blame_gap(edit self, address: Str, was_saving: fn(Moment) -> Bool) -> Bool {
+  claim every other: Text { @hits(other) == (old self).hits(other) }
+
+  edit miss = @misses.get(address) else return false
+  if not was_saving(miss.last) { return false }
+  miss.met_gap = true
+  true
 }
 
 test "hits add up, and the latest time is kept" {

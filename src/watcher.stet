@@ -1,5 +1,6 @@
 // The event loop. It follows the tree and the log, and keeps the state folder up to date.
 import sockets
+import ./gaps { Gaps }
 import ./journal { Journal }
 import ./log_files { Follower }
 import ./redirects
@@ -27,6 +28,7 @@ type Watcher {
   reading: Reading,
   events: TreeEvents,
   follower: Follower,
+  gaps: Gaps,
   journal: Journal = Journal.new(),
   unsettled: Unsettled? = none,
   next_read: MonotonicTime,
@@ -53,6 +55,7 @@ pub fn run(
     reading: store.load_reading(),
     events: TreeEvents.new(options.site),
     follower,
+    gaps: Gaps.new(options.max_gap),
     next_read: Clock.monotonic(),
     stale: Set.of(Output.all),
   }
@@ -96,7 +99,11 @@ fn Watcher.finish(edit self) -> Bool {
 fn Watcher.take_events(edit self, wait: Duration) {
   changes = @events.next(wait).filter(journal.is_relevant)
   if changes.is_empty() { return }
-  for change in changes { @journal.record(change) }
+  read_at = Clock.now()
+  for change in changes {
+    @journal.record(change)
+    for address in @gaps.record(change, read_at) { @check_for_gap(address) }
+  }
 
   now = Clock.monotonic()
   @unsettled = Unsettled { first_change: @unsettled?.first_change else now, last_change: now }
@@ -112,6 +119,7 @@ fn Watcher.is_time_to_settle(self) -> Bool {
 fn Watcher.settle(edit self) {
   tree = scan.look(@options.site, @site.tree, @journal.touched)
   settled = @site.settled(tree, @journal, Clock.now(), @options.max_gap)
+  @gaps.forget_old(Clock.now())
   if settled != @site { @stale.extend([:site, :redirects]) }
   (@site, @journal, @unsettled) = (settled, Journal.new(), none)
 }
@@ -150,7 +158,13 @@ fn Watcher.count_failure(edit self, address: Str, at: Moment) {
   is_first = not @reading.traffic.misses.has(address)
   if is_first and redirects.fate(@site, address) is :moved(_) { @stale.add(:redirects) }
   @reading.traffic.count(address, at)
+  @check_for_gap(address)
   @stale.add(:reading)
+}
+
+// A request's line may be read before its gap ends or long after, so this is called at both times.
+fn Watcher.check_for_gap(edit self, address: Str) {
+  if @reading.traffic.blame_gap(address, at => @gaps.explains(address, at)) { @stale.add(:reading) }
 }
 
 fn Watcher.save_if_stale(edit self, output: Output) {
