@@ -6,3 +6,6 @@ limits src/main.stet
   // points somewhere new.
   may read anything
   may edit $--state
+  // A guess can be shown to a person, but can't reach the redirect table.
+  only src/report may use src/guesses.stet
+  only src/main may use src/report.stet

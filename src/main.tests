@@ -163,8 +163,10 @@ test "the report ranks what isn't redirected, while the watcher runs" {
     _ = start_watcher()
     move("news", "archive")
     move("about.html", ".about.html")
-    miss("/wp-admin /about.html /news/merger.html /about.html")
-    expect settled_report() == "2 deleted /about.html, 1 unknown /wp-admin"
+    miss("/wp-admin /about.html /news/merger.html /about.html /news/reslts.html")
+    expect settled_report()
+      == "2 deleted /about.html, 1 typo /news/reslts.html, 1 unknown /wp-admin"
+    expect settled_table() == "/news/merger.html /archive/merger.html\n"
   })
 }
 

@@ -2,6 +2,7 @@
 import unicode
 import zone
 import ./addresses { Address }
+import ./guesses { Guesser }
 import ./redirects
 import ./site { Sighting, Site }
 import ./traffic { Miss, Traffic }
@@ -34,23 +35,37 @@ fn is_redirected(site: Site, address: Str) -> Bool { redirects.fate(site, addres
 table Cause | label: Str {
   deleted   | "deleted"
   saving    | "saving"
+  typo      | "typo"
   published | "exists"
   linked    | "link"
   unknown   | "unknown"
 }
 
-data Diagnosis { cause: Cause, note: Text }
+data Diagnosis { cause: Cause, note: Text, guess: Address? = none }
 
-fn diagnose(site: Site, failure: Failure) -> Diagnosis {
+fn Diagnosis.explanation(self) -> Text {
+  if @guess is some(page) { "{@note}; perhaps {redirects.public_address(page)}" } else { @note }
+}
+
+fn diagnose(site: Site, guesser: Guesser, failure: Failure) -> Diagnosis {
   match redirects.fate(site, failure.address) {
     :moved(_) => panic("a redirected address isn't ranked")
-    :deleted(last) => Diagnosis { cause: :deleted, note: describe_deletion(failure.address, last) }
+    :deleted(last) => {
+      has_successor = site.tree.pages.has(last.address)
+      guess = if has_successor { some(last.address) } else { guesser.namesake(last.address) }
+      Diagnosis { cause: :deleted, note: describe_deletion(failure.address, last), guess }
+    }
     :page(_) if failure.miss.met_gap => {
       Diagnosis { cause: :saving, note: "missing for a moment while it was saved" }
     }
     :page(_) => Diagnosis { cause: :published, note: "the page is there now" }
     :behind_link => Diagnosis { cause: :linked, note: "symbolic links aren't followed" }
-    :unknown => Diagnosis { cause: :unknown, note: "no page was ever seen there" }
+    :unknown => if guesser.respell(failure.address) is some(page) {
+      Diagnosis { cause: :typo, note: "probably misspelled", guess: page }
+    } else {
+      guess = guesser.namesake(failure.address)
+      Diagnosis { cause: :unknown, note: "no page was ever seen there", guess }
+    }
   }
 }
 
@@ -69,16 +84,17 @@ pub fn render(site: Site, traffic: Traffic, max_rows: Size) -> Text {
   summary = "Failed addresses: {redirected} redirected, {failures.size} remaining"
   if shown.is_empty() { return "{summary}\n" }
 
+  guesser = Guesser.new(site)
   var rows: List<List<Text>> = [["HITS", "LAST (UTC)", "CAUSE", "ADDRESS"]]
   for failure in shown {
-    Diagnosis { cause, note } = diagnose(site, failure)
+    diagnosis = diagnose(site, guesser, failure)
 
     // The note shares the last column, so that one very long address doesn't widen every row.
     rows.push([
       "{failure.miss.hits}",
       minute(failure.miss.last),
-      cause.label,
-      "{failure.address}  ({note})",
+      diagnosis.cause.label,
+      "{failure.address}  ({diagnosis.explanation()})",
     ])
   }
 

@@ -20,3 +20,19 @@ test "a report says when it's cut short, or has nothing to list" {
   expect render(site, traffic_of("/a /b /b"), 1).ends_with("0 redirected, 2 remaining, 1 shown\n")
   expect render(site, traffic_of(""), 1) == "Failed addresses: 0 redirected, 0 remaining\n"
 }
+
+test "a guess is shown for a typo, and for a page that may have been copied elsewhere" {
+  site = site_after([
+    "/news/deal=1 /old=2",
+    "/2026/deal=3 /mid=2",
+    "/2026/deal=3",
+    "/2026/deal=3 /mid=4",
+  ])
+  report = render(site, traffic_of("/2026/dael /news/deal /old /press/deal"), 10)
+  expect report.lines()[1..5].map(row => row.cut_text("00:00  ").1 else "").join("\n") == """
+    typo     /2026/dael  (probably misspelled; perhaps /2026/deal)
+    deleted  /news/deal  (gone since 1970-01-01 01:00; perhaps /2026/deal)
+    deleted  /old  (moved to /mid, and gone since 1970-01-01 02:00; perhaps /mid)
+    unknown  /press/deal  (no page was ever seen there; perhaps /2026/deal)
+    """
+}
