@@ -1,45 +1,143 @@
-// The kernel's reports of changes to the site's tree. They carry on when the site's own folder is
-// replaced, or is a link that's pointed at a new release.
-import file_watch
+// The kernel's reports of changes to the site's tree, each named by its path below the site. They
+// carry on when the site's own folder is replaced, or is a link that's pointed at a new release.
+//
+// This doesn't use file_watch, which starts afresh on a folder that's renamed, and so drops the
+// renames that are made inside it meanwhile. Those may be the only proof of a move.
 import io
+import system
 import tasks
 import unix
 import ./addresses
+import ./folder_index { Detached, FolderIndex }
 
-pub type TreeEvents { top: Path, watched: Watched? = none }
-type Watched { folder: io.Stat, watch: file_watch.TreeWatch }
+pub type TreeEvents { top: Path, session: Session? = none }
+
+// The watches on one folder that the site's path has led to.
+type Session {
+  top: Path,
+  top_stat: io.Stat,
+  kernel: unix.Watcher,
+  folders: FolderIndex = FolderIndex.new(),
+}
 
 const events_lost = unix.Change { id: -1, kind: :events_lost }
 
 // Nothing is watched until the first call of `next`, which reports that events were lost.
 pub fn TreeEvents.new(top: Path) -> TreeEvents { TreeEvents { top } }
 
-// Returns the changes that have come, or that come within `wait`.
+// Returns the changes that have come, or that come within `wait`. When a folder arrives, each file
+// in it is reported too, with `was_listed`: as :created if the folder wasn't being watched, and
+// otherwise as :moved_here.
 pub fn TreeEvents.next(edit self, wait: Duration) -> List<unix.Change> {
-  @poll(wait) catch io.Error { reason: :missing | :not_folder | :closed, .. } {
-    @watched = none
-    [events_lost]
-  }
-}
-
-fn TreeEvents.poll(edit self, wait: Duration) -> List<unix.Change> {
   // Linux doesn't say when the path comes to lead to another folder.
-  top = io.stat(@top)
-  if edit @watched is some(watched) {
-    if top is some(folder) and folder.is_same_file(watched.folder) {
-      changes = tasks.limit_waits(wait, () => watched.watch.next_skipping(skips))
-      return changes else []
+  top = io.stat(@top) catch io.Error { reason: :not_folder, .. } { none }
+  if edit @session is some(session) {
+    if top is some(stat) and stat.is_same_file(session.top_stat) {
+      changes = session.read(wait)
+      if not changes.any(change => change.kind is :events_lost) { return changes }
+      @session = none
+      return changes + @next(wait)
     }
 
-    @watched = none
-  } else if top is some(folder) and folder.kind is :folder {
-    @watched = Watched { folder, watch: file_watch.watch_tree_filtered(@top, [], skips) }
-  } else {
-    _ = tasks.sleep(wait)
-    return []
+    @session = none
+    return [events_lost]
   }
 
-  [events_lost]
+  if top is some(stat) and stat.kind is :folder {
+    @session = Session.start(@top, stat)
+    return [events_lost]
+  }
+
+  _ = tasks.sleep(wait)
+  []
 }
 
-fn skips(path: [u8], _is_folder: Bool) -> Bool { addresses.is_scratch(path) }
+fn Session.start(top: Path, top_stat: io.Stat) -> Session {
+  var session = match Watch.open() {
+    :ok(kernel) => Session { top, top_stat, kernel }
+    :failed(reason) => fail io.error(top, reason)
+  }
+
+  session.watch_below("", _ => {})
+  session
+}
+
+fn Session.read(edit self, wait: Duration) -> List<unix.Change> {
+  reported = match tasks.limit_waits(wait, () => Watch.read(@kernel)) {
+    :ok(changes) => changes
+    :timed_out | :canceled => return []
+    :failed(reason) => fail io.error(@top, reason)
+    :malformed => return [events_lost]
+  }
+
+  var changes = List<unix.Change>(), leaving = Map<Int, List<Detached>>(), to_visit = Set<Text>()
+  for change in reported {
+    if change.kind is :events_lost { return changes + [events_lost] }
+    if addresses.is_scratch(change.name) { continue }
+    path = (@folders.path_of(change.id) else continue) + system.decode_file_name(change.name)
+    if change.kind is :watch_ended {
+      // The folder was removed, moved or unmounted, and something else may be there now.
+      to_visit.add(path)
+    } else if change.is_folder and not change.name.is_empty() {
+      folder = path + "/"
+      match change.kind {
+        :removed | :moved_away =>
+          leaving.get_or_insert(change.move_id, []).append(@folders.detach(folder))
+        :moved_here => @folders.attach(folder, leaving.swap_remove(change.move_id) else [])
+        else => {}
+      }
+
+      // A change of mode may have made the folder readable.
+      if change.kind is :created | :moved_here | :metadata_changed { to_visit.add(folder) }
+    }
+
+    changes.push(unix.Change { ..change, name: system.raw_name_bytes(path.trim_suffix("/")) })
+  }
+
+  // These left the site. The kernel has already ended the watches of any that were removed.
+  for _, folders in leaving {
+    for folder in folders { _ = Watch.remove(@kernel, folder.watch) }
+  }
+
+  for folder in to_visit { @watch_below(folder, change => changes.push(change)) }
+  changes
+}
+
+// Watches a folder and those below it, and reports their files. If one is renamed meanwhile, the
+// event for that leads to another visit.
+fn Session.watch_below(edit self, first: Str, report: fn(unix.Change)) {
+  var waiting: List<Text> = [first]
+  while waiting.pop() is some(folder) {
+    // The watch comes before the listing, so that no file can arrive unseen between the two.
+    path = if folder == "" { @top } else { @top.inside(folder.trim_suffix("/")) else continue }
+    watch = match Watch.add(@kernel, path) {
+      :ok(id) => id
+      :failed(reason) => if is_out_of_reach(reason) {
+        continue
+      } else {
+        fail io.error(path, reason)
+      }
+    }
+
+    kind: unix.ChangeKind = if @folders.path_of(watch) is none { :created } else { :moved_here }
+    @folders.put(watch, folder)
+    entries = io.list(path) catch e {
+      if is_out_of_reach(e.reason) { continue } else { fail e }
+    }
+
+    for entry in entries {
+      name = system.raw_name_bytes(folder + entry.name)
+      if addresses.is_scratch(name) { continue }
+      if entry.stat.kind is :folder {
+        waiting.push("{folder}{entry.name}/")
+      } else {
+        report(unix.Change { id: watch, kind, name, was_listed: true })
+      }
+    }
+  }
+}
+
+// Whether a folder has gone, or can't be read. The look at the tree complains of the latter.
+fn is_out_of_reach(reason: system.FsError) -> Bool {
+  reason is :missing | :not_folder | :link | :denied | :invalid
+}

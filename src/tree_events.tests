@@ -35,3 +35,30 @@ test "the watch moves to a folder that takes the site's place" {
   io.make_folders("site/watched")
   expect events.drain().map(change => change.name.utf8_lossy()) == ["watched"]
 }
+
+test "renames inside a folder that has just been renamed are reported under its new name" {
+  io.make_folders("site/news/2026")
+  io.save("site/news/2026/a", "")
+  var events = started()
+  io.rename("site/news", "site/archive")
+  io.rename("site/archive/2026/a", "site/archive/2026/b")
+  renames = events.drain().filter(change => change.move_id != 0)
+  expect renames.map(change => change.name.utf8_lossy()).join(" ")
+    == "news archive archive/2026/a archive/2026/b"
+}
+
+test "a new folder is watched, even if the one above it is renamed before it's noticed" {
+  var events = started()
+  io.make_folders("site/news/2027")
+  io.rename("site/news", "site/archive")
+  _ = events.drain()
+  io.make_folders("site/archive/2027/01")
+  expect events.drain().map(change => change.name.utf8_lossy()) == ["archive/2027/01"]
+}
+
+test "a folder that leaves the site is no longer watched" {
+  var events = started()
+  io.rename("site/news", each("trash", "site/.trash"))
+  _ = events.drain()
+  expect Watch.remove.calls.size == 1
+}
