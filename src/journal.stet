@@ -1,23 +1,25 @@
-// What the kernel has reported about the site's tree since it last settled: where to look again,
-// and which names were renamed to which.
+// What the kernel has lately reported about the site's tree: where to look again, and which names
+// were renamed to which. A round is the events between one settling of the site and the next.
 import unix
 import ./addresses { Address }
 
-// Events are numbered from 1 in the order that they happened.
-pub const before_any_event = 0
-
-// An address that had a file just after the event with this number.
+// An address that had a file just after the event with this number. Events are numbered from 1.
 pub data Stop { address: Address, event: Int }
 
 pub type Journal {
-  // Anything at or below these addresses may have changed.
+  // Anything at or below these addresses may have changed in this round.
   pub readonly touched: Set<Address> = Set(),
   pub readonly created: List<Stop> = [],
   // For each file or folder that was renamed, where it went each time, in order.
   renames: Map<Address, List<Stop>> = Map(),
   // The first halves of renames, by the number that the kernel gives to both halves.
-  leaving: Map<Int, Address> = Map(),
+  leaving: Map<Int, Stop> = Map(),
+  // The latest event that put a file or a folder at each address.
+  filled: Map<Address, Int> = Map(),
   event_count: Int = 0,
+  round_start: Int = 0,
+  // The starts of the earlier rounds whose renames are still kept, by when each was settled.
+  earlier_rounds: Map<Moment, Int> = Map(),
 }
 
 pub fn Journal.new() -> Journal { Journal {} }
@@ -34,14 +36,32 @@ pub fn Journal.record(edit self, change: unix.Change) {
   match change.kind {
     :events_lost | :watch_ended => return @touch_everything()
     :created => if not change.is_folder { @created.push(stop) }
-    :moved_away => @leaving[change.move_id] = address
+    :moved_away => @leaving[change.move_id] = stop
     :moved_here => if @leaving.swap_remove(change.move_id) is some(source) {
-      @renames.get_or_insert(source, []).push(stop)
+      @renames.get_or_insert(source.address, []).push(stop)
     }
     :removed | :written | :closed_after_write | :metadata_changed | :unreadable => {}
   }
 
+  if change.kind is :created | :moved_here { @filled[address] = @event_count }
   @touched.add(address)
+}
+
+// Begins a new round. A round can end in the middle of a save, so renames are kept for a while.
+pub fn Journal.end_round(edit self, now: Moment, keep_for: Duration) {
+  @earlier_rounds[now] = @round_start
+  @earlier_rounds.retain((settled_at, _) => now - settled_at <= keep_for)
+  oldest = @earlier_rounds.values().min() else @event_count
+  for _, edit renames in @renames { renames.retain(rename => rename.event > oldest) }
+  @renames.retain((_, renames) => not renames.is_empty())
+  @filled.retain((_, event) => event > oldest)
+  @leaving.retain((_, source) => source.event > oldest)
+  (@touched, @created, @round_start) = (Set(), [], @event_count)
+}
+
+// The start of the round that was settled at this time, or else of the present one.
+pub fn Journal.start_of_round(self, settled_at: Moment) -> Int {
+  @earlier_rounds.get(settled_at) else @round_start
 }
 
 // Follows a file from `start` through the renames of it and of its folders. Returns each address
@@ -53,7 +73,13 @@ pub fn Journal.trail(self, start: Stop, has_page: fn(Str) -> Bool) -> List<Addre
   var stops: List<Stop> = [start], tried = Set<Stop>()
   while edit stops.last() is some(stop) {
     if @next_stop(stop) is some(next) {
-      stop.event = next.event
+      // Later renames matter here only if something took the file's place. Without this test, the
+      // search would try every combination of the renames of the folders above.
+      stop.event = if @is_filled_after(stop.address, next.event) {
+        next.event
+      } else {
+        @event_count
+      }
 
       // If the search has been this way before, it found nothing at this address from here on.
       if tried.add(next) { stops.push(next) } else { _ = stops.pop() }
@@ -65,6 +91,11 @@ pub fn Journal.trail(self, start: Stop, has_page: fn(Str) -> Bool) -> List<Addre
   }
 
   stops.map(stop => stop.address)
+}
+
+fn Journal.is_filled_after(self, address: Str, event: Int) -> Bool {
+  addresses.with_folders(address)
+    .any(place => @filled.get(place) is some(latest) and latest > event)
 }
 
 // Where the first later rename of this file, or of a folder that it's in, took it.

@@ -7,7 +7,7 @@ fn Journal.rename(edit self, source: Str, target: Str) {
 fn trail_of(start: Str, renames: [(Str, Str)], pages: [Str]) -> Text {
   var journal = Journal.new()
   for (source, target) in renames { journal.rename(source, target) }
-  journal.trail(Stop { address: start, event: before_any_event }, page => pages.has(page)).join(" ")
+  journal.trail(Stop { address: start, event: 0 }, page => pages.has(page)).join(" ")
 }
 
 test "a file is followed through its own renames and its folders'" {
@@ -25,7 +25,7 @@ test "a folder whose name only begins alike doesn't count" {
 
 test "a file that was renamed aside and removed is continued by its replacement" {
   expect trail_of("/a", [("a", "aside")], ["/a"]) == "/a"
-  expect trail_of("/a", [("a", "aside"), ("a", "b")], ["/b"]) == "/a /b"
+  expect trail_of("/a", [("a", "aside"), ("new", "a"), ("a", "b")], ["/b"]) == "/a /b"
 }
 
 test "halves of different renames aren't joined" {
@@ -34,6 +34,22 @@ test "halves of different renames aren't joined" {
   journal.record(unix.Change { id: 1, kind: :moved_here, move_id: 2, name: "b".bytes })
   expect journal.trail(Stop { address: "/a", event: 0 }, page => page == "/b").is_empty()
   expect journal.touched == Set.of<Address>(["/a", "/b"])
+}
+
+test "a round's renames are kept for a while after it, and don't apply to later pages" {
+  var journal = Journal.new()
+  journal.rename("a", "b")
+  (first, second) = (Moment.epoch(), Moment.epoch() + 61s)
+  journal.end_round(first, 1m)
+  expect journal.touched.is_empty()
+  expect journal.trail(Stop { address: "/a", event: journal.start_of_round(first) }, _ => true).size
+    == 2
+  expect journal.trail(
+    Stop { address: "/a", event: journal.start_of_round(second) },
+    _ => true,
+  ).size == 1
+  journal.end_round(second, 1m)
+  expect journal.renames.is_empty()
 }
 
 test "after lost events, the whole tree is looked at again" {
@@ -45,4 +61,11 @@ test "after lost events, the whole tree is looked at again" {
 test "a file that goes back and forth many times and is then removed doesn't hold things up" {
   renames = List.filled_by(20_000, turn => if turn % 2 == 0 { ("a", "b") } else { ("b", "a") })
   expect trail_of("/a", renames, []) == ""
+}
+
+test "nor does a deleted file whose folders are each renamed, from the deepest up" {
+  folders = List.filled_by(40, level => "d/".repeat(39 - level))
+  var journal = Journal.new()
+  for above in folders { journal.rename(above + "d", above + "e") }
+  expect journal.trail(Stop { address: "/" + "d/".repeat(40) + "page", event: 0 }, _ => false) == []
 }

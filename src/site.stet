@@ -14,7 +14,7 @@ pub type Stamp = created(nanos: Int) | modified(seconds: Int, nanos: Int, size: 
 // What's on the disk. Symbolic links aren't followed, so what's at or below one is unknown.
 pub data Tree { pages: Map<Address, FileId> = Map(), links: Set<Address> = Set() }
 
-// Where a page was last seen, and as which file.
+// Where a page was, and as which file, before the changes that were settled at `at`.
 pub data Sighting { address: Address, file: FileId, at: Moment }
 
 pub type Site {
@@ -23,6 +23,9 @@ pub type Site {
   pub readonly moved: Map<Address, Address>,
   // For each old address of a page that's gone, where it was last.
   pub readonly deleted: Map<Address, Sighting>,
+  // Where old addresses led until lately, oldest first. A page that seems to have moved on from
+  // there may only have been renamed aside, to be removed once its replacement is written.
+  led_to: Map<Address, List<Sighting>> = Map(),
 }
   // A move ends at a page and doesn't begin at one, which leaves no room for a chain or a loop.
   claim every source, target in @moved { @tree.pages.has(target) and not @tree.pages.has(source) }
@@ -59,6 +62,11 @@ pub fn Site.settled(
 
   evidence = Evidence { events, arrivals: arrivals(@tree, tree), now, max_gap }
   var next = Site { tree, moved: Map(), deleted: Map() }
+
+  for address, sightings in @led_to {
+    recent = sightings.filter(sighting => evidence.is_recent(sighting))
+    if not recent.is_empty() and not next.tree.pages.has(address) { next.led_to[address] = recent }
+  }
 
   for address, last in @deleted { next.trace(address, last, evidence) }
   for address, target in @moved { next.trace(address, @sighting(target, now), evidence) }
@@ -100,15 +108,18 @@ fn arrivals(before: Tree, after: Tree) -> Map<FileId, Address> {
 // and can lag behind the disk. The renames find a page that was also saved as a new file.
 fn Evidence.locate(self, last: Sighting, tree: Tree) -> Address? {
   if tree.pages.get(last.address) == last.file { return last.address }
-  trail = if @now - last.at <= @max_gap { @trail(last.address, tree) } else { [] }
+  trail = if @is_recent(last) { @trail(last, tree) } else { [] }
 
   // A file with hard links can arrive at several addresses, and then a rename says which is meant.
   if trail.last() is some(end) and tree.pages.get(end) == last.file { return end }
   try (@arrivals.get(last.file) else trail.last())
 }
 
-fn Evidence.trail(self, address: Str, tree: Tree) -> List<Address> {
-  @events.trail(Stop { address, event: journal.before_any_event }, stop => tree.pages.has(stop))
+fn Evidence.is_recent(self, sighting: Sighting) -> Bool { @now - sighting.at <= @max_gap }
+
+fn Evidence.trail(self, last: Sighting, tree: Tree) -> List<Address> {
+  start = Stop { address: last.address, event: @events.start_of_round(last.at) }
+  @events.trail(start, stop => tree.pages.has(stop))
 }
 
 // Records what became of an address that led to the page in `last`.
@@ -116,7 +127,9 @@ fn Site.trace(edit self, address: Str, last: Sighting, evidence: Evidence) {
   claim @knows(address)
 
   if @tree.pages.has(address) { return }
-  if evidence.locate(last, @tree) is some(target) and @tree.pages.has(target) {
+  found = evidence.locate(last, @tree) else @locate_from_earlier(address, evidence)
+  if found is some(target) and @tree.pages.has(target) {
+    if target != last.address { @led_to.get_or_insert(address, []).push(last) }
     @add_move(address, target)
   } else {
     _ = @moved.swap_remove(address)
@@ -124,9 +137,17 @@ fn Site.trace(edit self, address: Str, last: Sighting, evidence: Evidence) {
   }
 }
 
+fn Site.locate_from_earlier(self, address: Str, evidence: Evidence) -> Address? {
+  for sighting in reverse try @led_to.get(address) {
+    if evidence.locate(sighting, @tree) is some(target) { return target }
+  }
+
+  none
+}
+
 // A page that moved twice before the site settled had an address in between.
 fn Site.add_page_stops(edit self, last: Sighting, evidence: Evidence) {
-  trail = evidence.trail(last.address, @tree)
+  trail = evidence.trail(last, @tree)
   if trail.last() is some(end) and evidence.locate(last, @tree) == end {
     for address in trail { @add_move(address, end) }
   }

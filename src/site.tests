@@ -64,7 +64,8 @@ fn Desk.lose_events(edit self) { @events = Journal.new() }
 
 fn Desk.settle(edit self) {
   @site = @site.settled(@disk, @events, @now, 1m)
-  @events = Journal.new()
+  @events.end_round(@now, 1m)
+  @now += 1s
 }
 
 fn Desk.moves(self) -> Text {
@@ -130,6 +131,40 @@ test "saving a page keeps the moves that lead to it, and adds none" {
   expect desk.moves() == "/a>/b" and desk.site.deleted.is_empty()
 }
 
+test "a page that moves and is then saved is followed, wherever the site settles on the way" {
+  var desk = desk_with(["old"])
+  desk.rename("old", "a")
+  desk.settle()
+  is_renamed_aside = each(true, false)
+  for step in 0..5 {
+    match step {
+      0 => desk.rename("a", "b")
+      1 => if is_renamed_aside { desk.rename("b", "aside") } else { _ = desk.remove("b") }
+      2 => desk.create("b")
+      3 => if is_renamed_aside { _ = desk.remove("aside") }
+      else => desk.rename("b", "c")
+    }
+
+    if each(true, false) { desk.settle() }
+  }
+
+  desk.settle()
+  expect desk.site.moved["/old"] == "/c" and desk.site.moved["/a"] == "/c"
+}
+
+test "a page that's deleted long after it was replaced doesn't hand its readers over" {
+  var desk = desk_with(["old"])
+  desk.rename("old", "latest")
+  desk.settle()
+  desk.rename("latest", "archived")
+  desk.create("latest")
+  desk.settle()
+  desk.now += 1m
+  _ = desk.remove("archived")
+  desk.settle()
+  expect desk.moves() == ""
+}
+
 test "a page that's moved as soon as it's created is followed" {
   var desk = desk_with([])
   desk.create("a")
@@ -164,7 +199,7 @@ test "a new file in a deleted page's place continues it only after a brief gap" 
   expect desk.moves() == "" and desk.site.deleted["/a"].address == "/b"
 
   (gap, expected) = each((60s, "/a>/b"), (61s, ""))
-  desk.now += gap
+  desk.now = desk.site.deleted["/a"].at + gap
   desk.create("b")
   desk.settle()
   expect desk.moves() == expected

@@ -50,7 +50,7 @@ pub fn Store.publish(self, site: Site, traffic: Traffic) {
   text = redirects.render(rows)
   if read_if_present(path) is some(published) and published == text.bytes { return }
   io.save(path, text)
-  Log.line("published {rows.size.with_noun("redirect", "redirects")}")
+  Log.line("published the table; redirects: {rows.size}")
 }
 
 fn load<T: Bytes<bytes.Anywhere> + Owned>(path: Path) -> T? {

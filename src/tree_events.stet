@@ -18,7 +18,15 @@ type Session {
   top_stat: io.Stat,
   kernel: unix.Watcher,
   folders: FolderIndex = FolderIndex.new(),
+  // The folders that have lost their names, by the number of the rename.
+  leaving: Map<Int, Leaving> = Map(),
 }
+
+type Leaving { folders: List<Detached>, since: MonotonicTime }
+
+// The two halves of a rename can come in different reads. After this long, no second half is
+// coming.
+const max_rename_time = 1s
 
 const events_lost = unix.Change { id: -1, kind: :events_lost }
 
@@ -65,12 +73,12 @@ fn Session.start(top: Path, top_stat: io.Stat) -> Session {
 fn Session.read(edit self, wait: Duration) -> List<unix.Change> {
   reported = match tasks.limit_waits(wait, () => Watch.read(@kernel)) {
     :ok(changes) => changes
-    :timed_out | :canceled => return []
+    :timed_out | :canceled => []
     :failed(reason) => fail io.error(@top, reason)
     :malformed => return [events_lost]
   }
 
-  var changes = List<unix.Change>(), leaving = Map<Int, List<Detached>>(), to_visit = Set<Text>()
+  var changes = List<unix.Change>(), to_visit = Set<Text>()
   for change in reported {
     if change.kind is :events_lost { return changes + [events_lost] }
     if addresses.is_scratch(change.name) { continue }
@@ -80,12 +88,7 @@ fn Session.read(edit self, wait: Duration) -> List<unix.Change> {
       to_visit.add(path)
     } else if change.is_folder and not change.name.is_empty() {
       folder = path + "/"
-      match change.kind {
-        :removed | :moved_away =>
-          leaving.get_or_insert(change.move_id, []).append(@folders.detach(folder))
-        :moved_here => @folders.attach(folder, leaving.swap_remove(change.move_id) else [])
-        else => {}
-      }
+      @follow_folder(folder, change)
 
       // A change of mode may have made the folder readable.
       if change.kind is :created | :moved_here | :metadata_changed { to_visit.add(folder) }
@@ -94,13 +97,37 @@ fn Session.read(edit self, wait: Duration) -> List<unix.Change> {
     changes.push(unix.Change { ..change, name: system.raw_name_bytes(path.trim_suffix("/")) })
   }
 
-  // These left the site. The kernel has already ended the watches of any that were removed.
-  for _, folders in leaving {
-    for folder in folders { _ = Watch.remove(@kernel, folder.watch) }
-  }
-
+  @release_departed()
   for folder in to_visit { @watch_below(folder, change => changes.push(change)) }
   changes
+}
+
+fn Session.follow_folder(edit self, folder: Str, change: unix.Change) {
+  match change.kind {
+    :removed => _ = @folders.detach(folder)
+    :moved_away => @leaving[change.move_id] = Leaving {
+      folders: @folders.detach(folder),
+      since: Clock.monotonic(),
+    }
+    :moved_here => if @leaving.swap_remove(change.move_id) is some(moved) {
+      @folders.attach(folder, moved.folders)
+    }
+    else => {}
+  }
+}
+
+// Stops watching the folders that have left the site, and haven't come back.
+fn Session.release_departed(edit self) {
+  now = Clock.monotonic()
+  for _, departed in @leaving {
+    if now - departed.since < max_rename_time { continue }
+    for folder in departed.folders {
+      // This fails for a folder that has since been removed, whose watch has ended anyway.
+      if @folders.path_of(folder.watch) is none { _ = Watch.remove(@kernel, folder.watch) }
+    }
+  }
+
+  @leaving.retain((_, departed) => now - departed.since < max_rename_time)
 }
 
 // Watches a folder and those below it, and reports their files. If one is renamed meanwhile, the

@@ -18,7 +18,10 @@ const tick = 250ms
 // A tree that's never quiet is settled anyway after this many settling times.
 const patience = 5
 
-const min_rest_between_saves = 1s
+// Each file is saved whole, so a large one is saved less often.
+const rest_between_saves = 1s
+const rest_per_entry = 10us
+
 const rest_between_complaints = 1m
 
 type Watcher {
@@ -63,7 +66,7 @@ pub fn run(
   // The watch begins before the first look, so that nothing can change unseen between the two.
   watcher.take_events(tick)
   watcher.settle()
-  Log.line("watching {watcher.site.tree.pages.size.with_noun("page", "pages")}")
+  Log.line("watching the site; pages: {watcher.site.tree.pages.size}")
 
   while signals.next(wait: 0s) is none {
     watcher.round() catch e {
@@ -118,10 +121,12 @@ fn Watcher.is_time_to_settle(self) -> Bool {
 
 fn Watcher.settle(edit self) {
   tree = scan.look(@options.site, @site.tree, @journal.touched)
-  settled = @site.settled(tree, @journal, Clock.now(), @options.max_gap)
-  @gaps.forget_old(Clock.now())
+  now = Clock.now()
+  settled = @site.settled(tree, @journal, now, @options.max_gap)
   if settled != @site { @stale.extend([:site, :redirects]) }
-  (@site, @journal, @unsettled) = (settled, Journal.new(), none)
+  (@site, @unsettled) = (settled, none)
+  @journal.end_round(now, @options.max_gap)
+  @gaps.forget_old(now)
 }
 
 fn Watcher.try_to_settle(edit self) {
@@ -169,7 +174,6 @@ fn Watcher.check_for_gap(edit self, address: Str) {
 
 fn Watcher.save_if_stale(edit self, output: Output) {
   if not @stale.has(output) { return }
-  started = Clock.monotonic()
   _ = {
     match output {
       :site => @store.save_site(@site)
@@ -182,9 +186,8 @@ fn Watcher.save_if_stale(edit self, output: Output) {
     @complaints.add("can't save: {e}")
   }
 
-  // However large a file grows, saving it takes no more than about a tenth of the time.
-  ended = Clock.monotonic()
-  @rests_until[output] = ended + max((ended - started) * 10, min_rest_between_saves)
+  entries = if output is :site { @site.tree.pages.size } else { @reading.traffic.misses.size }
+  @rests_until[output] = Clock.monotonic() + rest_between_saves + rest_per_entry * entries
 }
 
 // Keeps a problem that comes up in every round from flooding the watcher's own log.
