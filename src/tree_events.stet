@@ -20,6 +20,9 @@ type Session {
   folders: FolderIndex = FolderIndex.new(),
   // The folders that have lost their names, by the number of the rename.
   leaving: Map<Int, Leaving> = Map(),
+  // Where the disk had a folder that the index has elsewhere. Usually that's because the event for
+  // its rename hasn't been read yet, and moving it early would misname the events before that one.
+  disputed: Set<Text> = Set(),
 }
 
 type Leaving { folders: List<Detached>, since: MonotonicTime }
@@ -66,7 +69,7 @@ fn Session.start(top: Path, top_stat: io.Stat) -> Session {
     :failed(reason) => fail io.error(top, reason)
   }
 
-  session.watch_below("", _ => {})
+  session.watch_below("", is_up_to_date: true, _ => {})
   session
 }
 
@@ -94,13 +97,25 @@ fn Session.read(edit self, wait: Duration) -> List<unix.Change> {
       if change.kind is :created | :moved_here | :metadata_changed { to_visit.add(folder) }
     }
 
-    changes.push(unix.Change { ..change, name: system.raw_name_bytes(path.trim_suffix("/")) })
+    changes.push(unix.Change { ..change, name: name_of(path) })
   }
 
   @release_departed()
-  for folder in to_visit { @watch_below(folder, change => changes.push(change)) }
+  is_up_to_date = reported.is_empty()
+  if is_up_to_date {
+    to_visit = replace(edit @disputed, Set())
+    changes =
+      to_visit.map(folder => unix.Change { id: -1, kind: :metadata_changed, name: name_of(folder) })
+  }
+
+  for folder in to_visit {
+    @watch_below(folder, is_up_to_date, change => changes.push(change))
+  }
+
   changes
 }
+
+fn name_of(path: Str) -> List<u8> { system.raw_name_bytes(path.trim_suffix("/")) }
 
 fn Session.follow_folder(edit self, folder: Str, change: unix.Change) {
   match change.kind {
@@ -132,7 +147,7 @@ fn Session.release_departed(edit self) {
 
 // Watches a folder and those below it, and reports their files. If one is renamed meanwhile, the
 // event for that leads to another visit.
-fn Session.watch_below(edit self, first: Str, report: fn(unix.Change)) {
+fn Session.watch_below(edit self, first: Str, is_up_to_date: Bool, report: fn(unix.Change)) {
   var waiting: List<Text> = [first]
   while waiting.pop() is some(folder) {
     // The watch comes before the listing, so that no file can arrive unseen between the two.
@@ -144,6 +159,11 @@ fn Session.watch_below(edit self, first: Str, report: fn(unix.Change)) {
       } else {
         fail io.error(path, reason)
       }
+    }
+
+    if not is_up_to_date and @folders.path_of(watch) is some(known) and known != folder {
+      @disputed.add(folder)
+      continue
     }
 
     kind: unix.ChangeKind = if @folders.path_of(watch) is none { :created } else { :moved_here }
