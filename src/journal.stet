@@ -2,6 +2,7 @@
 // were renamed to which. A round is the events between one settling of the site and the next.
 import unix
 import ./addresses { Address }
+import ./site { FileId }
 
 // An address that had a file just after the event with this number. Events are numbered from 1.
 pub data Stop { address: Address, event: Int }
@@ -10,6 +11,8 @@ pub type Journal {
   // Anything at or below these addresses may have changed in this round.
   pub readonly touched: Set<Address> = Set(),
   pub readonly created: List<Stop> = [],
+  // Where files were found in the folders that are new in this round.
+  pub readonly found: Map<FileId, Stop> = Map(),
   // For each file or folder that was renamed, where it went each time, in order.
   renames: Map<Address, List<Stop>> = Map(),
   // The first halves of renames, by the number that the kernel gives to both halves.
@@ -47,6 +50,12 @@ pub fn Journal.record(edit self, change: unix.Change) {
   @touched.add(address)
 }
 
+// A move into a folder that's too new to be watched is reported without its destination. The file's
+// identity shows where it went, but only until the page is saved as another file.
+pub fn Journal.record_find(edit self, address: Str, file: FileId) {
+  @found[file] = Stop { address, event: @event_count }
+}
+
 // Begins a new round. A round can end in the middle of a save, so renames are kept for a while.
 pub fn Journal.end_round(edit self, now: Moment, keep_for: Duration) {
   @earlier_rounds[now] = @round_start
@@ -56,7 +65,7 @@ pub fn Journal.end_round(edit self, now: Moment, keep_for: Duration) {
   @renames.retain((_, renames) => not renames.is_empty())
   @filled.retain((_, event) => event > oldest)
   @leaving.retain((_, source) => source.event > oldest)
-  (@touched, @created, @round_start) = (Set(), [], @event_count)
+  (@touched, @created, @found, @round_start) = (Set(), [], Map(), @event_count)
 }
 
 // The start of the round that was settled at this time, or else of the present one.

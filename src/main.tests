@@ -92,6 +92,20 @@ test "a stop keeps the moves that haven't settled, and a start finds those made 
   })
 }
 
+test "a page that's moved into a brand-new folder and then rewritten is followed" {
+  with_site(() => {
+    process = start_watcher()
+    process.signal(:stop)
+    on_machine(() => io.make_folders("site/company/2027"))
+    move("about.html", "company/2027/about.html")
+    process.signal(:cont)
+    wait(500ms)
+    on_machine(() => io.save("site/company/2027/about.html", "with its links mended"))
+    miss("/about.html")
+    expect settled_table() == "/about.html /company/2027/about.html\n"
+  })
+}
+
 test "a site that's never quiet still gets its redirects" {
   with_site(() => {
     _ = start_watcher()

@@ -43,6 +43,14 @@ pub fn look(top: Path, known: Tree, touched: Set<Address>) -> Tree {
   found
 }
 
+// Returns none if there's no longer a file at this address.
+pub fn file_at(top: Path, address: Str) -> FileId? {
+  folder = io.Folder.open_to_read(top)
+  path = addresses.file_path(address)
+  stat = try folder.stat(path)
+  if stat.kind is :file { identify(folder, path, stat) } else { none }
+}
+
 fn is_unchecked(address: Str, touched: Set<Address>, unreadable: Set<Address>) -> Bool {
   not addresses.is_within(address, touched) or addresses.is_within(address, unreadable)
 }

@@ -112,13 +112,18 @@ fn Evidence.locate(self, last: Sighting, tree: Tree) -> Address? {
 
   // A file with hard links can arrive at several addresses, and then a rename says which is meant.
   if trail.last() is some(end) and tree.pages.get(end) == last.file { return end }
-  try (@arrivals.get(last.file) else trail.last())
+  if @arrivals.get(last.file) is some(address) { return address }
+  onward = if @events.found.get(last.file) is some(stop) { @trail_from(stop, tree) } else { [] }
+  try (onward.last() else trail.last())
 }
 
 fn Evidence.is_recent(self, sighting: Sighting) -> Bool { @now - sighting.at <= @max_gap }
 
 fn Evidence.trail(self, last: Sighting, tree: Tree) -> List<Address> {
-  start = Stop { address: last.address, event: @events.start_of_round(last.at) }
+  @trail_from(Stop { address: last.address, event: @events.start_of_round(last.at) }, tree)
+}
+
+fn Evidence.trail_from(self, start: Stop, tree: Tree) -> List<Address> {
   @events.trail(start, stop => tree.pages.has(stop))
 }
 
@@ -156,7 +161,7 @@ fn Site.add_page_stops(edit self, last: Sighting, evidence: Evidence) {
 // So did a page that was created and then moved. But a new file that ends up in place of a page was
 // only a temporary file of that page's save.
 fn Site.add_new_page_stops(edit self, start: Stop, evidence: Evidence, before: Site) {
-  trail = evidence.events.trail(start, stop => @tree.pages.has(stop))
+  trail = evidence.trail_from(start, @tree)
   end = trail.last() else return
   is_save =
     before.tree.pages.has(end) and evidence.locate(before.sighting(end, evidence.now), @tree) == end

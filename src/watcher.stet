@@ -1,5 +1,6 @@
 // The event loop. It follows the tree and the log, and keeps the state folder up to date.
 import sockets
+import ./addresses
 import ./gaps { Gaps }
 import ./journal { Journal }
 import ./log_files { Follower }
@@ -105,11 +106,18 @@ fn Watcher.take_events(edit self, wait: Duration) {
   read_at = Clock.now()
   for change in changes {
     @journal.record(change)
+    if change.was_listed and change.kind is :created { @identify(addresses.of_file(change.name)) }
     for address in @gaps.record(change, read_at) { @check_for_gap(address) }
   }
 
   now = Clock.monotonic()
   @unsettled = Unsettled { first_change: @unsettled?.first_change else now, last_change: now }
+}
+
+fn Watcher.identify(edit self, address: Str) {
+  // This is only a head start on the look at the tree, which reports any failure that lasts.
+  file = scan.file_at(@options.site, address) catch _ { none }
+  if file is some(found) { @journal.record_find(address, found) }
 }
 
 fn Watcher.is_time_to_settle(self) -> Bool {
