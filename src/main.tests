@@ -233,3 +233,11 @@ test "a power cut at any moment loses no move, and counts no request twice" {
     expect settled_table() == "/about.html /company.html\n"
   })
 }
+
+test "running out of watches stops the watcher, which says what to raise" {
+  with_site(() => {
+    main_host().edit_disk((edit disk) => disk.max_watches = 1)
+    result = run_command(watch_command)
+    expect result.exit_code == 1 and result.stderr.contains("fs.inotify.max_user_watches")
+  })
+}

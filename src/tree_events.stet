@@ -31,6 +31,14 @@ type Leaving { folders: List<Detached>, since: MonotonicTime }
 // coming.
 const max_rename_time = 1s
 
+pub data OutOfWatches {}
+
+pub OutOfWatches is Shown {
+  fn text(self) -> LogLine {
+    "can't watch every folder: raise fs.inotify.max_user_watches"
+  }
+}
+
 const events_lost = unix.Change { id: -1, kind: :events_lost }
 
 // Nothing is watched until the first call of `next`, which reports that events were lost.
@@ -154,11 +162,10 @@ fn Session.watch_below(edit self, first: Str, is_up_to_date: Bool, report: fn(un
     path = if folder == "" { @top } else { @top.inside(folder.trim_suffix("/")) else continue }
     watch = match Watch.add(@kernel, path) {
       :ok(id) => id
-      :failed(reason) => if is_out_of_reach(reason) {
-        continue
-      } else {
-        fail io.error(path, reason)
-      }
+      :failed(reason) if is_out_of_reach(reason) => continue
+      // Linux reports this as a full disk.
+      :failed(:full) => fail OutOfWatches {}
+      :failed(reason) => fail io.error(path, reason)
     }
 
     if not is_up_to_date and @folders.path_of(watch) is some(known) and known != folder {
