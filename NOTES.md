@@ -12,3 +12,19 @@
 4. Saving a page, however the editor does it, doesn't break the redirects that lead to it.
 5. Each failed request is counted once, through log rotations, restarts and crashes.
 6. The failures that readers hit most come first in the report.
+
+## Other rules
+- A failed request is a GET or a HEAD that got 404 or 410, whoever sent it. Its query and host are ignored, and its path is normalized. A line in another format is skipped, with a warning.
+- Every regular file is a page, and its address is its path. `/news/` and `/news` also mean `/news/index.html`. Addresses are case-sensitive.
+- A file or folder isn't part of the site if its name begins with `.` or `#`, or ends in `~`, `.bak`, `.old`, `.orig`, `.part`, `.swp` or `.tmp`. Moving a page there deletes it.
+- An old address follows its page, and not a page that takes that page's place. But a file that's renamed over a page counts as a save of it, and so does a replacement whose original is removed within `--gap`.
+- A file that comes and goes at an old address before the site settles doesn't cancel that redirect.
+- A symbolic link is never a redirect's target. While one is at or above an old address, that redirect is left out. `--site` itself may be a link, and may be repointed.
+- A page that's both moved and saved as a new file counts as deleted if the rename wasn't seen. That happens while the watcher is down, when the kernel's queue overflows, or in a folder that was made an instant before.
+- On a disk that doesn't record creation times, a file is known by its inode, size and modification time.
+- The pages in a folder that can't be read are taken to be unchanged, with a warning. While the site's own folder is missing, it has no pages.
+- Changes that another machine makes on a network disk aren't reported by Linux, so they're only noticed at the next start.
+- The first run counts all that's in the log. Rotated logs are read too if they're beside it, uncompressed, and named with a number or a date after the log's own name. Lines that are rotated and compressed while the watcher is down aren't counted.
+- Counts and redirects never expire. Ties in the report are in order of address.
+- A typo is at most two slips from a page's address or an old address, and fewer for a short one. Case, a missing `.html` and trailing punctuation aren't slips.
+- The watcher logs a failure to save, to read the log or to look at the site, and tries again. It stops if it can't watch the tree, and won't start on a damaged state file, beside another watcher of the same state, or with the state inside the site.
