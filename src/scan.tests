@@ -1,5 +1,5 @@
 import file_details
-import system { FakeDisk, FakeLog }
+import system { FakeDisk, FakeLog, FileTime }
 
 fn disk_with(paths: [Str]) -> FakeDisk {
   var disk = FakeDisk.new()
@@ -49,4 +49,59 @@ test "a site whose folder is gone has no pages" {
   known = look_at(Tree {}, [addresses.top])
   io.remove_tree("site")
   expect look_at(known, [addresses.top]) == Tree {}
+}
+
+fn stat_of(path: Path) -> io.Stat { io.stat(path) else panic("the test's file exists") }
+
+// The fake disk has no creation times, so this gives one to the next file that's looked at.
+fn answer_created(nanos: Int?) {
+  FileInfo.id_of.answer_next(:ok(unix.FileIdentity { mount: 1, created: nanos }))
+}
+
+// Both ways of looking at a file have to agree, since one's answer is looked up among the other's.
+fn identity_at(address: Str) -> FileId? {
+  if each(true, false) { return file_at("site", address) }
+  try look_at(Tree {}, [address]).pages.get(address)
+}
+
+test "a file is known by its inode and its creation time" {
+  nanos = each(1_000_000_001, 1_000_000_002)
+  answer_created(nanos)
+  expect identity_at("/news/b")
+    == FileId { inode: stat_of("site/news/b").inode, stamp: :created(nanos) }
+}
+
+type Obstacle = not_recorded | old_kernel | unreadable_file
+
+test "without a creation time, a file is known by its inode, modification time and size" {
+  (seconds, nanos, size) = each((5, 6, 7), (8, 9, 10))
+  io.save("site/page", "x".repeat(size))
+  file_details.set_times("site/page", FileTime.from_seconds(seconds, nanos), FileTime.from_nanos(0))
+  match each(Obstacle.all) {
+    :not_recorded => answer_created(none)
+    :old_kernel => FileInfo.id_of.answer_next(:unsupported)
+    :unreadable_file => file_details.chmod("site/page", 0)
+  }
+
+  expect identity_at("/page")
+    == FileId { inode: stat_of("site/page").inode, stamp: :modified(seconds, nanos, size) }
+}
+
+test "a failure to read the creation time doesn't give a file another identity" {
+  FileInfo.id_of.answer_next(:failed(:other))
+  expect identity_at("/news/b") fails io.Error { reason: :other, .. }
+}
+
+test "only a regular file has an identity" {
+  file_details.make_symlink("news/b", "site/link")
+  file_details.make_pipe("site/pipe", 0o600)
+  expect identity_at(each("/news", "/link", "/pipe", "/nothing")) is none
+}
+
+test "a link is remembered until its place is looked at again" {
+  file_details.make_symlink("news", "site/latest")
+  known = look_at(Tree {}, [addresses.top])
+  io.remove("site/latest")
+  expect look_at(known, ["/news"]).links.keys() == ["/latest"]
+  expect look_at(known, ["/latest"]).links.is_empty()
 }
