@@ -24,8 +24,8 @@ fn with_site(scene: fn()) {
   scenarios.run(main, autostart: false, files: files, scene)
 }
 
-fn start_watcher() -> HostProcess {
-  process = start_command(watch_command)
+fn start_watcher(options: Str = "") -> HostProcess {
+  process = start_command("{watch_command} {options}")
   wait(a_while)
   expect process.exit_code() is none
   process
@@ -163,11 +163,12 @@ test "a damaged state file stops the watcher, and isn't replaced" {
 }
 
 // The report's rows, without their times and notes.
-fn settled_report() -> Text {
+fn settled_report(options: Str = "") -> Text {
   wait(a_while)
-  result = run_command("report --state state")
+  result = run_command("report --state state {options}")
   expect result.exit_code == 0
-  rows = result.stdout.lines().map(line => line.words().list()).filter(row => row.size > 6)
+  lines = result.stdout.lines().map(line => line.words().list())
+  rows = lines.filter(words => words.first()?.to_int() is not none)
   rows.map(row => "{row[0]} {row[3]} {row[4]}").join(", ")
 }
 
@@ -200,6 +201,51 @@ test "a request in the middle of a save is blamed on it, and the redirects to th
 
     miss("/company.html")
     expect settled_report() == "2 exists /company.html"
+  })
+}
+
+test "a page that's back within --gap was being saved, and one that's back later is a new page" {
+  (option, gap) = each(("--gap 10s", 10s), ("", 1m), ("--gap 3m", 3m))
+  is_in_time = each(true, false)
+  with_site(() => {
+    _ = start_watcher(option)
+    move("about.html", "company.html")
+    miss("/about.html")
+    wait(a_while)
+
+    on_machine(() => io.remove("site/company.html"))
+    miss("/company.html")
+    wait(if is_in_time { gap - 1s } else { gap + 1s })
+    on_machine(() => io.save("site/company.html", "written again"))
+    if is_in_time {
+      expect settled_table() == "/about.html /company.html\n"
+      expect settled_report() == "1 saving /company.html"
+    } else {
+      expect settled_table() == ""
+      expect settled_report() == "1 deleted /about.html, 1 exists /company.html"
+    }
+  })
+}
+
+test "a change counts once the site has been quiet for --settle, and no sooner" {
+  (option, settle) = each(("--settle 800ms", 800ms), ("", 2s), ("--settle 20s", 20s))
+  with_site(() => {
+    _ = start_watcher(option)
+    miss("/about.html")
+    wait(a_while)
+    move("about.html", "company.html")
+    wait(settle - 400ms)
+    expect read_file("state/redirects.txt") == ""
+    wait(800ms)
+    expect read_file("state/redirects.txt") == "/about.html /company.html\n"
+  })
+}
+
+test "--top keeps the addresses that are hit most" {
+  with_site(() => {
+    _ = start_watcher()
+    miss("/x /y /y /z /z /z")
+    expect settled_report("--top 2") == "3 unknown /z, 2 unknown /y"
   })
 }
 
