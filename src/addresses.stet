@@ -47,10 +47,26 @@ fn path_of(target: [u8]) -> [u8]? {
 // A % that doesn't begin an escape stands for itself, as in a link to /100%.html.
 pub fn decode(encoded: [u8]) -> List<u8> { encoded.percent_decode() else copy encoded }
 
+// /news/a is below /news, but /newsletter isn't.
+pub spec fn is_at_or_below(address: [u8], place: [u8]) -> Bool {
+  place.is_prefix_of(address) and (place.size == address.size or address[place.size] == '/')
+}
+
 // Returns the address and those of the folders that it's in, from the nearest to `top`.
 pub fn with_folders(address: Str) -> List<Str> {
+  claim every place in result { is_at_or_below(address, place) }
+  claim every place: Text {
+    if is_at_or_below(address, place) { result.has(place) }
+  }
+
   var found: List<Str> = [address], rest = address
   while rest.cut_last('/') is (folder, some(_)) {
+    invariant is_at_or_below(address, rest)
+    invariant every place in found { is_at_or_below(address, place) }
+    invariant every place: Text {
+      if is_at_or_below(address, place) and place.size >= rest.size { found.has(place) }
+    }
+
     found.push(folder)
     rest = folder
   }
@@ -60,6 +76,8 @@ pub fn with_folders(address: Str) -> List<Str> {
 
 // Whether the address is one of the places, or is below one.
 pub fn is_within(address: Str, places: Set<Address>) -> Bool {
+  claim result == any place in places { is_at_or_below(address, place) }
+
   not places.is_empty() and with_folders(address).any(place => places.has(place))
 }
 

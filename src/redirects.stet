@@ -12,6 +12,8 @@ pub type Fate =
 
 // A request for /news/ means /news/index.html, and so does one for /news if that isn't a file.
 pub fn index_of(address: Str) -> Address {
+  claim result == address + if address.ends_with("/") { "index.html" } else { "/index.html" }
+
   if address.ends_with("/") { address + index_name } else { address + "/" + index_name }
 }
 
@@ -31,6 +33,7 @@ pub fn fate(site: Site, address: Str) -> Fate {
 // The address that a page is known by, which for an index page is its folder's.
 pub fn public_address(page: Str) -> Address {
   claim result == page or index_of(result) == page
+  claim result == if page.ends_with("/index.html") { page.trim_suffix("index.html") } else { page }
 
   folder = page.trim_suffix(index_name)
   if index_of(folder) == page { folder } else { page }
@@ -46,7 +49,13 @@ pub fn table(site: Site, traffic: Traffic) -> Map<Address, Address> {
   claim every _, target in result { has_page(site, target) and not result.has(target) }
   claim every source, _ in result { not has_page(site, source) }
 
-  // Each redirect is a recorded move.
+  // Nor does one hide what the server may find through a link.
+  claim every source, _ in result {
+    every link in site.tree.links { not addresses.is_at_or_below(index_of(source), link) }
+  }
+
+  // Each redirect is a recorded move, at an address that a reader has asked for.
+  claim every source, _ in result { traffic.misses.has(source) }
   claim every source, target in result {
     (site.moved.get(source) else site.moved.get(index_of(source))) is some(page)
       and (target == page or index_of(target) == page)
