@@ -70,6 +70,11 @@ pub fn table(site: Site, traffic: Traffic) -> Map<Address, Address> {
     }
   }
 
+  // The report goes by `fate` too.
+  claim every address, _ in traffic.misses {
+    result.has(address) == (fate(site, address) is :moved(_))
+  }
+
   var rows = Map<Address, Address>()
   for address, _ in traffic.misses {
     if fate(site, address) is :moved(page) { rows[address] = public_address(page) }

@@ -10,27 +10,63 @@ import ./traffic { Miss, Traffic }
 pub data Failure { address: Address, miss: Miss }
 
 pub fn ranked(site: Site, traffic: Traffic) -> List<Failure> {
+  // The most hit come first, and ties are in order of address.
   claim every at in 1..result.size { result[at - 1].miss.hits >= result[at].miss.hits }
+  claim every at in 1..result.size {
+    if result[at - 1].miss.hits == result[at].miss.hits {
+      result[at - 1].address < result[at].address
+    }
+  }
+
+  // Each row is an address that failed, with its own count, and no address has two rows.
   claim every failure in result {
     traffic.misses.get(failure.address) == failure.miss and not is_redirected(site, failure.address)
   }
 
+  claim result.all_distinct(failure => failure.address)
   claim every address, miss in traffic.misses {
     is_redirected(site, address) or result.has(Failure { address, miss })
   }
 
   var failures = List<Failure>()
   for address, miss in traffic.misses {
+    invariant failures.all_distinct(failure => failure.address)
+    invariant every failure in failures {
+      traffic.misses.get(failure.address) == failure.miss
+        and not _rest.has(failure.address)
+        and not is_redirected(site, failure.address)
+    }
+
+    invariant every done, counted in traffic.misses {
+      _rest.has(done)
+        or is_redirected(site, done)
+        or failures.has(Failure { address: done, miss: counted })
+    }
+
     if not is_redirected(site, address) { failures.push(Failure { address, miss }) }
   }
 
   // The second sort is stable, so ties stay in the order of their addresses.
   failures.sort_by(failure => failure.address[..])
+  prove failures.all_distinct(failure => failure.address)
+  prove every j in 0..failures.size {
+    every i in 0..j { failures[i].address < failures[j].address }
+  }
+
   failures.sort_by(failure => -failure.miss.hits)
   failures
 }
 
 fn is_redirected(site: Site, address: Str) -> Bool { redirects.fate(site, address) is :moved(_) }
+
+// Each failed address is in the redirect table or in the ranking, and never in both.
+pub proof fn each_failure_is_listed_once(site: Site, traffic: Traffic, address: Str) {
+  claim if redirects.table(site, traffic) returns rows and ranked(site, traffic) returns failures {
+    is_ranked = failures.any(failure => failure.address == address)
+    traffic.misses.has(address) == (rows.has(address) or is_ranked)
+      and not (rows.has(address) and is_ranked)
+  }
+}
 
 table Cause | label: Str {
   deleted   | "deleted"
