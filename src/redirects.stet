@@ -17,7 +17,21 @@ pub fn index_of(address: Str) -> Address {
   if address.ends_with("/") { address + index_name } else { address + "/" + index_name }
 }
 
+spec fn has_page(site: Site, address: Str) -> Bool {
+  site.tree.pages.has(address) or site.tree.pages.has(index_of(address))
+}
+
+// The page that a reader of this address is sent to, if any.
+pub spec fn destination(site: Site, address: Str) -> Address? {
+  index = index_of(address)
+  is_linked = any link in site.tree.links { addresses.is_at_or_below(index, link) }
+  if has_page(site, address) or is_linked { return none }
+  try (site.moved.get(address) else site.moved.get(index))
+}
+
 pub fn fate(site: Site, address: Str) -> Fate {
+  claim destination(site, address) == if result is :moved(page) { some(page) } else { none }
+
   index = index_of(address)
   if site.tree.pages.has(address) { return :page(address) }
   if site.tree.pages.has(index) { return :page(index) }
@@ -39,12 +53,22 @@ pub fn public_address(page: Str) -> Address {
   if index_of(folder) == page { folder } else { page }
 }
 
-spec fn has_page(site: Site, address: Str) -> Bool {
-  site.tree.pages.has(address) or site.tree.pages.has(index_of(address))
+// Whether these rows are the whole table for this site and traffic, and nothing else.
+pub spec fn is_table(rows: Map<Address, Address>, site: Site, traffic: Traffic) -> Bool {
+  (every source, target in rows {
+    traffic.misses.has(source)
+      and destination(site, source) is some(page)
+      and target == public_address(page)
+  })
+    and every address, _ in traffic.misses {
+      rows.has(address) or destination(site, address) is none
+    }
 }
 
 // The redirect table: the old addresses that readers have asked for, and where their pages are.
 pub fn table(site: Site, traffic: Traffic) -> Map<Address, Address> {
+  claim is_table(result, site, traffic)
+
   // A reader who is redirected gets a page, in one step, and no redirect hides a page.
   claim every _, target in result { has_page(site, target) and not result.has(target) }
   claim every source, _ in result { not has_page(site, source) }
@@ -77,13 +101,104 @@ pub fn table(site: Site, traffic: Traffic) -> Map<Address, Address> {
 
   var rows = Map<Address, Address>()
   for address, _ in traffic.misses {
+    invariant every source, target in rows {
+      traffic.misses.has(source)
+        and destination(site, source) is some(page)
+        and target == public_address(page)
+    }
+
+    invariant every done, _ in traffic.misses {
+      _rest.has(done) or rows.has(done) or destination(site, done) is none
+    }
+
     if fate(site, address) is :moved(page) { rows[address] = public_address(page) }
   }
 
   rows
 }
 
+spec fn is_word(address: [u8]) -> Bool { not address.has(' ') and not address.has('\n') }
+
+// Whether a server that splits the text into lines, and each line at its space, reads just these
+// rows. That addresses have neither character is left to the tests of addresses.stet.
+pub spec fn reads_as(text: [u8], rows: Map<Address, Address>) -> Bool {
+  lines = text.parts('\n')
+  if every source, target in rows { is_word(source) and is_word(target) } {
+    lines.size == rows.size + 1
+      and lines[rows.size] == ""
+      and (every source, target in rows {
+        any at in 0..rows.size { lines[at].parts(' ') == [source.bytes, target.bytes] }
+      })
+      and every at in 0..rows.size {
+        any source, target in rows { lines[at].parts(' ') == [source.bytes, target.bytes] }
+      }
+  }
+}
+
 // One line for each redirect, sorted, with the old address, a space and the new one.
 pub fn render(rows: Map<Address, Address>) -> Text {
-  rows.map((source, target) => "{source} {target}\n").sorted().join("")
+  claim reads_as(result, rows)
+
+  lines = rows.map((source, target) => "{source} {target}\n").sorted()
+  proof lines_read_back(lines, rows)
+  lines.join("")
+}
+
+spec fn is_line_for(line: [u8], source: [u8], target: [u8]) -> Bool {
+  line == source + " " + target + "\n"
+}
+
+proof fn lines_read_back(lines: [Text], rows: Map<Address, Address>) {
+  require lines.size == rows.size
+  require every line in lines {
+    any source, target in rows { is_line_for(line, source, target) }
+  }
+
+  require every source, target in rows {
+    any line in lines { is_line_for(line, source, target) }
+  }
+
+  claim reads_as(lines.join(""), rows)
+
+  if every source, target in rows { is_word(source) and is_word(target) } {
+    prove every line in lines { is_one_line(line) }
+    joined_lines_split(lines)
+    prove every source, target in rows {
+      (source.bytes + " " + target.bytes).parts(' ') == [source.bytes, target.bytes]
+    } by {
+      parts_join(source, ' ', target)
+    }
+
+    prove every at in 0..rows.size {
+      every source, target in rows {
+        if is_line_for(lines[at], source, target) {
+          lines.join("").parts('\n')[at] == source.bytes + " " + target.bytes
+        }
+      }
+    }
+  }
+}
+
+spec fn is_one_line(line: [u8]) -> Bool {
+  line.size > 0 and line[line.size - 1] == '\n' and not line[..line.size - 1].has('\n')
+}
+
+proof fn joined_lines_split(lines: [[u8]]) {
+  require every line in lines { is_one_line(line) }
+  claim lines.join("").parts('\n') == lines.map(line => line[..max(line.size - 1, 0)]) + [""]
+
+  with_rest(lines, "")
+}
+
+proof fn with_rest(lines: [[u8]], rest: [u8]) {
+  require every line in lines { is_one_line(line) }
+  claim (lines.join("") + rest).parts('\n')
+    == lines.map(line => line[..max(line.size - 1, 0)]) + rest.parts('\n')
+
+  if lines.last() is some(last) {
+    with_rest(lines[..lines.size - 1], last + rest)
+    prove last + rest == last[..last.size - 1] + ['\n'] + rest
+    parts_join(last[..last.size - 1], '\n', rest)
+    prove lines.join("") + rest == lines[..lines.size - 1].join("") + (last + rest)
+  }
 }

@@ -3,6 +3,7 @@
 import bytes { Bytes }
 import file_changes
 import io
+import ./addresses { Address }
 import ./log_files { Cursor }
 import ./redirects
 import ./site { Site }
@@ -43,14 +44,33 @@ pub fn Store.save_reading(self, reading: Reading) {
   io.save("{@folder}/traffic.bin", bytes.encode(reading))
 }
 
+fn Store.table_path(self) -> Path { "{@folder}/redirects.txt" }
+
 // Leaves a table that's already right alone, since a server may reload whenever it's replaced.
-pub fn Store.publish(self, site: Site, traffic: Traffic) {
-  path: Path = "{@folder}/redirects.txt"
+// Returns the rows that the file now has.
+pub fn Store.publish(self, site: Site, traffic: Traffic) -> Map<Address, Address> {
+  claim if succeeds { redirects.is_table(result, site, traffic) }
+
+  // The file was given those rows, or was found to have them.
+  claim if succeeds {
+    (any io.save(path, text, _) returned _ {
+      path == @table_path() and redirects.reads_as(text, result)
+    })
+      or any io.read(path, _) returned text {
+        path == @table_path() and redirects.reads_as(text, result)
+      }
+  }
+
+  // It's replaced whole, so a server never reads half a table.
+  claim io.save.calls.size <= 1
+  claim never uses files except [files.read, io.save]
+
   rows = redirects.table(site, traffic)
   text = redirects.render(rows)
-  if read_if_present(path) is some(published) and published == text.bytes { return }
-  io.save(path, text)
+  if read_if_present(@table_path()) is some(published) and published == text.bytes { return rows }
+  io.save(@table_path(), text)
   Log.line("published the table; redirects: {rows.size}")
+  rows
 }
 
 fn load<T: Bytes<bytes.Anywhere> + Owned>(path: Path) -> T? {

@@ -25,7 +25,19 @@ test "the table is only replaced when it changes" {
   store = Store.at("state")
   _lock = store.lock()
   site = site_after(["/a=1", "/b=1"])
-  store.publish(site, traffic_of("/a"))
-  store.publish(site, traffic_of("/a /a /other"))
+  rows = store.publish(site, traffic_of("/a"))
+  expect store.publish(site, traffic_of("/a /a /other")) == rows
   expect Fs.files["state/redirects.txt"] == "/a /b\n" and Log.lines.size == 1
+}
+
+test "a table that's out of date or can't be read isn't left in place as if it were right" {
+  store = Store.at("state")
+  _lock = store.lock()
+  site = site_after(["/a=1", "/b=1"])
+  io.save("state/redirects.txt", each("", "/a /c\n", "/a /b\n/x /y\n"))
+  Fs.denied = ["state/redirects.txt"]
+  expect store.publish(site, traffic_of("/a")) fails io.Error { reason: :denied, .. }
+  Fs.denied = []
+  _ = store.publish(site, traffic_of("/a"))
+  expect Fs.files["state/redirects.txt"] == "/a /b\n"
 }

@@ -186,7 +186,7 @@ fn Watcher.save_if_stale(edit self, output: Output) {
     match output {
       :site => @store.save_site(@site)
       :reading => @store.save_reading(@reading)
-      :redirects => @store.publish(@site, @reading.traffic)
+      :redirects => _ = @store.publish(@site, @reading.traffic)
     }
 
     @stale.swap_remove(output)
