@@ -17,7 +17,7 @@ pub fn Traffic.new() -> Traffic { Traffic {} }
 pub fn Traffic.hits(self, address: Str) -> Int { @misses.get(address)?.hits else 0 }
 
 pub fn Traffic.count(edit self, address: Str, at: Moment) {
-  claim @hits(address) == (old self).hits(address) + 1
+  claim @misses.has(address) and @hits(address) == (old self).hits(address) + 1
   claim every other: Text {
     other == address or @misses.get(other) == (old @misses).get(other)
   }
@@ -33,6 +33,8 @@ pub fn Traffic.count(edit self, address: Str, at: Moment) {
 // Returns whether it did.
 pub fn Traffic.blame_gap(edit self, address: Str, was_saving: fn(Moment) -> Bool) -> Bool {
   claim every other: Text { @hits(other) == (old self).hits(other) }
+  claim every other: Text { @misses.has(other) == (old @misses).has(other) }
+  claim result or identical(self, old self)
 
   edit miss = @misses.get(address) else return false
   if not was_saving(miss.last) { return false }

@@ -1,6 +1,6 @@
 // The event loop. It follows the tree and the log, and keeps the state folder up to date.
 import sockets
-import ./addresses
+import ./addresses { Address }
 import ./gaps { Gaps }
 import ./journal { Journal }
 import ./log_files { Follower }
@@ -9,6 +9,7 @@ import ./requests
 import ./scan
 import ./site { Site }
 import ./store { Reading, Store }
+import ./traffic { Traffic }
 import ./tree_events { TreeEvents }
 
 pub data Options { site: Path, settle: Duration, max_gap: Duration }
@@ -40,7 +41,15 @@ type Watcher {
   stale: Set<Output> = Set(),
   rests_until: Map<Output, MonotonicTime> = Map(),
   complaints: Complaints = Complaints {},
+  // What each file was last given, for the claims alone.
+  published: ProofOnly<Map<Address, Address>> = proof_only(Map()),
+  saved_site: ProofOnly<Site?> = proof_only(none),
+  saved_traffic: ProofOnly<Traffic?> = proof_only(none),
 }
+  // No change goes unnoticed: each file is up to date, or is marked to be saved again.
+  claim @stale.has(:redirects) or redirects.is_table(@published, @site, @reading.traffic)
+  claim @stale.has(:site) or @saved_site == @site
+  claim @stale.has(:reading) or @saved_traffic == @reading.traffic
 
 type Unsettled { first_change: MonotonicTime, last_change: MonotonicTime }
 type Output = site | reading | redirects
@@ -81,11 +90,27 @@ pub fn run(
   watcher.finish()
 }
 
+spec fn is_table_attended_to(stale: Set<Output>, rests_until: Map<Output, MonotonicTime>) -> Bool {
+  not stale.has(:redirects)
+    or Store.publish called
+    or (rests_until.get(:redirects) is some(until)
+      and any Clock.monotonic() returned now { now < until })
+}
+
 // This fails only if the tree can't be watched. Other failures are logged, and tried again.
 fn Watcher.round(edit self) {
+  // A table that's out of date is published, unless it's resting from the last try.
+  claim is_table_attended_to(@stale, old @rests_until)
+
   if Clock.monotonic() >= @next_read { @read_log() }
   if @is_time_to_settle() { @try_to_settle() }
-  for output in Output.all {
+  for done, output in Output.all {
+    invariant if done <= Int(Output.redirects) {
+      @rests_until.get(:redirects) == (old @rests_until).get(:redirects)
+    } else {
+      is_table_attended_to(@stale, old @rests_until)
+    }
+
     is_resting = @rests_until.get(output) is some(until) and Clock.monotonic() < until
     if not is_resting { @save_if_stale(output) }
   }
@@ -94,6 +119,13 @@ fn Watcher.round(edit self) {
 }
 
 fn Watcher.finish(edit self) -> Bool {
+  claim if result {
+    @unsettled is none
+      and redirects.is_table(@published, @site, @reading.traffic)
+      and @saved_site == @site
+      and @saved_traffic == @reading.traffic
+  }
+
   @read_log()
   if @unsettled is not none { @try_to_settle() }
   for output in Output.all { @save_if_stale(output) }
@@ -101,6 +133,8 @@ fn Watcher.finish(edit self) -> Bool {
 }
 
 fn Watcher.take_events(edit self, wait: Duration) {
+  claim @stale.has(:redirects) == (old @stale).has(:redirects)
+
   changes = @events.next(wait).filter(journal.is_relevant)
   if changes.is_empty() { return }
   read_at = Clock.now()
@@ -131,8 +165,12 @@ fn Watcher.settle(edit self) {
   tree = scan.look(@options.site, @site.tree, @journal.touched)
   now = Clock.now()
   settled = @site.settled(tree, @journal, now, @options.max_gap)
-  if settled != @site { @stale.extend([:site, :redirects]) }
-  (@site, @unsettled) = (settled, none)
+  if settled != @site {
+    @site = settled
+    @stale.extend([:site, :redirects])
+  }
+
+  @unsettled = none
   @journal.end_round(now, @options.max_gap)
   @gaps.forget_old(now)
 }
@@ -168,25 +206,51 @@ fn Watcher.read_log(edit self) {
 }
 
 fn Watcher.count_failure(edit self, address: Str, at: Moment) {
+  claim @reading.traffic.hits(address) == (old @reading.traffic).hits(address) + 1
+
   is_first = not @reading.traffic.misses.has(address)
   if is_first and redirects.fate(@site, address) is :moved(_) { @stale.add(:redirects) }
   @reading.traffic.count(address, at)
-  @check_for_gap(address)
   @stale.add(:reading)
+  @check_for_gap(address)
 }
 
 // A request's line may be read before its gap ends or long after, so this is called at both times.
 fn Watcher.check_for_gap(edit self, address: Str) {
+  claim @stale.has(:redirects) == (old @stale).has(:redirects)
+
   if @reading.traffic.blame_gap(address, at => @gaps.explains(address, at)) { @stale.add(:reading) }
 }
 
 fn Watcher.save_if_stale(edit self, output: Output) {
+  // A file is only taken to be up to date once its save has succeeded.
+  claim every other: Output {
+    other == output or @stale.has(other) == (old @stale).has(other)
+  }
+
+  claim if (old @stale).has(output) and not @stale.has(output) {
+    match output {
+      :site => any Store.save_site(_, saved) returned _ { identical(saved, @site) }
+      :reading => any Store.save_reading(_, saved) returned _ { identical(saved, @reading) }
+      :redirects => last Store.publish returned rows and identical(rows, @published)
+    }
+  }
+
   if not @stale.has(output) { return }
   _ = {
     match output {
-      :site => @store.save_site(@site)
-      :reading => @store.save_reading(@reading)
-      :redirects => _ = @store.publish(@site, @reading.traffic)
+      :site => {
+        @store.save_site(@site)
+        @saved_site = proof_only(some(@site))
+      }
+      :reading => {
+        @store.save_reading(@reading)
+        @saved_traffic = proof_only(some(@reading.traffic))
+      }
+      :redirects => {
+        rows = @store.publish(@site, @reading.traffic)
+        @published = proof_only(rows)
+      }
     }
 
     @stale.swap_remove(output)
