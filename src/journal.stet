@@ -1,7 +1,7 @@
 // What the kernel has lately reported about the site's tree: where to look again, and which names
 // were renamed to which. A round is the events between one settling of the site and the next.
 import unix
-import ./addresses { Address }
+import ./addresses { Address, is_at_or_below }
 import ./site { FileId }
 
 // An address that had a file just after the event with this number. Events are numbered from 1.
@@ -24,6 +24,53 @@ pub type Journal {
   // The starts of the earlier rounds whose renames are still kept, by when each was settled.
   earlier_rounds: Map<Moment, Int> = Map(),
 }
+  claim every _, renames in @renames {
+    every rename in renames { rename.event <= @event_count }
+  }
+
+// Whether renames after `start`, taken in the order that they happened, lead from there to `end`.
+// No renames at all lead to the address itself.
+pub spec fn Journal.leads(self, start: Stop, end: Str) -> Bool {
+  @leads_between(start.address, end, start.event, @event_count)
+}
+
+pub spec fn Journal.leads_through(self, start: Stop, middle: Str, end: Str) -> Bool {
+  @leads(start, middle) and @leads(Stop { address: middle, event: start.event }, end)
+}
+
+spec fn Journal.leads_between(self, from: [u8], to: [u8], after: Int, until: Int) -> Bool {
+  decreases until - after
+
+  from == to or any source, renames in @renames {
+    any last in renames {
+      after < last.event <= until
+        and is_at_or_below(to, last.address)
+        and @leads_between(from, source + to[last.address.size..], after, last.event - 1)
+    }
+  }
+}
+
+// Whether the file at this stop, or a folder that it's in, was renamed later.
+pub spec fn Journal.is_renamed_after(self, stop: Stop) -> Bool {
+  any source, renames in @renames {
+    is_at_or_below(stop.address, source) and any rename in renames { rename.event > stop.event }
+  }
+}
+
+// Whether a rename of the file at `stop`, or of a folder that it's in, later took it to `next`.
+spec fn Journal.is_step(self, stop: Stop, next: Stop) -> Bool {
+  any source, renames in @renames {
+    is_at_or_below(stop.address, source) and any rename in renames {
+      stop.event < rename.event
+        and next.event == rename.event
+        and next.address == rename.address + stop.address[source.size..]
+    }
+  }
+}
+
+spec fn Journal.has_rename(self, source: Str, rename: Stop) -> Bool {
+  @renames.get(source) is some(renames) and renames.has(rename)
+}
 
 pub fn Journal.new() -> Journal { Journal {} }
 
@@ -33,6 +80,26 @@ pub fn Journal.touch_everything(edit self) { @touched.add(addresses.top) }
 pub fn is_relevant(change: unix.Change) -> Bool { change.kind is not :written }
 
 pub fn Journal.record(edit self, change: unix.Change) {
+  // A rename is recorded when the kernel has reported both of its halves, and only then.
+  claim every source: Text {
+    every rename: Stop {
+      @has_rename(source, rename)
+        == ((old self).has_rename(source, rename)
+          or (change.kind is :moved_here
+            and (old @leaving).get(change.move_id) is some(first_half)
+            and first_half.address == source
+            and rename == Stop { address: addresses.of_file(change.name), event: @event_count }))
+    }
+  }
+
+  claim every move_id, first_half in @leaving {
+    if change.kind is :moved_away and change.move_id == move_id {
+      first_half.address == addresses.of_file(change.name)
+    } else {
+      (old @leaving).get(move_id) == first_half
+    }
+  }
+
   address = addresses.of_file(change.name)
   @event_count += 1
   stop = Stop { address, event: @event_count }
@@ -58,6 +125,10 @@ pub fn Journal.record_find(edit self, address: Str, file: FileId) {
 
 // Begins a new round. A round can end in the middle of a save, so renames are kept for a while.
 pub fn Journal.end_round(edit self, now: Moment, keep_for: Duration) {
+  claim every source, renames in @renames {
+    every rename in renames { (old self).has_rename(source, rename) }
+  }
+
   @earlier_rounds[now] = @round_start
   @earlier_rounds.retain((settled_at, _) => now - settled_at <= keep_for)
   oldest = @earlier_rounds.values().min() else @event_count
@@ -79,8 +150,30 @@ pub fn Journal.start_of_round(self, settled_at: Moment) -> Int {
 // An editor may save by renaming a page aside, writing a new file and removing the old one. So when
 // renames lead to nothing, the search goes back, and follows whatever took the file's place.
 pub fn Journal.trail(self, start: Stop, has_page: fn(Str) -> Bool) -> List<Address> {
+  claim if result.last() is some(end) {
+    result[0] == start.address
+      and has_page(end)
+      and every address in result { @leads_through(start, address, end) }
+  }
+
+  claim if not @is_renamed_after(start) {
+    result.size == if has_page(start.address) { 1 } else { 0 }
+  }
+
   var stops: List<Stop> = [start], tried = Set<Stop>()
   while edit stops.last() is some(stop) {
+    invariant stops.is_empty() or stops[0].address == start.address
+    invariant every each in stops { each.event >= start.event }
+    invariant every j in 0..stops.size {
+      every i in 0..=j {
+        @leads_between(stops[i].address, stops[j].address, start.event, stops[j].event)
+      }
+    }
+
+    invariant @is_renamed_after(start)
+      or stops == [start]
+      or (stops.is_empty() and not has_page(start.address))
+
     if @next_stop(stop) is some(next) {
       // Later renames matter here only if something took the file's place. Without this test, the
       // search would try every combination of the renames of the folders above.
@@ -109,6 +202,8 @@ fn Journal.is_filled_after(self, address: Str, event: Int) -> Bool {
 
 // Where the first later rename of this file, or of a folder that it's in, took it.
 fn Journal.next_stop(self, stop: Stop) -> Stop? {
+  claim if result is some(next) { @is_step(stop, next) }
+
   moves = addresses.with_folders(stop.address).filter_map(source => {
     renames = try @renames.get(source)
     rename = try renames.get(renames.partition_point(each => each.event <= stop.event))
