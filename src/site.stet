@@ -1,5 +1,7 @@
 // The site as it was when it last settled: its pages, and what became of each address that used to
 // have one.
+part proven_moves
+
 import bytes { Bytes }
 import ./addresses { Address }
 import ./journal { Journal, Stop }
@@ -29,7 +31,7 @@ pub type Site {
 }
   // A move ends at a page and doesn't begin at one, which leaves no room for a chain or a loop.
   claim every source, target in @moved { @tree.pages.has(target) and not @tree.pages.has(source) }
-  claim every address, _ in @deleted { not @tree.pages.has(address) }
+  claim every address, _ in @deleted { not @tree.pages.has(address) and not @moved.has(address) }
   // No method forgets an address.
   claim every method {
     every address: Text {
@@ -60,7 +62,25 @@ pub fn Site.settled(
   claim every address, _ in @moved { result.knows(address) }
   claim every address, _ in @deleted { result.knows(address) }
 
-  evidence = Evidence { events, arrivals: arrivals(@tree, tree), now, max_gap }
+  // Each move and each deletion has its proof, as proven_moves.stet defines that.
+  spec round = Round { before: self, tree: old tree, events, now, max_gap }
+  claim round.proves_moves(result)
+  claim round.proves_deletions(result)
+  claim round.proves_history(result)
+
+  // An address that had a page follows that page, whatever else passed through it.
+  claim every source, target in result.moved {
+    if @tree.pages.has(source) { round.is_followed(source, target) }
+  }
+
+  evidence = Evidence {
+    events,
+    arrivals: arrivals(@tree, tree),
+    now,
+    max_gap,
+    round: proof_only(round),
+  }
+
   var next = Site { tree, moved: Map(), deleted: Map() }
 
   for address, sightings in @led_to {
@@ -75,7 +95,13 @@ pub fn Site.settled(
   // address that had a settled page mean that page, so those come last.
   for start in events.created { next.add_new_page_stops(start, evidence, self) }
   for address, _ in @tree.pages { next.add_page_stops(@sighting(address, now), evidence) }
-  for address, _ in @tree.pages { next.trace(address, @sighting(address, now), evidence) }
+  for address, _ in @tree.pages {
+    invariant every source, target in next.moved {
+      _rest.has(source) or not @tree.pages.has(source) or round.is_followed(source, target)
+    }
+
+    next.trace(address, @sighting(address, now), evidence)
+  }
 
   next
 }
@@ -92,10 +118,32 @@ type Evidence {
   arrivals: Map<FileId, Address>,
   now: Moment,
   max_gap: Duration,
+  round: ProofOnly<Round>,
+}
+  claim identical(@events, @round.events) and @now == @round.now and @max_gap == @round.max_gap
+  claim are_arrivals(@arrivals, @round.before.tree, @round.tree)
+
+spec fn are_arrivals(arrived: Map<FileId, Address>, before: Tree, after: Tree) -> Bool {
+  (every file, address in arrived {
+    after.pages.get(address) == file and before.pages.get(address) != file
+  })
+    and every address, file in after.pages {
+      before.pages.get(address) == file or arrived.has(file)
+    }
+}
+
+// Whether all that `site` records so far is proved by this round.
+spec fn Round.proves(self, site: Site) -> Bool {
+  identical(site.tree, @tree)
+    and @proves_moves(site)
+    and @proves_deletions(site)
+    and @proves_history(site)
 }
 
 // The files that are at an address where they weren't before.
 fn arrivals(before: Tree, after: Tree) -> Map<FileId, Address> {
+  claim are_arrivals(result, before, after)
+
   var arrived = Map<FileId, Address>()
   for address, file in after.pages {
     if before.pages.get(address) != file { arrived[file] = address }
@@ -107,6 +155,13 @@ fn arrivals(before: Tree, after: Tree) -> Map<FileId, Address> {
 // Finds the address that a page has now. The file's identity comes first, since events can be lost,
 // and can lag behind the disk. The renames find a page that was also saved as a new file.
 fn Evidence.locate(self, last: Sighting, tree: Tree) -> Address? {
+  proved require identical(tree, @round.tree)
+  claim if result is some(address) {
+    tree.pages.has(address) and @round.is_now_at(last, address)
+  } else {
+    @round.is_lost(last)
+  }
+
   if tree.pages.get(last.address) == last.file { return last.address }
   trail = if @is_recent(last) { @trail(last, tree) } else { [] }
 
@@ -129,7 +184,13 @@ fn Evidence.trail_from(self, start: Stop, tree: Tree) -> List<Address> {
 
 // Records what became of an address that led to the page in `last`.
 fn Site.trace(edit self, address: Str, last: Sighting, evidence: Evidence) {
+  proved require evidence.round.proves(self) and evidence.round.page_meant_by(address) == last
+  claim evidence.round.proves(self)
   claim @knows(address)
+  claim if @moved.get(address) is some(target) { evidence.round.is_followed(address, target) }
+  claim every other: Text {
+    other == address or @moved.get(other) == (old @moved).get(other)
+  }
 
   if @tree.pages.has(address) { return }
   found = evidence.locate(last, @tree) else @locate_from_earlier(address, evidence)
@@ -143,6 +204,13 @@ fn Site.trace(edit self, address: Str, last: Sighting, evidence: Evidence) {
 }
 
 fn Site.locate_from_earlier(self, address: Str, evidence: Evidence) -> Address? {
+  proved require identical(@tree, evidence.round.tree)
+  claim if result is some(target) {
+    @tree.pages.has(target)
+      and @led_to.get(address) is some(pages)
+      and any page in pages { evidence.round.is_now_at(page, target) }
+  }
+
   for sighting in reverse try @led_to.get(address) {
     if evidence.locate(sighting, @tree) is some(target) { return target }
   }
@@ -152,6 +220,10 @@ fn Site.locate_from_earlier(self, address: Str, evidence: Evidence) -> Address? 
 
 // A page that moved twice before the site settled had an address in between.
 fn Site.add_page_stops(edit self, last: Sighting, evidence: Evidence) {
+  proved require evidence.round.proves(self)
+  proved require evidence.round.before.tree.pages.has(last.address) and last.at == evidence.now
+  claim evidence.round.proves(self)
+
   trail = evidence.trail(last, @tree)
   if trail.last() is some(end) and evidence.locate(last, @tree) == end {
     for address in trail { @add_move(address, end) }
@@ -161,6 +233,9 @@ fn Site.add_page_stops(edit self, last: Sighting, evidence: Evidence) {
 // So did a page that was created and then moved. But a new file that ends up in place of a page was
 // only a temporary file of that page's save.
 fn Site.add_new_page_stops(edit self, start: Stop, evidence: Evidence, before: Site) {
+  proved require evidence.round.proves(self) and evidence.events.created.has(start)
+  claim evidence.round.proves(self)
+
   trail = evidence.trail_from(start, @tree)
   end = trail.last() else return
   is_save =

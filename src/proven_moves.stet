@@ -1,0 +1,94 @@
+// What counts as proof that a page moved or was deleted. These definitions are for the claims on
+// `Site.settled`, and share no code with the search that they judge.
+part of site
+
+// One settling: the site before it, what's on the disk now, and what the kernel has reported.
+spec data Round { before: Site, tree: Tree, events: Journal, now: Moment, max_gap: Duration }
+
+// The page that an address meant before this round, and where that was last seen.
+spec fn Round.page_meant_by(self, address: Str) -> Sighting? {
+  page = @before.moved.get(address) else address
+  file = @before.tree.pages.get(page) else return @before.deleted.get(address)
+  Sighting { address: page, file, at: @now }
+}
+
+// Whether the address led to this page until lately.
+spec fn Round.lately_meant(self, address: Str, page: Sighting) -> Bool {
+  @before.led_to.get(address) is some(pages) and pages.has(page) and @is_recent(page)
+}
+
+spec fn Round.is_recent(self, page: Sighting) -> Bool { @now - page.at <= @max_gap }
+
+spec fn Round.start(self, page: Sighting) -> Stop {
+  Stop { address: page.address, event: @events.start_of_round(page.at) }
+}
+
+// Whether the page's very file is at this address, having stayed or arrived there. A hard link that
+// was there all along is a page of its own.
+spec fn Round.has_same_file(self, page: Sighting, address: Str) -> Bool {
+  @tree.pages.get(address) == page.file
+    and (address == page.address or @before.tree.pages.get(address) != page.file)
+}
+
+spec fn Round.survives(self, page: Sighting) -> Bool {
+  any address, _ in @tree.pages { @has_same_file(page, address) }
+}
+
+// Whether the page's address has a file, within the gap, and no rename has taken it anywhere.
+spec fn Round.is_saved_in_place(self, page: Sighting) -> Bool {
+  @tree.pages.has(page.address) and @is_recent(page) and not @events.is_renamed_after(@start(page))
+}
+
+spec fn Round.is_lost(self, page: Sighting) -> Bool {
+  not @survives(page) and not @is_saved_in_place(page)
+}
+
+// Whether the kernel's renames lead to this address, from where the page was within the gap, or
+// from where its very file was found in a new folder.
+spec fn Round.was_renamed_to(self, page: Sighting, address: Str) -> Bool {
+  (@is_recent(page) and @events.leads(@start(page), address))
+    or (@events.found.get(page.file) is some(stop) and @events.leads(stop, address))
+}
+
+// Another file can only stand for the page if the page's own is gone.
+spec fn Round.is_now_at(self, page: Sighting, address: Str) -> Bool {
+  @has_same_file(page, address)
+    or (@was_renamed_to(page, address)
+      and (@tree.pages.get(address) == page.file or not @survives(page)))
+}
+
+// Whether the page that `source` meant is at `target`. If that page is lost, it may have been the
+// original that a save had set aside, so the one that `source` meant just before will do.
+spec fn Round.is_followed(self, source: Str, target: Str) -> Bool {
+  @page_meant_by(source) is some(page)
+    and (@is_now_at(page, target)
+      or (@is_lost(page) and any earlier: Sighting {
+        @lately_meant(source, earlier) and @is_now_at(earlier, target)
+      }))
+}
+
+// Whether a page, or a file that was created in this round, was renamed by way of `source`.
+spec fn Round.passed_through(self, source: Str, target: Str) -> Bool {
+  (any address, _ in @before.tree.pages {
+    @events.leads_through(Stop { address, event: @events.start_of_round(@now) }, source, target)
+  }) or any start in @events.created { @events.leads_through(start, source, target) }
+}
+
+spec fn Round.proves_moves(self, site: Site) -> Bool {
+  every source, target in site.moved {
+    @is_followed(source, target) or @passed_through(source, target)
+  }
+}
+
+spec fn Round.proves_deletions(self, site: Site) -> Bool {
+  every address, page in site.deleted { @page_meant_by(address) == page and @is_lost(page) }
+}
+
+// The next round relies on `led_to`, so that has to be true as well.
+spec fn Round.proves_history(self, site: Site) -> Bool {
+  every address, pages in site.led_to {
+    every page in pages {
+      @page_meant_by(address) == page or @lately_meant(address, page)
+    }
+  }
+}
