@@ -31,6 +31,8 @@ pub type Journal {
 // Whether renames after `start`, taken in the order that they happened, lead from there to `end`.
 // No renames at all lead to the address itself.
 pub spec fn Journal.leads(self, start: Stop, end: Str) -> Bool {
+  claim if result { end == start.address or @is_renamed_after(start) }
+
   @leads_between(start.address, end, start.event, @event_count)
 }
 
@@ -40,6 +42,11 @@ pub spec fn Journal.leads_through(self, start: Stop, middle: Str, end: Str) -> B
 
 spec fn Journal.leads_between(self, from: [u8], to: [u8], after: Int, until: Int) -> Bool {
   decreases until - after
+  claim if result and from != to {
+    any source, renames in @renames {
+      is_at_or_below(from, source) and any first in renames { first.event > after }
+    }
+  }
 
   from == to or any source, renames in @renames {
     any last in renames {

@@ -32,6 +32,8 @@ pub type Site {
   // A move ends at a page and doesn't begin at one, which leaves no room for a chain or a loop.
   claim every source, target in @moved { @tree.pages.has(target) and not @tree.pages.has(source) }
   claim every address, _ in @deleted { not @tree.pages.has(address) and not @moved.has(address) }
+  // A new page cancels its address's past for good, so deleting it can't revive an old redirect.
+  claim every address, _ in @led_to { not @tree.pages.has(address) }
   // No method forgets an address.
   claim every method {
     every address: Text {
@@ -110,6 +112,47 @@ fn Site.sighting(self, page: Str, now: Moment) -> Sighting {
   proved require @tree.pages.has(page)
 
   Sighting { address: page, file: @tree.pages[page], at: now }
+}
+
+// The harm of a wrong move is that readers are sent to another story. So however alike a new page
+// is, a page's readers aren't sent to another file unless the kernel has reported something of it.
+pub proof fn copy_is_not_a_move(
+  before: Site,
+  tree: Tree,
+  events: Journal,
+  now: Moment,
+  max_gap: Duration,
+) {
+  claim if before.settled(tree, events, now, max_gap) returns after {
+    every address, file in before.tree.pages {
+      if after.moved.get(address) is some(target) and tree.pages.get(target) != file {
+        events.found.has(file)
+          or events.is_renamed_after(Stop { address, event: events.start_of_round(now) })
+      }
+    }
+  }
+}
+
+// The harm of a missed move is that old links break. So a page whose file turns up at a new address
+// is followed to that file, even if every event was lost.
+pub proof fn same_file_is_a_move(
+  before: Site,
+  tree: Tree,
+  events: Journal,
+  now: Moment,
+  max_gap: Duration,
+) {
+  claim if before.settled(tree, events, now, max_gap) returns after {
+    every address, file in before.tree.pages {
+      every new_address, new_file in tree.pages {
+        if new_file == file
+            and not before.tree.pages.has(new_address)
+            and not tree.pages.has(address) {
+          after.moved.get(address) is some(target) and tree.pages.get(target) == file
+        }
+      }
+    }
+  }
 }
 
 // All that can prove a move. How alike two names or two files are is no part of it.
