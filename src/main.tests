@@ -227,6 +227,27 @@ test "a page that's back within --gap was being saved, and one that's back later
   })
 }
 
+test "a save that's within --gap keeps its redirects, however late the site next settles" {
+  removed_at = each(7..12)
+  stays_busy = each(true, false)
+  with_site(() => {
+    _ = start_watcher("--gap 1500ms")
+    move("about.html", "company.html")
+    miss("/about.html")
+    wait(a_while)
+
+    // The site is settled anyway after ten busy seconds, which may be in the middle of the save.
+    for second in 0..(if stays_busy { 25 } else { removed_at + 2 }) {
+      on_machine(() => io.save("site/ticker.json", "{second}"))
+      if second == removed_at { on_machine(() => io.remove("site/company.html")) }
+      if second == removed_at + 1 { on_machine(() => io.save("site/company.html", "rewritten")) }
+      wait(1s)
+    }
+
+    expect settled_table() == "/about.html /company.html\n"
+  })
+}
+
 test "a change counts once the site has been quiet for --settle, and no sooner" {
   (option, settle) = each(("--settle 800ms", 800ms), ("", 2s), ("--settle 20s", 20s))
   with_site(() => {

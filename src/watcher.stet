@@ -36,6 +36,7 @@ type Watcher {
   gaps: Gaps,
   journal: Journal = Journal.new(),
   unsettled: Unsettled? = none,
+  next_look: MonotonicTime,  // A look at the site that fails isn't tried again at once.
   next_read: MonotonicTime,
   // The files that are out of date, and when each may next be saved.
   stale: Set<Output> = Set(),
@@ -54,14 +55,8 @@ type Watcher {
 type Unsettled { first_change: MonotonicTime, last_change: MonotonicTime }
 type Output = site | reading | redirects
 
-// Runs until a signal arrives. Returns whether all that it had seen by then was saved.
-pub fn run(
-  options: Options,
-  store: Store,
-  take follower: Follower,
-  signals: sockets.SignalQueue,
-) -> Bool {
-  var watcher = Watcher {
+fn Watcher.new(options: Options, store: Store, take follower: Follower) -> Watcher {
+  Watcher {
     options,
     store,
     site: store.load_site() else Site.empty(),
@@ -69,9 +64,20 @@ pub fn run(
     events: TreeEvents.new(options.site),
     follower,
     gaps: Gaps.new(options.max_gap),
+    next_look: Clock.monotonic(),
     next_read: Clock.monotonic(),
     stale: Set.of(Output.all),
   }
+}
+
+// Runs until a signal arrives. Returns whether all that it had seen by then was saved.
+pub fn run(
+  options: Options,
+  store: Store,
+  take follower: Follower,
+  signals: sockets.SignalQueue,
+) -> Bool {
+  var watcher = Watcher.new(options, store, follower)
 
   // The watch begins before the first look, so that nothing can change unseen between the two.
   watcher.take_events(tick)
@@ -157,29 +163,34 @@ fn Watcher.identify(edit self, address: Str) {
 fn Watcher.is_time_to_settle(self) -> Bool {
   changes = @unsettled else return false
   now = Clock.monotonic()
+  if now < @next_look { return false }
   now - changes.last_change >= @options.settle
     or now - changes.first_change >= @options.settle * patience
 }
 
 fn Watcher.settle(edit self) {
   tree = scan.look(@options.site, @site.tree, @journal.touched)
-  now = Clock.now()
-  settled = @site.settled(tree, @journal, now, @options.max_gap)
+
+  // A round is dated by its last change, but a missing page may have been back since its first. The
+  // time that a busy site takes to settle mustn't turn a save into a deletion.
+  quiet_for = @unsettled.map(changes => Clock.monotonic() - changes.last_change) else 0s
+  busy_for = @unsettled.map(changes => changes.last_change - changes.first_change) else 0s
+  (changed_at, max_gap) = (Clock.now() - quiet_for, @options.max_gap + busy_for)
+  settled = @site.settled(tree, @journal, changed_at, max_gap)
   if settled != @site {
     @site = settled
     @stale.extend([:site, :redirects])
   }
 
   @unsettled = none
-  @journal.end_round(now, @options.max_gap)
-  @gaps.forget_old(now)
+  @journal.end_round(changed_at, max_gap)
+  @gaps.forget_old(changed_at)
 }
 
 fn Watcher.try_to_settle(edit self) {
   @settle() catch e {
     @complaints.add("can't look at the site: {e}")
-    now = Clock.monotonic()
-    @unsettled = Unsettled { first_change: now, last_change: now }
+    @next_look = Clock.monotonic() + @options.settle
   }
 }
 

@@ -1,0 +1,48 @@
+// These tests drive the loop by hand, for failures that main.tests can't aim at one call.
+import io
+import system { Disks, FakeDisk, FakeLog }
+import unix { FakeWatch }
+
+with Fs, Disk, Disks, FileInfo, FileControl = FakeDisk.new(),
+  Watch = FakeWatch.new(),
+  Log = FakeLog.new()
+
+fn Watcher.run_for(edit self, time: Duration) {
+  until = Clock.monotonic() + time
+  while Clock.monotonic() < until { @round() }
+}
+
+// Returns a watcher that has seen /a move to /b.
+fn after_a_move() -> Watcher {
+  for folder in ["site", "logs", "state"] { io.make_folders("./{folder}") }
+  io.save("site/a", "story")
+  options = Options { site: "site", settle: 1s, max_gap: 5s }
+  var watcher = Watcher.new(options, Store.at("state"), Follower.new("logs", "access.log"))
+  watcher.run_for(2s)
+  io.rename("site/a", "site/b")
+  watcher.run_for(2s)
+  watcher
+}
+
+test "a look that keeps failing is tried again now and then, and doesn't lengthen a save" {
+  var watcher = after_a_move()
+  io.remove("site/b")
+  watcher.run_for(2s)
+  expect watcher.site.deleted.has("/a")
+
+  io.save("site/b", "rewritten")
+  for _ in 0..10 { FileInfo.id_of.answer_next(:failed(:other)) }
+  watcher.run_for(9s)
+  expect watcher.site.deleted.has("/a") and Log.lines.any(line => line.contains("can't look"))
+  watcher.run_for(9s)
+  expect watcher.site.moved.get("/a") == "/b"
+}
+
+test "a watcher that can't look at its last changes doesn't say that all was saved" {
+  var watcher = after_a_move()
+  io.rename("site/b", "site/c")
+  watcher.take_events(tick)
+  FileInfo.id_of.answer_next(:failed(:other))
+  expect not watcher.finish()
+  expect watcher.finish() and watcher.store.load_site()?.moved.get("/a") == "/c"
+}
