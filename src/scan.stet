@@ -13,12 +13,42 @@ pub fn look(top: Path, known: Tree, touched: Set<Address>) -> Tree {
   }
 
   var found = Tree {}, unreadable = Set<Address>()
-  var waiting = touched.keys().filter(place => {
+  places = touched.keys().filter(place => {
     not addresses.with_folders(place)[1..].any(above => touched.has(above))
   })
 
+  visit_all(folder, places, edit found, edit unreadable)
+
+  // A file can turn up before the event for its leaving has been read. If it stayed at its old
+  // address too, it would pass for a hard link, and the move for a deletion.
+  arrived = site.arrivals(known, found)
+  var doubted = List<Address>()
+  for address, file in known.pages {
+    if not is_unchecked(address, touched, unreadable) { continue }
+    if arrived.has(file) { doubted.push(address) } else { found.pages[address] = file }
+  }
+
+  visit_all(folder, doubted, edit found, edit unreadable)
+  for address in doubted {
+    if addresses.is_within(address, unreadable) { found.pages[address] = known.pages[address] }
+  }
+
+  for address in known.links {
+    if is_unchecked(address, touched, unreadable) { found.links.add(address) }
+  }
+
+  found
+}
+
+fn visit_all(
+  top: io.Folder,
+  take places: List<Address>,
+  edit found: Tree,
+  edit unreadable: Set<Address>,
+) {
+  var waiting = places
   while waiting.pop() is some(address) {
-    visit(folder, address, edit found, edit waiting) catch e {
+    visit(top, address, edit found, edit waiting) catch e {
       match e.reason {
         // It was removed or replaced a moment ago.
         :missing | :not_folder | :is_folder | :not_file | :link => {}
@@ -30,17 +60,6 @@ pub fn look(top: Path, known: Tree, touched: Set<Address>) -> Tree {
       }
     }
   }
-
-  // Being unable to see a page doesn't show that it was deleted.
-  for address, file in known.pages {
-    if is_unchecked(address, touched, unreadable) { found.pages[address] = file }
-  }
-
-  for address in known.links {
-    if is_unchecked(address, touched, unreadable) { found.links.add(address) }
-  }
-
-  found
 }
 
 // Returns none if there's no longer a file at this address.
@@ -51,6 +70,7 @@ pub fn file_at(top: Path, address: Str) -> FileId? {
   if stat.kind is :file { identify(folder, path, stat) } else { none }
 }
 
+// Being unable to see a page doesn't show that it was deleted.
 fn is_unchecked(address: Str, touched: Set<Address>, unreadable: Set<Address>) -> Bool {
   not addresses.is_within(address, touched) or addresses.is_within(address, unreadable)
 }

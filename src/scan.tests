@@ -26,6 +26,24 @@ test "only the touched places are looked at again" {
   expect tree.pages["/archive/b"] == known.pages["/news/b"]
 }
 
+// Otherwise the file would be at both addresses for one round, and the next would take it for a
+// deleted page that had a hard link.
+test "a page that's found elsewhere isn't kept at its old address, even before that's touched" {
+  known = look_at(Tree {}, [addresses.top])
+  io.make_folders("site/fresh")
+  io.rename("site/news/b", "site/fresh/b")
+  expect look_at(known, ["/fresh"]).listed() == "/a%20b.html /fresh/b"
+}
+
+test "but a page that gets a hard link has both addresses, even if the first can't be read" {
+  known = look_at(Tree {}, [addresses.top])
+  file_details.make_hard_link("site/news/b", "site/twin")
+  if each(true, false) { file_details.chmod("site/news", 0) }
+  tree = look_at(known, ["/twin"])
+  expect tree.listed() == "/a%20b.html /news/b /twin"
+  expect tree.pages["/news/b"] == known.pages["/news/b"]
+}
+
 test "a link is noted and not followed" {
   file_details.make_symlink("news", "site/latest")
   tree = look_at(Tree {}, ["/latest", "/latest/b"])

@@ -166,7 +166,7 @@ type Evidence {
   claim identical(@events, @round.events) and @now == @round.now and @max_gap == @round.max_gap
   claim are_arrivals(@arrivals, @round.before.tree, @round.tree)
 
-spec fn are_arrivals(arrived: Map<FileId, Address>, before: Tree, after: Tree) -> Bool {
+pub spec fn are_arrivals(arrived: Map<FileId, Address>, before: Tree, after: Tree) -> Bool {
   (every file, address in arrived {
     after.pages.get(address) == file and before.pages.get(address) != file
   })
@@ -184,7 +184,7 @@ spec fn Round.proves(self, site: Site) -> Bool {
 }
 
 // The files that are at an address where they weren't before.
-fn arrivals(before: Tree, after: Tree) -> Map<FileId, Address> {
+pub fn arrivals(before: Tree, after: Tree) -> Map<FileId, Address> {
   claim are_arrivals(result, before, after)
 
   var arrived = Map<FileId, Address>()
