@@ -137,7 +137,7 @@ pub fn Journal.end_round(edit self, now: Moment, keep_for: Duration) {
   }
 
   @earlier_rounds[now] = @round_start
-  @earlier_rounds.retain((settled_at, _) => now - settled_at <= keep_for)
+  @earlier_rounds.retain((settled_at, _) => (now - settled_at).abs() <= keep_for)
   oldest = @earlier_rounds.values().min() else @event_count
   for _, edit renames in @renames { renames.retain(rename => rename.event > oldest) }
   @renames.retain((_, renames) => not renames.is_empty())

@@ -39,7 +39,7 @@ test "halves of different renames aren't joined" {
 test "a round's renames are kept for a while after it, and don't apply to later pages" {
   var journal = Journal.new()
   journal.rename("a", "b")
-  (first, second) = (Moment.epoch(), Moment.epoch() + 61s)
+  (first, second) = (Moment.epoch(), Moment.epoch() + each(61s, -61s))
   journal.end_round(first, 1m)
   expect journal.touched.is_empty()
   expect journal.trail(Stop { address: "/a", event: journal.start_of_round(first) }, _ => true).size

@@ -17,7 +17,9 @@ spec fn Round.lately_meant(self, address: Str, page: Sighting) -> Bool {
   @before.led_to.get(address) is some(pages) and pages.has(page) and @is_recent(page)
 }
 
-spec fn Round.is_recent(self, page: Sighting) -> Bool { @now - page.at <= @max_gap }
+spec fn Round.is_recent(self, page: Sighting) -> Bool {
+  @now - page.at <= @max_gap and page.at - @now <= @max_gap
+}
 
 spec fn Round.start(self, page: Sighting) -> Stop {
   Stop { address: page.address, event: @events.start_of_round(page.at) }

@@ -215,7 +215,10 @@ fn Evidence.locate(self, last: Sighting, tree: Tree) -> Address? {
   try (onward.last() else trail.last())
 }
 
-fn Evidence.is_recent(self, sighting: Sighting) -> Bool { @now - sighting.at <= @max_gap }
+fn Evidence.is_recent(self, sighting: Sighting) -> Bool {
+  // If the clock has been set back, a sighting can seem to be far in the future.
+  (@now - sighting.at).abs() <= @max_gap
+}
 
 fn Evidence.trail(self, last: Sighting, tree: Tree) -> List<Address> {
   @trail_from(Stop { address: last.address, event: @events.start_of_round(last.at) }, tree)

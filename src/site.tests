@@ -198,7 +198,8 @@ test "a new file in a deleted page's place continues it only after a brief gap" 
   desk.settle()
   expect desk.moves() == "" and desk.site.deleted["/a"].address == "/b"
 
-  (gap, expected) = each((60s, "/a>/b"), (61s, ""))
+  // The clock may have been set back since, by a little or because it was far in the future.
+  (gap, expected) = each((60s, "/a>/b"), (61s, ""), (-1s, "/a>/b"), (-1000h, ""))
   desk.now = desk.site.deleted["/a"].at + gap
   desk.create("b")
   desk.settle()
