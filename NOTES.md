@@ -25,7 +25,7 @@
 - On a disk that doesn't record creation times, a file is known by its inode, size and modification time.
 - The pages in a folder that can't be read are taken to be unchanged, with a warning. While the site's own folder is missing, it has no pages.
 - Changes that another machine makes on a network disk aren't reported by Linux, so they're only noticed at the next start.
-- The first run counts all that's in the log. Rotated logs are read too if they're beside it, uncompressed, and named with a number or a date after the log's own name. Lines that are rotated and compressed while the watcher is down aren't counted.
+- The first run counts all that's in the log. Rotated logs are read too if they're beside it, uncompressed, and named with a number or a date after the log's own name. Lines that are rotated and compressed while the watcher is down aren't counted. While the log itself can't be read, the rotated ones wait too.
 - Counts and redirects never expire. Ties in the report are in order of address.
 - A typo is at most two slips from a page's address or an old address, and fewer for a short one. Case, a missing `.html` and trailing punctuation aren't slips.
 - The watcher logs a failure to save, to read the log or to look at the site, and tries again. It stops if it can't watch the tree, and won't start on a damaged state file, beside another watcher of the same state, or with the state inside the site.

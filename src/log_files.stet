@@ -39,7 +39,8 @@ fn is_rotation_of(log: Str, name: Str) -> Bool {
 }
 
 // Passes on some of the whole lines that `cursors` haven't covered, and advances those. Returns
-// whether any advanced. A file that can't be read is reported, and doesn't hold up the others.
+// whether any advanced. A file that can't be read is reported. A rotated one doesn't hold up the
+// others, but they all wait for the log itself.
 pub fn Follower.read(
   edit self,
   edit cursors: List<Cursor>,
@@ -53,7 +54,11 @@ pub fn Follower.read(
     []
   }
 
-  @hold_current(now) catch e { on_failure(e) }
+  var has_failed = false
+  @hold_current(now) catch e {
+    has_failed = true
+    on_failure(e)
+  }
 
   role: Role = if @has_started {
     :watched
@@ -61,9 +66,9 @@ pub fn Follower.read(
     :resumed(rotated.map(entry => entry.stat.inode))
   }
 
-  @has_started = true
   for _, edit held in @held {
     if read_chunk(held.file, role, edit cursors, each_line) catch e {
+      has_failed = true
       on_failure(e)
       false
     } {
@@ -71,7 +76,14 @@ pub fn Follower.read(
     }
   }
 
+  // Only the first read matches the log with a cursor from before the start, so one that fails is
+  // begun again.
+  if has_failed and not @has_started { @held.clear() } else { @has_started = true }
   @held.retain((_, held) => now - held.last_active < linger)
+
+  // A rotated file may be a copy of the log. If it were read first, it would get a cursor of its
+  // own, and its lines would be counted again when the log is read.
+  if has_failed { return cursors != before }
   for entry in rotated {
     _ = (@open(entry.name)
         .map(file => read_chunk(file, :rotated, edit cursors, each_line))) catch e {

@@ -30,6 +30,17 @@ fn Rig.read(edit self) {
   while @follower.read(edit @cursors, line => @seen.push(line.utf8_lossy()), e => panic("{e}")) {}
 }
 
+// Enough calls on the disk to read the log and a rotated file or two.
+const max_calls = 24
+
+type Call = Int where 0 <= it <= max_calls
+
+fn Rig.read_with_failure(edit self, call: Call) {
+  Fs.failing_calls = [call]
+  _ = @follower.read(edit @cursors, line => @seen.push(line.utf8_lossy()), _ => {})
+  Fs.failing_calls = []
+}
+
 fn Rig.restart(edit self) { @follower = Follower.new("logs", "access.log") }
 fn Rig.reopen(edit self) { @output = io.open_to_write(log) }
 fn Rig.has_seen_each_once(self) -> Bool { @seen.sorted() == @written.sorted() }
@@ -88,6 +99,44 @@ test "a log that has moved to another disk, or lost its end, isn't read again" {
   expect rig.has_seen_each_once()
 }
 
+test "nor is it if the watcher's first read of it fails" {
+  var rig = Rig.new()
+  rig.write("a b")
+  rig.read()
+  if each(true, false) { io.save(log, "a\nb\n") } else { rig.output.resize(2) }
+  rig.reopen()
+  rig.restart()
+  rig.read_with_failure(each(0..=max_calls))
+  rig.read()
+  rig.write("c")
+  rig.read()
+  expect rig.has_seen_each_once()
+}
+
+test "a copy that's being made isn't counted beside its original, whichever read fails" {
+  var rig = Rig.new()
+  if each(true, false) { rig.read() }
+  rig.write("a b")
+  io.save(rotated_log, "a\n")
+  rig.read_with_failure(each(0..=max_calls))
+  rig.read()
+  expect rig.has_seen_each_once()
+}
+
+test "a rotated file that can't be read doesn't hold up the others" {
+  var rig = Rig.new(), failures = 0
+  io.save(rotated_log, "private\n")
+  io.save("logs/access.log.2", "older\n")
+  rig.write("a")
+  file_details.chmod(rotated_log, 0)
+  _ = rig.follower.read(
+    edit rig.cursors,
+    line => rig.seen.push(line.utf8_lossy()),
+    _ => failures += 1,
+  )
+  expect rig.seen == ["a", "older"] and failures == 1
+}
+
 test "a line that's longer than a chunk doesn't block the ones after it" {
   var rig = Rig.new()
   rig.write("{"x".repeat(chunk_bytes + 2)} next")
@@ -100,7 +149,7 @@ test "another log in the same folder is left alone" {
   expect not is_rotation_of("access.log", each("access.log", "access.log2", "access.log.api"))
 }
 
-type Step = write | read | restart | rename | reopen | copy_half | copy_and_empty
+type Step = write | read | fail_call(Call) | restart | rename | reopen | copy_half | copy_and_empty
 
 test "each line is read once, however the log is rotated" (steps: List<Step>) {
   var rig = Rig.new(), is_open_by_name = true, generation = 0
@@ -109,6 +158,7 @@ test "each line is read once, however the log is rotated" (steps: List<Step>) {
     match step {
       :write => rig.write("line-{number}")
       :read => rig.read()
+      :fail_call(call) => rig.read_with_failure(call)
       :restart => rig.restart()
       :reopen => {
         rig.reopen()
