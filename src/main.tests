@@ -308,3 +308,122 @@ test "running out of watches stops the watcher, which says what to raise" {
     expect result.exit_code == 1 and result.stderr.contains("fs.inotify.max_user_watches")
   })
 }
+
+type Folder = news | archive | old
+type Name = story | index
+data Place { folder: Folder, name: Name }
+
+fn Place.path(self) -> Text { "{@folder}/{@name}.html" }
+
+// The ways that a reader may ask for the page here. The first is the one that redirects lead to.
+fn Place.spellings(self) -> List<Text> {
+  if @name is :index { ["/{@folder}/", "/{@folder}", "/{@path()}"] } else { ["/{@path()}"] }
+}
+
+type Step =
+  | write(Place)
+  | delete(Place)
+  | move_page(Place, Place)
+  | move_folder(Folder, Folder)
+  | request(Place)
+
+data Action { step: Step, is_watcher_down: Bool }
+type Actions = List<Action> where it.size <= 12
+
+// The model knows which article is which. It's written from the spec, and shares no code with main.
+type Newsroom {
+  articles: Map<Place, Int> = Map(),
+  meant: Map<Place, Int> = Map(),  // The last article that was at each place.
+  hits: Map<Place, Int> = Map(),
+  article_count: Int = 0,
+}
+
+fn Newsroom.put(edit self, place: Place, article: Int) {
+  @articles[place] = article
+  @meant[place] = article
+}
+
+fn Newsroom.carry(edit self, source: Place, target: Place) {
+  if @articles.swap_remove(source) is some(article) { @put(target, article) }
+}
+
+// Takes the step both on the machine and in the model, unless it makes no sense there.
+fn Newsroom.act(edit self, step: Step) {
+  match step {
+    :write(place) => {
+      on_machine(() => {
+        io.make_folders("site/{place.folder.name}")
+        io.save("site/{place.folder.name}/{place.name.name}.html", "text")
+      })
+
+      @article_count += 1
+      if not @articles.has(place) { @put(place, @article_count) }
+    }
+    :delete(place) => if @articles.swap_remove(place) is not none {
+      on_machine(() => io.remove("site/{place.folder.name}/{place.name.name}.html"))
+    }
+    :move_page(source, target) => if @articles.has(source) and not @articles.has(target) {
+      on_machine(() => io.make_folders("site/{target.folder.name}"))
+      move(source.path(), target.path())
+      @carry(source, target)
+    }
+    :move_folder(source, target) => if @has_pages_in(source) and not @has_pages_in(target) {
+      move(source.name, target.name)
+      for name in Name.all {
+        @carry(Place { folder: source, name }, Place { folder: target, name })
+      }
+    }
+    :request(place) => {
+      miss(place.spellings().join(" "))
+      @hits.increment(place)
+    }
+  }
+}
+
+fn Newsroom.has_pages_in(self, folder: Folder) -> Bool {
+  @articles.any((place, _) => place.folder == folder)
+}
+
+fn Newsroom.expect_outputs(self) {
+  var redirects = List<Text>(), rows = List<(Int, Text, Str)>()
+  for place, hits in @hits {
+    home = @articles.keys().filter(each => @articles.get(each) == @meant.get(place))
+    for address in place.spellings() {
+      match home {
+        [page] if page != place => redirects.push("{address} {page.spellings()[0]}\n")
+        [_] => rows.push((-hits, address, "exists"))
+        else => rows.push((-hits, address, if @meant.has(place) { "deleted" } else { "unknown" }))
+      }
+    }
+  }
+
+  expect settled_table() == redirects.sorted().join("")
+
+  // Whether a failure was near a save, or its address is like another, is left to other tests.
+  report = settled_report().replace("saving", "exists").replace("typo", "unknown")
+  expect report == rows.sorted().map(row => "{-row.0} {row.2} {row.1}").join(", ")
+}
+
+test "the table and the report agree with a model of the newsroom" (actions: Actions) {
+  with_site(() => {
+    var newsroom = Newsroom {}
+    for name in Name.all {
+      newsroom.act(:write(Place { folder: :archive, name }))
+      newsroom.act(:write(Place { folder: :old, name }))
+      newsroom.act(:request(Place { folder: :archive, name }))
+    }
+
+    on_machine(() => io.remove_tree("site/news"))
+    var process = start_watcher("--gap 3s")
+    for action in actions {
+      if action.is_watcher_down {
+        process.signal(:kill)
+        _ = process.wait_for_exit(a_while)
+      }
+
+      newsroom.act(action.step)
+      if action.is_watcher_down { process = start_watcher("--gap 3s") }
+      newsroom.expect_outputs()
+    }
+  })
+}
