@@ -34,5 +34,6 @@ test "an address is within its folders, and not within one that only begins alik
 
 test "backups and hidden files aren't pages" {
   expect is_scratch(each(".git", "news/.a.html.swp", "a.html~", "news.old", "news/#a.html#"))
+  expect is_scratch("a.html" + each(".bak", ".orig", ".part", ".swp", ".tmp"))
   expect not is_scratch(each("a.html", "news/old", "news/bak.html"))
 }

@@ -54,7 +54,7 @@ test "a round's renames are kept for a while after it, and don't apply to later 
 
 test "after lost events, the whole tree is looked at again" {
   var journal = Journal.new()
-  journal.record(unix.Change { id: -1, kind: :events_lost })
+  journal.record(unix.Change { id: -1, kind: each(:events_lost, :watch_ended), name: "news".bytes })
   expect addresses.is_within("/any/page", journal.touched)
 }
 
@@ -68,4 +68,17 @@ test "nor does a deleted file whose folders are each renamed, from the deepest u
   var journal = Journal.new()
   for above in folders { journal.rename(above + "d", above + "e") }
   expect journal.trail(Stop { address: "/" + "d/".repeat(40) + "page", event: 0 }, _ => false) == []
+}
+
+test "a file that leaves a folder doesn't follow that folder's later rename" {
+  renames = [("news/a", "b"), ("news", "archive")]
+  expect trail_of("/news/a", renames, ["/b", "/archive/a"]) == "/news/a /b"
+}
+
+test "a rename's halves are joined even if a round ends between them" {
+  var journal = Journal.new()
+  journal.record(unix.Change { id: 1, kind: :moved_away, move_id: 1, name: "a".bytes })
+  journal.end_round(Moment.epoch(), 1m)
+  journal.record(unix.Change { id: 1, kind: :moved_here, move_id: 1, name: "b".bytes })
+  expect journal.trail(Stop { address: "/a", event: 0 }, page => page == "/b") == ["/a", "/b"]
 }

@@ -1,4 +1,5 @@
 // These tests run the real main on a simulated machine. The scripts in test/ use a real kernel.
+import file_details
 import io
 import zone
 import server/scenarios {
@@ -106,12 +107,41 @@ test "a page that's moved into a brand-new folder and then rewritten is followed
   })
 }
 
+test "a page that's moved and then saved slowly is followed" {
+  with_site(() => {
+    _ = start_watcher()
+    move("about.html", "company.html")
+    on_machine(() => io.remove("site/company.html"))
+    wait(a_while)
+
+    // Another change settles while the page is still away.
+    on_machine(() => io.save("site/ticker.json", ""))
+    wait(a_while)
+    on_machine(() => io.save("site/company.html", "rewritten"))
+    miss("/about.html")
+    expect settled_table() == "/about.html /company.html\n"
+  })
+}
+
+test "a folder that becomes readable is looked at, and watched from then on" {
+  with_site(() => {
+    on_machine(() => file_details.chmod("site/news", 0))
+    _ = start_watcher()
+    on_machine(() => file_details.chmod("site/news", 0o755))
+    wait(a_while)
+    move("news/merger.html", "news/deal.html")
+    miss("/news/merger.html")
+    expect settled_table() == "/news/merger.html /news/deal.html\n"
+  })
+}
+
 test "a site that's never quiet still gets its redirects" {
   with_site(() => {
     _ = start_watcher()
     move("about.html", "company.html")
     miss("/about.html")
     for second in 0..12 {
+      if second < 10 { expect read_file("state/redirects.txt") == "" }
       on_machine(() => io.save("site/ticker.json", "{second}"))
       wait(1s)
     }

@@ -66,6 +66,7 @@ test "a failing disk isn't taken for an empty site" {
 test "a site whose folder is gone has no pages" {
   known = look_at(Tree {}, [addresses.top])
   io.remove_tree("site")
+  if each(true, false) { io.save("site", "a file") }
   expect look_at(known, [addresses.top]) == Tree {}
 }
 

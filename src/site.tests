@@ -227,6 +227,58 @@ test "a hard link that was there all along isn't where a page went" {
   expect desk.moves() == "/a>/b"
 }
 
+test "of the addresses that a lost page had, the latest is the one that a save continues" {
+  var desk = desk_with(["old"])
+  for (source, target) in [("old", "a"), ("a", "b"), ("b", "aside")] {
+    desk.rename(source, target)
+    if source != "old" { desk.create(source) }
+    desk.settle()
+  }
+
+  _ = desk.remove("aside")
+  desk.settle()
+  expect desk.site.moved["/old"] == "/b"
+}
+
+// The kernel reports only the first half of such a move.
+fn Desk.move_into_new_folder(edit self, source: Str, target: Str) {
+  file = @remove(source)
+  @disk.pages["/{target}"] = file
+  @events.record_find("/{target}", file)
+}
+
+test "a page that's found in a new folder is followed there, and not to its successor" {
+  var desk = desk_with(["old"])
+  desk.rename("old", "a")
+  desk.settle()
+  desk.move_into_new_folder("a", "new/a")
+  desk.save("new/a", each(SaveStyle.all))
+  desk.create("a")
+  desk.settle()
+  expect desk.site.moved["/old"] == "/new/a" and not desk.site.moved.has("/a")
+}
+
+test "a page that was found in a new folder and deleted doesn't hand its readers over later" {
+  var desk = desk_with(["a"])
+  desk.move_into_new_folder("a", "new/a")
+  _ = desk.remove("new/a")
+  desk.settle()
+  desk.now += 1h
+  desk.create("new/a")
+  desk.settle()
+  expect desk.moves() == ""
+}
+
+test "an address that a page passed through doesn't lead to the page that took its place" {
+  var desk = desk_with(["a"])
+  desk.rename("a", "b")
+  desk.rename("b", "c")
+  desk.move_into_new_folder("c", "new/c")
+  desk.create("c")
+  desk.settle()
+  expect desk.site.moved["/a"] == "/new/c" and desk.site.moved.get("/b") != "/c"
+}
+
 type Name = a | b | c | d
 type Step = create(Name) | rename(Name, Name) | save(Name, SaveStyle) | delete(Name) | settle
 

@@ -62,3 +62,58 @@ test "a folder that leaves the site is no longer watched" {
   _ = events.drain()
   expect Watch.remove.calls.size == 1
 }
+
+// The fake kernel hands over its whole queue at once, but a real one's read can end anywhere.
+fn TreeEvents.split_next_read(edit self, at: Size) {
+  session = @session else panic("the watch has started")
+  :ok(queued) = Watch.read(session.kernel) else panic("there are changes")
+  for part in [queued.first_items(at), queued[min(at, queued.size)..]] {
+    if not part.is_empty() { Watch.read.answer_next(:ok(part)) }
+  }
+}
+
+fn names_of(changes: [unix.Change]) -> Text {
+  changes.map(change => change.name.utf8_lossy()).join(" ")
+}
+
+test "a renamed folder stays watched, wherever a read ends, and its files aren't new" {
+  io.make_folders("site/news")
+  io.save("site/news/a", "")
+  var events = started()
+  io.rename("site/news", "site/archive")
+  io.rename("site/archive/a", "site/archive/b")
+  events.split_next_read(each(1..5))
+  changes = events.drain()
+  expect names_of(changes.filter(change => change.move_id != 0))
+    == "news archive archive/a archive/b"
+  expect not changes.any(change => change.kind is :created) and Watch.remove never called
+}
+
+test "so does one that moves into a brand-new folder" {
+  var events = started()
+  io.make_folders("site/2027")
+  io.rename("site/news", "site/2027/news")
+  events.split_next_read(each(1..4))
+  _ = events.drain()
+  io.make_folders("site/2027/news/01")
+  expect names_of(events.drain()) == "2027/news/01"
+}
+
+test "backups and hidden folders aren't reported when their folder arrives, or afterward" {
+  io.make_folders("outside/.git")
+  for name in ["a", "a~"] { io.save("outside/{name}", "") }
+  var events = started()
+  io.rename("outside", "site/press")
+  expect names_of(events.drain()) == "press press/a"
+  io.make_folders("site/press/.git/objects")
+  expect events.drain().is_empty()
+}
+
+test "a loss of events is passed on, and a folder that was made meanwhile is watched" {
+  var events = started()
+  io.make_folders("site/unseen")
+  Watch.read.answer_next(each(:ok([events_lost]), :malformed))
+  expect events.next(1s).has(events_lost)
+  io.make_folders("site/unseen/01")
+  expect names_of(events.drain()) == "unseen/01"
+}
