@@ -1,4 +1,5 @@
 import system { FakeDisk }
+import tasks
 
 with Fs, Disk, FileInfo, FileControl = FakeDisk.new()
 
@@ -66,6 +67,29 @@ test "the last lines of a log that's compressed and removed at once are still re
   rig.write("c")
   rig.read()
   expect rig.has_seen_each_once()
+}
+
+test "a log that was moved out of sight is read for as long as the server writes to it" {
+  var rig = Rig.new()
+  rig.read()
+  io.rename(log, "elsewhere")
+  for number in 0..4 {
+    _ = tasks.sleep(50s)
+    rig.read()
+    rig.write("line-{number}")
+    rig.read()
+  }
+
+  expect rig.has_seen_each_once()
+}
+
+test "the log may be a link to another folder" {
+  io.make_folders("logs")
+  io.save("elsewhere", "a\n")
+  file_details.make_symlink("../elsewhere", log)
+  var follower = Follower.new("logs", "access.log"), cursors = List<Cursor>(), count = 0
+  _ = follower.read(edit cursors, _ => count += 1, e => panic("{e}"))
+  expect count == 1
 }
 
 test "a new generation that begins like the last one is read from its start" {

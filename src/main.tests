@@ -33,7 +33,7 @@ fn start_watcher(options: Str = "") -> HostProcess {
 }
 
 fn stop(process: HostProcess) {
-  process.signal(:term)
+  process.signal(each(:term, :int, :hup))
   expect process.wait_for_exit(a_while) == 0
 }
 
@@ -157,8 +157,22 @@ test "a full disk is complained of, and the table is saved once there's room" {
     miss("/about.html")
     set_disk_fault(:full)
     expect settled_table() == "" and process.stderr().contains("can't save")
+    complaints = process.stderr()
+    wait(30s)
+    expect process.stderr() == complaints
     set_disk_fault(:ok)
     expect settled_table() == "/about.html /company.html\n"
+  })
+}
+
+test "a stop that can't save the last changes says so" {
+  with_site(() => {
+    process = start_watcher()
+    move("about.html", "company.html")
+    set_disk_fault(:full)
+    process.signal(:term)
+    expect process.wait_for_exit(a_while) == 1
+    expect process.stderr().contains("stopped before the latest changes were saved")
   })
 }
 
@@ -297,6 +311,19 @@ test "--top keeps the addresses that are hit most" {
     _ = start_watcher()
     miss("/x /y /y /z /z /z")
     expect settled_report("--top 2") == "3 unknown /z, 2 unknown /y"
+    miss(List.filled_by(60, number => "/probe-{number}").join(" "))
+    expect settled_report().count("unknown") == 50
+  })
+}
+
+test "a log that comes later is read, and a line in another format is skipped with a warning" {
+  with_site(() => {
+    on_machine(() => io.remove("logs/access.log"))
+    process = start_watcher()
+    on_machine(() => io.append_lines("logs/access.log", "nonsense\n"))
+    miss("/wp-admin")
+    expect settled_report() == "1 unknown /wp-admin"
+    expect process.stderr().contains("skipping log lines")
   })
 }
 
@@ -325,8 +352,37 @@ test "a power cut at any moment loses no move, and counts no request twice" {
     miss("/about.html /wp-admin")
     wait(200ms * each(0..15))
     power_loss()
+
+    // The server goes on using the table while the watcher is down.
+    table = read_file("state/redirects.txt")
+    expect table == "" or table == "/about.html /company.html\n"
     _ = start_watcher()
     expect settled_report() == "1 unknown /wp-admin"
+    expect settled_table() == "/about.html /company.html\n"
+  })
+}
+
+test "a table that was published outlasts a power cut" {
+  with_site(() => {
+    _ = start_watcher()
+    move("about.html", "company.html")
+    miss("/about.html")
+    published = settled_table()
+    power_loss()
+    expect published != "" and read_file("state/redirects.txt") == published
+  })
+}
+
+test "a watcher that has to stop keeps the moves that only it has seen" {
+  with_site(() => {
+    process = start_watcher()
+    move("about.html", "company.html")
+    on_machine(() => io.save("site/company.html", "rewritten"))
+    miss("/about.html")
+    wait(500ms)
+    main_host().edit_disk((edit disk) => disk.max_watches = 1)
+    on_machine(() => io.make_folders("site/more"))
+    expect process.wait_for_exit(a_while) == 1
     expect settled_table() == "/about.html /company.html\n"
   })
 }
