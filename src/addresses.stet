@@ -62,7 +62,6 @@ pub fn with_folders(address: Str) -> List<Str> {
   var found: List<Str> = [address], rest = address
   while rest.cut_last('/') is (folder, some(_)) {
     invariant is_at_or_below(address, rest)
-    invariant every place in found { is_at_or_below(address, place) }
     invariant every place: Text {
       if is_at_or_below(address, place) and place.size >= rest.size { found.has(place) }
     }

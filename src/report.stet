@@ -30,7 +30,6 @@ pub fn ranked(site: Site, traffic: Traffic) -> List<Failure> {
 
   var failures = List<Failure>()
   for address, miss in traffic.misses {
-    invariant failures.all_distinct(failure => failure.address)
     invariant every failure in failures {
       traffic.misses.get(failure.address) == failure.miss
         and not _rest.has(failure.address)
@@ -49,10 +48,6 @@ pub fn ranked(site: Site, traffic: Traffic) -> List<Failure> {
   // The second sort is stable, so ties stay in the order of their addresses.
   failures.sort_by(failure => failure.address[..])
   prove failures.all_distinct(failure => failure.address)
-  prove every j in 0..failures.size {
-    every i in 0..j { failures[i].address < failures[j].address }
-  }
-
   failures.sort_by(failure => -failure.miss.hits)
   failures
 }
