@@ -125,13 +125,15 @@ test "a page that's moved and then saved slowly is followed" {
 
 test "a folder that becomes readable is looked at, and watched from then on" {
   with_site(() => {
+    on_machine(() => io.make_folders("site/news/2026"))
+    move("about.html", "news/2026/about.html")
     on_machine(() => file_details.chmod("site/news", 0))
     _ = start_watcher()
     on_machine(() => file_details.chmod("site/news", 0o755))
     wait(a_while)
-    move("news/merger.html", "news/deal.html")
-    miss("/news/merger.html")
-    expect settled_table() == "/news/merger.html /news/deal.html\n"
+    move("news/2026/about.html", "news/2026/us.html")
+    miss("/news/2026/about.html")
+    expect settled_table() == "/news/2026/about.html /news/2026/us.html\n"
   })
 }
 
