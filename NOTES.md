@@ -20,6 +20,7 @@
 - An old address follows its page, and not a page that takes that page's place. But a file that's renamed over a page counts as a save of it, and so does a replacement whose original is removed within `--gap`.
 - `--gap` is counted from the last change before the settling that missed a page, to the first change before the one that found it back. So a busy site errs toward a save, by up to ten times `--settle`. It goes by the system's clock, so setting that by more than `--gap`, either way, ends a gap.
 - A file that comes and goes at an old address before the site settles doesn't cancel that redirect.
+- A hard link is a page of its own. If it was there when the site last settled, removing the file's other name is a deletion and not a move.
 - A symbolic link is never a redirect's target. While one is at or above an old address, that redirect is left out. `--site` itself may be a link, and may be repointed.
 - A page that's both moved and saved as a new file counts as deleted if the rename wasn't seen. That happens while the watcher is down, when the kernel's queue overflows, or in a folder that was made an instant before.
 - On a disk that doesn't record creation times, a file is known by its inode, size and modification time.

@@ -58,21 +58,38 @@ On half a million pages and five million log lines, it starts in about 4 s, redi
 
 ## What's proved
 
-These hold of the table as it's worked out from the watcher's last look at the site. That the look matches the disk, and that the file has the table's rows, is only tested.
+The proofs start from the watcher's last look at the site, the kernel's events as it has read them, and the failures that it has counted. They end at the call that saves a file.
 
+**The table**
 - Every redirect leads to a page, and never to another redirect. So there are no chains or loops.
-- No redirect starts at an address that has a page.
-- Every redirect is a recorded move. Every recorded move that a reader has run into is redirected, unless a page or a link has taken its address.
-- An address that has had a settled page is never forgotten: it's always recorded as a page, a move or a deletion.
-- The ranking has each failed address that isn't redirected, with its count, and the most hit come first.
+- No redirect starts at an address that has a page, or at or below a symbolic link.
+- The table has each recorded move that a reader has run into, unless a page or a link has taken its address, and it has nothing else.
 
-The build also refuses any use of the spelling guesses outside the report.
+**Moves and deletions** (src/proven_moves.stet has the exact terms)
+- An old address is recorded as moved only to its page's very file, to where the kernel's renames lead, or to a new file that has taken the page's place within the gap. Another file never stands for a page whose own file has stayed put or turned up at a new address. The exception is an old address that another page has since been renamed through, which may follow that page.
+- A rename is recorded only from both of the kernel's halves, and renames are followed in the order that they happened.
+- An address is recorded as deleted only if its page's file is neither where it was nor newly anywhere else. A hard link that was there all along doesn't count.
+- A page that wasn't renamed, and has a file at its address again within the gap, isn't recorded as deleted.
+- An address that has had a settled page is never forgotten: it's always recorded as exactly one of a page, a move and a deletion.
+
+**redirects.txt and the state files**
+- The text that's saved splits into exactly the table's rows, given that no address has a space or a newline in it.
+- Whenever the table, the site or the counts differ from what was last saved, that file is marked to be saved again, and only a save that succeeds clears the mark. A marked table is published in the loop's next round, unless it's resting from the last try.
+
+**The report**
+- Each failed address is in the table or in the ranking, and never in both.
+- The ranking has each of its addresses once, with its count. The most hit come first, and ties are in order of address.
+
+The build also refuses any use of the spelling guesses outside the report. A saved site is checked at run time, as it's loaded: one with a chain, a loop or a move that hides a page is refused as damaged.
 
 ## What's only tested
 
-- That a recorded move is the right one, and survives a save: against a model of editors' work, and with four editors at once on the real kernel (test/busy.py).
-- That each log line is counted once: over generated rotations, and through simulated kills, power cuts and disk faults.
-- Reading log lines, spelling addresses (index pages too), the causes and the guesses.
-- Recovering when the kernel's event queue overflows (test/large.py).
+- That the look and the events match the disk, and that a file's identity is its inode and creation time. The whole program is compared with a model after each edit, and four editors work at once on the real kernel (test/busy.py).
+- Which renames belong to a round, that those which lead to a page are always found, and which is chosen if there are several. So it's only tested that a redirect survives a save that renames the page aside, or one that's made as it moves.
+- That the gap is `--gap`, when the site settles, and that the table follows within seconds.
+- That each log line is counted once: over generated rotations and failed reads, and through simulated kills, power cuts and disk faults.
+- That saved files outlast a power cut and load again, and the exit codes.
+- Reading log lines, spelling addresses (so that they have no spaces), the causes, the guesses and the report's text.
+- Recovering when the kernel's event queue overflows (test/large.py) or backs up (test/backlog.py).
 
 The table hasn't been tried with a real web server.
