@@ -91,9 +91,13 @@ pub fn run(
     }
   }
 
+  watcher.stop()
+}
+
+fn Watcher.stop(edit self) -> Bool {
   // Renames that are still in the kernel's queue may be the only proof of a move.
-  watcher.take_events(tick)
-  watcher.finish()
+  @take_events(tick)
+  @finish()
 }
 
 spec fn is_table_attended_to(stale: Set<Output>, rests_until: Map<Output, MonotonicTime>) -> Bool {

@@ -46,3 +46,23 @@ test "a watcher that can't look at its last changes doesn't say that all was sav
   expect not watcher.finish()
   expect watcher.finish() and watcher.store.load_site()?.moved.get("/a") == "/c"
 }
+
+// What one read of the kernel's queue brings: a change to a hidden file, or to a page.
+type Noise = hidden | written | new_page
+type Backlog = List<Noise> where it.size <= 20
+
+test "a stop keeps a move that's in the kernel's queue, whatever is ahead of it" (
+  backlog: Backlog,
+) {
+  var watcher = after_a_move()
+  :ok(top) = Watch.add.calls[0].result else panic("the site is watched")
+  for noise in backlog {
+    name = if noise is :hidden { ".noise" } else { "noise" }
+    kind: unix.ChangeKind = if noise is :written { :written } else { :created }
+    Watch.read.answer_next(:ok([unix.Change { id: top, kind, name: name.bytes }]))
+  }
+
+  io.rename("site/b", "site/c")
+  io.save("site/c", "rewritten")
+  expect watcher.stop() and watcher.store.load_site()?.moved.get("/a") == "/c"
+}
