@@ -23,6 +23,7 @@ type Session {
   // Where the disk had a folder that the index has elsewhere. Usually that's because the event for
   // its rename hasn't been read yet, and moving it early would misname the events before that one.
   disputed: Set<Text> = Set(),
+  is_up_to_date: Bool = false,  // The last read found the kernel's queue empty.
 }
 
 type Leaving { folders: List<Detached>, since: MonotonicTime }
@@ -30,6 +31,9 @@ type Leaving { folders: List<Detached>, since: MonotonicTime }
 // The two halves of a rename can come in different reads. After this long, no second half is
 // coming.
 const max_rename_time = 1s
+
+// A wait of no time at all wouldn't read the queue.
+const shortest_wait = 10ms
 
 pub data OutOfWatches {}
 
@@ -71,6 +75,18 @@ pub fn TreeEvents.next(edit self, wait: Duration) -> List<unix.Change> {
   []
 }
 
+// Returns some of the changes that have already come, or none if there are no more. A failure
+// counts as a loss of events, and `next` fails with it if it lasts.
+pub fn TreeEvents.next_queued(edit self) -> List<unix.Change>? {
+  if @session is none { return none }
+  changes = @next(shortest_wait) catch _ {
+    @session = none
+    return [events_lost]
+  }
+
+  if changes.is_empty() and @session?.is_up_to_date == true { none } else { changes }
+}
+
 fn Session.start(top: Path, top_stat: io.Stat) -> Session {
   var session = match Watch.open() {
     :ok(kernel) => Session { top, top_stat, kernel }
@@ -109,15 +125,15 @@ fn Session.read(edit self, wait: Duration) -> List<unix.Change> {
   }
 
   @release_departed()
-  is_up_to_date = reported.is_empty()
-  if is_up_to_date {
+  @is_up_to_date = reported.is_empty()
+  if @is_up_to_date {
     to_visit = replace(edit @disputed, Set())
     changes =
       to_visit.map(folder => unix.Change { id: -1, kind: :metadata_changed, name: name_of(folder) })
   }
 
   for folder in to_visit {
-    @watch_below(folder, is_up_to_date, change => changes.push(change))
+    @watch_below(folder, @is_up_to_date, change => changes.push(change))
   }
 
   changes

@@ -1,5 +1,6 @@
 // The event loop. It follows the tree and the log, and keeps the state folder up to date.
 import sockets
+import unix
 import ./addresses { Address }
 import ./gaps { Gaps }
 import ./journal { Journal }
@@ -19,6 +20,9 @@ const tick = 250ms
 
 // A tree that's never quiet is settled anyway after this many settling times.
 const patience = 5
+
+// On a site that's never quiet, the kernel's queue may never be found empty.
+const max_last_reads = 5s
 
 // Each file is saved whole, so a large one is saved less often.
 const rest_between_saves = 1s
@@ -96,7 +100,7 @@ pub fn run(
 
 fn Watcher.stop(edit self) -> Bool {
   // Renames that are still in the kernel's queue may be the only proof of a move.
-  @take_events(tick)
+  @catch_up(Clock.monotonic() + max_last_reads)
   @finish()
 }
 
@@ -145,7 +149,18 @@ fn Watcher.finish(edit self) -> Bool {
 fn Watcher.take_events(edit self, wait: Duration) {
   claim @stale.has(:redirects) == (old @stale).has(:redirects)
 
-  changes = @events.next(wait).filter(journal.is_relevant)
+  @record(@events.next(wait))
+}
+
+// Takes the events that are in the kernel's queue, until that's empty or time is up.
+fn Watcher.catch_up(edit self, deadline: MonotonicTime) {
+  while Clock.monotonic() < deadline and @events.next_queued() is some(changes) { @record(changes) }
+}
+
+fn Watcher.record(edit self, reported: [unix.Change]) {
+  claim @stale.has(:redirects) == (old @stale).has(:redirects)
+
+  changes = reported.filter(journal.is_relevant)
   if changes.is_empty() { return }
   read_at = Clock.now()
   for change in changes {

@@ -66,3 +66,22 @@ test "a stop keeps a move that's in the kernel's queue, whatever is ahead of it"
   io.save("site/c", "rewritten")
   expect watcher.stop() and watcher.store.load_site()?.moved.get("/a") == "/c"
 }
+
+// Reports a change every few milliseconds, so that the kernel's queue is never found empty.
+fn keep_busy(time: Duration) {
+  for turn in 0..time.ms() / 5 { Watch.after(5ms * turn, :created, "site/ticker") }
+}
+
+test "a stop doesn't wait for a site that's never quiet" {
+  var watcher = after_a_move()
+  started = Clock.monotonic()
+  keep_busy(10s)
+  expect watcher.stop() and Clock.monotonic() - started < 7s
+}
+
+test "a stop that can't read the kernel's queue still saves what's on the disk" {
+  var watcher = after_a_move()
+  io.rename("site/b", "site/c")
+  Watch.read.answer_next(:failed(:other))
+  expect watcher.stop() and watcher.store.load_site()?.moved.get("/a") == "/c"
+}
