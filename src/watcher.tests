@@ -85,3 +85,31 @@ test "a stop that can't read the kernel's queue still saves what's on the disk" 
   Watch.read.answer_next(:failed(:other))
   expect watcher.stop() and watcher.store.load_site()?.moved.get("/a") == "/c"
 }
+
+test "renames that are made during a look aren't applied to the pages that took their names" {
+  var watcher = after_a_move()
+  io.save("site/draft", "another story")
+  watcher.run_for(2s)
+  io.save("site/b", "rewritten")
+  watcher.take_events(tick)
+
+  io.rename("site/b", "site/c")
+  io.rename("site/draft", "site/b")
+  watcher.settle()
+  io.save("site/b", "with its links mended")
+  watcher.run_for(2s)
+  expect watcher.site.moved.get("/draft") == "/b" and watcher.site.moved.get("/a") == "/c"
+}
+
+test "a save that begins during a look keeps its redirects, even if --gap is below --settle" {
+  var watcher = after_a_move()
+  watcher.options.settle = 10s
+  io.save("site/b", "rewritten")
+  watcher.run_for(9s)
+
+  io.remove("site/b")
+  watcher.settle()
+  io.save("site/b", "rewritten again")
+  watcher.run_for(11s)
+  expect watcher.site.moved.get("/a") == "/b"
+}
