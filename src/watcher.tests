@@ -113,3 +113,75 @@ test "a save that begins during a look keeps its redirects, even if --gap is bel
   watcher.run_for(11s)
   expect watcher.site.moved.get("/a") == "/b"
 }
+
+type Story = first | second | third
+type Folder = news | archive
+type Name = latest | older
+
+data Place { folder: Folder, name: Name }
+
+fn Place.path(self) -> Path { "site/{@folder.name}/{@name.name}" }
+fn Place.address(self) -> Text { "/{@folder}/{@name}" }
+
+type Edit = save(Story) | move(Story) | swap_folders
+type Pace = keep_editing | read_events | settle | settle_with_a_full_look
+type Turns = List<(Edit, Pace)> where it.size <= 12
+
+// Knows where each story is. There's just one place to spare, so each takes another's old name.
+type Editors { places: Map<Story, Place> = Map() }
+
+fn Editors.spare_place(self) -> Place {
+  all = Folder.all.flat_map(folder => Name.all.map(name => Place { folder, name }))
+  all.first_where(place => not @places.values().has(place)) else panic("one is spare")
+}
+
+fn Editors.act(edit self, step: Edit) {
+  match step {
+    :save(story) => io.save(@places[story].path(), story.name)
+    :move(story) => {
+      place = @spare_place()
+      io.rename(@places[story].path(), place.path())
+      @places[story] = place
+    }
+    :swap_folders => {
+      io.rename("site/news", "site/spare")
+      io.rename("site/archive", "site/news")
+      io.rename("site/spare", "site/archive")
+      for _, edit place in @places {
+        place.folder = if place.folder is :news { :archive } else { :news }
+      }
+    }
+  }
+}
+
+test "readers get their own story, however far the events lag behind the edits" (turns: Turns) {
+  var watcher = after_a_move(), editors = Editors {}
+  for folder in ["home", "news", "archive"] { io.make_folders("site/{folder}") }
+  for story in Story.all { io.save("site/home/{story.name}", story.name) }
+  watcher.run_for(2s)
+  for story in Story.all {
+    editors.places[story] = editors.spare_place()
+    io.rename("site/home/{story.name}", editors.places[story].path())
+  }
+
+  // From here on, every turn is within the gap.
+  watcher.options.max_gap = 1m
+  watcher.run_for(2s)
+  for (step, pace) in turns {
+    editors.act(step)
+    match pace {
+      :keep_editing => {}
+      :read_events => watcher.take_events(1ms)
+      :settle => watcher.settle()
+      :settle_with_a_full_look => {
+        watcher.journal.touch_everything()
+        watcher.settle()
+      }
+    }
+  }
+
+  watcher.run_for(2s)
+  for story, place in editors.places {
+    expect watcher.site.moved.get("/home/{story}") == place.address()
+  }
+}

@@ -1,12 +1,14 @@
 #!/usr/bin/env python3
 """Several editors reorganize and save pages at once, while the server logs and its log rotates.
 
-Each page holds its own name, so the table can be checked against what a reader would get.
+Names are used again as soon as they're free. Each page holds its first address, so the table can
+be checked against what a reader would get.
 """
 import os
 import random
 import time
 from concurrent.futures import ThreadPoolExecutor
+from itertools import count
 
 from rig import LOG, log_line, read, report, start_watcher, table, wait_for, write
 
@@ -31,22 +33,27 @@ def save(path, style):
         os.remove(path + style)
 
 
+def free_name(pattern):
+    """Returns the first address of this pattern that has nothing at it."""
+    return next(filter(lambda name: not os.path.exists("site" + name), map(pattern.format, count())))
+
+
 def edit(editor):
     """Returns where each of this editor's pages ended up, by its first address."""
     rng = random.Random(editor)
     homes = {first_address(editor, page): first_address(editor, page) for page in range(PAGES)}
-    for step in range(STEPS):
+    for _ in range(STEPS):
         page, other = rng.sample(sorted(homes), 2)
         action = rng.choice(["save", "move page", "move folder"])
         if action == "save":
             save("site" + homes[page], rng.choice(["rename over", "remove first", "~", "-aside"]))
         elif action == "move page":
-            target = f"{os.path.dirname(homes[other])}/n{step}.html"
+            target = free_name(os.path.dirname(homes[other]) + "/n{}.html")
             os.rename("site" + homes[page], "site" + target)
             homes[page] = target
         else:
             source, parent = os.path.dirname(homes[page]) + "/", os.path.dirname(homes[other]) + "/"
-            target = f"/e{editor}/g{step}/" if parent.startswith(source) else f"{parent}g{step}/"
+            target = free_name((f"/e{editor}/" if parent.startswith(source) else parent) + "g{}/")
             os.rename("site" + source, "site" + target)
             homes = {first: home.replace(source, target) for first, home in homes.items()}
         time.sleep(rng.choice([0, 0, 0.001, 0.03]))
