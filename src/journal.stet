@@ -81,7 +81,11 @@ spec fn Journal.has_rename(self, source: Str, rename: Stop) -> Bool {
 
 pub fn Journal.new() -> Journal { Journal {} }
 
-pub fn Journal.touch_everything(edit self) { @touched.add(addresses.top) }
+// Anything at or below this address may be different after the change.
+pub fn place_of(change: unix.Change) -> Address {
+  is_anywhere = change.kind is :events_lost | :watch_ended
+  if is_anywhere { addresses.top } else { addresses.of_file(change.name) }
+}
 
 // Returns false for a change that can't add, move or remove a page.
 pub fn is_relevant(change: unix.Change) -> Bool { change.kind is not :written }
@@ -111,17 +115,17 @@ pub fn Journal.record(edit self, change: unix.Change) {
   @event_count += 1
   stop = Stop { address, event: @event_count }
   match change.kind {
-    :events_lost | :watch_ended => return @touch_everything()
     :created => if not change.is_folder { @created.push(stop) }
     :moved_away => @leaving[change.move_id] = stop
     :moved_here => if @leaving.swap_remove(change.move_id) is some(source) {
       @renames.get_or_insert(source.address, []).push(stop)
     }
     :removed | :written | :closed_after_write | :metadata_changed | :unreadable => {}
+    :events_lost | :watch_ended => {}
   }
 
   if change.kind is :created | :moved_here { @filled[address] = @event_count }
-  @touched.add(address)
+  @touched.add(place_of(change))
 }
 
 // A move into a folder that's too new to be watched is reported without its destination. The file's

@@ -8,7 +8,7 @@ import ./log_files { Follower }
 import ./redirects
 import ./requests
 import ./scan
-import ./site { Site }
+import ./site { Site, Tree }
 import ./store { Reading, Store }
 import ./traffic { Traffic }
 import ./tree_events { TreeEvents }
@@ -23,6 +23,7 @@ const patience = 5
 
 // On a site that's never quiet, the kernel's queue may never be found empty.
 const max_last_reads = 5s
+const max_second_looks = 1s
 
 // Each file is saved whole, so a large one is saved less often.
 const rest_between_saves = 1s
@@ -100,7 +101,7 @@ pub fn run(
 
 fn Watcher.stop(edit self) -> Bool {
   // Renames that are still in the kernel's queue may be the only proof of a move.
-  @catch_up(Clock.monotonic() + max_last_reads)
+  _ = @catch_up(Clock.monotonic() + max_last_reads)
   @finish()
 }
 
@@ -152,9 +153,16 @@ fn Watcher.take_events(edit self, wait: Duration) {
   @record(@events.next(wait))
 }
 
-// Takes the events that are in the kernel's queue, until that's empty or time is up.
-fn Watcher.catch_up(edit self, deadline: MonotonicTime) {
-  while Clock.monotonic() < deadline and @events.next_queued() is some(changes) { @record(changes) }
+// Takes the events that are in the kernel's queue, until that's empty or time is up. Returns the
+// places that they touch.
+fn Watcher.catch_up(edit self, deadline: MonotonicTime) -> Set<Address> {
+  var touched = Set<Address>()
+  while Clock.monotonic() < deadline and @events.next_queued() is some(changes) {
+    @record(changes)
+    touched.extend(changes.filter(journal.is_relevant).map(journal.place_of))
+  }
+
+  touched
 }
 
 fn Watcher.record(edit self, reported: [unix.Change]) {
@@ -169,6 +177,10 @@ fn Watcher.record(edit self, reported: [unix.Change]) {
     for address in @gaps.record(change, read_at) { @check_for_gap(address) }
   }
 
+  @note_change()
+}
+
+fn Watcher.note_change(edit self) {
   now = Clock.monotonic()
   @unsettled = Unsettled { first_change: @unsettled?.first_change else now, last_change: now }
 }
@@ -187,8 +199,25 @@ fn Watcher.is_time_to_settle(self) -> Bool {
     or now - changes.first_change >= @options.settle * patience
 }
 
+// A look can see changes whose events haven't been read. Left for the next round, those renames
+// would be applied to the pages that had since taken their names. So whatever changes during a look
+// joins this round, and is looked at again.
+fn Watcher.look(edit self) -> Tree {
+  var tree = scan.look(@options.site, @site.tree, @journal.touched)
+  deadline = Clock.monotonic() + max_second_looks
+  while Clock.monotonic() < deadline {
+    touched = @catch_up(deadline)
+    if touched.is_empty() { return tree }
+    tree = scan.look(@options.site, tree, touched)
+  }
+
+  // The site may have changed during the last look too.
+  @note_change()
+  tree
+}
+
 fn Watcher.settle(edit self) {
-  tree = scan.look(@options.site, @site.tree, @journal.touched)
+  tree = @look()
 
   // A round is dated by its last change, but a missing page may have been back since its first. The
   // time that a busy site takes to settle mustn't turn a save into a deletion.

@@ -174,7 +174,7 @@ test "readers get their own story, however far the events lag behind the edits" 
       :read_events => watcher.take_events(1ms)
       :settle => watcher.settle()
       :settle_with_a_full_look => {
-        watcher.journal.touch_everything()
+        watcher.journal.record(unix.Change { id: -1, kind: :events_lost })
         watcher.settle()
       }
     }
@@ -184,4 +184,12 @@ test "readers get their own story, however far the events lag behind the edits" 
   for story, place in editors.places {
     expect watcher.site.moved.get("/home/{story}") == place.address()
   }
+}
+
+test "a site that changes during every look is settled all the same" {
+  var watcher = after_a_move()
+  io.rename("site/b", "site/c")
+  keep_busy(10s)
+  watcher.run_for(7s)
+  expect watcher.site.moved.get("/a") == "/c"
 }
