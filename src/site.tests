@@ -152,6 +152,20 @@ test "a page that moves and is then saved is followed, wherever the site settles
   expect desk.site.moved["/old"] == "/c" and desk.site.moved["/a"] == "/c"
 }
 
+test "a slow save doesn't hand a page's readers to the page that took its old address" {
+  var desk = desk_with(["old"])
+  desk.rename("old", "latest")
+  desk.settle()
+  desk.rename("latest", "archived")
+  desk.create("latest")
+  if each(true, false) { desk.settle() }
+  _ = desk.remove("archived")
+  desk.settle()
+  desk.create("archived")
+  desk.settle()
+  expect desk.moves() == "/old>/archived"
+}
+
 test "a page that's deleted long after it was replaced doesn't hand its readers over" {
   var desk = desk_with(["old"])
   desk.rename("old", "latest")
