@@ -363,3 +363,49 @@ test "each old address leads to the article that it had, whatever editors do" (s
 
   settle_and_compare(edit desk, edit model)
 }
+
+type Story = first | second | third
+type Edit = move | save(SaveStyle)
+
+// Each edit has up to three steps, and the site may settle after any of them.
+data Turn { story: Story, change: Edit, settles_after: [Bool; 3] }
+type Turns = List<Turn> where it.size <= 15
+
+fn Desk.save_step(edit self, name: Str, style: SaveStyle, step: Int) {
+  match (style, step) {
+    (:rename_over, 0) => @create("temporary")
+    (:rename_over, 1) => @rename("temporary", name)
+    (:remove_first, 0) => _ = @remove(name)
+    (:rename_aside, 0) => @rename(name, "aside")
+    (:remove_first | :rename_aside, 1) => @create(name)
+    (:rename_aside, 2) => _ = @remove("aside")
+    else => {}
+  }
+}
+
+test "readers get their own story, wherever the site settles among moves and saves" (turns: Turns) {
+  var desk = desk_with(Story.all.map(story => story.name)), homes = Map<Story, Name>()
+  for at, story in Story.all {
+    desk.rename(story.name, Name.all[at].name)
+    homes[story] = Name.all[at]
+  }
+
+  // There's just one name to spare, so each move takes a name that another story has left.
+  var spare = Name.d
+  for Turn { story, change, settles_after } in turns {
+    for step, does_settle in settles_after {
+      match change {
+        :save(style) => desk.save_step(homes[story].name, style, step)
+        :move => if step == 0 {
+          desk.rename(homes[story].name, spare.name)
+          swap(edit homes[story], edit spare)
+        }
+      }
+
+      if does_settle { desk.settle() }
+    }
+  }
+
+  desk.settle()
+  for story, home in homes { expect desk.site.moved.get("/{story}") == "/{home}" }
+}
