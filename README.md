@@ -66,7 +66,7 @@ The proofs start from the watcher's last look at the site, the kernel's events a
 - The table has each recorded move that a reader has run into, unless a page or a link has taken its address, and it has nothing else.
 
 **Moves and deletions** (src/proven_moves.stet has the exact terms)
-- An old address is recorded as moved only to its page's very file, to where the kernel's renames lead, or to a new file that has taken the page's place within the gap. Another file never stands for a page whose own file has stayed put or turned up at a new address. The exception is an old address that another page has since been renamed through, which may follow that page.
+- An old address is recorded as moved only to its page's very file, to where the kernel's renames lead, or to a new file that has taken the page's place within the gap. Another file never stands for a page whose own file has stayed put or turned up at a new address. There are two exceptions. An old address that another page has since been renamed through may follow that page. And if a page was lost within the gap, and another stood in for it, its old addresses go back to a file that turns up where it was lost.
 - A rename is recorded only from both of the kernel's halves, and renames are followed in the order that they happened.
 - An address is recorded as deleted only if its page's file is neither where it was nor newly anywhere else. A hard link that was there all along doesn't count.
 - A page that wasn't renamed, and has a file at its address again within the gap, isn't recorded as deleted.

@@ -19,6 +19,8 @@ pub type Journal {
   leaving: Map<Int, Stop> = Map(),
   // The latest event that put a file or a folder at each address.
   filled: Map<Address, Int> = Map(),
+  // The latest event that took one away, to nowhere that's known.
+  emptied: Map<Address, Int> = Map(),
   event_count: Int = 0,
   round_start: Int = 0,
   // The starts of the earlier rounds whose renames are still kept, by when each was settled.
@@ -119,12 +121,14 @@ pub fn Journal.record(edit self, change: unix.Change) {
     :moved_away => @leaving[change.move_id] = stop
     :moved_here => if @leaving.swap_remove(change.move_id) is some(source) {
       @renames.get_or_insert(source.address, []).push(stop)
+      _ = @emptied.swap_remove(source.address)
     }
     :removed | :written | :closed_after_write | :metadata_changed | :unreadable => {}
     :events_lost | :watch_ended => {}
   }
 
   if change.kind is :created | :moved_here { @filled[address] = @event_count }
+  if change.kind is :removed | :moved_away { @emptied[address] = @event_count }
   @touched.add(place_of(change))
 }
 
@@ -146,6 +150,7 @@ pub fn Journal.end_round(edit self, now: Moment, keep_for: Duration) {
   for _, edit renames in @renames { renames.retain(rename => rename.event > oldest) }
   @renames.retain((_, renames) => not renames.is_empty())
   @filled.retain((_, event) => event > oldest)
+  @emptied.retain((_, event) => event > oldest)
   @leaving.retain((_, source) => source.event > oldest)
   (@touched, @created, @found, @round_start) = (Set(), [], Map(), @event_count)
 }
@@ -204,6 +209,11 @@ pub fn Journal.trail(self, start: Stop, has_page: fn(Str) -> Bool) -> List<Addre
   }
 
   stops.map(stop => stop.address)
+}
+
+// Whether a file here, or a folder above, has lately been removed or moved out of sight.
+pub fn Journal.was_emptied(self, address: Str) -> Bool {
+  addresses.with_folders(address).any(place => @emptied.has(place))
 }
 
 fn Journal.is_filled_after(self, address: Str, event: Int) -> Bool {

@@ -82,3 +82,12 @@ test "a rename's halves are joined even if a round ends between them" {
   journal.record(unix.Change { id: 1, kind: :moved_here, move_id: 1, name: "b".bytes })
   expect journal.trail(Stop { address: "/a", event: 0 }, page => page == "/b") == ["/a", "/b"]
 }
+
+test "a place was emptied if its file or folder left for nowhere known, and not if it was renamed" {
+  var journal = Journal.new()
+  journal.rename("news", "archive")
+  journal.record(unix.Change { id: 1, kind: each(:removed, :moved_away), name: "press".bytes })
+  expect journal.was_emptied(each("/press", "/press/a")) and not journal.was_emptied("/news/a")
+  for minute in [0, 2] { journal.end_round(Moment.epoch() + 1m * minute, 1m) }
+  expect not journal.was_emptied("/press")
+}

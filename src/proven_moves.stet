@@ -76,9 +76,47 @@ spec fn Round.passed_through(self, source: Str, target: Str) -> Bool {
   }) or any start in @events.created { @events.leads_through(start, source, target) }
 }
 
+// Whether `page` stands for one that `source` meant, at a place where that was lost within the gap.
+// Only this round's renames apply to a file that has turned up there.
+spec fn Round.awaits(self, source: Str, page: Sighting) -> Bool {
+  @before.awaited.get(source) is some(places)
+    and any place in places { @is_recent(place) and page == Sighting { ..place, at: @now } }
+}
+
+spec fn Round.has_returned(self, source: Str, target: Str) -> Bool {
+  any page: Sighting { @awaits(source, page) and @is_now_at(page, target) }
+}
+
+spec fn Round.is_still_waiting(self, source: Str) -> Bool {
+  every page: Sighting {
+    if @awaits(source, page) { @is_lost(page) }
+  }
+}
+
+// Whether `place` is this page again, at an empty address that the renames lead to, from the start
+// of the round that was settled at `round`.
+spec fn Round.is_trail_end(self, page: Sighting, round: Moment, place: Sighting) -> Bool {
+  place == Sighting { ..page, address: place.address }
+    and @is_recent(page)
+    and not @tree.pages.has(place.address)
+    and @events.leads(@start(Sighting { ..page, at: round }), place.address)
+}
+
+// A page is only awaited where the renames took one that `source` means, or meant until lately.
+spec fn Round.may_await(self, source: Str, place: Sighting) -> Bool {
+  (@page_meant_by(source) is some(page) and @is_trail_end(page, page.at, place))
+    or (any page: Sighting {
+      @lately_meant(source, page) and @is_trail_end(page, page.at, place)
+    })
+    or (@before.awaited.get(source) is some(places)
+      and any earlier in places { @is_trail_end(earlier, @now, place) })
+}
+
 spec fn Round.proves_moves(self, site: Site) -> Bool {
   every source, target in site.moved {
-    @is_followed(source, target) or @passed_through(source, target)
+    @has_returned(source, target)
+      or (@is_followed(source, target) and @is_still_waiting(source))
+      or @passed_through(source, target)
   }
 }
 
@@ -90,7 +128,14 @@ spec fn Round.proves_deletions(self, site: Site) -> Bool {
 spec fn Round.proves_history(self, site: Site) -> Bool {
   every address, pages in site.led_to {
     every page in pages {
-      @page_meant_by(address) == page or @lately_meant(address, page)
+      @page_meant_by(address) == page or @lately_meant(address, page) or @awaits(address, page)
     }
+  }
+}
+
+// And so does `awaited`.
+spec fn Round.proves_waiting(self, site: Site) -> Bool {
+  every address, places in site.awaited {
+    every place in places { @may_await(address, place) }
   }
 }

@@ -1,6 +1,6 @@
 // The site as it was when it last settled: its pages, and what became of each address that used to
 // have one.
-part proven_moves
+part awaited_pages, proven_moves
 
 import bytes { Bytes }
 import ./addresses { Address }
@@ -28,12 +28,16 @@ pub type Site {
   // Where old addresses led until lately, oldest first. A page that seems to have moved on from
   // there may only have been renamed aside, to be removed once its replacement is written.
   led_to: Map<Address, List<Sighting>> = Map(),
+  // Where an old address's page was lately lost, likeliest first. It may only be in the middle of a
+  // save, so a file that turns up there comes before the page that has stood in for it.
+  awaited: Map<Address, List<Sighting>> = Map(),
 }
   // A move ends at a page and doesn't begin at one, which leaves no room for a chain or a loop.
   claim every source, target in @moved { @tree.pages.has(target) and not @tree.pages.has(source) }
   claim every address, _ in @deleted { not @tree.pages.has(address) and not @moved.has(address) }
   // A new page cancels its address's past for good, so deleting it can't revive an old redirect.
   claim every address, _ in @led_to { not @tree.pages.has(address) }
+  claim every address, _ in @awaited { not @tree.pages.has(address) }
   // No method forgets an address.
   claim every method {
     every address: Text {
@@ -69,6 +73,7 @@ pub fn Site.settled(
   claim round.proves_moves(result)
   claim round.proves_deletions(result)
   claim round.proves_history(result)
+  claim round.proves_waiting(result)
 
   // An address that had a page follows that page, whatever else passed through it.
   claim every source, target in result.moved {
@@ -76,6 +81,7 @@ pub fn Site.settled(
   }
 
   evidence = Evidence {
+    before: self,
     events,
     arrivals: arrivals(@tree, tree),
     now,
@@ -95,7 +101,7 @@ pub fn Site.settled(
 
   // A page that passed through an address overrules what was known of it before. But links to an
   // address that had a settled page mean that page, so those come last.
-  for start in events.created { next.add_new_page_stops(start, evidence, self) }
+  for start in events.created { next.add_new_page_stops(start, evidence) }
   for address, _ in @tree.pages { next.add_page_stops(@sighting(address, now), evidence) }
   for address, _ in @tree.pages {
     invariant every source, target in next.moved {
@@ -157,6 +163,7 @@ pub proof fn same_file_is_a_move(
 
 // All that can prove a move. How alike two names or two files are is no part of it.
 type Evidence {
+  before: read Site,
   events: read Journal,
   arrivals: Map<FileId, Address>,
   now: Moment,
@@ -165,6 +172,7 @@ type Evidence {
 }
   claim identical(@events, @round.events) and @now == @round.now and @max_gap == @round.max_gap
   claim are_arrivals(@arrivals, @round.before.tree, @round.tree)
+  claim identical(@before, @round.before)
 
 pub spec fn are_arrivals(arrived: Map<FileId, Address>, before: Tree, after: Tree) -> Bool {
   (every file, address in arrived {
@@ -181,6 +189,7 @@ spec fn Round.proves(self, site: Site) -> Bool {
     and @proves_moves(site)
     and @proves_deletions(site)
     and @proves_history(site)
+    and @proves_waiting(site)
 }
 
 // The files that are at an address where they weren't before.
@@ -233,15 +242,31 @@ fn Site.trace(edit self, address: Str, last: Sighting, evidence: Evidence) {
   proved require evidence.round.proves(self) and evidence.round.page_meant_by(address) == last
   claim evidence.round.proves(self)
   claim @knows(address)
-  claim if @moved.get(address) is some(target) { evidence.round.is_followed(address, target) }
+  claim if @moved.get(address) is some(target) {
+    evidence.round.is_followed(address, target) or evidence.round.has_returned(address, target)
+  }
+
   claim every other: Text {
     other == address or @moved.get(other) == (old @moved).get(other)
   }
 
   if @tree.pages.has(address) { return }
-  found = evidence.locate(last, @tree) else @locate_from_earlier(address, evidence)
+  returned = evidence.returned_pages(address, @tree)
+  page = returned.first() else last
+  found = evidence.locate(page, @tree) else @locate_from_earlier(address, evidence)
+
+  // A page that's simply gone is waited for through `deleted`.
+  if found is not none or evidence.before.awaited.has(address) {
+    places = evidence.empty_places(address, last, @tree)
+    if not places.is_empty() { @awaited[address] = places }
+  }
+
   if found is some(target) and @tree.pages.has(target) {
     if target != last.address { @led_to.get_or_insert(address, []).push(last) }
+    if not returned.is_empty() {
+      @led_to.get_or_insert(address, []).extend(returned.reversed())
+    }
+
     @add_move(address, target)
   } else {
     _ = @moved.swap_remove(address)
@@ -278,12 +303,13 @@ fn Site.add_page_stops(edit self, last: Sighting, evidence: Evidence) {
 
 // So did a page that was created and then moved. But a new file that ends up in place of a page was
 // only a temporary file of that page's save.
-fn Site.add_new_page_stops(edit self, start: Stop, evidence: Evidence, before: Site) {
+fn Site.add_new_page_stops(edit self, start: Stop, evidence: Evidence) {
   proved require evidence.round.proves(self) and evidence.events.created.has(start)
   claim evidence.round.proves(self)
 
   trail = evidence.trail_from(start, @tree)
   end = trail.last() else return
+  before = evidence.before
   is_save =
     before.tree.pages.has(end) and evidence.locate(before.sighting(end, evidence.now), @tree) == end
   if is_save { return }

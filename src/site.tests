@@ -166,6 +166,18 @@ test "a slow save doesn't hand a page's readers to the page that took its old ad
   expect desk.moves() == "/old>/archived"
 }
 
+test "a page that was saved by renaming it aside keeps its readers from a much later file there" {
+  var desk = desk_with(["old"])
+  desk.rename("old", "a")
+  desk.save("a", :rename_aside)
+  desk.settle()
+  if each(true, false) { desk.settle() }
+  desk.now += 1m
+  desk.create("aside")
+  desk.settle()
+  expect desk.moves() == "/old>/a" and desk.site.awaited.is_empty()
+}
+
 test "a page that's deleted long after it was replaced doesn't hand its readers over" {
   var desk = desk_with(["old"])
   desk.rename("old", "latest")

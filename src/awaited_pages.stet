@@ -1,0 +1,96 @@
+// A page that's renamed and then removed looks like the original in a save that set it aside, so
+// the file at its former address stands in for it. But it may be in the middle of a save itself,
+// and then it has to get its readers back.
+part of site
+
+// The places where this address's page was lost, and a file has now turned up.
+fn Evidence.returned_pages(self, address: Str, tree: Tree) -> List<Sighting> {
+  proved require identical(tree, @round.tree)
+  claim every page in result {
+    @round.awaits(address, page) and @locate(page, tree) is not none
+  }
+
+  claim if result.is_empty() { @round.is_still_waiting(address) }
+
+  places = @before.awaited.get(address) else return []
+  var returned = List<Sighting>()
+  for done, place in places {
+    invariant every page in returned {
+      @round.awaits(address, page) and @locate(page, tree) is not none
+    }
+
+    invariant if returned.is_empty() {
+      every each in places[..done] {
+        not @round.is_recent(each) or @round.is_lost(Sighting { ..each, at: @now })
+      }
+    }
+
+    page = Sighting { ..place, at: @now }
+    if @is_recent(place) and @locate(page, tree) is not none { returned.push(page) }
+  }
+
+  returned
+}
+
+// The places that `Site.trace` would have preferred for this address, had there been a page at
+// them.
+fn Evidence.empty_places(self, address: Str, last: Sighting, tree: Tree) -> List<Sighting> {
+  proved require identical(tree, @round.tree) and @round.page_meant_by(address) == last
+  claim every place in result { @round.may_await(address, place) }
+
+  var places = List<Sighting>()
+  if @before.awaited.get(address) is some(awaited) {
+    for place in awaited {
+      invariant every each in places { @round.may_await(address, each) }
+
+      if @note_empty_places(place, @now, tree, edit places) { return places }
+    }
+  }
+
+  if @note_empty_places(last, last.at, tree, edit places) { return places }
+  if @before.led_to.get(address) is some(earlier) {
+    for page in reverse earlier {
+      invariant every each in places { @round.may_await(address, each) }
+
+      if @note_empty_places(page, page.at, tree, edit places) { return places }
+    }
+  }
+
+  places
+}
+
+// Follows a recent page from the start of a round, and adds each empty place that its trail ends at
+// until one has a page. Returns whether the page was found.
+fn Evidence.note_empty_places(
+  self,
+  page: Sighting,
+  round: Moment,
+  tree: Tree,
+  edit places: List<Sighting>,
+) -> Bool {
+  proved require identical(tree, @round.tree)
+  claim every place in places {
+    (old places).has(place) or @round.is_trail_end(page, round, place)
+  }
+
+  if not @is_recent(page) { return false }
+  found = @locate(Sighting { ..page, at: round }, tree)
+  if found is some(address) and tree.pages.get(address) == page.file { return true }
+
+  start = Stop { address: page.address, event: @events.start_of_round(round) }
+  var tried = Set<Address>()
+  loop {
+    // The search also tries each old name of each folder above, where the page may never have been.
+    trail = @events.trail(start, stop => {
+      was_lost_here = stop == page.address or @events.was_emptied(stop)
+      tree.pages.has(stop) or (was_lost_here and not tried.has(stop))
+    })
+
+    end = trail.last() else break
+    if tree.pages.has(end) { break }
+    tried.add(end)
+    places.push_unique(Sighting { ..page, address: end })
+  }
+
+  found is not none
+}
