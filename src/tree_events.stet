@@ -32,8 +32,8 @@ type Leaving { folders: List<Detached>, since: MonotonicTime }
 // coming.
 const max_rename_time = 1s
 
-// A wait of no time at all wouldn't read the queue.
-const shortest_wait = 10ms
+// A wait of no time at all wouldn't read the queue, and a longer one seldom ends on a busy site.
+const shortest_wait = 1ms
 
 pub data OutOfWatches {}
 
@@ -98,9 +98,12 @@ fn Session.start(top: Path, top_stat: io.Stat) -> Session {
 }
 
 fn Session.read(edit self, wait: Duration) -> List<unix.Change> {
+  @is_up_to_date = false
   reported = match tasks.limit_waits(wait, () => Watch.read(@kernel)) {
     :ok(changes) => changes
-    :timed_out | :canceled => []
+    :timed_out => []
+    // The time ran out before the read began, which says nothing of the queue.
+    :canceled => return []
     :failed(reason) => fail io.error(@top, reason)
     :malformed => return [events_lost]
   }

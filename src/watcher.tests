@@ -1,5 +1,6 @@
 // These tests drive the loop by hand, for failures that main.tests can't aim at one call.
 import io
+import sim
 import system { Disks, FakeDisk, FakeLog }
 import unix { FakeWatch }
 
@@ -14,6 +15,8 @@ fn Watcher.run_for(edit self, time: Duration) {
 
 // Returns a watcher that has seen /a move to /b.
 fn after_a_move() -> Watcher {
+  // A real read that's in time to begin finds what's queued, however short its wait.
+  sim.set_max_delay(0ms)
   for folder in ["site", "logs", "state"] { io.make_folders("./{folder}") }
   io.save("site/a", "story")
   options = Options { site: "site", settle: 1s, max_gap: 5s }
@@ -47,8 +50,8 @@ test "a watcher that can't look at its last changes doesn't say that all was sav
   expect watcher.finish() and watcher.store.load_site()?.moved.get("/a") == "/c"
 }
 
-// What one read of the kernel's queue brings: a change to a hidden file, or to a page.
-type Noise = hidden | written | new_page
+// What one read of the kernel's queue brings. On a busy machine, its time may run out beforehand.
+type Noise = hidden | written | new_page | too_late
 type Backlog = List<Noise> where it.size <= 20
 
 test "a stop keeps a move that's in the kernel's queue, whatever is ahead of it" (
@@ -59,7 +62,8 @@ test "a stop keeps a move that's in the kernel's queue, whatever is ahead of it"
   for noise in backlog {
     name = if noise is :hidden { ".noise" } else { "noise" }
     kind: unix.ChangeKind = if noise is :written { :written } else { :created }
-    Watch.read.answer_next(:ok([unix.Change { id: top, kind, name: name.bytes }]))
+    change = unix.Change { id: top, kind, name: name.bytes }
+    Watch.read.answer_next(if noise is :too_late { :canceled } else { :ok([change]) })
   }
 
   io.rename("site/b", "site/c")
@@ -67,15 +71,15 @@ test "a stop keeps a move that's in the kernel's queue, whatever is ahead of it"
   expect watcher.stop() and watcher.store.load_site()?.moved.get("/a") == "/c"
 }
 
-// Reports a change every few milliseconds, so that the kernel's queue is never found empty.
+// Reports changes so often that the kernel's queue is never found empty.
 fn keep_busy(time: Duration) {
-  for turn in 0..time.ms() / 5 { Watch.after(5ms * turn, :created, "site/ticker") }
+  for turn in 0..time.micros() / 800 { Watch.after(800us * turn, :created, "site/ticker") }
 }
 
 test "a stop doesn't wait for a site that's never quiet" {
   var watcher = after_a_move()
   started = Clock.monotonic()
-  keep_busy(10s)
+  keep_busy(8s)
   expect watcher.stop() and Clock.monotonic() - started < 7s
 }
 
@@ -189,7 +193,7 @@ test "readers get their own story, however far the events lag behind the edits" 
 test "a site that changes during every look is settled all the same" {
   var watcher = after_a_move()
   io.rename("site/b", "site/c")
-  keep_busy(10s)
+  keep_busy(8s)
   watcher.run_for(7s)
   expect watcher.site.moved.get("/a") == "/c"
 }
