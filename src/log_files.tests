@@ -92,6 +92,22 @@ test "the log may be a link to another folder" {
   expect count == 1
 }
 
+test "a log that's a link to the latest dated file isn't read again after a restart" {
+  var rig = Rig.new()
+  io.rename(log, "logs/access.log.20270109")
+  if each(true, false) {
+    file_details.make_hard_link("logs/access.log.20270109", log)
+  } else {
+    file_details.make_symlink("access.log.20270109", log)
+  }
+
+  rig.write("a b")
+  rig.read()
+  rig.restart()
+  rig.read()
+  expect rig.has_seen_each_once()
+}
+
 test "a new generation that begins like the last one is read from its start" {
   var rig = Rig.new()
   rig.write("same same same")
