@@ -189,7 +189,16 @@ test "another log in the same folder is left alone" {
   expect not is_rotation_of("access.log", each("access.log", "access.log2", "access.log.api"))
 }
 
-type Step = write | read | fail_call(Call) | restart | rename | reopen | copy_half | copy_and_empty
+type Step =
+  | write
+  | read
+  | fail_call(Call)
+  | restart
+  | rename
+  | reopen
+  | link
+  | copy_half
+  | copy_and_empty
 
 test "each line is read once, however the log is rotated" (steps: List<Step>) {
   var rig = Rig.new(), is_open_by_name = true, generation = 0
@@ -208,6 +217,7 @@ test "each line is read once, however the log is rotated" (steps: List<Step>) {
         io.rename(log, next_name)
         (is_open_by_name, generation) = (false, generation + 1)
       }
+      :link => if is_open_by_name { file_details.make_hard_link(log, "logs/access.log-{number}") }
       :copy_half => if is_open_by_name {
         contents = io.read(log)
         io.save(next_name, contents[..contents.size / 2])
