@@ -154,8 +154,10 @@ fn choose_cursor(edit cursors: List<Cursor>, whole: Cursor, role: Role) -> Int {
     :watched => if own is some(at) and cursors[at].offset <= whole.offset { return at }
     // A copy shares the original's cursor, whether or not it's finished.
     :rotated => if (own else furthest(cursors, whole)) is some(at) { return at }
+    // Another file's cursor is taken over only if that file is gone. The log's own may be a rotated
+    // file's too, if the log's name is a link.
     :resumed(rotated_inodes) => if (own else begins_alike) is some(at)
-        and not rotated_inodes.has(cursors[at].inode) {
+        and (own is not none or not rotated_inodes.has(cursors[at].inode)) {
       // The log may have been moved to another disk, or have lost its end in a power cut.
       cursors[at] = Cursor { ..whole, offset: min(whole.offset, cursors[at].offset) }
       return at
