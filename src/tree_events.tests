@@ -117,3 +117,15 @@ test "a loss of events is passed on, and a folder that was made meanwhile is wat
   io.make_folders("site/unseen/01")
   expect names_of(events.drain()) == "unseen/01"
 }
+
+test "a new release that's unreadable at first is watched once it's readable" {
+  var events = started()
+  io.rename("site", "previous")
+  io.make_folders("site")
+
+  // The fake kernel watches a folder whatever its mode, but a real one doesn't.
+  Watch.add.answer_next(:failed(:denied))
+  _ = events.drain()
+  io.make_folders("site/news")
+  expect names_of(events.drain()) == "news"
+}
