@@ -1,3 +1,4 @@
+import file_details
 import system { Disks, FakeDisk }
 import unix { FakeWatch }
 
@@ -128,4 +129,42 @@ test "a new release that's unreadable at first is watched once it's readable" {
   _ = events.drain()
   io.make_folders("site/news")
   expect names_of(events.drain()) == "news"
+}
+
+type Upset = replaced | events_lost | removed_and_remade
+
+test "the site's folder is watched in the end, however it came to be out of reach" {
+  var events = started()
+  :ok(top) = Watch.add.calls[0].result else panic("the site is watched")
+  match each(Upset.all) {
+    :replaced => {
+      io.rename("site", "previous")
+      io.make_folders("site/news")
+    }
+    :events_lost => Watch.read.answer_next(:ok([events_lost]))
+    // A real disk often gives the new folder the same inode number, so it seems to be the same.
+    :removed_and_remade => {
+      session = events.session else panic("the watch has started")
+      _ = Watch.remove(session.kernel, top)
+      Watch.read.answer_next(:ok([unix.Change { id: top, kind: :watch_ended }]))
+    }
+  }
+
+  reason: system.FsError = each(:denied, :missing, :not_folder)
+  for _ in 0..each(1, 2) { Watch.add.answer_next(:failed(reason)) }
+  expect events.drain().has(events_lost)
+  io.make_folders("site/press")
+  io.make_folders("site/news/2027")
+  expect names_of(events.drain()) == "press news/2027"
+}
+
+test "a folder that was out of reach is watched once any folder above it is opened up" {
+  var events = started()
+  io.make_folders("site/news/2027")
+  Watch.add.answer_next(:failed(:denied))
+  _ = events.drain()
+  file_details.chmod(each("site", "site/news", "site/news/2027"), 0o750)
+  _ = events.drain()
+  io.make_folders("site/news/2027/01")
+  expect names_of(events.drain()) == "news/2027/01"
 }
