@@ -13,6 +13,8 @@ pub data Detached { watch: Int, rest: Text }
 
 pub fn FolderIndex.new() -> FolderIndex { FolderIndex {} }
 
+pub fn FolderIndex.is_empty(self) -> Bool { @paths.is_empty() }
+
 pub fn FolderIndex.path_of(self, watch: Int) -> Str? { try @paths.get(watch) }
 
 pub fn FolderIndex.put(edit self, watch: Int, path: Str) {

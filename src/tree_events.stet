@@ -68,7 +68,7 @@ pub fn TreeEvents.next(edit self, wait: Duration) -> List<unix.Change> {
 
   if top is some(stat) and stat.kind is :folder {
     @session = Session.start(@top, stat)
-    return [events_lost]
+    if @session is not none { return [events_lost] }
   }
 
   _ = tasks.sleep(wait)
@@ -87,14 +87,15 @@ pub fn TreeEvents.next_queued(edit self) -> List<unix.Change>? {
   if changes.is_empty() and @session?.is_up_to_date == true { none } else { changes }
 }
 
-fn Session.start(top: Path, top_stat: io.Stat) -> Session {
+// Returns none if the folder is out of reach, since no event would say when that changed.
+fn Session.start(top: Path, top_stat: io.Stat) -> Session? {
   var session = match Watch.open() {
     :ok(kernel) => Session { top, top_stat, kernel }
     :failed(reason) => fail io.error(top, reason)
   }
 
   session.watch_below("", is_up_to_date: true, _ => {})
-  session
+  if session.folders.is_empty() { none } else { session }
 }
 
 fn Session.read(edit self, wait: Duration) -> List<unix.Change> {
@@ -115,6 +116,10 @@ fn Session.read(edit self, wait: Duration) -> List<unix.Change> {
     path = (@folders.path_of(change.id) else continue) + system.decode_file_name(change.name)
     if change.kind is :watch_ended {
       // The folder was removed, moved or unmounted, and something else may be there now.
+      if path == "" { return changes + [events_lost] }
+      to_visit.add(path)
+    } else if path == "" and change.kind is :metadata_changed {
+      // No folder above reports this of the site's own.
       to_visit.add(path)
     } else if change.is_folder and not change.name.is_empty() {
       folder = path + "/"
