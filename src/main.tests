@@ -294,6 +294,24 @@ test "a save that's within --gap keeps its redirects, however late the site next
   })
 }
 
+test "a save that ends in time keeps its redirects, though the watcher is down by then" {
+  is_in_time = each(true, false)
+  with_site(() => {
+    first = start_watcher()
+    move("about.html", "company.html")
+    miss("/about.html")
+    wait(a_while)
+
+    on_machine(() => io.remove("site/company.html"))
+    stop(first)
+    wait(if is_in_time { 1s } else { 2m })
+    on_machine(() => io.save("site/company.html", "written again"))
+    wait(1h)
+    _ = start_watcher()
+    expect settled_table() == if is_in_time { "/about.html /company.html\n" } else { "" }
+  })
+}
+
 test "a change counts once the site has been quiet for --settle, and no sooner" {
   (option, settle) = each(("--settle 800ms", 800ms), ("", 2s), ("--settle 20s", 20s))
   with_site(() => {
