@@ -312,6 +312,44 @@ test "a save that ends in time keeps its redirects, though the watcher is down b
   })
 }
 
+type Second = Int where 0 <= it <= 9
+type Outage = stopped | killed | power_cut
+
+test "a save within --gap keeps its redirects, whenever the watcher goes down" (
+  down_at: Second,
+  back_at: Second,
+  outage: Outage,
+  is_long: Bool,
+) {
+  with_site(() => {
+    first = start_watcher("--gap 10s")
+    move("about.html", "company.html")
+    miss("/about.html")
+    wait(a_while)
+
+    on_machine(() => io.remove("site/company.html"))
+    for second in 0..10 {
+      if second == back_at {
+        on_machine(() => io.save("site/company.html", "written again"))
+      }
+
+      if second == down_at {
+        match outage {
+          :stopped => first.signal(:term)
+          :killed => first.signal(:kill)
+          :power_cut => power_loss()
+        }
+      }
+
+      wait(1s)
+    }
+
+    if is_long { wait(1h) }
+    _ = start_watcher("--gap 10s")
+    expect settled_table() == "/about.html /company.html\n"
+  })
+}
+
 test "a change counts once the site has been quiet for --settle, and no sooner" {
   (option, settle) = each(("--settle 800ms", 800ms), ("", 2s), ("--settle 20s", 20s))
   with_site(() => {
