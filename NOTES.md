@@ -18,7 +18,7 @@
 - Every regular file is a page, and its address is its path. `/news/` and `/news` also mean `/news/index.html`. Addresses are case-sensitive.
 - A file or folder isn't part of the site if its name begins with `.` or `#`, or ends in `~`, `.bak`, `.old`, `.orig`, `.part`, `.swp` or `.tmp`. Moving a page there deletes it.
 - An old address follows its page, and not a page that takes that page's place. But a file that's renamed over a page counts as a save of it, and so does a replacement whose original is removed within `--gap`. If the original is then written again within `--gap`, it was the one being saved, and gets its readers back.
-- `--gap` is counted from the last change before the settling that missed a page, to the first change before the one that found it back. So a busy site errs toward a save, by up to ten times `--settle`. It goes by the system's clock, so setting that by more than `--gap`, either way, ends a gap.
+- `--gap` is counted from the last change before the settling that missed a page, to the first change before the one that found it back. So a busy site errs toward a save, by up to ten times `--settle`. It goes by the system's clock, so setting that by more than `--gap`, either way, ends a gap. If the watcher was down, a page counts as back from when its new file was made.
 - A file that comes and goes at an old address before the site settles doesn't cancel that redirect.
 - A hard link is a page of its own. If it was there when the site last settled, removing the file's other name is a deletion and not a move.
 - A symbolic link is never a redirect's target. While one is at or above an old address, that redirect is left out. `--site` itself may be a link, and may be repointed.

@@ -13,6 +13,8 @@ pub type Journal {
   pub readonly created: List<Stop> = [],
   // Where files were found in the folders that are new in this round.
   pub readonly found: Map<FileId, Stop> = Map(),
+  // Some of this round's changes weren't reported, as when the watcher was down.
+  pub readonly has_missed_events: Bool = false,
   // For each file or folder that was renamed, where it went each time, in order.
   renames: Map<Address, List<Stop>> = Map(),
   // The first halves of renames, by the number that the kernel gives to both halves.
@@ -124,7 +126,8 @@ pub fn Journal.record(edit self, change: unix.Change) {
       _ = @emptied.swap_remove(source.address)
     }
     :removed | :written | :closed_after_write | :metadata_changed | :unreadable => {}
-    :events_lost | :watch_ended => {}
+    :watch_ended => {}
+    :events_lost => @has_missed_events = true
   }
 
   if change.kind is :created | :moved_here { @filled[address] = @event_count }
@@ -153,6 +156,7 @@ pub fn Journal.end_round(edit self, now: Moment, keep_for: Duration) {
   @emptied.retain((_, event) => event > oldest)
   @leaving.retain((_, source) => source.event > oldest)
   (@touched, @created, @found, @round_start) = (Set(), [], Map(), @event_count)
+  @has_missed_events = false
 }
 
 // The start of the round that was settled at this time, or else of the present one.

@@ -41,8 +41,19 @@ spec fn Round.is_saved_in_place(self, page: Sighting) -> Bool {
   @tree.pages.has(page.address) and @is_recent(page) and not @events.is_renamed_after(@start(page))
 }
 
+// Whether the gap ran out while events were being missed, and the page's address has a file that
+// was made within it.
+spec fn Round.was_saved_unseen(self, page: Sighting) -> Bool {
+  @events.has_missed_events
+    and not @is_recent(page)
+    and @tree.pages.get(page.address) is some(file)
+    and file.stamp.moment() is some(made)
+    and made - page.at <= @max_gap
+    and page.at - made <= @max_gap
+}
+
 spec fn Round.is_lost(self, page: Sighting) -> Bool {
-  not @survives(page) and not @is_saved_in_place(page)
+  not @survives(page) and not @is_saved_in_place(page) and not @was_saved_unseen(page)
 }
 
 // Whether the kernel's renames lead to this address, from where the page was within the gap, or
@@ -57,6 +68,7 @@ spec fn Round.is_now_at(self, page: Sighting, address: Str) -> Bool {
   @has_same_file(page, address)
     or (@was_renamed_to(page, address)
       and (@tree.pages.get(address) == page.file or not @survives(page)))
+    or (address == page.address and @was_saved_unseen(page) and not @survives(page))
 }
 
 // Whether the page that `source` meant is at `target`. If that page is lost, it may have been the

@@ -13,6 +13,13 @@ pub data FileId { inode: Int, stamp: Stamp }
 // Not every disk records when a file was created. A rename keeps the other two facts as well.
 pub type Stamp = created(nanos: Int) | modified(seconds: Int, nanos: Int, size: Int)
 
+pub fn Stamp.moment(self) -> Moment? {
+  match self {
+    :created(nanos) => Moment.checked_from_micros(nanos / 1000)
+    :modified(seconds, _, _) => Moment.checked_from_seconds(seconds)
+  }
+}
+
 // What's on the disk. Symbolic links aren't followed, so what's at or below one is unknown.
 pub data Tree { pages: Map<Address, FileId> = Map(), links: Set<Address> = Set() }
 
@@ -221,7 +228,15 @@ fn Evidence.locate(self, last: Sighting, tree: Tree) -> Address? {
   if trail.last() is some(end) and tree.pages.get(end) == last.file { return end }
   if @arrivals.get(last.file) is some(address) { return address }
   onward = if @events.found.get(last.file) is some(stop) { @trail_from(stop, tree) } else { [] }
-  try (onward.last() else trail.last())
+  if (onward.last() else trail.last()) is some(address) { return address }
+  if @was_replaced_unseen(last, tree) { last.address } else { none }
+}
+
+// If no event says when a file came to a page's address, the time that it was made has to do.
+fn Evidence.was_replaced_unseen(self, last: Sighting, tree: Tree) -> Bool {
+  if not @events.has_missed_events or @is_recent(last) { return false }
+  file = tree.pages.get(last.address) else return false
+  file.stamp.moment() is some(made) and (made - last.at).abs() <= @max_gap
 }
 
 fn Evidence.is_recent(self, sighting: Sighting) -> Bool {

@@ -232,6 +232,24 @@ test "a new file in a deleted page's place continues it only after a brief gap" 
   expect desk.moves() == expected
 }
 
+test "when a file was made counts only if its coming wasn't seen" {
+  var desk = desk_with(["a"])
+  desk.rename("a", "b")
+  desk.settle()
+  _ = desk.remove("b")
+  desk.report(:events_lost, "")
+  desk.settle()
+
+  (delay, is_seen) = (each(60s, 61s), each(true, false))
+  made = desk.site.deleted["/a"].at + delay
+  stamp = each(Stamp.created(made.micros() * 1000), Stamp.modified(made.seconds(), 0, 0))
+  desk.disk.pages["/b"] = FileId { inode: 8, stamp }
+  desk.report(if is_seen { :moved_here } else { :events_lost }, "b")
+  desk.now += 1h
+  desk.settle()
+  expect desk.moves() == if delay == 60s and not is_seen { "/a>/b" } else { "" }
+}
+
 test "a file that's brought back from the trash gets its old addresses back" {
   var desk = desk_with(["a"])
   file = desk.remove("a")
