@@ -24,6 +24,11 @@ test "a page that becomes its own folder's index, or the reverse, makes no loop"
   expect table_for(["/news/index.html=1", "/news=1"], "/news /news/") == "/news/ /news\n"
 }
 
+test "a page and a folder's index page cancel each other's redirect for good" {
+  (first, second) = each(("/news", "/news/index.html"), ("/news/index.html", "/news"))
+  expect table_for(["{first}=1", "/x=1", "/x=1 {second}=2", "/x=1"], "/news") == ""
+}
+
 test "a link at an old address or its folder isn't hidden by a redirect" {
   history = ["/news/a=1", "/archive/a=1 {each("/news", "/news/a")}=link"]
   expect table_for(history, "/news/a") == ""
