@@ -33,3 +33,19 @@ test "a link at an old address or its folder isn't hidden by a redirect" {
   history = ["/news/a=1", "/archive/a=1 {each("/news", "/news/a")}=link"]
   expect table_for(history, "/news/a") == ""
 }
+
+data Tenant { is_index: Bool, is_deleted: Bool, leaves_a_gap: Bool }
+type Tenants = List<Tenant> where it.size <= 6
+
+test "an address follows the last page that it meant, as a file or as a folder" (tenants: Tenants) {
+  var history = List<Text>(), archive = "", expected = ""
+  for file, tenant in tenants {
+    history.push("{archive} {if tenant.is_index { "/news/index.html" } else { "/news" }}={file}")
+    if not tenant.is_deleted { archive.add(" /archive/{file}={file}") }
+    if tenant.leaves_a_gap { history.push(archive) }
+    expected = if tenant.is_deleted { "" } else { "/news /archive/{file}\n" }
+  }
+
+  history.push(archive)
+  expect table_for(history.map(pages => pages[..]), "/news") == expected
+}
