@@ -47,6 +47,13 @@ fn path_of(target: [u8]) -> [u8]? {
 // A % that doesn't begin an escape stands for itself, as in a link to /100%.html.
 pub fn decode(encoded: [u8]) -> List<u8> { encoded.percent_decode() else copy encoded }
 
+// A request for /news/ means /news/index.html, and so does one for /news if that isn't a file.
+pub fn index_of(address: Str) -> Address {
+  claim result == address + if address.ends_with("/") { "index.html" } else { "/index.html" }
+
+  if address.ends_with("/") { address + index_name } else { address + "/" + index_name }
+}
+
 // /news/a is below /news, but /newsletter isn't.
 pub spec fn is_at_or_below(address: [u8], place: [u8]) -> Bool {
   place.is_prefix_of(address) and (place.size == address.size or address[place.size] == '/')

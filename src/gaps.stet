@@ -38,7 +38,7 @@ pub fn Gaps.record(edit self, change: unix.Change, now: Moment) -> List<Address>
 
 // Whether a request for this address at this time met a gap.
 pub fn Gaps.explains(self, address: Str, at: Moment) -> Bool {
-  @was_missing(address, at) or @was_missing(redirects.index_of(address), at)
+  @was_missing(address, at) or @was_missing(addresses.index_of(address), at)
 }
 
 fn Gaps.was_missing(self, page: Str, at: Moment) -> Bool {

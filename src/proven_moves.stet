@@ -7,7 +7,10 @@ spec data Round { before: Site, tree: Tree, events: Journal, now: Moment, max_ga
 
 // The page that an address meant before this round, and where that was last seen.
 spec fn Round.page_meant_by(self, address: Str) -> Sighting? {
-  page = @before.moved.get(address) else address
+  is_old = @before.moved.has(address) or @before.deleted.has(address)
+  index = addresses.index_of(address)
+  is_folder = is_old and @before.tree.pages.has(index)
+  page = if is_folder { index[..] } else { @before.moved.get(address) else address }
   file = @before.tree.pages.get(page) else return @before.deleted.get(address)
   Sighting { address: page, file, at: @now }
 }

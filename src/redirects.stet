@@ -1,7 +1,7 @@
 // Joins the addresses that readers ask for to what the site knows of them.
 part proofs/redirects
 
-import ./addresses { Address, index_name }
+import ./addresses { Address, index_name, index_of }
 import ./site { Sighting, Site }
 import ./traffic { Traffic }
 
@@ -12,13 +12,6 @@ pub type Fate =
   | behind_link  // The server may well find a page there.
   | unknown
 
-// A request for /news/ means /news/index.html, and so does one for /news if that isn't a file.
-pub fn index_of(address: Str) -> Address {
-  claim result == address + if address.ends_with("/") { "index.html" } else { "/index.html" }
-
-  if address.ends_with("/") { address + index_name } else { address + "/" + index_name }
-}
-
 spec fn has_page(site: Site, address: Str) -> Bool {
   site.tree.pages.has(address) or site.tree.pages.has(index_of(address))
 }
@@ -28,7 +21,7 @@ pub spec fn destination(site: Site, address: Str) -> Address? {
   index = index_of(address)
   is_linked = any link in site.tree.links { addresses.is_at_or_below(index, link) }
   if has_page(site, address) or is_linked { return none }
-  try (site.moved.get(address) else site.moved.get(index))
+  try site.moved.get(if site.knows(address) { address } else { index })
 }
 
 pub fn fate(site: Site, address: Str) -> Fate {
@@ -38,11 +31,12 @@ pub fn fate(site: Site, address: Str) -> Fate {
   if site.tree.pages.has(address) { return :page(address) }
   if site.tree.pages.has(index) { return :page(index) }
   if addresses.is_within(index, site.tree.links) { return :behind_link }
-  if (site.moved.get(address) else site.moved.get(index)) is some(target) { return :moved(target) }
-  if (site.deleted.get(address) else site.deleted.get(index)) is some(last) {
-    return :deleted(last)
-  }
 
+  // An address that once had a file of its own follows any index page that came later.
+  if site.moved.get(address) is some(target) { return :moved(target) }
+  if site.deleted.get(address) is some(last) { return :deleted(last) }
+  if site.moved.get(index) is some(target) { return :moved(target) }
+  if site.deleted.get(index) is some(last) { return :deleted(last) }
   :unknown
 }
 
@@ -87,9 +81,10 @@ pub fn table(site: Site, traffic: Traffic) -> Map<Address, Address> {
       and (target == page or index_of(target) == page)
   }
 
-  // No reader of a moved page is left out, unless a link has taken the old address.
+  // No reader of a moved page is left out, unless a link or another page has taken the old address.
   claim every address, _ in traffic.misses {
-    if (site.moved.has(address) or site.moved.has(index_of(address)))
+    if (site.moved.has(address)
+          or (site.moved.has(index_of(address)) and not site.deleted.has(address)))
         and not has_page(site, address)
         and not addresses.is_within(index_of(address), site.tree.links) {
       result.has(address)

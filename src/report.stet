@@ -101,7 +101,7 @@ fn diagnose(site: Site, guesser: Guesser, failure: Failure) -> Diagnosis {
 }
 
 fn describe_deletion(address: Str, last: Sighting) -> Text {
-  has_moved = last.address != address and last.address != redirects.index_of(address)
+  has_moved = last.address != address and last.address != addresses.index_of(address)
   route = if has_moved { "moved to {redirects.public_address(last.address)}, and " } else { "" }
   "{route}gone since {minute(last.at)}"
 }

@@ -100,11 +100,17 @@ pub fn Site.settled(
 
   for address, sightings in @led_to {
     recent = sightings.filter(sighting => evidence.is_recent(sighting))
-    if not recent.is_empty() and not next.tree.pages.has(address) { next.led_to[address] = recent }
+    if recent.is_empty() or next.tree.pages.has(address) { continue }
+    if @index_page(address, now) is none { next.led_to[address] = recent }
   }
 
-  for address, last in @deleted { next.trace(address, last, evidence) }
-  for address, target in @moved { next.trace(address, @sighting(target, now), evidence) }
+  for address, last in @deleted {
+    next.trace(address, @index_page(address, now) else last, evidence)
+  }
+
+  for address, target in @moved {
+    next.trace(address, @index_page(address, now) else @sighting(target, now), evidence)
+  }
 
   // A page that passed through an address overrules what was known of it before. But links to an
   // address that had a settled page mean that page, so those come last.
@@ -125,6 +131,12 @@ fn Site.sighting(self, page: Str, now: Moment) -> Sighting {
   proved require @tree.pages.has(page)
 
   Sighting { address: page, file: @tree.pages[page], at: now }
+}
+
+// A folder with an index page is a new page at an old address too, and cancels its past.
+fn Site.index_page(self, address: Str, now: Moment) -> Sighting? {
+  index = addresses.index_of(address)
+  if @tree.pages.has(index) { @sighting(index, now) } else { none }
 }
 
 // The harm of a wrong move is that readers are sent to another story. So however alike a new page
