@@ -36,3 +36,9 @@ test "a guess is shown for a typo, and for a page that may have been copied else
     unknown  /press/deal  (no page was ever seen there; perhaps /2026/deal)
     """
 }
+
+test "a visitor who asks for very deep addresses doesn't hold up the table or the ranking" {
+  site = site_after([List.filled_by(100, number => "/link-{number}=link").join(" ")])
+  traffic = traffic_of(List.filled_by(20, number => "/{number}{"/a".repeat(200_000)}").join(" "))
+  expect redirects.table(site, traffic).is_empty() and ranked(site, traffic).size == 20
+}
