@@ -37,8 +37,10 @@ test "a guess is shown for a typo, and for a page that may have been copied else
     """
 }
 
-test "a visitor who asks for very deep addresses doesn't hold up the table or the ranking" {
-  site = site_after([List.filled_by(100, number => "/link-{number}=link").join(" ")])
-  traffic = traffic_of(List.filled_by(20, number => "/{number}{"/a".repeat(200_000)}").join(" "))
+test "a visitor who asks for very long addresses doesn't hold up the table or the ranking" {
+  links = List.filled_by(100, number => "/link-{number}=link").join(" ")
+  site = site_after(["{links} /news/a=1 /gone/a=2", "{links} /archive/a=1"])
+  (folder, tail) = (each("", "/link-0", "/news", "/gone"), each("/a", "a").repeat(200_000))
+  traffic = traffic_of(List.filled_by(20, number => "{folder}/{number}{tail}").join(" "))
   expect redirects.table(site, traffic).is_empty() and ranked(site, traffic).size == 20
 }
