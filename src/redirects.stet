@@ -40,6 +40,15 @@ pub fn fate(site: Site, address: Str) -> Fate {
   :unknown
 }
 
+// This is asked of every address that any visitor has made up, so it's quick for those. Looking for
+// a link above an address takes the square of its length.
+pub fn moved_to(site: Site, address: Str) -> Address? {
+  claim result == destination(site, address)
+
+  if not site.moved.has(address) and not site.moved.has(index_of(address)) { return none }
+  if fate(site, address) is :moved(page) { page } else { none }
+}
+
 // The address that a page is known by, which for an index page is its folder's.
 pub fn public_address(page: Str) -> Address {
   claim result == page or index_of(result) == page
@@ -91,9 +100,9 @@ pub fn table(site: Site, traffic: Traffic) -> Map<Address, Address> {
     }
   }
 
-  // The report goes by `fate` too.
+  // The report goes by `moved_to` too.
   claim every address, _ in traffic.misses {
-    result.has(address) == (fate(site, address) is :moved(_))
+    result.has(address) == (moved_to(site, address) is not none)
   }
 
   var rows = Map<Address, Address>()
@@ -108,7 +117,7 @@ pub fn table(site: Site, traffic: Traffic) -> Map<Address, Address> {
       _rest.has(done) or rows.has(done) or destination(site, done) is none
     }
 
-    if fate(site, address) is :moved(page) { rows[address] = public_address(page) }
+    if moved_to(site, address) is some(page) { rows[address] = public_address(page) }
   }
 
   rows

@@ -52,7 +52,7 @@ pub fn ranked(site: Site, traffic: Traffic) -> List<Failure> {
   failures
 }
 
-fn is_redirected(site: Site, address: Str) -> Bool { redirects.fate(site, address) is :moved(_) }
+fn is_redirected(site: Site, address: Str) -> Bool { redirects.moved_to(site, address) is not none }
 
 // Each failed address is in the redirect table or in the ranking, and never in both.
 pub proof fn each_failure_is_listed_once(site: Site, traffic: Traffic, address: Str) {

@@ -268,7 +268,7 @@ fn Watcher.count_failure(edit self, address: Str, at: Moment) {
   claim @reading.traffic.hits(address) == (old @reading.traffic).hits(address) + 1
 
   is_first = not @reading.traffic.misses.has(address)
-  if is_first and redirects.fate(@site, address) is :moved(_) { @stale.add(:redirects) }
+  if is_first and redirects.moved_to(@site, address) is not none { @stale.add(:redirects) }
   @reading.traffic.count(address, at)
   @stale.add(:reading)
   @check_for_gap(address)
