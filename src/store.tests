@@ -41,3 +41,11 @@ test "a table that's out of date or can't be read isn't left in place as if it w
   _ = store.publish(site, traffic_of("/a"))
   expect Fs.files["state/redirects.txt"] == "/a /b\n"
 }
+
+test "a saved site with a chain or a loop is refused" {
+  saved = bytes.encode(site_after(["/old-1=1 /old-2=2", "/new-1=1 /new-2=2"]))
+  move = saved.find_bytes("/old-1") else panic("the move is saved")
+  (before, rest) = (saved[..move], saved[move..])
+  Fs.files["state/site.bin"] = before + rest.replace("/new-1", each("/old-1", "/old-2"))
+  expect Store.at("state").load_site() fails Damaged { .. }
+}
