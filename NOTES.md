@@ -3,7 +3,10 @@
 ## Open questions about the spec
 - **Does every proven move get a redirect, or only one that a reader has run into?** The spec says "the addresses that readers still use", so an old address enters the table at its first failed request. That one reader gets a 404. Every move is remembered for good, so the request may come years later.
 - **Is a page that comes back at a deleted page's address the same page?** It is if it comes back within `--gap`, or if it's the very same file. Otherwise the redirects that led there stay off, and the report suggests the new page.
-- **Which web server?** The spec names none. The watcher reads the Common and Combined log formats, and writes a plain table of two columns. It doesn't configure or signal a server.
+- **Are a file's hard links one page or several?** Each is a page of its own. So `ln a b` and a later `rm a` is a deletion, and `/a` isn't redirected. And `ln a b` with a save of `a` before the site settles counts as a move, so `a`'s old addresses lead to `b`, which has the old text. Taking them for one page would mend the first, but would also redirect a deleted page to any twin that a tool has merged it with.
+- **Should a page be redirected if it's both moved and saved as a new file, and the rename wasn't seen?** That happens while the watcher is down, when the kernel's queue overflows, or in a folder that was made an instant before. Nothing proves such a move, so it counts as a deletion, and the report suggests a page of the same name. If its old address has a file again, that counts as a save. The alternative is to trust the name, or to let a person confirm a suggestion.
+- **Should failed addresses ever be forgotten?** They're all kept, so any visitor can fill the watcher's memory and disk by making them up. Half a million of 200 bytes each take 260 MB of memory and 110 MB of disk. The alternative is to drop those that never had a page and were seldom asked for, which would make their counts inexact.
+- **Which web server?** The spec names none. The watcher reads the Common and Combined log formats, and writes a plain table of two columns. It doesn't configure or signal a server. An address may contain `$`, `;` or `'`, so the table needs quoting if it's pasted into a server's configuration.
 
 ## Rules that must always hold
 1. Once changes settle, every redirect leads straight to a page that exists. There are no chains and no loops.
@@ -18,15 +21,14 @@
 - Every regular file is a page, and its address is its path. `/news/` and `/news` also mean `/news/index.html`, and `/news` follows whichever came last, that page or a file of its own name. Addresses are case-sensitive.
 - A file or folder isn't part of the site if its name begins with `.` or `#`, or ends in `~`, `.bak`, `.old`, `.orig`, `.part`, `.swp` or `.tmp`. Moving a page there deletes it.
 - An old address follows its page, and not a page that takes that page's place. But a file that's renamed over a page counts as a save of it, and so does a replacement whose original is removed within `--gap`. If the original is then written again within `--gap`, it was the one being saved, and gets its readers back.
-- `--gap` is counted from the last change before the settling that missed a page, to the first change before the one that found it back. So a busy site errs toward a save, by up to ten times `--settle`. It goes by the system's clock, so setting that by more than `--gap`, either way, ends a gap. If the watcher was down, a page counts as back from when its new file was made.
-- A file that comes and goes at an old address before the site settles doesn't cancel that redirect.
-- A hard link is a page of its own. If it was there when the site last settled, removing the file's other name is a deletion and not a move.
+- `--gap` is counted from the last change before the settling that missed a page, to the first change before the one that found it back. So a busy site errs toward a save, by about ten times `--settle`. It goes by the system's clock, so setting that by more than `--gap`, either way, ends a gap. If the watcher was down, a page counts as back from when its new file was made.
+- A file that comes and goes at an old address before the site settles doesn't cancel that redirect, unless it goes by being renamed to a new page. Then the address follows that page.
 - A symbolic link is never a redirect's target. While one is at or above an old address, that redirect is left out. `--site` itself may be a link, and may be repointed.
-- A page that's both moved and saved as a new file counts as deleted if the rename wasn't seen. That happens while the watcher is down, when the kernel's queue overflows, or in a folder that was made an instant before.
+- What changes while the watcher looks at the site is looked at again, for up to a second. If the site is still changing then, a page that takes another's name during the last look, and is saved before the next, can be taken for that other page.
 - On a disk that doesn't record creation times, a file is known by its inode, size and modification time.
 - The pages in a folder that can't be read are taken to be unchanged, with a warning. While the site's own folder is missing, it has no pages.
 - Changes that another machine makes on a network disk aren't reported by Linux, so they're only noticed at the next start.
 - The first run counts all that's in the log. Rotated logs are read too if they're beside it, uncompressed, and named with a number or a date after the log's own name. Lines that are rotated and compressed while the watcher is down aren't counted. While the log itself can't be read, the rotated ones wait too.
 - Counts and redirects never expire. Ties in the report are in order of address.
 - A typo is at most two slips from a page's address or an old address, and fewer for a short one. Case, a missing `.html` and trailing punctuation aren't slips.
-- The watcher logs a failure to save, to read the log or to look at the site, and tries again. It stops if it can't watch the tree, and won't start on a damaged state file, beside another watcher of the same state, or with the state inside the site.
+- The watcher logs a failure to save, to read the log or to look at the site, and tries again. It stops if it can't watch the tree, and won't start on a site that it can't look at, on a damaged state file, beside another watcher of the same state, or with the state inside the site. A stop first reads the kernel's remaining events, for up to five seconds.

@@ -63,10 +63,11 @@ The proofs start from the watcher's last look at the site, the kernel's events a
 **The table**
 - Every redirect leads to a page, and never to another redirect. So there are no chains or loops.
 - No redirect starts at an address that has a page, or at or below a symbolic link.
-- The table has each recorded move that a reader has run into, unless a page or a link has taken its address, and it has nothing else.
+- The table has each recorded move that a reader has run into, unless a page or a link has taken its address, or `/news` has had a file of its own since `/news/index.html` moved, and it has nothing else.
 
 **Moves and deletions** (src/proven_moves.stet has the exact terms)
-- An old address is recorded as moved only to its page's very file, to where the kernel's renames lead, or to a new file that has taken the page's place within the gap. Another file never stands for a page whose own file has stayed put or turned up at a new address. There are two exceptions. An old address that another page has since been renamed through may follow that page. And if a page was lost within the gap, and another stood in for it, its old addresses go back to a file that turns up where it was lost.
+- An old address is recorded as moved only to its page's very file, to where the kernel's renames lead, or to a new file that has taken the page's place within the gap. If events were missed, it's enough that the new file was made within the gap.
+- Another file never stands for a page whose own file has stayed put or turned up at a new address, with three exceptions. An old address that another page has since been renamed through may follow that page. One that becomes a folder with an index page follows that page. And if a page was lost within the gap, and another stood in for it, its old addresses may go to a file that turns up where it was lost.
 - A rename is recorded only from both of the kernel's halves, and renames are followed in the order that they happened.
 - An address is recorded as deleted only if its page's file is neither where it was nor newly anywhere else. A hard link that was there all along doesn't count.
 - A page that wasn't renamed, and has a file at its address again within the gap, isn't recorded as deleted.
@@ -84,12 +85,12 @@ The build also refuses any use of the spelling guesses outside the report. A sav
 
 ## What's only tested
 
-- That the look and the events match the disk, and that a file's identity is its inode and creation time. The whole program is compared with a model after each edit, and four editors work at once on the real kernel (test/busy.py).
-- Which renames belong to a round, that those which lead to a page are always found, and which is chosen if there are several. So it's only tested that a redirect survives a save that renames the page aside, or one that's made as it moves.
-- That the gap is `--gap`, when the site settles, and that the table follows within seconds.
+- That the look and the events match the disk, and that a file's identity is its inode and creation time. The whole program is compared with a model after each edit, and four editors work at once on the real kernel, reusing each name as soon as it's free (test/busy.py). NOTES.md says when the look can still be ahead of the events.
+- Which renames belong to a round, that those which lead to a page are always found, and which is chosen if there are several. So it's only tested that a redirect survives a save that renames the page aside, or one that's made as it moves, and that a page gets its readers back from one that stood in for it.
+- That the gap is `--gap`, when a file was made, when the site settles, and that the table follows within seconds.
 - That each log line is counted once: over generated rotations and failed reads, and through simulated kills, power cuts and disk faults.
 - That saved files outlast a power cut and load again, and the exit codes.
 - Reading log lines, spelling addresses (so that they have no spaces), the causes, the guesses and the report's text.
-- Recovering when the kernel's event queue overflows (test/large.py) or backs up (test/backlog.py).
+- Recovering when the kernel's event queue overflows (test/large.py) or backs up (test/backlog.py), even at a stop (test/stopping.py).
 
 The table hasn't been tried with a real web server.

@@ -1,5 +1,5 @@
 #!/usr/bin/env python3
-"""A page moves into a brand-new folder, and the site settles between the events for the two.
+"""A page moves into a brand-new folder, and the site is due to settle between the two events.
 
 The fake kernel hands over its whole queue at once, so only a real one can split them.
 """
