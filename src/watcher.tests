@@ -118,6 +118,18 @@ test "a save that begins during a look keeps its redirects, even if --gap is bel
   expect watcher.site.moved.get("/a") == "/b"
 }
 
+test "a new file that gets a page's inode within one tick of the disk's clock isn't that page" {
+  var watcher = after_a_move()
+  io.save("site/b", "story one")
+  watcher.settle()
+  first_inode = io.stat("site/b")?.inode
+  io.save("site/b", "rewritten")
+  io.save("site/other", "story two")
+  expect io.stat("site/other")?.inode == first_inode
+  watcher.run_for(2s)
+  expect watcher.site.moved.get("/a") == "/b"
+}
+
 type Story = first | second | third
 type Folder = news | archive
 type Name = latest | older
