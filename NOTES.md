@@ -24,7 +24,7 @@
 - `--gap` is counted from the last change before the settling that missed a page, to the first change before the one that found it back. So a busy site errs toward a save, by about ten times `--settle`. It goes by the system's clock, so setting that by more than `--gap`, either way, ends a gap. If the watcher was down, a page counts as back from when its new file was made.
 - A file that comes and goes at an old address before the site settles doesn't cancel that redirect, unless it goes by being renamed to a new page. Then the address follows that page.
 - A symbolic link is never a redirect's target. While one is at or above an old address, that redirect is left out. `--site` itself may be a link, and may be repointed.
-- What changes while the watcher looks at the site is looked at again, for up to a second. If the site is still changing then, a page that takes another's name during the last look, and is saved before the next, can be taken for that other page.
+- What changes while the watcher looks at the site is looked at again, for up to a second. If the site is still changing then, a page that's renamed or saved during the last look, and saved again before the next, can be taken for another.
 - On a disk that doesn't record creation times, a file is known by its inode, size and modification time.
 - The pages in a folder that can't be read are taken to be unchanged, with a warning. While the site's own folder is missing, it has no pages.
 - Changes that another machine makes on a network disk aren't reported by Linux, so they're only noticed at the next start.

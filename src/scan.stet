@@ -1,6 +1,7 @@
 // Looks at the site's files.
 import io
 import system
+import tasks
 import unix
 import ./addresses { Address }
 import ./site { FileId, Tree }
@@ -68,6 +69,33 @@ pub fn file_at(top: Path, address: Str) -> FileId? {
   path = addresses.file_path(address)
   stat = try folder.stat(path)
   if stat.kind is :file { identify(folder, path, stat) } else { none }
+}
+
+// A disk's clock may only move on every 10 ms.
+const max_disk_tick = 20ms
+
+// The pages that were made so lately that the next file to get one's inode number would have its
+// stamp too. They're kept open, which keeps those numbers from being used again.
+pub type YoungPages { files: List<io.File> }
+
+pub fn YoungPages.hold(top: Path, tree: Tree) -> YoungPages {
+  now = Clock.now()
+  var files = List<io.File>()
+  for address, file in tree.pages {
+    made = file.stamp.moment() else continue
+    if (now - made).abs() >= max_disk_tick { continue }
+
+    // A page that can't be opened has most likely just changed, and will be looked at again.
+    path = addresses.file_path(address)
+    files.push(io.Folder.open_to_read(top).open(path) catch _ { continue })
+  }
+
+  YoungPages { files }
+}
+
+// Waits until any file that's made will have a later stamp.
+pub fn YoungPages.release(take self) {
+  if not @files.is_empty() { _ = tasks.sleep(max_disk_tick) }
 }
 
 // Being unable to see a page doesn't show that it was deleted.

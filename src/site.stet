@@ -16,7 +16,9 @@ pub type Stamp = created(nanos: Int) | modified(seconds: Int, nanos: Int, size: 
 pub fn Stamp.moment(self) -> Moment? {
   match self {
     :created(nanos) => Moment.checked_from_micros(nanos / 1000)
-    :modified(seconds, _, _) => Moment.checked_from_seconds(seconds)
+    :modified(seconds, nanos, _) => {
+      (try Moment.checked_from_seconds(seconds)) + 1us * (nanos / 1000)
+    }
   }
 }
 

@@ -206,8 +206,13 @@ fn Watcher.look(edit self) -> Tree {
   var tree = scan.look(@options.site, @site.tree, @journal.touched)
   deadline = Clock.monotonic() + max_second_looks
   while Clock.monotonic() < deadline {
+    young_pages = scan.YoungPages.hold(@options.site, tree)
     touched = @catch_up(deadline)
-    if touched.is_empty() { return tree }
+    if touched.is_empty() {
+      young_pages.release()
+      return tree
+    }
+
     tree = scan.look(@options.site, tree, touched)
   }
 
