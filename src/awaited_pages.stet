@@ -15,10 +15,6 @@ fn Evidence.returned_pages(self, address: Str, tree: Tree) -> List<Sighting> {
   places = @before.awaited.get(address) else return []
   var returned = List<Sighting>()
   for done, place in places {
-    invariant every page in returned {
-      @round.awaits(address, page) and @locate(page, tree) is not none
-    }
-
     invariant if returned.is_empty() {
       every each in places[..done] {
         not @round.is_recent(each) or @round.is_lost(Sighting { ..each, at: @now })

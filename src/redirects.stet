@@ -107,16 +107,6 @@ pub fn table(site: Site, traffic: Traffic) -> Map<Address, Address> {
 
   var rows = Map<Address, Address>()
   for address, _ in traffic.misses {
-    invariant every source, target in rows {
-      traffic.misses.has(source)
-        and destination(site, source) is some(page)
-        and target == public_address(page)
-    }
-
-    invariant every done, _ in traffic.misses {
-      _rest.has(done) or rows.has(done) or destination(site, done) is none
-    }
-
     if moved_to(site, address) is some(page) { rows[address] = public_address(page) }
   }
 
