@@ -374,6 +374,31 @@ test "--top keeps the addresses that are hit most" {
   })
 }
 
+test "a made-up address of over 1,000 bytes is forgotten, but a page's is kept however long" {
+  with_site(() => {
+    _ = start_watcher()
+    (longest, too_long) = ("/{"a".repeat(999)}", "/{"a".repeat(1000)}")
+    miss("{longest} {too_long} {too_long}")
+    expect settled_report() == "1 unknown {longest}"
+
+    folder = List.filled(5, "b".repeat(199)).join("/")
+    page = "{folder}/{"c".repeat(199)}"
+    top: Path = "site"
+    on_machine(() => {
+      io.make_folders(top.inside(folder) else panic("name"))
+      io.save(top.inside(page) else panic("name"), "story")
+    })
+
+    wait(a_while)
+    move(page, "short.html")
+    wait(a_while)
+    miss("/{page}")
+    expect settled_table() == "/{page} /short.html\n"
+    expect run_command("report --state state").stdout
+      .ends_with("1 redirected, 1 remaining\nRequests for forgotten addresses: 2\n")
+  })
+}
+
 test "a log that comes later is read, and a line in another format is skipped with a warning" {
   with_site(() => {
     on_machine(() => io.remove("logs/access.log"))

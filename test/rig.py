@@ -30,7 +30,8 @@ def start_watcher(settle):
         paths = ["--site", "site", "--log", LOG, "--state", "state"]
         watcher = subprocess.Popen([PROGRAM, "watch", *paths, "--settle", settle], stderr=errors)
     try:
-        wait_for("the first look", lambda: "published" in read("watcher.log"))
+        wait_for("the first look", lambda: "watching" in read("watcher.log"))
+        wait_for("the first table", lambda: os.path.exists("state/redirects.txt"))
     except AssertionError:
         watcher.kill()
         raise
@@ -46,8 +47,22 @@ def table():
     return dict(line.split() for line in read("state/redirects.txt").splitlines())
 
 
-def report():
+def report_text(top=50):
+    command = [PROGRAM, "report", "--state", "state", "--top", str(top)]
+    return subprocess.check_output(command, text=True)
+
+
+def report(top=50):
     """Returns the rows as (hits, cause, address)."""
-    output = subprocess.check_output([PROGRAM, "report", "--state", "state"], text=True)
-    rows = [line.split() for line in output.splitlines()[1:-2]]
-    return [(int(row[0]), row[3], row[4]) for row in rows]
+    rows = [line.split() for line in report_text(top).partition("\n\n")[0].splitlines()[1:]]
+    return [(int(row[0]), row[3], row[4]) for row in rows if row[0].isdigit()]
+
+
+def stop_watcher(watcher):
+    watcher.terminate()
+    assert watcher.wait() == 0
+
+
+def log_requests(addresses, status=404, path=LOG):
+    with open(path, "a") as log:
+        log.writelines(log_line("10.0.0.1", address, status) for address in addresses)

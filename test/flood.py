@@ -1,0 +1,76 @@
+#!/usr/bin/env python3
+"""A visitor makes up more addresses than the watcher may keep."""
+import contextlib
+import os
+import time
+
+from rig import (
+    LOG, log_requests, read, report, report_text, start_watcher, stop_watcher, table, wait_for,
+    write,
+)
+
+
+@contextlib.contextmanager
+def watching():
+    watcher = start_watcher("300ms")
+    try:
+        yield watcher
+    finally:
+        stop_watcher(watcher)
+
+
+@contextlib.contextmanager
+def fresh_state(folder):
+    write(f"{folder}/{LOG}", "")
+    write(f"{folder}/site/old.html", "moves")
+    write(f"{folder}/site/zgone.html", "is deleted")
+    os.chdir(folder)
+    yield
+    os.chdir("..")
+
+
+def made_up(count):
+    return (f"/x/{number:06}" for number in range(count))
+
+
+def wait_for_ending(summary, forgotten=0):
+    ending = f"Failed addresses: {summary}\n"
+    if forgotten:
+        ending += f"Requests for forgotten addresses: {forgotten}\n"
+    wait_for(ending, lambda: report_text().endswith(ending), seconds=60)
+
+
+with fresh_state("one-too-many"):
+    with watching():
+        log_requests(made_up(100_000))
+        wait_for_ending("0 redirected, 100000 remaining, 50 shown")
+        log_requests(["/y"])
+        wait_for_ending("0 redirected, 50001 remaining, 50 shown", 50_000)
+        assert [row[2] for row in report(100_000)] == [*made_up(50_000), "/y"]
+
+        log_requests(["/x/050000", "/x/049999"] * 2)
+        first_rows = [(3, "unknown", "/x/049999"), (2, "unknown", "/x/050000")]
+        wait_for("the new hits", lambda: report(2) == first_rows)
+        wait_for_ending("0 redirected, 50002 remaining, 50 shown", 50_000)
+        before = report_text()
+    with watching():
+        pass
+    assert report_text() == before
+
+with fresh_state("real-pages"), watching():
+    os.rename("site/old.html", "site/new.html")
+    os.remove("site/zgone.html")
+    time.sleep(1)
+    log_requests(["/old.html", "/zgone.html", "/zz", "/zz", *made_up(250_000)])
+    wait_for_ending("1 redirected, 50002 remaining, 50 shown", 200_000)
+    assert table() == {"/old.html": "/new.html"}
+    rows = report(100_000)
+    assert rows[0] == (2, "unknown", "/zz") and (1, "deleted", "/zgone.html") in rows
+
+with fresh_state("long-addresses"), watching() as watcher:
+    log_requests(f"/{number:06}".ljust(4000, "a") for number in range(50_000))
+    wait_for_ending("0 redirected, 0 remaining", 50_000)
+    assert report_text().count("\n") == 2
+    assert sum(entry.stat().st_size for entry in os.scandir("state")) < 1_000_000
+    peak_kb = int(read(f"/proc/{watcher.pid}/status").partition("VmHWM:")[2].split()[0])
+    assert peak_kb < 50_000, peak_kb
