@@ -10,10 +10,16 @@ import ./requests
 import ./scan
 import ./site { Site, Tree }
 import ./store { Reading, Store }
+import ./strays
 import ./traffic { Traffic }
 import ./tree_events { TreeEvents }
 
-pub data Options { site: Path, settle: Duration, max_gap: Duration }
+pub data Options {
+  site: Path,
+  settle: Duration,
+  max_gap: Duration,
+  stray_limits: strays.Limits = strays.Limits {},
+}
 
 // How often the log is read, and the longest that a signal waits.
 const tick = 250ms
@@ -51,11 +57,14 @@ type Watcher {
   published: ProofOnly<Map<Address, Address>> = proof_only(Map()),
   saved_site: ProofOnly<Site?> = proof_only(none),
   saved_traffic: ProofOnly<Traffic?> = proof_only(none),
+  has_settled: ProofOnly<Bool> = proof_only(false),
 }
   // No change goes unnoticed: each file is up to date, or is marked to be saved again.
   claim @stale.has(:redirects) or redirects.is_table(@published, @site, @reading.traffic)
   claim @stale.has(:site) or @saved_site == @site
   claim @stale.has(:reading) or @saved_traffic == @reading.traffic
+  // No visitor can fill the memory. Saved counts can't be judged until the site has been looked at.
+  claim if @has_settled { @options.stray_limits.hold_for(@reading.traffic, @site) }
 
 type Unsettled { first_change: MonotonicTime, last_change: MonotonicTime }
 type Output = site | reading | redirects
@@ -235,6 +244,7 @@ fn Watcher.settle(edit self) {
     @stale.extend([:site, :redirects])
   }
 
+  @has_settled = proof_only(true)
   @unsettled = none
   @journal.end_round(changed_at, max_gap)
   @gaps.forget_old(changed_at)
