@@ -109,6 +109,15 @@ fn describe_deletion(address: Str, last: Sighting) -> Text {
 fn minute(at: Moment) -> Text { zone.format("%Y-%m-%d %H:%M", at) }
 
 pub fn render(site: Site, traffic: Traffic, max_rows: Size) -> Text {
+  var text = render_ranking(site, traffic, max_rows)
+  if traffic.forgotten_hits > 0 {
+    text.add("Requests for forgotten addresses: {traffic.forgotten_hits}\n")
+  }
+
+  text
+}
+
+fn render_ranking(site: Site, traffic: Traffic, max_rows: Size) -> Text {
   failures = ranked(site, traffic)
   shown = failures.first_items(max_rows)
   redirected = traffic.misses.size - failures.size

@@ -21,6 +21,16 @@ test "a report says when it's cut short, or has nothing to list" {
   expect render(site, traffic_of(""), 1) == "Failed addresses: 0 redirected, 0 remaining\n"
 }
 
+test "a report ends with the requests for forgotten addresses" {
+  var traffic = traffic_of("/a /b /b")
+  traffic.forget("/b")
+  expect render(site_after([]), traffic, 1)
+    .ends_with("0 redirected, 1 remaining\nRequests for forgotten addresses: 2\n")
+  traffic.forget("/a")
+  expect render(site_after([]), traffic, 1)
+    == "Failed addresses: 0 redirected, 0 remaining\nRequests for forgotten addresses: 3\n"
+}
+
 test "a guess is shown for a typo, and for a page that may have been copied elsewhere" {
   site = site_after([
     "/news/deal=1 /old=2",

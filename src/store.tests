@@ -1,3 +1,4 @@
+import codec
 import system { FakeDisk, FakeLog }
 import ./sites { site_after, traffic_of }
 
@@ -10,10 +11,22 @@ test "what's saved is loaded again" {
 
   site = site_after(["/a=1 /b=2", "/c=1 /d=link"])
   cursor = Cursor { first_line_hash: 1, inode: 2, offset: 3 }
-  reading = Reading { traffic: traffic_of("/a /a"), cursors: [cursor] }
+  var reading = Reading { traffic: traffic_of("/a /a /x"), cursors: [cursor] }
+  reading.traffic.forget("/x")
   store.save_site(site)
   store.save_reading(reading)
   expect store.load_site() == site and store.load_reading() == reading
+}
+
+test "counts that were saved before there was a forgotten total still load" {
+  Fs.files["state/traffic.bin"] = codec.from_hex(
+    "824433655381224862422f6183961c23b7f8bb00021e40b7de45a16406a1030507309a02c71a2f40981f4e10fa"
+      + "91ef0a484b1876"
+  ) else panic("it's hex")
+
+  reading = Store.at("state").load_reading()
+  expect reading.traffic.hits("/a") == 2 and reading.traffic.forgotten_hits == 0
+  expect reading.cursors.size == 1
 }
 
 test "a damaged file isn't taken for an empty one" {
