@@ -5,7 +5,6 @@
 - **Is a page that comes back at a deleted page's address the same page?** It is if it comes back within `--gap`, or if it's the very same file. Otherwise the redirects that led there stay off, and the report suggests the new page.
 - **Are a file's hard links one page or several?** Each is a page of its own. So `ln a b` and a later `rm a` is a deletion, and `/a` isn't redirected. And `ln a b` with a save of `a` before the site settles counts as a move, so `a`'s old addresses lead to `b`, which has the old text. Taking them for one page would mend the first, but would also redirect a deleted page to any twin that a tool has merged it with.
 - **Should a page be redirected if it's both moved and saved as a new file, and the rename wasn't seen?** That happens while the watcher is down, when the kernel's queue overflows, or in a folder that was made an instant before. Nothing proves such a move, so it counts as a deletion, and the report suggests a page of the same name. If its old address has a file again, that counts as a save. The alternative is to trust the name, or to let a person confirm a suggestion.
-- **Should failed addresses ever be forgotten?** They're all kept, so any visitor can fill the watcher's memory and disk by making them up. Half a million of 200 bytes each take 260 MB of memory and 110 MB of disk. The alternative is to drop those that never had a page and were seldom asked for, which would make their counts inexact.
 - **Which web server?** The spec names none. The watcher reads the Common and Combined log formats, and writes a plain table of two columns. It doesn't configure or signal a server. An address may contain `$`, `;` or `'`, so the table needs quoting if it's pasted into a server's configuration.
 
 ## Rules that must always hold
@@ -13,8 +12,10 @@
 2. A new page at an old address cancels that address's redirect, so a redirect never hides a page.
 3. A redirect comes only from a proven move. A guess from spelling is only ever a suggestion.
 4. Saving a page, however the editor does it, doesn't break the redirects that lead to it.
-5. Each failed request is counted once, through log rotations, restarts and crashes.
+5. Each failed request is counted once, for its address or in the forgotten total, through log rotations, restarts and crashes.
 6. The failures that readers hit most come first in the report.
+7. No flood of made-up addresses costs a redirect, or changes the count of an address that has had a page.
+8. The strays that are kept never go over the limits in README.md.
 
 ## Other rules
 - A failed request is a GET or a HEAD that got 404 or 410, whoever sent it. Its query and host are ignored, and its path is normalized. A line in another format is skipped, with a warning.
@@ -29,6 +30,7 @@
 - The pages in a folder that can't be read are taken to be unchanged, with a warning. While the site's own folder is missing, it has no pages.
 - Changes that another machine makes on a network disk aren't reported by Linux, so they're only noticed at the next start.
 - The first run counts all that's in the log. Rotated logs are read too if they're beside it, uncompressed, and named with a number or a date after the log's own name. Lines that are rotated and compressed while the watcher is down aren't counted. While the log itself can't be read, the rotated ones wait too.
-- Counts and redirects never expire. Ties in the report are in order of address.
+- An address at or below a symbolic link is a stray, unless it has had a page.
+- Nothing expires with age. Ties in the report are in order of address.
 - A typo is at most two slips from a page's address or an old address, and fewer for a short one. Case, a missing `.html` and trailing punctuation aren't slips.
 - The watcher logs a failure to save, to read the log or to look at the site, and tries again. It stops if it can't watch the tree, and won't start on a site that it can't look at, on a damaged state file, beside another watcher of the same state, or with the state inside the site. A stop first reads the kernel's remaining events, for up to five seconds.

@@ -52,6 +52,12 @@ Failed addresses: 1 redirected, 2 remaining
 | `link` | The address is at or below a symbolic link, which isn't followed |
 | `unknown` | None of those |
 
+**Made-up addresses are forgotten,** so that no visitor can fill the memory or the disk. A *stray* is a failed address at which the watcher has never seen a page, or an index page. Every other address keeps its exact count and its redirect for good.
+- A stray of more than 1,000 bytes, as the report would print it, is forgotten at once.
+- At most 100,000 strays are kept. When a request would add one more, the 50,000 that the report would list first are kept, and the rest are forgotten.
+- The hits of forgotten addresses go into one total, and the report then ends with `Requests for forgotten addresses: N`. If such an address fails again, its own count begins at 1.
+- State that's over these limits is cut in the same way at the watcher's next start.
+
 The exit code is 0 after SIGTERM, SIGINT or SIGHUP, 2 for a wrong command line, and 1 for any other failure. NOTES.md has the finer rules.
 
 On half a million pages and five million log lines, it starts in about 4 s, redirects a move of every page in about 12 s, and peaks at 1 GB of memory.

@@ -10,7 +10,7 @@ import ./requests
 import ./scan
 import ./site { Site, Tree }
 import ./store { Reading, Store }
-import ./strays
+import ./strays { Strays }
 import ./traffic { Traffic }
 import ./tree_events { TreeEvents }
 
@@ -42,6 +42,7 @@ type Watcher {
   store: Store,
   site: Site,
   reading: Reading,
+  strays: Strays,
   events: TreeEvents,
   follower: Follower,
   gaps: Gaps,
@@ -64,7 +65,7 @@ type Watcher {
   claim @stale.has(:site) or @saved_site == @site
   claim @stale.has(:reading) or @saved_traffic == @reading.traffic
   // No visitor can fill the memory. Saved counts can't be judged until the site has been looked at.
-  claim if @has_settled { @options.stray_limits.hold_for(@reading.traffic, @site) }
+  claim if @has_settled { @strays.are_within_limits(@reading.traffic, @site) }
 
 type Unsettled { first_change: MonotonicTime, last_change: MonotonicTime }
 type Output = site | reading | redirects
@@ -75,6 +76,7 @@ fn Watcher.new(options: Options, store: Store, take follower: Follower) -> Watch
     store,
     site: store.load_site() else Site.empty(),
     reading: store.load_reading(),
+    strays: Strays.new(options.stray_limits),
     events: TreeEvents.new(options.site),
     follower,
     gaps: Gaps.new(options.max_gap),
@@ -244,6 +246,10 @@ fn Watcher.settle(edit self) {
     @stale.extend([:site, :redirects])
   }
 
+  count_before = @reading.traffic.misses.size
+  @strays.trim(edit @reading.traffic, @site)
+  if @reading.traffic.misses.size != count_before { @stale.add(:reading) }
+
   @has_settled = proof_only(true)
   @unsettled = none
   @journal.end_round(changed_at, max_gap)
@@ -280,11 +286,13 @@ fn Watcher.read_log(edit self) {
 }
 
 fn Watcher.count_failure(edit self, address: Str, at: Moment) {
-  claim @reading.traffic.hits(address) == (old @reading.traffic).hits(address) + 1
+  claim @reading.traffic.all_hits() == (old @reading.traffic).all_hits() + 1
+  claim strays.is_stray(@site, address)
+    or @reading.traffic.hits(address) == (old @reading.traffic).hits(address) + 1
 
   is_first = not @reading.traffic.misses.has(address)
   if is_first and redirects.moved_to(@site, address) is not none { @stale.add(:redirects) }
-  @reading.traffic.count(address, at)
+  @strays.count(edit @reading.traffic, @site, address, at)
   @stale.add(:reading)
   @check_for_gap(address)
 }
