@@ -2,7 +2,7 @@
 // were renamed to which. A round is the events between one settling of the site and the next.
 import unix
 import ./addresses { Address, is_at_or_below }
-import ./site { FileId }
+import ./site { FileId, Tree }
 
 // An address that had a file just after the event with this number. Events are numbered from 1.
 pub data Stop { address: Address, event: Int }
@@ -15,6 +15,7 @@ pub type Journal {
   pub readonly found: Map<FileId, Stop> = Map(),
   // Some of this round's changes weren't reported, as when the watcher was down.
   pub readonly has_missed_events: Bool = false,
+  has_moved_folders: Bool = false,  // In this round.
   // For each file or folder that was renamed, where it went each time, in order.
   renames: Map<Address, List<Stop>> = Map(),
   // The first halves of renames, by the number that the kernel gives to both halves.
@@ -124,6 +125,7 @@ pub fn Journal.record(edit self, change: unix.Change) {
     :moved_here => if @leaving.swap_remove(change.move_id) is some(source) {
       @renames.get_or_insert(source.address, []).push(stop)
       _ = @emptied.swap_remove(source.address)
+      if change.is_folder { @has_moved_folders = true }
     }
     :removed | :written | :closed_after_write | :metadata_changed | :unreadable => {}
     :watch_ended => {}
@@ -156,7 +158,7 @@ pub fn Journal.end_round(edit self, now: Moment, keep_for: Duration) {
   @emptied.retain((_, event) => event > oldest)
   @leaving.retain((_, source) => source.event > oldest)
   (@touched, @created, @found, @round_start) = (Set(), [], Map(), @event_count)
-  @has_missed_events = false
+  (@has_missed_events, @has_moved_folders) = (false, false)
 }
 
 // The start of the round that was settled at this time, or else of the present one.
@@ -213,6 +215,25 @@ pub fn Journal.trail(self, start: Stop, has_page: fn(Str) -> Bool) -> List<Addre
   }
 
   stops.map(stop => stop.address)
+}
+
+// The addresses at which this round's events may have put a file, given the tree before them.
+pub fn Journal.places_reached(self, before: Tree) -> Set<Address> {
+  var places = copy @touched
+
+  // If a folder moves on before it has been listed, no event names its files where they paused.
+  if @has_moved_folders {
+    for start in @created
+        + before.pages.map((address, _) => Stop { address, event: @round_start }) {
+      // A search that finds no page tries every stop.
+      _ = @trail(start, stop => {
+        if stop != start.address { places.add(stop) }
+        false
+      })
+    }
+  }
+
+  places
 }
 
 // Whether a file here, or a folder above, has lately been removed or moved out of sight.

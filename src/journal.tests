@@ -91,3 +91,22 @@ test "a place was emptied if its file or folder left for nowhere known, and not 
   for minute in [0, 2] { journal.end_round(Moment.epoch() + 1m * minute, 1m) }
   expect not journal.was_emptied("/press")
 }
+
+test "a page has reached each place that its folder paused at" {
+  var journal = Journal.new(), tree = Tree {}
+  for inode, page in ["/a/page", "/other"] {
+    tree.pages[page] = FileId { inode, stamp: :created(0) }
+  }
+
+  journal.record(unix.Change { id: 1, kind: :created, name: "a/new".bytes })
+  for move_id, (source, target) in [("a", "b"), ("b", "c")] {
+    half = unix.Change { id: 1, kind: :moved_away, is_folder: true, move_id, name: source.bytes }
+    journal.record(half)
+    journal.record(unix.Change { ..half, kind: :moved_here, name: target.bytes })
+  }
+
+  expect journal.places_reached(tree).keys().sorted().join(" ")
+    == "/a /a/new /b /b/new /b/page /c /c/new /c/page"
+  journal.end_round(Moment.epoch(), 1m)
+  expect journal.places_reached(tree).is_empty()
+}

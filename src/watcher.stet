@@ -30,6 +30,7 @@ const patience = 5
 // On a site that's never quiet, the kernel's queue may never be found empty.
 const max_last_reads = 5s
 const max_second_looks = 1s
+const max_reads_before_forgetting = 1s
 
 // Each file is saved whole, so a large one is saved less often.
 const rest_between_saves = 1s
@@ -279,16 +280,32 @@ fn Watcher.read_log(edit self) {
     @complaints.add("skipping log lines that aren't in the Common format")
   }
 
+  if @strays.may_forget(failures.map(failure => failure.0[..])) { @spare_unsettled_pages() }
   for (address, at) in failures { @count_failure(address, at) }
 
   // A long log is read a piece at a time, between the other work.
   @next_read = Clock.monotonic() + if has_advanced { 0s } else { tick }
 }
 
+// An address stops being a stray as soon as it has a page, and that may be long before the site
+// settles. Settling early instead would let a visitor cut a save in two.
+fn Watcher.spare_unsettled_pages(edit self) {
+  _ = @catch_up(Clock.monotonic() + max_reads_before_forgetting)
+  var places = @journal.places_reached(@site.tree)
+  if @journal.has_missed_events {
+    places.extend(scan.look(@options.site, @site.tree, @journal.touched).pages.keys()) catch e {
+      @complaints.add("can't look at the site: {e}")
+    }
+  }
+
+  @strays.spare(places)
+}
+
 fn Watcher.count_failure(edit self, address: Str, at: Moment) {
   claim @reading.traffic.all_hits() == (old @reading.traffic).all_hits() + 1
-  claim strays.is_stray(@site, address)
-    or @reading.traffic.hits(address) == (old @reading.traffic).hits(address) + 1
+  claim if @site.knows(address) or @site.knows(addresses.index_of(address)) {
+    @reading.traffic.hits(address) == (old @reading.traffic).hits(address) + 1
+  }
 
   is_first = not @reading.traffic.misses.has(address)
   if is_first and redirects.moved_to(@site, address) is not none { @stale.add(:redirects) }

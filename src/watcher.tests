@@ -209,3 +209,84 @@ test "a site that changes during every look is settled all the same" {
   watcher.run_for(7s)
   expect watcher.site.moved.get("/a") == "/c"
 }
+
+fn log_failures(addresses: [Text]) {
+  lines = addresses.map(address => {
+    "1.2.3.4 - - [01/Mar/2027:09:00:00 +0000] \"GET {address} HTTP/1.1\" 404 0\n"
+  })
+
+  io.append_lines("logs/access.log", lines.join(""))
+}
+
+const few_strays = strays.Limits { max_bytes: 12, max_count: 4, count_after_cut: 2 }
+
+test "saved counts are cut at a start, once the site has been looked at" {
+  var first = after_a_move()
+  log_failures("/a /s /t /u /v /w /w /made-while-down /never-a-page-here".words().map(a => "{a}"))
+  expect first.stop()
+
+  io.save("site/made-while-down", "story")
+  options = Options { ..first.options, stray_limits: few_strays }
+  var second = Watcher.new(options, first.store, Follower.new("logs", "access.log"))
+  second.run_for(3s)
+  traffic = second.store.load_reading().traffic
+  expect traffic.misses.keys().sorted() == ["/a", "/made-while-down", "/s", "/w"]
+  expect traffic.forgotten_hits == 4
+}
+
+// How far the watcher has got with a page's arrival when the flood is read.
+type Lag = queued | recorded | lost | settled
+
+test "no flood changes the count of an address that has had a page, however lately" {
+  var watcher = after_a_move()
+  watcher.strays = Strays.new(few_strays)
+  io.make_folders("site/section")
+  io.save("site/section/index.html", "story")
+  log_failures(["/zone"])
+  watcher.run_for(2s)
+
+  (is_folder_renamed, moves_on) = (each(true, false), each(true, false))
+  lag = each(Lag.all)
+  if is_folder_renamed {
+    io.rename("site/section", "site/zone")
+    if moves_on { io.rename("site/zone", "site/final") }
+  } else {
+    io.make_folders("site/zone")
+    watcher.run_for(2s)
+    io.append_lines("site/zone/index.html", "new story\n")
+    if moves_on { io.rename("site/zone/index.html", "site/final.html") }
+  }
+
+  match lag {
+    :queued => {}
+    :recorded => watcher.take_events(1ms)
+    :lost => {
+      // Then nothing ever shows that a page passed through.
+      if moves_on { return }
+      watcher.events = TreeEvents.new("site")
+      watcher.take_events(1ms)
+    }
+    :settled => watcher.run_for(2s)
+  }
+
+  log_failures(["/zone/", "/zone/index.html"])
+  log_failures(List.filled_by(each(0, 20), number => "/made-up-{number}"))
+  watcher.run_for(3s)
+  for address in ["/zone", "/zone/", "/zone/index.html"] {
+    expect watcher.reading.traffic.hits(address) == 1
+    expect io.read_text("state/redirects.txt").contains("{address} /final") == moves_on
+  }
+}
+
+test "the address of a file that came and went is a stray again once the site settles" {
+  var watcher = after_a_move()
+  watcher.strays = Strays.new(few_strays)
+  io.save("site/only-for-a-moment", "")
+  log_failures(["/only-for-a-moment"])
+  watcher.run_for(500ms)
+  expect watcher.reading.traffic.hits("/only-for-a-moment") == 1
+  io.remove("site/only-for-a-moment")
+  watcher.run_for(3s)
+  traffic = watcher.store.load_reading().traffic
+  expect traffic.misses.is_empty() and traffic.forgotten_hits == 1
+}
