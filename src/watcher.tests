@@ -1,7 +1,9 @@
 // These tests drive the loop by hand, for failures that main.tests can't aim at one call.
+import file_details
 import io
 import sim
 import system { Disks, FakeDisk, FakeLog }
+import tasks
 import unix { FakeWatch }
 
 with Fs, Disk, Disks, FileInfo, FileControl = FakeDisk.new(),
@@ -289,4 +291,60 @@ test "the address of a file that came and went is a stray again once the site se
   watcher.run_for(3s)
   traffic = watcher.store.load_reading().traffic
   expect traffic.misses.is_empty() and traffic.forgotten_hits == 1
+}
+
+type OldLog = plain | copied | half_written | empty | compressed | unreadable
+type OldLogCount = Int where 0 <= it <= 200
+type Pause = Int where 1 <= it <= 300
+
+// Returns how many files have been opened so far, and how many entries of folders looked up.
+fn disk_work() -> (Int, Int) {
+  listed =
+    Fs.list_with_stat.calls.sum(call => if call.result is :ok(entries) { entries.size } else { 0 })
+  (Disk.open.calls.size, listed + Fs.stat_path.calls.size)
+}
+
+// Logs a successful request before each of a hundred reads, and returns the work that those took.
+fn Watcher.work_while_serving(edit self, pause: Duration) -> (Int, Int) {
+  before = disk_work()
+  for _ in 0..100 {
+    io.append_lines("logs/access.log", "1.2.3.4 - - [now] \"GET /b HTTP/1.1\" 200 0\n")
+    _ = tasks.sleep(pause)
+    @read_log()
+  }
+
+  after = disk_work()
+  (after.0 - before.0, after.1 - before.1)
+}
+
+test "old logs add little work, however many there are and however busy the log is" (
+  kind: OldLog,
+  count: OldLogCount,
+  pause_ms: Pause,
+) {
+  var watcher = after_a_move()
+  (usual_opens, usual_lookups) = watcher.work_while_serving(1ms * pause_ms)
+  for number in 0..count {
+    path: Path = "logs/access.log.{number}{if kind is :compressed { ".gz" } else { "" }}"
+    io.save(
+      path,
+      match kind {
+        :plain | :compressed | :unreadable => "line {number}\n"
+        :copied => "the same line\n"
+        :half_written => "line {number}\nhalf a"
+        :empty => ""
+      },
+      durable: false,
+    )
+
+    if kind is :unreadable { file_details.chmod(path, 0) }
+  }
+
+  watcher.run_for(1s)
+  (opens, lookups) = watcher.work_while_serving(1ms * pause_ms)
+
+  // Each second may have 10,000 more lookups, and 1,000 tries at logs that couldn't be read.
+  time_ms = 100 * pause_ms
+  expect lookups - usual_lookups <= count + 10 * time_ms
+  expect opens - usual_opens <= if kind is :unreadable { count + time_ms } else { 0 }
 }
