@@ -30,6 +30,7 @@
 - The pages in a folder that can't be read are taken to be unchanged, with a warning. While the site's own folder is missing, it has no pages.
 - Changes that another machine makes on a network disk aren't reported by Linux, so they're only noticed at the next start.
 - The first run counts all that's in the log. Rotated logs are read too if they're beside it, uncompressed, and named with a number or a date after the log's own name. Lines that are rotated and compressed while the watcher is down aren't counted. While the log itself can't be read, the rotated ones wait too.
+- Rotated logs are looked at when the log is rotated, at a stop, and otherwise less often the more files their folder has. A line that's added to one is counted within a minute, and within a second if there are only a few thousand.
 - An address at or below a symbolic link is a stray, unless it has had a page.
 - An address isn't a stray while a change at it has yet to settle. If that leaves no page and no move, as when a file comes and goes, it's a stray again, and the limits are applied as they are at a start.
 - Nothing expires with age. Ties in the report are in order of address.

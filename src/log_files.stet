@@ -2,7 +2,8 @@
 //
 // Rotating may rename the file, or copy it and then empty it, and may happen while the watcher is
 // down. So a generation of the log is known by its first line, which has a time in it, and not by
-// its name. Each read looks at the log and at the rotated files beside it.
+// its name. Each read looks at the log. There may be years of rotated files beside it, so those are
+// listed less often, and only read if they've changed.
 import file_details
 import fnv
 import io
@@ -17,6 +18,12 @@ const first_line_bytes = 4096
 // A server goes on writing to a rotated file until it's told to reopen its log.
 const linger = 1m
 
+// How long the next listing waits for each entry of the folder, and for each file that couldn't be
+// read. That keeps the work to a few percent of a core.
+const rest_per_entry = 100us
+const rest_per_failure = 1ms
+const max_rest = 30s
+
 const suffix_characters = ascii_set("0123456789.-_")
 
 pub type Follower {
@@ -26,6 +33,13 @@ pub type Follower {
   // can be read even after they're compressed, removed or moved to another folder.
   held: Map<Int, Held> = Map(),
   has_started: Bool = false,
+  log_stat: io.Stat? = none,  // As it was at the last read.
+  listed_at: MonotonicTime? = none,
+  rest: Duration = 0s,
+  // The names of the rotated files that may have more lines.
+  unread: List<Text> = [],
+  // The rotated files that had no more, as they were then. A rename doesn't change a Stat.
+  exhausted: Set<io.Stat> = Set(),
 }
 
 type Held { file: io.File, last_active: MonotonicTime }
@@ -49,7 +63,10 @@ pub fn Follower.read(
 ) -> Bool {
   before = copy cursors
   now = Clock.monotonic()
-  rotated = @list_rotated() catch e {
+
+  // A copy of the log may soon be compressed, so it's looked for as soon as the log is emptied.
+  if @notice_rotation() or not @has_started { @hurry() }
+  rotated = (if @is_resting(now) { [] } else { @list_rotated(now) }) catch e {
     on_failure(e)
     []
   }
@@ -84,9 +101,9 @@ pub fn Follower.read(
   // A rotated file may be a copy of the log. If it were read first, it would get a cursor of its
   // own, and its lines would be counted again when the log is read.
   if has_failed { return cursors != before }
-  for entry in rotated {
-    _ = (@open(entry.name)
-        .map(file => read_chunk(file, :rotated, edit cursors, each_line))) catch e {
+  for name in replace(edit @unread, []) {
+    @read_rotated(name, edit cursors, each_line) catch e {
+      @rest += rest_per_failure
       on_failure(e)
     }
   }
@@ -94,8 +111,45 @@ pub fn Follower.read(
   cursors != before
 }
 
-fn Follower.list_rotated(self) -> List<io.Entry> {
-  io.list(@folder).filter(entry => entry.stat.kind is :file and is_rotation_of(@name, entry.name))
+// Has the next read look for changes in the rotated files, however lately the last one did.
+pub fn Follower.hurry(edit self) { @listed_at = none }
+
+fn Follower.is_resting(self, now: MonotonicTime) -> Bool {
+  @listed_at is some(listed_at) and now - listed_at < min(@rest, max_rest)
+}
+
+// Returns whether the log has gone, been replaced or shrunk since the last call.
+fn Follower.notice_rotation(edit self) -> Bool {
+  // If this fails, so does opening the log, and that's reported.
+  stat = io.stat(@path_of(@name)) catch _ { none }
+  former = replace(edit @log_stat, stat) else return false
+  not (stat is some(latest) and latest.is_same_file(former) and latest.size >= former.size)
+}
+
+// Returns all of the rotated files, and notes which are to be read.
+fn Follower.list_rotated(edit self, now: MonotonicTime) -> List<io.Entry> {
+  entries = io.list(@folder)
+  (@listed_at, @rest) = (now, rest_per_entry * entries.size)
+  rotated = entries.filter(entry => entry.stat.kind is :file and is_rotation_of(@name, entry.name))
+  exhausted = replace(edit @exhausted, Set())
+  @unread = []
+  for entry in rotated {
+    if exhausted.has(entry.stat) { @exhausted.add(entry.stat) } else { @unread.push(entry.name) }
+  }
+
+  rotated
+}
+
+fn Follower.read_rotated(edit self, name: Str, edit cursors: List<Cursor>, each_line: fn([u8])) {
+  file = @open(name) else return
+
+  // The name may have passed to another file since the listing, and this one may grow as it's read.
+  stat = file.stat()
+  if read_chunk(file, :rotated, edit cursors, each_line) {
+    @unread.push(name)
+  } else {
+    @exhausted.add(stat)
+  }
 }
 
 fn Follower.hold_current(edit self, now: MonotonicTime) {
@@ -106,8 +160,12 @@ fn Follower.hold_current(edit self, now: MonotonicTime) {
 
 // In the middle of a rotation, any of the names may be missing.
 fn Follower.open(self, name: Str) -> io.File? {
+  file_details.open_regular_file(@path_of(name)) catch io.Error { reason: :missing, .. } { none }
+}
+
+fn Follower.path_of(self, name: Str) -> Path {
   path: Path = "{@folder}/{name}"
-  file_details.open_regular_file(path.any_links()) catch io.Error { reason: :missing, .. } { none }
+  path.any_links()
 }
 
 type Role =

@@ -27,12 +27,18 @@ fn Rig.write(edit self, lines: Str) {
   }
 }
 
+// Reads after as long as an idle watcher waits.
 fn Rig.read(edit self) {
+  _ = tasks.sleep(250ms)
+  @read_at_once()
+}
+
+fn Rig.read_at_once(edit self) {
   while @follower.read(edit @cursors, line => @seen.push(line.utf8_lossy()), e => panic("{e}")) {}
 }
 
 // Enough calls on the disk to read the log and a rotated file or two.
-const max_calls = 24
+const max_calls = 28
 
 type Call = Int where 0 <= it <= max_calls
 
@@ -177,6 +183,37 @@ test "a rotated file that can't be read doesn't hold up the others" {
   expect rig.seen == ["a", "older"] and failures == 1
 }
 
+test "a rotation is read at once, though the rotated files were only just listed" {
+  var rig = Rig.new()
+  io.save(rotated_log, "")
+  rig.write("a")
+  rig.read()
+  rig.write("b")
+  if each(true, false) {
+    io.copy_file(log, rotated_log)
+    rig.output.resize(0)
+  } else {
+    io.rename(log, "logs/access.log.2")
+    rig.reopen()
+    rig.write("never-held")
+    io.rename(log, rotated_log)
+  }
+
+  rig.read_at_once()
+  expect rig.has_seen_each_once()
+}
+
+test "a line that's added to an old log is read within a minute, or when the watcher stops" {
+  var rig = Rig.new()
+  io.save(rotated_log, "old\n")
+  rig.read()
+  rig.follower.rest = 1h  // As in a huge folder.
+  io.append_lines(rotated_log, "late\n")
+  if each(true, false) { _ = tasks.sleep(59s) } else { rig.follower.hurry() }
+  rig.read_at_once()
+  expect rig.seen == ["old", "late"]
+}
+
 test "a line that's longer than a chunk doesn't block the ones after it" {
   var rig = Rig.new()
   rig.write("{"x".repeat(chunk_bytes + 2)} next")
@@ -192,6 +229,7 @@ test "another log in the same folder is left alone" {
 type Step =
   | write
   | read
+  | read_at_once
   | fail_call(Call)
   | restart
   | rename
@@ -199,6 +237,7 @@ type Step =
   | link
   | copy_half
   | copy_and_empty
+  | renumber
 
 test "each line is read once, however the log is rotated" (steps: List<Step>) {
   var rig = Rig.new(), is_open_by_name = true, generation = 0
@@ -207,6 +246,7 @@ test "each line is read once, however the log is rotated" (steps: List<Step>) {
     match step {
       :write => rig.write("line-{number}")
       :read => rig.read()
+      :read_at_once => rig.read_at_once()
       :fail_call(call) => rig.read_with_failure(call)
       :restart => rig.restart()
       :reopen => {
@@ -225,6 +265,15 @@ test "each line is read once, however the log is rotated" (steps: List<Step>) {
       :copy_and_empty => if is_open_by_name {
         io.copy_file(log, next_name)
         rig.output.resize(0)
+        generation += 1
+      }
+      :renumber => {
+        for each in reverse 0..generation {
+          if io.exists("logs/access.log.{each}") {
+            io.rename("logs/access.log.{each}", "logs/access.log.{each + 1}")
+          }
+        }
+
         generation += 1
       }
     }

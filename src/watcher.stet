@@ -153,6 +153,7 @@ fn Watcher.finish(edit self) -> Bool {
       and @saved_traffic == @reading.traffic
   }
 
+  @follower.hurry()
   @read_log()
   if @unsettled is not none { @try_to_settle() }
   for output in Output.all { @save_if_stale(output) }
