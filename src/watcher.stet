@@ -24,6 +24,10 @@ pub data Options {
 // How often the log is read, and the longest that a signal waits.
 const tick = 250ms
 
+// A log that keeps growing is read more often, but waking for each line would be wasteful.
+const small_read_bytes = 1 << 16
+const rest_after_small_read = 10ms
+
 // A tree that's never quiet is settled anyway after this many settling times.
 const patience = 5
 
@@ -266,13 +270,16 @@ fn Watcher.try_to_settle(edit self) {
 }
 
 fn Watcher.read_log(edit self) {
-  var failures = List<(Text, Moment)>(), has_malformed_lines = false
+  var failures = List<(Text, Moment)>(), has_malformed_lines = false, bytes_read = 0
   has_advanced = @follower.read(
     edit @reading.cursors,
-    line => match requests.parse(line) {
-      :failure(address, at) => failures.push((address, at))
-      :other_request => {}
-      :malformed => has_malformed_lines = true
+    line => {
+      bytes_read += line.size
+      match requests.parse(line) {
+        :failure(address, at) => failures.push((address, at))
+        :other_request => {}
+        :malformed => has_malformed_lines = true
+      }
     },
     e => @complaints.add("can't read the log: {e}"),
   )
@@ -285,7 +292,8 @@ fn Watcher.read_log(edit self) {
   for (address, at) in failures { @count_failure(address, at) }
 
   // A long log is read a piece at a time, between the other work.
-  @next_read = Clock.monotonic() + if has_advanced { 0s } else { tick }
+  rest = if bytes_read < small_read_bytes { rest_after_small_read } else { 0s }
+  @next_read = Clock.monotonic() + if has_advanced { rest } else { tick }
 }
 
 // An address stops being a stray as soon as it has a page, and that may be long before the site

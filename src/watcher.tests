@@ -348,3 +348,12 @@ test "old logs add little work, however many there are and however busy the log 
   expect lookups - usual_lookups <= count + 10 * time_ms
   expect opens - usual_opens <= if kind is :unreadable { count + time_ms } else { 0 }
 }
+
+test "a log that keeps growing is read again soon, and a long one at once" {
+  var watcher = after_a_move()
+  for (lines, rest) in [(0, 250ms), (1, 10ms), (2000, 0s)] {
+    log_failures(List.filled(lines, "/x"))
+    watcher.read_log()
+    expect watcher.next_read - Clock.monotonic() == rest
+  }
+}
