@@ -214,6 +214,18 @@ test "a line that's added to an old log is read within a minute, or when the wat
   expect rig.seen == ["old", "late"]
 }
 
+test "one read takes only so much, however many rotated files are unread" {
+  var rig = Rig.new(), lines = 0
+  for number in 0..20 {
+    io.save("logs/access.log.{number}", "{number}{"x".repeat(chunk_bytes - 9)}\n")
+  }
+
+  _ = rig.follower.read(edit rig.cursors, _ => lines += 1, e => panic("{e}"))
+  expect lines < 20
+  while rig.follower.read(edit rig.cursors, _ => lines += 1, e => panic("{e}")) {}
+  expect lines == 20
+}
+
 test "a line that's longer than a chunk doesn't block the ones after it" {
   var rig = Rig.new()
   rig.write("{"x".repeat(chunk_bytes + 2)} next")

@@ -33,6 +33,14 @@ def made_up(count):
     return (f"/x/{number:06}" for number in range(count))
 
 
+def long_made_up(numbers):
+    return (f"/{number:06}".ljust(4000, "a") for number in numbers)
+
+
+def peak_megabytes(process):
+    return int(read(f"/proc/{process.pid}/status").partition("VmHWM:")[2].split()[0]) / 1000
+
+
 def wait_for_ending(summary, forgotten=0):
     ending = f"Failed addresses: {summary}\n"
     if forgotten:
@@ -68,9 +76,15 @@ with fresh_state("real-pages"), watching():
     assert rows[0] == (2, "unknown", "/zz") and (1, "deleted", "/zgone.html") in rows
 
 with fresh_state("long-addresses"), watching() as watcher:
-    log_requests(f"/{number:06}".ljust(4000, "a") for number in range(50_000))
+    log_requests(long_made_up(range(50_000)))
     wait_for_ending("0 redirected, 0 remaining", 50_000)
     assert report_text().count("\n") == 2
     assert sum(entry.stat().st_size for entry in os.scandir("state")) < 1_000_000
-    peak_kb = int(read(f"/proc/{watcher.pid}/status").partition("VmHWM:")[2].split()[0])
-    assert peak_kb < 50_000, peak_kb
+    assert peak_megabytes(watcher) < 50
+
+with fresh_state("rotated-meanwhile"):
+    for number in range(100):
+        log_requests(long_made_up(range(number * 250, (number + 1) * 250)), path=f"{LOG}.{number}")
+    with watching() as watcher:
+        wait_for_ending("0 redirected, 0 remaining", 25_000)
+        assert peak_megabytes(watcher) < 50
