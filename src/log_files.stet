@@ -15,6 +15,9 @@ pub data Cursor { first_line_hash: u64, inode: Int, offset: Size }
 const chunk_bytes = 1 << 20
 const first_line_bytes = 4096
 
+// A read begins on no more rotated files once it has taken this much from them.
+const max_rotated_bytes = 8 * chunk_bytes
+
 // A server goes on writing to a rotated file until it's told to reopen its log.
 const linger = 1m
 
@@ -101,8 +104,17 @@ pub fn Follower.read(
   // A rotated file may be a copy of the log. If it were read first, it would get a cursor of its
   // own, and its lines would be counted again when the log is read.
   if has_failed { return cursors != before }
+  var bytes_read = 0
   for name in replace(edit @unread, []) {
-    @read_rotated(name, edit cursors, each_line) catch e {
+    if bytes_read >= max_rotated_bytes {
+      @unread.push(name)
+      continue
+    }
+
+    @read_rotated(name, edit cursors, line => {
+      bytes_read += line.size
+      each_line(line)
+    }) catch e {
       @rest += rest_per_failure
       on_failure(e)
     }
