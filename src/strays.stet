@@ -10,38 +10,44 @@ pub data Limits {
   count_after_cut: Size = 50_000,
 } where count_after_cut < max_count
 
-fn is_stray(site: Site, spared: Set<Address>, address: Str) -> Bool {
-  index = addresses.index_of(address)
-  not (site.knows(address) or site.knows(index) or spared.has(address) or spared.has(index))
-}
-
-spec fn count_of(traffic: Traffic, site: Site, spared: Set<Address>) -> Int {
-  traffic.misses.count((address, _) => is_stray(site, spared, address))
-}
-
 pub type Strays {
   limits: Limits,
   // There are no more strays than this, so they needn't be counted until it reaches the limit.
   upper_bound: Size,
+  // A list of that size which has them all, for the claims alone.
+  roll: ProofOnly<List<Address>> = proof_only([]),
   // Where pages may have been since the site last settled. The site doesn't know of those yet.
   spared: Set<Address> = Set(),
 }
 
 pub fn Strays.new(limits: Limits) -> Strays { Strays { limits, upper_bound: limits.max_count } }
 
-pub spec fn Strays.are_within_limits(self, traffic: Traffic, site: Site) -> Bool {
-  count_of(traffic, site, @spared) <= @upper_bound <= @limits.max_count
-    and every address, _ in traffic.misses {
-      address.size <= @limits.max_bytes or not is_stray(site, @spared, address)
-    }
+pub spec fn has_had_page(site: Site, address: Str) -> Bool {
+  site.knows(address) or site.knows(addresses.index_of(address))
 }
 
-// Whether no hit was lost, and no address that has had a page was touched.
-pub spec fn only_strays_were_forgotten(before: Traffic, after: Traffic, site: Site) -> Bool {
-  after.all_hits() == before.all_hits() and every address: Text {
-    after.misses.get(address) == before.misses.get(address)
-      or (is_stray(site, Set(), address) and not after.misses.has(address))
+fn is_stray(site: Site, spared: Set<Address>, address: Str) -> Bool {
+  index = addresses.index_of(address)
+  not (site.knows(address) or site.knows(index) or spared.has(address) or spared.has(index))
+}
+
+pub spec fn Strays.are_within_limits(self, traffic: Traffic, site: Site) -> Bool {
+  @roll.size == @upper_bound <= @limits.max_count and every address, _ in traffic.misses {
+    if is_stray(site, @spared, address) { @roll.has(address) and address.size <= @limits.max_bytes }
   }
+}
+
+// Whether each address's count is as it was, unless it's a stray and has been forgotten.
+spec fn only_strays_differ(
+  before: Traffic,
+  after: Traffic,
+  site: Site,
+  spared: Set<Address>,
+) -> Bool {
+  (every address, miss in after.misses { before.misses.get(address) == miss })
+    and every address, _ in before.misses {
+      after.misses.has(address) or is_stray(site, spared, address)
+    }
 }
 
 // Whether counting these failures could make anything be forgotten.
@@ -56,6 +62,19 @@ pub fn Strays.spare(edit self, places: Set<Address>) { @spared.add_all(places) }
 // Counts a failed request, for its address or in the forgotten total.
 pub fn Strays.count(edit self, edit traffic: Traffic, site: Site, address: Str, at: Moment) {
   claim if (old self).are_within_limits(old traffic, site) { @are_within_limits(traffic, site) }
+  claim traffic.all_hits() == (old traffic).all_hits() + 1
+  claim if has_had_page(site, address) or address.size <= @limits.max_bytes {
+    traffic.misses.has(address) and traffic.hits(address) == (old traffic).hits(address) + 1
+  }
+
+  // No other address gains a count, and none that has had a page loses one.
+  claim every other, miss in traffic.misses {
+    other == address or (old traffic).misses.get(other) == miss
+  }
+
+  claim every other, _ in (old traffic).misses {
+    traffic.misses.has(other) or is_stray(site, @spared, other)
+  }
 
   if traffic.misses.has(address) or not is_stray(site, @spared, address) {
     traffic.count(address, at)
@@ -63,40 +82,93 @@ pub fn Strays.count(edit self, edit traffic: Traffic, site: Site, address: Str, 
     traffic.count(address, at)
     traffic.forget(address)
   } else {
-    if @upper_bound >= @limits.max_count { @cut_if_over(@limits.max_count - 1, edit traffic, site) }
+    if @upper_bound >= @limits.max_count {
+      _ = @cut_if_over(@limits.max_count - 1, edit traffic, site)
+    }
+
     traffic.count(address, at)
     @upper_bound += 1
+    @roll = proof_only(@roll + [address])
   }
 }
 
-// Applies the limits to the counts as they are, now that the site has settled.
-pub fn Strays.trim(edit self, edit traffic: Traffic, site: Site) {
+// Applies the limits to the counts as they are, now that the site has settled. Returns whether any
+// address was forgotten.
+pub fn Strays.trim(edit self, edit traffic: Traffic, site: Site) -> Bool {
   claim @are_within_limits(traffic, site)
-  claim only_strays_were_forgotten(old traffic, traffic, site)
+  claim traffic.all_hits() == (old traffic).all_hits()
+  claim only_strays_differ(old traffic, traffic, site, @spared)
+  claim result or identical(traffic, old traffic)
 
   @spared = Set()
-  overlong = traffic.misses.filter_map((address, _) => {
-    if address.size > @limits.max_bytes and is_stray(site, @spared, address) {
-      some(address)
-    } else {
-      none
+  var overlong = List<Address>()
+  for address, _ in traffic.misses {
+    invariant every each in overlong { is_stray(site, @spared, each) }
+    invariant every done, _ in traffic.misses {
+      _rest.has(done)
+        or overlong.has(done)
+        or done.size <= @limits.max_bytes
+        or not is_stray(site, @spared, done)
     }
-  })
 
-  for address in overlong { traffic.forget(address) }
-  @cut_if_over(@limits.max_count, edit traffic, site)
+    if address.size > @limits.max_bytes and is_stray(site, @spared, address) {
+      overlong.push(address)
+    }
+  }
+
+  forget_all(edit traffic, overlong)
+  @cut_if_over(@limits.max_count, edit traffic, site) or not overlong.is_empty()
 }
 
-fn Strays.cut_if_over(edit self, limit: Size, edit traffic: Traffic, site: Site) {
-  @upper_bound = traffic.misses.count((address, _) => is_stray(site, @spared, address))
-  if @upper_bound <= limit { return }
+// Returns whether there were more strays than `limit`.
+fn Strays.cut_if_over(edit self, limit: Size, edit traffic: Traffic, site: Site) -> Bool {
+  proved require @limits.count_after_cut <= limit
+  claim @roll.size == @upper_bound <= limit
+  claim every address, _ in traffic.misses {
+    @roll.has(address) or not is_stray(site, @spared, address)
+  }
 
-  // This is the report's order.
-  var ranking: List<(Int, Address)> = traffic.misses.filter_map((address, miss) => {
-    if is_stray(site, @spared, address) { some((-miss.hits, address)) } else { none }
-  })
+  claim traffic.all_hits() == (old traffic).all_hits()
+  claim only_strays_differ(old traffic, traffic, site, @spared)
+  claim result or identical(traffic, old traffic)
 
-  ranking.sort()
-  for (_, address) in ranking[@limits.count_after_cut..] { traffic.forget(address) }
-  @upper_bound = @limits.count_after_cut
+  // No stray is forgotten while one that the report would list later is kept.
+  claim every lost, lost_miss in (old traffic).misses {
+    every kept, kept_miss in traffic.misses {
+      if not traffic.misses.has(lost) and is_stray(site, @spared, kept) {
+        kept_miss.hits > lost_miss.hits or (kept_miss.hits == lost_miss.hits and kept < lost)
+      }
+    }
+  }
+
+  var strays = List<Str>()
+  for address, _ in traffic.misses {
+    invariant every each in strays { is_stray(site, @spared, each) }
+    invariant every done, _ in traffic.misses {
+      _rest.has(done) or strays.has(done) or not is_stray(site, @spared, done)
+    }
+
+    if is_stray(site, @spared, address) { strays.push(address) }
+  }
+
+  is_over = strays.size > limit
+  if is_over { strays.sort_by(address => (-traffic.hits(address), address)) }
+  @upper_bound = if is_over { @limits.count_after_cut } else { strays.size }
+  @roll = proof_only(strays[..@upper_bound].map(address => copy address))
+  surplus: List<Address> = strays[@upper_bound..].map(address => copy address)
+  prove every address in strays { @roll.has(address) or surplus.has(address) }
+  forget_all(edit traffic, surplus)
+  is_over
+}
+
+fn forget_all(edit traffic: Traffic, forgotten: [Address]) {
+  claim traffic.all_hits() == (old traffic).all_hits()
+  claim every address: Text {
+    traffic.misses.get(address)
+      == if forgotten.has(address) { none } else { (old traffic).misses.get(address) }
+  }
+
+  claim if forgotten.is_empty() { identical(traffic, old traffic) }
+
+  for address in forgotten { traffic.forget(address) }
 }

@@ -50,7 +50,7 @@ test "the counts agree with a model, from any that were saved with no limits" (
   for request in saved { model.hits.increment(request) }
 
   var strays = Strays.new(small)
-  strays.trim(edit traffic, site)
+  _ = strays.trim(edit traffic, site)
   model.forget(:too_long)
   if model.strays().size > 4 { model.cut() }
   model.expect_same(traffic)
@@ -72,7 +72,7 @@ test "saved strays are cut only if too many are left without the overlong ones" 
   )
 
   var traffic = traffic_of(addresses), strays = Strays.new(small)
-  strays.trim(edit traffic, site_after([]))
+  _ = strays.trim(edit traffic, site_after([]))
   expect traffic.misses.keys().sorted().join(" ") == kept
 }
 

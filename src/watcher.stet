@@ -239,6 +239,11 @@ fn Watcher.look(edit self) -> Tree {
 }
 
 fn Watcher.settle(edit self) {
+  claim if succeeds { @has_settled }
+
+  // This repeats a claim of the type, which the proof of `round` otherwise has to find again.
+  claim @stale.has(:redirects) or redirects.is_table(@published, @site, @reading.traffic)
+
   tree = @look()
 
   // A round is dated by its last change, but a missing page may have been back since its first. The
@@ -252,10 +257,7 @@ fn Watcher.settle(edit self) {
     @stale.extend([:site, :redirects])
   }
 
-  count_before = @reading.traffic.misses.size
-  @strays.trim(edit @reading.traffic, @site)
-  if @reading.traffic.misses.size != count_before { @stale.add(:reading) }
-
+  if @strays.trim(edit @reading.traffic, @site) { @stale.add(:reading) }
   @has_settled = proof_only(true)
   @unsettled = none
   @journal.end_round(changed_at, max_gap)
@@ -312,7 +314,7 @@ fn Watcher.spare_unsettled_pages(edit self) {
 
 fn Watcher.count_failure(edit self, address: Str, at: Moment) {
   claim @reading.traffic.all_hits() == (old @reading.traffic).all_hits() + 1
-  claim if @site.knows(address) or @site.knows(addresses.index_of(address)) {
+  claim if strays.has_had_page(@site, address) {
     @reading.traffic.hits(address) == (old @reading.traffic).hits(address) + 1
   }
 
