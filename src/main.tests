@@ -445,6 +445,25 @@ test "a power cut at any moment loses no move, and counts no request twice" {
   })
 }
 
+test "whatever fails, each request for a forgotten address is in the total once" {
+  too_long = "/{"a".repeat(1000)}"
+  with_site(() => {
+    first = start_watcher()
+    miss("{too_long} {too_long}b")
+    on_machine(() => io.rename("logs/access.log", "logs/access.log.1"))
+    miss("{too_long}c")
+    simulate(() => wait(a_while))
+
+    first.signal(:kill)
+    _ = first.wait_for_exit(a_while)
+    _ = start_watcher()
+    miss(too_long)
+    wait(a_while)
+    expect run_command("report --state state").stdout
+      == "Failed addresses: 0 redirected, 0 remaining\nRequests for forgotten addresses: 4\n"
+  })
+}
+
 test "a table that was published outlasts a power cut" {
   with_site(() => {
     _ = start_watcher()

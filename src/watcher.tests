@@ -357,3 +357,11 @@ test "a log that keeps growing is read again soon, and a long one at once" {
     expect watcher.next_read - Clock.monotonic() == rest
   }
 }
+
+test "a stop counts a line in a rotated log, though those were only just listed" {
+  var watcher = after_a_move()
+  watcher.read_log()
+  log_failures(["/x"])
+  io.rename("logs/access.log", "logs/access.log.7")
+  expect watcher.finish() and watcher.store.load_reading().traffic.hits("/x") == 1
+}
