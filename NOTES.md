@@ -1,11 +1,7 @@
 # Notes
 
 ## Open questions about the spec
-- **Does every proven move get a redirect, or only one that a reader has run into?** The spec says "the addresses that readers still use", so an old address enters the table at its first failed request. That one reader gets a 404. Every move is remembered for good, so the request may come years later.
-- **Is a page that comes back at a deleted page's address the same page?** It is if it comes back within `--gap`, or if it's the very same file. Otherwise the redirects that led there stay off, and the report suggests the new page.
-- **Are a file's hard links one page or several?** Each is a page of its own. So `ln a b` and a later `rm a` is a deletion, and `/a` isn't redirected. And `ln a b` with a save of `a` before the site settles counts as a move, so `a`'s old addresses lead to `b`, which has the old text. Taking them for one page would mend the first, but would also redirect a deleted page to any twin that a tool has merged it with.
-- **Should a page be redirected if it's both moved and saved as a new file, and the rename wasn't seen?** That happens while the watcher is down, when the kernel's queue overflows, or in a folder that was made an instant before. Nothing proves such a move, so it counts as a deletion, and the report suggests a page of the same name. If its old address has a file again, that counts as a save. The alternative is to trust the name, or to let a person confirm a suggestion.
-- **Which web server?** The spec names none. The watcher reads the Common and Combined log formats, and writes a plain table of two columns. It doesn't configure or signal a server. An address may contain `$`, `;` or `'`, so the table needs quoting if it's pasted into a server's configuration.
+None.
 
 ## Rules that must always hold
 1. Once changes settle, every redirect leads straight to a page that exists. There are no chains and no loops.
@@ -16,9 +12,15 @@
 6. The failures that readers hit most come first in the report.
 7. No flood of made-up addresses costs a redirect, or changes the count of an address that has had a page.
 8. The strays that are kept never go over the limits in README.md.
+9. Old logs don't keep the watcher busy. Beside 365 of them at 1,000 requests a second, or 1,500 at 100, it takes under 15% of a core.
 
 ## Other rules
-- A failed request is a GET or a HEAD that got 404 or 410, whoever sent it. Its query and host are ignored, and its path is normalized. A line in another format is skipped, with a warning.
+- An old address enters the table at its first failed request, so that one reader gets a 404. Every move is remembered for good, so the request may come years later.
+- A page that comes back at a deleted page's address is the same page only within `--gap`, or if it's the very same file. Otherwise the redirects that led there stay off, and the report suggests the new page.
+- Each hard link is a page of its own. So `ln a b` and a later `rm a` is a deletion, and `/a` isn't redirected. And `ln a b` with a save of `a` before the site settles counts as a move, so `a`'s old addresses lead to `b`.
+- A page that's moved and rewritten, with no rename seen, isn't a proven move. That happens while the watcher is down, when the kernel's queue overflows, or in a folder that was made an instant before. It counts as a deletion, and the report suggests a page of the same name. If its old address has a file again, that counts as a save.
+- The table has two columns, and the watcher doesn't configure or signal a server. An address may contain `$`, `;` or `'`, so the table needs quoting if it's pasted into a server's configuration.
+- A failed request is a GET or a HEAD that got 404 or 410, whoever sent it. Its query and host are ignored, and its path is normalized. A line that isn't in the Common or Combined format is skipped, with a warning.
 - Every regular file is a page, and its address is its path. `/news/` and `/news` also mean `/news/index.html`, and `/news` follows whichever came last, that page or a file of its own name. Addresses are case-sensitive.
 - A file or folder isn't part of the site if its name begins with `.` or `#`, or ends in `~`, `.bak`, `.old`, `.orig`, `.part`, `.swp` or `.tmp`. Moving a page there deletes it.
 - An old address follows its page, and not a page that takes that page's place. But a file that's renamed over a page counts as a save of it, and so does a replacement whose original is removed within `--gap`. If the original is then written again within `--gap`, it was the one being saved, and gets its readers back.

@@ -60,7 +60,7 @@ Failed addresses: 1 redirected, 2 remaining
 
 The exit code is 0 after SIGTERM, SIGINT or SIGHUP, 2 for a wrong command line, and 1 for any other failure. NOTES.md has the finer rules.
 
-On half a million pages and five million log lines, it starts in about 4 s, redirects a move of every page in about 12 s, and peaks at 1 GB of memory.
+On half a million pages and five million log lines, it starts in about 4 s, redirects a move of every page in about 12 s, and peaks at 1 GB of memory. Beside 1,500 rotated logs, 1,000 requests a second take about 5% of a core. A line that's added to a log that was rotated long ago may take up to a minute to be counted.
 
 ## What's proved
 
@@ -83,8 +83,14 @@ The proofs start from the watcher's last look at the site, the kernel's events a
 - The text that's saved splits into exactly the table's rows, given that no address has a space or a newline in it.
 - Whenever the table, the site or the counts differ from what was last saved, that file is marked to be saved again, and only a save that succeeds clears the mark. A marked table is published in the loop's next round, unless it's resting from the last try.
 
+**Strays**
+- Each failure that's counted adds exactly one hit, to its address or to the forgotten total, and forgetting an address loses none.
+- Counting a request or applying the limits never forgets an address that has had a settled page, or changes its count, except by its own requests.
+- From the first settling on, the strays are within the limits on their length and number. That leaves out the addresses that are spared because a change at them has yet to settle.
+- A cut forgets no stray while keeping one that the report would list later.
+
 **The report**
-- Each failed address is in the table or in the ranking, and never in both.
+- Each failed address that's kept is in the table or in the ranking, and never in both.
 - The ranking has each of its addresses once, with its count. The most hit come first, and ties are in order of address.
 
 The build also refuses any use of the spelling guesses outside the report. A saved site is checked at run time, as it's loaded: one with a chain, a loop or a move that hides a page is refused as damaged.
@@ -95,6 +101,8 @@ The build also refuses any use of the spelling guesses outside the report. A sav
 - Which renames belong to a round, that those which lead to a page are always found, and which is chosen if there are several. So it's only tested that a redirect survives a save that renames the page aside, or one that's made as it moves, and that a page gets its readers back from one that stood in for it.
 - That the gap is `--gap`, when a file was made, when the site settles, and that the table follows within seconds.
 - That each log line is counted once: over generated rotations and failed reads, and through simulated kills, power cuts and disk faults.
+- That the limits are 1,000, 100,000 and 50,000, that a cut comes no sooner and goes no deeper than they say, and which addresses are spared for pages that haven't settled.
+- The memory and disk that a flood takes (test/flood.py), and the processor time that old logs take (test/old_logs.py).
 - That saved files outlast a power cut and load again, and the exit codes.
 - Reading log lines, spelling addresses (so that they have no spaces), the causes, the guesses and the report's text.
 - Recovering when the kernel's event queue overflows (test/large.py) or backs up (test/backlog.py), even at a stop (test/stopping.py).
