@@ -27,6 +27,11 @@ pub spec fn has_had_page(site: Site, address: Str) -> Bool {
 }
 
 fn is_stray(site: Site, spared: Set<Address>, address: Str) -> Bool {
+  claim result
+    == not (has_had_page(site, address)
+      or spared.has(address)
+      or spared.has(addresses.index_of(address)))
+
   index = addresses.index_of(address)
   not (site.knows(address) or site.knows(index) or spared.has(address) or spared.has(index))
 }
