@@ -5,17 +5,19 @@ None.
 
 ## Rules that must always hold
 1. Once changes settle, every redirect leads straight to a page that exists. There are no chains and no loops.
-2. A new page at an old address cancels that address's redirect, so a redirect never hides a page.
-3. A redirect comes only from a proven move. A guess from spelling is only ever a suggestion.
+2. A new page at an address cancels that address's redirect, and any decision on it, for good. So a redirect never hides a page.
+3. A redirect comes only from a proven move or an editor's command. A guess never becomes one by itself.
 4. Saving a page, however the editor does it, doesn't break the redirects that lead to it.
 5. Each failed request is counted once, for its address or in the forgotten total, through log rotations, restarts and crashes.
 6. The failures that readers hit most come first in the report.
-7. No flood of made-up addresses costs a redirect, or changes the count of an address that has had a page.
+7. No flood of made-up addresses costs a redirect, or changes the count of an address that has had a page or that a decision covers.
 8. The strays that are kept never go over the limits in README.md.
 9. Old logs don't keep the watcher busy. Beside 365 of them at 1,000 requests a second, or 1,500 at 100, it takes under 15% of a core.
+10. A confirmed decision is never lost, through restarts, crashes or floods, until it's undone, replaced or canceled by a new page.
+11. A command's decisions take effect all together or not at all, and a refused command changes nothing.
 
 ## Other rules
-- An old address enters the table at its first failed request, so that one reader gets a 404. Every move is remembered for good, so the request may come years later.
+- A proven move enters the table at its first failed request, so that one reader gets a 404. Every move is remembered for good, so the request may come years later.
 - A page that comes back at a deleted page's address is the same page only within `--gap`, or if it's the very same file. Otherwise the redirects that led there stay off, and the report suggests the new page.
 - Each hard link is a page of its own. So `ln a b` and a later `rm a` is a deletion, and `/a` isn't redirected. And `ln a b` with a save of `a` before the site settles counts as a move, so `a`'s old addresses lead to `b`.
 - A page that's moved and rewritten, with no rename seen, isn't a proven move. That happens while the watcher is down, when the kernel's queue overflows, or in a folder that was made an instant before. It counts as a deletion, and the report suggests a page of the same name. If its old address has a file again, that counts as a save.
@@ -33,8 +35,16 @@ None.
 - Changes that another machine makes on a network disk aren't reported by Linux, so they're only noticed at the next start.
 - The first run counts all that's in the log. Rotated logs are read too if they're beside it, uncompressed, and named with a number or a date after the log's own name. Lines that are rotated and compressed while the watcher is down aren't counted. While the log itself can't be read, the rotated ones wait too.
 - Rotated logs are looked at when the log is rotated, at a stop, and otherwise less often the more files their folder has. A line that's added to one is counted within a minute, and within a second if there are only a few thousand.
-- An address at or below a symbolic link is a stray, unless it has had a page.
+- An address at or below a symbolic link is a stray, unless it has had a page or a decision covers it.
 - An address isn't a stray while a change at it has yet to settle. If that leaves no page and no move, as when a file comes and goes, it's a stray again, and the limits are applied as they are at a start.
 - Nothing expires with age. Ties in the report are in order of address.
 - A typo is at most two slips from a page's address or an old address, and fewer for a short one. Case, a missing `.html` and trailing punctuation aren't slips.
 - The watcher logs a failure to save, to read the log or to look at the site, and tries again. It stops if it can't watch the tree, and won't start on a site that it can't look at, on a damaged state file, beside another watcher of the same state, or with the state inside the site. A stop first reads the kernel's remaining events, for up to five seconds.
+- A decision on `/a/index.html` covers `/a` even if that has a proven move of its own, but not once `/a` has been a file since the decision. The addresses that it covers enter the table at their first failed request, and `undo` takes only the address that was decided. A decision on `/a/` or `/a` covers nothing else.
+- A page that's renamed by way of a decided address cancels the decision, even if it has moved on before the site settles. A file that only comes and goes doesn't.
+- A symbolic link that comes at or above a decided address doesn't cancel the decision. A redirect is left out of the table meanwhile, and can still be undone.
+- A dismissed address leads to no page, so it's refused as a NEW.
+- `redirect --folder` goes by the page that an address leads to now, so an editor's redirect is judged by its own page and not by the move that it outranks. The path below NEW has to have a page itself, and an old address won't do.
+- In `sent to NEW, and gone since`, NEW is where the page was last. A typo of an old address suggests the page that an editor has sent that address to.
+- A command waits for the site to settle in the usual way, so for up to five times `--settle`. It exits with 1 if the watcher can't look at the site. One that's interrupted while it waits is dropped.
+- `decisions` on a folder that no watcher has used says so on standard error, and exits with 0.
