@@ -3,20 +3,19 @@
 // and then it has to get its readers back.
 part of site
 
-// The places where this address's page was lost, and a file has now turned up.
-fn Evidence.returned_pages(self, address: Str, tree: Tree) -> List<Sighting> {
+// The places where an address's page was lost, and a file has now turned up.
+fn Evidence.returned_pages(self, past: Past, tree: Tree) -> List<Sighting> {
   proved require identical(tree, @round.tree)
   claim every page in result {
-    @round.awaits(address, page) and @locate(page, tree) is not none
+    @round.awaits(past, page) and @locate(page, tree) is not none
   }
 
-  claim if result.is_empty() { @round.is_still_waiting(address) }
+  claim if result.is_empty() { @round.is_still_waiting(past) }
 
-  places = @before.awaited.get(address) else return []
   var returned = List<Sighting>()
-  for done, place in places {
+  for done, place in past.awaited {
     invariant if returned.is_empty() {
-      every each in places[..done] {
+      every each in past.awaited[..done] {
         not @round.is_recent(each) or @round.is_lost(Sighting { ..each, at: @now })
       }
     }
@@ -28,28 +27,23 @@ fn Evidence.returned_pages(self, address: Str, tree: Tree) -> List<Sighting> {
   returned
 }
 
-// The places that `Site.trace` would have preferred for this address, had there been a page at
-// them.
-fn Evidence.empty_places(self, address: Str, last: Sighting, tree: Tree) -> List<Sighting> {
-  proved require identical(tree, @round.tree) and @round.page_meant_by(address) == last
-  claim every place in result { @round.may_await(address, place) }
+// The places that `follow` would have preferred, had there been a page at them.
+fn Evidence.empty_places(self, last: Sighting, past: Past, tree: Tree) -> List<Sighting> {
+  proved require identical(tree, @round.tree)
+  claim every place in result { @round.may_await(last, past, place) }
 
   var places = List<Sighting>()
-  if @before.awaited.get(address) is some(awaited) {
-    for place in awaited {
-      invariant every each in places { @round.may_await(address, each) }
+  for place in past.awaited {
+    invariant every each in places { @round.may_await(last, past, each) }
 
-      if @note_empty_places(place, @now, tree, edit places) { return places }
-    }
+    if @note_empty_places(place, @now, tree, edit places) { return places }
   }
 
   if @note_empty_places(last, last.at, tree, edit places) { return places }
-  if @before.led_to.get(address) is some(earlier) {
-    for page in reverse earlier {
-      invariant every each in places { @round.may_await(address, each) }
+  for page in reverse past.led_to {
+    invariant every each in places { @round.may_await(last, past, each) }
 
-      if @note_empty_places(page, page.at, tree, edit places) { return places }
-    }
+    if @note_empty_places(page, page.at, tree, edit places) { return places }
   }
 
   places

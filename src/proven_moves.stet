@@ -15,9 +15,16 @@ spec fn Round.page_meant_by(self, address: Str) -> Sighting? {
   Sighting { address: page, file, at: @now }
 }
 
-// Whether the address led to this page until lately.
-spec fn Round.lately_meant(self, address: Str, page: Sighting) -> Bool {
-  @before.led_to.get(address) is some(pages) and pages.has(page) and @is_recent(page)
+spec fn Round.past_of(self, address: Str) -> Past {
+  Past {
+    led_to: @before.led_to.get(address) else [],
+    awaited: @before.awaited.get(address) else [],
+  }
+}
+
+// Whether an address with this past led to this page until lately.
+spec fn Round.lately_meant(self, past: Past, page: Sighting) -> Bool {
+  past.led_to.has(page) and @is_recent(page)
 }
 
 spec fn Round.is_recent(self, page: Sighting) -> Bool {
@@ -74,14 +81,16 @@ spec fn Round.is_now_at(self, page: Sighting, address: Str) -> Bool {
     or (address == page.address and @was_saved_unseen(page) and not @survives(page))
 }
 
-// Whether the page that `source` meant is at `target`. If that page is lost, it may have been the
-// original that a save had set aside, so the one that `source` meant just before will do.
-spec fn Round.is_followed(self, source: Str, target: Str) -> Bool {
-  @page_meant_by(source) is some(page)
-    and (@is_now_at(page, target)
-      or (@is_lost(page) and any earlier: Sighting {
-        @lately_meant(source, earlier) and @is_now_at(earlier, target)
-      }))
+// Whether the page that an address meant is at `target`. If that page is lost, it may have been the
+// original that a save had set aside, so the one that the address meant just before will do.
+spec fn Round.is_followed(self, page: Sighting, past: Past, target: Str) -> Bool {
+  @is_now_at(page, target)
+    or (@is_lost(page)
+      and any earlier in past.led_to { @is_recent(earlier) and @is_now_at(earlier, target) })
+}
+
+spec fn Round.keeps_to_page(self, source: Str, target: Str) -> Bool {
+  @page_meant_by(source) is some(page) and @is_followed(page, @past_of(source), target)
 }
 
 // Whether a page, or a file that was created in this round, was renamed by way of `source`.
@@ -91,21 +100,25 @@ spec fn Round.passed_through(self, source: Str, target: Str) -> Bool {
   }) or any start in @events.created { @events.leads_through(start, source, target) }
 }
 
-// Whether `page` stands for one that `source` meant, at a place where that was lost within the gap.
-// Only this round's renames apply to a file that has turned up there.
-spec fn Round.awaits(self, source: Str, page: Sighting) -> Bool {
-  @before.awaited.get(source) is some(places)
-    and any place in places { @is_recent(place) and page == Sighting { ..place, at: @now } }
+// Whether `page` stands for one that an address meant, at a place where that was lost within the
+// gap. Only this round's renames apply to a file that has turned up there.
+spec fn Round.awaits(self, past: Past, page: Sighting) -> Bool {
+  any place in past.awaited { @is_recent(place) and page == Sighting { ..place, at: @now } }
 }
 
-spec fn Round.has_returned(self, source: Str, target: Str) -> Bool {
-  any page: Sighting { @awaits(source, page) and @is_now_at(page, target) }
+spec fn Round.has_returned(self, past: Past, target: Str) -> Bool {
+  any page: Sighting { @awaits(past, page) and @is_now_at(page, target) }
 }
 
-spec fn Round.is_still_waiting(self, source: Str) -> Bool {
+spec fn Round.is_still_waiting(self, past: Past) -> Bool {
   every page: Sighting {
-    if @awaits(source, page) { @is_lost(page) }
+    if @awaits(past, page) { @is_lost(page) }
   }
+}
+
+// Whether an address that meant this page, and has this past, may now lead to `target`.
+spec fn Round.leads_on(self, page: Sighting, past: Past, target: Str) -> Bool {
+  @has_returned(past, target) or (@is_followed(page, past, target) and @is_still_waiting(past))
 }
 
 // Whether `place` is this page again, at an empty address that the renames lead to, from the start
@@ -117,20 +130,21 @@ spec fn Round.is_trail_end(self, page: Sighting, round: Moment, place: Sighting)
     and @events.leads(@start(Sighting { ..page, at: round }), place.address)
 }
 
-// A page is only awaited where the renames took one that `source` means, or meant until lately.
-spec fn Round.may_await(self, source: Str, place: Sighting) -> Bool {
-  (@page_meant_by(source) is some(page) and @is_trail_end(page, page.at, place))
-    or (any page: Sighting {
-      @lately_meant(source, page) and @is_trail_end(page, page.at, place)
-    })
-    or (@before.awaited.get(source) is some(places)
-      and any earlier in places { @is_trail_end(earlier, @now, place) })
+// A page is only awaited where the renames took one that the address means, or meant until lately.
+spec fn Round.may_await(self, page: Sighting, past: Past, place: Sighting) -> Bool {
+  @is_trail_end(page, page.at, place)
+    or (any earlier in past.led_to { @is_trail_end(earlier, earlier.at, place) })
+    or any earlier in past.awaited { @is_trail_end(earlier, @now, place) }
+}
+
+// An address only remembers having led to pages that it did lead to.
+spec fn Round.may_recall(self, page: Sighting, past: Past, earlier: Sighting) -> Bool {
+  earlier == page or @lately_meant(past, earlier) or @awaits(past, earlier)
 }
 
 spec fn Round.proves_moves(self, site: Site) -> Bool {
   every source, target in site.moved {
-    @has_returned(source, target)
-      or (@is_followed(source, target) and @is_still_waiting(source))
+    (@page_meant_by(source) is some(page) and @leads_on(page, @past_of(source), target))
       or @passed_through(source, target)
   }
 }
@@ -143,7 +157,7 @@ spec fn Round.proves_deletions(self, site: Site) -> Bool {
 spec fn Round.proves_history(self, site: Site) -> Bool {
   every address, pages in site.led_to {
     every page in pages {
-      @page_meant_by(address) == page or @lately_meant(address, page) or @awaits(address, page)
+      @page_meant_by(address) is some(meant) and @may_recall(meant, @past_of(address), page)
     }
   }
 }
@@ -151,6 +165,8 @@ spec fn Round.proves_history(self, site: Site) -> Bool {
 // And so does `awaited`.
 spec fn Round.proves_waiting(self, site: Site) -> Bool {
   every address, places in site.awaited {
-    every place in places { @may_await(address, place) }
+    every place in places {
+      @page_meant_by(address) is some(meant) and @may_await(meant, @past_of(address), place)
+    }
   }
 }

@@ -28,6 +28,9 @@ pub data Tree { pages: Map<Address, FileId> = Map(), links: Set<Address> = Set()
 // Where a page was, and as which file, before the changes that were settled at `at`.
 pub data Sighting { address: Address, file: FileId, at: Moment }
 
+// Where one address has lately led, as `Site.led_to` and `Site.awaited` have it.
+pub data Past { led_to: List<Sighting> = [], awaited: List<Sighting> = [] }
+
 pub type Site {
   pub readonly tree: Tree,
   // For each old address of a page that still exists, where that page is now.
@@ -86,7 +89,7 @@ pub fn Site.settled(
 
   // An address that had a page follows that page, whatever else passed through it.
   claim every source, target in result.moved {
-    if @tree.pages.has(source) { round.is_followed(source, target) }
+    if @tree.pages.has(source) { round.keeps_to_page(source, target) }
   }
 
   evidence = Evidence {
@@ -99,12 +102,6 @@ pub fn Site.settled(
   }
 
   var next = Site { tree, moved: Map(), deleted: Map() }
-
-  for address, sightings in @led_to {
-    recent = sightings.filter(sighting => evidence.is_recent(sighting))
-    if recent.is_empty() or next.tree.pages.has(address) { continue }
-    if @index_page(address, now) is none { next.led_to[address] = recent }
-  }
 
   for address, last in @deleted {
     next.trace(address, @index_page(address, now) else last, evidence)
@@ -120,7 +117,7 @@ pub fn Site.settled(
   for address, _ in @tree.pages { next.add_page_stops(@sighting(address, now), evidence) }
   for address, _ in @tree.pages {
     invariant every source, target in next.moved {
-      _rest.has(source) or not @tree.pages.has(source) or round.is_followed(source, target)
+      _rest.has(source) or not @tree.pages.has(source) or round.keeps_to_page(source, target)
     }
 
     next.trace(address, @sighting(address, now), evidence)
@@ -139,6 +136,10 @@ fn Site.sighting(self, page: Str, now: Moment) -> Sighting {
 fn Site.index_page(self, address: Str, now: Moment) -> Sighting? {
   index = addresses.index_of(address)
   if @tree.pages.has(index) { @sighting(index, now) } else { none }
+}
+
+fn Site.past(self, address: Str) -> Past {
+  Past { led_to: @led_to.get(address) else [], awaited: @awaited.get(address) else [] }
 }
 
 // The harm of a wrong move is that readers are sent to another story. So however alike a new page
@@ -266,13 +267,54 @@ fn Evidence.trail_from(self, start: Stop, tree: Tree) -> List<Address> {
   @events.trail(start, stop => tree.pages.has(stop))
 }
 
+data Followed { page: Address?, past: Past }
+
+// Finds where the readers of an address go now, given that they went to the page in `last`.
+fn Evidence.follow(self, last: Sighting, past: Past, tree: Tree) -> Followed {
+  proved require identical(tree, @round.tree)
+  claim if result.page is some(target) {
+    tree.pages.has(target) and @round.leads_on(last, past, target)
+  } else {
+    @round.is_lost(last)
+  }
+
+  claim every page in result.past.led_to { @round.may_recall(last, past, page) }
+  claim every place in result.past.awaited { @round.may_await(last, past, place) }
+
+  var led_to = past.led_to.filter(page => @is_recent(page))
+  returned = @returned_pages(past, tree)
+  found = @locate(returned.first() else last, tree) else @locate_from_earlier(led_to, tree)
+  if found is some(target) {
+    if target != last.address { led_to.push(last) }
+    led_to.extend(returned.reversed())
+  }
+
+  // A page that's simply gone is waited for where it was last.
+  is_simply_gone = found is none and past.awaited.is_empty()
+  awaited = if is_simply_gone { [] } else { @empty_places(last, past, tree) }
+  Followed { page: found, past: Past { led_to, awaited } }
+}
+
+fn Evidence.locate_from_earlier(self, led_to: [Sighting], tree: Tree) -> Address? {
+  proved require identical(tree, @round.tree)
+  claim if result is some(target) {
+    tree.pages.has(target) and any page in led_to { @round.is_now_at(page, target) }
+  }
+
+  for sighting in reverse led_to {
+    if @locate(sighting, tree) is some(target) { return target }
+  }
+
+  none
+}
+
 // Records what became of an address that led to the page in `last`.
 fn Site.trace(edit self, address: Str, last: Sighting, evidence: Evidence) {
   proved require evidence.round.proves(self) and evidence.round.page_meant_by(address) == last
   claim evidence.round.proves(self)
   claim @knows(address)
   claim if @moved.get(address) is some(target) {
-    evidence.round.is_followed(address, target) or evidence.round.has_returned(address, target)
+    evidence.round.leads_on(last, evidence.round.past_of(address), target)
   }
 
   claim every other: Text {
@@ -280,42 +322,20 @@ fn Site.trace(edit self, address: Str, last: Sighting, evidence: Evidence) {
   }
 
   if @tree.pages.has(address) { return }
-  returned = evidence.returned_pages(address, @tree)
-  page = returned.first() else last
-  found = evidence.locate(page, @tree) else @locate_from_earlier(address, evidence)
-
-  // A page that's simply gone is waited for through `deleted`.
-  if found is not none or evidence.before.awaited.has(address) {
-    places = evidence.empty_places(address, last, @tree)
-    if not places.is_empty() { @awaited[address] = places }
+  var past = evidence.before.past(address)
+  if not past.led_to.is_empty() and evidence.before.index_page(address, evidence.now) is not none {
+    past.led_to = []
   }
 
-  if found is some(target) and @tree.pages.has(target) {
-    if target != last.address { @led_to.get_or_insert(address, []).push(last) }
-    if not returned.is_empty() {
-      @led_to.get_or_insert(address, []).extend(returned.reversed())
-    }
-
+  followed = evidence.follow(last, past, @tree)
+  if not followed.past.led_to.is_empty() { @led_to[address] = followed.past.led_to }
+  if not followed.past.awaited.is_empty() { @awaited[address] = followed.past.awaited }
+  if followed.page is some(target) {
     @add_move(address, target)
   } else {
     _ = @moved.swap_remove(address)
     @deleted[address] = last
   }
-}
-
-fn Site.locate_from_earlier(self, address: Str, evidence: Evidence) -> Address? {
-  proved require identical(@tree, evidence.round.tree)
-  claim if result is some(target) {
-    @tree.pages.has(target)
-      and @led_to.get(address) is some(pages)
-      and any page in pages { evidence.round.is_now_at(page, target) }
-  }
-
-  for sighting in reverse try @led_to.get(address) {
-    if evidence.locate(sighting, @tree) is some(target) { return target }
-  }
-
-  none
 }
 
 // A page that moved twice before the site settled had an address in between.
