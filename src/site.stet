@@ -1,6 +1,6 @@
 // The site as it was when it last settled: its pages, and what became of each address that used to
-// have one.
-part awaited_pages, proven_moves
+// have one, and what editors have decided.
+part awaited_pages, decisions, proven_moves
 
 import bytes { Bytes }
 import ./addresses { Address }
@@ -25,6 +25,11 @@ pub fn Stamp.moment(self) -> Moment? {
 // What's on the disk. Symbolic links aren't followed, so what's at or below one is unknown.
 pub data Tree { pages: Map<Address, FileId> = Map(), links: Set<Address> = Set() }
 
+// Whether a reader of this address gets a page, which may be a folder's index page.
+pub fn Tree.has_page(self, address: Str) -> Bool {
+  @pages.has(address) or @pages.has(addresses.index_of(address))
+}
+
 // Where a page was, and as which file, before the changes that were settled at `at`.
 pub data Sighting { address: Address, file: FileId, at: Moment }
 
@@ -43,6 +48,8 @@ pub type Site {
   // Where an old address's page was lately lost, likeliest first. It may only be in the middle of a
   // save, so a file that turns up there comes before the page that has stood in for it.
   awaited: Map<Address, List<Sighting>> = Map(),
+  // These name pages in the tree, so they're saved with it.
+  pub readonly decisions: Map<Address, Decision> = Map(),
 }
   // A move ends at a page and doesn't begin at one, which leaves no room for a chain or a loop.
   claim every source, target in @moved { @tree.pages.has(target) and not @tree.pages.has(source) }
@@ -50,6 +57,11 @@ pub type Site {
   // A new page cancels its address's past for good, so deleting it can't revive an old redirect.
   claim every address, _ in @led_to { not @tree.pages.has(address) }
   claim every address, _ in @awaited { not @tree.pages.has(address) }
+  // An editor's redirect ends at a page too, and no decision is on an address that has one.
+  claim every _, decision in @decisions {
+    if decision.outcome is :sent(page) { @tree.pages.has(page) }
+  }
+  claim every address, _ in @decisions { not @tree.has_page(address) }
   // No method forgets an address.
   claim every method {
     every address: Text {
@@ -113,8 +125,12 @@ pub fn Site.settled(
 
   // A page that passed through an address overrules what was known of it before. But links to an
   // address that had a settled page mean that page, so those come last.
-  for start in events.created { next.add_new_page_stops(start, evidence) }
-  for address, _ in @tree.pages { next.add_page_stops(@sighting(address, now), evidence) }
+  var passed = Set<Address>()
+  for start in events.created { next.add_new_page_stops(start, evidence, edit passed) }
+  for address, _ in @tree.pages {
+    next.add_page_stops(@sighting(address, now), evidence, edit passed)
+  }
+
   for address, _ in @tree.pages {
     invariant every source, target in next.moved {
       _rest.has(source) or not @tree.pages.has(source) or round.keeps_to_page(source, target)
@@ -123,6 +139,7 @@ pub fn Site.settled(
     next.trace(address, @sighting(address, now), evidence)
   }
 
+  next.decisions = evidence.decisions(next.tree, passed)
   next
 }
 
@@ -339,20 +356,23 @@ fn Site.trace(edit self, address: Str, last: Sighting, evidence: Evidence) {
 }
 
 // A page that moved twice before the site settled had an address in between.
-fn Site.add_page_stops(edit self, last: Sighting, evidence: Evidence) {
+fn Site.add_page_stops(edit self, last: Sighting, evidence: Evidence, edit passed: Set<Address>) {
   proved require evidence.round.proves(self)
   proved require evidence.round.before.tree.pages.has(last.address) and last.at == evidence.now
   claim evidence.round.proves(self)
 
   trail = evidence.trail(last, @tree)
   if trail.last() is some(end) and evidence.locate(last, @tree) == end {
-    for address in trail { @add_move(address, end) }
+    for address in trail {
+      @add_move(address, end)
+      if address != last.address and address != end { passed.add(address) }
+    }
   }
 }
 
 // So did a page that was created and then moved. But a new file that ends up in place of a page was
 // only a temporary file of that page's save.
-fn Site.add_new_page_stops(edit self, start: Stop, evidence: Evidence) {
+fn Site.add_new_page_stops(edit self, start: Stop, evidence: Evidence, edit passed: Set<Address>) {
   proved require evidence.round.proves(self) and evidence.events.created.has(start)
   claim evidence.round.proves(self)
 
@@ -362,7 +382,10 @@ fn Site.add_new_page_stops(edit self, start: Stop, evidence: Evidence) {
   is_save =
     before.tree.pages.has(end) and evidence.locate(before.sighting(end, evidence.now), @tree) == end
   if is_save { return }
-  for address in trail { @add_move(address, end) }
+  for address in trail {
+    @add_move(address, end)
+    if address != end { passed.add(address) }
+  }
 }
 
 // Does nothing if `source` has a page again.

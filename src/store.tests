@@ -9,7 +9,9 @@ test "what's saved is loaded again" {
   _lock = store.lock()
   expect store.load_site() is none and store.load_reading().traffic.misses.is_empty()
 
-  site = site_after(["/a=1 /b=2", "/c=1 /d=link"])
+  var site = site_after(["/a=1 /b=2", "/c=1 /d=link"])
+  site.dismiss("/a")
+  site.send("/x", "/c", "/c")
   cursor = Cursor { first_line_hash: 1, inode: 2, offset: 3 }
   var reading = Reading { traffic: traffic_of("/a /a /x"), cursors: [cursor] }
   reading.traffic.forget("/x")
@@ -27,6 +29,17 @@ test "counts that were saved before there was a forgotten total still load" {
   reading = Store.at("state").load_reading()
   expect reading.traffic.hits("/a") == 2 and reading.traffic.forgotten_hits == 0
   expect reading.cursors.size == 1
+}
+
+test "a site that was saved before there were decisions still loads" {
+  Fs.files["state/site.bin"] = codec.from_hex(
+    "85411e5e59887cc290bbd062422f61422f62822f3e247362422f62820507c60d1a1c4098c156451f079553089e25"
+      + "f9186062422f61a1033905ad42a9fd422f611ecfe83447a56406820507c60d1a1c4098c156451f079553089e25"
+      + "f9186060"
+  ) else panic("it's hex")
+
+  site = Store.at("state").load_site() else panic("it's there")
+  expect site.moved.get("/a") == "/b" and site.decisions.is_empty()
 }
 
 test "a damaged file isn't taken for an empty one" {
