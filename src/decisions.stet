@@ -24,6 +24,10 @@ pub fn Site.decision_for(self, address: Str) -> read Decision? {
   decision
 }
 
+pub fn Site.is_dismissed(self, address: Str) -> Bool {
+  @decision_for(address) is some(decision) and decision.outcome is :dismissed
+}
+
 pub fn Site.dismiss(edit self, address: Str) {
   proved require not @tree.has_page(address)
 

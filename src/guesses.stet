@@ -28,7 +28,16 @@ pub fn Guesser.new(site: Site) -> Guesser {
     by_name[name] = if by_name.has(name) { none } else { some(page) }
   }
 
-  for address, page in site.moved { candidates.push(candidate(address, page)) }
+  for address, moved_to in site.moved {
+    page = if site.decision_for(address)?.outcome is some(:sent(chosen)) {
+      chosen
+    } else {
+      moved_to
+    }
+
+    candidates.push(candidate(address, page))
+  }
+
   Guesser { candidates, by_name }
 }
 

@@ -7,8 +7,10 @@ import ./traffic { Traffic }
 
 pub type Fate =
   | page(Address)
-  | moved(to: Address)
+  | moved(to: Address)  // By a proven move, or by an editor's redirect.
   | deleted(Sighting)
+  | sent_and_gone(Sighting)  // An editor sent its readers to a page that has gone since.
+  | dismissed
   | behind_link  // The server may well find a page there.
   | unknown
 
@@ -21,6 +23,10 @@ pub spec fn destination(site: Site, address: Str) -> Address? {
   index = index_of(address)
   is_linked = any link in site.tree.links { addresses.is_at_or_below(index, link) }
   if has_page(site, address) or is_linked { return none }
+  if site.decision_for(address) is some(decision) {
+    return if decision.outcome is :sent(page) { page } else { none }
+  }
+
   try site.moved.get(if site.knows(address) { address } else { index })
 }
 
@@ -31,6 +37,14 @@ pub fn fate(site: Site, address: Str) -> Fate {
   if site.tree.pages.has(address) { return :page(address) }
   if site.tree.pages.has(index) { return :page(index) }
   if addresses.is_within(index, site.tree.links) { return :behind_link }
+
+  if site.decision_for(address) is some(decision) {
+    return match decision.outcome {
+      :dismissed => :dismissed
+      :sent(page) => :moved(page)
+      :gone(last) => :sent_and_gone(last)
+    }
+  }
 
   // An address that once had a file of its own follows any index page that came later.
   if site.moved.get(address) is some(target) { return :moved(target) }
@@ -45,7 +59,8 @@ pub fn fate(site: Site, address: Str) -> Fate {
 pub fn moved_to(site: Site, address: Str) -> Address? {
   claim result == destination(site, address)
 
-  if not site.moved.has(address) and not site.moved.has(index_of(address)) { return none }
+  has_moved = site.moved.has(address) or site.moved.has(index_of(address))
+  if not has_moved and site.decision_for(address) is none { return none }
   if fate(site, address) is :moved(page) { page } else { none }
 }
 
@@ -61,16 +76,20 @@ pub fn public_address(page: Str) -> Address {
 // Whether these rows are the whole table for this site and traffic, and nothing else.
 pub spec fn is_table(rows: Map<Address, Address>, site: Site, traffic: Traffic) -> Bool {
   (every source, target in rows {
-    traffic.misses.has(source)
+    (traffic.misses.has(source) or site.decisions.has(source))
       and destination(site, source) is some(page)
       and target == public_address(page)
   })
-    and every address, _ in traffic.misses {
+    and (every address, _ in traffic.misses {
+      rows.has(address) or destination(site, address) is none
+    })
+    and every address, _ in site.decisions {
       rows.has(address) or destination(site, address) is none
     }
 }
 
-// The redirect table: the old addresses that readers have asked for, and where their pages are.
+// The redirect table: the addresses that readers have asked for or editors have redirected, and
+// where their pages are.
 pub fn table(site: Site, traffic: Traffic) -> Map<Address, Address> {
   claim is_table(result, site, traffic)
 
@@ -83,18 +102,33 @@ pub fn table(site: Site, traffic: Traffic) -> Map<Address, Address> {
     every link in site.tree.links { not addresses.is_at_or_below(index_of(source), link) }
   }
 
-  // Each redirect is a recorded move, at an address that a reader has asked for.
-  claim every source, _ in result { traffic.misses.has(source) }
+  // Each redirect is an editor's, or is a recorded move at an address that no decision covers. Only
+  // an address that an editor named is there before a reader has asked for it.
+  claim every source, _ in result { traffic.misses.has(source) or site.decisions.has(source) }
   claim every source, target in result {
-    (site.moved.get(source) else site.moved.get(index_of(source))) is some(page)
-      and (target == page or index_of(target) == page)
+    if site.decision_for(source) is some(decision) {
+      decision.outcome is :sent(page) and (target == page or index_of(target) == page)
+    } else {
+      (site.moved.get(source) else site.moved.get(index_of(source))) is some(page)
+        and (target == page or index_of(target) == page)
+    }
   }
 
-  // No reader of a moved page is left out, unless a link or another page has taken the old address.
+  // An editor's redirect is always there while its page is, unless a link has taken its address.
+  claim every address, decision in site.decisions {
+    if decision.outcome is :sent(_)
+        and not addresses.is_within(index_of(address), site.tree.links) {
+      result.has(address)
+    }
+  }
+
+  // No reader of a moved page is left out, unless a link, another page or a decision has taken the
+  // old address.
   claim every address, _ in traffic.misses {
     if (site.moved.has(address)
           or (site.moved.has(index_of(address)) and not site.deleted.has(address)))
         and not has_page(site, address)
+        and site.decision_for(address) is none
         and not addresses.is_within(index_of(address), site.tree.links) {
       result.has(address)
     }
@@ -107,6 +141,10 @@ pub fn table(site: Site, traffic: Traffic) -> Map<Address, Address> {
 
   var rows = Map<Address, Address>()
   for address, _ in traffic.misses {
+    if moved_to(site, address) is some(page) { rows[address] = public_address(page) }
+  }
+
+  for address, _ in site.decisions {
     if moved_to(site, address) is some(page) { rows[address] = public_address(page) }
   }
 

@@ -34,6 +34,34 @@ test "a link at an old address or its folder isn't hidden by a redirect" {
   expect table_for(history, "/news/a") == ""
 }
 
+test "an editor's redirect needs no failed request, but the spellings that it covers do" {
+  var site = site_after(["/b/index.html=1 /c=2"])
+  site.send("/a/index.html", "/b/index.html", "/b/")
+  expect render(table(site, traffic_of(""))) == "/a/index.html /b/\n"
+  expect render(table(site, traffic_of("/a /a/"))) == "/a /b/\n/a/ /b/\n/a/index.html /b/\n"
+  site.dismiss("/a")
+  site.send("/a/", "/c", "/c")
+  expect render(table(site, traffic_of("/a /a/"))) == "/a/ /c\n/a/index.html /b/\n"
+}
+
+test "either kind of decision outranks a proven move, until it's undone" {
+  var site = site_after(["/old/index.html=1 /b=2", "/a=1 /b=2"])
+  traffic = traffic_of("/old")
+  site.send("/old/index.html", "/b", "/b")
+  expect render(table(site, traffic)) == "/old /b\n/old/index.html /b\n"
+  site.dismiss("/old/index.html")
+  expect render(table(site, traffic)) == ""
+  site.undo("/old/index.html")
+  expect render(table(site, traffic)) == "/old /a\n"
+}
+
+test "an editor's redirect doesn't hide a link, or a file with its folder's name" {
+  var site = site_after(["/a=1 /l=link /news=2"])
+  site.send("/l/x", "/a", "/a")
+  site.send("/news/index.html", "/a", "/a")
+  expect render(table(site, traffic_of("/news /news/"))) == "/news/ /a\n/news/index.html /a\n"
+}
+
 data Tenant { is_index: Bool, is_deleted: Bool, leaves_a_gap: Bool }
 type Tenants = List<Tenant> where it.size <= 6
 

@@ -1,4 +1,5 @@
-// The failures that no redirect mends, ranked, each with its likely cause.
+// The failures that no redirect mends and no editor has dismissed, ranked, each with its likely
+// cause.
 import unicode
 import zone
 import ./addresses { Address }
@@ -20,12 +21,12 @@ pub fn ranked(site: Site, traffic: Traffic) -> List<Failure> {
 
   // Each row is an address that failed, with its own count, and no address has two rows.
   claim every failure in result {
-    traffic.misses.get(failure.address) == failure.miss and not is_redirected(site, failure.address)
+    traffic.misses.get(failure.address) == failure.miss and not is_dealt_with(site, failure.address)
   }
 
   claim result.all_distinct(failure => failure.address)
   claim every address, miss in traffic.misses {
-    is_redirected(site, address) or result.has(Failure { address, miss })
+    is_dealt_with(site, address) or result.has(Failure { address, miss })
   }
 
   var failures = List<Failure>()
@@ -33,16 +34,16 @@ pub fn ranked(site: Site, traffic: Traffic) -> List<Failure> {
     invariant every failure in failures {
       traffic.misses.get(failure.address) == failure.miss
         and not _rest.has(failure.address)
-        and not is_redirected(site, failure.address)
+        and not is_dealt_with(site, failure.address)
     }
 
     invariant every done, counted in traffic.misses {
       _rest.has(done)
-        or is_redirected(site, done)
+        or is_dealt_with(site, done)
         or failures.has(Failure { address: done, miss: counted })
     }
 
-    if not is_redirected(site, address) { failures.push(Failure { address, miss }) }
+    if not is_dealt_with(site, address) { failures.push(Failure { address, miss }) }
   }
 
   // The second sort is stable, so ties stay in the order of their addresses.
@@ -52,14 +53,22 @@ pub fn ranked(site: Site, traffic: Traffic) -> List<Failure> {
   failures
 }
 
-fn is_redirected(site: Site, address: Str) -> Bool { redirects.moved_to(site, address) is not none }
+fn is_dealt_with(site: Site, address: Str) -> Bool {
+  redirects.moved_to(site, address) is not none or site.is_dismissed(address)
+}
 
-// Each failed address is in the redirect table or in the ranking, and never in both.
+// Each failed address is in the redirect table, in the ranking or dismissed, and only one of those.
 pub proof fn each_failure_is_listed_once(site: Site, traffic: Traffic, address: Str) {
   claim if redirects.table(site, traffic) returns rows and ranked(site, traffic) returns failures {
     is_ranked = failures.any(failure => failure.address == address)
-    traffic.misses.has(address) == (rows.has(address) or is_ranked)
+    is_dismissed = site.is_dismissed(address)
+    (if traffic.misses.has(address) {
+      rows.has(address) or is_ranked or is_dismissed
+    } else {
+      not is_ranked and (site.decisions.has(address) or not rows.has(address))
+    })
       and not (rows.has(address) and is_ranked)
+      and not (is_dismissed and (rows.has(address) or is_ranked))
   }
 }
 
@@ -80,12 +89,13 @@ fn Diagnosis.explanation(self) -> Text {
 
 fn diagnose(site: Site, guesser: Guesser, failure: Failure) -> Diagnosis {
   match redirects.fate(site, failure.address) {
-    :moved(_) => panic("a redirected address isn't ranked")
+    :moved(_) | :dismissed => panic("a redirected or dismissed address isn't ranked")
     :deleted(last) => {
-      has_successor = site.tree.pages.has(last.address)
-      guess = if has_successor { some(last.address) } else { guesser.namesake(last.address) }
-      Diagnosis { cause: :deleted, note: describe_deletion(failure.address, last), guess }
+      has_moved =
+        last.address != failure.address and last.address != addresses.index_of(failure.address)
+      diagnose_deletion(site, guesser, last, if has_moved { "moved" } else { none })
     }
+    :sent_and_gone(last) => diagnose_deletion(site, guesser, last, "sent")
     :page(_) if failure.miss.met_gap => {
       Diagnosis { cause: :saving, note: "missing for a moment while it was saved" }
     }
@@ -100,10 +110,13 @@ fn diagnose(site: Site, guesser: Guesser, failure: Failure) -> Diagnosis {
   }
 }
 
-fn describe_deletion(address: Str, last: Sighting) -> Text {
-  has_moved = last.address != address and last.address != addresses.index_of(address)
-  route = if has_moved { "moved to {redirects.public_address(last.address)}, and " } else { "" }
-  "{route}gone since {minute(last.at)}"
+// `verb` says how the address came to lead to the page, unless that was its own.
+fn diagnose_deletion(site: Site, guesser: Guesser, last: Sighting, verb: Str?) -> Diagnosis {
+  page = redirects.public_address(last.address)
+  route = if verb is some(how) { "{how} to {page}, and " } else { "" }
+  has_successor = site.tree.pages.has(last.address)
+  guess = if has_successor { some(last.address) } else { guesser.namesake(last.address) }
+  Diagnosis { cause: :deleted, note: "{route}gone since {minute(last.at)}", guess }
 }
 
 fn minute(at: Moment) -> Text { zone.format("%Y-%m-%d %H:%M", at) }
@@ -120,8 +133,10 @@ pub fn render(site: Site, traffic: Traffic, max_rows: Size) -> Text {
 fn render_ranking(site: Site, traffic: Traffic, max_rows: Size) -> Text {
   failures = ranked(site, traffic)
   shown = failures.first_items(max_rows)
-  redirected = traffic.misses.size - failures.size
-  summary = "Failed addresses: {redirected} redirected, {failures.size} remaining"
+  dismissed = traffic.misses.count((address, _) => site.is_dismissed(address))
+  var summary = "Failed addresses: {traffic.misses.size - failures.size - dismissed} redirected, "
+  if dismissed > 0 { summary.add("{dismissed} dismissed, ") }
+  summary.add("{failures.size} remaining")
   if shown.is_empty() { return "{summary}\n" }
 
   guesser = Guesser.new(site)

@@ -1,4 +1,4 @@
-import ./sites { site_after, traffic_of }
+import ./sites { settle_with, site_after, traffic_of }
 
 test "each remaining failure is listed with its cause, and the most hit comes first" {
   site = site_after(["/a=1 /b=2 /c/index.html=3", "/x=1 /y=2 /l=link", "/x=1 /new=4 /l=link"])
@@ -53,4 +53,29 @@ test "a visitor who asks for very long addresses doesn't hold up the table or th
   (folder, tail) = (each("", "/link-0", "/news", "/gone"), each("/a", "a").repeat(200_000))
   traffic = traffic_of(List.filled_by(20, number => "{folder}/{number}{tail}").join(" "))
   expect redirects.table(site, traffic).is_empty() and ranked(site, traffic).size == 20
+}
+
+test "the summary counts only the decided addresses that have failed" {
+  var site = site_after(["/a=1"])
+  for address in ["/x/index.html", "/l/x", "/never-fails"] { site.dismiss(address) }
+  for address in ["/y", "/nor-does-this"] { site.send(address, "/a", "/a") }
+  settle_with(edit site, "/a=1 /l=link", 1)
+  expect render(site, traffic_of("/x /x/ /l/x /y"), 1)
+    == "Failed addresses: 1 redirected, 3 dismissed, 0 remaining\n"
+  expect render(site, traffic_of("/y"), 1) == "Failed addresses: 1 redirected, 0 remaining\n"
+}
+
+test "an editor's redirect is ranked while its page is gone, whatever move it outranks" {
+  var site = site_after(["/old=1 /a/index.html=2", "/new=1 /a/index.html=2"])
+  site.send("/old", "/a/index.html", "/a/")
+  settle_with(edit site, "/new=1 /b/index.html=2", 2)
+  settle_with(edit site, "/new=1", 3)
+  expect render(site, traffic_of("/old"), 1)
+    .contains("deleted  /old  (sent to /b/, and gone since 1970-01-01 03:00)")
+}
+
+test "a typo of an old address suggests the page that an editor chose for it" {
+  var site = site_after(["/merger=1 /b=2", "/a=1 /b=2"])
+  site.send("/merger", "/b", "/b")
+  expect render(site, traffic_of("/mreger"), 1).contains("(probably misspelled; perhaps /b)")
 }

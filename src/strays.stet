@@ -1,5 +1,5 @@
-// A stray is a failed address at which the watcher has never seen a page. Any visitor can make up
-// any number of them, so only so many are kept.
+// A stray is a failed address at which the watcher has never seen a page, and which no decision
+// covers. Any visitor can make up any number of them, so only so many are kept.
 import ./addresses { Address }
 import ./site { Site }
 import ./traffic { Traffic }
@@ -22,18 +22,23 @@ pub type Strays {
 
 pub fn Strays.new(limits: Limits) -> Strays { Strays { limits, upper_bound: limits.max_count } }
 
-pub spec fn has_had_page(site: Site, address: Str) -> Bool {
+spec fn has_had_page(site: Site, address: Str) -> Bool {
   site.knows(address) or site.knows(addresses.index_of(address))
+}
+
+pub spec fn is_kept_for_good(site: Site, address: Str) -> Bool {
+  has_had_page(site, address) or site.decision_for(address) is not none
 }
 
 fn is_stray(site: Site, spared: Set<Address>, address: Str) -> Bool {
   claim result
-    == not (has_had_page(site, address)
+    == not (is_kept_for_good(site, address)
       or spared.has(address)
       or spared.has(addresses.index_of(address)))
 
   index = addresses.index_of(address)
   not (site.knows(address) or site.knows(index) or spared.has(address) or spared.has(index))
+    and site.decision_for(address) is none
 }
 
 pub spec fn Strays.are_within_limits(self, traffic: Traffic, site: Site) -> Bool {
@@ -68,11 +73,11 @@ pub fn Strays.spare(edit self, places: Set<Address>) { @spared.add_all(places) }
 pub fn Strays.count(edit self, edit traffic: Traffic, site: Site, address: Str, at: Moment) {
   claim if (old self).are_within_limits(old traffic, site) { @are_within_limits(traffic, site) }
   claim traffic.all_hits() == (old traffic).all_hits() + 1
-  claim if has_had_page(site, address) or address.size <= @limits.max_bytes {
+  claim if is_kept_for_good(site, address) or address.size <= @limits.max_bytes {
     traffic.misses.has(address) and traffic.hits(address) == (old traffic).hits(address) + 1
   }
 
-  // No other address gains a count, and none that has had a page loses one.
+  // No other address gains a count, and only a stray loses one.
   claim every other, miss in traffic.misses {
     other == address or (old traffic).misses.get(other) == miss
   }

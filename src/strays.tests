@@ -88,3 +88,21 @@ test "a stray that gets a page makes room for another" {
   strays.count(edit traffic, site, "/f", Moment.epoch())
   expect traffic.misses.keys().sorted() == ["/a", "/b", "/d", "/f"]
 }
+
+test "an address that a decision covers isn't a stray, until that's undone" {
+  var site = site_after(["/page=1"]), traffic = Traffic.new(), strays = Strays.new(small)
+  if each(true, false) {
+    site.dismiss("/z/index.html")
+  } else {
+    site.send("/z/index.html", "/page", "/page")
+  }
+
+  for address in "/z /z/ /z/index.html /a /b /c /d /e /f /g".words() {
+    strays.count(edit traffic, site, address, Moment.epoch())
+  }
+
+  expect traffic.misses.keys().sorted().join(" ") == "/a /b /g /z /z/ /z/index.html"
+  site.undo("/z/index.html")
+  expect strays.trim(edit traffic, site)
+  expect traffic.misses.keys().sorted() == ["/a", "/b"] and traffic.forgotten_hits == 8
+}

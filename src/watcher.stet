@@ -314,7 +314,7 @@ fn Watcher.spare_unsettled_pages(edit self) {
 
 fn Watcher.count_failure(edit self, address: Str, at: Moment) {
   claim @reading.traffic.all_hits() == (old @reading.traffic).all_hits() + 1
-  claim if strays.has_had_page(@site, address) {
+  claim if strays.is_kept_for_good(@site, address) {
     @reading.traffic.hits(address) == (old @reading.traffic).hits(address) + 1
   }
 
