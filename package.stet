@@ -9,3 +9,7 @@ limits src/main.stet
   // A guess can be shown to a person, but can't reach the redirect table.
   only src/report may use src/guesses.stet
   only src/main may use src/report.stet
+  // A decision comes only from an editor's command.
+  only src/orders may use src/site.Site.send, src/site.Site.dismiss, src/site.Site.undo
+  only src/watcher may use src/orders.carry_out
+  only src/main may use src/inbox.submit

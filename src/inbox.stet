@@ -14,6 +14,8 @@ pub type Answer = done(output: Text) | failed(reason: Text)
 
 Answer is Bytes
 
+pub const unconfirmed = "the watcher stopped or can't save; see `decisions` for what took effect"
+
 // An order's file is named by this and a random number, and its other files add an ending to that.
 const prefix = ".order-"
 
@@ -33,7 +35,7 @@ pub fn submit(state: Path, order: Order) -> Answer {
   _held = post(folder, name, bytes.encode(order))
   answer = wait_for_answer(state, folder, name)
   tidy_away(folder, name)
-  answer else :failed("the watcher stopped or can't save; see `decisions` for what took effect")
+  answer else :failed(unconfirmed)
 }
 
 fn wait_for_answer(state: Path, folder: io.Folder, name: Str) -> Answer? {
@@ -51,7 +53,7 @@ fn wait_for_answer(state: Path, folder: io.Folder, name: Str) -> Answer? {
 }
 
 fn is_open(state: Path) -> Bool {
-  _ = io.lock("{state}/", 0s, shared: true) catch io.Error { reason: :busy, .. } { return true }
+  _lock = io.lock("{state}/", 0s, shared: true) catch io.Error { reason: :busy, .. } { return true }
   false
 }
 

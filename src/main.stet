@@ -1,17 +1,29 @@
 // missing-pages watch --site FOLDER --log FILE --state FOLDER [--settle DURATION] [--gap DURATION]
 // missing-pages report --state FOLDER [--top N]
+// missing-pages redirect --state FOLDER [--folder] OLD NEW
+// missing-pages dismiss --state FOLDER ADDRESS...
+// missing-pages undo --state FOLDER ADDRESS...
+// missing-pages decisions --state FOLDER
 import cli
 import io
 import sockets
+import system
+import ./addresses { Address }
+import ./inbox
 import ./log_files { Follower }
+import ./orders { Order }
 import ./report
 import ./store { Store }
 import ./watcher
 
 // Finds out why a site's pages are missing, and redirects the ones that moved.
 type Command =
-  | watch(Watch)    // follow the site and its log, and keep redirects.txt up to date
+  | watch(Watch)  // follow the site and its log, and keep redirects.txt up to date
   | report(Report)  // rank the failures that no redirect mends
+  | redirect(old_address: Link, new_address: Link, Redirect)  // send an address's readers to a page
+  | dismiss(addresses: Links, Editing)  // keep addresses out of the table and the report
+  | undo(addresses: Links, Editing)  // remove the decisions on addresses
+  | decisions(Editing)  // list the redirects and dismissals that editors have made
 
 data Watch {
   site: cli.File,       // the folder that the server sends pages from
@@ -26,10 +38,25 @@ data Report {
   top: Size = 50,   // how many addresses to list
 }
 
+data Redirect {
+  state: cli.File,  // the watcher's folder
+  folder: Bool,     // redirect every page that's gone from one folder to the same path in another
+}
+
+data Editing {
+  state: cli.File,  // the watcher's folder
+}
+
+// An address as an editor gives it.
+type Link = Text where read_address(it) is not none, "has to be a path, such as /news/, or a URL"
+type Links = List<Link> where it.size > 0
+
 type Settle = Duration where it > 0s, "has to be above 0"
 
 Command is cli.Cli
 Report is cli.Cli { state as "--state FOLDER" }
+Redirect is cli.Cli { state as "--state FOLDER" }
+Editing is cli.Cli { state as "--state FOLDER" }
 
 Watch is cli.Cli {
   site as "--site FOLDER"
@@ -75,6 +102,32 @@ fn print_report(arguments: Report) -> u8 {
   0
 }
 
+fn read_address(text: Str) -> Address? { addresses.of_request(system.raw_name_bytes(text)) }
+
+fn address_of(link: Link) -> Address { read_address(link) else panic("a link has an address") }
+
+fn redirect(old_link: Link, new_link: Link, arguments: Redirect) -> u8 {
+  (from, to) = (address_of(old_link), address_of(new_link))
+  order: Order = if arguments.folder { :redirect_folder(from, to) } else { :redirect(from, to) }
+  submit(arguments.state.path(), order)
+}
+
+fn submit(state: Path, order: Order) -> u8 {
+  match inbox.submit(state, order) {
+    :done(output) => io.with_stdout(print => print(output))
+    :failed(reason) => return complain(1, system.unquoted_line(reason))
+  }
+
+  0
+}
+
+fn print_decisions(arguments: Editing) -> u8 {
+  state = Store.at(arguments.state.path())
+  site = state.load_site() else return complain(0, "no watcher has used {arguments.state} yet")
+  io.with_stdout(print => print(orders.render(site, site.decisions.keys())))
+  0
+}
+
 fn complain(exit_code: u8, message: LogLine) -> u8 {
   io.report(exit_code, "missing-pages: {message}")
 }
@@ -84,6 +137,10 @@ fn main() -> u8 {
   match command {
     :watch(arguments) => watch(arguments)
     :report(arguments) => print_report(arguments)
+    :redirect(from, to, arguments) => redirect(from, to, arguments)
+    :dismiss(links, arguments) => submit(arguments.state.path(), :dismiss(links.map(address_of)))
+    :undo(links, arguments) => submit(arguments.state.path(), :undo(links.map(address_of)))
+    :decisions(arguments) => print_decisions(arguments)
   } catch e {
     complain(1, "{e}")
   }

@@ -497,6 +497,179 @@ test "running out of watches stops the watcher, which says what to raise" {
   })
 }
 
+// Begins with fresh state, and a watcher that's running on a site with these pages.
+fn with_pages(pages: Str, scene: fn(HostProcess)) {
+  scenarios.run(main, autostart: false, files: [("logs/access.log", "".bytes)], () => {
+    for page in pages.words() { write_page(page) }
+    scene(start_watcher())
+  })
+}
+
+fn write_page(page: Str) {
+  top: Path = "site"
+  on_machine(() => {
+    io.make_folders(top)
+    if page.cut_last('/') is (folder, some(_)) {
+      io.make_folders(top.inside(folder) else panic("name"))
+    }
+
+    io.save(top.inside(page) else panic("name"), page)
+  })
+}
+
+fn as_editor(command: Str) -> CommandResult { run_command("{command} --state state") }
+
+fn printed_by(command: Str) -> Text {
+  result = as_editor(command)
+  expect result.exit_code == 0 and result.stderr == ""
+  result.stdout
+}
+
+fn table_now() -> Text {
+  read_file("state/redirects.txt") else panic("there's always a table")
+}
+
+test "an editor redirects a folder that was copied and removed, and again when it's copied on" {
+  with_pages("n/a.html news/b.html news/c.html news/index.html", _ => {
+    move("n/a.html", "news/a.html")
+    wait(a_while)
+    for name in ["a", "b", "index"] { write_page("archive/{name}.html") }
+    on_machine(() => io.remove_tree("site/news"))
+    miss("/news/ /news/c.html")
+    wait(a_while)
+
+    rows = """
+      /n/a.html /archive/a.html
+      /news/a.html /archive/a.html
+      /news/b.html /archive/b.html
+      /news/index.html /archive/
+
+      """
+
+    expect printed_by("redirect --folder /news /archive") == rows
+    expect table_now().lines() == (rows + "/news/ /archive/").lines().sorted()
+    expect settled_report() == "1 deleted /news/c.html"
+    expect printed_by("report").ends_with("Failed addresses: 1 redirected, 1 remaining\n")
+    expect as_editor("redirect --folder /news /archive")
+      == refusal(1, "no page that's gone from /news has a match below /archive")
+
+    for name in ["a", "b", "index"] { write_page("press/{name}.html") }
+    on_machine(() => io.remove_tree("site/archive"))
+    expect printed_by("redirect --folder /archive /press") == """
+      /archive/a.html /press/a.html
+      /archive/b.html /press/b.html
+      /archive/index.html /press/
+      {rows.replace("/archive", "/press")}
+      """
+  })
+}
+
+test "an editor's redirect is in the table at once, follows its page, and can be undone" {
+  with_pages("merger.html", _ => {
+    miss("/mreger.html")
+    expect settled_table() == ""
+    expect printed_by("redirect https://example.com/mreger.html?from=mail /merger.html")
+      == "/mreger.html /merger.html\n"
+    expect table_now() == "/mreger.html /merger.html\n"
+    expect printed_by("redirect /promo /mreger.html") == "/promo /merger.html\n"
+
+    on_machine(() => io.make_folders("site/2027"))
+    move("merger.html", "2027/merger.html")
+    wait(a_while)
+    write_page("2027/draft")
+    move("2027/draft", "2027/merger.html")
+    expect settled_table() == "/mreger.html /2027/merger.html\n/promo /2027/merger.html\n"
+    expect printed_by("undo /mreger.html") == "" and table_now() == "/promo /2027/merger.html\n"
+    expect settled_report() == "1 typo /mreger.html"
+  })
+}
+
+test "an editor's redirect waits for its page to return, and a new page cancels it for good" {
+  with_pages("a.html", process => {
+    _ = printed_by("redirect /promo /a.html")
+    on_machine(() => io.rename("site/a.html", "elsewhere.html"))
+    miss("/promo")
+    expect settled_table() == "" and printed_by("decisions") == "/promo gone\n"
+    expect printed_by("report").contains("deleted  /promo  (sent to /a.html, and gone since ")
+
+    wait(each(0s, 2m))
+    on_machine(() => io.rename("elsewhere.html", "site/b.html"))
+    expect settled_table() == "/promo /b.html\n"
+    write_page("promo/index.html")
+    expect settled_table() == "" and printed_by("decisions") == ""
+    on_machine(() => io.remove("site/promo/index.html"))
+    stop(process)
+    _ = start_watcher()
+    expect settled_table() == "" and printed_by("decisions") == ""
+  })
+}
+
+test "a decision outranks a proven move, which is still followed for an undo" {
+  with_pages("old.html b.html", _ => {
+    move("old.html", "a.html")
+    miss("/old.html")
+    wait(a_while)
+    _ = printed_by("redirect /old.html /b.html")
+    expect table_now() == "/old.html /b.html\n"
+    move("a.html", "c.html")
+    expect settled_table() == "/old.html /b.html\n"
+    expect printed_by("dismiss /old.html") == "/old.html dismissed\n" and table_now() == ""
+    expect printed_by("report") == "Failed addresses: 0 redirected, 1 dismissed, 0 remaining\n"
+    expect printed_by("undo /old.html") == "" and table_now() == "/old.html /c.html\n"
+  })
+}
+
+test "a refusal gives its reason, and changes nothing" {
+  with_pages("a.html d/index.html", process => {
+    on_machine(() => file_details.make_symlink("d", "site/l"))
+    for (command, reason) in [
+      ("redirect /a.html /d/", "/a.html has a page"),
+      ("redirect /d /a.html", "/d has a page"),
+      ("redirect /l/x /a.html", "/l/x is at or below a symbolic link"),
+      ("redirect /x /nowhere", "/nowhere leads to no page"),
+      ("redirect /x /x", "/x leads to no page"),
+      ("dismiss /x /a.html", "/a.html has a page"),
+      ("undo /x", "there's no decision on /x"),
+    ] {
+      expect as_editor(command) == refusal(1, reason)
+    }
+
+    for command in ["redirect x /a.html", "redirect /x a.html", "dismiss /x y", "undo x", "undo"] {
+      expect as_editor(command).exit_code == 2
+    }
+
+    stop(process)
+    expect as_editor("redirect /x /a.html") == refusal(1, "no watcher is running")
+    _ = start_watcher()
+    expect printed_by("decisions") == ""
+  })
+}
+
+test "decisions can be listed with no watcher, even before the first" {
+  with_site(() => {
+    expect as_editor("decisions") == refusal(0, "no watcher has used state yet")
+    expect as_editor("dismiss /x") == refusal(1, "no watcher is running")
+    process = start_watcher()
+    _ = printed_by("dismiss /x /café")
+    stop(process)
+    expect printed_by("decisions") == "/caf%C3%A9 dismissed\n/x dismissed\n"
+  })
+}
+
+test "twenty editors decide at once, and nothing is lost in a kill or missed before it settles" {
+  with_pages("a.html", process => {
+    numbers = List.filled_by(20, number => number + 1)
+    commands = numbers.map(number => start_command("redirect /p{number} /a.html --state state"))
+    for command in commands { expect command.wait_for_exit(a_while) == 0 }
+    if each(true, false) { process.signal(:kill) } else { power_loss() }
+    move("a.html", "b.html")
+    _ = start_watcher()
+    expect table_now() == numbers.map(number => "/p{number} /b.html\n").sorted().join("")
+    write_page("new.html")
+    expect printed_by("redirect /p1 /new.html") == "/p1 /new.html\n"
+  })
+}
+
 type Folder = news | archive | old
 type Name = story | index
 data Place { folder: Folder, name: Name }

@@ -4,6 +4,7 @@ import bytes { Bytes }
 import file_changes
 import io
 import ./addresses { Address }
+import ./inbox { Inbox }
 import ./log_files { Cursor }
 import ./redirects
 import ./site { Site }
@@ -31,6 +32,8 @@ pub fn Store.lock(self) -> io.Lock {
   _ = file_changes.remove_temps(@folder)
   lock
 }
+
+pub fn Store.open_inbox(self) -> Inbox { Inbox.new(@folder) }
 
 // Returns none if no watcher has saved here yet.
 pub fn Store.load_site(self) -> Site? { load<Site>("{@folder}/site.bin") }

@@ -1,10 +1,13 @@
-// The event loop. It follows the tree and the log, and keeps the state folder up to date.
+// The event loop. It follows the tree and the log, takes editors' orders, and keeps the state
+// folder up to date.
 import sockets
 import unix
 import ./addresses { Address }
 import ./gaps { Gaps }
+import ./inbox { Answer, Inbox }
 import ./journal { Journal }
 import ./log_files { Follower }
+import ./orders
 import ./redirects
 import ./requests
 import ./scan
@@ -28,6 +31,9 @@ const tick = 250ms
 const small_read_bytes = 1 << 16
 const rest_after_small_read = 10ms
 
+// A busy site or log makes for many rounds, and the inbox isn't listed in each.
+const rest_between_collections = 100ms
+
 // A tree that's never quiet is settled anyway after this many settling times.
 const patience = 5
 
@@ -45,6 +51,7 @@ const rest_between_complaints = 1m
 type Watcher {
   options: Options,
   store: Store,
+  inbox: Inbox,
   site: Site,
   reading: Reading,
   strays: Strays,
@@ -55,6 +62,7 @@ type Watcher {
   unsettled: Unsettled? = none,
   next_look: MonotonicTime,  // A look at the site that fails isn't tried again at once.
   next_read: MonotonicTime,
+  next_collection: MonotonicTime,
   // The files that are out of date, and when each may next be saved.
   stale: Set<Output> = Set(),
   rests_until: Map<Output, MonotonicTime> = Map(),
@@ -79,6 +87,7 @@ fn Watcher.new(options: Options, store: Store, take follower: Follower) -> Watch
   Watcher {
     options,
     store,
+    inbox: store.open_inbox(),  // This comes first, so that commands wait out a slow start.
     site: store.load_site() else Site.empty(),
     reading: store.load_reading(),
     strays: Strays.new(options.stray_limits),
@@ -87,6 +96,7 @@ fn Watcher.new(options: Options, store: Store, take follower: Follower) -> Watch
     gaps: Gaps.new(options.max_gap),
     next_look: Clock.monotonic(),
     next_read: Clock.monotonic(),
+    next_collection: Clock.monotonic(),
     stale: Set.of(Output.all),
   }
 }
@@ -134,6 +144,7 @@ fn Watcher.round(edit self) {
   claim is_table_attended_to(@stale, old @rests_until)
 
   if Clock.monotonic() >= @next_read { @read_log() }
+  if Clock.monotonic() >= @next_collection { @collect_orders() }
   if @is_time_to_settle() { @try_to_settle() }
   for done, output in Output.all {
     invariant if done <= Int(Output.redirects) {
@@ -146,6 +157,7 @@ fn Watcher.round(edit self) {
     if not is_resting { @save_if_stale(output) }
   }
 
+  if @unsettled is none { @carry_out_orders() }
   @take_events(max(@next_read - Clock.monotonic(), 1ms))
 }
 
@@ -268,7 +280,68 @@ fn Watcher.try_to_settle(edit self) {
   @settle() catch e {
     @complaints.add("can't look at the site: {e}")
     @next_look = Clock.monotonic() + @options.settle
+    for name, _ in @inbox.take_waiting() {
+      @answer(name, :failed("the watcher can't look at the site"))
+    }
   }
+}
+
+// An order waits for the changes that were made before it, so those have to be known of. The site
+// then settles in its own time, since hurrying that could cut a save in two.
+fn Watcher.collect_orders(edit self) {
+  @next_collection = Clock.monotonic() + rest_between_collections
+  has_new_orders = @inbox.collect() catch e {
+    @complaints.add("can't take editors' commands: {e}")
+    false
+  }
+
+  if not has_new_orders { return }
+  @take_events(1ms)
+  _ = @catch_up(Clock.monotonic() + max_last_reads)
+}
+
+// The orders that are waiting share one save.
+fn Watcher.carry_out_orders(edit self) {
+  waiting = @inbox.take_waiting()
+  if waiting.is_empty() { return }
+
+  var decided = copy @site, answers = Map<Text, Answer>()
+  for name, order in waiting {
+    answers[name] = {
+      listed = orders.carry_out(edit decided, order)
+      Answer.done(orders.render(decided, listed.keys()))
+    } catch refusal {
+      Answer.failed(refusal.reason())
+    }
+  }
+
+  is_saved = answers.all((_, answer) => answer is :failed(_)) or @adopt(decided)
+  for name, answer in answers {
+    @answer(name, if is_saved { answer } else { :failed(inbox.unconfirmed) })
+  }
+}
+
+// Puts new decisions into effect. Returns whether they're saved, and the table shows them.
+fn Watcher.adopt(edit self, take decided: Site) -> Bool {
+  // Nothing goes by them until they're saved, or a crash could leave a part of their effects.
+  @store.save_site(decided) catch e {
+    @complaints.add("can't save: {e}")
+    @stale.add(:site)  // The file may have been replaced all the same.
+    return false
+  }
+
+  @site = decided
+  @saved_site = proof_only(some(@site))
+  @stale.swap_remove(:site)
+  @stale.add(:redirects)
+  if @strays.trim(edit @reading.traffic, @site) { @stale.add(:reading) }
+  @save_if_stale(:reading)
+  @save_if_stale(:redirects)
+  @stale.is_empty()
+}
+
+fn Watcher.answer(edit self, name: Str, answer: Answer) {
+  @inbox.answer(name, answer) catch e { @complaints.add("can't answer a command: {e}") }
 }
 
 fn Watcher.read_log(edit self) {
