@@ -670,6 +670,72 @@ test "twenty editors decide at once, and nothing is lost in a kill or missed bef
   })
 }
 
+test "a command waits for the site to settle, even if that's never quiet" {
+  with_pages("a.html", _ => {
+    move("a.html", "b.html")
+    command = start_command("redirect /x /a.html --state state")
+    for second in 0..12 {
+      if second < 10 { expect command.exit_code() is none }
+      write_page("ticker.json")
+      wait(1s)
+    }
+
+    expect command.exit_code() == 0 and command.stdout() == "/x /b.html\n"
+  })
+}
+
+test "a command that's waiting has no effect once it or its watcher has ended" {
+  with_pages("a.html", process => {
+    write_page("b.html")
+    command = start_command("redirect /x /a.html --state state")
+    wait(1s)
+    if each(true, false) {
+      command.signal(:int)
+    } else {
+      process.signal(each(:kill, :term))
+      expect command.wait_for_exit(1s) == 1
+      _ = start_watcher()
+    }
+
+    expect settled_table() == "" and printed_by("decisions") == ""
+  })
+}
+
+test "a command fails if the watcher can't save, and the next one works" {
+  with_pages("a.html", _ => {
+    write_page("b.html")
+    command = start_command("redirect /x /a.html --state state")
+    wait(1s)
+    set_disk_fault(each(:full, :error))
+    expect command.wait_for_exit(a_while) == 1 and command.stdout() == ""
+    set_disk_fault(:ok)
+    expect settled_table() == "" and printed_by("decisions") == ""
+    expect printed_by("redirect /y /a.html") == "/y /a.html\n"
+  })
+}
+
+test "whatever fails, a command's decisions last if it succeeds, and never come in part" {
+  (rows, all_undone) = ("/a /new/a\n/b /new/b\n", "")
+  is_undo = each(true, false)
+  with_pages("a b new/a new/b", first => {
+    for name in ["a", "b"] { on_machine(() => io.remove("site/{name}")) }
+    if is_undo { expect printed_by("redirect --folder / /new") == rows }
+    arguments = if is_undo { "undo /a /b" } else { "redirect --folder / /new" }
+    exit_code = simulate(() => {
+      start_command("{arguments} --state state").wait_for_exit(1m) else panic("it's still waiting")
+    })
+
+    power_loss()
+    _ = first.wait_for_exit(a_while)
+    _ = start_watcher()
+    listed = printed_by("decisions")
+    expect listed == table_now() and (listed == rows or listed == all_undone)
+    if exit_code == 0 {
+      expect listed == if is_undo { all_undone } else { rows }
+    }
+  })
+}
+
 type Folder = news | archive | old
 type Name = story | index
 data Place { folder: Folder, name: Name }

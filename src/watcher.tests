@@ -293,6 +293,61 @@ test "the address of a file that came and went is a stray again once the site se
   expect traffic.misses.is_empty() and traffic.forgotten_hits == 1
 }
 
+// Runs the watcher while an editor's command waits for its answer.
+fn Watcher.answer_to(edit self, order: orders.Order) -> Answer {
+  tasks.all(() => @run_for(3s), () => inbox.submit("state", order)).1
+}
+
+test "an order waits for a change that's still in the kernel's queue" {
+  var watcher = after_a_move()
+  :ok(top) = Watch.add.calls[0].result else panic("the site is watched")
+  (_, answer) = tasks.all(
+    () => {
+      _ = tasks.sleep(1s)
+      watcher.run_for(3s)
+    },
+    () => {
+      noise = unix.Change { id: top, kind: :created, name: ".noise".bytes }
+      for _ in 0..3 { Watch.read.answer_next(:ok([noise])) }
+      io.save("site/new", "story")
+      inbox.submit("state", :dismiss(["/new"]))
+    },
+  )
+
+  expect answer == :failed("/new has a page")
+}
+
+test "an undo that can't be saved forgets no hit, and one that can applies the limits" {
+  var watcher = after_a_move()
+  watcher.strays = Strays.new(few_strays)
+  expect watcher.answer_to(:dismiss(["/zz"])) == :done("/zz dismissed\n")
+  log_failures(["/zz", "/s", "/t", "/u", "/v"])
+  watcher.run_for(2s)
+
+  Fs.denied = ["state/site.bin"]
+  expect watcher.answer_to(:undo(["/zz"])) is :failed(_)
+  expect watcher.store.load_reading().traffic.hits("/zz") == 1
+  Fs.denied = []
+  expect watcher.answer_to(:undo(["/zz"])) == :done("")
+  expect watcher.store.load_reading().traffic.misses.keys().sorted() == ["/s", "/t"]
+}
+
+test "a decision isn't confirmed while the table can't show it" {
+  var watcher = after_a_move()
+  Fs.denied = ["state/redirects.txt"]
+  expect watcher.answer_to(:redirect("/x", "/a")) is :failed(_)
+  Fs.denied = []
+  watcher.run_for(2s)
+  expect io.read_text("state/redirects.txt") == "/x /b\n"
+}
+
+test "an order isn't judged by a site that can't be looked at" {
+  var watcher = after_a_move()
+  io.save("site/new", "story")
+  FileInfo.id_of.answer_next(:failed(:other))
+  expect watcher.answer_to(:dismiss(["/new"])) == :failed("the watcher can't look at the site")
+}
+
 type OldLog = plain | copied | half_written | empty | compressed | unreadable
 type OldLogCount = Int where 0 <= it <= 200
 type Pause = Int where 1 <= it <= 300

@@ -5,8 +5,8 @@ import os
 import time
 
 from rig import (
-    LOG, log_requests, read, report, report_text, start_watcher, stop_watcher, table, wait_for,
-    write,
+    LOG, decide, log_requests, read, report, report_text, start_watcher, stop_watcher, table,
+    wait_for, write,
 )
 
 
@@ -74,6 +74,18 @@ with fresh_state("real-pages"), watching():
     assert table() == {"/old.html": "/new.html"}
     rows = report(100_000)
     assert rows[0] == (2, "unknown", "/zz") and (1, "deleted", "/zgone.html") in rows
+
+with fresh_state("decided-addresses"), watching():
+    long_address = "/" + "a" * 1200
+    decide("dismiss", "/zz")
+    decide("redirect", long_address, "/old.html")
+    log_requests(["/zz", long_address, *made_up(250_000)])
+    wait_for_ending("1 redirected, 1 dismissed, 100000 remaining, 50 shown", 150_000)
+    assert table() == {long_address: "/old.html"}
+    decide("undo", "/zz")
+    assert report_text().endswith(
+        "1 redirected, 50000 remaining, 50 shown\nRequests for forgotten addresses: 200001\n"
+    )
 
 with fresh_state("long-addresses"), watching() as watcher:
     log_requests(long_made_up(range(50_000)))

@@ -66,3 +66,13 @@ def stop_watcher(watcher):
 def log_requests(addresses, status=404, path=LOG):
     with open(path, "a") as log:
         log.writelines(log_line("10.0.0.1", address, status) for address in addresses)
+
+
+def start_command(*arguments, **options):
+    command = [PROGRAM, *arguments, "--state", "state"]
+    return subprocess.Popen(command, stdout=subprocess.DEVNULL, **options)
+
+
+def decide(*arguments):
+    """Runs an editor's command, which has to succeed, and returns what it prints."""
+    return subprocess.check_output([PROGRAM, *arguments, "--state", "state"], text=True)
