@@ -17,6 +17,15 @@ pub data Decision {
 
 // The decision that covers an address: its own, or else its index page's.
 pub fn Site.decision_for(self, address: Str) -> read Decision? {
+  claim if @decisions.has(address) {
+    result == @decisions.get(address)
+  } else if @decisions.get(addresses.index_of(address)) is some(decision)
+      and (address.ends_with("/") or not decision.has_met_file) {
+    result == decision
+  } else {
+    result is none
+  }
+
   if @decisions.is_empty() { return none }
   if @decisions.get(address) is some(own) { return own }
   decision = try @decisions.get(addresses.index_of(address))
@@ -28,16 +37,12 @@ pub fn Site.is_dismissed(self, address: Str) -> Bool {
   @decision_for(address) is some(decision) and decision.outcome is :dismissed
 }
 
-pub fn Site.dismiss(edit self, address: Str) {
-  proved require not @tree.has_page(address)
-
-  @decide(address, :dismissed, Past {})
-}
+pub fn Site.dismiss(edit self, address: Str) { @decide(address, :dismissed, Past {}) }
 
 // Sends an address's readers to `page`, which the editor knows by the address `named`. If that's an
 // old address, the page may be in the middle of a save, so its past comes along.
 pub fn Site.send(edit self, address: Str, page: Str, named: Str) {
-  proved require not @tree.has_page(address) and @tree.pages.has(page)
+  proved require @tree.pages.has(page)
 
   @decide(address, :sent(page), if @tree.has_page(named) { Past {} } else { @past_behind(named) })
 }
@@ -48,7 +53,6 @@ fn Site.past_behind(self, address: Str) -> Past {
 }
 
 fn Site.decide(edit self, address: Str, take outcome: Outcome, take past: Past) {
-  proved require not @tree.has_page(address)
   proved require if outcome is :sent(page) { @tree.pages.has(page) }
 
   has_met_file = @tree.pages.has(folder_of_index(address))
@@ -63,6 +67,11 @@ fn folder_of_index(address: Str) -> Str { address.trim_suffix("/index.html") }
 // The decisions after this round, in which pages were renamed by way of the addresses in `passed`.
 fn Evidence.decisions(self, tree: Tree, passed: Set<Address>) -> Map<Address, Decision> {
   proved require identical(tree, @round.tree)
+  proved require every address in passed { @round.had_passer(address) }
+  claim @round.keeps_decisions(result)
+  claim every address, decision in result {
+    not tree.has_page(address) and if decision.outcome is :sent(page) { tree.pages.has(page) }
+  }
 
   var kept = Map<Address, Decision>()
   for address, decision in @before.decisions {
@@ -81,6 +90,8 @@ fn Evidence.decisions(self, tree: Tree, passed: Set<Address>) -> Map<Address, De
 fn Evidence.follow_decision(self, decision: Decision, tree: Tree) -> Decision {
   proved require identical(tree, @round.tree)
   proved require if decision.outcome is :sent(page) { @before.tree.pages.has(page) }
+  claim @round.continues(decision, result)
+  claim if result.outcome is :sent(page) { tree.pages.has(page) }
 
   last = match decision.outcome {
     :dismissed => return decision

@@ -170,3 +170,41 @@ spec fn Round.proves_waiting(self, site: Site) -> Bool {
     }
   }
 }
+
+spec fn Round.had_passer(self, address: Str) -> Bool {
+  any target, _ in @tree.pages { @passed_through(address, target) }
+}
+
+// Whether a page has come to this address, as a file or as its index page, if only on its way.
+spec fn Round.has_new_page(self, address: Str) -> Bool {
+  index = addresses.index_of(address)
+  @tree.pages.has(address) or @tree.pages.has(index) or @had_passer(address) or @had_passer(index)
+}
+
+// Whether `after` is the same decision as `before`. A redirect needs the proof that a move does.
+spec fn Round.continues(self, before: Decision, after: Decision) -> Bool {
+  match before.outcome {
+    :dismissed => after.outcome is :dismissed
+    :sent(address) => @before.tree.pages.get(address) is some(file)
+      and @keeps_sending(Sighting { address, file, at: @now }, before.past, after)
+    :gone(page) => @keeps_sending(page, before.past, after)
+  }
+}
+
+spec fn Round.keeps_sending(self, page: Sighting, past: Past, after: Decision) -> Bool {
+  (match after.outcome {
+    :dismissed => false
+    :sent(target) => @leads_on(page, past, target)
+    :gone(last) => last == page and @is_lost(page)
+  })
+    and (every earlier in after.past.led_to { @may_recall(page, past, earlier) })
+    and every place in after.past.awaited { @may_await(page, past, place) }
+}
+
+// Only a new page ends a decision, and none begins by itself.
+spec fn Round.keeps_decisions(self, decisions: Map<Address, Decision>) -> Bool {
+  (every address, _ in @before.decisions { decisions.has(address) or @has_new_page(address) })
+    and every address, after in decisions {
+      @before.decisions.get(address) is some(before) and @continues(before, after)
+    }
+}

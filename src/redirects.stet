@@ -114,9 +114,11 @@ pub fn table(site: Site, traffic: Traffic) -> Map<Address, Address> {
     }
   }
 
-  // An editor's redirect is always there while its page is, unless a link has taken its address.
+  // An editor's redirect is always there while its page is, unless a link or a page has taken its
+  // address.
   claim every address, decision in site.decisions {
     if decision.outcome is :sent(_)
+        and not has_page(site, address)
         and not addresses.is_within(index_of(address), site.tree.links) {
       result.has(address)
     }
@@ -145,6 +147,20 @@ pub fn table(site: Site, traffic: Traffic) -> Map<Address, Address> {
   }
 
   for address, _ in site.decisions {
+    invariant every source, target in rows {
+      (traffic.misses.has(source) or site.decisions.has(source))
+        and destination(site, source) is some(page)
+        and target == public_address(page)
+    }
+
+    invariant every done, _ in site.decisions {
+      _rest.has(done) or rows.has(done) or destination(site, done) is none
+    }
+
+    invariant every failed, _ in traffic.misses {
+      rows.has(failed) or destination(site, failed) is none
+    }
+
     if moved_to(site, address) is some(page) { rows[address] = public_address(page) }
   }
 

@@ -57,11 +57,10 @@ pub type Site {
   // A new page cancels its address's past for good, so deleting it can't revive an old redirect.
   claim every address, _ in @led_to { not @tree.pages.has(address) }
   claim every address, _ in @awaited { not @tree.pages.has(address) }
-  // An editor's redirect ends at a page too, and no decision is on an address that has one.
+  // An editor's redirect ends at a page too.
   claim every _, decision in @decisions {
     if decision.outcome is :sent(page) { @tree.pages.has(page) }
   }
-  claim every address, _ in @decisions { not @tree.has_page(address) }
   // No method forgets an address.
   claim every method {
     every address: Text {
@@ -99,6 +98,10 @@ pub fn Site.settled(
   claim round.proves_history(result)
   claim round.proves_waiting(result)
 
+  // A decision lasts until its address has a new page, and no longer.
+  claim round.keeps_decisions(result.decisions)
+  claim every address, _ in result.decisions { not result.tree.has_page(address) }
+
   // An address that had a page follows that page, whatever else passed through it.
   claim every source, target in result.moved {
     if @tree.pages.has(source) { round.keeps_to_page(source, target) }
@@ -126,9 +129,9 @@ pub fn Site.settled(
   // A page that passed through an address overrules what was known of it before. But links to an
   // address that had a settled page mean that page, so those come last.
   var passed = Set<Address>()
-  for start in events.created { next.add_new_page_stops(start, evidence, edit passed) }
+  for start in events.created { passed.extend(next.add_new_page_stops(start, evidence)) }
   for address, _ in @tree.pages {
-    next.add_page_stops(@sighting(address, now), evidence, edit passed)
+    passed.extend(next.add_page_stops(@sighting(address, now), evidence))
   }
 
   for address, _ in @tree.pages {
@@ -355,37 +358,35 @@ fn Site.trace(edit self, address: Str, last: Sighting, evidence: Evidence) {
   }
 }
 
-// A page that moved twice before the site settled had an address in between.
-fn Site.add_page_stops(edit self, last: Sighting, evidence: Evidence, edit passed: Set<Address>) {
+// A page that moved twice before the site settled had an address in between. Returns any such.
+fn Site.add_page_stops(edit self, last: Sighting, evidence: Evidence) -> List<Address> {
   proved require evidence.round.proves(self)
   proved require evidence.round.before.tree.pages.has(last.address) and last.at == evidence.now
   claim evidence.round.proves(self)
+  claim every address in result { evidence.round.had_passer(address) }
 
   trail = evidence.trail(last, @tree)
-  if trail.last() is some(end) and evidence.locate(last, @tree) == end {
-    for address in trail {
-      @add_move(address, end)
-      if address != last.address and address != end { passed.add(address) }
-    }
-  }
+  end = trail.last() else return []
+  if evidence.locate(last, @tree) != end { return [] }
+  for address in trail { @add_move(address, end) }
+  trail.filter(address => address != last.address and address != end)
 }
 
 // So did a page that was created and then moved. But a new file that ends up in place of a page was
 // only a temporary file of that page's save.
-fn Site.add_new_page_stops(edit self, start: Stop, evidence: Evidence, edit passed: Set<Address>) {
+fn Site.add_new_page_stops(edit self, start: Stop, evidence: Evidence) -> List<Address> {
   proved require evidence.round.proves(self) and evidence.events.created.has(start)
   claim evidence.round.proves(self)
+  claim every address in result { evidence.round.had_passer(address) }
 
   trail = evidence.trail_from(start, @tree)
-  end = trail.last() else return
+  end = trail.last() else return []
   before = evidence.before
   is_save =
     before.tree.pages.has(end) and evidence.locate(before.sighting(end, evidence.now), @tree) == end
-  if is_save { return }
-  for address in trail {
-    @add_move(address, end)
-    if address != end { passed.add(address) }
-  }
+  if is_save { return [] }
+  for address in trail { @add_move(address, end) }
+  trail.filter(address => address != end)
 }
 
 // Does nothing if `source` has a page again.

@@ -144,7 +144,6 @@ fn Watcher.round(edit self) {
   claim is_table_attended_to(@stale, old @rests_until)
 
   if Clock.monotonic() >= @next_read { @read_log() }
-  if Clock.monotonic() >= @next_collection { @collect_orders() }
   if @is_time_to_settle() { @try_to_settle() }
   for done, output in Output.all {
     invariant if done <= Int(Output.redirects) {
@@ -158,7 +157,14 @@ fn Watcher.round(edit self) {
   }
 
   if @unsettled is none { @carry_out_orders() }
-  @take_events(max(@next_read - Clock.monotonic(), 1ms))
+  if Clock.monotonic() >= @next_collection and @collect_orders() {
+    // An order waits for the changes that were made before it, so those have to be known of. The
+    // site then settles in its own time, since hurrying that could cut a save in two.
+    @take_events(1ms)
+    _ = @catch_up(Clock.monotonic() + max_last_reads)
+  } else {
+    @take_events(max(@next_read - Clock.monotonic(), 1ms))
+  }
 }
 
 fn Watcher.finish(edit self) -> Bool {
@@ -185,6 +191,8 @@ fn Watcher.take_events(edit self, wait: Duration) {
 // Takes the events that are in the kernel's queue, until that's empty or time is up. Returns the
 // places that they touch.
 fn Watcher.catch_up(edit self, deadline: MonotonicTime) -> Set<Address> {
+  claim @stale.has(:redirects) == (old @stale).has(:redirects)
+
   var touched = Set<Address>()
   while Clock.monotonic() < deadline and @events.next_queued() is some(changes) {
     @record(changes)
@@ -286,22 +294,24 @@ fn Watcher.try_to_settle(edit self) {
   }
 }
 
-// An order waits for the changes that were made before it, so those have to be known of. The site
-// then settles in its own time, since hurrying that could cut a save in two.
-fn Watcher.collect_orders(edit self) {
+// Returns whether any orders are new.
+fn Watcher.collect_orders(edit self) -> Bool {
   @next_collection = Clock.monotonic() + rest_between_collections
-  has_new_orders = @inbox.collect() catch e {
+  @inbox.collect() catch e {
     @complaints.add("can't take editors' commands: {e}")
     false
   }
-
-  if not has_new_orders { return }
-  @take_events(1ms)
-  _ = @catch_up(Clock.monotonic() + max_last_reads)
 }
 
 // The orders that are waiting share one save.
 fn Watcher.carry_out_orders(edit self) {
+  claim (old @stale).has(:redirects) or not @stale.has(:redirects) or Store.publish called
+
+  // No command is told that it's done until its decisions are saved and published.
+  claim before Inbox.answer(_, _, answer) {
+    if answer is :done(_) { last Watcher.adopt returned true }
+  }
+
   waiting = @inbox.take_waiting()
   if waiting.is_empty() { return }
 
@@ -323,6 +333,12 @@ fn Watcher.carry_out_orders(edit self) {
 
 // Puts new decisions into effect. Returns whether they're saved, and the table shows them.
 fn Watcher.adopt(edit self, take decided: Site) -> Bool {
+  claim if result {
+    identical(@site, old decided)
+      and (any Store.save_site(_, saved) returned _ { identical(saved, @site) })
+      and redirects.is_table(@published, @site, @reading.traffic)
+  }
+
   // Nothing goes by them until they're saved, or a crash could leave a part of their effects.
   @store.save_site(decided) catch e {
     @complaints.add("can't save: {e}")
