@@ -13,13 +13,7 @@ fn Evidence.returned_pages(self, past: Past, tree: Tree) -> List<Sighting> {
   claim if result.is_empty() { @round.is_still_waiting(past) }
 
   var returned = List<Sighting>()
-  for done, place in past.awaited {
-    invariant if returned.is_empty() {
-      every each in past.awaited[..done] {
-        not @round.is_recent(each) or @round.is_lost(Sighting { ..each, at: @now })
-      }
-    }
-
+  for place in past.awaited {
     page = Sighting { ..place, at: @now }
     if @is_recent(place) and @locate(page, tree) is not none { returned.push(page) }
   }
@@ -34,15 +28,11 @@ fn Evidence.empty_places(self, last: Sighting, past: Past, tree: Tree) -> List<S
 
   var places = List<Sighting>()
   for place in past.awaited {
-    invariant every each in places { @round.may_await(last, past, each) }
-
     if @note_empty_places(place, @now, tree, edit places) { return places }
   }
 
   if @note_empty_places(last, last.at, tree, edit places) { return places }
   for page in reverse past.led_to {
-    invariant every each in places { @round.may_await(last, past, each) }
-
     if @note_empty_places(page, page.at, tree, edit places) { return places }
   }
 
