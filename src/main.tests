@@ -670,6 +670,15 @@ test "twenty editors decide at once, and nothing is lost in a kill or missed bef
   })
 }
 
+test "a request that failed just before a command is in the table that it confirms" {
+  with_pages("a.html", _ => {
+    wait(50ms * each(0..5))
+    miss("/news/")
+    _ = printed_by("redirect /news/index.html /a.html")
+    expect table_now() == "/news/ /a.html\n/news/index.html /a.html\n"
+  })
+}
+
 test "a command waits for the site to settle, even if that's never quiet" {
   with_pages("a.html", _ => {
     move("a.html", "b.html")

@@ -162,6 +162,7 @@ fn Watcher.round(edit self) {
     // site then settles in its own time, since hurrying that could cut a save in two.
     @take_events(1ms)
     _ = @catch_up(Clock.monotonic() + max_last_reads)
+    @next_read = Clock.monotonic()  // A request that has just failed should count first too.
   } else {
     @take_events(max(@next_read - Clock.monotonic(), 1ms))
   }
