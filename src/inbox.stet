@@ -18,13 +18,14 @@ pub const unconfirmed = "the watcher stopped or can't save; see `decisions` for 
 
 // An order's file is named by this and a random number, and its other files add an ending to that.
 const prefix = ".order-"
+const answer_ending = ".answer"
 
 const rest_between_looks_for_answer = 20ms
 
 // A command that's testing the folder's lock holds it for an instant.
 const max_lock_wait = 100ms
 
-fn answer_name(order_name: Str) -> Text { "{order_name}.answer" }
+fn answer_name(order_name: Str) -> Text { order_name + answer_ending }
 
 // Gives the order to the watcher of this state folder, and waits for its answer.
 pub fn submit(state: Path, order: Order) -> Answer {
@@ -139,8 +140,10 @@ fn Inbox.read_folder(edit self) -> Bool {
   if @lock is none { @open() }
   folder = io.Folder.open_to_edit(@state)
   var held = Set<Text>(), has_new = false
-  for name in folder.list_names() {
-    if not name.starts_with(prefix) or name[prefix.size..].has('.') { continue }
+  for file_name in folder.list_names() {
+    // In a folder with the sticky bit, a command can't remove its answer.
+    name = file_name.trim_suffix(answer_ending)
+    if not name.starts_with(prefix) or name[prefix.size..].has('.') or held.has(name) { continue }
     contents = read_if_held(folder, name) else {
       tidy_away(folder, name)
       continue

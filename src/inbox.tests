@@ -69,6 +69,12 @@ test "the order of a command that has ended is dropped" {
   expect io.list_names("state").is_empty()
 }
 
+test "an answer that was left behind is removed" {
+  var inbox = open_inbox()
+  inbox.answer(".order-1", :done(""))
+  expect not inbox.collect() and io.list_names("state").is_empty()
+}
+
 test "an order that makes no sense is answered, and holds up no other" {
   var inbox = open_inbox()
   folder = io.Folder.open_to_edit("state")
