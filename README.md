@@ -1,6 +1,6 @@
 # missing-pages
 
-A Linux watcher for a site whose editors move folders around. It follows the site's tree and its rotating request log, and works out why each failed address failed. Addresses whose pages provably moved go in a redirect table, and the rest are ranked in a report.
+A Linux watcher for a site whose editors move folders around. It follows the site's tree and its rotating request log, and works out why each failed address failed. Addresses whose pages provably moved go in a redirect table, and the rest are ranked in a report, for editors to redirect or dismiss.
 
 ## Running it
 
@@ -45,22 +45,84 @@ Failed addresses: 1 redirected, 2 remaining
 
 | Cause | Meaning |
 |-|-|
-| `deleted` | The page was removed, or moved out of the site |
+| `deleted` | The page, or the one that an editor sent its readers to, was removed or moved out of the site |
 | `saving` | The last failure came while the page was being saved |
 | `typo` | No page was ever seen there, but one is spelled much like it |
 | `exists` | The page is there now, and no save explains the last failure |
 | `link` | The address is at or below a symbolic link, which isn't followed |
 | `unknown` | None of those |
 
-**Made-up addresses are forgotten,** so that no visitor can fill the memory or the disk. A *stray* is a failed address at which the watcher has never seen a page, or an index page. Every other address keeps its exact count and its redirect for good.
+**Made-up addresses are forgotten,** so that no visitor can fill the memory or the disk. A *stray* is a failed address at which the watcher has never seen a page, or an index page, and which no editor's decision covers. Every other address keeps its exact count and its redirect.
 - A stray of more than 1,000 bytes, as the report would print it, is forgotten at once.
 - At most 100,000 strays are kept. When a request would add one more, the 50,000 that the report would list first are kept, and the rest are forgotten.
 - The hits of forgotten addresses go into one total, and the report then ends with `Requests for forgotten addresses: N`. If such an address fails again, its own count begins at 1.
-- State that's over these limits is cut in the same way at the watcher's next start.
+- State that's over these limits is cut in the same way at the watcher's next start, and after an undo.
 
-The exit code is 0 after SIGTERM, SIGINT or SIGHUP, 2 for a wrong command line, and 1 for any other failure. NOTES.md has the finer rules.
+The watcher's exit code is 0 after SIGTERM, SIGINT or SIGHUP, 2 for a wrong command line, and 1 for any other failure. NOTES.md has the finer rules.
 
 On half a million pages and five million log lines, it starts in about 4 s, redirects a move of every page in about 12 s, and peaks at 1 GB of memory. Beside 1,500 rotated logs, 1,000 requests a second take about 5% of a core. A line that's added to a log that was rotated long ago may take up to a minute to be counted.
+
+## An editor's round of work
+
+In another empty folder, a deploy copies a folder and deletes the original, which proves no move:
+
+```sh
+mkdir -p site/news logs && touch site/news/merger.html site/news/results.html logs/access.log
+missing-pages watch --site site --log logs/access.log --state state 2> watcher.log &
+sleep 1
+
+cp -r site/news site/archive && rm -r site/news
+for address in /wp-login.php /wp-login.php /news/merger.html /archive/mreger.html; do
+  echo "10.0.0.1 - - [09/Jan/2027:11:21:25 +0000] \"GET $address HTTP/1.1\" 404 153" >> logs/access.log
+done
+sleep 4
+```
+
+The editor reads the report, and acts on each line:
+
+```console
+$ missing-pages report --state state
+HITS  LAST (UTC)        CAUSE    ADDRESS
+   2  2027-01-09 11:21  unknown  /wp-login.php  (no page was ever seen there)
+   1  2027-01-09 11:21  typo     /archive/mreger.html  (probably misspelled; perhaps /archive/merger.html)
+   1  2027-01-09 11:21  deleted  /news/merger.html  (gone since 2027-01-09 11:52; perhaps /archive/merger.html)
+
+Failed addresses: 0 redirected, 3 remaining
+$ missing-pages redirect --state state --folder /news /archive
+/news/merger.html /archive/merger.html
+/news/results.html /archive/results.html
+$ missing-pages redirect --state state 'https://example.com/archive/mreger.html?from=mail' /news/merger.html
+/archive/mreger.html /archive/merger.html
+$ missing-pages dismiss --state state /wp-login.php
+/wp-login.php dismissed
+$ missing-pages undo --state state /news/results.html
+$ missing-pages decisions --state state
+/archive/mreger.html /archive/merger.html
+/news/merger.html /archive/merger.html
+/wp-login.php dismissed
+$ missing-pages report --state state
+Failed addresses: 2 redirected, 1 dismissed, 0 remaining
+```
+
+| Command | What it does |
+|-|-|
+| `redirect OLD NEW` | Sends OLD's readers to the page at NEW, or to the page that NEW leads to |
+| `redirect --folder OLD NEW` | Does that for every address whose page is gone and was last below OLD, if the same path below NEW has a page. It skips those that are dismissed or would be refused |
+| `dismiss ADDRESS...` | Keeps addresses out of the table and the ranking. Their hits are still counted |
+| `undo ADDRESS...` | Removes decisions. Each address has its hits and any proven move again |
+| `decisions` | Lists them, as `OLD NEW`, `OLD dismissed` or `OLD gone` |
+
+- An address is a path or a URL, and is read as a request's is. Anything else exits with 2.
+- An address has one decision at most. A later one replaces it, and either kind outranks a proven move. A new page at the address cancels it for good.
+- An editor's redirect is in the table at once, and follows its page as a proven move does. While the page is gone, the report has the address as `deleted`, with `sent to NEW, and gone since`.
+- A decision on `/a/index.html` also covers `/a/` and `/a`, unless they have their own.
+- The report's summary counts only the addresses that have failed.
+
+`decisions` works at any time. The others need a running watcher, and the right to read and write its state folder, where they leave a hidden file while they wait. They wait for earlier changes to the site to settle, and several editors may work at once. **Exit code 0 means that the decision is saved, and the table shows it.** If the watcher dies or can't save meanwhile, the command exits with 1, and its decisions take effect all together or not at all. `decisions` shows which.
+
+**A refusal** gives its reason, exits with 1 and changes nothing. These are refused: a decision on an address that has a page, or is at or below a symbolic link; a NEW that leads to no page; a `--folder` that matches nothing; an undo where there's no decision; and any change when no watcher is running.
+
+Redirecting a folder of 100,000 pages takes about half a second.
 
 ## What's proved
 
@@ -69,7 +131,8 @@ The proofs start from the watcher's last look at the site, the kernel's events a
 **The table**
 - Every redirect leads to a page, and never to another redirect. So there are no chains or loops.
 - No redirect starts at an address that has a page, or at or below a symbolic link.
-- The table has each recorded move that a reader has run into, unless a page or a link has taken its address, or `/news` has had a file of its own since `/news/index.html` moved, and it has nothing else.
+- The table has each recorded move that a reader has run into, unless a page, a link or a decision has taken its address, or `/news` has had a file of its own since `/news/index.html` moved.
+- It has each editor's redirect whose page exists, unless a page or a link has taken its address, and each failed address that such a redirect covers. It has nothing else.
 
 **Moves and deletions** (src/proven_moves.stet has the exact terms)
 - An old address is recorded as moved only to its page's very file, to where the kernel's renames lead, or to a new file that has taken the page's place within the gap. If events were missed, it's enough that the new file was made within the gap.
@@ -79,21 +142,28 @@ The proofs start from the watcher's last look at the site, the kernel's events a
 - A page that wasn't renamed, and has a file at its address again within the gap, isn't recorded as deleted.
 - An address that has had a settled page is never forgotten: it's always recorded as exactly one of a page, a move and a deletion.
 
+**Decisions**
+- At a settling, a decision ends only if a page is at its address or was renamed by way of it, and it always ends if one is there. None begins by itself, and a dismissal stays a dismissal.
+- An editor's redirect changes its page, or counts it as gone, only on the proof that a move or a deletion needs.
+- A `redirect`, a `dismiss` or an `undo` is refused for just the reasons about addresses that are given above, and is otherwise carried out in full. A refusal changes nothing, and no command changes a proven move or the decision on an address that it doesn't name or print.
+- `redirect --folder` puts no decision on an address that has a page, is below a link, is redirected to a page or is dismissed. Which addresses it finds, and their new pages, are only tested.
+- The watcher answers that a command is done only after the site has been saved with its new decisions, and the table is up to date with that.
+
 **redirects.txt and the state files**
 - The text that's saved splits into exactly the table's rows, given that no address has a space or a newline in it.
 - Whenever the table, the site or the counts differ from what was last saved, that file is marked to be saved again, and only a save that succeeds clears the mark. A marked table is published in the loop's next round, unless it's resting from the last try.
 
 **Strays**
 - Each failure that's counted adds exactly one hit, to its address or to the forgotten total, and forgetting an address loses none.
-- Counting a request or applying the limits never forgets an address that has had a settled page, or changes its count, except by its own requests.
+- Counting a request or applying the limits never forgets an address that has had a settled page or that a decision covers, or changes its count, except by its own requests.
 - From the first settling on, the strays are within the limits on their length and number. That leaves out the addresses that are spared because a change at them has yet to settle.
 - A cut forgets no stray while keeping one that the report would list later.
 
 **The report**
-- Each failed address that's kept is in the table or in the ranking, and never in both.
+- Each failed address that's kept is in the table, in the ranking or dismissed, and is only one of those.
 - The ranking has each of its addresses once, with its count. The most hit come first, and ties are in order of address.
 
-The build also refuses any use of the spelling guesses outside the report. A saved site is checked at run time, as it's loaded: one with a chain, a loop or a move that hides a page is refused as damaged.
+The build also refuses any use of the spelling guesses outside the report, and any way to a decision but an editor's command. A saved site is checked at run time, as it's loaded: one with a chain, a loop or a move that hides a page is refused as damaged.
 
 ## What's only tested
 
@@ -103,8 +173,10 @@ The build also refuses any use of the spelling guesses outside the report. A sav
 - That each log line is counted once: over generated rotations and failed reads, and through simulated kills, power cuts and disk faults.
 - That the limits are 1,000, 100,000 and 50,000, that a cut comes no sooner and goes no deeper than they say, and which addresses are spared for pages that haven't settled.
 - The memory and disk that a flood takes (test/flood.py), and the processor time that old logs take (test/old_logs.py).
+- That an order and its answer get through, that a command waits for the site to settle, what it prints, and that its decisions last and never come in part, through simulated kills, power cuts and disk faults. Twenty editors work at once on the real kernel (test/deciding.py).
+- That a page which only passes through an address cancels its decision, and when a file at `/a` stops being covered by a decision on `/a/index.html`.
 - That saved files outlast a power cut and load again, and the exit codes.
 - Reading log lines, spelling addresses (so that they have no spaces), the causes, the guesses and the report's text.
 - Recovering when the kernel's event queue overflows (test/large.py) or backs up (test/backlog.py), even at a stop (test/stopping.py).
 
-The table hasn't been tried with a real web server.
+The table hasn't been tried with a real web server, nor the commands by a user other than the watcher's.
