@@ -147,7 +147,7 @@ The proofs start from the watcher's last look at the site, the kernel's events a
 - An editor's redirect changes its page, or counts it as gone, only on the proof that a move or a deletion needs.
 - A `redirect`, a `dismiss` or an `undo` is refused for just the reasons about addresses that are given above, and is otherwise carried out in full. A refusal changes nothing, and no command changes a proven move or the decision on an address that it doesn't name or print.
 - `redirect --folder` puts no decision on an address that has a page, is below a link, is redirected to a page or is dismissed. Which addresses it finds, and their new pages, are only tested.
-- The watcher answers that a command is done only after the site has been saved with its new decisions, and the table is up to date with that.
+- The watcher answers that a command is done only after it has saved the site, and the table is up to date with that. It's only tested that it saves the site that has the command's decisions.
 
 **redirects.txt and the state files**
 - The text that's saved splits into exactly the table's rows, given that no address has a space or a newline in it.
