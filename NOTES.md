@@ -8,13 +8,16 @@ None.
 2. A new page at an address cancels that address's redirect, and any decision on it, for good. So a redirect never hides a page.
 3. A redirect comes only from a proven move or an editor's command. A guess never becomes one by itself.
 4. Saving a page, however the editor does it, doesn't break the redirects that lead to it.
-5. Each failed request is counted once, for its address or in the forgotten total, through log rotations, restarts and crashes.
+5. Each failed request is counted once, for its address or in the forgotten total, through log rotations, compression, restarts and crashes.
 6. The failures that readers hit most come first in the report.
 7. No flood of made-up addresses costs a redirect, or changes the count of an address that has had a page or that a decision covers.
 8. The strays that are kept never go over the limits in README.md.
 9. Old logs don't keep the watcher busy. Beside 365 of them at 1,000 requests a second, or 1,500 at 100, it takes under 15% of a core.
 10. A confirmed decision is never lost, through restarts, crashes or floods, until it's undone, replaced or canceled by a new page.
 11. A command's decisions take effect all together or not at all, and a refused command changes nothing.
+12. No compressed log, however large or damaged, stops the watcher or fills its memory.
+13. While a compressed log is being read, the current log, the table and editors' commands don't wait for it to end.
+14. The watcher changes nothing in the logs' folder, and unpacks nothing onto the disk.
 
 ## Other rules
 - A proven move enters the table at its first failed request, so that one reader gets a 404. Every move is remembered for good, so the request may come years later.
@@ -33,8 +36,11 @@ None.
 - On a disk that doesn't record creation times, a file is known by its inode, size and modification time.
 - The pages in a folder that can't be read are taken to be unchanged, with a warning. While the site's own folder is missing, it has no pages.
 - Changes that another machine makes on a network disk aren't reported by Linux, so they're only noticed at the next start.
-- The first run counts all that's in the log. Rotated logs are read too if they're beside it, uncompressed, and named with a number or a date after the log's own name. Lines that are rotated and compressed while the watcher is down aren't counted. While the log itself can't be read, the rotated ones wait too.
+- The first run counts all that's in the log, and in the rotated and compressed logs beside it. While the log itself can't be read, the others wait too.
+- A rotated or compressed log that has the same first line as another log is a copy of it, and only counts where it goes further. So is a part of a joined gzip file, if it begins as another log does. A part that's only seen by itself after the joined file was read is counted again.
 - Rotated logs are looked at when the log is rotated, at a stop, and otherwise less often the more files their folder has. A line that's added to one is counted within a minute, and within a second if there are only a few thousand.
+- Compressed logs are read eight at a time, the smallest first. One that changes is read again from its start, after a pause of 1 to 30 seconds that grows with its size, and only its new lines count. A stop doesn't wait for them, and the next start goes on.
+- A compressed log is no longer being written once it hasn't changed for 10 seconds. If it's damaged, it gets one warning then, and another at each start. Nothing after the damage is read. Damage that only the checksum shows is found at the end of its part, whose lines have counted by then.
 - An address at or below a symbolic link is a stray, unless it has had a page or a decision covers it.
 - An address isn't a stray while a change at it has yet to settle. If that leaves no page and no move, as when a file comes and goes, it's a stray again, and the limits are applied as they are at a start.
 - Nothing expires with age. Ties in the report are in order of address.
