@@ -1,19 +1,10 @@
 // Follows a request log through its rotations.
 //
-// Rotating may rename the file, or copy it and then empty it, and may happen while the watcher is
-// down. So a generation of the log is known by its first line, which has a time in it, and not by
-// its name. Each read looks at the log. There may be years of rotated files beside it, so those are
-// listed less often, and only read if they've changed.
+// Each read looks at the log. There may be years of rotated files beside it, so those are listed
+// less often, and only read if they've changed.
 import file_details
-import fnv
 import io
-
-// How much of one generation has been read.
-pub data Cursor { first_line_hash: u64, inode: Int, offset: Size }
-
-// The most that one read takes from a file. A line that's longer still isn't a request.
-const chunk_bytes = 1 << 20
-const first_line_bytes = 4096
+import ./generations { Cursor, Role, chunk_bytes }
 
 // A read begins on no more rotated files once it has taken this much from them.
 const max_rotated_bytes = 8 * chunk_bytes
@@ -180,66 +171,20 @@ fn Follower.path_of(self, name: Str) -> Path {
   path.any_links()
 }
 
-type Role =
-  | resumed(rotated_inodes: List<Int>)  // It had the log's name when the watcher started.
-  | watched                             // It has had the log's name since then.
-  | rotated
-
 // Returns whether there was anything new.
 fn read_chunk(file: io.File, role: Role, edit cursors: List<Cursor>, each_line: fn([u8])) -> Bool {
   first_line_hash = hash_first_line(file) else return false
   size = file.size()
   whole = Cursor { first_line_hash, inode: file.stat().inode, offset: size }
-  edit cursor = cursors[choose_cursor(edit cursors, whole, role)]
+  edit cursor = cursors[generations.choose_cursor(edit cursors, whole, role)]
   if size <= cursor.offset { return false }
 
   chunk = file.read_exact(cursor.offset, min(size - cursor.offset, chunk_bytes)) else return false
-  if chunk.find_last('\n') is some(end) {
-    for line in chunk[..end].split('\n') { each_line(line) }
-    cursor.offset += end + 1
-  } else if chunk.size == chunk_bytes {
-    cursor.offset += chunk_bytes
-  } else {
-    return false  // The server hasn't finished this line.
-  }
-
-  true
+  cursor.pass_lines(chunk, each_line)
 }
 
-// Returns none until there's a whole line.
 fn hash_first_line(file: io.File) -> u64? {
-  var head = List.filled(first_line_bytes, u8(0))
+  var head = List.filled(generations.first_line_bytes, u8(0))
   size = file.read_at(0, edit head)
-  (line, rest) = head[..size].cut('\n')
-  if rest is none and size < first_line_bytes { none } else { fnv.hash_64(line) }
-}
-
-// Returns the position of a file's cursor, and adds one if the file is a new generation. `whole` is
-// the cursor that the file would have if all of it had been read.
-fn choose_cursor(edit cursors: List<Cursor>, whole: Cursor, role: Role) -> Int {
-  begins_alike = cursors.find_last_where(each => each.first_line_hash == whole.first_line_hash)
-  own = cursors.find_last_where(each => each == Cursor { ..whole, offset: each.offset })
-  match role {
-    // If it has shrunk, it was emptied and happens to begin as it did.
-    :watched => if own is some(at) and cursors[at].offset <= whole.offset { return at }
-    // A copy shares the original's cursor, whether or not it's finished.
-    :rotated => if (own else furthest(cursors, whole)) is some(at) { return at }
-    // Another file's cursor is taken over only if that file is gone. The log's own may be a rotated
-    // file's too, if the log's name is a link.
-    :resumed(rotated_inodes) => if (own else begins_alike) is some(at)
-        and (own is not none or not rotated_inodes.has(cursors[at].inode)) {
-      // The log may have been moved to another disk, or have lost its end in a power cut.
-      cursors[at] = Cursor { ..whole, offset: min(whole.offset, cursors[at].offset) }
-      return at
-    }
-  }
-
-  cursors.push(Cursor { ..whole, offset: 0 })
-  cursors.size - 1
-}
-
-// Of the generations that begin as `whole` does, the one that was read furthest.
-fn furthest(cursors: [Cursor], whole: Cursor) -> Int? {
-  alike = cursors.filter(each => each.first_line_hash == whole.first_line_hash)
-  cursors.find(try alike.max_by(each => each.offset))
+  generations.hash_first_line(head[..size])
 }

@@ -4,8 +4,8 @@ import bytes { Bytes }
 import file_changes
 import io
 import ./addresses { Address }
+import ./generations { Cursor }
 import ./inbox { Inbox }
-import ./log_files { Cursor }
 import ./redirects
 import ./site { Site }
 import ./traffic { Traffic }

@@ -1,0 +1,69 @@
+// Keeps track of the log's generations, so that no line is read twice.
+//
+// Rotating may rename the file, or copy it and then empty it, and may happen while the watcher is
+// down. So a generation of the log is known by its first line, which has a time in it, and not by
+// its name.
+import fnv
+
+// How much of one generation has been read.
+pub data Cursor { first_line_hash: u64, inode: Int, offset: Size }
+
+// The most that one read takes from a file. A line that's longer still isn't a request.
+pub const chunk_bytes = 1 << 20
+pub const first_line_bytes = 4096
+
+// Takes the start of a generation, and returns none until that has a whole line.
+pub fn hash_first_line(start: [u8]) -> u64? {
+  (line, rest) = start.first_items(first_line_bytes).cut('\n')
+  if rest is none and line.size < first_line_bytes { none } else { fnv.hash_64(line) }
+}
+
+// Passes on the whole lines of the chunk that's at the cursor, and moves past them. Returns whether
+// it moved.
+pub fn Cursor.pass_lines(edit self, chunk: [u8], each_line: fn([u8])) -> Bool {
+  if chunk.find_last('\n') is some(end) {
+    for line in chunk[..end].split('\n') { each_line(line) }
+    @offset += end + 1
+  } else if chunk.size == chunk_bytes {
+    @offset += chunk_bytes
+  } else {
+    return false  // The server hasn't finished this line.
+  }
+
+  true
+}
+
+pub type Role =
+  | resumed(rotated_inodes: List<Int>)  // It had the log's name when the watcher started.
+  | watched                             // It has had the log's name since then.
+  | rotated
+
+// Returns the position of a file's cursor, and adds one if the file is a new generation. `whole` is
+// the cursor that the file would have if all of it had been read.
+pub fn choose_cursor(edit cursors: List<Cursor>, whole: Cursor, role: Role) -> Int {
+  begins_alike = cursors.find_last_where(each => each.first_line_hash == whole.first_line_hash)
+  own = cursors.find_last_where(each => each == Cursor { ..whole, offset: each.offset })
+  match role {
+    // If it has shrunk, it was emptied and happens to begin as it did.
+    :watched => if own is some(at) and cursors[at].offset <= whole.offset { return at }
+    // A copy shares the original's cursor, whether or not it's finished.
+    :rotated => if (own else furthest(cursors, whole)) is some(at) { return at }
+    // Another file's cursor is taken over only if that file is gone. The log's own may be a rotated
+    // file's too, if the log's name is a link.
+    :resumed(rotated_inodes) => if (own else begins_alike) is some(at)
+        and (own is not none or not rotated_inodes.has(cursors[at].inode)) {
+      // The log may have been moved to another disk, or have lost its end in a power cut.
+      cursors[at] = Cursor { ..whole, offset: min(whole.offset, cursors[at].offset) }
+      return at
+    }
+  }
+
+  cursors.push(Cursor { ..whole, offset: 0 })
+  cursors.size - 1
+}
+
+// Of the generations that begin as `whole` does, the one that was read furthest.
+fn furthest(cursors: [Cursor], whole: Cursor) -> Int? {
+  alike = cursors.filter(each => each.first_line_hash == whole.first_line_hash)
+  cursors.find(try alike.max_by(each => each.offset))
+}
