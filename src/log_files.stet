@@ -4,6 +4,7 @@
 // less often, and only read if they've changed.
 import file_details
 import io
+import ./compressed_logs { CompressedLogs }
 import ./generations { Cursor, Role, chunk_bytes }
 
 // A read begins on no more rotated files once it has taken this much from them.
@@ -34,6 +35,7 @@ pub type Follower {
   unread: List<Text> = [],
   // The rotated files that had no more, as they were then. A rename doesn't change a Stat.
   exhausted: Set<io.Stat> = Set(),
+  compressed: CompressedLogs = CompressedLogs.new(),
 }
 
 type Held { file: io.File, last_active: MonotonicTime }
@@ -46,29 +48,39 @@ fn is_rotation_of(log: Str, name: Str) -> Bool {
   suffix.get(0) is some('.' | '-' | '_') and suffix.skip(0, suffix_characters) == suffix.size
 }
 
-// Passes on some of the whole lines that `cursors` haven't covered, and advances those. Returns
-// whether any advanced. A file that can't be read is reported. A rotated one doesn't hold up the
-// others, but they all wait for the log itself.
+fn is_compressed_rotation_of(log: Str, name: Str) -> Bool {
+  is_rotation_of(log, name.strip_suffix(".gz") else return false)
+}
+
+// What a read did. Unpacking may take many reads before it comes to a new line.
+pub type Progress = idle | advanced | unpacked
+
+// Passes on some of the whole lines that `cursors` haven't covered, and advances those. A file that
+// can't be read is reported. A rotated one doesn't hold up the others, but they all wait for the
+// log itself.
 pub fn Follower.read(
   edit self,
   edit cursors: List<Cursor>,
   each_line: fn([u8]),
-  on_failure: fn(io.Error),
-) -> Bool {
+  warn: fn(LogLine),
+) -> Progress {
+  // Nothing is changed in the logs' folder, or unpacked onto the disk.
+  claim never uses files except [files.read]
+
   before = copy cursors
   now = Clock.monotonic()
 
   // A copy of the log may soon be compressed, so it's looked for as soon as the log is emptied.
   if @notice_rotation() or not @has_started { @hurry() }
-  rotated = (if @is_resting(now) { [] } else { @list_rotated(now) }) catch e {
-    on_failure(e)
+  rotated = (if @is_resting(now) { [] } else { @list_rotated(now, warn) }) catch e {
+    warn("{e}")
     []
   }
 
   var has_failed = false
   @hold_current(now) catch e {
     has_failed = true
-    on_failure(e)
+    warn("{e}")
   }
 
   role: Role = if @has_started {
@@ -80,7 +92,7 @@ pub fn Follower.read(
   for _, edit held in @held {
     if read_chunk(held.file, role, edit cursors, each_line) catch e {
       has_failed = true
-      on_failure(e)
+      warn("{e}")
       false
     } {
       held.last_active = now
@@ -94,7 +106,10 @@ pub fn Follower.read(
 
   // A rotated file may be a copy of the log. If it were read first, it would get a cursor of its
   // own, and its lines would be counted again when the log is read.
-  if has_failed { return cursors != before }
+  if has_failed {
+    return if cursors == before { :idle } else { :advanced }
+  }
+
   var bytes_read = 0
   for name in replace(edit @unread, []) {
     if bytes_read >= max_rotated_bytes {
@@ -107,11 +122,16 @@ pub fn Follower.read(
       each_line(line)
     }) catch e {
       @rest += rest_per_failure
-      on_failure(e)
+      warn("{e}")
     }
   }
 
-  cursors != before
+  // The plain files come first, since they're quicker to read and may be the same generations.
+  if bytes_read < max_rotated_bytes and @read_compressed(edit cursors, each_line, warn) {
+    return :unpacked
+  }
+
+  if cursors == before { :idle } else { :advanced }
 }
 
 // Has the next read look for changes in the rotated files, however lately the last one did.
@@ -124,16 +144,18 @@ fn Follower.is_resting(self, now: MonotonicTime) -> Bool {
 // Returns whether the log has gone, been replaced or shrunk since the last call.
 fn Follower.notice_rotation(edit self) -> Bool {
   // If this fails, so does opening the log, and that's reported.
-  stat = io.stat(@path_of(@name)) catch _ { none }
+  stat = io.stat(path_in(@folder, @name)) catch _ { none }
   former = replace(edit @log_stat, stat) else return false
   not (stat is some(latest) and latest.is_same_file(former) and latest.size >= former.size)
 }
 
-// Returns all of the rotated files, and notes which are to be read.
-fn Follower.list_rotated(edit self, now: MonotonicTime) -> List<io.Entry> {
+// Returns all of the plain rotated files, and notes which of either kind are to be read.
+fn Follower.list_rotated(edit self, now: MonotonicTime, warn: fn(LogLine)) -> List<io.Entry> {
   entries = io.list(@folder)
   (@listed_at, @rest) = (now, rest_per_entry * entries.size)
-  rotated = entries.filter(entry => entry.stat.kind is :file and is_rotation_of(@name, entry.name))
+  files = entries.filter(entry => entry.stat.kind is :file)
+  @compressed.note_listing(files.filter(file => is_compressed_rotation_of(@name, file.name)), warn)
+  rotated = files.filter(file => is_rotation_of(@name, file.name))
   exhausted = replace(edit @exhausted, Set())
   @unread = []
   for entry in rotated {
@@ -144,7 +166,7 @@ fn Follower.list_rotated(edit self, now: MonotonicTime) -> List<io.Entry> {
 }
 
 fn Follower.read_rotated(edit self, name: Str, edit cursors: List<Cursor>, each_line: fn([u8])) {
-  file = @open(name) else return
+  file = open_in(@folder, name) else return
 
   // The name may have passed to another file since the listing, and this one may grow as it's read.
   stat = file.stat()
@@ -155,19 +177,33 @@ fn Follower.read_rotated(edit self, name: Str, edit cursors: List<Cursor>, each_
   }
 }
 
+fn Follower.read_compressed(
+  edit self,
+  edit cursors: List<Cursor>,
+  each_line: fn([u8]),
+  warn: fn(LogLine),
+) -> Bool {
+  @compressed.read(edit cursors, name => open_in(@folder, name), each_line, message => {
+    @rest += rest_per_failure
+    warn(message)
+  })
+}
+
 fn Follower.hold_current(edit self, now: MonotonicTime) {
-  file = @open(@name) else return
+  file = open_in(@folder, @name) else return
   inode = file.stat().inode
   @held[inode] = Held { file, last_active: now }
 }
 
 // In the middle of a rotation, any of the names may be missing.
-fn Follower.open(self, name: Str) -> io.File? {
-  file_details.open_regular_file(@path_of(name)) catch io.Error { reason: :missing, .. } { none }
+fn open_in(folder: Path, name: Str) -> io.File? {
+  file_details.open_regular_file(path_in(folder, name)) catch io.Error { reason: :missing, .. } {
+    none
+  }
 }
 
-fn Follower.path_of(self, name: Str) -> Path {
-  path: Path = "{@folder}/{name}"
+fn path_in(folder: Path, name: Str) -> Path {
+  path: Path = "{folder}/{name}"
   path.any_links()
 }
 

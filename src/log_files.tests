@@ -1,10 +1,12 @@
-import system { FakeDisk }
+import system { FakeDisk, FileTime }
 import tasks
+import ./gzipped { gzipped }
 
 with Fs, Disk, FileInfo, FileControl = FakeDisk.new()
 
 const log: Path = "logs/access.log"
 const rotated_log: Path = "logs/access.log.1"
+const compressed_log: Path = "logs/access.log.2.gz"
 
 // Plays the server and the watcher, and keeps the lines that each has handled.
 type Rig {
@@ -13,6 +15,7 @@ type Rig {
   output: io.File,
   written: List<Text> = [],
   seen: List<Text> = [],
+  warnings: List<Text> = [],
 }
 
 fn Rig.new() -> Rig {
@@ -34,11 +37,27 @@ fn Rig.read(edit self) {
 }
 
 fn Rig.read_at_once(edit self) {
-  while @follower.read(edit @cursors, line => @seen.push(line.utf8_lossy()), e => panic("{e}")) {}
+  while @read_once() is not :idle {}
 }
 
-// Enough calls on the disk to read the log and a rotated file or two.
-const max_calls = 28
+fn Rig.read_once(edit self) -> Progress {
+  @follower.read(
+    edit @cursors,
+    line => @seen.push(line.utf8_lossy()),
+    warning => {
+      expect "{warning}".contains("is damaged or cut short")
+      @warnings.push("{warning}")
+    },
+  )
+}
+
+fn Rig.read_for(edit self, time: Duration) {
+  until = Clock.monotonic() + time
+  while Clock.monotonic() < until { @read() }
+}
+
+// Enough calls on the disk to read the log, and a rotated or compressed file or two.
+const max_calls = 36
 
 type Call = Int where 0 <= it <= max_calls
 
@@ -67,7 +86,7 @@ test "the last lines of a log that's compressed and removed at once are still re
   rig.write("a")
   rig.read()
   rig.write("b")
-  io.save("logs/access.log.1.gz", "noise\n")
+  io.save("logs/access.log.1.gz", each(gzipped("a\n"), gzipped("a\nb\n")))
   io.remove(log)
   rig.reopen()
   rig.write("c")
@@ -222,7 +241,7 @@ test "one read takes only so much, however many rotated files are unread" {
 
   _ = rig.follower.read(edit rig.cursors, _ => lines += 1, e => panic("{e}"))
   expect lines < 20
-  while rig.follower.read(edit rig.cursors, _ => lines += 1, e => panic("{e}")) {}
+  while rig.follower.read(edit rig.cursors, _ => lines += 1, e => panic("{e}")) is not :idle {}
   expect lines == 20
 }
 
@@ -238,6 +257,97 @@ test "another log in the same folder is left alone" {
   expect not is_rotation_of("access.log", each("access.log", "access.log2", "access.log.api"))
 }
 
+test "a compressed log counts only where it goes further than what was read" {
+  var rig = Rig.new()
+  rig.write("a b")
+  rig.read()
+  rig.write("c")
+  io.save(compressed_log, gzipped(io.read(log)))
+  rig.output.resize(0)
+  if each(true, false) { rig.restart() }
+  rig.read_with_failure(each(0..=max_calls))
+  rig.read_for(2s)
+  expect rig.has_seen_each_once() and rig.warnings.is_empty()
+}
+
+test "a log that's slowly being compressed is read once, with no warning" {
+  var rig = Rig.new()
+  output = io.open_to_write(compressed_log)
+  for piece in gzipped("a\nb\nc\n").chunks(5) {
+    rig.read_for(9s)
+    output.add(piece)
+  }
+
+  rig.read_for(20s)
+  expect rig.seen == ["a", "b", "c"] and rig.warnings.is_empty()
+}
+
+test "a log that stays cut short gets one warning, by its latest name, whatever its time says" {
+  var rig = Rig.new()
+  io.save("logs/access.log.1.gz", gzipped("a\n")[..each(0, 12)])
+  time = each(FileTime.of(Clock.now()), FileTime.from_seconds(Int.max_value()))
+  file_details.set_times("logs/access.log.1.gz", time, time)
+  rig.read_for(5s)
+  io.rename("logs/access.log.1.gz", compressed_log)
+  rig.read_for(6s)
+  expect rig.warnings.size == 1 and rig.warnings[0].contains("access.log.2.gz")
+  rig.read_for(1m)
+  expect rig.warnings.size == 1
+}
+
+// Enough for several reads.
+fn long_log(name: Str) -> List<u8> {
+  gzipped("{name}\n{"x".repeat(3 * chunk_bytes - 1)}\n{name}-end\n")
+}
+
+test "nothing waits for a long compressed log, which is read to its end though it's removed" {
+  var rig = Rig.new()
+  io.save(compressed_log, long_log("long"))
+  expect rig.read_once() is :unpacked
+  io.remove(compressed_log)
+  rig.write("current")
+  io.save(rotated_log, "plain\n")
+  io.save("logs/access.log.3.gz", gzipped("short\n"))
+  rig.follower.hurry()
+  _ = rig.read_once()
+  expect rig.seen == ["long", "current", "plain", "short"]
+  rig.read()
+  expect rig.seen.last() == "long-end"
+}
+
+test "a restart in the middle of a compressed log goes on from there" {
+  var rig = Rig.new()
+  io.save(compressed_log, long_log("long"))
+  for _ in 0..each(1..4) { _ = rig.read_once() }
+  rig.restart()
+  rig.read()
+  expect rig.seen.map(line => line.first_bytes(8)) == ["long", "xxxxxxxx", "long-end"]
+}
+
+test "a compressed log that keeps changing isn't unpacked again at each read" {
+  var rig = Rig.new(), passes = 0
+  output = io.open_to_write(compressed_log)
+  for number in 0..100 {
+    output.add(gzipped("line-{number}\n"))
+    _ = tasks.sleep(20ms)
+    if rig.read_once() is :unpacked { passes += 1 }
+  }
+
+  rig.read_for(2s)
+  expect passes <= 3 and rig.seen == List.filled_by(100, number => "line-{number}")
+}
+
+// Compresses a rotated file as gzip does, which removes it only when the copy is whole.
+fn compress(number: Int, is_finished: Bool) {
+  plain: Path = "logs/access.log.{number}"
+  if not io.exists(plain) { return }
+  packed = gzipped(io.read(plain))
+  output = io.open_to_write("logs/access.log.{number}.gz")
+  output.resize(0)
+  output.add(if is_finished { packed[..] } else { packed[..packed.size * 2 / 3] })
+  if is_finished { io.remove(plain) }
+}
+
 type Step =
   | write
   | read
@@ -250,6 +360,8 @@ type Step =
   | copy_half
   | copy_and_empty
   | renumber
+  | compress(is_finished: Bool)
+  | compress_and_empty
 
 test "each line is read once, however the log is rotated" (steps: List<Step>) {
   var rig = Rig.new(), is_open_by_name = true, generation = 0
@@ -279,10 +391,20 @@ test "each line is read once, however the log is rotated" (steps: List<Step>) {
         rig.output.resize(0)
         generation += 1
       }
+      :compress(is_finished) => if is_open_by_name {
+        for each in 0..generation { compress(each, is_finished) }
+      }
+      :compress_and_empty => if is_open_by_name {
+        io.save("logs/access.log.{generation}.gz", gzipped(io.read(log)))
+        rig.output.resize(0)
+        generation += 1
+      }
       :renumber => {
         for each in reverse 0..generation {
-          if io.exists("logs/access.log.{each}") {
-            io.rename("logs/access.log.{each}", "logs/access.log.{each + 1}")
+          for ending in ["", ".gz"] {
+            if io.exists("logs/access.log.{each}{ending}") {
+              io.rename("logs/access.log.{each}{ending}", "logs/access.log.{each + 1}{ending}")
+            }
           }
         }
 
@@ -291,6 +413,7 @@ test "each line is read once, however the log is rotated" (steps: List<Step>) {
     }
   }
 
+  _ = tasks.sleep(1s)  // A compressed log that has changed rests for this long.
   rig.read()
   expect rig.has_seen_each_once()
 }

@@ -363,7 +363,7 @@ fn Watcher.answer(edit self, name: Str, answer: Answer) {
 
 fn Watcher.read_log(edit self) {
   var failures = List<(Text, Moment)>(), has_malformed_lines = false, bytes_read = 0
-  has_advanced = @follower.read(
+  progress = @follower.read(
     edit @reading.cursors,
     line => {
       bytes_read += line.size
@@ -373,7 +373,7 @@ fn Watcher.read_log(edit self) {
         :malformed => has_malformed_lines = true
       }
     },
-    e => @complaints.add("can't read the log: {e}"),
+    warning => @complaints.add("can't read the log: {warning}"),
   )
 
   if has_malformed_lines {
@@ -384,8 +384,13 @@ fn Watcher.read_log(edit self) {
   for (address, at) in failures { @count_failure(address, at) }
 
   // A long log is read a piece at a time, between the other work.
-  rest = if bytes_read < small_read_bytes { rest_after_small_read } else { 0s }
-  @next_read = Clock.monotonic() + if has_advanced { rest } else { tick }
+  rest = match progress {
+    :idle => tick
+    :advanced if bytes_read < small_read_bytes => rest_after_small_read
+    :advanced | :unpacked => 0s
+  }
+
+  @next_read = Clock.monotonic() + rest
 }
 
 // An address stops being a stray as soon as it has a page, and that may be long before the site

@@ -5,6 +5,7 @@ import sim
 import system { Disks, FakeDisk, FakeLog }
 import tasks
 import unix { FakeWatch }
+import ./gzipped { gzipped }
 
 with Fs, Disk, Disks, FileInfo, FileControl = FakeDisk.new(),
   Watch = FakeWatch.new(),
@@ -348,7 +349,7 @@ test "an order isn't judged by a site that can't be looked at" {
   expect watcher.answer_to(:dismiss(["/new"])) == :failed("the watcher can't look at the site")
 }
 
-type OldLog = plain | copied | half_written | empty | compressed | unreadable
+type OldLog = plain | copied | half_written | empty | compressed | damaged | unreadable
 type OldLogCount = Int where 0 <= it <= 200
 type Pause = Int where 1 <= it <= 300
 
@@ -378,20 +379,18 @@ test "old logs add little work, however many there are and however busy the log 
   pause_ms: Pause,
 ) {
   var watcher = after_a_move()
+  is_named_gz = kind is :compressed | :damaged or (kind is :unreadable and each(true, false))
   (usual_opens, usual_lookups) = watcher.work_while_serving(1ms * pause_ms)
   for number in 0..count {
-    path: Path = "logs/access.log.{number}{if kind is :compressed { ".gz" } else { "" }}"
-    io.save(
-      path,
-      match kind {
-        :plain | :compressed | :unreadable => "line {number}\n"
-        :copied => "the same line\n"
-        :half_written => "line {number}\nhalf a"
-        :empty => ""
-      },
-      durable: false,
-    )
+    path: Path = "logs/access.log.{number}{if is_named_gz { ".gz" } else { "" }}"
+    text = match kind {
+      :plain | :compressed | :damaged | :unreadable => "line {number}\n"
+      :copied => "the same line\n"
+      :half_written => "line {number}\nhalf a"
+      :empty => ""
+    }
 
+    io.save(path, if kind is :compressed { gzipped(text) } else { copy text.bytes }, durable: false)
     if kind is :unreadable { file_details.chmod(path, 0) }
   }
 
