@@ -1,11 +1,13 @@
 // These tests run the real main on a simulated machine. The scripts in test/ use a real kernel.
 import file_details
 import io
+import system { FileTime }
 import zone
 import server/scenarios {
   CommandResult, HostProcess, checkpoint, main_host, power_loss, read_file, run_command,
   set_disk_fault, start_command, wait, write_file,
 }
+import ./gzipped { gzipped }
 
 with scenarios
 
@@ -494,6 +496,130 @@ test "running out of watches stops the watcher, which says what to raise" {
     main_host().edit_disk((edit disk) => disk.max_watches = 1)
     result = run_command(watch_command)
     expect result.exit_code == 1 and result.stderr.contains("fs.inotify.max_user_watches")
+  })
+}
+
+// Failed requests, of which no two are alike so long as each call has its own client.
+fn failures(client: Str, address: Str, count: Int, time: Str = "01/Jan/2027:09:00") -> Text {
+  lines = List.filled_by(count, second => {
+    "{client} - - [{time}:{second.zero_pad(2)} +0000] \"GET {address} HTTP/1.1\" 404 0\n"
+  })
+
+  lines.join("")
+}
+
+fn write_day_old_log(name: Str, contents: [u8]) {
+  time = FileTime.of(Moment.from_ms(checkpoint().at) - 24h)
+  on_machine(() => {
+    io.save("logs/{name}", contents)
+    file_details.set_times("logs/{name}", time, time)
+  })
+}
+
+fn warnings_of(process: HostProcess) -> List<Text> {
+  all = process.stderr()
+  all.lines().filter(line => line.contains("log")).map(line => copy line)
+}
+
+test "two weeks of logs are counted, of which all but two are compressed" {
+  with_site(() => {
+    write_day_old_log("access.log", failures("0", "/gone.html", 10, "08/Jan/2027:11:21"))
+    write_day_old_log("access.log.1", failures("1", "/gone.html", 10))
+    for day in 2..=14 {
+      write_day_old_log("access.log.{day}.gz", gzipped(failures("{day}", "/gone.html", 10)))
+    }
+
+    process = start_watcher()
+    expect settled_report() == "150 unknown /gone.html" and warnings_of(process).is_empty()
+    expect printed_by("report").contains("150  2027-01-08 11:21")
+    stop(process)
+    _ = start_watcher()
+    expect settled_report() == "150 unknown /gone.html"
+  })
+}
+
+test "a compressed log that comes later is read as any log is" {
+  with_pages("news/a.html", _ => {
+    move("news", "archive")
+    expect settled_table() == ""
+    requests = [
+      ("GET /news/a.html?from=mail", 404),
+      ("POST /p", 404),
+      ("GET /archive/a.html", 200),
+      ("HEAD /x", 410),
+    ]
+
+    lines = requests.map(((request, status)) => {
+      "1.2.3.4 - - [08/Jan/2027:09:00:00 +0000] \"{request} HTTP/1.1\" {status} 0\n"
+    })
+
+    write_file("elsewhere.gz", gzipped(lines.join("")))
+    on_machine(() => io.rename("elsewhere.gz", "logs/access.log-20270108.gz"))
+    expect settled_table() == "/news/a.html /archive/a.html\n"
+    expect settled_report() == "1 unknown /x"
+    expect printed_by("report").ends_with("Failed addresses: 1 redirected, 1 remaining\n")
+  })
+}
+
+test "gzip files that are joined are all read, but not a last line with no newline" {
+  with_site(() => {
+    second = failures("b", "/x", 3) + failures("c", "/y", 1).trim_end()
+    write_day_old_log("access.log.2.gz", gzipped(failures("a", "/x", 2)) + gzipped(second))
+    _ = start_watcher()
+    expect settled_report() == "5 unknown /x"
+  })
+}
+
+test "other names and other kinds of compression are ignored" {
+  with_site(() => {
+    for name in ["access.log.gz", "error.log.2.gz", "access.log.2.gz.tmp", "access.log.3.xz"] {
+      write_day_old_log(name, gzipped(failures(name, "/x", 1)))
+    }
+
+    process = start_watcher()
+    wait(1m)
+    expect printed_by("report") == "Failed addresses: 0 redirected, 0 remaining\n"
+    expect warnings_of(process).is_empty()
+  })
+}
+
+test "a damaged compressed log gets a warning, and the lines before the damage count" {
+  with_site(() => {
+    packed = gzipped(failures("a", "/a", 3))
+    write_day_old_log("access.log.2.gz", packed[..packed.size - 4])
+    write_day_old_log("access.log.3.gz", failures("d", "/d", 1))
+    write_day_old_log("access.log.4.gz", gzipped(failures("b", "/b", 2)))
+    write_day_old_log("access.log", failures("c", "/c", 1))
+    for _ in 0..2 {
+      process = start_watcher()
+      warnings = warnings_of(process)
+      expect warnings.size == 2
+      for number in [2, 3] {
+        expect warnings.any(line => line.contains("log.{number}.gz"))
+      }
+
+      expect settled_report() == "3 unknown /a, 2 unknown /b, 1 unknown /c"
+      process.signal(:term)
+      expect process.wait_for_exit(a_while) == 0
+    }
+  })
+}
+
+test "whatever fails, each request in a log that's compressed is counted once" {
+  with_site(() => {
+    (early, late) = (failures("a", "/x", 2), failures("b", "/x", 1))
+    write_day_old_log("access.log", early)
+    first = start_watcher()
+    on_machine(() => io.append_lines("logs/access.log", late))
+    write_day_old_log("access.log.1.gz", gzipped(early + late))
+    write_day_old_log("access.log.2.gz", gzipped(failures("c", "/x", 4)))
+    write_day_old_log("access.log", "")
+    simulate(() => wait(a_while))
+
+    first.signal(:kill)
+    _ = first.wait_for_exit(a_while)
+    _ = start_watcher()
+    expect settled_report() == "7 unknown /x"
   })
 }
 

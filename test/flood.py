@@ -1,51 +1,16 @@
 #!/usr/bin/env python3
 """A visitor makes up more addresses than the watcher may keep."""
-import contextlib
 import os
 import time
 
 from rig import (
-    LOG, decide, log_requests, read, report, report_text, start_watcher, stop_watcher, table,
-    wait_for, write,
+    LOG, decide, fresh_state, log_requests, made_up, peak_megabytes, report, report_text, table,
+    wait_for, wait_for_ending, watching,
 )
-
-
-@contextlib.contextmanager
-def watching():
-    watcher = start_watcher("300ms")
-    try:
-        yield watcher
-    finally:
-        stop_watcher(watcher)
-
-
-@contextlib.contextmanager
-def fresh_state(folder):
-    write(f"{folder}/{LOG}", "")
-    write(f"{folder}/site/old.html", "moves")
-    write(f"{folder}/site/zgone.html", "is deleted")
-    os.chdir(folder)
-    yield
-    os.chdir("..")
-
-
-def made_up(count):
-    return (f"/x/{number:06}" for number in range(count))
 
 
 def long_made_up(numbers):
     return (f"/{number:06}".ljust(4000, "a") for number in numbers)
-
-
-def peak_megabytes(process):
-    return int(read(f"/proc/{process.pid}/status").partition("VmHWM:")[2].split()[0]) / 1000
-
-
-def wait_for_ending(summary, forgotten=0):
-    ending = f"Failed addresses: {summary}\n"
-    if forgotten:
-        ending += f"Requests for forgotten addresses: {forgotten}\n"
-    wait_for(ending, lambda: report_text().endswith(ending), seconds=60)
 
 
 with fresh_state("one-too-many"):

@@ -1,4 +1,5 @@
 """What the Python scripts share: the built watcher, its log and its outputs."""
+import contextlib
 import os
 import subprocess
 import time
@@ -76,3 +77,37 @@ def start_command(*arguments, **options):
 def decide(*arguments):
     """Runs an editor's command, which has to succeed, and returns what it prints."""
     return subprocess.check_output([PROGRAM, *arguments, "--state", "state"], text=True)
+
+
+@contextlib.contextmanager
+def watching():
+    watcher = start_watcher("300ms")
+    try:
+        yield watcher
+    finally:
+        stop_watcher(watcher)
+
+
+@contextlib.contextmanager
+def fresh_state(folder):
+    write(f"{folder}/{LOG}", "")
+    write(f"{folder}/site/old.html", "moves")
+    write(f"{folder}/site/zgone.html", "is deleted")
+    os.chdir(folder)
+    yield
+    os.chdir("..")
+
+
+def made_up(count):
+    return (f"/x/{number:06}" for number in range(count))
+
+
+def peak_megabytes(process):
+    return int(read(f"/proc/{process.pid}/status").partition("VmHWM:")[2].split()[0]) / 1000
+
+
+def wait_for_ending(summary, forgotten=0):
+    ending = f"Failed addresses: {summary}\n"
+    if forgotten:
+        ending += f"Requests for forgotten addresses: {forgotten}\n"
+    wait_for(ending, lambda: report_text().endswith(ending), seconds=60)
