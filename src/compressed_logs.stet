@@ -47,6 +47,7 @@ pub fn CompressedLogs.note_listing(edit self, entries: [io.Entry], warn: fn(LogL
     if edit @last_passes.get(id_of(entry.stat)) is some(pass) { pass.warn_if_quiet(entry, warn) }
   }
 
+  // The smallest come first, so the files that an archive was joined from are known before it is.
   due = entries.filter(entry => @is_due(entry, now))
   @unread = due.sorted_by(entry => -entry.stat.size).map(entry => entry.name)
 }

@@ -35,7 +35,8 @@ pub fn Cursor.pass_lines(edit self, chunk: [u8], each_line: fn([u8])) -> Bool {
 
 pub type Role =
   | resumed(rotated_inodes: List<Int>)  // It had the log's name when the watcher started.
-  | watched                             // It has had the log's name since then.
+  | watched                             // It has been given the log's name since then, or kept it.
+  | replaced                            // It has lost the log's name, but is still open.
   | rotated
 
 // Returns the position of a file's cursor, and adds one if the file is a new generation. `whole` is
@@ -46,6 +47,8 @@ pub fn choose_cursor(edit cursors: List<Cursor>, whole: Cursor, role: Role) -> I
   match role {
     // If it has shrunk, it was emptied and happens to begin as it did.
     :watched => if own is some(at) and cursors[at].offset <= whole.offset { return at }
+    // Its cursor may be past its end, if more was added to a copy of it.
+    :replaced => if own is some(at) { return at }
     // A copy shares the original's cursor, whether or not it's finished.
     :rotated => if (own else furthest(cursors, whole)) is some(at) { return at }
     // Another file's cursor is taken over only if that file is gone. The log's own may be a rotated

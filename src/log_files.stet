@@ -78,18 +78,21 @@ pub fn Follower.read(
   }
 
   var has_failed = false
-  @hold_current(now) catch e {
+  current_inode = @hold_current(now) catch e {
     has_failed = true
     warn("{e}")
+    none
   }
 
-  role: Role = if @has_started {
-    :watched
-  } else {
-    :resumed(rotated.map(entry => entry.stat.inode))
-  }
+  for inode, edit held in @held {
+    role: Role = if not @has_started {
+      :resumed(rotated.map(entry => entry.stat.inode))
+    } else if inode == current_inode {
+      :watched
+    } else {
+      :replaced
+    }
 
-  for _, edit held in @held {
     if read_chunk(held.file, role, edit cursors, each_line) catch e {
       has_failed = true
       warn("{e}")
@@ -189,10 +192,12 @@ fn Follower.read_compressed(
   })
 }
 
-fn Follower.hold_current(edit self, now: MonotonicTime) {
-  file = open_in(@folder, @name) else return
+// Returns the log's inode.
+fn Follower.hold_current(edit self, now: MonotonicTime) -> Int? {
+  file = try open_in(@folder, @name)
   inode = file.stat().inode
   @held[inode] = Held { file, last_active: now }
+  inode
 }
 
 // In the middle of a rotation, any of the names may be missing.

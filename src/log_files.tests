@@ -295,6 +295,26 @@ test "a log that stays cut short gets one warning, by its latest name, whatever 
   expect rig.warnings.size == 1
 }
 
+test "a part that's added to a log's compressed copy doesn't have the log read again" {
+  var rig = Rig.new()
+  rig.write("a b")
+  rig.read()
+  io.remove(log)
+  rig.reopen()
+  io.save(compressed_log, gzipped("a\nb\n") + gzipped("c\n"))
+  rig.read_for(1s)
+  expect rig.seen == ["a", "b", "c"]
+}
+
+test "an archive isn't counted beside the files that were joined to make it" {
+  var rig = Rig.new()
+  io.save("logs/access.log-{each(1, 9)}.gz", gzipped("a\n") + gzipped("b\n") + gzipped("c\n"))
+  io.save("logs/access.log-2.gz", gzipped("b\n"))
+  io.save(rotated_log, "c\n")
+  rig.read()
+  expect rig.seen.sorted() == ["a", "b", "c"]
+}
+
 // Enough for several reads.
 fn long_log(name: Str) -> List<u8> {
   gzipped("{name}\n{"x".repeat(3 * chunk_bytes - 1)}\n{name}-end\n")
@@ -362,6 +382,7 @@ type Step =
   | renumber
   | compress(is_finished: Bool)
   | compress_and_empty
+  | archive_and_empty
 
 test "each line is read once, however the log is rotated" (steps: List<Step>) {
   var rig = Rig.new(), is_open_by_name = true, generation = 0
@@ -398,6 +419,10 @@ test "each line is read once, however the log is rotated" (steps: List<Step>) {
         io.save("logs/access.log.{generation}.gz", gzipped(io.read(log)))
         rig.output.resize(0)
         generation += 1
+      }
+      :archive_and_empty => if is_open_by_name {
+        io.open_to_write("logs/access.log-2027.gz").add(gzipped(io.read(log)))
+        rig.output.resize(0)
       }
       :renumber => {
         for each in reverse 0..generation {

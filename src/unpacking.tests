@@ -77,3 +77,46 @@ test "a file that's overwritten isn't read on from where the old one had got to"
   io.open_to_write("log.gz").write_at(0, gzipped("another\n"))
   expect unpacker.new_lines(edit cursors).is_empty() and unpacker.ending is some(:interrupted)
 }
+
+type LineCount = Int where 0 <= it <= 3
+
+// A log that was read for so many lines, and then went into an archive in parts of so many bytes.
+data Archived { lines_read: LineCount, part_bytes: PartBytes }
+type PartBytes = Int where 1 <= it <= 20
+type Archive = List<Archived> where it.size <= 4
+
+test "an archive of joined logs gives only the lines that are new, and gives those once" (
+  archive: Archive,
+) {
+  var packed = List<u8>(), cursors = List<Cursor>(), new_lines = List<Text>()
+  for day, log in archive {
+    lines = List.filled_by(3, number => "day{day}-{number}")
+    text = lines.map(line => line + "\n").join("")
+    for part in text.bytes.chunks(log.part_bytes) { packed.extend(gzipped(part)) }
+    var original = unpacker_of(gzipped(text[..7 * log.lines_read]))
+    expect original.new_lines(edit cursors) == lines[..log.lines_read]
+    new_lines.extend(lines[log.lines_read..])
+  }
+
+  var first = unpacker_of(packed)
+  expect first.new_lines(edit cursors) == new_lines
+  var second = unpacker_of(packed)
+  expect second.new_lines(edit cursors).is_empty()
+}
+
+test "a part is found though the file is read in pieces that end near its start" {
+  var original = unpacker_of(gzipped("known\n")), cursors = List<Cursor>(), piece_end: Size = 0
+  _ = original.new_lines(edit cursors)
+  _ = unpacker_of(List.filled(1 << 20, u8(0))).file.next_at(edit piece_end)
+
+  // A name in the header makes the first part as long as is needed.
+  var first = gzipped("new\n")
+  name = List.filled(piece_end - first.size - 1 + each(-3..=3), u8('n')) + [0]
+  first[3] |= 8
+  var joined = unpacker_of(first[..10] + name + first[10..] + gzipped("known\nmore\n"))
+  expect joined.new_lines(edit cursors) == ["new", "more"]
+}
+
+test "a part that repeats the file's own first line isn't taken for a copy" {
+  expect lines_of(gzipped("same\n") + gzipped("same\nsame\n")).0.size == 3
+}
