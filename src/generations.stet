@@ -6,7 +6,15 @@
 import fnv
 
 // How much of one generation has been read.
-pub data Cursor { first_line_hash: u64, inode: Int, offset: Size }
+pub data Cursor {
+  first_line_hash: u64,
+  inode: Int,
+  offset: Size,
+  // A sound compressed file that begins with this generation, and has been read to its end.
+  unpacked_copy: Stamp? = none,
+}
+
+pub data Stamp { size: Int, modified: Moment }
 
 // The most that one read takes from a file. A line that's longer still isn't a request.
 pub const chunk_bytes = 1 << 20
@@ -43,7 +51,10 @@ pub type Role =
 // the cursor that the file would have if all of it had been read.
 pub fn choose_cursor(edit cursors: List<Cursor>, whole: Cursor, role: Role) -> Int {
   begins_alike = cursors.find_last_where(each => each.first_line_hash == whole.first_line_hash)
-  own = cursors.find_last_where(each => each == Cursor { ..whole, offset: each.offset })
+  own = cursors.find_last_where(each => {
+    each.first_line_hash == whole.first_line_hash and each.inode == whole.inode
+  })
+
   match role {
     // If it has shrunk, it was emptied and happens to begin as it did.
     :watched => if own is some(at) and cursors[at].offset <= whole.offset { return at }
@@ -56,7 +67,8 @@ pub fn choose_cursor(edit cursors: List<Cursor>, whole: Cursor, role: Role) -> I
     :resumed(rotated_inodes) => if (own else begins_alike) is some(at)
         and (own is not none or not rotated_inodes.has(cursors[at].inode)) {
       // The log may have been moved to another disk, or have lost its end in a power cut.
-      cursors[at] = Cursor { ..whole, offset: min(whole.offset, cursors[at].offset) }
+      edit cursor = cursors[at]
+      (cursor.inode, cursor.offset) = (whole.inode, min(whole.offset, cursor.offset))
       return at
     }
   }

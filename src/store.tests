@@ -1,5 +1,6 @@
 import codec
 import system { FakeDisk, FakeLog }
+import ./generations { Stamp }
 import ./sites { site_after, traffic_of }
 
 with Fs, Disk, FileInfo, FileControl = FakeDisk.new(), Log = FakeLog.new()
@@ -12,7 +13,8 @@ test "what's saved is loaded again" {
   var site = site_after(["/a=1 /b=2", "/c=1 /d=link"])
   site.dismiss("/a")
   site.send("/x", "/c", "/c")
-  cursor = Cursor { first_line_hash: 1, inode: 2, offset: 3 }
+  unpacked_copy = Stamp { size: 4, modified: Moment.from_seconds(5) }
+  cursor = Cursor { first_line_hash: 1, inode: 2, offset: 3, unpacked_copy }
   var reading = Reading { traffic: traffic_of("/a /a /x"), cursors: [cursor] }
   reading.traffic.forget("/x")
   store.save_site(site)
@@ -28,7 +30,7 @@ test "counts that were saved before there was a forgotten total still load" {
 
   reading = Store.at("state").load_reading()
   expect reading.traffic.hits("/a") == 2 and reading.traffic.forgotten_hits == 0
-  expect reading.cursors.size == 1
+  expect reading.cursors.size == 1 and reading.cursors[0].unpacked_copy is none
 }
 
 test "a site that was saved before there were decisions still loads" {

@@ -10,7 +10,7 @@
 import gzip
 import io
 import streams
-import ./generations { Cursor, chunk_bytes }
+import ./generations { Cursor, Stamp, chunk_bytes }
 
 // About how much work one read does, in bytes.
 const piece_bytes = 1 << 16
@@ -31,6 +31,7 @@ pub type Unpacker {
   // Where the parts begin whose first lines haven't been looked at, in the unpacked bytes.
   part_starts: Deque<Size>,
   generation: Generation? = none,
+  first_cursor_index: Int? = none,
   // The bytes that have gone in and come out. A file can have any amount of one without the other.
   pub readonly work: Int = 0,
   pub readonly ending: Ending? = none,
@@ -64,12 +65,19 @@ pub fn Unpacker.read(edit self, edit cursors: List<Cursor>, each_line: fn([u8]))
       unread = Cursor { first_line_hash, inode: @stat.inode, offset: 0 }
       cursor_index = generations.choose_cursor(edit cursors, unread, :rotated)
       @generation = Generation { cursor_index, start }
+      if start == 0 { @first_cursor_index = cursor_index }
     }
 
     _ = @part_starts.pop_front()
   }
 
   @pass_lines(@part_starts.first() else @unpacked.end_position(), edit cursors, each_line)
+
+  // The first cursor keeps a note of the file, so that the next start needn't unpack it all again.
+  edit first = cursors[@first_cursor_index else return]
+  stamp = Stamp { size: @stat.size, modified: @stat.modified.moment() }
+  if first.unpacked_copy == stamp { @ending = :sound }
+  if @ending is some(:sound) { first.unpacked_copy = stamp }
 }
 
 fn Unpacker.unpack(edit self) {

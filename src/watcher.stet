@@ -380,6 +380,8 @@ fn Watcher.read_log(edit self) {
     @complaints.add("skipping log lines that aren't in the Common format")
   }
 
+  // Even with no failures to count, what has been unpacked is worth remembering.
+  if progress is :unpacked { @stale.add(:reading) }
   if @strays.may_forget(failures.map(failure => failure.0[..])) { @spare_unsettled_pages() }
   for (address, at) in failures { @count_failure(address, at) }
 

@@ -419,3 +419,19 @@ test "a stop counts a line in a rotated log, though those were only just listed"
   io.rename("logs/access.log", "logs/access.log.7")
   expect watcher.finish() and watcher.store.load_reading().traffic.hits("/x") == 1
 }
+
+test "a start doesn't unpack a log that has been read to its end, unless that has changed" {
+  var first = after_a_move()
+  served = "1.2.3.4 - - [now] \"GET /b HTTP/1.1\" 200 0\n"
+  io.save("logs/access.log.2.gz", gzipped(served.repeat(50_000)))
+  first.run_for(3s)
+
+  has_changed = each(true, false)
+  if has_changed {
+    io.open_to_write("logs/access.log.2.gz").add(gzipped(served))
+  }
+
+  var second = Watcher.new(first.options, first.store, Follower.new("logs", "access.log"))
+  for _ in 0..2 { second.read_log() }
+  expect second.next_read - Clock.monotonic() == if has_changed { 0s } else { tick }
+}
