@@ -3,7 +3,9 @@
 
 Pass a number of old logs and a number of requests a second to try another load.
 """
+import gzip
 import os
+import subprocess
 import sys
 import time
 
@@ -29,19 +31,22 @@ def wait_for_hits(hits, seconds):
     wait_for(f"{hits} hits", lambda: report() == [(hits, "unknown", "/x")], seconds)
 
 
-def try_load(old_logs, lines_each, rate):
-    os.makedirs(f"{old_logs}/site")
-    os.chdir(f"{old_logs}")
+def try_load(old_logs, lines_each, rate, is_compressed=False):
+    kind = "compressed" if is_compressed else "plain"
+    os.makedirs(f"{old_logs}-{kind}/site")
+    os.chdir(f"{old_logs}-{kind}")
     write(LOG, "")
     for number in range(1, old_logs + 1):
         write(f"{LOG}.{number}", log_line(f"client-{number}", "/x") * lines_each)
+    if is_compressed:
+        subprocess.check_call(["gzip", *(f"{LOG}.{number}" for number in range(1, old_logs + 1))])
     hits = old_logs * lines_each
 
     watcher = start_watcher("300ms")
     try:
         wait_for_hits(hits, 60)
         share = share_of_a_core(watcher, rate)
-        print(f"{old_logs} old logs, {rate} requests a second: {share:.0%} of a core")
+        print(f"{old_logs} {kind} logs, {rate} requests a second: {share:.0%} of a core")
         assert share < 0.15
 
         log_requests(["/x"])
@@ -49,7 +54,11 @@ def try_load(old_logs, lines_each, rate):
         log_requests(["/x"], path=f"{LOG}.{old_logs + 1}")
         write(LOG, log_line("new-client", "/x"))
         wait_for_hits(hits + 3, 10)
-        log_requests(["/x"], path=f"{LOG}.7")
+        if is_compressed:
+            with gzip.open(f"{LOG}.7.gz", "at") as file:
+                file.write(log_line("late-client", "/x"))
+        else:
+            log_requests(["/x"], path=f"{LOG}.7")
         wait_for_hits(hits + 4, 60)
     finally:
         stop_watcher(watcher)
@@ -62,5 +71,6 @@ def try_load(old_logs, lines_each, rate):
 if len(sys.argv) > 1:
     try_load(old_logs=int(sys.argv[1]), lines_each=1, rate=int(sys.argv[2]))
 else:
-    try_load(old_logs=365, lines_each=20, rate=1000)
-    try_load(old_logs=1500, lines_each=1, rate=100)
+    for is_compressed in False, True:
+        try_load(old_logs=365, lines_each=20, rate=1000, is_compressed=is_compressed)
+        try_load(old_logs=1500, lines_each=1, rate=100, is_compressed=is_compressed)
