@@ -41,6 +41,11 @@ Failed addresses: 1 redirected, 2 remaining
 
 **state/redirects.txt** is for your web server. Each line has an old address, a space and the new address, both percent-encoded. The file is replaced whole, and only when it changes. It's only as fresh as the watcher, so keep that running. On its next start it catches up with the moves and the log lines that it missed.
 
+**The logs that are read** are `--log` and the rotated logs beside it, whether they're there at the start or come later. A rotated log has a number or a date after the log's own name, as in `access.log.1` or `access.log-20270109`, and may be compressed with gzip, as in `access.log.2.gz` or `access.log-20270109.gz`. Other names and other kinds of compression are ignored.
+- A request counts once, though its log is renamed, copied or compressed. A last line with no newline is skipped.
+- A compressed log may be several gzip files joined end to end. It's read a little at a time between the other work, and is never unpacked onto the disk.
+- One that's damaged or cut short gets a warning that names it, once it hasn't changed for 10 seconds. The whole lines before the damage count.
+
 **A move is proven** by the kernel's report of a rename, or by finding the very same file (its inode and creation time) at a new address. Copying a page and deleting the original isn't a move, so the report only suggests the copy.
 
 | Cause | Meaning |
@@ -60,7 +65,7 @@ Failed addresses: 1 redirected, 2 remaining
 
 The watcher's exit code is 0 after SIGTERM, SIGINT or SIGHUP, 2 for a wrong command line, and 1 for any other failure. NOTES.md has the finer rules.
 
-On half a million pages and five million log lines, it starts in about 4 s, redirects a move of every page in about 12 s, and peaks at 1 GB of memory. Beside 1,500 rotated logs, 1,000 requests a second take about 5% of a core. A line that's added to a log that was rotated long ago may take up to a minute to be counted.
+On half a million pages and five million log lines, it starts in about 4 s, redirects a move of every page in about 12 s, and peaks at 1 GB of memory. Beside 1,500 rotated logs, 1,000 requests a second take about 5% of a core. A line that's added to a log that was rotated long ago may take up to a minute to be counted. A compressed log of two million lines is in the report within 2 s, and one that unpacks to 20 GB takes 30 s and under 10 MB.
 
 ## An editor's round of work
 
@@ -163,6 +168,9 @@ The proofs start from the watcher's last look at the site, the kernel's events a
 - Each failed address that's kept is in the table, in the ranking or dismissed, and is only one of those.
 - The ranking has each of its addresses once, with its count. The most hit come first, and ties are in order of address.
 
+**The logs**
+- The code that reads them, compressed or not, writes no file.
+
 The build also refuses any use of the spelling guesses outside the report, and any way to a decision but an editor's command. A saved site is checked at run time, as it's loaded: one with a chain, a loop or a move that hides a page is refused as damaged.
 
 ## What's only tested
@@ -170,7 +178,8 @@ The build also refuses any use of the spelling guesses outside the report, and a
 - That the look and the events match the disk, and that a file's identity is its inode and creation time. The whole program is compared with a model after each edit, and four editors work at once on the real kernel, reusing each name as soon as it's free (test/busy.py). NOTES.md says when the look can still be ahead of the events.
 - Which renames belong to a round, that those which lead to a page are always found, and which is chosen if there are several. So it's only tested that a redirect survives a save that renames the page aside, or one that's made as it moves, and that a page gets its readers back from one that stood in for it.
 - That the gap is `--gap`, when a file was made, when the site settles, and that the table follows within seconds.
-- That each log line is counted once: over generated rotations and failed reads, and through simulated kills, power cuts and disk faults.
+- That each log line is counted once: over generated rotations, compressions and failed reads, and through simulated kills, power cuts and disk faults.
+- Unpacking, the warnings of damage, and that a huge compressed log neither fills the memory nor holds up the other work (test/compressed.py).
 - That the limits are 1,000, 100,000 and 50,000, that a cut comes no sooner and goes no deeper than they say, and which addresses are spared for pages that haven't settled.
 - The memory and disk that a flood takes (test/flood.py), and the processor time that old logs take (test/old_logs.py).
 - That an order and its answer get through, that a command waits for the site to settle, what it prints, and that its decisions last and never come in part, through simulated kills, power cuts and disk faults. Twenty editors work at once on the real kernel (test/deciding.py).
