@@ -37,10 +37,10 @@ None.
 - The pages in a folder that can't be read are taken to be unchanged, with a warning. While the site's own folder is missing, it has no pages.
 - Changes that another machine makes on a network disk aren't reported by Linux, so they're only noticed at the next start.
 - The first run counts all that's in the log, and in the rotated and compressed logs beside it. While the log itself can't be read, the others wait too.
-- A rotated or compressed log that has the same first line as another log is a copy of it, and only counts where it goes further. So is a part of a joined gzip file, if it begins as another log does. A part that's only seen by itself after the joined file was read is counted again.
+- A rotated or compressed log that has the same first line as another log is a copy of it, and only counts where it goes further. So is a part of a joined gzip file, if it begins as another log does. But a later part that turns up as a file of its own only after the joined file was read is counted again.
 - Rotated logs are looked at when the log is rotated, at a stop, and otherwise less often the more files their folder has. A line that's added to one is counted within a minute, and within a second if there are only a few thousand.
 - Compressed logs are read eight at a time, the smallest first. One that changes is read again from its start, after a pause of 1 to 30 seconds that grows with its size, and only its new lines count. A stop doesn't wait for them, and the next start goes on. It skips a sound one that was read to its end, if its first line, size and time are the same.
-- A compressed log is no longer being written once it hasn't changed for 10 seconds. If it's damaged, it gets one warning then, and another at each start. Nothing after the damage is read. Damage that only the checksum shows is found at the end of its part, whose lines have counted by then.
+- A compressed log is no longer being written once it hasn't changed for 10 seconds. If it's damaged, it gets one warning then, and another at each start. Nothing after the damage is read. Damage that only the checksum shows is found at the end of its part, whose lines have counted by then, garbled or not.
 - An address at or below a symbolic link is a stray, unless it has had a page or a decision covers it.
 - An address isn't a stray while a change at it has yet to settle. If that leaves no page and no move, as when a file comes and goes, it's a stray again, and the limits are applied as they are at a start.
 - Nothing expires with age. Ties in the report are in order of address.
