@@ -416,7 +416,7 @@ test "each line is read once, however the log is rotated" (steps: List<Step>) {
         for each in 0..generation { compress(each, is_finished) }
       }
       :compress_and_empty => if is_open_by_name {
-        io.save("logs/access.log.{generation}.gz", gzipped(io.read(log)))
+        io.save("logs/access.log-{number}.gz", gzipped(io.read(log)))
         rig.output.resize(0)
         generation += 1
       }
@@ -425,7 +425,7 @@ test "each line is read once, however the log is rotated" (steps: List<Step>) {
         rig.output.resize(0)
       }
       :renumber => {
-        for each in reverse 0..generation {
+        for each in reverse 0..=generation {
           for ending in ["", ".gz"] {
             if io.exists("logs/access.log.{each}{ending}") {
               io.rename("logs/access.log.{each}{ending}", "logs/access.log.{each + 1}{ending}")
