@@ -36,7 +36,7 @@ None.
 - On a disk that doesn't record creation times, a file is known by its inode, size and modification time.
 - The pages in a folder that can't be read are taken to be unchanged, with a warning. While the site's own folder is missing, it has no pages.
 - Changes that another machine makes on a network disk aren't reported by Linux, so they're only noticed at the next start.
-- The first run counts all that's in the log, and in the rotated and compressed logs beside it. While the log itself can't be read, the others wait too.
+- The first run counts all that's in the log, and in the rotated and compressed logs beside it. While the log itself can't be read, the others wait too. A rotated or compressed log that can't be read holds up the compressed ones for a second at most.
 - A rotated or compressed log that has the same first line as another log is a copy of it, and only counts where it goes further. So is a part of a joined gzip file, if it begins as another log does. But a later part that turns up as a file of its own only after the joined file was read is counted again.
 - Rotated logs are looked at when the log is rotated, at a stop, and otherwise less often the more files their folder has. A line that's added to one is counted within a minute, and within a second if there are only a few thousand.
 - Compressed logs are read eight at a time, the smallest first. One that changes is read again from its start, after a pause of 1 to 30 seconds that grows with its size, and only its new lines count. A stop doesn't wait for them, and the next start goes on. It skips a sound one that was read to its end, if its first line, size and time are the same.

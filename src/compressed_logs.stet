@@ -15,10 +15,16 @@ const max_rest = 30s
 // A file that hasn't changed for this long is no longer being written.
 const quiet_time = 10s
 
+// A file that can't be read may be one that an archive was joined from, and so has to be known
+// first. The others wait for it to be tried again, but only for this long.
+const patience = 1s
+
 pub type CompressedLogs {
   unread: List<Text> = [],  // By name, with the next one last.
   open: Deque<Turn> = Deque(),
   last_passes: Map<FileId, Pass> = Map(),
+  has_failed: Bool = false,  // Since the last listing.
+  failing_since: MonotonicTime? = none,
 }
 
 type Turn { name: Text, unpacker: Unpacker }
@@ -41,6 +47,7 @@ pub fn CompressedLogs.new() -> CompressedLogs { CompressedLogs {} }
 // Takes all of the compressed logs that there are now, and notes which are to be read.
 pub fn CompressedLogs.note_listing(edit self, entries: [io.Entry], warn: fn(LogLine)) {
   now = Clock.monotonic()
+  if not replace(edit @has_failed, false) { @failing_since = none }
   present = Set.of(entries.map(entry => id_of(entry.stat)))
   @last_passes.retain((id, _) => present.has(id))
   for entry in entries {
@@ -70,6 +77,15 @@ fn Pass.warn_if_quiet(edit self, entry: io.Entry, warn: fn(LogLine)) {
   }
 }
 
+// Takes note that a rotated file of either kind couldn't be read.
+pub fn CompressedLogs.note_failure(edit self) {
+  (@has_failed, @failing_since) = (true, @failing_since else Clock.monotonic())
+}
+
+fn CompressedLogs.is_waiting_for_retry(self) -> Bool {
+  @has_failed and @failing_since is some(since) and Clock.monotonic() - since < patience
+}
+
 // Does about a chunk of work, as `Unpacker.read` counts it. Returns whether there was any to do.
 pub fn CompressedLogs.read(
   edit self,
@@ -79,17 +95,24 @@ pub fn CompressedLogs.read(
   warn: fn(LogLine),
 ) -> Bool {
   var work = 0
-  while work < chunk_bytes {
-    while @open.size < max_open and @unread.pop() is some(name) {
-      @begin(name, open_file) catch e { warn("{e}") }
+  while work < chunk_bytes and not @is_waiting_for_retry() {
+    if @open.size < max_open and @unread.pop() is some(name) {
+      @begin(name, open_file) catch e {
+        @note_failure()
+        warn("{e}")
+        continue
+      }
+    } else if @open.is_empty() {
+      break
     }
 
-    var turn = @open.pop_front() else break
+    var turn = @open.pop_front() else continue
     work_before = turn.unpacker.work
     has_failed = {
       turn.unpacker.read(edit cursors, each_line)
       false
     } catch e {
+      @note_failure()
       warn("{e}")
       true
     }
@@ -110,13 +133,14 @@ fn CompressedLogs.begin(edit self, name: Str, open_file: fn(Str) -> io.File? fai
 
   // The name may have passed to another file since the listing.
   if @is_due(io.Entry { name, stat: unpacker.stat }, Clock.monotonic()) {
-    @open.push_back(Turn { name, unpacker })
+    @open.push_front(Turn { name, unpacker })
   }
 }
 
 fn CompressedLogs.end(edit self, turn: Turn, warn: fn(LogLine)) {
   (name, unpacker) = (turn.name, turn.unpacker)
-  rest = min(min_rest + rest_per_chunk * (unpacker.work / chunk_bytes), max_rest)
+  least_rest = if @is_waiting_for_retry() { 0s } else { min_rest }
+  rest = min(least_rest + rest_per_chunk * (unpacker.work / chunk_bytes), max_rest)
   var pass = Pass { name, exhausted: unpacker.stat, ended_at: Clock.monotonic(), rest }
   match unpacker.ending {
     some(:sound) => {}

@@ -125,6 +125,7 @@ pub fn Follower.read(
       each_line(line)
     }) catch e {
       @rest += rest_per_failure
+      @compressed.note_failure()
       warn("{e}")
     }
   }

@@ -306,13 +306,28 @@ test "a part that's added to a log's compressed copy doesn't have the log read a
   expect rig.seen == ["a", "b", "c"]
 }
 
-test "an archive isn't counted beside the files that were joined to make it" {
+test "an archive isn't counted beside the files that it was joined from, whichever read fails" {
   var rig = Rig.new()
   io.save("logs/access.log-{each(1, 9)}.gz", gzipped("a\n") + gzipped("b\n") + gzipped("c\n"))
   io.save("logs/access.log-2.gz", gzipped("b\n"))
   io.save(rotated_log, "c\n")
+  rig.read_with_failure(each(0..=max_calls))
   rig.read()
   expect rig.seen.sorted() == ["a", "b", "c"]
+}
+
+test "a file that stays unreadable holds up the compressed logs for only a second" {
+  var rig = Rig.new()
+  private: Path = "logs/access.log.1{each("", ".gz")}"
+  io.save(private, "")
+  file_details.chmod(private, 0)
+  io.save(compressed_log, gzipped("older\n"))
+  for _ in 0..5 {
+    _ = tasks.sleep(250ms)
+    _ = rig.follower.read(edit rig.cursors, line => rig.seen.push(line.utf8_lossy()), _ => {})
+  }
+
+  expect rig.seen == ["older"]
 }
 
 // Enough for several reads.
