@@ -1,7 +1,7 @@
 # Notes
 
 ## Open questions about the spec
-None.
+- Does rule 5 have to hold when a joined gzip file is taken apart? Today a later part is counted again if it first turns up as a file of its own after the joined file was read. So are the later logs of an archive that's unpacked into one plain log. Knowing every part for good would take memory without limit, against rule 12.
 
 ## Rules that must always hold
 1. Once changes settle, every redirect leads straight to a page that exists. There are no chains and no loops.
@@ -37,7 +37,7 @@ None.
 - The pages in a folder that can't be read are taken to be unchanged, with a warning. While the site's own folder is missing, it has no pages.
 - Changes that another machine makes on a network disk aren't reported by Linux, so they're only noticed at the next start.
 - The first run counts all that's in the log, and in the rotated and compressed logs beside it. While the log itself can't be read, the others wait too. A rotated or compressed log that can't be read holds up the compressed ones for a second at most.
-- A rotated or compressed log that has the same first line as another log is a copy of it, and only counts where it goes further. So is a part of a joined gzip file, if it begins as another log does. But a later part that turns up as a file of its own only after the joined file was read is counted again.
+- A rotated or compressed log that has the same first line as another log is a copy of it, and only counts where it goes further. So is a part of a joined gzip file, if it begins as another log does.
 - Rotated logs are looked at when the log is rotated, at a stop, and otherwise less often the more files their folder has. A line that's added to one is counted within a minute, and within a second if there are only a few thousand.
 - Compressed logs are read eight at a time, the smallest first. One that changes is read again from its start, after a pause of 1 to 30 seconds that grows with its size, and only its new lines count. A stop doesn't wait for them, and the next start goes on. It skips a sound one that was read to its end, if its first line, size and time are the same.
 - A compressed log is no longer being written once it hasn't changed for 10 seconds. If it's damaged, it gets one warning then, and another at each start. Nothing after the damage is read. Damage that only the checksum shows is found at the end of its part, whose lines have counted by then, garbled or not.
