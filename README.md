@@ -131,47 +131,52 @@ Redirecting a folder of 100,000 pages takes about half a second.
 
 ## What's proved
 
-The proofs start from the watcher's last look at the site, the kernel's events as it has read them, and the failures that it has counted. They end at the call that saves a file.
+The site *settles* when it has been quiet for `--settle`, and the watcher then looks at it and records what moved. These rules hold for the site as it was at that look, given the kernel's events that were read and the failures that were counted. They end at the call that saves a file. *The gap* is `--gap`, or somewhat longer on a busy site.
+
+A *page* is a regular file. One with a hidden or backup name in its path, such as `/.well-known/security.txt` or `/news.old/a.html`, doesn't count, so a redirect can hide it.
 
 **The table**
 - Every redirect leads to a page, and never to another redirect. So there are no chains or loops.
 - No redirect starts at an address that has a page, or at or below a symbolic link.
-- The table has each recorded move that a reader has run into, unless a page, a link or a decision has taken its address, or `/news` has had a file of its own since `/news/index.html` moved.
-- It has each editor's redirect whose page exists, unless a page or a link has taken its address, and each failed address that such a redirect covers. It has nothing else.
+- The table has each recorded move whose old address has failed, unless a page, a link or a decision has taken that address. `/news` goes with `/news/index.html`, unless it has since had a file of its own.
+- It has each editor's redirect whose page exists, and each failed address that one covers, unless a page or a link has taken the address. It has nothing else.
 
 **Moves and deletions** (src/proven_moves.stet has the exact terms)
 - An old address is recorded as moved only to its page's very file, to where the kernel's renames lead, or to a new file that has taken the page's place within the gap. If events were missed, it's enough that the new file was made within the gap.
-- Another file never stands for a page whose own file has stayed put or turned up at a new address, with three exceptions. An old address that another page has since been renamed through may follow that page. One that becomes a folder with an index page follows that page. And if a page was lost within the gap, and another stood in for it, its old addresses may go to a file that turns up where it was lost.
-- A rename is recorded only from both of the kernel's halves, and renames are followed in the order that they happened.
+- While a page's own file is where it was, or has turned up at a new address, its old addresses lead to no other file. There are three exceptions:
+  - If another page is renamed to an old address and away again, the address may follow that page.
+  - If an old address becomes a folder with an index page, it follows that page.
+  - If a page went missing and its readers were sent to a replacement, they may go back to a file that turns up in its place within the gap.
+- A rename is recorded only if the kernel reported both its old name and its new one. Renames are followed in the order that they happened.
 - An address is recorded as deleted only if its page's file is neither where it was nor newly anywhere else. A hard link that was there all along doesn't count.
 - A page that wasn't renamed, and has a file at its address again within the gap, isn't recorded as deleted.
-- An address that has had a settled page is never forgotten: it's always recorded as exactly one of a page, a move and a deletion.
+- An address that had a page when the site settled is never forgotten: it's always recorded as exactly one of a page, a move and a deletion.
 
 **Decisions**
-- At a settling, a decision ends only if a page is at its address or was renamed by way of it, and it always ends if one is there. None begins by itself, and a dismissal stays a dismissal.
+- A new page at an address always cancels its decision. No other change to the site can, except a page that's renamed to the address and away again. No change to the site makes a decision, or turns a dismissal into a redirect.
 - An editor's redirect changes its page, or counts it as gone, only on the proof that a move or a deletion needs.
-- A `redirect`, a `dismiss` or an `undo` is refused for just the reasons about addresses that are given above, and is otherwise carried out in full. A refusal changes nothing, and no command changes a proven move or the decision on an address that it doesn't name or print.
+- A plain `redirect`, a `dismiss` or an `undo` is refused for just the reasons about addresses that are given above, and is otherwise carried out in full. A refusal changes nothing, and no command changes a proven move or the decision on an address that it doesn't name or print.
 - `redirect --folder` puts no decision on an address that has a page, is below a link, is redirected to a page or is dismissed. Which addresses it finds, and their new pages, are only tested.
 - The watcher answers that a command is done only after it has saved the site, and the table is up to date with that. It's only tested that it saves the site that has the command's decisions.
 
 **redirects.txt and the state files**
 - The text that's saved splits into exactly the table's rows, given that no address has a space or a newline in it.
-- Whenever the table, the site or the counts differ from what was last saved, that file is marked to be saved again, and only a save that succeeds clears the mark. A marked table is published in the loop's next round, unless it's resting from the last try.
+- A change to the table, the site or the counts is never taken as saved until a save of it has succeeded. The watcher keeps trying to write a table that's out of date, with a pause between tries. How soon it tries is only tested, and so is saving how far each log has been read.
 
 **Strays**
 - Each failure that's counted adds exactly one hit, to its address or to the forgotten total, and forgetting an address loses none.
-- Counting a request or applying the limits never forgets an address that has had a settled page or that a decision covers, or changes its count, except by its own requests.
-- From the first settling on, the strays are within the limits on their length and number. That leaves out the addresses that are spared because a change at them has yet to settle.
-- A cut forgets no stray while keeping one that the report would list later.
+- Counting a request or applying the limits never forgets an address that has had a page at a settling, or that a decision covers. Only its own requests change its count.
+- Once the watcher has looked at the site, the strays stay within the limits on their length and number. An address doesn't count toward those while a change at it has yet to settle.
+- When there are too many strays, the ones that are forgotten are those that the report would list last.
 
 **The report**
 - Each failed address that's kept is in the table, in the ranking or dismissed, and is only one of those.
 - The ranking has each of its addresses once, with its count. The most hit come first, and ties are in order of address.
 
 **The logs**
-- The code that reads them, compressed or not, writes no file.
+- The code that reads them, compressed or not, writes no file. Nothing is proved about which lines it reads, so a request can be missed or counted twice. REVIEWS.md has cases of both.
 
-The build also refuses any use of the spelling guesses outside the report, and any way to a decision but an editor's command. A saved site is checked at run time, as it's loaded: one with a chain, a loop or a move that hides a page is refused as damaged.
+The build also keeps the spelling guesses inside the report, and lets only the code that carries out commands make a decision. That it's only given editors' own commands isn't proved. A saved site is checked at run time, as it's loaded: one with a chain, a loop or a move that hides a page is refused as damaged.
 
 ## What's only tested
 
