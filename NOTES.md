@@ -49,6 +49,7 @@
 - A decision on `/a/index.html` covers `/a` even if that has a proven move of its own, but not once `/a` has been a file since the decision. The addresses that it covers enter the table at their first failed request, and `undo` takes only the address that was decided. A decision on `/a/` or `/a` covers nothing else.
 - A page that's renamed by way of a decided address cancels the decision, even if it has moved on before the site settles. A file that only comes and goes doesn't.
 - A symbolic link that comes at or above a decided address doesn't cancel the decision. A redirect is left out of the table meanwhile, and can still be undone.
+- A NEW that begins with two slashes is a path, as it is in a request. So `//shop.example.org/` means this site's folder of that name.
 - A dismissed address leads to no page, so it's refused as a NEW.
 - `redirect --folder` goes by the page that an address leads to now, so an editor's redirect is judged by its own page and not by the move that it outranks. The path below NEW has to have a page itself, and an old address won't do.
 - In `sent to NEW, and gone since`, NEW is where the page was last. A typo of an old address suggests the page that an editor has sent that address to.

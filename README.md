@@ -117,7 +117,8 @@ Failed addresses: 2 redirected, 1 dismissed, 0 remaining
 | `undo ADDRESS...` | Removes decisions. Each address has its hits and any proven move again |
 | `decisions` | Lists them, as `OLD NEW`, `OLD dismissed` or `OLD gone` |
 
-- An address is a path or a URL, and is read as a request's is. Anything else exits with 2.
+- Redirects stay on this site, whose host the program doesn't know. So NEW has to be a path, with `--folder` too, and a URL there exits with 2.
+- Every other address is a path or a URL, and anything else exits with 2. An address is read as a request's is, so its host and query are ignored: `/view.php?id=5` means all of `/view.php`.
 - An address has one decision at most. A later one replaces it, and either kind outranks a proven move. A new page at the address cancels it for good.
 - An editor's redirect is in the table at once, and follows its page as a proven move does. While the page is gone, the report has the address as `deleted`, with `sent to NEW, and gone since`.
 - A decision on `/a/index.html` also covers `/a/` and `/a`, unless they have their own.

@@ -20,7 +20,7 @@ import ./watcher
 type Command =
   | watch(Watch)  // follow the site and its log, and keep redirects.txt up to date
   | report(Report)  // rank the failures that no redirect mends
-  | redirect(old_address: Link, new_address: Link, Redirect)  // send an address's readers to a page
+  | redirect(old_address: Link, new_path: Local, Redirect)  // send an address's readers to a page
   | dismiss(addresses: Links, Editing)  // keep addresses out of the table and the report
   | undo(addresses: Links, Editing)  // remove the decisions on addresses
   | decisions(Editing)  // list the redirects and dismissals that editors have made
@@ -50,6 +50,9 @@ data Editing {
 // An address as an editor gives it.
 type Link = Text where read_address(it) is not none, "has to be a path, such as /news/, or a URL"
 type Links = List<Link> where it.size > 0
+
+// Where readers are to be sent. The site's host isn't known, so a URL may be another site's.
+type Local = Text where it.starts_with("/"), "has to be a path on this site, such as /news/"
 
 type Settle = Duration where it > 0s, "has to be above 0"
 
@@ -106,8 +109,8 @@ fn read_address(text: Str) -> Address? { addresses.of_request(system.raw_name_by
 
 fn address_of(link: Link) -> Address { read_address(link) else panic("a link has an address") }
 
-fn redirect(old_link: Link, new_link: Link, arguments: Redirect) -> u8 {
-  (from, to) = (address_of(old_link), address_of(new_link))
+fn redirect(old_link: Link, new_path: Local, arguments: Redirect) -> u8 {
+  (from, to) = (address_of(old_link), address_of(new_path))
   order: Order = if arguments.folder { :redirect_folder(from, to) } else { :redirect(from, to) }
   submit(arguments.state.path(), order)
 }

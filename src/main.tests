@@ -771,6 +771,28 @@ test "a refusal gives its reason, and changes nothing" {
   })
 }
 
+test "readers can only be sent to a path, though any other address may be a URL" {
+  with_pages("index.html archive/a.html news/a.html", _ => {
+    on_machine(() => io.remove("site/news/a.html"))
+    for command in [
+      "redirect /shop.html https://shop.example.org/",
+      "redirect /shop.html http://shop.example.org",
+      "redirect --folder /news https://other.example/archive",
+    ] {
+      result = as_editor(command)
+      expect result.exit_code == 2 and result.stderr.contains("a path on this site")
+    }
+
+    expect printed_by("decisions") == ""
+    expect printed_by("redirect https://example.com/x?from=mail /archive/a.html")
+      == "/x /archive/a.html\n"
+    expect printed_by("redirect --folder https://example.com/news /archive")
+      == "/news/a.html /archive/a.html\n"
+    expect printed_by("dismiss https://example.com/y") == "/y dismissed\n"
+    expect printed_by("undo https://example.com/y") == ""
+  })
+}
+
 test "decisions can be listed with no watcher, even before the first" {
   with_site(() => {
     expect as_editor("decisions") == refusal(0, "no watcher has used state yet")
