@@ -623,6 +623,38 @@ test "whatever fails, each request in a log that's compressed is counted once" {
   })
 }
 
+fn replace_log(contents: Str) {
+  write_file("logs/.t", contents)
+  on_machine(() => io.rename("logs/.t", "logs/access.log"))
+}
+
+test "a log that's replaced by a longer copy of itself counts only its new lines" {
+  with_site(() => {
+    write_file("logs/access.log", failures("a", "/x", 10))
+    process = start_watcher()
+    for hits in 11..=13 {
+      replace_log(failures("a", "/x", hits))
+      expect settled_report() == "{hits} unknown /x"
+    }
+
+    stop(process)
+    _ = start_watcher()
+    expect settled_report() == "13 unknown /x"
+  })
+}
+
+test "nor is a log counted again when its last line is dropped" {
+  with_site(() => {
+    served = failures("b", "/health", 1).replace(" 404 ", " 200 ")
+    write_file("logs/access.log", failures("a", "/x", 10) + served)
+    _ = start_watcher()
+    replace_log(failures("a", "/x", 10))
+    expect settled_report() == "10 unknown /x"
+    miss("/x")
+    expect settled_report() == "11 unknown /x"
+  })
+}
+
 // Begins with fresh state, and a watcher that's running on a site with these pages.
 fn with_pages(pages: Str, scene: fn(HostProcess)) {
   scenarios.run(main, autostart: false, files: [("logs/access.log", "".bytes)], () => {
