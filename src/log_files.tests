@@ -383,8 +383,50 @@ fn compress(number: Int, is_finished: Bool) {
   if is_finished { io.remove(plain) }
 }
 
+// The ways that tools put a copy of the log in its place.
+type Copying = renamed_over | with_a_new_line | after_a_stale_one | beside_a_backup | slowly
+
+fn Rig.replace_with_copy(edit self, copying: Copying, number: Int) {
+  contents = io.read(log)
+  match copying {
+    :renamed_over => io.save(log, contents)
+    :with_a_new_line => {
+      io.save(log, concat([contents, "synced-{number}\n"]))
+      @written.push("synced-{number}")
+    }
+    :after_a_stale_one => {
+      @read()
+      io.save(log, contents[..contents.size / 2])
+      @read()
+      io.save(log, contents)
+    }
+    :beside_a_backup => {
+      io.rename(log, "logs/access.log.bak")
+      io.save(log, contents)
+    }
+    :slowly => {
+      @read()
+      io.remove(log)
+      @reopen()
+      for piece in contents.chunks(contents.size / 3 + 1) {
+        @output.add(piece)
+        @read()
+      }
+    }
+  }
+
+  if copying is :after_a_stale_one { @read() }
+  @reopen()
+}
+
+// A log that stays beside its successor under a rotated log's name was rotated, and not replaced.
+fn is_log_linked() -> Bool {
+  io.list("logs").count(entry => entry.stat.inode == io.stat(log)?.inode) > 1
+}
+
 type Step =
   | write
+  | replace_with_copy(Copying)
   | read
   | read_at_once
   | fail_call(Call)
@@ -399,12 +441,15 @@ type Step =
   | compress_and_empty
   | archive_and_empty
 
-test "each line is read once, however the log is rotated" (steps: List<Step>) {
+test "each line is read once, however the log is rotated or synced" (steps: List<Step>) {
   var rig = Rig.new(), is_open_by_name = true, generation = 0
   for number, step in steps {
     next_name: Path = "logs/access.log.{generation}"
     match step {
       :write => rig.write("line-{number}")
+      :replace_with_copy(copying) => if is_open_by_name and not is_log_linked() {
+        rig.replace_with_copy(copying, number)
+      }
       :read => rig.read()
       :read_at_once => rig.read_at_once()
       :fail_call(call) => rig.read_with_failure(call)
