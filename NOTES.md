@@ -1,14 +1,14 @@
 # Notes
 
 ## Open questions about the spec
-- Does rule 5 have to hold when a joined gzip file is taken apart? Today a later part is counted again if it first turns up as a file of its own after the joined file was read. So are the later logs of an archive that's unpacked into one plain log. Knowing every part for good would take memory without limit, against rule 12.
+None.
 
 ## Rules that must always hold
 1. Once changes settle, every redirect leads straight to a page that exists. There are no chains and no loops.
 2. A new page at an address cancels that address's redirect, and any decision on it, for good. So a redirect never hides a page.
 3. A redirect comes only from a proven move or an editor's command. A guess never becomes one by itself.
 4. Saving a page, however the editor does it, doesn't break the redirects that lead to it.
-5. Each failed request is counted once, for its address or in the forgotten total, through log rotations, compression, restarts and crashes.
+5. Each failed request is counted once, for its address or in the forgotten total, through log rotations, compression, restarts and crashes, and however often its log is replaced by a copy of itself. That's only so while its log is kept whole.
 6. The failures that readers hit most come first in the report.
 7. No flood of made-up addresses costs a redirect, or changes the count of an address that has had a page or that a decision covers.
 8. The strays that are kept never go over the limits in README.md.
@@ -33,11 +33,12 @@
 - A file that comes and goes at an old address before the site settles doesn't cancel that redirect, unless it goes by being renamed to a new page. Then the address follows that page.
 - A symbolic link is never a redirect's target. While one is at or above an old address, that redirect is left out. `--site` itself may be a link, and may be repointed.
 - What changes while the watcher looks at the site is looked at again, for up to a second. If the site is still changing then, a page that's renamed or saved during the last look, and saved again before the next, can be taken for another.
-- On a disk that doesn't record creation times, a file is known by its inode, size and modification time.
+- On a disk that doesn't record creation times, a page's file is known by its inode, size and modification time, and a log by its inode. There, a log that's synced while the watcher is down is counted again if a rotated log gets its inode.
 - The pages in a folder that can't be read are taken to be unchanged, with a warning. While the site's own folder is missing, it has no pages.
 - Changes that another machine makes on a network disk aren't reported by Linux, so they're only noticed at the next start.
 - The first run counts all that's in the log, and in the rotated and compressed logs beside it. While the log itself can't be read, the others wait too. A rotated or compressed log that can't be read holds up the compressed ones for a second at most.
 - A rotated or compressed log that has the same first line as another log is a copy of it, and only counts where it goes further. So is a part of a joined gzip file, if it begins as another log does.
+- A file that takes the log's name is a copy of the last one, as far as they have the same lines. It's a new log if the last one is still there under a rotated log's name, or if they part ways after the first line.
 - Rotated logs are looked at when the log is rotated, at a stop, and otherwise less often the more files their folder has. A line that's added to one is counted within a minute, and within a second if there are only a few thousand.
 - Compressed logs are read eight at a time, the smallest first. One that changes is read again from its start, after a pause of 1 to 30 seconds that grows with its size, and only its new lines count. A stop doesn't wait for them, and the next start goes on. It skips a sound one that was read to its end, if its first line, size and time are the same.
 - A compressed log is no longer being written once it hasn't changed for 10 seconds. If it's damaged, it gets one warning then, and another at each start. Nothing after the damage is read. Damage that only the checksum shows is found at the end of its part, whose lines have counted by then, garbled or not.

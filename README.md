@@ -42,7 +42,8 @@ Failed addresses: 1 redirected, 2 remaining
 **state/redirects.txt** is for your web server. Each line has an old address, a space and the new address, both percent-encoded. The file is replaced whole, and only when it changes. It's only as fresh as the watcher, so keep that running. On its next start it catches up with the moves and the log lines that it missed.
 
 **The logs that are read** are `--log` and the rotated logs beside it, whether they're there at the start or come later. A rotated log has a number or a date after the log's own name, as in `access.log.1` or `access.log-20270109`, and may be compressed with gzip, as in `access.log.2.gz` or `access.log-20270109.gz`. Other names and other kinds of compression are ignored.
-- A request counts once, though its log is renamed, copied or compressed. A last line with no newline is skipped.
+- A request counts once, though its log is renamed, copied, compressed or replaced by a copy of itself, as a tool that syncs logs does. A last line with no newline is skipped.
+- That holds only while each log is kept whole. Logs that are merged, split or rewritten may be miscounted, so keep such files under a name that isn't read. Copying onto the log in place, as `cp` does, is rewriting it: make the copy under another name, and rename it.
 - A compressed log may be several gzip files joined end to end. It's read a little at a time between the other work, and is never unpacked onto the disk.
 - One that's damaged or cut short gets a warning that names it, once it hasn't changed for 10 seconds. The whole lines before the damage count.
 
@@ -184,7 +185,7 @@ The build also keeps the spelling guesses inside the report, and lets only the c
 - That the look and the events match the disk, and that a file's identity is its inode and creation time. The whole program is compared with a model after each edit, and four editors work at once on the real kernel, reusing each name as soon as it's free (test/busy.py). NOTES.md says when the look can still be ahead of the events.
 - Which renames belong to a round, that those which lead to a page are always found, and which is chosen if there are several. So it's only tested that a redirect survives a save that renames the page aside, or one that's made as it moves, and that a page gets its readers back from one that stood in for it.
 - That the gap is `--gap`, when a file was made, when the site settles, and that the table follows within seconds.
-- That each log line is counted once: over generated rotations, compressions and failed reads, and through simulated kills, power cuts and disk faults.
+- That each log line is counted once: over generated rotations, syncs, compressions and failed reads, and through simulated kills, power cuts and disk faults.
 - Unpacking, the warnings of damage, and that a huge compressed log neither fills the memory nor holds up the other work (test/compressed.py).
 - That the limits are 1,000, 100,000 and 50,000, that a cut comes no sooner and goes no deeper than they say, and which addresses are spared for pages that haven't settled.
 - The memory and disk that a flood takes (test/flood.py), and the processor time that old logs take (test/old_logs.py).

@@ -12,6 +12,12 @@ pub data Cursor {
   offset: Size,
   // A sound compressed file that begins with this generation, and has been read to its end.
   unpacked_copy: Stamp? = none,
+  // In nanoseconds, if the disk records it. It tells the file from the next to get its inode.
+  created: Int? = none,
+}
+
+fn Cursor.give_to(edit self, whole: Cursor) {
+  (@inode, @created, @offset) = (whole.inode, whole.created, min(@offset, whole.offset))
 }
 
 pub data Stamp { size: Int, modified: Moment }
@@ -42,9 +48,9 @@ pub fn Cursor.pass_lines(edit self, chunk: [u8], each_line: fn([u8])) -> Bool {
 }
 
 pub type Role =
-  | resumed(rotated_inodes: List<Int>)  // It had the log's name when the watcher started.
-  | watched                             // It has been given the log's name since then, or kept it.
-  | replaced                            // It has lost the log's name, but is still open.
+  | resumed   // It had the log's name when the watcher started.
+  | watched   // It has been given the log's name since then, or kept it.
+  | replaced  // It has lost the log's name, but is still open.
   | rotated
 
 // Returns the position of a file's cursor, and adds one if the file is a new generation. `whole` is
@@ -62,19 +68,47 @@ pub fn choose_cursor(edit cursors: List<Cursor>, whole: Cursor, role: Role) -> I
     :replaced => if own is some(at) { return at }
     // A copy shares the original's cursor, whether or not it's finished.
     :rotated => if (own else furthest(cursors, whole)) is some(at) { return at }
-    // Another file's cursor is taken over only if that file is gone. The log's own may be a rotated
-    // file's too, if the log's name is a link.
-    :resumed(rotated_inodes) => if (own else begins_alike) is some(at)
-        and (own is not none or not rotated_inodes.has(cursors[at].inode)) {
-      // The log may have been moved to another disk, or have lost its end in a power cut.
-      edit cursor = cursors[at]
-      (cursor.inode, cursor.offset) = (whole.inode, min(whole.offset, cursor.offset))
+    // The log may have been synced or moved to another disk, or have lost its end in a power cut.
+    :resumed => if (own else begins_alike) is some(at) {
+      cursors[at].give_to(whole)
       return at
     }
   }
 
   cursors.push(Cursor { ..whole, offset: 0 })
   cursors.size - 1
+}
+
+// The cursor of another file, which the log would take over at a start, having none of its own.
+pub fn left_behind(cursors: [Cursor], log: Cursor) -> Cursor? {
+  alike = cursors.filter(each => each.first_line_hash == log.first_line_hash)
+  if alike.any(each => each.inode == log.inode) { none } else { try alike.last() }
+}
+
+// No file has this inode number.
+const no_inode = 0
+
+// Gives a file's cursor, which is at `at`, to a copy of its first `size` bytes. Returns the one
+// that the original should go on with. `original` and `duplicate` are as `whole` is above.
+pub fn hand_over(
+  edit cursors: List<Cursor>,
+  at: Int,
+  original: Cursor,
+  duplicate: Cursor,
+  size: Size,
+) -> Cursor {
+  edit cursor = cursors[at]
+  rest = Cursor { ..original, offset: max(cursor.offset, size) }
+  if size == original.offset {
+    cursor.give_to(duplicate)
+  } else {
+    // What only the original has may turn up in a compressed log, under a reused inode number.
+    offset = min(cursor.offset, size)
+    (cursor.inode, cursor.offset) = (no_inode, max(cursor.offset, original.offset))
+    cursors.push(Cursor { ..duplicate, offset })
+  }
+
+  rest
 }
 
 // Of the generations that begin as `whole` does, the one that was read furthest.

@@ -4,6 +4,7 @@
 // less often, and only read if they've changed.
 import file_details
 import io
+import unix
 import ./compressed_logs { CompressedLogs }
 import ./generations { Cursor, Role, chunk_bytes }
 
@@ -38,7 +39,21 @@ pub type Follower {
   compressed: CompressedLogs = CompressedLogs.new(),
 }
 
-type Held { file: io.File, last_active: MonotonicTime }
+type Held {
+  file: io.File,
+  last_active: MonotonicTime,
+  has_been_read: Bool = false,  // While it had the log's name, and a whole line.
+  copied: Copied? = none,
+}
+
+// One that lost the log's name before it was read may be a copy, as a rotated file may.
+fn Held.former_role(self) -> Role {
+  if @has_been_read { :replaced } else { :rotated }
+}
+
+// A file whose cursor has gone to a copy of its first `size` bytes. The server may still write to
+// it, so it has this one instead.
+data Copied { size: Size, cursor: Cursor }
 
 pub fn Follower.new(folder: Path, name: Str) -> Follower { Follower { folder, name } }
 
@@ -72,9 +87,8 @@ pub fn Follower.read(
 
   // A copy of the log may soon be compressed, so it's looked for as soon as the log is emptied.
   if @notice_rotation() or not @has_started { @hurry() }
-  rotated = (if @is_resting(now) { [] } else { @list_rotated(now, warn) }) catch e {
-    warn("{e}")
-    []
+  if not @is_resting(now) {
+    @list_rotated(now, warn) catch e { warn("{e}") }
   }
 
   var has_failed = false
@@ -84,21 +98,21 @@ pub fn Follower.read(
     none
   }
 
-  for inode, edit held in @held {
+  for inode in @held.keys() {
     role: Role = if not @has_started {
-      :resumed(rotated.map(entry => entry.stat.inode))
+      :resumed
     } else if inode == current_inode {
       :watched
     } else {
-      :replaced
+      @held[inode].former_role()
     }
 
-    if read_chunk(held.file, role, edit cursors, each_line) catch e {
+    if @read_held(inode, role, edit cursors, each_line) catch e {
       has_failed = true
       warn("{e}")
       false
     } {
-      held.last_active = now
+      @held[inode].last_active = now
     }
   }
 
@@ -153,8 +167,8 @@ fn Follower.notice_rotation(edit self) -> Bool {
   not (stat is some(latest) and latest.is_same_file(former) and latest.size >= former.size)
 }
 
-// Returns all of the plain rotated files, and notes which of either kind are to be read.
-fn Follower.list_rotated(edit self, now: MonotonicTime, warn: fn(LogLine)) -> List<io.Entry> {
+// Notes which of the rotated files, plain or compressed, are to be read.
+fn Follower.list_rotated(edit self, now: MonotonicTime, warn: fn(LogLine)) {
   entries = io.list(@folder)
   (@listed_at, @rest) = (now, rest_per_entry * entries.size)
   files = entries.filter(entry => entry.stat.kind is :file)
@@ -165,8 +179,6 @@ fn Follower.list_rotated(edit self, now: MonotonicTime, warn: fn(LogLine)) -> Li
   for entry in rotated {
     if exhausted.has(entry.stat) { @exhausted.add(entry.stat) } else { @unread.push(entry.name) }
   }
-
-  rotated
 }
 
 fn Follower.read_rotated(edit self, name: Str, edit cursors: List<Cursor>, each_line: fn([u8])) {
@@ -174,7 +186,7 @@ fn Follower.read_rotated(edit self, name: Str, edit cursors: List<Cursor>, each_
 
   // The name may have passed to another file since the listing, and this one may grow as it's read.
   stat = file.stat()
-  if read_chunk(file, :rotated, edit cursors, each_line) {
+  if read_rotated_chunk(file, edit cursors, each_line) {
     @unread.push(name)
   } else {
     @exhausted.add(stat)
@@ -197,8 +209,92 @@ fn Follower.read_compressed(
 fn Follower.hold_current(edit self, now: MonotonicTime) -> Int? {
   file = try open_in(@folder, @name)
   inode = file.stat().inode
-  @held[inode] = Held { file, last_active: now }
+  has_been_read = @held.get(inode) is some(held) and held.has_been_read and held.copied is none
+  @held[inode] = Held { file, last_active: now, has_been_read }
   inode
+}
+
+// Returns whether there was anything new.
+fn Follower.read_held(
+  edit self,
+  inode: Int,
+  role: Role,
+  edit cursors: List<Cursor>,
+  each_line: fn([u8]),
+) -> Bool {
+  whole = whole_cursor(@held[inode].file) else return false
+  if role is :watched and not @held[inode].has_been_read { @take_over(whole, edit cursors) }
+  if role is not :rotated { @held[inode].has_been_read = true }
+
+  edit held = @held[inode]
+  if edit held.copied is some(copied) {
+    return read_chunk(held.file, whole.offset, edit copied.cursor, each_line)
+  }
+
+  // Another file's cursor is taken over at a start only if that file is gone.
+  is_successor = role is :resumed
+    and generations.left_behind(cursors, whole) is some(former)
+    and @was_rotated(former)
+  at = generations.choose_cursor(edit cursors, whole, if is_successor { :watched } else { role })
+  edit cursor = cursors[at]
+  if role is :watched { @skip_late_copying(whole, edit cursor) }
+  read_chunk(@held[inode].file, whole.offset, edit cursor, each_line)
+}
+
+// If the file that has just got the log's name is a copy of one that had it, it goes on from there.
+fn Follower.take_over(edit self, log: Cursor, edit cursors: List<Cursor>) {
+  for inode in @held.keys() {
+    former = @held[inode]
+    if inode == log.inode or former.copied is not none { continue }
+    original = whole_cursor(former.file) else continue
+    if original.first_line_hash != log.first_line_hash { continue }
+    size = copied_size(former.file, @held[log.inode].file, min(original.offset, log.offset))
+      else continue
+    if @was_rotated(original) { continue }
+
+    at = generations.choose_cursor(edit cursors, original, former.former_role())
+    cursor = generations.hand_over(edit cursors, at, original, log, size)
+    @held[inode].copied = Copied { size, cursor }
+    return
+  }
+}
+
+// Whether a cursor's file is here under a rotated log's name. The next log is then a new one,
+// however alike they begin.
+fn Follower.was_rotated(self, cursor: Cursor) -> Bool {
+  entries = io.list(@folder) catch io.Error { reason: :denied, .. } { return false }
+  entry = entries.first_where(each => {
+    each.stat.inode == cursor.inode and is_rotation_of(@name, each.name)
+  }) else return false
+
+  file = open_in(@folder, entry.name) catch io.Error { reason: :denied, .. } { none }
+  cursor.created is none or created_at(file else return true) == cursor.created
+}
+
+// A copy may get the log's name before it's whole, or be followed by a fuller one. This moves its
+// cursor past the lines that have since come from an original, and were counted there.
+fn Follower.skip_late_copying(self, log: Cursor, edit cursor: Cursor) {
+  for _, former in @held {
+    copied = former.copied else continue
+    end = min(copied.cursor.offset, log.offset)
+    if copied.cursor.first_line_hash == log.first_line_hash
+        and copied.size <= cursor.offset < end
+        and copied_size(former.file, @held[log.inode].file, end) is some(size) {
+      cursor.offset = max(cursor.offset, size)
+    }
+  }
+}
+
+// Returns the size of the whole lines that two files begin with, going by the last chunk before
+// `end`. A first line isn't enough if they then differ, since it may be a header.
+fn copied_size(original: io.File, duplicate: io.File, end: Size) -> Size? {
+  start = max(end - chunk_bytes, 0)
+  one = try original.read_exact(start, end - start)
+  other = try duplicate.read_exact(start, end - start)
+  var same = 0
+  while same < one.size and one[same] == other[same] { same += 1 }
+  if same < one.size and one[..same].count(byte => byte == '\n') < 2 { return none }
+  start + (try one[..same].find_last('\n')) + 1
 }
 
 // In the middle of a rotation, any of the names may be missing.
@@ -213,20 +309,33 @@ fn path_in(folder: Path, name: Str) -> Path {
   path.any_links()
 }
 
+fn read_rotated_chunk(file: io.File, edit cursors: List<Cursor>, each_line: fn([u8])) -> Bool {
+  whole = whole_cursor(file) else return false
+  edit cursor = cursors[generations.choose_cursor(edit cursors, whole, :rotated)]
+  read_chunk(file, whole.offset, edit cursor, each_line)
+}
+
 // Returns whether there was anything new.
-fn read_chunk(file: io.File, role: Role, edit cursors: List<Cursor>, each_line: fn([u8])) -> Bool {
-  first_line_hash = hash_first_line(file) else return false
-  size = file.size()
-  whole = Cursor { first_line_hash, inode: file.stat().inode, offset: size }
-  edit cursor = cursors[generations.choose_cursor(edit cursors, whole, role)]
+fn read_chunk(file: io.File, size: Size, edit cursor: Cursor, each_line: fn([u8])) -> Bool {
   if size <= cursor.offset { return false }
 
   chunk = file.read_exact(cursor.offset, min(size - cursor.offset, chunk_bytes)) else return false
   cursor.pass_lines(chunk, each_line)
 }
 
-fn hash_first_line(file: io.File) -> u64? {
+// The cursor that the file would have if all of it had been read, once it has a whole line.
+fn whole_cursor(file: io.File) -> Cursor? {
   var head = List.filled(generations.first_line_bytes, u8(0))
   size = file.read_at(0, edit head)
-  generations.hash_first_line(head[..size])
+  first_line_hash = try generations.hash_first_line(head[..size])
+  stat = file.stat()
+  Cursor { first_line_hash, inode: stat.inode, created: created_at(file), offset: stat.size }
+}
+
+fn created_at(file: io.File) -> Int? {
+  match FileInfo.id_of(file.handle) {
+    :ok(identity) => identity.created
+    :unsupported => none
+    :failed(reason) => fail file.error(reason)
+  }
 }

@@ -13,6 +13,7 @@ type Rig {
   follower: Follower,
   cursors: List<Cursor> = [],
   output: io.File,
+  replaced: List<io.File> = [],
   written: List<Text> = [],
   seen: List<Text> = [],
   warnings: List<Text> = [],
@@ -149,6 +150,76 @@ test "a new generation that begins like the last one is read from its start" {
   rig.write("same same")
   rig.read()
   expect rig.has_seen_each_once()
+}
+
+test "logs with the same header are each read, though the last one is compressed at once" {
+  var rig = Rig.new()
+  rig.write("header a b")
+  rig.read()
+  rig.write("c")
+  io.save(compressed_log, gzipped(io.read(log)))
+  io.remove(log)
+  rig.reopen()
+  rig.write("header")
+  if each(true, false) { rig.read() }
+  rig.write("d")
+  rig.read()
+  expect rig.seen.filter(line => line != "header").sorted() == ["a", "b", "c", "d"]
+}
+
+test "a server that goes on writing to a log that a copy has replaced is still heard" {
+  var rig = Rig.new()
+  rig.write("a b")
+  rig.read()
+  io.save(log, "a\nb\nsynced\n")
+  if each(true, false) { rig.read() }
+  rig.write("late")
+  rig.read()
+  expect rig.seen.sorted() == ["a", "b", "late", "synced"]
+}
+
+test "a log is counted once though it's replaced twice, whichever read fails in between" {
+  var rig = Rig.new()
+  if each(true, false) { rig.write("a b") }
+  rig.read()
+  rig.write("c")
+  rig.replace_with_copy(:with_a_new_line, 1)
+  rig.read_with_failure(each(0..=max_calls))
+  rig.replace_with_copy(:with_a_new_line, 2)
+  rig.read()
+  expect rig.has_seen_each_once()
+}
+
+fn answer_created(nanos: Int) {
+  FileInfo.id_of.answer_next(:ok(unix.FileIdentity { mount: 1, created: nanos }))
+}
+
+test "a log that's synced while the watcher is down isn't taken for rotated by its inode number" {
+  var rig = Rig.new()
+  rig.write("a b")
+  answer_created(1)
+  _ = rig.read_once()
+  inode = io.stat(log)?.inode
+  rig.restart()
+  rig.replace_with_copy(:with_a_new_line, 1)
+  rig.replaced.clear()
+  io.save(rotated_log, each("", "a\n", "a\nb\n"))
+  expect io.stat(rotated_log)?.inode == inode
+  for nanos in [2, 3] { answer_created(nanos) }
+  rig.read()
+  expect rig.has_seen_each_once()
+}
+
+test "syncing a long log that's only partly read repeats no line, and adds no cursor" {
+  var rig = Rig.new()
+  rig.write(List.filled_by(40, number => "{number}{"x".repeat(chunk_bytes / 10)}").join(" "))
+  for number in 0..6 {
+    _ = rig.read_once()
+    rig.replace_with_copy(:with_a_new_line, number)
+  }
+
+  rig.read()
+  expect rig.has_seen_each_once() and rig.cursors.size == 1
 }
 
 test "a log that has moved to another disk, or lost its end, isn't read again" {
@@ -388,6 +459,9 @@ type Copying = renamed_over | with_a_new_line | after_a_stale_one | beside_a_bac
 
 fn Rig.replace_with_copy(edit self, copying: Copying, number: Int) {
   contents = io.read(log)
+
+  // A real disk tells the next file with this inode number by its creation time. The fake has none.
+  @replaced.push(io.open(log))
   match copying {
     :renamed_over => io.save(log, contents)
     :with_a_new_line => {

@@ -14,7 +14,7 @@ test "what's saved is loaded again" {
   site.dismiss("/a")
   site.send("/x", "/c", "/c")
   unpacked_copy = Stamp { size: 4, modified: Moment.from_seconds(5) }
-  cursor = Cursor { first_line_hash: 1, inode: 2, offset: 3, unpacked_copy }
+  cursor = Cursor { first_line_hash: 1, inode: 2, offset: 3, unpacked_copy, created: 6 }
   var reading = Reading { traffic: traffic_of("/a /a /x"), cursors: [cursor] }
   reading.traffic.forget("/x")
   store.save_site(site)
