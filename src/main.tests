@@ -925,6 +925,91 @@ test "whatever fails, a command's decisions last if it succeeds, and never come 
   })
 }
 
+// Begins with story A at a.html and story B at b.html, and a proven move to each in the table.
+fn with_stories(scene: fn(HostProcess)) {
+  with_pages("olda.html oldb.html", process => {
+    shell("mv olda.html a.html; mv oldb.html b.html")
+    miss("/olda.html /oldb.html")
+    expect settled_table() == stories_at("/a.html", "/b.html")
+    wait(each(0s, 2m))
+    scene(process)
+  })
+}
+
+fn stories_at(a: Str, b: Str) -> Text { "/olda.html {a}\n/oldb.html {b}\n" }
+
+// A name that begins with ../ is outside the site.
+fn site_path(name: Str) -> Path {
+  top: Path = if name.starts_with("../") { "logs" } else { "site" }
+  top.inside(name.trim_prefix("../")) else panic("name")
+}
+
+// Runs commands in the site's folder. `write` makes a file as `>` does, and `save` as `sed -i`
+// does.
+fn shell(commands: Str) {
+  for command in commands.split(';') {
+    match command.words().list() {
+      ["mv", source, target] => on_machine(() => io.rename(site_path(source), site_path(target)))
+      ["rm", name] => on_machine(() => io.remove(site_path(name)))
+      ["write", name] => on_machine(() => io.append_lines(site_path(name), "new text\n"))
+      ["save", name] => shell("write sedXYZ; mv sedXYZ {name}")
+      ["sleep", seconds] => wait(1s * (seconds.to_int() else panic("a number")))
+      else => panic("no such command")
+    }
+  }
+}
+
+// The table once the site has settled, which has to be the same after the gap and a restart.
+fn lasting_table(process: HostProcess) -> Text {
+  table = settled_table()
+  wait(2m)
+  shell("write ticker.json")
+  expect settled_table() == table
+  process.signal(:term)
+  expect process.wait_for_exit(a_while) == 0
+  _ = start_watcher()
+  expect settled_table() == table
+  table
+}
+
+test "pages that are saved by way of one working name each keep their own readers" {
+  names = List.filled_by(100, number => "{number.zero_pad(2)}.html")
+  with_pages(names.map(name => "old/{name}").join(" "), process => {
+    move("old", "news")
+    miss(names.map(name => "/old/{name}").join(" "))
+    wait(a_while)
+    for name in names {
+      shell("mv news/{name} news/work; write news/{name}")
+      wait(1030ms)  // So the site is settled in the middle of a save.
+      expect table_now().count("/news/work") <= 1
+      shell("rm news/work")
+    }
+
+    expect lasting_table(process) == names.map(name => "/old/{name} /news/{name}\n").join("")
+  })
+}
+
+test "a saved page's readers don't follow the next page that has its working name" {
+  with_stories(process => {
+    shell("mv a.html work; write a.html; rm work; mv b.html work; mv work c.html")
+    expect lasting_table(process) == stories_at("/a.html", "/c.html")
+  })
+}
+
+test "an old address follows a page that's archived, renamed over another or saved slowly" {
+  (commands, a, b) = each(
+    ("mv a.html a-old.html; write a.html", "/a-old.html", "/b.html"),
+    ("mv b.html a.html", "/a.html", "/a.html"),
+    ("mv a.html a.tmp; sleep 3; write a.html; sleep 3; rm a.tmp", "/a.html", "/b.html"),
+    ("mv a.html c.html; write a.html; write work; sleep 3; mv work c.html", "/c.html", "/b.html"),
+  )
+
+  with_stories(process => {
+    shell(commands)
+    expect lasting_table(process) == stories_at(a, b)
+  })
+}
+
 type Folder = news | archive | old
 type Name = story | index
 data Place { folder: Folder, name: Name }
