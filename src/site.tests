@@ -440,6 +440,72 @@ test "readers get their own story, wherever the site settles among moves and sav
   for story, home in homes { expect desk.site.moved.get("/{story}") == "/{home}" }
 }
 
+// What a script does to one story. Those that need a working name all use the same one.
+type Script =
+  | move
+  | move_through
+  | write_and_rename_over
+  | remove_and_write
+  | set_aside
+  | set_aside_and_leave
+  | edit_aside
+
+type Act = create(Text) | rename(Text, Text) | remove(Text)
+
+fn Script.acts(self, home: Str, spare: Str) -> List<Act> {
+  match self {
+    :move => [:rename(home, spare)]
+    :move_through => [:rename(home, "work"), :rename("work", spare)]
+    :write_and_rename_over => [:remove("work"), :create("work"), :rename("work", home)]
+    :remove_and_write => [:remove(home), :create(home)]
+    :set_aside => [:rename(home, "work"), :create(home), :remove("work")]
+    :set_aside_and_leave => [:rename(home, "work"), :create(home)]
+    :edit_aside => [
+      :rename(home, "work"),
+      :create("new"),
+      :rename("new", "work"),
+      :rename("work", home),
+    ]
+  }
+}
+
+fn Desk.act(edit self, act: Act) {
+  match act {
+    :create(name) => @create(name)
+    :rename(source, target) => @rename(source, target)
+    :remove(name) => if @disk.pages.has("/{name}") { _ = @remove(name) }
+  }
+}
+
+data Job { story: Story, script: Script, settles_after: [Bool; 4], is_last_for_a_while: Bool }
+type Jobs = List<Job> where it.size <= 12
+
+test "whenever the scripts have cleaned up, each story has its own readers" (jobs: Jobs) {
+  var desk = desk_with(Story.all.map(story => story.name)), homes = Map<Story, Name>()
+  for at, story in Story.all {
+    desk.rename(story.name, Name.all[at].name)
+    homes[story] = Name.all[at]
+  }
+
+  var spare = Name.d
+  for number, job in jobs {
+    acts = job.script.acts(homes[job.story].name, spare.name)
+    if job.script is :move | :move_through { swap(edit homes[job.story], edit spare) }
+    is_last = job.is_last_for_a_while or number == jobs.size - 1
+    for step, act in acts {
+      desk.act(act)
+      if job.settles_after[step] { desk.settle() }
+    }
+
+    if is_last {
+      desk.act(:remove("work"))
+      desk.settle()
+      for story, home in homes { expect desk.site.moved.get("/{story}") == "/{home}" }
+      desk.now += 40s
+    }
+  }
+}
+
 fn Desk.decisions(self) -> Text {
   @site.decisions
     .map((address, decision) => match decision.outcome {
