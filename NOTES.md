@@ -7,7 +7,7 @@ None.
 1. Once changes settle, every redirect leads straight to a page that exists. There are no chains and no loops.
 2. A new page at an address cancels that address's redirect, and any decision on it, for good. So a redirect never hides a page.
 3. A redirect comes only from a proven move or an editor's command. A guess never becomes one by itself.
-4. Saving a page, however the editor does it, doesn't break the redirects that lead to it.
+4. Saving or swapping pages, however the editor does it, never sends a page's readers to a different story, nor ends its redirects. README.md gives the limits, where the edits can't show which page is meant.
 5. Each failed request is counted once, for its address or in the forgotten total, through log rotations, compression, restarts and crashes, and however often its log is replaced by a copy of itself. That's only so while its log is kept whole.
 6. The failures that readers hit most come first in the report.
 7. No flood of made-up addresses costs a redirect, or changes the count of an address that has had a page or that a decision covers.
@@ -28,7 +28,8 @@ None.
 - A failed request is a GET or a HEAD that got 404 or 410, whoever sent it. Its query and host are ignored, and its path is normalized. A line that isn't in the Common or Combined format is skipped, with a warning.
 - Every regular file is a page, and its address is its path. `/news/` and `/news` also mean `/news/index.html`, and `/news` follows whichever came last, that page or a file of its own name. Addresses are case-sensitive.
 - A file or folder isn't part of the site if its name begins with `.` or `#`, or ends in `~`, `.bak`, `.old`, `.orig`, `.part`, `.swp` or `.tmp`. Moving a page there deletes it.
-- An old address follows its page, and not a page that takes that page's place. But a file that's renamed over a page counts as a save of it, and so does a replacement whose original is removed within `--gap`. If the original is then written again within `--gap`, it was the one being saved, and gets its readers back.
+- An old address follows its page, and not a page that takes that page's place. But a file that's renamed over a page counts as a save of it, and so does a replacement whose original is removed within `--gap`. If the original is then written again within `--gap`, it was the one being saved, and gets its readers back, unless that new file is renamed over another page.
+- A page's replacement is the next file to have a name that the page was renamed from. If it's a newly written file, another page that's renamed onto the original counts as removing it. If it was a page already, that counts as a save of the original. A name that two pages have both passed through leads from neither to the other.
 - `--gap` is counted from the last change before the settling that missed a page, to the first change before the one that found it back. So a busy site errs toward a save, by about ten times `--settle`. It goes by the system's clock, so setting that by more than `--gap`, either way, ends a gap. If the watcher was down, a page counts as back from when its new file was made.
 - A file that comes and goes at an old address before the site settles doesn't cancel that redirect, unless it goes by being renamed to a new page. Then the address follows that page.
 - A symbolic link is never a redirect's target. While one is at or above an old address, that redirect is left out. `--site` itself may be a link, and may be repointed.

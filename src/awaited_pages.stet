@@ -15,7 +15,10 @@ fn Evidence.returned_pages(self, past: Past, tree: Tree) -> List<Sighting> {
   var returned = List<Sighting>()
   for place in past.awaited {
     page = Sighting { ..place, at: @now }
-    if @is_recent(place) and @locate(page, tree) is not none { returned.push(page) }
+    if not @is_recent(place) or @locate(page, tree) is none { continue }
+    if not @has_made_way_unseen(page, (past.led_to.first() else place).at, tree) {
+      returned.push(page)
+    }
   }
 
   returned
@@ -31,7 +34,8 @@ fn Evidence.empty_places(self, last: Sighting, past: Past, tree: Tree) -> List<S
     if @note_empty_places(place, @now, tree, edit places) { return places }
   }
 
-  if @note_empty_places(last, last.at, tree, edit places) { return places }
+  is_temporary = @events.was_temporary(@start(last))
+  if not is_temporary and @note_empty_places(last, last.at, tree, edit places) { return places }
   for page in reverse past.led_to {
     if @note_empty_places(page, page.at, tree, edit places) { return places }
   }

@@ -2,6 +2,7 @@
 // were renamed to which. A round is the events between one settling of the site and the next.
 import unix
 import ./addresses { Address, is_at_or_below }
+import ./names { Action, Names, Step }
 import ./site { FileId, Tree }
 
 // An address that had a file just after the event with this number. Events are numbered from 1.
@@ -24,6 +25,11 @@ pub type Journal {
   filled: Map<Address, Int> = Map(),
   // The latest event that took one away, to nowhere that's known.
   emptied: Map<Address, Int> = Map(),
+  // The events at which each name began to stand for another page, in order.
+  reuses: Map<Address, List<Int>> = Map(),
+  names: Names = Names.new(),
+  steps: List<Step> = [],  // This round's, which `names` has yet to be told of.
+  last_loss: Int = 0,      // The latest event that said that some were missed.
   event_count: Int = 0,
   round_start: Int = 0,
   // The starts of the earlier rounds whose renames are still kept, by when each was settled.
@@ -80,6 +86,13 @@ spec fn Journal.is_step(self, stop: Stop, next: Stop) -> Bool {
   }
 }
 
+// Whether the name of this stop, or of a folder that it's in, later passed to another page.
+pub spec fn Journal.is_reused_after(self, stop: Stop) -> Bool {
+  any place, events in @reuses {
+    is_at_or_below(stop.address, place) and any event in events { event > stop.event }
+  }
+}
+
 spec fn Journal.has_rename(self, source: Str, rename: Stop) -> Bool {
   @renames.get(source) is some(renames) and renames.has(rename)
 }
@@ -119,17 +132,28 @@ pub fn Journal.record(edit self, change: unix.Change) {
   address = addresses.of_file(change.name)
   @event_count += 1
   stop = Stop { address, event: @event_count }
+  var action: Action? = none
   match change.kind {
-    :created => if not change.is_folder { @created.push(stop) }
+    :created => {
+      if not change.is_folder { @created.push(stop) }
+      action = if change.was_listed { :arrived } else { :created }
+    }
     :moved_away => @leaving[change.move_id] = stop
     :moved_here => if @leaving.swap_remove(change.move_id) is some(source) {
       @renames.get_or_insert(source.address, []).push(stop)
       _ = @emptied.swap_remove(source.address)
       if change.is_folder { @has_moved_folders = true }
+      action = :renamed(source.address)
+    } else if not change.was_listed {
+      action = :arrived
     }
-    :removed | :written | :closed_after_write | :metadata_changed | :unreadable => {}
-    :watch_ended => {}
-    :events_lost => @has_missed_events = true
+    :removed => action = :removed
+    :written | :closed_after_write | :metadata_changed | :unreadable | :watch_ended => {}
+    :events_lost => (@has_missed_events, @last_loss, action) = (true, @event_count, :unknown)
+  }
+
+  if action is some(done) {
+    @steps.push(Step { stop, action: done, is_folder: change.is_folder })
   }
 
   if change.kind is :created | :moved_here { @filled[address] = @event_count }
@@ -143,6 +167,21 @@ pub fn Journal.record_find(edit self, address: Str, file: FileId) {
   @found[file] = Stop { address, event: @event_count }
 }
 
+// Works out which names have passed to another page in this round, which began with the tree
+// `before` and is about to be settled.
+pub fn Journal.close_round(edit self, before: Tree, now: Moment, max_gap: Duration) {
+  var steps = replace(edit @steps, [])
+  for _, stop in @leaving {
+    if stop.event > @round_start { steps.push(Step { stop, action: :removed }) }
+  }
+
+  steps.sort_by_int(step => step.stop.event)
+  recent = @earlier_rounds.filter((settled_at, _) => (now - settled_at).abs() <= max_gap)
+  for stop in @names.replay(steps, before, recent.values().min() else @round_start) {
+    @reuses.get_or_insert(stop.address, []).push(stop.event)
+  }
+}
+
 // Begins a new round. A round can end in the middle of a save, so renames are kept for a while.
 pub fn Journal.end_round(edit self, now: Moment, keep_for: Duration) {
   claim every source, renames in @renames {
@@ -154,6 +193,8 @@ pub fn Journal.end_round(edit self, now: Moment, keep_for: Duration) {
   oldest = @earlier_rounds.values().min() else @event_count
   for _, edit renames in @renames { renames.retain(rename => rename.event > oldest) }
   @renames.retain((_, renames) => not renames.is_empty())
+  for _, edit events in @reuses { events.retain(event => event > oldest) }
+  @reuses.retain((_, events) => not events.is_empty())
   @filled.retain((_, event) => event > oldest)
   @emptied.retain((_, event) => event > oldest)
   @leaving.retain((_, source) => source.event > oldest)
@@ -166,11 +207,17 @@ pub fn Journal.start_of_round(self, settled_at: Moment) -> Int {
   @earlier_rounds.get(settled_at) else @round_start
 }
 
+// Whether it has every event since the start of the round that was settled at this time.
+pub fn Journal.is_whole_since(self, settled_at: Moment) -> Bool {
+  @earlier_rounds.get(settled_at) is some(start) and start >= @last_loss
+}
+
 // Follows a file from `start` through the renames of it and of its folders. Returns each address
 // that it had, ending with one that has a page now, or an empty list if it ended nowhere.
 //
 // An editor may save by renaming a page aside, writing a new file and removing the old one. So when
-// renames lead to nothing, the search goes back, and follows whatever took the file's place.
+// renames lead to nothing, the search goes back, and follows whatever took the file's place. It
+// never goes past the point where a name began to stand for another page.
 pub fn Journal.trail(self, start: Stop, has_page: fn(Str) -> Bool) -> List<Address> {
   claim if result.last() is some(end) {
     result[0] == start.address
@@ -178,7 +225,7 @@ pub fn Journal.trail(self, start: Stop, has_page: fn(Str) -> Bool) -> List<Addre
       and every address in result { @leads_through(start, address, end) }
   }
 
-  claim if not @is_renamed_after(start) {
+  claim if not @is_renamed_after(start) and not @is_reused_after(start) {
     result.size == if has_page(start.address) { 1 } else { 0 }
   }
 
@@ -193,10 +240,12 @@ pub fn Journal.trail(self, start: Stop, has_page: fn(Str) -> Bool) -> List<Addre
     }
 
     invariant @is_renamed_after(start)
+      or @is_reused_after(start)
       or stops == [start]
       or (stops.is_empty() and not has_page(start.address))
 
-    if @next_stop(stop) is some(next) {
+    reuse = @next_reuse(stop)
+    if @next_stop(stop) is some(next) and (reuse is none or reuse is some(at) and next.event < at) {
       // Later renames matter here only if something took the file's place. Without this test, the
       // search would try every combination of the renames of the folders above.
       stop.event = if @is_filled_after(stop.address, next.event) {
@@ -207,7 +256,7 @@ pub fn Journal.trail(self, start: Stop, has_page: fn(Str) -> Bool) -> List<Addre
 
       // If the search has been this way before, it found nothing at this address from here on.
       if tried.add(next) { stops.push(next) } else { _ = stops.pop() }
-    } else if has_page(stop.address) {
+    } else if has_page(stop.address) and reuse is none {
       break
     } else {
       _ = stops.pop()
@@ -236,6 +285,14 @@ pub fn Journal.places_reached(self, before: Tree) -> Set<Address> {
   places
 }
 
+// Whether the file at this stop was only a temporary one, which then saved another page.
+pub fn Journal.was_temporary(self, stop: Stop) -> Bool {
+  claim if result { @is_reused_after(stop) }
+
+  // Only then does a name pass on just as its file leaves.
+  @next_reuse(stop) is some(reuse) and @next_stop(stop)?.event == reuse + 1
+}
+
 // Whether a file here, or a folder above, has lately been removed or moved out of sight.
 pub fn Journal.was_emptied(self, address: Str) -> Bool {
   addresses.with_folders(address).any(place => @emptied.has(place))
@@ -244,6 +301,19 @@ pub fn Journal.was_emptied(self, address: Str) -> Bool {
 fn Journal.is_filled_after(self, address: Str, event: Int) -> Bool {
   addresses.with_folders(address)
     .any(place => @filled.get(place) is some(latest) and latest > event)
+}
+
+// When this name, or that of a folder above, next began to stand for another page.
+fn Journal.next_reuse(self, stop: Stop) -> Int? {
+  claim result is none or @is_reused_after(stop)
+
+  if @reuses.is_empty() { return none }
+  later = addresses.with_folders(stop.address).filter_map(place => {
+    events = try @reuses.get(place)
+    try events.get(events.partition_point(event => event <= stop.event))
+  })
+
+  later.min()
 }
 
 // Where the first later rename of this file, or of a folder that it's in, took it.

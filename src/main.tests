@@ -951,6 +951,8 @@ fn shell(commands: Str) {
     match command.words().list() {
       ["mv", source, target] => on_machine(() => io.rename(site_path(source), site_path(target)))
       ["rm", name] => on_machine(() => io.remove(site_path(name)))
+      ["rm", "-r", name] => on_machine(() => io.remove_tree(site_path(name)))
+      ["mkdir", name] => on_machine(() => io.make_folders(site_path(name)))
       ["write", name] => on_machine(() => io.append_lines(site_path(name), "new text\n"))
       ["save", name] => shell("write sedXYZ; mv sedXYZ {name}")
       ["sleep", seconds] => wait(1s * (seconds.to_int() else panic("a number")))
@@ -996,11 +998,83 @@ test "a saved page's readers don't follow the next page that has its working nam
   })
 }
 
+test "nor do they if the watcher is down for any part of the loop" {
+  steps = ["a.html", "b.html"].flat_map(name => {
+    ["mv {name} work", "write {name}", "sleep 3", "rm work", "sleep {each(0, 3)}"]
+  })
+
+  (down_at, up_after) = (each(1..6), each(0..4))
+  with_pages("olda.html oldb.html", first => {
+    shell("mv olda.html a.html; mv oldb.html b.html")
+    miss("/olda.html /oldb.html")
+    wait(a_while)
+    for number, step in steps {
+      if number == down_at {
+        first.signal(:term)
+        _ = first.wait_for_exit(a_while)
+      }
+
+      if number == down_at + up_after { _ = start_watcher() }
+      shell(step)
+      expect table_now().count("/work") <= 1
+    }
+
+    expect settled_table() == stories_at("/a.html", "/b.html")
+  })
+}
+
+test "a page that's set aside and replaced by a draft isn't taken for the next one to be" {
+  with_pages("olda.html oldb.html draft-a draft-b", _ => {
+    shell("mv olda.html a.html; mv oldb.html b.html; sleep 3")
+    miss("/olda.html /oldb.html")
+    shell("mv a.html work; mv draft-a a.html; sleep {each(0, 3)}; rm work; mv b.html work")
+    expect settled_table() == stories_at("/a.html", "/work")
+  })
+}
+
+test "a saved page that's then deleted isn't sent to the next page that has its working name" {
+  with_stories(process => {
+    shell("mv a.html work")
+    shell(each("write a.html; rm work", "write a.html; sleep 3; rm work", "mv work a.html"))
+    shell("mv b.html work; mv work c.html; rm a.html")
+    expect lasting_table(process) == "/oldb.html /c.html\n"
+  })
+}
+
+test "nor to one that's left there" {
+  with_stories(process => {
+    shell("mv a.html work; write a.html; sleep {each(0, 3)}; rm work; rm a.html; mv b.html work")
+    expect lasting_table(process) == "/oldb.html /work\n"
+  })
+}
+
+test "a working name may be a folder's, or be in a folder that's made anew for each page" {
+  steps = each(
+    "mv X work; mkdir X; write X/page; sleep N; rm -r work",
+    "mkdir work; mv X/page work/page; write X/page; sleep N; rm -r work",
+    "mkdir work; sleep 1; mv X/page work/page; write X/page; sleep N; rm -r work",
+  )
+
+  with_pages("olda/page oldb/page", process => {
+    shell("mv olda a; mv oldb b; sleep 3")
+    miss("/olda/page /oldb/page")
+    for folder in ["a", "b"] {
+      shell(
+        steps.replace("X", folder).replace("N", if folder == "a" { each("0", "4") } else { "4" })
+      )
+      expect table_now().count("/work") <= 1
+    }
+
+    expect lasting_table(process) == "/olda/page /a/page\n/oldb/page /b/page\n"
+  })
+}
+
 test "an old address follows a page that's archived, renamed over another or saved slowly" {
   (commands, a, b) = each(
     ("mv a.html a-old.html; write a.html", "/a-old.html", "/b.html"),
     ("mv b.html a.html", "/a.html", "/a.html"),
     ("mv a.html a.tmp; sleep 3; write a.html; sleep 3; rm a.tmp", "/a.html", "/b.html"),
+    ("mv a.html c.html; write a.html; sleep 70; mv b.html c.html", "/c.html", "/c.html"),
     ("mv a.html c.html; write a.html; write work; sleep 3; mv work c.html", "/c.html", "/b.html"),
   )
 

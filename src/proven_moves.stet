@@ -46,24 +46,37 @@ spec fn Round.survives(self, page: Sighting) -> Bool {
   any address, _ in @tree.pages { @has_same_file(page, address) }
 }
 
-// Whether the page's address has a file, within the gap, and no rename has taken it anywhere.
+// Whether the page's address has a file, within the gap, and no rename has taken it anywhere, nor
+// given its name to another page after it was replaced.
 spec fn Round.is_saved_in_place(self, page: Sighting) -> Bool {
-  @tree.pages.has(page.address) and @is_recent(page) and not @events.is_renamed_after(@start(page))
+  @tree.pages.has(page.address)
+    and @is_recent(page)
+    and not @events.is_renamed_after(@start(page))
+    and not @events.is_reused_after(@start(page))
 }
 
-// Whether the gap ran out while events were being missed, and the page's address has a file that
-// was made within it.
-spec fn Round.was_saved_unseen(self, page: Sighting) -> Bool {
-  @events.has_missed_events
-    and not @is_recent(page)
-    and @tree.pages.get(page.address) is some(file)
+// Whether the place where a page was has a file that was made within the gap.
+spec fn Round.has_new_file(self, page: Sighting) -> Bool {
+  @tree.pages.get(page.address) is some(file)
     and file.stamp.moment() is some(made)
     and made - page.at <= @max_gap
     and page.at - made <= @max_gap
 }
 
+// Whether the gap ran out while events were being missed, and the page's address has a file that
+// was made within it.
+spec fn Round.was_saved_unseen(self, page: Sighting) -> Bool {
+  @events.has_missed_events and not @is_recent(page) and @has_new_file(page)
+}
+
 spec fn Round.is_lost(self, page: Sighting) -> Bool {
-  not @survives(page) and not @is_saved_in_place(page) and not @was_saved_unseen(page)
+  not @survives(page)
+    and (@was_passed_over(page) or not (@is_saved_in_place(page) or @was_saved_unseen(page)))
+}
+
+// Whether the page was already lost before this round, though its address had another file.
+spec fn Round.was_passed_over(self, page: Sighting) -> Bool {
+  @before.tree.pages.get(page.address) is some(file) and file != page.file
 }
 
 // Whether the kernel's renames lead to this address, from where the page was within the gap, or
@@ -81,12 +94,31 @@ spec fn Round.is_now_at(self, page: Sighting, address: Str) -> Bool {
     or (address == page.address and @was_saved_unseen(page) and not @survives(page))
 }
 
+spec fn Site.has_known(self, file: FileId) -> Bool {
+  any _, known in @tree.pages { known == file }
+}
+
+// Whether the page's own file is gone, and another page's is where it would be.
+spec fn Round.has_made_way(self, page: Sighting) -> Bool {
+  not @survives(page)
+    and any address, file in @tree.pages { @is_now_at(page, address) and @before.has_known(file) }
+}
+
+// Whether the page has left its name to another, and `target` has its replacement.
+spec fn Round.falls_back_on(self, page: Sighting, led_to: [Sighting], target: Str) -> Bool {
+  (@events.is_reused_after(@start(page)) and any earlier in led_to { @is_now_at(earlier, target) })
+    or (@has_made_way(page)
+      and ((page.address == target and @has_new_file(page))
+        or any earlier in led_to { earlier.address == target and @has_new_file(earlier) }))
+}
+
 // Whether the page that an address meant is at `target`. If that page is lost, it may have been the
 // original that a save had set aside, so the one that the address meant just before will do.
 spec fn Round.is_followed(self, page: Sighting, past: Past, target: Str) -> Bool {
   @is_now_at(page, target)
     or (@is_lost(page)
       and any earlier in past.led_to { @is_recent(earlier) and @is_now_at(earlier, target) })
+    or @falls_back_on(page, past.led_to.filter(earlier => @is_recent(earlier)), target)
 }
 
 spec fn Round.keeps_to_page(self, source: Str, target: Str) -> Bool {
@@ -112,7 +144,7 @@ spec fn Round.has_returned(self, past: Past, target: Str) -> Bool {
 
 spec fn Round.is_still_waiting(self, past: Past) -> Bool {
   every page: Sighting {
-    if @awaits(past, page) { @is_lost(page) }
+    if @awaits(past, page) { @is_lost(page) or @has_made_way(page) }
   }
 }
 

@@ -1,6 +1,6 @@
 // The site as it was when it last settled: its pages, and what became of each address that used to
 // have one, and what editors have decided.
-part awaited_pages, decisions, proven_moves
+part awaited_pages, decisions, proven_moves, working_names
 
 import bytes { Bytes }
 import ./addresses { Address }
@@ -107,10 +107,12 @@ pub fn Site.settled(
     if @tree.pages.has(source) { round.keeps_to_page(source, target) }
   }
 
+  arrived = arrivals(@tree, tree)
   evidence = Evidence {
     before: self,
     events,
-    arrivals: arrivals(@tree, tree),
+    owners: @owners(arrived, now),
+    arrivals: arrived,
     now,
     max_gap,
     round: proof_only(round),
@@ -208,6 +210,7 @@ type Evidence {
   before: read Site,
   events: read Journal,
   arrivals: Map<FileId, Address>,
+  owners: Map<FileId, Sighting>,  // The pages that those files were before.
   now: Moment,
   max_gap: Duration,
   round: ProofOnly<Round>,
@@ -215,6 +218,7 @@ type Evidence {
   claim identical(@events, @round.events) and @now == @round.now and @max_gap == @round.max_gap
   claim are_arrivals(@arrivals, @round.before.tree, @round.tree)
   claim identical(@before, @round.before)
+  claim every file, _ in @owners { @round.before.has_known(file) }
 
 pub spec fn are_arrivals(arrived: Map<FileId, Address>, before: Tree, after: Tree) -> Bool {
   (every file, address in arrived {
@@ -246,6 +250,17 @@ pub fn arrivals(before: Tree, after: Tree) -> Map<FileId, Address> {
   arrived
 }
 
+fn Site.owners(self, arrived: Map<FileId, Address>, now: Moment) -> Map<FileId, Sighting> {
+  claim every file, _ in result { @has_known(file) }
+
+  var owners = Map<FileId, Sighting>()
+  for address, file in @tree.pages {
+    if arrived.has(file) { owners[file] = @sighting(address, now) }
+  }
+
+  owners
+}
+
 // Finds the address that a page has now. The file's identity comes first, since events can be lost,
 // and can lag behind the disk. The renames find a page that was also saved as a new file.
 fn Evidence.locate(self, last: Sighting, tree: Tree) -> Address? {
@@ -261,17 +276,32 @@ fn Evidence.locate(self, last: Sighting, tree: Tree) -> Address? {
 
   // A file with hard links can arrive at several addresses, and then a rename says which is meant.
   if trail.last() is some(end) and tree.pages.get(end) == last.file { return end }
-  if @arrivals.get(last.file) is some(address) { return address }
-  onward = if @events.found.get(last.file) is some(stop) { @trail_from(stop, tree) } else { [] }
-  if (onward.last() else trail.last()) is some(address) { return address }
+  if (@find_file(last, tree) else trail.last()) is some(address) { return address }
   if @was_replaced_unseen(last, tree) { last.address } else { none }
+}
+
+// Finds a page by its file, which may have been saved again since it was found.
+fn Evidence.find_file(self, page: Sighting, tree: Tree) -> Address? {
+  proved require identical(tree, @round.tree)
+  claim if result is some(address) {
+    tree.pages.has(address) and @round.is_now_at(page, address)
+  } else {
+    not @round.survives(page)
+  }
+
+  if tree.pages.get(page.address) == page.file { return page.address }
+  if @arrivals.get(page.file) is some(address) { return address }
+  try @trail_from(try @events.found.get(page.file), tree).last()
 }
 
 // If no event says when a file came to a page's address, the time that it was made has to do.
 fn Evidence.was_replaced_unseen(self, last: Sighting, tree: Tree) -> Bool {
   if not @events.has_missed_events or @is_recent(last) { return false }
-  file = tree.pages.get(last.address) else return false
-  file.stamp.moment() is some(made) and (made - last.at).abs() <= @max_gap
+  tree.pages.get(last.address) is some(file) and @is_made_near(file, last)
+}
+
+fn Evidence.is_made_near(self, file: FileId, page: Sighting) -> Bool {
+  file.stamp.moment() is some(made) and (made - page.at).abs() <= @max_gap
 }
 
 fn Evidence.is_recent(self, sighting: Sighting) -> Bool {
@@ -279,8 +309,12 @@ fn Evidence.is_recent(self, sighting: Sighting) -> Bool {
   (@now - sighting.at).abs() <= @max_gap
 }
 
+fn Evidence.start(self, page: Sighting) -> Stop {
+  Stop { address: page.address, event: @events.start_of_round(page.at) }
+}
+
 fn Evidence.trail(self, last: Sighting, tree: Tree) -> List<Address> {
-  @trail_from(Stop { address: last.address, event: @events.start_of_round(last.at) }, tree)
+  @trail_from(@start(last), tree)
 }
 
 fn Evidence.trail_from(self, start: Stop, tree: Tree) -> List<Address> {
@@ -303,8 +337,11 @@ fn Evidence.follow(self, last: Sighting, past: Past, tree: Tree) -> Followed {
 
   var led_to = past.led_to.filter(page => @is_recent(page))
   returned = @returned_pages(past, tree)
-  found = @locate(returned.first() else last, tree) else @locate_from_earlier(led_to, tree)
-  if found is some(target) {
+  replacement = if returned.is_empty() { @replacement(last, led_to, tree) } else { none }
+  found = replacement
+    else @locate_again(returned.first() else last, tree)
+    else @locate_from_earlier(led_to, tree)
+  if replacement is none and found is some(target) {
     if target != last.address { led_to.push(last) }
     led_to.extend(returned.reversed())
   }
@@ -313,6 +350,12 @@ fn Evidence.follow(self, last: Sighting, past: Past, tree: Tree) -> Followed {
   is_simply_gone = found is none and past.awaited.is_empty()
   awaited = if is_simply_gone { [] } else { @empty_places(last, past, tree) }
   Followed { page: found, past: Past { led_to, awaited } }
+}
+
+// A page that stayed lost when another came to its address can only come back as its own file.
+fn Evidence.locate_again(self, page: Sighting, tree: Tree) -> Address? {
+  is_passed_over = @before.tree.pages.get(page.address) is some(file) and file != page.file
+  if is_passed_over { @find_file(page, tree) } else { @locate(page, tree) }
 }
 
 fn Evidence.locate_from_earlier(self, led_to: [Sighting], tree: Tree) -> Address? {

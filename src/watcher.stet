@@ -272,6 +272,7 @@ fn Watcher.settle(edit self) {
   quiet_for = @unsettled.map(changes => Clock.monotonic() - changes.last_change) else 0s
   busy_for = @unsettled.map(changes => changes.last_change - changes.first_change) else 0s
   (changed_at, max_gap) = (Clock.now() - quiet_for, @options.max_gap + busy_for)
+  @journal.close_round(@site.tree, changed_at, max_gap)
   settled = @site.settled(tree, @journal, changed_at, max_gap)
   if settled != @site {
     @site = settled

@@ -1,0 +1,40 @@
+// A page that's set aside under a working name, and replaced, is done with that name once another
+// page has it. The journal's trails stop there. This is for what a trail can't show.
+part of site
+
+// The replacement that keeps an address's readers, if the file that they'd follow is another
+// page's.
+fn Evidence.replacement(self, last: Sighting, led_to: [Sighting], tree: Tree) -> Address? {
+  proved require identical(tree, @round.tree)
+  claim if result is some(target) {
+    tree.pages.has(target) and @round.falls_back_on(last, led_to, target)
+  }
+
+  if @events.was_temporary(@start(last)) { return @locate_from_earlier(led_to, tree) }
+  if not @has_made_way_unseen(last, (led_to.first() else last).at, tree) { return none }
+  if @has_new_file(last, tree) { return last.address }
+  (try led_to.last_where(page => @has_new_file(page, tree))).address
+}
+
+// Whether the page seems to be in another page's file, and the events since then don't show how.
+fn Evidence.has_made_way_unseen(self, page: Sighting, since: Moment, tree: Tree) -> Bool {
+  proved require identical(tree, @round.tree)
+  claim if result { @round.has_made_way(page) }
+
+  address = @locate(page, tree) else return false
+  file = tree.pages[address]
+  owner = @owners.get(file) else return false
+  if file == page.file or @events.was_temporary(@start(owner)) { return false }
+  is_whole = if since == @now {
+    not @events.has_missed_events
+  } else {
+    @events.is_whole_since(since)
+  }
+
+  not is_whole or @trail(owner, tree).last() != address
+}
+
+// Whether the place where a page was has a file that was made within the gap, and is no other page.
+fn Evidence.has_new_file(self, page: Sighting, tree: Tree) -> Bool {
+  tree.pages.get(page.address) is some(file) and not @owners.has(file) and @is_made_near(file, page)
+}
