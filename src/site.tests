@@ -507,6 +507,66 @@ test "whenever the scripts have cleaned up, each story has its own readers" (job
   }
 }
 
+// How a script gets each of many pages to its new address.
+type Route =
+  | written
+  | written_in_two_steps
+  | written_and_removed
+  | moved
+  | moved_and_removed
+  | saved
+
+type Ending = all_kept | all_removed | last_kept
+
+// Work that grew with the square of the number of pages would take this test far over its limit.
+test "many pages can go through one name, by any route and whatever becomes of them" {
+  (route, ending, settles_first) = (each(Route.all), each(Ending.all), each(true, false))
+  pages = List.filled_by(3000, number => "{number}")
+  var desk = desk_with(["work"])
+  for page in pages { desk.create("old{page}") }
+  desk.settle()
+  desk.rename("work", "first")
+  for page in pages {
+    match route {
+      :written | :written_and_removed => desk.create("work")
+      :written_in_two_steps => {
+        desk.create("draft{page}")
+        desk.rename("draft{page}", "work")
+      }
+      :moved | :moved_and_removed | :saved => desk.rename("old{page}", "work")
+    }
+
+    if route is :saved {
+      desk.create("old{page}")
+      desk.rename("old{page}", page)
+      _ = desk.remove("work")
+    } else {
+      desk.rename("work", page)
+    }
+
+    if route is :written_and_removed | :moved_and_removed and page != pages.last() {
+      _ = desk.remove(page)
+    }
+  }
+
+  desk.events.record(unix.Change { id: 1, kind: :moved_away, is_folder: true, name: "x".bytes })
+  desk.events.record(unix.Change { id: 1, kind: :moved_here, is_folder: true, name: "y".bytes })
+  expect desk.events.places_reached(desk.site.tree).has_all(Set.of(pages.map(page => "/{page}")))
+  if settles_first { desk.settle() }
+  for page in ["first"] + pages {
+    is_kept = ending is :all_kept or (ending is :last_kept and page == pages.last())
+    if not is_kept { desk.act(:remove(page)) }
+  }
+
+  for _ in 0..2 { desk.settle() }
+  for page in pages {
+    if route is :moved | :saved {
+      expect desk.site.moved.get("/old{page}")
+        == if desk.disk.pages.has("/{page}") { some("/{page}") } else { none }
+    }
+  }
+}
+
 fn Desk.decisions(self) -> Text {
   @site.decisions
     .map((address, decision) => match decision.outcome {
