@@ -29,18 +29,21 @@ fn Evidence.empty_places(self, last: Sighting, past: Past, tree: Tree) -> List<S
   proved require identical(tree, @round.tree)
   claim every place in result { @round.may_await(last, past, place) }
 
-  var places = List<Sighting>()
+  var places = Set<Sighting>()
   for place in past.awaited {
-    if @note_empty_places(place, @now, tree, edit places) { return places }
+    if @note_empty_places(place, @now, tree, edit places) { return places.keys() }
   }
 
   is_temporary = @events.was_temporary(@start(last))
-  if not is_temporary and @note_empty_places(last, last.at, tree, edit places) { return places }
-  for page in reverse past.led_to {
-    if @note_empty_places(page, page.at, tree, edit places) { return places }
+  if not is_temporary and @note_empty_places(last, last.at, tree, edit places) {
+    return places.keys()
   }
 
-  places
+  for page in reverse past.led_to {
+    if @note_empty_places(page, page.at, tree, edit places) { return places.keys() }
+  }
+
+  places.keys()
 }
 
 // Follows a recent page from the start of a round, and adds each empty place that its trail ends at
@@ -50,7 +53,7 @@ fn Evidence.note_empty_places(
   page: Sighting,
   round: Moment,
   tree: Tree,
-  edit places: List<Sighting>,
+  edit places: Set<Sighting>,
 ) -> Bool {
   proved require identical(tree, @round.tree)
   claim every place in places {
@@ -61,19 +64,13 @@ fn Evidence.note_empty_places(
   found = @locate(Sighting { ..page, at: round }, tree)
   if found is some(address) and tree.pages.get(address) == page.file { return true }
 
-  start = Stop { address: page.address, event: @events.start_of_round(round) }
-  var tried = Set<Address>()
-  loop {
+  var dead_ends = DeadEnds.new()
+  start = @start(Sighting { ..page, at: round })
+  for address in @events.search(start, edit dead_ends, stop => tree.pages.has(stop)).misses {
     // The search also tries each old name of each folder above, where the page may never have been.
-    trail = @events.trail(start, stop => {
-      was_lost_here = stop == page.address or @events.was_emptied(stop)
-      tree.pages.has(stop) or (was_lost_here and not tried.has(stop))
-    })
-
-    end = trail.last() else break
-    if tree.pages.has(end) { break }
-    tried.add(end)
-    places.push_unique(Sighting { ..page, address: end })
+    if address == page.address or @events.was_emptied(address) {
+      places.add(Sighting { ..page, address })
+    }
   }
 
   found is not none

@@ -212,24 +212,46 @@ pub fn Journal.is_whole_since(self, settled_at: Moment) -> Bool {
   @earlier_rounds.get(settled_at) is some(start) and start >= @last_loss
 }
 
-// Follows a file from `start` through the renames of it and of its folders. Returns each address
-// that it had, ending with one that has a page now, or an empty list if it ended nowhere.
+// Each address that a file had, ending with one that has a page now, or an empty list if it ended
+// nowhere. `misses` are the places that the search would have preferred, had they had pages.
+pub data Search { trail: List<Address>, misses: List<Address> }
+
+// The stops from which a search found no page, and the event that it went on from instead. Searches
+// for the same pages can share these, or each file that had one name would try all the later ones.
+pub type DeadEnds { resumes: Map<Stop, Int> = Map() }
+
+pub fn DeadEnds.new() -> DeadEnds { DeadEnds {} }
+
+pub fn Journal.trail(self, start: Stop, has_page: fn(Str) -> Bool) -> List<Address> {
+  var dead_ends = DeadEnds.new()
+  @search(start, edit dead_ends, has_page).trail
+}
+
+// Follows a file from `start` through the renames of it and of its folders.
 //
 // An editor may save by renaming a page aside, writing a new file and removing the old one. So when
 // renames lead to nothing, the search goes back, and follows whatever took the file's place. It
 // never goes past the point where a name began to stand for another page.
-pub fn Journal.trail(self, start: Stop, has_page: fn(Str) -> Bool) -> List<Address> {
-  claim if result.last() is some(end) {
-    result[0] == start.address
+pub fn Journal.search(
+  self,
+  start: Stop,
+  edit dead_ends: DeadEnds,
+  has_page: fn(Str) -> Bool,
+) -> Search {
+  claim if result.trail.last() is some(end) {
+    result.trail[0] == start.address
       and has_page(end)
-      and every address in result { @leads_through(start, address, end) }
+      and every address in result.trail { @leads_through(start, address, end) }
   }
 
   claim if not @is_renamed_after(start) and not @is_reused_after(start) {
-    result.size == if has_page(start.address) { 1 } else { 0 }
+    result.trail.size == if has_page(start.address) { 1 } else { 0 }
   }
 
-  var stops: List<Stop> = [start], tried = Set<Stop>()
+  claim every address in result.misses { @leads(start, address) and not has_page(address) }
+
+  // `arrivals` has each stop after the first as it was when the search came to it.
+  var stops: List<Stop> = [start], arrivals = List<Stop>(), misses = List<Address>()
   while edit stops.last() is some(stop) {
     invariant stops.is_empty() or stops[0].address == start.address
     invariant every each in stops { each.event >= start.event }
@@ -244,8 +266,8 @@ pub fn Journal.trail(self, start: Stop, has_page: fn(Str) -> Bool) -> List<Addre
       or stops == [start]
       or (stops.is_empty() and not has_page(start.address))
 
-    reuse = @next_reuse(stop)
-    if @next_stop(stop) is some(next) and (reuse is none or reuse is some(at) and next.event < at) {
+    stop.event = @skip_dead_ends(stop, edit dead_ends)
+    if @onward(stop) is some(next) {
       // Later renames matter here only if something took the file's place. Without this test, the
       // search would try every combination of the renames of the folders above.
       stop.event = if @is_filled_after(stop.address, next.event) {
@@ -254,31 +276,53 @@ pub fn Journal.trail(self, start: Stop, has_page: fn(Str) -> Bool) -> List<Addre
         @event_count
       }
 
-      // If the search has been this way before, it found nothing at this address from here on.
-      if tried.add(next) { stops.push(next) } else { _ = stops.pop() }
-    } else if has_page(stop.address) and reuse is none {
-      break
-    } else {
-      _ = stops.pop()
+      arrivals.push(next)
+      stops.push(next)
+      continue
+    }
+
+    if @next_reuse(stop) is none {
+      if has_page(stop.address) { break }
+      misses.push(stop.address)
+    }
+
+    _ = stops.pop()
+    if arrivals.pop() is some(dead_end) and stops.last() is some(fork) {
+      dead_ends.resumes[dead_end] = fork.event
     }
   }
 
-  stops.map(stop => stop.address)
+  Search { trail: stops.map(stop => stop.address), misses }
+}
+
+// Returns the event that a search goes on from at this stop, and lets the next one jump there.
+fn Journal.skip_dead_ends(self, stop: Stop, edit dead_ends: DeadEnds) -> Int {
+  claim result == stop.event or (stop.event < result <= @event_count and @is_renamed_after(stop))
+
+  if dead_ends.resumes.is_empty() { return stop.event }
+  var event = stop.event, skipped = List<Stop>()
+  while @onward(Stop { ..stop, event }) is some(next)
+      and dead_ends.resumes.get(next) is some(resume)
+      and event < resume <= @event_count {
+    skipped.push(next)
+    event = resume
+  }
+
+  for dead_end in skipped { dead_ends.resumes[dead_end] = event }
+  event
 }
 
 // The addresses at which this round's events may have put a file, given the tree before them.
 pub fn Journal.places_reached(self, before: Tree) -> Set<Address> {
-  var places = copy @touched
+  var places = copy @touched, dead_ends = DeadEnds.new()
 
   // If a folder moves on before it has been listed, no event names its files where they paused.
   if @has_moved_folders {
     for start in @created
         + before.pages.map((address, _) => Stop { address, event: @round_start }) {
       // A search that finds no page tries every stop.
-      _ = @trail(start, stop => {
-        if stop != start.address { places.add(stop) }
-        false
-      })
+      misses = @search(start, edit dead_ends, _ => false).misses
+      places.extend(misses.filter(place => place != start.address))
     }
   }
 
@@ -301,6 +345,14 @@ pub fn Journal.was_emptied(self, address: Str) -> Bool {
 fn Journal.is_filled_after(self, address: Str, event: Int) -> Bool {
   addresses.with_folders(address)
     .any(place => @filled.get(place) is some(latest) and latest > event)
+}
+
+// The next stop, unless the name passes to another page before that.
+fn Journal.onward(self, stop: Stop) -> Stop? {
+  claim if result is some(next) { @is_step(stop, next) }
+
+  next = try @next_stop(stop)
+  if @next_reuse(stop) is some(reuse) and reuse <= next.event { none } else { next }
 }
 
 // When this name, or that of a folder above, next began to stand for another page.

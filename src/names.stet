@@ -135,11 +135,12 @@ fn Names.put(edit self, file: File, stop: Stop, is_over: Bool, edit reuses: List
   if @uses.get(stop.address) is some(former)
       and former.file.page != file.page
       and former.file.page != file.replaces {
+    is_written_since = file.made_at is some(made_at) and made_at > former.file.came_at
     if former.state is :renamed_away {
-      is_new = file.made_at is not none and file.replaces is none
-      if file.made_at is none and former.file.came_at > 0 { next.passer = former.file.page }
+      is_new = is_written_since and file.replaces is none
+      if not is_written_since and former.file.came_at > 0 { next.passer = former.file.page }
       @note_replacement(stop.address, former, is_new)
-    } else if file.made_at is some(made_at) and made_at > former.file.came_at {
+    } else if is_written_since {
       next = File { ..former.file, made_at: none }
     } else if @fates.get(former.file.page) is some(fate) {
       // A page that has moved, and whose old name has gone to another page, may well be saved over.

@@ -4,7 +4,7 @@ part awaited_pages, decisions, proven_moves, working_names
 
 import bytes { Bytes }
 import ./addresses { Address }
-import ./journal { Journal, Stop }
+import ./journal { DeadEnds, Journal, Stop }
 
 // Identifies a file whatever its name. A disk soon gives a removed file's inode number to another
 // file, so the number alone proves nothing.
@@ -130,8 +130,11 @@ pub fn Site.settled(
 
   // A page that passed through an address overrules what was known of it before. But links to an
   // address that had a settled page mean that page, so those come last.
-  var passed = Set<Address>()
-  for start in events.created { passed.extend(next.add_new_page_stops(start, evidence)) }
+  var passed = Set<Address>(), dead_ends = DeadEnds.new()
+  for start in events.created {
+    passed.extend(next.add_new_page_stops(start, edit dead_ends, evidence))
+  }
+
   for address, _ in @tree.pages {
     passed.extend(next.add_page_stops(@sighting(address, now), evidence))
   }
@@ -417,12 +420,17 @@ fn Site.add_page_stops(edit self, last: Sighting, evidence: Evidence) -> List<Ad
 
 // So did a page that was created and then moved. But a new file that ends up in place of a page was
 // only a temporary file of that page's save.
-fn Site.add_new_page_stops(edit self, start: Stop, evidence: Evidence) -> List<Address> {
+fn Site.add_new_page_stops(
+  edit self,
+  start: Stop,
+  edit dead_ends: DeadEnds,
+  evidence: Evidence,
+) -> List<Address> {
   proved require evidence.round.proves(self) and evidence.events.created.has(start)
   claim evidence.round.proves(self)
   claim every address in result { evidence.round.had_passer(address) }
 
-  trail = evidence.trail_from(start, @tree)
+  trail = evidence.events.search(start, edit dead_ends, stop => @tree.pages.has(stop)).trail
   end = trail.last() else return []
   before = evidence.before
   is_save =
