@@ -1048,6 +1048,15 @@ test "nor to one that's left there" {
   })
 }
 
+test "old addresses follow two pages that are swapped, wherever one is set aside" {
+  (aside, pause) = (each("a.tmp", "../a.html", "t.html"), each(3, 0, 50))
+  with_stories(process => {
+    shell("mv a.html {aside}; sleep {pause}; mv b.html a.html; sleep {pause}; mv {aside} b.html")
+    shell(each("sleep 0", "sleep 1; save b.html; save a.html"))
+    expect lasting_table(process) == stories_at("/b.html", "/a.html")
+  })
+}
+
 test "a working name may be a folder's, or be in a folder that's made anew for each page" {
   steps = each(
     "mv X work; mkdir X; write X/page; sleep N; rm -r work",
