@@ -7,6 +7,7 @@ type Desk {
   events: Journal = Journal.new(),
   now: Moment = Moment.epoch(),
   serial: Int = 0,
+  outside: FileId? = none,
 }
 
 fn desk_with(names: [Str]) -> Desk {
@@ -450,10 +451,20 @@ type Script =
   | set_aside
   | set_aside_and_leave
   | edit_aside
+  | swap_through
+  | swap_out_of_sight
+  | exchange
 
-type Act = create(Text) | rename(Text, Text) | remove(Text)
+type Act =
+  | create(Text)
+  | rename(Text, Text)
+  | remove(Text)
+  | take_out(Text)
+  | bring_back(Text)
+  | exchange(Text, Text)
 
-fn Script.acts(self, home: Str, spare: Str) -> List<Act> {
+// `other` is the next story's name.
+fn Script.acts(self, home: Str, spare: Str, other: Str) -> List<Act> {
   match self {
     :move => [:rename(home, spare)]
     :move_through => [:rename(home, "work"), :rename("work", spare)]
@@ -467,6 +478,9 @@ fn Script.acts(self, home: Str, spare: Str) -> List<Act> {
       :rename("new", "work"),
       :rename("work", home),
     ]
+    :swap_through => [:rename(home, "work"), :rename(other, home), :rename("work", other)]
+    :swap_out_of_sight => [:take_out(home), :rename(other, home), :bring_back(other)]
+    :exchange => [:exchange(home, other)]
   }
 }
 
@@ -475,6 +489,26 @@ fn Desk.act(edit self, act: Act) {
     :create(name) => @create(name)
     :rename(source, target) => @rename(source, target)
     :remove(name) => if @disk.pages.has("/{name}") { _ = @remove(name) }
+    :take_out(name) => {
+      @settle()  // Out of sight, a page is only known by the file that it had at a settling.
+      @serial += 1
+      @outside = @disk.pages.swap_remove("/{name}")
+      @report(:moved_away, name)
+    }
+    :bring_back(name) => {
+      @serial += 1
+      @disk.pages["/{name}"] = @outside else panic("the test took a page out")
+      @report(:moved_here, name)
+      @events.record_find("/{name}", @disk.pages["/{name}"])
+    }
+    // The kernel reports this as a rename there and one back.
+    :exchange(one, other) => {
+      file = @disk.pages["/{other}"]
+      @rename(one, other)
+      moved = replace(edit @disk.pages["/{other}"], file)
+      @rename(other, one)
+      @disk.pages["/{other}"] = moved
+    }
   }
 }
 
@@ -490,7 +524,12 @@ test "whenever the scripts have cleaned up, each story has its own readers" (job
 
   var spare = Name.d
   for number, job in jobs {
-    acts = job.script.acts(homes[job.story].name, spare.name)
+    other = Story.all[(Int(job.story) + 1) % 3]
+    acts = job.script.acts(homes[job.story].name, spare.name, homes[other].name)
+    if job.script is :swap_through | :swap_out_of_sight | :exchange {
+      (homes[job.story], homes[other]) = (homes[other], homes[job.story])
+    }
+
     if job.script is :move | :move_through { swap(edit homes[job.story], edit spare) }
     is_last = job.is_last_for_a_while or number == jobs.size - 1
     for step, act in acts {

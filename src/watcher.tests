@@ -142,7 +142,7 @@ data Place { folder: Folder, name: Name }
 fn Place.path(self) -> Path { "site/{@folder.name}/{@name.name}" }
 fn Place.address(self) -> Text { "/{@folder}/{@name}" }
 
-type Edit = save(Story) | move(Story) | swap_folders
+type Edit = save(Story) | save_with_backup(Story) | move(Story) | swap(Story, Story) | swap_folders
 type Pace = keep_editing | read_events | settle | settle_with_a_full_look
 type Turns = List<(Edit, Pace)> where it.size <= 12
 
@@ -157,6 +157,16 @@ fn Editors.spare_place(self) -> Place {
 fn Editors.act(edit self, step: Edit) {
   match step {
     :save(story) => io.save(@places[story].path(), story.name)
+    :save_with_backup(story) => {
+      io.rename(@places[story].path(), "site/page.bak")
+      io.save(@places[story].path(), story.name)
+    }
+    :swap(one, other) => if one != other {
+      io.rename(@places[one].path(), "site/page.tmp")
+      io.rename(@places[other].path(), @places[one].path())
+      io.rename("site/page.tmp", @places[other].path())
+      (@places[one], @places[other]) = (@places[other], @places[one])
+    }
     :move(story) => {
       place = @spare_place()
       io.rename(@places[story].path(), place.path())
