@@ -12,8 +12,9 @@ pub type Journal {
   // Anything at or below these addresses may have changed in this round.
   pub readonly touched: Set<Address> = Set(),
   pub readonly created: List<Stop> = [],
-  // Where files were found in the folders that are new in this round.
+  // Where files were found as they came into sight, in this round or in the middle of a save.
   pub readonly found: Map<FileId, Stop> = Map(),
+  still_sought: Map<FileId, Stop> = Map(),  // Those of them that this round leaves with no page.
   // Some of this round's changes weren't reported, as when the watcher was down.
   pub readonly has_missed_events: Bool = false,
   has_moved_folders: Bool = false,  // In this round.
@@ -23,6 +24,8 @@ pub type Journal {
   leaving: Map<Int, Stop> = Map(),
   // The latest event that put a file or a folder at each address.
   filled: Map<Address, Int> = Map(),
+  // The latest event that renamed one away, wherever it went.
+  left: Map<Address, Int> = Map(),
   // The latest event that took one away, to nowhere that's known.
   emptied: Map<Address, Int> = Map(),
   // The events at which each name began to stand for another page, in order.
@@ -108,6 +111,12 @@ pub fn place_of(change: unix.Change) -> Address {
 // Returns false for a change that can't add, move or remove a page.
 pub fn is_relevant(change: unix.Change) -> Bool { change.kind is not :written }
 
+// Whether a change that's about to be recorded brings a file from where it couldn't be seen.
+pub fn Journal.brings_into_sight(self, change: unix.Change) -> Bool {
+  if change.was_listed { return change.kind is :created }
+  change.kind is :moved_here and not change.is_folder and not @leaving.has(change.move_id)
+}
+
 pub fn Journal.record(edit self, change: unix.Change) {
   // A rename is recorded when the kernel has reported both of its halves, and only then.
   claim every source: Text {
@@ -157,19 +166,21 @@ pub fn Journal.record(edit self, change: unix.Change) {
   }
 
   if change.kind is :created | :moved_here { @filled[address] = @event_count }
+  if change.kind is :moved_away { @left[address] = @event_count }
   if change.kind is :removed | :moved_away { @emptied[address] = @event_count }
   @touched.add(place_of(change))
 }
 
-// A move into a folder that's too new to be watched is reported without its destination. The file's
-// identity shows where it went, but only until the page is saved as another file.
+// A move into a folder that's too new to be watched is reported without its destination, and one
+// from outside the site without its source. The file's identity shows which page it is, but only
+// until that's saved as another file.
 pub fn Journal.record_find(edit self, address: Str, file: FileId) {
   @found[file] = Stop { address, event: @event_count }
 }
 
-// Works out which names have passed to another page in this round, which began with the tree
-// `before` and is about to be settled.
-pub fn Journal.close_round(edit self, before: Tree, now: Moment, max_gap: Duration) {
+// Works out which names have passed to another page in this round, which changed the tree from
+// `before` to `after` and is about to be settled.
+pub fn Journal.close_round(edit self, before: Tree, after: Tree, now: Moment, max_gap: Duration) {
   var steps = replace(edit @steps, [])
   for _, stop in @leaving {
     if stop.event > @round_start { steps.push(Step { stop, action: :removed }) }
@@ -177,9 +188,16 @@ pub fn Journal.close_round(edit self, before: Tree, now: Moment, max_gap: Durati
 
   steps.sort_by_int(step => step.stop.event)
   recent = @earlier_rounds.filter((settled_at, _) => (now - settled_at).abs() <= max_gap)
-  for stop in @names.replay(steps, before, recent.values().min() else @round_start) {
+  horizon = recent.values().min() else @round_start
+  for stop in @names.replay(steps, before, horizon) {
     @reuses.get_or_insert(stop.address, []).push(stop.event)
   }
+
+  var dead_ends = DeadEnds.new()
+  @found.retain((_, stop) => stop.event > horizon)
+  @still_sought = @found.filter((_, stop) => {
+    @search(stop, edit dead_ends, address => after.pages.has(address)).trail.is_empty()
+  })
 }
 
 // Begins a new round. A round can end in the middle of a save, so renames are kept for a while.
@@ -196,9 +214,11 @@ pub fn Journal.end_round(edit self, now: Moment, keep_for: Duration) {
   for _, edit events in @reuses { events.retain(event => event > oldest) }
   @reuses.retain((_, events) => not events.is_empty())
   @filled.retain((_, event) => event > oldest)
+  @left.retain((_, event) => event > oldest)
   @emptied.retain((_, event) => event > oldest)
   @leaving.retain((_, source) => source.event > oldest)
-  (@touched, @created, @found, @round_start) = (Set(), [], Map(), @event_count)
+  (@touched, @created, @round_start) = (Set(), [], @event_count)
+  @found = replace(edit @still_sought, Map())
   (@has_missed_events, @has_moved_folders) = (false, false)
 }
 
@@ -340,6 +360,12 @@ pub fn Journal.was_temporary(self, stop: Stop) -> Bool {
 // Whether a file here, or a folder above, has lately been removed or moved out of sight.
 pub fn Journal.was_emptied(self, address: Str) -> Bool {
   addresses.with_folders(address).any(place => @emptied.has(place))
+}
+
+// Whether the file at this stop, or a folder that it's in, was later renamed, if only out of sight.
+pub fn Journal.has_left(self, stop: Stop) -> Bool {
+  addresses.with_folders(stop.address)
+    .any(place => @left.get(place) is some(latest) and latest > stop.event)
 }
 
 fn Journal.is_filled_after(self, address: Str, event: Int) -> Bool {

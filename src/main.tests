@@ -1057,6 +1057,25 @@ test "old addresses follow two pages that are swapped, wherever one is set aside
   })
 }
 
+test "a swap may take any time and span a restart, and an editor's redirect follows it too" {
+  with_stories(first => {
+    _ = printed_by("redirect /promo /a.html")
+    shell("mv a.html {each("a.tmp", "../a.tmp")}; sleep 3; mv b.html a.html; sleep 3")
+    first.signal(:term)
+    wait(each(a_while, 1h))
+    _ = start_watcher()
+    shell("mv {if read_file("site/a.tmp") is none { "../" } else { "" }}a.tmp b.html")
+    expect settled_table() == stories_at("/b.html", "/a.html") + "/promo /b.html\n"
+  })
+}
+
+test "a backup that's given a page's name after the gap doesn't take the saved page's readers" {
+  with_stories(process => {
+    shell("mv a.html a.bak; write a.html; sleep 70; mv a.bak a-2026.html")
+    expect lasting_table(process) == stories_at("/a.html", "/b.html")
+  })
+}
+
 test "a working name may be a folder's, or be in a folder that's made anew for each page" {
   steps = each(
     "mv X work; mkdir X; write X/page; sleep N; rm -r work",

@@ -19,6 +19,7 @@ spec fn Round.past_of(self, address: Str) -> Past {
   Past {
     led_to: @before.led_to.get(address) else [],
     awaited: @before.awaited.get(address) else [],
+    absent: @before.absent.get(address) else [],
   }
 }
 
@@ -148,9 +149,29 @@ spec fn Round.is_still_waiting(self, past: Past) -> Bool {
   }
 }
 
+// Whether an address with this past meant this page until it went out of sight, and still may.
+spec fn Round.misses(self, past: Past, page: Sighting) -> Bool {
+  any absence in past.absent {
+    absence.page == page and (absence.is_displaced or @is_recent(page))
+  }
+}
+
+// Whether such a page is at `target`, which takes more than a file at the address that it left.
+spec fn Round.has_come_back(self, past: Past, target: Str) -> Bool {
+  any page: Sighting {
+    @misses(past, page)
+      and @is_now_at(page, target)
+      and (@survives(page)
+        or @events.found.has(page.file)
+        or @events.is_renamed_after(@start(page)))
+  }
+}
+
 // Whether an address that meant this page, and has this past, may now lead to `target`.
 spec fn Round.leads_on(self, page: Sighting, past: Past, target: Str) -> Bool {
-  @has_returned(past, target) or (@is_followed(page, past, target) and @is_still_waiting(past))
+  @has_come_back(past, target)
+    or @has_returned(past, target)
+    or (@is_followed(page, past, target) and @is_still_waiting(past))
 }
 
 // Whether `place` is this page again, at an empty address that the renames lead to, from the start
@@ -171,7 +192,15 @@ spec fn Round.may_await(self, page: Sighting, past: Past, place: Sighting) -> Bo
 
 // An address only remembers having led to pages that it did lead to.
 spec fn Round.may_recall(self, page: Sighting, past: Past, earlier: Sighting) -> Bool {
-  earlier == page or @lately_meant(past, earlier) or @awaits(past, earlier)
+  earlier == page
+    or @lately_meant(past, earlier)
+    or @awaits(past, earlier)
+    or @misses(past, earlier)
+}
+
+// And only misses those.
+spec fn Round.may_miss(self, page: Sighting, past: Past, absence: Absence) -> Bool {
+  absence.page == page or past.absent.has(absence)
 }
 
 spec fn Round.proves_moves(self, site: Site) -> Bool {
@@ -203,6 +232,15 @@ spec fn Round.proves_waiting(self, site: Site) -> Bool {
   }
 }
 
+// And `absent`.
+spec fn Round.proves_absences(self, site: Site) -> Bool {
+  every address, absences in site.absent {
+    every absence in absences {
+      @page_meant_by(address) is some(meant) and @may_miss(meant, @past_of(address), absence)
+    }
+  }
+}
+
 spec fn Round.had_passer(self, address: Str) -> Bool {
   any target, _ in @tree.pages { @passed_through(address, target) }
 }
@@ -230,7 +268,8 @@ spec fn Round.keeps_sending(self, page: Sighting, past: Past, after: Decision) -
     :gone(last) => last == page and @is_lost(page)
   })
     and (every earlier in after.past.led_to { @may_recall(page, past, earlier) })
-    and every place in after.past.awaited { @may_await(page, past, place) }
+    and (every place in after.past.awaited { @may_await(page, past, place) })
+    and every absence in after.past.absent { @may_miss(page, past, absence) }
 }
 
 // Only a new page ends a decision, and none begins by itself.

@@ -1,6 +1,6 @@
 // The site as it was when it last settled: its pages, and what became of each address that used to
 // have one, and what editors have decided.
-part awaited_pages, decisions, proven_moves, working_names
+part absent_pages, awaited_pages, decisions, proven_moves, working_names
 
 import bytes { Bytes }
 import ./addresses { Address }
@@ -33,8 +33,12 @@ pub fn Tree.has_page(self, address: Str) -> Bool {
 // Where a page was, and as which file, before the changes that were settled at `at`.
 pub data Sighting { address: Address, file: FileId, at: Moment }
 
-// Where one address has lately led, as `Site.led_to` and `Site.awaited` have it.
-pub data Past { led_to: List<Sighting> = [], awaited: List<Sighting> = [] }
+// Where one address has lately led, as `Site.led_to`, `Site.awaited` and `Site.absent` have it.
+pub data Past {
+  led_to: List<Sighting> = [],
+  awaited: List<Sighting> = [],
+  absent: List<Absence> = [],
+}
 
 pub type Site {
   pub readonly tree: Tree,
@@ -50,6 +54,8 @@ pub type Site {
   awaited: Map<Address, List<Sighting>> = Map(),
   // These name pages in the tree, so they're saved with it.
   pub readonly decisions: Map<Address, Decision> = Map(),
+  // The pages that an old address meant until they went out of sight, oldest first.
+  absent: Map<Address, List<Absence>> = Map(),
 }
   // A move ends at a page and doesn't begin at one, which leaves no room for a chain or a loop.
   claim every source, target in @moved { @tree.pages.has(target) and not @tree.pages.has(source) }
@@ -57,6 +63,7 @@ pub type Site {
   // A new page cancels its address's past for good, so deleting it can't revive an old redirect.
   claim every address, _ in @led_to { not @tree.pages.has(address) }
   claim every address, _ in @awaited { not @tree.pages.has(address) }
+  claim every address, _ in @absent { not @tree.pages.has(address) }
   // An editor's redirect ends at a page too.
   claim every _, decision in @decisions {
     if decision.outcome is :sent(page) { @tree.pages.has(page) }
@@ -97,6 +104,7 @@ pub fn Site.settled(
   claim round.proves_deletions(result)
   claim round.proves_history(result)
   claim round.proves_waiting(result)
+  claim round.proves_absences(result)
 
   // A decision lasts until its address has a new page, and no longer.
   claim round.keeps_decisions(result.decisions)
@@ -164,7 +172,11 @@ fn Site.index_page(self, address: Str, now: Moment) -> Sighting? {
 }
 
 fn Site.past(self, address: Str) -> Past {
-  Past { led_to: @led_to.get(address) else [], awaited: @awaited.get(address) else [] }
+  Past {
+    led_to: @led_to.get(address) else [],
+    awaited: @awaited.get(address) else [],
+    absent: @absent.get(address) else [],
+  }
 }
 
 // The harm of a wrong move is that readers are sent to another story. So however alike a new page
@@ -239,6 +251,7 @@ spec fn Round.proves(self, site: Site) -> Bool {
     and @proves_deletions(site)
     and @proves_history(site)
     and @proves_waiting(site)
+    and @proves_absences(site)
 }
 
 // The files that are at an address where they weren't before.
@@ -275,16 +288,16 @@ fn Evidence.locate(self, last: Sighting, tree: Tree) -> Address? {
   }
 
   if tree.pages.get(last.address) == last.file { return last.address }
-  trail = if @is_recent(last) { @trail(last, tree) } else { [] }
+  trail = @recent_trail(last, tree)
 
   // A file with hard links can arrive at several addresses, and then a rename says which is meant.
   if trail.last() is some(end) and tree.pages.get(end) == last.file { return end }
-  if (@find_file(last, tree) else trail.last()) is some(address) { return address }
+  if (@find_file(last, trail, tree) else trail.last()) is some(address) { return address }
   if @was_replaced_unseen(last, tree) { last.address } else { none }
 }
 
 // Finds a page by its file, which may have been saved again since it was found.
-fn Evidence.find_file(self, page: Sighting, tree: Tree) -> Address? {
+fn Evidence.find_file(self, page: Sighting, trail: [Address], tree: Tree) -> Address? {
   proved require identical(tree, @round.tree)
   claim if result is some(address) {
     tree.pages.has(address) and @round.is_now_at(page, address)
@@ -294,7 +307,11 @@ fn Evidence.find_file(self, page: Sighting, tree: Tree) -> Address? {
 
   if tree.pages.get(page.address) == page.file { return page.address }
   if @arrivals.get(page.file) is some(address) { return address }
-  try @trail_from(try @events.found.get(page.file), tree).last()
+  stop = try @events.found.get(page.file)
+
+  // If the file was renamed there, it may have been found by a look that was meant for another.
+  if trail.last_items(max(trail.size - 1, 0)).has(stop.address) { return none }
+  try @trail_from(stop, tree).last()
 }
 
 // If no event says when a file came to a page's address, the time that it was made has to do.
@@ -320,6 +337,10 @@ fn Evidence.trail(self, last: Sighting, tree: Tree) -> List<Address> {
   @trail_from(@start(last), tree)
 }
 
+fn Evidence.recent_trail(self, last: Sighting, tree: Tree) -> List<Address> {
+  if @is_recent(last) { @trail(last, tree) } else { [] }
+}
+
 fn Evidence.trail_from(self, start: Stop, tree: Tree) -> List<Address> {
   @events.trail(start, stop => tree.pages.has(stop))
 }
@@ -337,7 +358,9 @@ fn Evidence.follow(self, last: Sighting, past: Past, tree: Tree) -> Followed {
 
   claim every page in result.past.led_to { @round.may_recall(last, past, page) }
   claim every place in result.past.awaited { @round.may_await(last, past, place) }
+  claim every absence in result.past.absent { @round.may_miss(last, past, absence) }
 
+  if @follow_absent(past, tree) is some(followed) { return followed }
   var led_to = past.led_to.filter(page => @is_recent(page))
   returned = @returned_pages(past, tree)
   replacement = if returned.is_empty() { @replacement(last, led_to, tree) } else { none }
@@ -352,13 +375,14 @@ fn Evidence.follow(self, last: Sighting, past: Past, tree: Tree) -> Followed {
   // A page that's simply gone is waited for where it was last.
   is_simply_gone = found is none and past.awaited.is_empty()
   awaited = if is_simply_gone { [] } else { @empty_places(last, past, tree) }
-  Followed { page: found, past: Past { led_to, awaited } }
+  absent = if returned.is_empty() { @absences(last, past, found, tree) } else { [] }
+  Followed { page: found, past: Past { led_to, awaited, absent } }
 }
 
 // A page that stayed lost when another came to its address can only come back as its own file.
 fn Evidence.locate_again(self, page: Sighting, tree: Tree) -> Address? {
   is_passed_over = @before.tree.pages.get(page.address) is some(file) and file != page.file
-  if is_passed_over { @find_file(page, tree) } else { @locate(page, tree) }
+  if is_passed_over { @find_file(page, [], tree) } else { @locate(page, tree) }
 }
 
 fn Evidence.locate_from_earlier(self, led_to: [Sighting], tree: Tree) -> Address? {
@@ -389,8 +413,9 @@ fn Site.trace(edit self, address: Str, last: Sighting, evidence: Evidence) {
 
   if @tree.pages.has(address) { return }
   var past = evidence.before.past(address)
-  if not past.led_to.is_empty() and evidence.before.index_page(address, evidence.now) is not none {
-    past.led_to = []
+  has_past = not past.led_to.is_empty() or not past.absent.is_empty()
+  if has_past and evidence.before.index_page(address, evidence.now) is not none {
+    (past.led_to, past.absent) = ([], [])
   }
 
   followed = evidence.follow(last, past, @tree)
@@ -402,6 +427,8 @@ fn Site.trace(edit self, address: Str, last: Sighting, evidence: Evidence) {
     _ = @moved.swap_remove(address)
     @deleted[address] = last
   }
+
+  if not followed.past.absent.is_empty() { @absent[address] = followed.past.absent }
 }
 
 // A page that moved twice before the site settled had an address in between. Returns any such.
@@ -446,5 +473,6 @@ fn Site.add_move(edit self, source: Str, target: Str) {
 
   if @tree.pages.has(source) { return }
   _ = @deleted.swap_remove(source)
+  _ = @absent.swap_remove(source)
   @moved[source] = target
 }

@@ -64,7 +64,7 @@ fn Desk.save(edit self, name: Str, style: SaveStyle) {
 fn Desk.lose_events(edit self) { @events = Journal.new() }
 
 fn Desk.settle(edit self) {
-  @events.close_round(@site.tree, @now, 1m)
+  @events.close_round(@site.tree, @disk, @now, 1m)
   @site = @site.settled(@disk, @events, @now, 1m)
   @events.end_round(@now, 1m)
   @now += 1s

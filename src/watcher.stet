@@ -210,8 +210,9 @@ fn Watcher.record(edit self, reported: [unix.Change]) {
   if changes.is_empty() { return }
   read_at = Clock.now()
   for change in changes {
+    is_newly_seen = @journal.brings_into_sight(change)
     @journal.record(change)
-    if change.was_listed and change.kind is :created { @identify(addresses.of_file(change.name)) }
+    if is_newly_seen { @identify(addresses.of_file(change.name)) }
     for address in @gaps.record(change, read_at) { @check_for_gap(address) }
   }
 
@@ -272,7 +273,7 @@ fn Watcher.settle(edit self) {
   quiet_for = @unsettled.map(changes => Clock.monotonic() - changes.last_change) else 0s
   busy_for = @unsettled.map(changes => changes.last_change - changes.first_change) else 0s
   (changed_at, max_gap) = (Clock.now() - quiet_for, @options.max_gap + busy_for)
-  @journal.close_round(@site.tree, changed_at, max_gap)
+  @journal.close_round(@site.tree, tree, changed_at, max_gap)
   settled = @site.settled(tree, @journal, changed_at, max_gap)
   if settled != @site {
     @site = settled

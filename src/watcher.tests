@@ -355,7 +355,7 @@ test "a decision isn't confirmed while the table can't show it" {
 test "an order isn't judged by a site that can't be looked at" {
   var watcher = after_a_move()
   io.save("site/new", "story")
-  FileInfo.id_of.answer_next(:failed(:other))
+  for _ in 0..2 { FileInfo.id_of.answer_next(:failed(:other)) }  // At its arrival, and at the look.
   expect watcher.answer_to(:dismiss(["/new"])) == :failed("the watcher can't look at the site")
 }
 

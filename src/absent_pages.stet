@@ -1,0 +1,59 @@
+// A page that's moved out of sight looks like the original in a save, once another file has its
+// address. But it may be in the middle of a swap, and then it has to get its readers back.
+part of site
+
+// A page whose readers went to another file, while its own may only have been out of sight. It's
+// looked for within the gap, or for good if the other file was a page already.
+pub data Absence { page: Sighting, is_displaced: Bool }
+
+// Where the readers go if an absent page has come back. What they followed meanwhile is forgotten.
+fn Evidence.follow_absent(self, past: Past, tree: Tree) -> Followed? {
+  proved require identical(tree, @round.tree)
+  claim if result is some(followed) {
+    followed.page is some(target)
+      and tree.pages.has(target)
+      and @round.has_come_back(past, target)
+      and followed.past.awaited.is_empty()
+      and (every absence in followed.past.absent { past.absent.has(absence) })
+      and every page in followed.past.led_to {
+        @round.lately_meant(past, page) or @round.misses(past, page)
+      }
+  }
+
+  for at, absence in past.absent {
+    page = absence.page
+    if not (absence.is_displaced or @is_recent(page)) { continue }
+    target = @find_file(page, @recent_trail(page, tree), tree) else continue
+    led_to = past.led_to.filter(earlier => @is_recent(earlier) and earlier.at < page.at)
+    return Followed {
+      page: target,
+      past: Past { led_to: led_to + [page], absent: past.absent[..at] },
+    }
+  }
+
+  none
+}
+
+// The absent pages of an address that led to the page in `last`, and now leads to `found`.
+fn Evidence.absences(
+  self,
+  last: Sighting,
+  past: Past,
+  found: Address?,
+  tree: Tree,
+) -> List<Absence> {
+  claim every absence in result { absence.page == last or past.absent.has(absence) }
+
+  absent = past.absent.filter(absence => absence.is_displaced or @is_recent(absence.page))
+  file = tree.pages.get(found else return absent) else return absent
+  may_have_left = @before.tree.pages.get(last.address) != last.file
+    or @events.has_missed_events
+    or @events.has_left(@start(last))
+  if file == last.file or not may_have_left { return absent }
+
+  // Only the latest is kept for good, or a page that's replaced every day would have no end of
+  // them.
+  is_displaced = @owners.has(file)
+  kept = absent.filter(absence => not is_displaced or @is_recent(absence.page))
+  kept + [Absence { page: last, is_displaced }]
+}
