@@ -30,6 +30,7 @@ None.
 - A file or folder isn't part of the site if its name begins with `.` or `#`, or ends in `~`, `.bak`, `.old`, `.orig`, `.part`, `.swp` or `.tmp`. Moving a page there deletes it.
 - An old address follows its page, and not a page that takes that page's place. But a file that's renamed over a page counts as a save of it, and so does a replacement whose original is removed within `--gap`. If the original is then written again within `--gap`, it was the one being saved, and gets its readers back, unless that new file is renamed over another page.
 - A page that's moved out of sight, and whose address gets another file, counts as saved until its own file turns up. That takes its readers back within `--gap`, or at any time if the other file was a page already.
+- The kernel reports an exchange as a rename and one back. So a rename over a file that's undone before anything else happens to either name counts as an exchange, unless the files' identities show otherwise.
 - A page's replacement is the next file to have a name that the page was renamed from. If it's a newly written file, another page that's renamed onto the original counts as removing it. If it was a page already, that counts as a save of the original. A name that two pages have both passed through leads from neither to the other.
 - `--gap` is counted from the last change before the settling that missed a page, to the first change before the one that found it back. So a busy site errs toward a save, by about ten times `--settle`. It goes by the system's clock, so setting that by more than `--gap`, either way, ends a gap. If the watcher was down, a page counts as back from when its new file was made.
 - A file that comes and goes at an old address before the site settles doesn't cancel that redirect, unless it goes by being renamed to a new page. Then the address follows that page.

@@ -13,7 +13,7 @@ fn Evidence.follow_absent(self, past: Past, tree: Tree) -> Followed? {
     followed.page is some(target)
       and tree.pages.has(target)
       and @round.has_come_back(past, target)
-      and followed.past.awaited.is_empty()
+      and (every place in followed.past.awaited { @round.awaits_absent(past, place) })
       and (every absence in followed.past.absent { past.absent.has(absence) })
       and every page in followed.past.led_to {
         @round.lately_meant(past, page) or @round.misses(past, page)
@@ -23,12 +23,12 @@ fn Evidence.follow_absent(self, past: Past, tree: Tree) -> Followed? {
   for at, absence in past.absent {
     page = absence.page
     if not (absence.is_displaced or @is_recent(page)) { continue }
-    target = @find_file(page, @recent_trail(page, tree), tree) else continue
-    led_to = past.led_to.filter(earlier => @is_recent(earlier) and earlier.at < page.at)
-    return Followed {
-      page: target,
-      past: Past { led_to: led_to + [page], absent: past.absent[..at] },
-    }
+    target = @find_file(page, tree) else continue
+    led_to = past.led_to.filter(earlier => @is_recent(earlier) and earlier.at < page.at) + [page]
+    var awaited = Set<Sighting>()
+    _ = @note_empty_places(page, page.at, tree, edit awaited)
+    absent = copy past.absent[..at]
+    return Followed { page: target, past: Past { led_to, awaited: awaited.keys(), absent } }
   }
 
   none
@@ -45,15 +45,26 @@ fn Evidence.absences(
   claim every absence in result { absence.page == last or past.absent.has(absence) }
 
   absent = past.absent.filter(absence => absence.is_displaced or @is_recent(absence.page))
-  file = tree.pages.get(found else return absent) else return absent
-  may_have_left = @before.tree.pages.get(last.address) != last.file
-    or @events.has_missed_events
-    or @events.has_left(@start(last))
-  if file == last.file or not may_have_left { return absent }
+
+  // A page that's simply gone is looked for anyway.
+  if found is none and past.awaited.is_empty() { return absent }
+  if not @may_be_out_of_sight(last, tree) { return absent }
 
   // Only the latest is kept for good, or a page that's replaced every day would have no end of
   // them.
-  is_displaced = @owners.has(file)
-  kept = absent.filter(absence => not is_displaced or @is_recent(absence.page))
+  is_displaced = found is some(page) and @owners.has(tree.pages[page])
+  kept = absent.filter(
+    absence => absence.page != last and (not is_displaced or @is_recent(absence.page))
+  )
   kept + [Absence { page: last, is_displaced }]
+}
+
+fn Evidence.may_be_out_of_sight(self, page: Sighting, tree: Tree) -> Bool {
+  if tree.pages.get(page.address) == page.file or @arrivals.has(page.file) { return false }
+  if @later_find(page, tree) is some(stop) and not @trail_from(stop, tree).is_empty() {
+    return @events.loses_sight_of(stop)
+  }
+
+  was_lost = @before.tree.pages.get(page.address) != page.file
+  was_lost or @events.has_missed_events or @events.loses_sight_of(@start(page))
 }

@@ -61,17 +61,20 @@ fn Evidence.note_empty_places(
   }
 
   if not @is_recent(page) { return false }
-  found = @locate(Sighting { ..page, at: round }, tree)
-  if found is some(address) and tree.pages.get(address) == page.file { return true }
+  sighting = Sighting { ..page, at: round }
+  if @locate(sighting, tree) is some(address) and tree.pages.get(address) == page.file {
+    return true
+  }
 
   var dead_ends = DeadEnds.new()
-  start = @start(Sighting { ..page, at: round })
-  for address in @events.search(start, edit dead_ends, stop => tree.pages.has(stop)).misses {
+  start = @later_find(sighting, tree) else @start(sighting)
+  search = @events.search(start, edit dead_ends, stop => tree.pages.has(stop))
+  for address in search.misses {
     // The search also tries each old name of each folder above, where the page may never have been.
-    if address == page.address or @events.was_emptied(address) {
+    if address == start.address or @events.was_emptied(address) {
       places.add(Sighting { ..page, address })
     }
   }
 
-  found is not none
+  not search.trail.is_empty()
 }

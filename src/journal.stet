@@ -12,9 +12,8 @@ pub type Journal {
   // Anything at or below these addresses may have changed in this round.
   pub readonly touched: Set<Address> = Set(),
   pub readonly created: List<Stop> = [],
-  // Where files were found as they came into sight, in this round or in the middle of a save.
+  // Where files have lately been found, as they came into sight.
   pub readonly found: Map<FileId, Stop> = Map(),
-  still_sought: Map<FileId, Stop> = Map(),  // Those of them that this round leaves with no page.
   // Some of this round's changes weren't reported, as when the watcher was down.
   pub readonly has_missed_events: Bool = false,
   has_moved_folders: Bool = false,  // In this round.
@@ -24,12 +23,13 @@ pub type Journal {
   leaving: Map<Int, Stop> = Map(),
   // The latest event that put a file or a folder at each address.
   filled: Map<Address, Int> = Map(),
-  // The latest event that renamed one away, wherever it went.
-  left: Map<Address, Int> = Map(),
+  // The events that moved one out of sight, in order.
+  departures: Map<Address, List<Int>> = Map(),
   // The latest event that took one away, to nowhere that's known.
   emptied: Map<Address, Int> = Map(),
   // The events at which each name began to stand for another page, in order.
   reuses: Map<Address, List<Int>> = Map(),
+  exchanges: Map<Int, Int> = Map(),  // The events of the two renames that each was reported as.
   names: Names = Names.new(),
   steps: List<Step> = [],  // This round's, which `names` has yet to be told of.
   last_loss: Int = 0,      // The latest event that said that some were missed.
@@ -147,17 +147,21 @@ pub fn Journal.record(edit self, change: unix.Change) {
       if not change.is_folder { @created.push(stop) }
       action = if change.was_listed { :arrived } else { :created }
     }
-    :moved_away => @leaving[change.move_id] = stop
+    :moved_away => {
+      @leaving[change.move_id] = stop
+      @departures.get_or_insert(address, []).push(@event_count)
+    }
     :moved_here => if @leaving.swap_remove(change.move_id) is some(source) {
       @renames.get_or_insert(source.address, []).push(stop)
-      _ = @emptied.swap_remove(source.address)
+      @note_sighted(source)
       if change.is_folder { @has_moved_folders = true }
       action = :renamed(source.address)
     } else if not change.was_listed {
       action = :arrived
     }
     :removed => action = :removed
-    :written | :closed_after_write | :metadata_changed | :unreadable | :watch_ended => {}
+    :written | :closed_after_write => action = :edited
+    :metadata_changed | :unreadable | :watch_ended => {}
     :events_lost => (@has_missed_events, @last_loss, action) = (true, @event_count, :unknown)
   }
 
@@ -166,9 +170,16 @@ pub fn Journal.record(edit self, change: unix.Change) {
   }
 
   if change.kind is :created | :moved_here { @filled[address] = @event_count }
-  if change.kind is :moved_away { @left[address] = @event_count }
   if change.kind is :removed | :moved_away { @emptied[address] = @event_count }
   @touched.add(place_of(change))
+}
+
+// Takes note that what left this stop is still in sight.
+fn Journal.note_sighted(edit self, source: Stop) {
+  _ = @emptied.swap_remove(source.address)
+  edit events = @departures.get(source.address) else return
+  if events.last() == source.event { _ = events.pop() }
+  if events.is_empty() { _ = @departures.swap_remove(source.address) }
 }
 
 // A move into a folder that's too new to be watched is reported without its destination, and one
@@ -183,21 +194,22 @@ pub fn Journal.record_find(edit self, address: Str, file: FileId) {
 pub fn Journal.close_round(edit self, before: Tree, after: Tree, now: Moment, max_gap: Duration) {
   var steps = replace(edit @steps, [])
   for _, stop in @leaving {
-    if stop.event > @round_start { steps.push(Step { stop, action: :removed }) }
+    if stop.event > @round_start { steps.push(Step { stop, action: :departed }) }
   }
 
   steps.sort_by_int(step => step.stop.event)
   recent = @earlier_rounds.filter((settled_at, _) => (now - settled_at).abs() <= max_gap)
   horizon = recent.values().min() else @round_start
-  for stop in @names.replay(steps, before, horizon) {
-    @reuses.get_or_insert(stop.address, []).push(stop.event)
+  findings = @names.replay(steps, before, after, horizon)
+  for stop in findings.reuses { @reuses.get_or_insert(stop.address, []).push(stop.event) }
+  for there, back in findings.exchanges {
+    @exchanges[there.event] = back
+
+    // The name still has a file once the other has left it.
+    @filled[there.address] = max(@filled.get(there.address) else 0, back + 1)
   }
 
-  var dead_ends = DeadEnds.new()
   @found.retain((_, stop) => stop.event > horizon)
-  @still_sought = @found.filter((_, stop) => {
-    @search(stop, edit dead_ends, address => after.pages.has(address)).trail.is_empty()
-  })
 }
 
 // Begins a new round. A round can end in the middle of a save, so renames are kept for a while.
@@ -206,20 +218,29 @@ pub fn Journal.end_round(edit self, now: Moment, keep_for: Duration) {
     every rename in renames { (old self).has_rename(source, rename) }
   }
 
+  // Once a file is out of sight again, where it was found says nothing of its return.
+  if not @departures.is_empty() {
+    @found = @found.filter((_, stop) => not @loses_sight_of(stop))
+  }
+
   @earlier_rounds[now] = @round_start
   @earlier_rounds.retain((settled_at, _) => (now - settled_at).abs() <= keep_for)
   oldest = @earlier_rounds.values().min() else @event_count
   for _, edit renames in @renames { renames.retain(rename => rename.event > oldest) }
   @renames.retain((_, renames) => not renames.is_empty())
-  for _, edit events in @reuses { events.retain(event => event > oldest) }
-  @reuses.retain((_, events) => not events.is_empty())
+  forget_up_to(oldest, edit @reuses)
+  forget_up_to(oldest, edit @departures)
+  @exchanges.retain((there, _) => there > oldest)
   @filled.retain((_, event) => event > oldest)
-  @left.retain((_, event) => event > oldest)
   @emptied.retain((_, event) => event > oldest)
   @leaving.retain((_, source) => source.event > oldest)
   (@touched, @created, @round_start) = (Set(), [], @event_count)
-  @found = replace(edit @still_sought, Map())
   (@has_missed_events, @has_moved_folders) = (false, false)
+}
+
+fn forget_up_to(oldest: Int, edit events_by_place: Map<Address, List<Int>>) {
+  for _, edit events in events_by_place { events.retain(event => event > oldest) }
+  events_by_place.retain((_, events) => not events.is_empty())
 }
 
 // The start of the round that was settled at this time, or else of the present one.
@@ -297,7 +318,7 @@ pub fn Journal.search(
       }
 
       arrivals.push(next)
-      stops.push(next)
+      stops.push(Stop { ..next, event: @end_of_rename(next.event) })
       continue
     }
 
@@ -362,10 +383,21 @@ pub fn Journal.was_emptied(self, address: Str) -> Bool {
   addresses.with_folders(address).any(place => @emptied.has(place))
 }
 
-// Whether the file at this stop, or a folder that it's in, was later renamed, if only out of sight.
-pub fn Journal.has_left(self, stop: Stop) -> Bool {
-  addresses.with_folders(stop.address)
-    .any(place => @left.get(place) is some(latest) and latest > stop.event)
+// Whether the file at `start` was later moved out of sight, from there or from where it was
+// renamed.
+pub fn Journal.loses_sight_of(self, start: Stop) -> Bool {
+  if @departures.is_empty() { return false }
+  var stop = copy start
+  loop {
+    next = @onward(stop)
+    if first_after(stop, @departures) is some(event)
+        and event < (next?.event else @event_count + 1) {
+      return true
+    }
+
+    stop = next else return false
+    stop.event = @end_of_rename(stop.event)
+  }
 }
 
 fn Journal.is_filled_after(self, address: Str, event: Int) -> Bool {
@@ -373,21 +405,33 @@ fn Journal.is_filled_after(self, address: Str, event: Int) -> Bool {
     .any(place => @filled.get(place) is some(latest) and latest > event)
 }
 
+// In an exchange, the rename that follows this one is the other file's.
+fn Journal.end_of_rename(self, event: Int) -> Int {
+  claim result == event or event < result <= @event_count
+
+  if @exchanges.get(event) is some(back) and event < back <= @event_count { back } else { event }
+}
+
 // The next stop, unless the name passes to another page before that.
 fn Journal.onward(self, stop: Stop) -> Stop? {
   claim if result is some(next) { @is_step(stop, next) }
 
   next = try @next_stop(stop)
-  if @next_reuse(stop) is some(reuse) and reuse <= next.event { none } else { next }
+  if @next_reuse(stop) is some(reuse) and reuse < next.event { none } else { next }
 }
 
 // When this name, or that of a folder above, next began to stand for another page.
 fn Journal.next_reuse(self, stop: Stop) -> Int? {
   claim result is none or @is_reused_after(stop)
 
-  if @reuses.is_empty() { return none }
+  first_after(stop, @reuses)
+}
+
+// The first of the events that came later at this stop, or at a folder that it's in.
+fn first_after(stop: Stop, events_by_place: Map<Address, List<Int>>) -> Int? {
+  if events_by_place.is_empty() { return none }
   later = addresses.with_folders(stop.address).filter_map(place => {
-    events = try @reuses.get(place)
+    events = try events_by_place.get(place)
     try events.get(events.partition_point(event => event <= stop.event))
   })
 

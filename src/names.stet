@@ -1,4 +1,5 @@
-// Replays the kernel's events, to tell when a name passes from one page to another.
+// Replays the kernel's events, to tell when a name passes from one page to another, and when two
+// are exchanged.
 //
 // A file that takes a page's name is usually a save of that page. But a script may set each page
 // aside under one working name while it writes the page's replacement. So once a page has a
@@ -15,8 +16,10 @@ pub type Action =
   | created
   | arrived  // From out of sight.
   | renamed(from: Address)
-  | removed  // Or moved out of sight.
-  | unknown  // Events were lost.
+  | removed
+  | departed  // Out of sight.
+  | edited    // In place.
+  | unknown   // Events were lost.
 
 pub type Names {
   // What each name that has lately been used has, or had last.
@@ -24,6 +27,7 @@ pub type Names {
   // By page, for those that have lately been replaced or removed.
   fates: Map<Int, Fate> = Map(),
   round_start: Int = 0,
+  last_departure: Int = 0,
 }
 
 // `origin` is where a renamed folder was when the round of `event` began.
@@ -44,39 +48,122 @@ data Fate { event: Int, is_replaced: Bool = false, new_replacement: Address? = n
 
 pub fn Names.new() -> Names { Names {} }
 
-// Takes the steps of the round that began with the tree `before`, in order. Returns each time that
-// a name began to stand for another page. Events up to `horizon` are no longer within the gap.
-pub fn Names.replay(edit self, steps: [Step], before: Tree, horizon: Int) -> List<Stop> {
+pub data Findings {
+  reuses: List<Stop> = [],  // Each time that a name began to stand for another page.
+  // The kernel reports an exchange as a rename to this stop, and one back at this event.
+  exchanges: Map<Stop, Int> = Map(),
+}
+
+// Takes the steps of the round that changed the tree from `before` to `after`, in order. Events up
+// to `horizon` are no longer within the gap.
+pub fn Names.replay(edit self, steps: [Step], before: Tree, after: Tree, horizon: Int) -> Findings {
   @uses.retain((_, use) => use.event > horizon)
   @fates.retain((_, fate) => fate.event > horizon)
 
-  var reuses = List<Stop>()
-  for Step { stop, action, is_folder } in steps {
+  returns = find_returns(steps)
+  has_returning_folder = returns.any((at, _) => steps[at].is_folder)
+  folders = if has_returning_folder { folders_of(before) } else { Set() }
+  var reuses = List<Stop>(), exchanges = Map<Stop, Int>(), done = Set<Int>()
+  for at, Step { stop, action, is_folder } in steps {
     match action {
-      :created => @write(stop, File { page: stop.event, made_at: stop.event })
-      :arrived => @write(stop, File { page: stop.event })
-      :renamed(source) => {
-        origin = if is_folder { @origin(source) } else { none }
-        is_over = @has_file(stop.address, before)
-        file = @take(source, stop, is_over, edit reuses)
-        @put(file, stop, is_over, edit reuses)
-        if is_folder { @move_folder(source, stop.address, origin) }
+      :created => @write(stop, File { page: stop.event, made_at: stop.event }, is_new: true)
+      // It may be a page that has been out of sight.
+      :arrived => @write(stop, File { page: stop.event }, is_new: @last_departure <= horizon)
+      :renamed(source) => if not done.has(at) {
+        is_over = @is_taken(stop.address, place => before.pages.has(place) or folders.has(place))
+
+        // A temporary file may be renamed over a page, which then goes on by way of that name.
+        is_temporary = @uses.get(source)?.file.made_at is not none
+        if is_over
+            and returns.get(at) is some(Return { later, moves_on })
+            and not (is_temporary and (moves_on else (not after.pages.has(stop.address)))) {
+          @exchange(stop, steps[later].stop, is_folder, edit reuses)
+          exchanges[stop] = steps[later].stop.event
+          done.add(later)
+        } else {
+          @rename(source, stop, is_over, is_folder, edit reuses)
+        }
       }
       :removed => @remove(stop)
+      :departed => {
+        @remove(stop)
+        @last_departure = stop.event
+      }
+      :edited => {}
       :unknown => (@uses, @fates) = (SortedMap.new(), Map())
     }
   }
 
   @round_start = steps.last()?.stop.event else @round_start
-  reuses
+  Findings { reuses, exchanges }
+}
+
+// `moves_on` is none if no step follows at either name, and false if the first is next removed.
+data Return { later: Int, moves_on: Bool? }
+
+// The renames that are undone by the next step at either name, by their positions. That's how an
+// exchange is reported, though for one the new name has to have had a file.
+fn find_returns(steps: [Step]) -> Map<Int, Return> {
+  var returns = Map<Int, Return>(), next_at = Map<Str, Int>(), moves_on = Map<Int, Bool>()
+  for at, step in reverse steps {
+    if step.action is :renamed(source) {
+      if next_at.get(step.stop.address) is some(later) {
+        moves_on[at] = steps[later].action is not :removed
+        if next_at.get(source) == later and steps[later].stop.address == source {
+          returns[at] = Return { later, moves_on: moves_on.get(later) }
+        }
+      } else if next_at.has(source) {
+        moves_on[at] = true
+      }
+
+      next_at[source] = at
+    }
+
+    next_at[step.stop.address] = at
+  }
+
+  returns
+}
+
+fn folders_of(tree: Tree) -> Set<Str> {
+  var folders = Set<Str>()
+  for address, _ in tree.pages { folders.extend(addresses.with_folders(address)[1..]) }
+  folders
+}
+
+fn Names.rename(
+  edit self,
+  source: Str,
+  target: Stop,
+  is_over: Bool,
+  is_folder: Bool,
+  edit reuses: List<Stop>,
+) {
+  origin = if is_folder { @origin(source) } else { none }
+  file = @take(source, target, is_over, edit reuses)
+  @put(file, target, is_over, edit reuses)
+  if is_folder { @attach(target.address, origin, @detach(source)) }
+}
+
+fn Names.exchange(edit self, there: Stop, back: Stop, is_folder: Bool, edit reuses: List<Stop>) {
+  origins = (@origin(back.address), @origin(there.address))
+  one = @take(back.address, there, is_over: true, edit reuses)
+  other = @take(there.address, back, is_over: false, edit reuses)
+  @put(one, Stop { ..there, event: back.event }, is_over: false, edit reuses)
+  @put(other, back, is_over: false, edit reuses)
+  if is_folder {
+    contents = (@detach(back.address), @detach(there.address))
+    @attach(there.address, origins.0, contents.0)
+    @attach(back.address, origins.1, contents.1)
+  }
 }
 
 // Takes note of a new file, which is the next save of any page that was removed from this name.
-fn Names.write(edit self, stop: Stop, take file: File) {
+fn Names.write(edit self, stop: Stop, take file: File, is_new: Bool) {
   if @uses.get(stop.address) is some(former) {
     if former.state is :renamed_away {
       if former.file.made_at is none { file.replaces = former.file.page }
-      @note_replacement(stop.address, former, is_new: true)
+      @note_replacement(stop.address, former, is_new)
     } else {
       may_be_temporary =
         former.file.made_at is not none or @new_replacement(former.file) is not none
@@ -97,6 +184,10 @@ fn Names.take(
 ) -> File {
   var file = @uses.get(source)?.file else File { page: target.event }
 
+  if file.replaces is some(page) and @fates.get(page)?.new_replacement != source {
+    file.replaces = none
+  }
+
   overwritten = if is_over { @uses.get(target.address)?.file.page } else { none }
 
   // Doing away with its own original makes a replacement the page.
@@ -115,8 +206,8 @@ fn Names.take(
       file.page = made_at
     }
 
-    if file.replaces is some(page) and edit @fates.get(page) is some(fate) {
-      if fate.new_replacement == source { fate.new_replacement = none }
+    if file.replaces.take() is some(page) and edit @fates.get(page) is some(fate) {
+      fate.new_replacement = none
     }
   }
 
@@ -176,16 +267,21 @@ fn Names.confirm_replacement(edit self, original: File) {
   if use.file.replaces == original.page { use.file.made_at = none }
 }
 
-fn Names.move_folder(edit self, source: Str, target: Str, take origin: Address?) {
-  if edit @uses.get(target) is some(use) { use.origin = origin }
-  for address in sorted.with_prefix(@uses.iter(), source + "/").map((inside, _) => copy inside) {
-    if @uses.remove(address) is some(use) { _ = @uses.put(target + address[source.size..], use) }
-  }
+// Takes out the names that are inside a folder, each with its path from there.
+fn Names.detach(edit self, folder: Str) -> List<(Text, Use)> {
+  inside = sorted.with_prefix(@uses.iter(), folder + "/").map((address, _) => copy address)
+  inside.filter_map(address => (copy address[folder.size..], try @uses.remove(address)))
 }
 
-fn Names.has_file(self, address: Str, before: Tree) -> Bool {
+fn Names.attach(edit self, folder: Str, take origin: Address?, take contents: List<(Text, Use)>) {
+  if edit @uses.get(folder) is some(use) { use.origin = origin }
+  for (rest, use) in take contents { _ = @uses.put(folder + rest, use) }
+}
+
+// Whether a name has a file or a folder, given which had one when the round began.
+fn Names.is_taken(self, address: Str, was_taken: fn(Str) -> Bool) -> Bool {
   if @uses.get(address) is some(use) and use.event > @round_start { return use.state is :there }
-  @origin(address) is some(origin) and before.pages.has(origin)
+  @origin(address) is some(origin) and was_taken(origin)
 }
 
 // Where whatever is at this address was when the round began, if it was in the site.

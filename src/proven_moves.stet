@@ -180,12 +180,18 @@ spec fn Round.is_trail_end(self, page: Sighting, round: Moment, place: Sighting)
   place == Sighting { ..page, address: place.address }
     and @is_recent(page)
     and not @tree.pages.has(place.address)
-    and @events.leads(@start(Sighting { ..page, at: round }), place.address)
+    and (@events.leads(@start(Sighting { ..page, at: round }), place.address)
+      or (@events.found.get(page.file) is some(stop) and @events.leads(stop, place.address)))
+}
+
+spec fn Round.awaits_absent(self, past: Past, place: Sighting) -> Bool {
+  any absence in past.absent { @is_trail_end(absence.page, absence.page.at, place) }
 }
 
 // A page is only awaited where the renames took one that the address means, or meant until lately.
 spec fn Round.may_await(self, page: Sighting, past: Past, place: Sighting) -> Bool {
   @is_trail_end(page, page.at, place)
+    or @awaits_absent(past, place)
     or (any earlier in past.led_to { @is_trail_end(earlier, earlier.at, place) })
     or any earlier in past.awaited { @is_trail_end(earlier, @now, place) }
 }

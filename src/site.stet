@@ -292,12 +292,12 @@ fn Evidence.locate(self, last: Sighting, tree: Tree) -> Address? {
 
   // A file with hard links can arrive at several addresses, and then a rename says which is meant.
   if trail.last() is some(end) and tree.pages.get(end) == last.file { return end }
-  if (@find_file(last, trail, tree) else trail.last()) is some(address) { return address }
+  if (@find_file(last, tree) else trail.last()) is some(address) { return address }
   if @was_replaced_unseen(last, tree) { last.address } else { none }
 }
 
 // Finds a page by its file, which may have been saved again since it was found.
-fn Evidence.find_file(self, page: Sighting, trail: [Address], tree: Tree) -> Address? {
+fn Evidence.find_file(self, page: Sighting, tree: Tree) -> Address? {
   proved require identical(tree, @round.tree)
   claim if result is some(address) {
     tree.pages.has(address) and @round.is_now_at(page, address)
@@ -307,11 +307,21 @@ fn Evidence.find_file(self, page: Sighting, trail: [Address], tree: Tree) -> Add
 
   if tree.pages.get(page.address) == page.file { return page.address }
   if @arrivals.get(page.file) is some(address) { return address }
-  stop = try @events.found.get(page.file)
+  try @trail_from(try @later_find(page, tree), tree).last()
+}
 
-  // If the file was renamed there, it may have been found by a look that was meant for another.
-  if trail.last_items(max(trail.size - 1, 0)).has(stop.address) { return none }
-  try @trail_from(stop, tree).last()
+// Where the page's file was found, as it came back into sight.
+fn Evidence.later_find(self, page: Sighting, tree: Tree) -> Stop? {
+  claim result is none or result == @events.found.get(page.file)
+
+  stop = try @events.found.get(page.file)
+  if stop.event <= @events.start_of_round(page.at) { return none }
+
+  // If the file was renamed there in plain sight, it was found by a late look for an earlier one.
+  trail = @recent_trail(page, tree)
+  is_renamed_there =
+    trail.find_last_where(address => address == stop.address) is some(at) and at > 0
+  if is_renamed_there and not @events.loses_sight_of(@start(page)) { none } else { stop }
 }
 
 // If no event says when a file came to a page's address, the time that it was made has to do.
@@ -375,14 +385,19 @@ fn Evidence.follow(self, last: Sighting, past: Past, tree: Tree) -> Followed {
   // A page that's simply gone is waited for where it was last.
   is_simply_gone = found is none and past.awaited.is_empty()
   awaited = if is_simply_gone { [] } else { @empty_places(last, past, tree) }
-  absent = if returned.is_empty() { @absences(last, past, found, tree) } else { [] }
+  absent = @absences(last, past, found, tree)
   Followed { page: found, past: Past { led_to, awaited, absent } }
 }
 
-// A page that stayed lost when another came to its address can only come back as its own file.
+// A page may have stayed lost when another came to its address. Without the events that showed why,
+// it can only come back as its own file.
 fn Evidence.locate_again(self, page: Sighting, tree: Tree) -> Address? {
   is_passed_over = @before.tree.pages.get(page.address) is some(file) and file != page.file
-  if is_passed_over { @find_file(page, [], tree) } else { @locate(page, tree) }
+  if is_passed_over and not @events.is_whole_since(page.at) {
+    @find_file(page, tree)
+  } else {
+    @locate(page, tree)
+  }
 }
 
 fn Evidence.locate_from_earlier(self, led_to: [Sighting], tree: Tree) -> Address? {

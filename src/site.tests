@@ -454,6 +454,7 @@ type Script =
   | swap_through
   | swap_out_of_sight
   | exchange
+  | write_and_exchange
 
 type Act =
   | create(Text)
@@ -480,7 +481,14 @@ fn Script.acts(self, home: Str, spare: Str, other: Str) -> List<Act> {
     ]
     :swap_through => [:rename(home, "work"), :rename(other, home), :rename("work", other)]
     :swap_out_of_sight => [:take_out(home), :rename(other, home), :bring_back(other)]
-    :exchange => [:exchange(home, other)]
+    // With its original still there, a replacement could be a temporary file that's renamed over.
+    :exchange => [:remove("work"), :exchange(home, other)]
+    :write_and_exchange => [
+      :remove("work"),
+      :create("work"),
+      :exchange("work", home),
+      :remove("work"),
+    ]
   }
 }
 
@@ -490,7 +498,9 @@ fn Desk.act(edit self, act: Act) {
     :rename(source, target) => @rename(source, target)
     :remove(name) => if @disk.pages.has("/{name}") { _ = @remove(name) }
     :take_out(name) => {
-      @settle()  // Out of sight, a page is only known by the file that it had at a settling.
+      // Out of sight, a page is only known by the file that its readers had at the last settling.
+      @act(:remove("work"))
+      @settle()
       @serial += 1
       @outside = @disk.pages.swap_remove("/{name}")
       @report(:moved_away, name)
