@@ -27,7 +27,7 @@ None.
 - The table has two columns, and the watcher doesn't configure or signal a server. An address may contain `$`, `;` or `'`, so the table needs quoting if it's pasted into a server's configuration.
 - A failed request is a GET or a HEAD that got 404 or 410, whoever sent it. Its query and host are ignored, and its path is normalized. A line that isn't in the Common or Combined format is skipped, with a warning.
 - Every regular file is a page, and its address is its path. `/news/` and `/news` also mean `/news/index.html`, and `/news` follows whichever came last, that page or a file of its own name. Addresses are case-sensitive.
-- A file or folder isn't part of the site if its name begins with `.` or `#`, or ends in `~`, `.bak`, `.old`, `.orig`, `.part`, `.swp` or `.tmp`. Moving a page there deletes it.
+- A file or folder isn't part of the site if its name begins with `.` or `#`, or ends in `~`, `.bak`, `.old`, `.orig`, `.part`, `.swp` or `.tmp`. Moving a page there deletes it, until it's renamed back.
 - An old address follows its page, and not a page that takes that page's place. But a file that's renamed over a page counts as a save of it, and so does a replacement whose original is removed within `--gap`. If the original is then written again within `--gap`, it was the one being saved, and gets its readers back, unless that new file is renamed over another page.
 - A page that's moved out of sight, and whose address gets another file, counts as saved until its own file turns up. That takes its readers back within `--gap`, or at any time if the other file was a page already.
 - The kernel reports an exchange as a rename and one back. So a rename over a file that's undone before anything else happens to either name counts as an exchange, unless the files' identities show otherwise.

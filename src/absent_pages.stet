@@ -23,7 +23,7 @@ fn Evidence.follow_absent(self, past: Past, tree: Tree) -> Followed? {
   for at, absence in past.absent {
     page = absence.page
     if not (absence.is_displaced or @is_recent(page)) { continue }
-    target = @find_file(page, tree) else continue
+    target = @find_file(page, tree) else @renamed_back(page, tree) else continue
     led_to = past.led_to.filter(earlier => @is_recent(earlier) and earlier.at < page.at) + [page]
     var awaited = Set<Sighting>()
     _ = @note_empty_places(page, page.at, tree, edit awaited)
@@ -59,12 +59,23 @@ fn Evidence.absences(
   kept + [Absence { page: last, is_displaced }]
 }
 
+// Where the page is, if the kernel's renames lead there by way of a hidden or backup name.
+fn Evidence.renamed_back(self, page: Sighting, tree: Tree) -> Address? {
+  trail = @recent_trail(page, tree)
+  if trail.size > 2 and trail.any(address => addresses.is_hidden(address)) {
+    try trail.last()
+  } else {
+    none
+  }
+}
+
 fn Evidence.may_be_out_of_sight(self, page: Sighting, tree: Tree) -> Bool {
   if tree.pages.get(page.address) == page.file or @arrivals.has(page.file) { return false }
   if @later_find(page, tree) is some(stop) and not @trail_from(stop, tree).is_empty() {
-    return @events.loses_sight_of(stop)
+    return @events.departure(stop) is not none
   }
 
+  if @renamed_back(page, tree) is not none { return false }
   was_lost = @before.tree.pages.get(page.address) != page.file
-  was_lost or @events.has_missed_events or @events.loses_sight_of(@start(page))
+  was_lost or @events.has_missed_events or @events.departure(@start(page)) is not none
 }

@@ -95,3 +95,6 @@ pub fn is_scratch(path: [u8]) -> Bool {
     or name.starts_with("#")
     or scratch_endings.any(ending => name.ends_with(ending))
 }
+
+// Whether any name in an address is of that kind.
+pub fn is_hidden(address: Str) -> Bool { decode(address).split('/').any(is_scratch) }

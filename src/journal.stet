@@ -102,10 +102,10 @@ spec fn Journal.has_rename(self, source: Str, rename: Stop) -> Bool {
 
 pub fn Journal.new() -> Journal { Journal {} }
 
-// Anything at or below this address may be different after the change.
-pub fn place_of(change: unix.Change) -> Address {
-  is_anywhere = change.kind is :events_lost | :watch_ended
-  if is_anywhere { addresses.top } else { addresses.of_file(change.name) }
+// Any page at or below this address may be different after the change.
+pub fn place_of(change: unix.Change) -> Address? {
+  if change.kind is :events_lost | :watch_ended { return addresses.top }
+  if addresses.is_scratch(change.name) { none } else { addresses.of_file(change.name) }
 }
 
 // Returns false for a change that can't add, move or remove a page.
@@ -114,7 +114,12 @@ pub fn is_relevant(change: unix.Change) -> Bool { change.kind is not :written }
 // Whether a change that's about to be recorded brings a file from where it couldn't be seen.
 pub fn Journal.brings_into_sight(self, change: unix.Change) -> Bool {
   if change.was_listed { return change.kind is :created }
-  change.kind is :moved_here and not change.is_folder and not @leaving.has(change.move_id)
+  if change.kind is not :moved_here or change.is_folder or addresses.is_scratch(change.name) {
+    return false
+  }
+
+  source = @leaving.get(change.move_id) else return true
+  addresses.is_hidden(source.address)
 }
 
 pub fn Journal.record(edit self, change: unix.Change) {
@@ -153,9 +158,13 @@ pub fn Journal.record(edit self, change: unix.Change) {
     }
     :moved_here => if @leaving.swap_remove(change.move_id) is some(source) {
       @renames.get_or_insert(source.address, []).push(stop)
-      @note_sighted(source)
       if change.is_folder { @has_moved_folders = true }
-      action = :renamed(source.address)
+      if addresses.is_scratch(change.name) {
+        @note_hidden(source, stop)
+      } else {
+        @note_sighted(source)
+        action = :renamed(source.address)
+      }
     } else if not change.was_listed {
       action = :arrived
     }
@@ -171,7 +180,7 @@ pub fn Journal.record(edit self, change: unix.Change) {
 
   if change.kind is :created | :moved_here { @filled[address] = @event_count }
   if change.kind is :removed | :moved_away { @emptied[address] = @event_count }
-  @touched.add(place_of(change))
+  if place_of(change) is some(place) { @touched.add(place) }
 }
 
 // Takes note that what left this stop is still in sight.
@@ -180,6 +189,16 @@ fn Journal.note_sighted(edit self, source: Stop) {
   edit events = @departures.get(source.address) else return
   if events.last() == source.event { _ = events.pop() }
   if events.is_empty() { _ = @departures.swap_remove(source.address) }
+}
+
+// Takes note of a rename to a hidden or backup name. That's a removal, unless the very file is
+// renamed back.
+fn Journal.note_hidden(edit self, source: Stop, target: Stop) {
+  @steps.push(Step { stop: source, action: :removed })
+  @reuses.get_or_insert(target.address, []).push(target.event)
+
+  // Its save may come after a rename of its folder.
+  @filled[source.address] = target.event + 1
 }
 
 // A move into a folder that's too new to be watched is reported without its destination, and one
@@ -201,7 +220,11 @@ pub fn Journal.close_round(edit self, before: Tree, after: Tree, now: Moment, ma
   recent = @earlier_rounds.filter((settled_at, _) => (now - settled_at).abs() <= max_gap)
   horizon = recent.values().min() else @round_start
   findings = @names.replay(steps, before, after, horizon)
-  for stop in findings.reuses { @reuses.get_or_insert(stop.address, []).push(stop.event) }
+  for stop in findings.reuses {
+    edit events = @reuses.get_or_insert(stop.address, [])
+    events.insert(events.partition_point(event => event < stop.event), stop.event)
+  }
+
   for there, back in findings.exchanges {
     @exchanges[there.event] = back
 
@@ -220,7 +243,7 @@ pub fn Journal.end_round(edit self, now: Moment, keep_for: Duration) {
 
   // Once a file is out of sight again, where it was found says nothing of its return.
   if not @departures.is_empty() {
-    @found = @found.filter((_, stop) => not @loses_sight_of(stop))
+    @found = @found.filter((_, stop) => @departure(stop) is none)
   }
 
   @earlier_rounds[now] = @round_start
@@ -383,19 +406,15 @@ pub fn Journal.was_emptied(self, address: Str) -> Bool {
   addresses.with_folders(address).any(place => @emptied.has(place))
 }
 
-// Whether the file at `start` was later moved out of sight, from there or from where it was
-// renamed.
-pub fn Journal.loses_sight_of(self, start: Stop) -> Bool {
-  if @departures.is_empty() { return false }
+// When the file at `start` next went out of sight, from there or from where it was renamed.
+pub fn Journal.departure(self, start: Stop) -> Int? {
+  if @departures.is_empty() { return none }
   var stop = copy start
   loop {
     next = @onward(stop)
-    if first_after(stop, @departures) is some(event)
-        and event < (next?.event else @event_count + 1) {
-      return true
-    }
-
-    stop = next else return false
+    event = first_after(stop, @departures)
+    stop = next else return event
+    if event is some(gone) and gone < stop.event { return gone }
     stop.event = @end_of_rename(stop.event)
   }
 }

@@ -1069,6 +1069,28 @@ test "a swap may take any time and span a restart, and an editor's redirect foll
   })
 }
 
+test "a swap by way of a hidden name may be saved at once, and gives that name no redirect" {
+  with_stories(process => {
+    pause = each(0, 3)
+    shell("save a.html; mv a.html a.tmp; sleep {pause}; mv b.html a.html; sleep {pause}")
+    process.signal(:stop)
+    shell("mv a.tmp b.html; save a.html; save b.html")
+    process.signal(:cont)
+    miss("/a.tmp")
+    expect lasting_table(process) == stories_at("/b.html", "/a.html")
+  })
+}
+
+test "a page that's replaced by one draft after another keeps its readers, whatever the backups" {
+  (first, second) = each(("a~", "a~"), ("a.1~", "a.2~"), ("a-backup", "a-backup"))
+  with_pages("olda.html one two", _ => {
+    shell("mv olda.html a.html; sleep 3")
+    shell("mv a.html {first}; mv one a.html; mv a.html {second}; mv two a.html; rm {second}")
+    miss("/olda.html")
+    expect settled_table() == "/olda.html /a.html\n"
+  })
+}
+
 test "a backup that's given a page's name after the gap doesn't take the saved page's readers" {
   with_stories(process => {
     shell("mv a.html a.bak; write a.html; sleep 70; mv a.bak a-2026.html")

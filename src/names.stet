@@ -39,8 +39,11 @@ data File {
   came_at: Int = 0,       // The event that renamed the page to this name.
   made_at: Int? = none,   // The event that created the file, while it may only be a temporary one.
   replaces: Int? = none,  // The page that had this name until it was renamed.
-  passer: Int? = none,    // The page that was renamed to this name and away, just before this one.
+  passer: Passer? = none,
 }
+
+// A page that had been renamed to a name and away, when another came there.
+data Passer { page: Int, successor: Stop }
 
 // A page's replacement is the next file to have a name that the page was renamed from. It's new
 // unless it was a page already.
@@ -63,14 +66,16 @@ pub fn Names.replay(edit self, steps: [Step], before: Tree, after: Tree, horizon
   returns = find_returns(steps)
   has_returning_folder = returns.any((at, _) => steps[at].is_folder)
   folders = if has_returning_folder { folders_of(before) } else { Set() }
-  var reuses = List<Stop>(), exchanges = Map<Stop, Int>(), done = Set<Int>()
+  var reuses = List<Stop>(), exchanges = Map<Stop, Int>(), done = Set<Int>(), is_whole = true
   for at, Step { stop, action, is_folder } in steps {
     match action {
       :created => @write(stop, File { page: stop.event, made_at: stop.event }, is_new: true)
       // It may be a page that has been out of sight.
       :arrived => @write(stop, File { page: stop.event }, is_new: @last_departure <= horizon)
       :renamed(source) => if not done.has(at) {
-        is_over = @is_taken(stop.address, place => before.pages.has(place) or folders.has(place))
+        is_over = @is_taken(stop.address, place => {
+          is_whole and (before.pages.has(place) or folders.has(place))
+        })
 
         // A temporary file may be renamed over a page, which then goes on by way of that name.
         is_temporary = @uses.get(source)?.file.made_at is not none
@@ -90,7 +95,7 @@ pub fn Names.replay(edit self, steps: [Step], before: Tree, after: Tree, horizon
         @last_departure = stop.event
       }
       :edited => {}
-      :unknown => (@uses, @fates) = (SortedMap.new(), Map())
+      :unknown => (@uses, @fates, is_whole) = (SortedMap.new(), Map(), false)
     }
   }
 
@@ -194,9 +199,9 @@ fn Names.take(
   if overwritten is not none and overwritten == file.replaces { file.made_at = none }
 
   // Two pages have passed through this name, and the first wasn't removed in favor of the second.
-  if file.passer is some(page) and overwritten != page {
-    was_removed = @fates.get(page) is some(fate) and fate.event > file.came_at
-    if not was_removed { reuses.push(Stop { address: source, event: file.came_at }) }
+  if file.passer is some(Passer { page, successor }) and overwritten != page {
+    was_removed = @fates.get(page) is some(fate) and fate.event > successor.event
+    if not was_removed { reuses.push(successor) }
   }
 
   // It was only a temporary file, and so it neither saved nor replaced the name's last page.
@@ -229,7 +234,10 @@ fn Names.put(edit self, file: File, stop: Stop, is_over: Bool, edit reuses: List
     is_written_since = file.made_at is some(made_at) and made_at > former.file.came_at
     if former.state is :renamed_away {
       is_new = is_written_since and file.replaces is none
-      if not is_written_since and former.file.came_at > 0 { next.passer = former.file.page }
+      if not is_written_since and former.file.came_at > 0 {
+        next.passer = Passer { page: former.file.page, successor: stop }
+      }
+
       @note_replacement(stop.address, former, is_new)
     } else if is_written_since {
       next = File { ..former.file, made_at: none }

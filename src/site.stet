@@ -316,12 +316,12 @@ fn Evidence.later_find(self, page: Sighting, tree: Tree) -> Stop? {
 
   stop = try @events.found.get(page.file)
   if stop.event <= @events.start_of_round(page.at) { return none }
+  has_left = @events.departure(@start(page)) is some(event) and event < stop.event
+  if has_left and @renamed_back(page, tree) is none { return stop }
 
-  // If the file was renamed there in plain sight, it was found by a late look for an earlier one.
-  trail = @recent_trail(page, tree)
-  is_renamed_there =
-    trail.find_last_where(address => address == stop.address) is some(at) and at > 0
-  if is_renamed_there and not @events.loses_sight_of(@start(page)) { none } else { stop }
+  // If the kernel's renames take the file there, it was found by a late look for an earlier one.
+  position = @recent_trail(page, tree).find_last_where(address => address == stop.address)
+  if position is some(at) and at > 0 { none } else { stop }
 }
 
 // If no event says when a file came to a page's address, the time that it was made has to do.
@@ -453,7 +453,7 @@ fn Site.add_page_stops(edit self, last: Sighting, evidence: Evidence) -> List<Ad
   claim evidence.round.proves(self)
   claim every address in result { evidence.round.had_passer(address) }
 
-  trail = evidence.trail(last, @tree)
+  trail = in_sight(evidence.trail(last, @tree))
   end = trail.last() else return []
   if evidence.locate(last, @tree) != end { return [] }
   for address in trail { @add_move(address, end) }
@@ -472,7 +472,8 @@ fn Site.add_new_page_stops(
   claim evidence.round.proves(self)
   claim every address in result { evidence.round.had_passer(address) }
 
-  trail = evidence.events.search(start, edit dead_ends, stop => @tree.pages.has(stop)).trail
+  trail =
+    in_sight(evidence.events.search(start, edit dead_ends, stop => @tree.pages.has(stop)).trail)
   end = trail.last() else return []
   before = evidence.before
   is_save =
@@ -480,6 +481,15 @@ fn Site.add_new_page_stops(
   if is_save { return [] }
   for address in trail { @add_move(address, end) }
   trail.filter(address => address != end)
+}
+
+// A hidden or backup name that a page went by way of was never an address.
+fn in_sight(take trail: List<Address>) -> List<Address> {
+  claim result.last() == (old trail).last() and every address in result { (old trail).has(address) }
+
+  if trail.size <= 2 { return trail }
+  end = trail.size - 1
+  trail[..end].filter(address => not addresses.is_hidden(address)) + [trail[end]]
 }
 
 // Does nothing if `source` has a page again.

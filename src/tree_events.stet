@@ -23,6 +23,9 @@ type Session {
   // Where the disk had a folder that the index has elsewhere. Usually that's because the event for
   // its rename hasn't been read yet, and moving it early would misname the events before that one.
   disputed: Set<Text> = Set(),
+  // The hidden and backup names that pages or their folders have been renamed to, by watch.
+  set_aside: Set<(Int, List<u8>)> = Set(),
+  last_move: Int? = none,       // The latest rename whose first half was reported.
   is_up_to_date: Bool = false,  // The last read found the kernel's queue empty.
 }
 
@@ -50,7 +53,7 @@ pub fn TreeEvents.new(top: Path) -> TreeEvents { TreeEvents { top } }
 
 // Returns the changes that have come, or that come within `wait`. When a folder arrives, each file
 // in it is reported too, with `was_listed`: as :created if the folder wasn't being watched, and
-// otherwise as :moved_here.
+// otherwise as :moved_here. Hidden and backup names are only in the renames of what was a page.
 pub fn TreeEvents.next(edit self, wait: Duration) -> List<unix.Change> {
   // Linux doesn't say when the path comes to lead to another folder.
   top = io.stat(@top) catch io.Error { reason: :not_folder, .. } { none }
@@ -112,8 +115,10 @@ fn Session.read(edit self, wait: Duration) -> List<unix.Change> {
   var changes = List<unix.Change>(), to_visit = Set<Text>()
   for change in reported {
     if change.kind is :events_lost { return changes + [events_lost] }
-    if addresses.is_scratch(change.name) { continue }
+    is_scratch = addresses.is_scratch(change.name)
+    if is_scratch and not @follow_set_aside(change) { continue }
     path = (@folders.path_of(change.id) else continue) + system.decode_file_name(change.name)
+    if change.kind is :moved_away { @last_move = change.move_id }
     if change.kind is :watch_ended {
       // The folder was removed, moved or unmounted, and something else may be there now.
       if path == "" { return changes + [events_lost] }
@@ -121,7 +126,7 @@ fn Session.read(edit self, wait: Duration) -> List<unix.Change> {
     } else if path == "" and change.kind is :metadata_changed {
       // No folder above reports this of the site's own.
       to_visit.add(path)
-    } else if change.is_folder and not change.name.is_empty() {
+    } else if change.is_folder and not change.name.is_empty() and not is_scratch {
       folder = path + "/"
       @follow_folder(folder, change)
 
@@ -145,6 +150,19 @@ fn Session.read(edit self, wait: Duration) -> List<unix.Change> {
   }
 
   changes
+}
+
+// Returns whether a change to a hidden or backup name is a rename of something that was a page.
+fn Session.follow_set_aside(edit self, change: unix.Change) -> Bool {
+  if change.kind is not :moved_here | :moved_away | :removed { return false }
+  name = (change.id, change.name)
+  was_set_aside = @set_aside.swap_remove(name)
+  if change.kind is :moved_here and change.move_id == @last_move {
+    @set_aside.add(name)
+    return true
+  }
+
+  was_set_aside and change.kind is :moved_away
 }
 
 fn name_of(path: Str) -> List<u8> { system.raw_name_bytes(path.trim_suffix("/")) }

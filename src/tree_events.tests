@@ -25,6 +25,21 @@ test "a rename is reported, and a hidden folder isn't" {
     == "news archive"
 }
 
+test "a hidden name is reported just while it has a page's file" {
+  io.make_folders("site")
+  io.save("site/a", "")
+  var events = started()
+  io.rename("site/a", "site/a.tmp")
+  io.rename("site/a.tmp", "site/b")
+  expect names_of(events.drain()) == "a a.tmp a.tmp b"
+
+  io.rename("site/b", "site/a.tmp")
+  io.remove("site/a.tmp")
+  io.append_lines("site/a.tmp", "another story\n")
+  io.rename("site/a.tmp", "site/c")
+  expect names_of(events.drain()) == "b a.tmp c"
+}
+
 test "the watch moves to a folder that takes the site's place" {
   var events = started()
   io.rename("site", "previous")

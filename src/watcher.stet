@@ -197,7 +197,7 @@ fn Watcher.catch_up(edit self, deadline: MonotonicTime) -> Set<Address> {
   var touched = Set<Address>()
   while Clock.monotonic() < deadline and @events.next_queued() is some(changes) {
     @record(changes)
-    touched.extend(changes.filter(journal.is_relevant).map(journal.place_of))
+    touched.extend(changes.filter(journal.is_relevant).filter_map(journal.place_of))
   }
 
   touched
