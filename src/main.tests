@@ -1134,6 +1134,36 @@ test "an old address follows a page that's archived, renamed over another or sav
   })
 }
 
+// Begins with story A at a.html, a proven move to it in the table, and a hard link at b.html.
+fn with_hard_link(scene: fn(HostProcess)) {
+  with_pages("olda.html", first => {
+    shell("mv olda.html a.html")
+    miss("/olda.html")
+    wait(a_while)
+    first.signal(:term)
+    _ = first.wait_for_exit(a_while)
+    on_machine(() => file_details.make_hard_link("site/a.html", "site/b.html"))
+    scene(start_watcher())
+  })
+}
+
+test "a page that's saved doesn't lose its readers to its hard link" {
+  with_hard_link(process => {
+    shell("save a.html; mv b.html c.html")
+    miss("/b.html")
+    expect lasting_table(process) == "/b.html /c.html\n/olda.html /a.html\n"
+  })
+}
+
+test "a deleted page isn't redirected to its hard link" {
+  with_hard_link(process => {
+    shell("rm a.html; sleep 5; mv b.html c.html; sleep 5")
+    miss("/a.html")
+    expect lasting_table(process) == ""
+    expect settled_report() == "1 deleted /a.html, 1 deleted /olda.html"
+  })
+}
+
 type Folder = news | archive | old
 type Name = story | index
 data Place { folder: Folder, name: Name }
