@@ -23,6 +23,7 @@ None.
 - A proven move enters the table at its first failed request, so that one reader gets a 404. Every move is remembered for good, so the request may come years later.
 - A page that comes back at a deleted page's address is the same page only within `--gap`, or if it's the very same file. Otherwise the redirects that led there stay off, and the report suggests the new page.
 - Each hard link is a page of its own. So `ln a b` and a later `rm a` is a deletion, and `/a` isn't redirected. And `ln a b` with a save of `a` before the site settles counts as a move, so `a`'s old addresses lead to `b`.
+- If a file with several links turns up at a new address and no rename says which link it was, it's the one that was lost last, or that left its address empty. A tie sends both there.
 - A page that's moved and rewritten, with no rename seen, isn't a proven move. That happens while the watcher is down, when the kernel's queue overflows, or in a folder that was made an instant before. It counts as a deletion, and the report suggests a page of the same name. If its old address has a file again, that counts as a save.
 - The table has two columns, and the watcher doesn't configure or signal a server. An address may contain `$`, `;` or `'`, so the table needs quoting if it's pasted into a server's configuration.
 - A failed request is a GET or a HEAD that got 404 or 410, whoever sent it. Its query and host are ignored, and its path is normalized. A line that isn't in the Common or Combined format is skipped, with a warning.

@@ -16,7 +16,7 @@ fn Evidence.follow_absent(self, past: Past, tree: Tree) -> Followed? {
       and (every place in followed.past.awaited { @round.awaits_absent(past, place) })
       and (every absence in followed.past.absent { past.absent.has(absence) })
       and every page in followed.past.led_to {
-        @round.lately_meant(past, page) or @round.misses(past, page)
+        @round.lately_meant(past, page) or @round.recalls_absent(past, page)
       }
   }
 
@@ -24,7 +24,9 @@ fn Evidence.follow_absent(self, past: Past, tree: Tree) -> Followed? {
     page = absence.page
     if not (absence.is_displaced or @is_recent(page)) { continue }
     target = @find_file(page, tree) else @renamed_back(page, tree) else continue
-    led_to = past.led_to.filter(earlier => @is_recent(earlier) and earlier.at < page.at) + [page]
+    led_to = past.led_to.filter(earlier => @is_recent(earlier) and earlier.at < page.at)
+      + [page]
+      + @stopover(page, target, tree)
     var awaited = Set<Sighting>()
     _ = @note_empty_places(page, page.at, tree, edit awaited)
     absent = copy past.absent[..at]
@@ -42,6 +44,7 @@ fn Evidence.absences(
   found: Address?,
   tree: Tree,
 ) -> List<Absence> {
+  proved require identical(tree, @round.tree)
   claim every absence in result { absence.page == last or past.absent.has(absence) }
 
   absent = past.absent.filter(absence => absence.is_displaced or @is_recent(absence.page))
@@ -59,6 +62,19 @@ fn Evidence.absences(
   kept + [Absence { page: last, is_displaced }]
 }
 
+// Where the page came back into sight, if it has gone on from there to `target`.
+fn Evidence.stopover(self, page: Sighting, target: Str, tree: Tree) -> List<Sighting> {
+  proved require identical(tree, @round.tree)
+  claim every later in result { @round.is_found_again(page, later) }
+
+  stop = @later_find(page, tree) else return []
+  if stop.address == target {
+    []
+  } else {
+    [Sighting { address: stop.address, file: page.file, at: @now }]
+  }
+}
+
 // Where the page is, if the kernel's renames lead there by way of a hidden or backup name.
 fn Evidence.renamed_back(self, page: Sighting, tree: Tree) -> Address? {
   trail = @recent_trail(page, tree)
@@ -70,12 +86,15 @@ fn Evidence.renamed_back(self, page: Sighting, tree: Tree) -> Address? {
 }
 
 fn Evidence.may_be_out_of_sight(self, page: Sighting, tree: Tree) -> Bool {
-  if tree.pages.get(page.address) == page.file or @arrivals.has(page.file) { return false }
-  if @later_find(page, tree) is some(stop) and not @trail_from(stop, tree).is_empty() {
-    return @events.departure(stop) is not none
+  proved require identical(tree, @round.tree)
+
+  if @find_file(page, tree) is some(address) {
+    if tree.pages[address] == page.file { return false }
+    return @later_find(page, tree) is some(stop) and @events.departure(stop) is not none
   }
 
   if @renamed_back(page, tree) is not none { return false }
-  was_lost = @before.tree.pages.get(page.address) != page.file
-  was_lost or @events.has_missed_events or @events.departure(@start(page)) is not none
+  not @before.has_page_now(page)
+    or @events.has_missed_events
+    or @events.departure(@start(page)) is not none
 }

@@ -30,6 +30,12 @@ fn Evidence.empty_places(self, last: Sighting, past: Past, tree: Tree) -> List<S
   claim every place in result { @round.may_await(last, past, place) }
 
   var places = Set<Sighting>()
+  for Absence { page, .. } in past.absent {
+    if @later_find(page, tree) is not none {
+      _ = @note_empty_places(page, page.at, tree, edit places)
+    }
+  }
+
   for place in past.awaited {
     if @note_empty_places(place, @now, tree, edit places) { return places.keys() }
   }

@@ -43,8 +43,32 @@ spec fn Round.has_same_file(self, page: Sighting, address: Str) -> Bool {
     and (address == page.address or @before.tree.pages.get(address) != page.file)
 }
 
+// A file that turns up at a new address needn't be this page, if it may be a hard link of it.
 spec fn Round.survives(self, page: Sighting) -> Bool {
-  any address, _ in @tree.pages { @has_same_file(page, address) }
+  @tree.pages.get(page.address) == page.file
+    or (not @has_rival(page) and any address, _ in @tree.pages { @has_same_file(page, address) })
+}
+
+// Whether the page's file was also another page, which has left its address. Any other page that it
+// was will do, if this one was lost or had moved on before this round.
+spec fn Round.has_rival(self, page: Sighting) -> Bool {
+  any other: Sighting {
+    @before.has_seen(other, @now)
+      and other.file == page.file
+      and other != page
+      and (@before.tree.pages.get(page.address) != page.file
+        or @tree.pages.get(other.address) != other.file)
+  }
+}
+
+spec fn Site.has_seen(self, page: Sighting, now: Moment) -> Bool {
+  (@tree.pages.get(page.address) == page.file and page.at == now)
+    or any _, last in @deleted { last == page }
+}
+
+pub spec fn Site.has_link(self, address: Str, file: FileId) -> Bool {
+  (any other, known in @tree.pages { other != address and known == file })
+    or any _, last in @deleted { last.file == file }
 }
 
 // Whether the page's address has a file, within the gap, and no rename has taken it anywhere, nor
@@ -95,14 +119,12 @@ spec fn Round.is_now_at(self, page: Sighting, address: Str) -> Bool {
     or (address == page.address and @was_saved_unseen(page) and not @survives(page))
 }
 
-spec fn Site.has_known(self, file: FileId) -> Bool {
-  any _, known in @tree.pages { known == file }
-}
-
 // Whether the page's own file is gone, and another page's is where it would be.
 spec fn Round.has_made_way(self, page: Sighting) -> Bool {
-  not @survives(page)
-    and any address, file in @tree.pages { @is_now_at(page, address) and @before.has_known(file) }
+  not @survives(page) and any address, file in @tree.pages {
+    @is_now_at(page, address)
+      and any other: Sighting { @before.has_seen(other, @now) and other.file == file }
+  }
 }
 
 // Whether the page has left its name to another, and `target` has its replacement.
@@ -201,7 +223,20 @@ spec fn Round.may_recall(self, page: Sighting, past: Past, earlier: Sighting) ->
   earlier == page
     or @lately_meant(past, earlier)
     or @awaits(past, earlier)
-    or @misses(past, earlier)
+    or @is_found_again(page, earlier)
+    or @recalls_absent(past, earlier)
+}
+
+// Whether `later` is this page, where its file was found as it came into sight.
+spec fn Round.is_found_again(self, page: Sighting, later: Sighting) -> Bool {
+  @events.found.get(page.file) is some(stop)
+    and later == Sighting { address: stop.address, file: page.file, at: @now }
+}
+
+spec fn Round.recalls_absent(self, past: Past, earlier: Sighting) -> Bool {
+  any page: Sighting {
+    @misses(past, page) and (earlier == page or @is_found_again(page, earlier))
+  }
 }
 
 // And only misses those.

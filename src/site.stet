@@ -1,6 +1,6 @@
 // The site as it was when it last settled: its pages, and what became of each address that used to
 // have one, and what editors have decided.
-part absent_pages, awaited_pages, decisions, proven_moves, working_names
+part absent_pages, awaited_pages, decisions, hard_links, proven_moves, working_names
 
 import bytes { Bytes }
 import ./addresses { Address }
@@ -115,17 +115,17 @@ pub fn Site.settled(
     if @tree.pages.has(source) { round.keeps_to_page(source, target) }
   }
 
-  arrived = arrivals(@tree, tree)
-  evidence = Evidence {
+  var evidence = Evidence {
     before: self,
     events,
-    owners: @owners(arrived, now),
-    arrivals: arrived,
+    arrivals: arrivals(@tree, tree),
+    owners: Map(),
     now,
     max_gap,
     round: proof_only(round),
   }
 
+  evidence.owners = evidence.find_owners(tree)
   var next = Site { tree, moved: Map(), deleted: Map() }
 
   for address, last in @deleted {
@@ -199,7 +199,7 @@ pub proof fn copy_is_not_a_move(
 }
 
 // The harm of a missed move is that old links break. So a page whose file turns up at a new address
-// is followed to that file, even if every event was lost.
+// is followed to that file, even if every event was lost, unless it had a hard link.
 pub proof fn same_file_is_a_move(
   before: Site,
   tree: Tree,
@@ -212,7 +212,8 @@ pub proof fn same_file_is_a_move(
       every new_address, new_file in tree.pages {
         if new_file == file
             and not before.tree.pages.has(new_address)
-            and not tree.pages.has(address) {
+            and not tree.pages.has(address)
+            and not before.has_link(address, file) {
           after.moved.get(address) is some(target) and tree.pages.get(target) == file
         }
       }
@@ -233,7 +234,7 @@ type Evidence {
   claim identical(@events, @round.events) and @now == @round.now and @max_gap == @round.max_gap
   claim are_arrivals(@arrivals, @round.before.tree, @round.tree)
   claim identical(@before, @round.before)
-  claim every file, _ in @owners { @round.before.has_known(file) }
+  claim every file, page in @owners { page.file == file and @round.before.has_seen(page, @now) }
 
 pub spec fn are_arrivals(arrived: Map<FileId, Address>, before: Tree, after: Tree) -> Bool {
   (every file, address in arrived {
@@ -266,17 +267,6 @@ pub fn arrivals(before: Tree, after: Tree) -> Map<FileId, Address> {
   arrived
 }
 
-fn Site.owners(self, arrived: Map<FileId, Address>, now: Moment) -> Map<FileId, Sighting> {
-  claim every file, _ in result { @has_known(file) }
-
-  var owners = Map<FileId, Sighting>()
-  for address, file in @tree.pages {
-    if arrived.has(file) { owners[file] = @sighting(address, now) }
-  }
-
-  owners
-}
-
 // Finds the address that a page has now. The file's identity comes first, since events can be lost,
 // and can lag behind the disk. The renames find a page that was also saved as a new file.
 fn Evidence.locate(self, last: Sighting, tree: Tree) -> Address? {
@@ -306,18 +296,30 @@ fn Evidence.find_file(self, page: Sighting, tree: Tree) -> Address? {
   }
 
   if tree.pages.get(page.address) == page.file { return page.address }
-  if @arrivals.get(page.file) is some(address) { return address }
+  if @arrivals.get(page.file) is some(address) and not @is_link_of(page, address, tree) {
+    return address
+  }
+
   try @trail_from(try @later_find(page, tree), tree).last()
 }
 
 // Where the page's file was found, as it came back into sight.
 fn Evidence.later_find(self, page: Sighting, tree: Tree) -> Stop? {
+  proved require identical(tree, @round.tree)
   claim result is none or result == @events.found.get(page.file)
 
   stop = try @events.found.get(page.file)
   if stop.event <= @events.start_of_round(page.at) { return none }
+
+  // After its round, a find only says from when the page was at that address.
+  if not @is_just_found(page.file) {
+    return if stop.address == page.address { stop } else { none }
+  }
+
+  if @is_link_of(page, stop.address, tree) { return none }
   has_left = @events.departure(@start(page)) is some(event) and event < stop.event
   if has_left and @renamed_back(page, tree) is none { return stop }
+  if tree.pages.get(page.address) == page.file { return none }
 
   // If the kernel's renames take the file there, it was found by a late look for an earlier one.
   position = @recent_trail(page, tree).find_last_where(address => address == stop.address)
@@ -379,11 +381,15 @@ fn Evidence.follow(self, last: Sighting, past: Past, tree: Tree) -> Followed {
     else @locate_from_earlier(led_to, tree)
   if replacement is none and found is some(target) {
     if target != last.address { led_to.push(last) }
+    led_to.extend(@stopover(last, target, tree))
     led_to.extend(returned.reversed())
   }
 
   // A page that's simply gone is waited for where it was last.
-  is_simply_gone = found is none and past.awaited.is_empty()
+  is_simply_gone = found is none
+    and past.awaited.is_empty()
+    and @later_find(last, tree) is none
+    and past.absent.all(absence => @later_find(absence.page, tree) is none)
   awaited = if is_simply_gone { [] } else { @empty_places(last, past, tree) }
   absent = @absences(last, past, found, tree)
   Followed { page: found, past: Past { led_to, awaited, absent } }

@@ -273,6 +273,30 @@ test "a hard link that was there all along isn't where a page went" {
   expect desk.moves() == "/a>/b"
 }
 
+test "without events, a file's new address goes to the link that has left its own" {
+  var desk = desk_with(["a"])
+  desk.rename("a", "b")
+  desk.disk.pages["/twin"] = desk.disk.pages["/b"]
+  desk.settle()
+  desk.save("b", :rename_over)
+  desk.rename("twin", "c")
+  desk.lose_events()
+  desk.settle()
+  expect desk.moves() == "/a>/b /twin>/c"
+}
+
+test "two links may move at once, though only one's rename is reported" {
+  var desk = desk_with(["a"])
+  desk.disk.pages["/twin"] = desk.disk.pages["/a"]
+  desk.settle()
+  desk.act(:take_out("a"))
+  if each(true, false) { desk.rename("twin", "c") }
+  desk.act(:bring_back("b"))
+  if desk.disk.pages.has("/twin") { desk.rename("twin", "c") }
+  desk.settle()
+  expect desk.moves() == "/a>/b /twin>/c"
+}
+
 test "of the addresses that a lost page had, the latest is the one that a save continues" {
   var desk = desk_with(["old"])
   for (source, target) in [("old", "a"), ("a", "b"), ("b", "aside")] {
