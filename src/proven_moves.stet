@@ -183,7 +183,7 @@ spec fn Round.has_come_back(self, past: Past, target: Str) -> Bool {
   any page: Sighting {
     @misses(past, page)
       and @is_now_at(page, target)
-      and (@survives(page)
+      and (@has_same_file(page, target)
         or @events.found.has(page.file)
         or @events.is_renamed_after(@start(page)))
   }
