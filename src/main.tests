@@ -1091,6 +1091,18 @@ test "a page that's replaced by one draft after another keeps its readers, whate
   })
 }
 
+test "a page that has just been swapped may be replaced by a draft" {
+  aside = each("t.html", "a.tmp", "../a.html")
+  with_pages("olda.html oldb.html draft", _ => {
+    shell("mv olda.html a.html; mv oldb.html b.html; sleep 3")
+    shell("mv a.html {aside}; mv b.html a.html; mv {aside} b.html; sleep {each(0, 3)}")
+    page = each("a.html", "b.html")
+    shell("{each("sleep 0", "rm {page}", "mv {page} {page}~")}; mv draft {page}")
+    miss("/olda.html /oldb.html")
+    expect settled_table() == stories_at("/b.html", "/a.html")
+  })
+}
+
 test "a backup that's given a page's name after the gap doesn't take the saved page's readers" {
   with_stories(process => {
     shell("mv a.html a.bak; write a.html; sleep 70; mv a.bak a-2026.html")

@@ -40,6 +40,7 @@ data File {
   made_at: Int? = none,   // The event that created the file, while it may only be a temporary one.
   replaces: Int? = none,  // The page that had this name until it was renamed.
   passer: Passer? = none,
+  has_taken_over: Bool = false,  // The name was another page's, so it's no working name.
 }
 
 // A page that had been renamed to a name and away, when another came there.
@@ -232,6 +233,7 @@ fn Names.put(edit self, file: File, stop: Stop, is_over: Bool, edit reuses: List
       and former.file.page != file.page
       and former.file.page != file.replaces {
     is_written_since = file.made_at is some(made_at) and made_at > former.file.came_at
+    next.has_taken_over = true
     if former.state is :renamed_away {
       is_new = is_written_since and file.replaces is none
       if not is_written_since and former.file.came_at > 0 {
@@ -243,8 +245,11 @@ fn Names.put(edit self, file: File, stop: Stop, is_over: Bool, edit reuses: List
       next = File { ..former.file, made_at: none }
     } else if @fates.get(former.file.page) is some(fate) {
       // A page that has moved, and whose old name has gone to another page, may well be saved over.
-      if fate.new_replacement is not none or (fate.is_replaced and former.state is :removed) {
+      was_set_aside =
+        fate.is_replaced and former.state is :removed and not former.file.has_taken_over
+      if fate.new_replacement is not none or was_set_aside {
         reuses.push(stop)
+        next.has_taken_over = false
       }
 
       @confirm_replacement(former.file)
