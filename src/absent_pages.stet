@@ -77,6 +77,12 @@ fn Evidence.stopover(self, page: Sighting, target: Str, tree: Tree) -> List<Sigh
 
 // Where the page is, if the kernel's renames lead there by way of a hidden or backup name.
 fn Evidence.renamed_back(self, page: Sighting, tree: Tree) -> Address? {
+  claim if result is some(address) {
+    tree.pages.has(address)
+      and @round.was_renamed_to(page, address)
+      and @events.is_renamed_after(@round.start(page))
+  }
+
   trail = @recent_trail(page, tree)
   if trail.size > 2 and trail.any(address => addresses.is_hidden(address)) {
     try trail.last()

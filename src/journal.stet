@@ -308,6 +308,7 @@ pub fn Journal.search(
       and every address in result.trail { @leads_through(start, address, end) }
   }
 
+  claim @is_renamed_after(start) or result.trail.size <= 1
   claim if not @is_renamed_after(start) and not @is_reused_after(start) {
     result.trail.size == if has_page(start.address) { 1 } else { 0 }
   }
@@ -326,9 +327,8 @@ pub fn Journal.search(
     }
 
     invariant @is_renamed_after(start)
-      or @is_reused_after(start)
       or stops == [start]
-      or (stops.is_empty() and not has_page(start.address))
+      or (stops.is_empty() and (@is_reused_after(start) or not has_page(start.address)))
 
     stop.event = @skip_dead_ends(stop, edit dead_ends)
     if @onward(stop) is some(next) {

@@ -127,12 +127,11 @@ spec fn Round.has_made_way(self, page: Sighting) -> Bool {
   }
 }
 
-// Whether the page has left its name to another, and `target` has its replacement.
-spec fn Round.falls_back_on(self, page: Sighting, led_to: [Sighting], target: Str) -> Bool {
-  (@events.is_reused_after(@start(page)) and any earlier in led_to { @is_now_at(earlier, target) })
-    or (@has_made_way(page)
-      and ((page.address == target and @has_new_file(page))
-        or any earlier in led_to { earlier.address == target and @has_new_file(earlier) }))
+// Whether the page has left its name to another, and `target` has the replacement that it got at an
+// earlier address.
+spec fn Round.falls_back_on(self, page: Sighting, earlier: Sighting, target: Str) -> Bool {
+  (@events.is_reused_after(@start(page)) and @is_now_at(earlier, target))
+    or (@has_made_way(page) and earlier.address == target and @has_new_file(earlier))
 }
 
 // Whether the page that an address meant is at `target`. If that page is lost, it may have been the
@@ -141,7 +140,10 @@ spec fn Round.is_followed(self, page: Sighting, past: Past, target: Str) -> Bool
   @is_now_at(page, target)
     or (@is_lost(page)
       and any earlier in past.led_to { @is_recent(earlier) and @is_now_at(earlier, target) })
-    or @falls_back_on(page, past.led_to.filter(earlier => @is_recent(earlier)), target)
+    or @falls_back_on(page, page, target)
+    or any earlier in past.led_to {
+      @is_recent(earlier) and @falls_back_on(page, earlier, target)
+    }
 }
 
 spec fn Round.keeps_to_page(self, source: Str, target: Str) -> Bool {

@@ -75,6 +75,7 @@ pub fn public_address(page: Str) -> Address {
 
 // Whether these rows are the whole table for this site and traffic, and nothing else.
 pub spec fn is_table(rows: Map<Address, Address>, site: Site, traffic: Traffic) -> Bool {
+  opaque
   (every source, target in rows {
     (traffic.misses.has(source) or site.decisions.has(source))
       and destination(site, source) is some(page)

@@ -290,7 +290,9 @@ fn Evidence.locate(self, last: Sighting, tree: Tree) -> Address? {
 fn Evidence.find_file(self, page: Sighting, tree: Tree) -> Address? {
   proved require identical(tree, @round.tree)
   claim if result is some(address) {
-    tree.pages.has(address) and @round.is_now_at(page, address)
+    tree.pages.has(address)
+      and @round.is_now_at(page, address)
+      and (@round.has_same_file(page, address) or @events.found.has(page.file))
   } else {
     not @round.survives(page)
   }
@@ -377,7 +379,11 @@ fn Evidence.follow(self, last: Sighting, past: Past, tree: Tree) -> Followed {
   returned = @returned_pages(past, tree)
   replacement = if returned.is_empty() { @replacement(last, led_to, tree) } else { none }
   found = replacement
-    else @locate_again(returned.first() else last, tree)
+    else (if returned.first() is some(page) {
+      @locate(page, tree)
+    } else {
+      @locate_again(last, tree)
+    })
     else @locate_from_earlier(led_to, tree)
   if replacement is none and found is some(target) {
     if target != last.address { led_to.push(last) }
@@ -398,6 +404,13 @@ fn Evidence.follow(self, last: Sighting, past: Past, tree: Tree) -> Followed {
 // A page may have stayed lost when another came to its address. Without the events that showed why,
 // it can only come back as its own file.
 fn Evidence.locate_again(self, page: Sighting, tree: Tree) -> Address? {
+  proved require identical(tree, @round.tree)
+  claim if result is some(address) {
+    tree.pages.has(address) and @round.is_now_at(page, address)
+  } else {
+    @round.is_lost(page)
+  }
+
   is_passed_over = @before.tree.pages.get(page.address) is some(file) and file != page.file
   if is_passed_over and not @events.is_whole_since(page.at) {
     @find_file(page, tree)

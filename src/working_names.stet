@@ -7,7 +7,9 @@ part of site
 fn Evidence.replacement(self, last: Sighting, led_to: [Sighting], tree: Tree) -> Address? {
   proved require identical(tree, @round.tree)
   claim if result is some(target) {
-    tree.pages.has(target) and @round.falls_back_on(last, led_to, target)
+    tree.pages.has(target)
+      and (@round.falls_back_on(last, last, target)
+        or any earlier in led_to { @round.falls_back_on(last, earlier, target) })
   }
 
   if @events.was_temporary(@start(last)) { return @locate_from_earlier(led_to, tree) }
