@@ -32,8 +32,9 @@ None.
 - An old address follows its page, and not a page that takes that page's place. But a file that's renamed over a page counts as a save of it, and so does a replacement whose original is removed within `--gap`. If the original is then written again within `--gap`, it was the one being saved, and gets its readers back, unless that new file is renamed over another page.
 - A page that's moved out of sight, and whose address gets another file, counts as saved until its own file turns up. That takes its readers back within `--gap`, or at any time if the other file was a page already.
 - The kernel reports an exchange as a rename and one back. So a rename over a file that's undone before anything else happens to either name counts as an exchange, unless the files' identities show otherwise.
-- A page's replacement is the next file to have a name that the page was renamed from. If it's a newly written file, another page that's renamed onto the original counts as removing it. If it was a page already, that counts as a save of the original. A name that two pages have both passed through leads from neither to the other.
+- A page's replacement is the next file to have a name that the page was renamed from. If it's a newly written file, another page that's renamed onto the original counts as removing it. If the replacement was a page already, that's a save of the original, unless that had been removed from a working name. A name that two pages have both passed through leads from neither to the other.
 - `--gap` is counted from the last change before the settling that missed a page, to the first change before the one that found it back. So a busy site errs toward a save, by about ten times `--settle`. It goes by the system's clock, so setting that by more than `--gap`, either way, ends a gap. If the watcher was down, a page counts as back from when its new file was made.
+- An address that a page only passed through, between two settlings, can lose its redirect if the second one falls in the middle of a save of that page.
 - A file that comes and goes at an old address before the site settles doesn't cancel that redirect, unless it goes by being renamed to a new page. Then the address follows that page.
 - A symbolic link is never a redirect's target. While one is at or above an old address, that redirect is left out. `--site` itself may be a link, and may be repointed.
 - What changes while the watcher looks at the site is looked at again, for up to a second. If the site is still changing then, a page that's renamed or saved during the last look, and saved again before the next, can be taken for another.

@@ -49,6 +49,13 @@ Failed addresses: 1 redirected, 2 remaining
 
 **A move is proven** by the kernel's report of a rename, or by finding the very same file (its inode and creation time) at a new address. Copying a page and deleting the original isn't a move, so the report only suggests the copy.
 
+**Saving or swapping pages keeps each one's readers,** even if a script puts every page through one working name, or a page is set aside under a hidden name or outside the site. Where the edits can't show which page is meant, the rule is that *readers follow their page's file, and once that's gone, the file that last took its place.* Its limits:
+- A page that's renamed has moved, until it's removed within `--gap` with a replacement at its former address. So its readers are sent to the working name meanwhile, and a save that takes longer than `--gap` ends its redirects.
+- A file that's newly written under that working name within `--gap` is taken for the page again, unless it's renamed over another page.
+- A page that's removed or overwritten within `--gap` of a move may be taken for such a save, if its former address has been used again. Its readers then go there.
+- While a page is set aside out of sight, a file at its address counts as its save. The page gets its readers back if it returns within `--gap`, or at any time if another page had been moved into its place.
+- Outside the site, a page is known only by the file that it had when the site last settled. So it isn't recognized if it's saved as a new file just before it leaves, while it's away, or in the instant that it returns.
+
 | Cause | Meaning |
 |-|-|
 | `deleted` | The page, or the one that an editor sent its readers to, was removed or moved out of the site |
@@ -66,7 +73,7 @@ Failed addresses: 1 redirected, 2 remaining
 
 The watcher's exit code is 0 after SIGTERM, SIGINT or SIGHUP, 2 for a wrong command line, and 1 for any other failure. NOTES.md has the finer rules.
 
-On half a million pages and five million log lines, it starts in about 4 s, redirects a move of every page in about 12 s, and peaks at 1 GB of memory. Beside 1,500 rotated logs, 1,000 requests a second take about 5% of a core. A line that's added to a log that was rotated long ago may take up to a minute to be counted. A compressed log of two million lines is in the report within 2 s, and one that unpacks to 20 GB takes 30 s and under 10 MB.
+On half a million pages and five million log lines, it starts in about 4 s, redirects a move of every page in about 12 s, and peaks at 1.1 GB of memory. Beside 1,500 rotated logs, 1,000 requests a second take about 5% of a core. A line that's added to a log that was rotated long ago may take up to a minute to be counted. A compressed log of two million lines is in the report within 2 s, and one that unpacks to 20 GB takes 30 s and under 10 MB.
 
 ## An editor's round of work
 
@@ -144,14 +151,16 @@ A *page* is a regular file. One with a hidden or backup name in its path, such a
 - It has each editor's redirect whose page exists, and each failed address that one covers, unless a page or a link has taken the address. It has nothing else.
 
 **Moves and deletions** (src/proven_moves.stet has the exact terms)
-- An old address is recorded as moved only to its page's very file, to where the kernel's renames lead, or to a new file that has taken the page's place within the gap. If events were missed, it's enough that the new file was made within the gap.
-- While a page's own file is where it was, or has turned up at a new address, its old addresses lead to no other file. There are three exceptions:
+- An old address is recorded as moved only to its page's very file, to where the kernel's renames lead, or to a new file that has taken the page's place within the gap. If events were missed, or another page's file has the page's name, it's enough that the new file was made within the gap.
+- While a page's own file is where it was, or has turned up at a new address, its old addresses lead to no other file. These are the exceptions:
   - If another page is renamed to an old address and away again, the address may follow that page.
   - If an old address becomes a folder with an index page, it follows that page.
-  - If a page went missing and its readers were sent to a replacement, they may go back to a file that turns up in its place within the gap.
+  - If a page went missing and its readers were sent to a replacement, they may go back to a file that turns up in its place within the gap, or to the page itself when it comes back into sight.
+  - If the page's name is found to have passed to another page, its readers may go back to an address that they led to within the gap.
+  - A file that turns up needn't be the page, if it was also another page by a hard link.
 - A rename is recorded only if the kernel reported both its old name and its new one. Renames are followed in the order that they happened.
-- An address is recorded as deleted only if its page's file is neither where it was nor newly anywhere else. A hard link that was there all along doesn't count.
-- A page that wasn't renamed, and has a file at its address again within the gap, isn't recorded as deleted.
+- An address is recorded as deleted only if its page's file is neither where it was nor newly anywhere else. A hard link that was there all along doesn't count, and nor need one that may have moved.
+- A page that wasn't renamed, and has a file at its address again within the gap, isn't recorded as deleted, unless that name is found to have passed to another page. It may stay deleted if it was already so beside another file at that address.
 - An address that had a page when the site settled is never forgotten: it's always recorded as exactly one of a page, a move and a deletion.
 
 **Decisions**
@@ -176,7 +185,7 @@ A *page* is a regular file. One with a hidden or backup name in its path, such a
 - The ranking has each of its addresses once, with its count. The most hit come first, and ties are in order of address.
 
 **The logs**
-- The code that reads them, compressed or not, writes no file. Nothing is proved about which lines it reads, so a request can be missed or counted twice. REVIEWS.md has cases of both.
+- The code that reads them, compressed or not, writes no file. Nothing is proved about which lines it reads, so a request can be missed or counted twice. REVIEWS.md has cases of both in joined gzip files.
 
 The build also keeps the spelling guesses inside the report, and lets only the code that carries out commands make a decision. That it's only given editors' own commands isn't proved. A saved site is checked at run time, as it's loaded: one with a chain, a loop or a move that hides a page is refused as damaged.
 
@@ -184,6 +193,8 @@ The build also keeps the spelling guesses inside the report, and lets only the c
 
 - That the look and the events match the disk, and that a file's identity is its inode and creation time. The whole program is compared with a model after each edit, and four editors work at once on the real kernel, reusing each name as soon as it's free (test/busy.py). NOTES.md says when the look can still be ahead of the events.
 - Which renames belong to a round, that those which lead to a page are always found, and which is chosen if there are several. So it's only tested that a redirect survives a save that renames the page aside, or one that's made as it moves, and that a page gets its readers back from one that stood in for it.
+- That saves and swaps keep each page's readers: when a name has passed to another page, which renames were an exchange, that a page which comes back into sight gets its readers back, and which hard link moved. Generated scripts mix these, and test/swapping.py swaps pages and folders on the real kernel.
+- That 50,000 pages through one temporary name don't hold up the table or the commands (test/working_name.py).
 - That the gap is `--gap`, when a file was made, when the site settles, and that the table follows within seconds.
 - That each log line is counted once: over generated rotations, syncs, compressions and failed reads, and through simulated kills, power cuts and disk faults.
 - Unpacking, the warnings of damage, and that a huge compressed log neither fills the memory nor holds up the other work (test/compressed.py).
