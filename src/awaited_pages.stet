@@ -16,7 +16,7 @@ fn Evidence.returned_pages(self, past: Past, tree: Tree) -> List<Sighting> {
   for place in past.awaited {
     page = Sighting { ..place, at: @now }
     if not @is_recent(place) or @locate(page, tree) is none { continue }
-    if not @has_made_way_unseen(page, (past.led_to.first() else place).at, tree) {
+    if not @has_made_way_unseen(page, (past.led_to.first() else place).at, place.at, tree) {
       returned.push(page)
     }
   }

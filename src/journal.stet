@@ -286,7 +286,18 @@ pub type DeadEnds { resumes: Map<Stop, Int> = Map() }
 
 pub fn DeadEnds.new() -> DeadEnds { DeadEnds {} }
 
+// The trail of a search that shares nothing with others.
 pub fn Journal.trail(self, start: Stop, has_page: fn(Str) -> Bool) -> List<Address> {
+  claim if result.last() is some(end) {
+    result[0] == start.address
+      and has_page(end)
+      and every address in result { @leads_through(start, address, end) }
+  }
+
+  claim if not @is_renamed_after(start) and not @is_reused_after(start) {
+    result.size == if has_page(start.address) { 1 } else { 0 }
+  }
+
   var dead_ends = DeadEnds.new()
   @search(start, edit dead_ends, has_page).trail
 }

@@ -1023,6 +1023,17 @@ test "nor do they if the watcher is down for any part of the loop" {
   })
 }
 
+test "a restart doesn't make a slow save's temporary file pass for another page" {
+  with_stories(process => {
+    shell("mv a.html c.html; write a.html; sleep 3")
+    process.signal(:term)
+    _ = process.wait_for_exit(a_while)
+    _ = start_watcher()
+    shell("write work; sleep 3; mv work c.html")
+    expect settled_table() == stories_at("/c.html", "/b.html")
+  })
+}
+
 test "a page that's set aside and replaced by a draft isn't taken for the next one to be" {
   with_pages("olda.html oldb.html draft-a draft-b", _ => {
     shell("mv olda.html a.html; mv oldb.html b.html; sleep 3")

@@ -13,13 +13,21 @@ fn Evidence.replacement(self, last: Sighting, led_to: [Sighting], tree: Tree) ->
   }
 
   if @events.was_temporary(@start(last)) { return @locate_from_earlier(led_to, tree) }
-  if not @has_made_way_unseen(last, (led_to.first() else last).at, tree) { return none }
+  (since, left_at) = ((led_to.first() else last).at, (led_to.last() else last).at)
+  if not @has_made_way_unseen(last, since, left_at, tree) { return none }
   if @has_new_file(last, tree) { return last.address }
   (try led_to.last_where(page => @has_new_file(page, tree))).address
 }
 
 // Whether the page seems to be in another page's file, and the events since then don't show how.
-fn Evidence.has_made_way_unseen(self, page: Sighting, since: Moment, tree: Tree) -> Bool {
+// A file that was made after the page last left an address may well be for its save.
+fn Evidence.has_made_way_unseen(
+  self,
+  page: Sighting,
+  since: Moment,
+  left_at: Moment,
+  tree: Tree,
+) -> Bool {
   proved require identical(tree, @round.tree)
   claim if result { @round.has_made_way(page) }
 
@@ -27,6 +35,7 @@ fn Evidence.has_made_way_unseen(self, page: Sighting, since: Moment, tree: Tree)
   file = tree.pages[address]
   owner = @owners.get(file) else return false
   if file == page.file or @events.was_temporary(@start(owner)) { return false }
+  if file.stamp.moment() is some(made) and made > left_at { return false }
   is_whole = if since == @now {
     not @events.has_missed_events
   } else {
