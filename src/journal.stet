@@ -111,6 +111,20 @@ pub fn place_of(change: unix.Change) -> Address? {
 // Returns false for a change that can't add, move or remove a page.
 pub fn is_relevant(change: unix.Change) -> Bool { change.kind is not :written }
 
+// The positions of the changes whose file may no longer be the one at that name, since a later
+// change puts another there.
+pub fn overtaken(changes: [unix.Change]) -> Set<Int> {
+  var positions = Set<Int>(), filled_later = Set<Address>()
+  for at, change in reverse changes {
+    if change.was_listed or change.kind is not :created | :moved_here { continue }
+    address = addresses.of_file(change.name)
+    if addresses.is_within(address, filled_later) { positions.add(at) }
+    filled_later.add(address)
+  }
+
+  positions
+}
+
 // Whether a change that's about to be recorded brings a file from where it couldn't be seen.
 pub fn Journal.brings_into_sight(self, change: unix.Change) -> Bool {
   if change.was_listed { return change.kind is :created }

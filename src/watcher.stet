@@ -209,8 +209,9 @@ fn Watcher.record(edit self, reported: [unix.Change]) {
   changes = reported.filter(journal.is_relevant)
   if changes.is_empty() { return }
   read_at = Clock.now()
-  for change in changes {
-    is_newly_seen = @journal.brings_into_sight(change)
+  overtaken = journal.overtaken(changes)
+  for at, change in changes {
+    is_newly_seen = @journal.brings_into_sight(change) and not overtaken.has(at)
     @journal.record(change)
     if is_newly_seen { @identify(addresses.of_file(change.name)) }
     for address in @gaps.record(change, read_at) { @check_for_gap(address) }

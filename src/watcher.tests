@@ -215,6 +215,18 @@ test "readers get their own story, however far the events lag behind the edits" 
   }
 }
 
+test "a file isn't identified as one that had its name earlier in the same read" {
+  var watcher = after_a_move()
+  io.save("site/c", "another story")
+  watcher.run_for(2s)
+  io.save("site/c", "rewritten")
+  io.rename("site/c", "site/d")
+  io.rename("site/b", "site/c")
+  found = watcher.journal.found
+  watcher.take_events(1ms)
+  expect watcher.journal.found == found
+}
+
 test "a site that changes during every look is settled all the same" {
   var watcher = after_a_move()
   io.rename("site/b", "site/c")
