@@ -23,7 +23,7 @@ The limits in README.md apply to these too.
 - The pages in a folder that can't be read are taken to be unchanged, with a warning. While the site's own folder is missing, it has no pages.
 
 ### Moves and saves
-- A proven move enters the table at its first failed request, so that one reader gets a 404. Nothing expires with age, so the request may come years later.
+- Nothing expires with age, so a proven move's first failed request may come years later.
 - An old address follows its page, and not a page that takes that page's place. But a file is a save of the page if it's renamed over it, if it comes to the page's address within `--gap` of the page's deletion, or if it's the page's replacement and the original is removed within `--gap`. After that, only the very same file brings the page back. Any other leaves the redirects that led there off, and the report suggests it.
 - A page's replacement is the next file to have a name that the page was renamed from. If it's newly written, another page that's renamed onto the original counts as removing the original. If the replacement was a page already, such a rename is a save of the original, unless that had been removed from a working name. A name that two pages have both passed through leads from neither to the other.
 - `--gap` is counted from the last change before the settling that missed a page, to the first change before the one that found it back. So a busy site errs toward a save, by about ten times `--settle`. It goes by the system's clock, so setting that by more than `--gap`, either way, ends a gap. If the watcher was down, a page counts as back from when its new file was made.

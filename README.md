@@ -1,14 +1,23 @@
 # missing-pages
 
-A Linux watcher for a site whose editors move folders around. It follows the site's tree and its rotating request log, and works out why each failed address failed. Addresses whose pages provably moved go in a redirect table, and the rest are ranked in a report, for editors to redirect or dismiss.
+When editors reorganize a site's folders, the links in old emails break, and nobody can fix them. `missing-pages` is a Linux program that watches the site's files and its request log, and works out why each failed address failed. If the page provably moved, the address goes in a redirect table for your web server. The other failures are ranked in a report, so that editors can redirect or dismiss the ones that readers hit most.
 
-## Running it
+## Try it
 
-Build it with `stet build`, which writes tmp/main. Then, in an empty folder, with that program on the PATH as `missing-pages`:
+From the project's folder, build the program and put it on the PATH:
 
 ```sh
+stet build
+mkdir -p tmp/bin && cp tmp/main tmp/bin/missing-pages
+export PATH="$PWD/tmp/bin:$PATH"
+```
+
+This example makes a small site and starts the watcher. It then moves a folder, deletes a page, and logs four failed requests as a web server would.
+
+```sh
+cd "$(mktemp -d)"
 mkdir -p site/news logs && touch site/news/merger.html site/news/results.html logs/access.log
-missing-pages watch --site site --log logs/access.log --state state &
+missing-pages watch --site site --log logs/access.log --state state 2> watcher.log &
 sleep 1
 
 mv site/news site/archive
@@ -22,6 +31,9 @@ cat state/redirects.txt
 missing-pages report --state state
 kill $!
 ```
+
+The first line that it prints is the table, and the rest is the report. "Gone since" is when the watcher noticed, so your time will differ.
+
 ```text
 /news/merger.html /archive/merger.html
 HITS  LAST (UTC)        CAUSE    ADDRESS
@@ -31,55 +43,51 @@ HITS  LAST (UTC)        CAUSE    ADDRESS
 Failed addresses: 1 redirected, 2 remaining
 ```
 
-"Gone since" is when the watcher noticed, so your time will differ.
+## The report
 
-| Option | Default | Meaning |
-|-|-|-|
-| `watch --settle` | 2s | How long the site has to be quiet before its changes count. A site that's never quiet is settled after five times this |
-| `watch --gap` | 1m | A page that's back within this time was only being saved, and keeps its redirects |
-| `report --top` | 50 | How many addresses to list |
-
-**state/redirects.txt** is for your web server. Each line has an old address, a space and the new address, both percent-encoded. The file is replaced whole, and only when it changes. It's only as fresh as the watcher, so keep that running. On its next start it catches up with the moves and the log lines that it missed.
-
-**The logs that are read** are `--log` and the rotated logs beside it, whether they're there at the start or come later. A rotated log has a number or a date after the log's own name, as in `access.log.1` or `access.log-20270109`, and may be compressed with gzip, as in `access.log.2.gz` or `access.log-20270109.gz`. Other names and other kinds of compression are ignored.
-- A request counts once, though its log is renamed, copied, compressed or replaced by a copy of itself, as a tool that syncs logs does. A last line with no newline is skipped.
-- That holds only while each log is kept whole. Logs that are merged, split or rewritten may be miscounted, so keep such files under a name that isn't read. Copying onto the log in place, as `cp` does, is rewriting it: make the copy under another name, and rename it.
-- A compressed log may be several gzip files joined end to end. It's read a little at a time between the other work, and is never unpacked onto the disk.
-- One that's damaged or cut short gets a warning that names it, once it hasn't changed for 10 seconds. The whole lines before the damage count.
-
-**A move is proven** by the kernel's report of a rename, or by finding the very same file (its inode and creation time) at a new address. Copying a page and deleting the original isn't a move, so the report only suggests the copy.
-
-**Saving or swapping pages keeps each one's readers,** even if a script puts every page through one working name, or a page is set aside under a hidden name or outside the site. Where the edits can't show which page is meant, the rule is that *readers follow their page's file, and once that's gone, the file that last took its place.* Its limits:
-- A page that's renamed has moved, until it's removed within `--gap` with a replacement at its former address. So its readers are sent to the working name meanwhile, and a save that takes longer than `--gap` ends its redirects.
-- A file that's newly written under that working name within `--gap` is taken for the page again, unless it's renamed over another page.
-- A page that's removed or overwritten within `--gap` of a move may be taken for such a save, if its former address has been used again. Its readers then go there.
-- While a page is set aside out of sight, a file at its address counts as its save. The page gets its readers back if it returns within `--gap`, or at any time if another page had been moved into its place.
-- Outside the site, a page is known only by the file that it had when the site last settled. So it isn't recognized if it's saved as a new file just before it leaves, while it's away, or in the instant that it returns.
+The report lists the 50 addresses that failed most, or as many as `--top` says, and gives each a likely cause. A page that it suggests is only a guess, and never becomes a redirect by itself.
 
 | Cause | Meaning |
 |-|-|
-| `deleted` | The page, or the one that an editor sent its readers to, was removed or moved out of the site |
-| `saving` | The last failure came while the page was being saved |
-| `typo` | No page was ever seen there, but one is spelled much like it |
-| `exists` | The page is there now, and no save explains the last failure |
-| `link` | The address is at or below a symbolic link, which isn't followed |
-| `unknown` | None of those |
+| `deleted` | The page, or the one that an editor sent its readers to, was removed or moved out of the site. |
+| `saving` | The last failure came while the page seemed to be in the middle of a save. |
+| `typo` | No page was ever seen there, but one is spelled much like it. |
+| `exists` | The page is there now, and no save explains the last failure. |
+| `link` | The address is at or below a symbolic link, which isn't followed. |
+| `unknown` | None of those explains it. |
 
-**Made-up addresses are forgotten,** so that no visitor can fill the memory or the disk. A *stray* is a failed address at which the watcher has never seen a page, or an index page, and which no editor's decision covers. Every other address keeps its exact count and its redirect.
-- A stray of more than 1,000 bytes, as the report would print it, is forgotten at once.
-- At most 100,000 strays are kept. When a request would add one more, the 50,000 that the report would list first are kept, and the rest are forgotten.
-- The hits of forgotten addresses go into one total, and the report then ends with `Requests for forgotten addresses: N`. If such an address fails again, its own count begins at 1.
-- State that's over these limits is cut in the same way at the watcher's next start, and after an undo.
+## The redirect table
 
-The watcher's exit code is 0 after SIGTERM, SIGINT or SIGHUP, 2 for a wrong command line, and 1 for any other failure. NOTES.md has the finer rules.
+The table is redirects.txt, in the state folder. Each line has an old address, a space and the new address, both percent-encoded. The file is replaced whole, and only when it changes.
 
-On half a million pages and five million log lines, it starts in about 4 s, redirects a move of every page in about 12 s, and peaks at 1.1 GB of memory. Beside 1,500 rotated logs, 1,000 requests a second take about 5% of a core. A line that's added to a log that was rotated long ago may take up to a minute to be counted. A compressed log of two million lines is in the report within 2 s, and one that unpacks to 20 GB takes 30 s and under 10 MB.
+A moved page's old address enters the table at its first failed request, so that one reader gets a 404. The move has to be *proven*, either by the kernel's report of a rename, or by finding the very same file (its inode and creation time) at a new address. Copying a page and deleting the original isn't a move, so the report only suggests the copy.
+
+A redirect follows its page through later moves, and a new page at the old address cancels it. It also lasts through the usual ways of saving and swapping pages, as when a script puts every page through one working name, or a page is set aside under a hidden name or outside the site. The exceptions are under [Limits](#limits).
+
+## Running the watcher
+
+The table is only as fresh as the watcher, so keep that running. If it does go down, its next start reads the log lines that it missed, and looks for the files that have moved.
+
+| Option | Default | Meaning |
+|-|-|-|
+| `--site` | | This is the folder that the server sends pages from. |
+| `--log` | | This is the server's request log, in the Common or Combined format. |
+| `--state` | | The watcher keeps redirects.txt and its own files in this folder. |
+| `--settle` | 2s | The site *settles* once it has been quiet for this long, and only then do its changes count. A site that's never quiet is settled after five times this. |
+| `--gap` | 1m | A page that's back within this time is taken to have been saved, and not deleted. |
+
+The watcher also reads all of the rotated logs beside `--log`, whether they're there at the start or come later. A rotated log has a number or a date after the log's own name, as in `access.log.1` or `access.log-20270109`. It may be compressed with gzip, as in `access.log.2.gz`, or be several gzip files joined end to end. Other names and other kinds of compression are ignored.
+
+Apart from the limits below, a request counts once, though its log is renamed, copied, compressed or replaced by a copy of itself, as a tool that syncs logs does. A compressed log that's damaged or cut short gets a warning that names it, once it hasn't changed for 10 seconds, and the whole lines before the damage count.
+
+The watcher exits with 0 after SIGTERM, SIGINT or SIGHUP, with 2 for a wrong command line, and with 1 for any other failure.
 
 ## An editor's round of work
 
-In another empty folder, a deploy copies a folder and deletes the original, which proves no move:
+In this example, a deploy copies a folder and deletes the original, which proves no move:
 
 ```sh
+cd "$(mktemp -d)"
 mkdir -p site/news logs && touch site/news/merger.html site/news/results.html logs/access.log
 missing-pages watch --site site --log logs/access.log --state state 2> watcher.log &
 sleep 1
@@ -115,15 +123,16 @@ $ missing-pages decisions --state state
 /wp-login.php dismissed
 $ missing-pages report --state state
 Failed addresses: 2 redirected, 1 dismissed, 0 remaining
+$ kill $!
 ```
 
 | Command | What it does |
 |-|-|
-| `redirect OLD NEW` | Sends OLD's readers to the page at NEW, or to the page that NEW leads to |
-| `redirect --folder OLD NEW` | Does that for every address whose page is gone and was last below OLD, if the same path below NEW has a page. It skips those that are dismissed or would be refused |
-| `dismiss ADDRESS...` | Keeps addresses out of the table and the ranking. Their hits are still counted |
-| `undo ADDRESS...` | Removes decisions. Each address has its hits and any proven move again |
-| `decisions` | Lists them, as `OLD NEW`, `OLD dismissed` or `OLD gone` |
+| `redirect OLD NEW` | It sends OLD's readers to the page at NEW, or to the page that NEW leads to. |
+| `redirect --folder OLD NEW` | It does that for every address whose page is gone and was last below OLD, if the same path below NEW has a page. It skips those that are dismissed or would be refused. |
+| `dismiss ADDRESS...` | It keeps addresses out of the table and the ranking. Their hits are still counted. |
+| `undo ADDRESS...` | It removes decisions. Each address has its hits and any proven move again. |
+| `decisions` | It lists them, as `OLD NEW`, `OLD dismissed` or `OLD gone`. |
 
 - Redirects stay on this site, whose host the program doesn't know. So NEW has to be a path, with `--folder` too, and a URL there exits with 2.
 - Every other address is a path or a URL, and anything else exits with 2. An address is read as a request's is, so its host and query are ignored: `/view.php?id=5` means all of `/view.php`.
@@ -134,13 +143,53 @@ Failed addresses: 2 redirected, 1 dismissed, 0 remaining
 
 `decisions` works at any time. The others need a running watcher, and the right to read and write its state folder, where they leave a hidden file while they wait. They wait for earlier changes to the site to settle, and several editors may work at once. **Exit code 0 means that the decision is saved, and the table shows it.** If the watcher dies or can't save meanwhile, the command exits with 1, and its decisions take effect all together or not at all. `decisions` shows which.
 
-**A refusal** gives its reason, exits with 1 and changes nothing. These are refused: a decision on an address that has a page, or is at or below a symbolic link; a NEW that leads to no page; a `--folder` that matches nothing; an undo where there's no decision; and any change when no watcher is running.
+A command that's refused gives its reason, exits with 1 and changes nothing. These are refused: a decision on an address that has a page, or is at or below a symbolic link; a NEW that leads to no page; a `--folder` that matches nothing; an undo where there's no decision; and any change when no watcher is running.
 
-Redirecting a folder of 100,000 pages takes about half a second.
+## Limits
+
+NOTES.md has the finer rules, such as which names count as hidden or backup names.
+
+### Readers can be sent to the wrong page
+Where the edits can't show which page is meant, readers follow their page's file, and once that's gone, the file that last took its place.
+- A page that's renamed has moved, until it's removed within `--gap` with a replacement at its former address. So its readers are sent to a save's working name meanwhile. A working file that's left behind keeps them, and so does a backup whose name NOTES.md doesn't list, as from `sed -i.backup`.
+- A file that's newly written under that working name within `--gap` of the removal is taken for the page again, unless it's renamed over another page.
+- A page that's removed or overwritten within `--gap` of a move may be taken for such a save, if its former address has been used again. Its readers then go there.
+- A swap can leave old links at the wrong story if it follows a save through a working name before the site settles. This does so: `mv a.html work; sed s/A/A2/ work > a.html; rm work; mv a.html a.tmp; mv b.html a.html; sleep 3; mv a.tmp b.html`.
+- While a page is set aside out of sight, a file at its address counts as its save. The page gets its readers back if it returns within `--gap`, or at any time if another page had been moved into its place.
+- Outside the site, a page is known only by the file that it had when the site last settled. So it isn't recognized if it's saved as a new file just before it leaves, while it's away, or in the instant that it returns.
+
+### Redirects can be lost
+- A save that takes longer than `--gap` ends the page's redirects, and a rebuild of the site that does so ends every redirect. `redirect --folder / /` brings them back.
+- A save can also lose its redirects while the watcher is paused. A move can lose them if it's made just before the watcher is killed, or out of a folder that the watcher can't read.
+- If redirects.txt is removed, it may not come back until the next start.
+- A broken symbolic link can't be redirected or dismissed.
+
+### Requests can be missed or counted twice
+- Rotated logs that are symbolic links are skipped. If `--log` is a link, so are the rotated logs beside its target.
+- Logs that are merged, split or rewritten may be miscounted, so keep such files under a name that isn't read. Copying onto the log in place, as `cp` does, is rewriting it, so make the copy under another name and rename it.
+- Different logs with the same first line may be miscounted, and so may joined gzip files that share a part.
+- A large compressed log that keeps growing isn't finished until the writing stops. A sound copy of a damaged one may not bring back the requests that it garbled.
+- A last line with no newline is skipped. In a joined gzip file, it runs into the next part's first line.
+
+### The report can miss a cause
+- No typo is suggested for a deleted address that an editor redirected, or for `/news/index` beside `/news/index.html`.
+- A new page in a folder that was just replaced can be called `saving`.
+
+### Made-up addresses are forgotten
+This keeps any visitor from filling the memory or the disk. A *stray* is a failed address at which the watcher has never seen a page, or an index page, and which no editor's decision covers. Every other address keeps its count and its redirect.
+- A stray of more than 1,000 bytes, as the report would print it, is forgotten at once.
+- At most 100,000 strays are kept. When a request would add one more, the 50,000 that the report would list first are kept, and the rest are forgotten.
+- The hits of forgotten addresses go into one total, and the report then ends with `Requests for forgotten addresses: N`. If such an address fails again, its own count begins at 1.
+- State that's over these limits is cut in the same way at the watcher's next start, and after an undo.
+
+### Large sites take time and memory
+- On half a million pages and five million log lines, the watcher starts in about 4 s, redirects a move of every page in about 12 s, and peaks at 1.1 GB of memory. An editor's redirect of a folder of 100,000 pages takes about half a second.
+- Beside 1,500 rotated logs, 1,000 requests a second take about 5% of a core. A line that's added to a log that was rotated long ago may take up to a minute to be counted.
+- A compressed log is read a little at a time, between the other work. One of two million lines is in the report within 2 s, and one that unpacks to 20 GB takes 30 s and under 10 MB.
 
 ## What's proved
 
-The site *settles* when it has been quiet for `--settle`, and the watcher then looks at it and records what moved. These rules hold for the site as it was at that look, given the kernel's events that were read and the failures that were counted. They end at the call that saves a file. *The gap* is `--gap`, or somewhat longer on a busy site.
+`stet prove` checks the rules below for every input. Each time that the site settles, the watcher looks at it and records what moved. The rules hold for the site as it was at that look, given the kernel's events that were read and the failures that were counted. They end at the call that saves a file. *The gap* is `--gap`, or somewhat longer on a busy site.
 
 A *page* is a regular file. One with a hidden or backup name in its path, such as `/.well-known/security.txt` or `/news.old/a.html`, doesn't count, so a redirect can hide it.
 
@@ -172,7 +221,7 @@ A *page* is a regular file. One with a hidden or backup name in its path, such a
 
 **redirects.txt and the state files**
 - The text that's saved splits into exactly the table's rows, given that no address has a space or a newline in it.
-- A change to the table, the site or the counts is never taken as saved until a save of it has succeeded. The watcher keeps trying to write a table that's out of date, with a pause between tries. How soon it tries is only tested, and so is saving how far each log has been read.
+- A change to the table, the site or the counts is never taken as saved until a save of it has succeeded. The watcher keeps trying to write a table that it has changed, with a pause between tries, but doesn't notice if something else removes or edits the file. How soon it tries is only tested, and so is saving how far each log has been read.
 
 **Strays**
 - Each failure that's counted adds exactly one hit, to its address or to the forgotten total, and forgetting an address loses none.
@@ -185,25 +234,30 @@ A *page* is a regular file. One with a hidden or backup name in its path, such a
 - The ranking has each of its addresses once, with its count. The most hit come first, and ties are in order of address.
 
 **The logs**
-- The code that reads them, compressed or not, writes no file. Nothing is proved about which lines it reads, so a request can be missed or counted twice. REVIEWS.md has cases of both in joined gzip files.
+- The code that reads them, compressed or not, writes no file. Nothing is proved about which lines it reads, so a request can be missed or counted twice.
 
 The build also keeps the spelling guesses inside the report, and lets only the code that carries out commands make a decision. That it's only given editors' own commands isn't proved. A saved site is checked at run time, as it's loaded: one with a chain, a loop or a move that hides a page is refused as damaged.
 
 ## What's only tested
 
-- That the look and the events match the disk, and that a file's identity is its inode and creation time. The whole program is compared with a model after each edit, and four editors work at once on the real kernel, reusing each name as soon as it's free (test/busy.py). NOTES.md says when the look can still be ahead of the events.
-- Which renames belong to a round, that those which lead to a page are always found, and which is chosen if there are several. So it's only tested that a redirect survives a save that renames the page aside, or one that's made as it moves, and that a page gets its readers back from one that stood in for it.
-- That saves and swaps keep each page's readers: when a name has passed to another page, which renames were an exchange, that a page which comes back into sight gets its readers back, and which hard link moved. Generated scripts mix these, and test/swapping.py swaps pages and folders on the real kernel.
-- That 50,000 pages through one temporary name don't hold up the table or the commands (test/working_name.py).
-- That the gap is `--gap`, when a file was made, when the site settles, and that the table follows within seconds.
-- That each log line is counted once: over generated rotations, syncs, compressions and failed reads, and through simulated kills, power cuts and disk faults.
-- Unpacking, the warnings of damage, and that a huge compressed log neither fills the memory nor holds up the other work (test/compressed.py).
-- That the limits are 1,000, 100,000 and 50,000, that a cut comes no sooner and goes no deeper than they say, and which addresses are spared for pages that haven't settled.
-- The memory and disk that a flood takes (test/flood.py), and the processor time that old logs take (test/old_logs.py).
-- That an order and its answer get through, that a command waits for the site to settle, what it prints, and that its decisions last and never come in part, through simulated kills, power cuts and disk faults. Twenty editors work at once on the real kernel (test/deciding.py).
-- That a page which only passes through an address cancels its decision, and when a file at `/a` stops being covered by a decision on `/a/index.html`.
-- That saved files outlast a power cut and load again, and the exit codes.
-- Reading log lines, spelling addresses (so that they have no spaces), the causes, the guesses and the report's text.
-- Recovering when the kernel's event queue overflows (test/large.py) or backs up (test/backlog.py), even at a stop (test/stopping.py).
+`stet test --scripts` runs the tests in src/ on a simulated machine, and the scripts in test/ on the real kernel. They try the following, which isn't proved and is subject to the limits above.
+
+**Following pages**
+- The watcher's look and the kernel's events match the disk, and a file's identity is its inode and creation time. The whole program is compared with a model after each edit, and four editors work at once on the real kernel, reusing each name as soon as it's free (test/busy.py). NOTES.md says when the look can still be ahead of the events.
+- The right renames belong to each settling, those that lead to a page are found, and the right one is chosen if there are several. So it's only tested that a redirect survives a save that renames the page aside, or one that's made as it moves, and that a page gets its readers back from one that stood in for it.
+- Saves and swaps keep each page's readers. That covers when a name has passed to another page, which renames were an exchange, whether a page that comes back into sight gets its readers back, and which hard link moved. Generated scripts mix these, and test/swapping.py swaps pages and folders on the real kernel.
+- The gap is `--gap`, a file's creation time is read correctly, the site settles when it should, and the table follows within seconds. Putting 50,000 pages through one temporary name doesn't hold up the table or the commands (test/working_name.py).
+- The watcher recovers when the kernel's event queue overflows (test/large.py) or backs up (test/backlog.py), even at a stop (test/stopping.py).
+
+**The logs and the report**
+- Each log line is counted once, over generated rotations, syncs, compressions and failed reads, and through simulated kills, power cuts and disk faults.
+- Compressed logs are unpacked correctly, damage is warned of, and a huge one neither fills the memory nor holds up the other work (test/compressed.py). Old logs take little processor time (test/old_logs.py).
+- The limits on strays are 1,000, 100,000 and 50,000, a cut comes no sooner and goes no deeper than they say, and the right addresses are spared for pages that haven't settled. A flood takes little memory and disk (test/flood.py).
+- Log lines are read correctly, addresses are spelled with no spaces, and the report has the right causes, guesses and text.
+
+**Commands and saved files**
+- A command and its answer get through, it waits for the site to settle, and it prints what it did. Its decisions last and never come in part, through simulated kills, power cuts and disk faults. Twenty editors work at once on the real kernel (test/deciding.py).
+- A page that only passes through an address cancels its decision, and a file at `/a` stops being covered by a decision on `/a/index.html` when it should.
+- Saved files outlast a power cut and load again, and the exit codes are as given above.
 
 The table hasn't been tried with a real web server, nor the commands by a user other than the watcher's.
