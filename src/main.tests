@@ -125,6 +125,18 @@ test "a page that's moved and then saved slowly is followed" {
   })
 }
 
+test "a folder under a backup name is deleted, and has moved once it's renamed, however late" {
+  with_site(() => {
+    write_page("news/a.html")
+    _ = start_watcher("--gap 5s")
+    shell("mv news news.old")
+    miss("/news/a.html")
+    expect settled_table() == "" and settled_report() == "1 deleted /news/a.html"
+    shell("sleep 15; mv news.old archive")
+    expect settled_table() == "/news/a.html /archive/a.html\n"
+  })
+}
+
 test "a folder that becomes readable is looked at, and watched from then on" {
   with_site(() => {
     on_machine(() => io.make_folders("site/news/2026"))
@@ -199,6 +211,25 @@ test "paths that can't be right are refused" {
       == refusal(2, "--log isn't a file")
     expect run_command("watch --site site --log logs/access.log --state site/state")
       == refusal(2, "--state is inside --site")
+  })
+}
+
+test "a --settle of no time is refused before the state folder is made" {
+  with_site(() => {
+    expect run_command("{watch_command} --settle 0s").exit_code == 2
+    on_machine(() => expect not io.exists("state"))
+  })
+}
+
+test "a table that's removed while the watcher is down is back after the next start" {
+  with_pages("olda.html", process => {
+    shell("mv olda.html a.html")
+    miss("/olda.html")
+    expect settled_table() == "/olda.html /a.html\n"
+    stop(process)
+    on_machine(() => io.remove("state/redirects.txt"))
+    _ = start_watcher()
+    expect table_now() == "/olda.html /a.html\n"
   })
 }
 
@@ -373,6 +404,15 @@ test "--top keeps the addresses that are hit most" {
     expect settled_report("--top 2") == "3 unknown /z, 2 unknown /y"
     miss(List.filled_by(60, number => "/probe-{number}").join(" "))
     expect settled_report().count("unknown") == 50
+  })
+}
+
+test "--top 0 leaves only the summary" {
+  with_site(() => {
+    _ = start_watcher()
+    miss("/x /y")
+    wait(a_while)
+    expect printed_by("report --top 0") == "Failed addresses: 0 redirected, 2 remaining\n"
   })
 }
 
@@ -623,9 +663,10 @@ test "whatever fails, each request in a log that's compressed is counted once" {
   })
 }
 
-fn replace_log(contents: Str) {
+// Brings a log from another machine, as a tool that syncs logs does.
+fn sync_log(name: Str, contents: [u8]) {
   write_file("logs/.t", contents)
-  on_machine(() => io.rename("logs/.t", "logs/access.log"))
+  on_machine(() => io.rename("logs/.t", "logs/{name}"))
 }
 
 test "a log that's replaced by a longer copy of itself counts only its new lines" {
@@ -633,7 +674,7 @@ test "a log that's replaced by a longer copy of itself counts only its new lines
     write_file("logs/access.log", failures("a", "/x", 10))
     process = start_watcher()
     for hits in 11..=13 {
-      replace_log(failures("a", "/x", hits))
+      sync_log("access.log", failures("a", "/x", hits))
       expect settled_report() == "{hits} unknown /x"
     }
 
@@ -648,10 +689,32 @@ test "nor is a log counted again when its last line is dropped" {
     served = failures("b", "/health", 1).replace(" 404 ", " 200 ")
     write_file("logs/access.log", failures("a", "/x", 10) + served)
     _ = start_watcher()
-    replace_log(failures("a", "/x", 10))
+    sync_log("access.log", failures("a", "/x", 10))
     expect settled_report() == "10 unknown /x"
     miss("/x")
     expect settled_report() == "11 unknown /x"
+  })
+}
+
+test "logs that are rotated on another machine and then synced are each counted once" {
+  (first, second) = (failures("a", "/x", 5), failures("b", "/x", 4))
+  with_site(() => {
+    sync_log("access.log", failures("a", "/x", 3))
+    process = start_watcher()
+    expect settled_report() == "3 unknown /x"
+
+    sync_log("access.log", second)
+    wait(each(0s, a_while))
+    sync_log("access.log.1", first)
+    expect settled_report() == "9 unknown /x"
+
+    sync_log("access.log", failures("c", "/x", 1))
+    sync_log("access.log.1", second)
+    sync_log("access.log.2.gz", gzipped(first))
+    expect settled_report() == "10 unknown /x"
+    stop(process)
+    _ = start_watcher()
+    expect settled_report() == "10 unknown /x"
   })
 }
 
@@ -719,6 +782,20 @@ test "an editor redirects a folder that was copied and removed, and again when i
       /archive/index.html /press/
       {rows.replace("/archive", "/press")}
       """
+  })
+}
+
+test "redirecting the top folder to itself brings back the redirects that a slow rebuild ended" {
+  with_site(() => {
+    write_page("olda.html")
+    _ = start_watcher("--gap 5s")
+    shell("mv olda.html a.html")
+    miss("/olda.html")
+    expect settled_table() == "/olda.html /a.html\n"
+    shell("rm a.html; sleep 15; write a.html")
+    expect settled_table() == ""
+    expect printed_by("redirect --folder / /") == "/olda.html /a.html\n"
+    expect table_now() == "/olda.html /a.html\n"
   })
 }
 
@@ -822,6 +899,16 @@ test "readers can only be sent to a path, though any other address may be a URL"
       == "/news/a.html /archive/a.html\n"
     expect printed_by("dismiss https://example.com/y") == "/y dismissed\n"
     expect printed_by("undo https://example.com/y") == ""
+  })
+}
+
+test "a command's addresses lose their queries, and two slashes begin a path and not a host" {
+  with_pages("archive/a.html", _ => {
+    expect printed_by("redirect /y //archive/a.html") == "/y /archive/a.html\n"
+    expect printed_by("redirect /view.php?id=5 /archive/a.html?from=old")
+      == "/view.php /archive/a.html\n"
+    expect as_editor("redirect /z //shop.example.org/")
+      == refusal(1, "/shop.example.org/ leads to no page")
   })
 }
 
@@ -1065,6 +1152,17 @@ test "old addresses follow two pages that are swapped, wherever one is set aside
     shell("mv a.html {aside}; sleep {pause}; mv b.html a.html; sleep {pause}; mv {aside} b.html")
     shell(each("sleep 0", "sleep 1; save b.html; save a.html"))
     expect lasting_table(process) == stories_at("/b.html", "/a.html")
+  })
+}
+
+test "old addresses follow three pages that slowly take one another's places" {
+  with_pages("olda.html oldb.html oldc.html", _ => {
+    shell("mv olda.html a.html; mv oldb.html b.html; mv oldc.html c.html")
+    miss("/olda.html /oldb.html /oldc.html")
+    expect settled_table() == "/olda.html /a.html\n/oldb.html /b.html\n/oldc.html /c.html\n"
+    shell("mv a.html a.tmp; sleep 3; mv b.html a.html; sleep 3; mv c.html b.html; sleep 3")
+    shell("mv a.tmp c.html")
+    expect settled_table() == "/olda.html /c.html\n/oldb.html /a.html\n/oldc.html /b.html\n"
   })
 }
 
