@@ -15,13 +15,7 @@ spec fn Round.page_meant_by(self, address: Str) -> Sighting? {
   Sighting { address: page, file, at: @now }
 }
 
-spec fn Round.past_of(self, address: Str) -> Past {
-  Past {
-    led_to: @before.led_to.get(address) else [],
-    awaited: @before.awaited.get(address) else [],
-    absent: @before.absent.get(address) else [],
-  }
-}
+spec fn Round.past_of(self, address: Str) -> Past { @before.pasts.get(address) else Past {} }
 
 // Whether an address with this past led to this page until lately.
 spec fn Round.lately_meant(self, past: Past, page: Sighting) -> Bool {
@@ -246,6 +240,14 @@ spec fn Round.may_miss(self, page: Sighting, past: Past, absence: Absence) -> Bo
   absence.page == page or past.absent.has(absence)
 }
 
+// Whether an address that meant this page, and had the past `before`, may now have the past
+// `after`.
+spec fn Round.may_remember(self, page: Sighting, before: Past, after: Past) -> Bool {
+  (every earlier in after.led_to { @may_recall(page, before, earlier) })
+    and (every place in after.awaited { @may_await(page, before, place) })
+    and every absence in after.absent { @may_miss(page, before, absence) }
+}
+
 spec fn Round.proves_moves(self, site: Site) -> Bool {
   every source, target in site.moved {
     (@page_meant_by(source) is some(page) and @leads_on(page, @past_of(source), target))
@@ -257,30 +259,10 @@ spec fn Round.proves_deletions(self, site: Site) -> Bool {
   every address, page in site.deleted { @page_meant_by(address) == page and @is_lost(page) }
 }
 
-// The next round relies on `led_to`, so that has to be true as well.
-spec fn Round.proves_history(self, site: Site) -> Bool {
-  every address, pages in site.led_to {
-    every page in pages {
-      @page_meant_by(address) is some(meant) and @may_recall(meant, @past_of(address), page)
-    }
-  }
-}
-
-// And so does `awaited`.
-spec fn Round.proves_waiting(self, site: Site) -> Bool {
-  every address, places in site.awaited {
-    every place in places {
-      @page_meant_by(address) is some(meant) and @may_await(meant, @past_of(address), place)
-    }
-  }
-}
-
-// And `absent`.
-spec fn Round.proves_absences(self, site: Site) -> Bool {
-  every address, absences in site.absent {
-    every absence in absences {
-      @page_meant_by(address) is some(meant) and @may_miss(meant, @past_of(address), absence)
-    }
+// The next round relies on each address's past, so that has to be true as well.
+spec fn Round.proves_pasts(self, site: Site) -> Bool {
+  every address, past in site.pasts {
+    @page_meant_by(address) is some(meant) and @may_remember(meant, @past_of(address), past)
   }
 }
 
@@ -309,10 +291,7 @@ spec fn Round.keeps_sending(self, page: Sighting, past: Past, after: Decision) -
     :dismissed => false
     :sent(target) => @leads_on(page, past, target)
     :gone(last) => last == page and @is_lost(page)
-  })
-    and (every earlier in after.past.led_to { @may_recall(page, past, earlier) })
-    and (every place in after.past.awaited { @may_await(page, past, place) })
-    and every absence in after.past.absent { @may_miss(page, past, absence) }
+  }) and @may_remember(page, past, after.past)
 }
 
 // Only a new page ends a decision, and none begins by itself.

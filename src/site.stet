@@ -1,6 +1,6 @@
 // The site as it was when it last settled: its pages, and what became of each address that used to
 // have one, and what editors have decided.
-part absent_pages, awaited_pages, decisions, hard_links, proven_moves, working_names
+part absent_pages, awaited_pages, decisions, hard_links, older_sites, proven_moves, working_names
 
 import bytes { Bytes }
 import ./addresses { Address }
@@ -33,11 +33,20 @@ pub fn Tree.has_page(self, address: Str) -> Bool {
 // Where a page was, and as which file, before the changes that were settled at `at`.
 pub data Sighting { address: Address, file: FileId, at: Moment }
 
-// Where one address has lately led, as `Site.led_to`, `Site.awaited` and `Site.absent` have it.
+// What an old address remembers of the pages that it has lately led to.
 pub data Past {
+  // Where it led, oldest first. A page that seems to have moved on from there may only have been
+  // renamed aside, to be removed once its replacement is written.
   led_to: List<Sighting> = [],
+  // Where its page was lost, likeliest first. That may only be in the middle of a save, so a file
+  // that turns up there comes before the page that has stood in for it.
   awaited: List<Sighting> = [],
+  // The pages that it meant until they went out of sight, oldest first.
   absent: List<Absence> = [],
+}
+
+fn Past.is_empty(self) -> Bool {
+  @led_to.is_empty() and @awaited.is_empty() and @absent.is_empty()
 }
 
 pub type Site {
@@ -46,24 +55,16 @@ pub type Site {
   pub readonly moved: Map<Address, Address>,
   // For each old address of a page that's gone, where it was last.
   pub readonly deleted: Map<Address, Sighting>,
-  // Where old addresses led until lately, oldest first. A page that seems to have moved on from
-  // there may only have been renamed aside, to be removed once its replacement is written.
-  led_to: Map<Address, List<Sighting>> = Map(),
-  // Where an old address's page was lately lost, likeliest first. It may only be in the middle of a
-  // save, so a file that turns up there comes before the page that has stood in for it.
-  awaited: Map<Address, List<Sighting>> = Map(),
+  // For the old addresses that have anything to remember.
+  pasts: Map<Address, Past> = Map(),
   // These name pages in the tree, so they're saved with it.
   pub readonly decisions: Map<Address, Decision> = Map(),
-  // The pages that an old address meant until they went out of sight, oldest first.
-  absent: Map<Address, List<Absence>> = Map(),
 }
   // A move ends at a page and doesn't begin at one, which leaves no room for a chain or a loop.
   claim every source, target in @moved { @tree.pages.has(target) and not @tree.pages.has(source) }
   claim every address, _ in @deleted { not @tree.pages.has(address) and not @moved.has(address) }
   // A new page cancels its address's past for good, so deleting it can't revive an old redirect.
-  claim every address, _ in @led_to { not @tree.pages.has(address) }
-  claim every address, _ in @awaited { not @tree.pages.has(address) }
-  claim every address, _ in @absent { not @tree.pages.has(address) }
+  claim every address, _ in @pasts { not @tree.pages.has(address) }
   // An editor's redirect ends at a page too.
   claim every _, decision in @decisions {
     if decision.outcome is :sent(page) { @tree.pages.has(page) }
@@ -75,7 +76,14 @@ pub type Site {
     }
   }
 
-pub Site is Bytes { is_saved = true }
+pub Site is Bytes {
+  is_saved = true
+  version = 2
+  fn upgrade(take old: SiteV1) -> Site {
+    pasts = old.pasts()
+    Site { tree: old.tree, moved: old.moved, deleted: old.deleted, pasts, decisions: old.decisions }
+  }
+}
 
 pub fn Site.empty() -> Site { Site { tree: Tree {}, moved: Map(), deleted: Map() } }
 
@@ -102,9 +110,7 @@ pub fn Site.settled(
   spec round = Round { before: self, tree: old tree, events, now, max_gap }
   claim round.proves_moves(result)
   claim round.proves_deletions(result)
-  claim round.proves_history(result)
-  claim round.proves_waiting(result)
-  claim round.proves_absences(result)
+  claim round.proves_pasts(result)
 
   // A decision lasts until its address has a new page, and no longer.
   claim round.keeps_decisions(result.decisions)
@@ -171,13 +177,7 @@ fn Site.index_page(self, address: Str, now: Moment) -> Sighting? {
   if @tree.pages.has(index) { @sighting(index, now) } else { none }
 }
 
-fn Site.past(self, address: Str) -> Past {
-  Past {
-    led_to: @led_to.get(address) else [],
-    awaited: @awaited.get(address) else [],
-    absent: @absent.get(address) else [],
-  }
-}
+fn Site.past(self, address: Str) -> Past { @pasts.get(address) else Past {} }
 
 // The harm of a wrong move is that readers are sent to another story. So however alike a new page
 // is, a page's readers aren't sent to another file unless the kernel has reported something of it.
@@ -250,9 +250,7 @@ spec fn Round.proves(self, site: Site) -> Bool {
   identical(site.tree, @tree)
     and @proves_moves(site)
     and @proves_deletions(site)
-    and @proves_history(site)
-    and @proves_waiting(site)
-    and @proves_absences(site)
+    and @proves_pasts(site)
 }
 
 // The files that are at an address where they weren't before.
@@ -370,9 +368,7 @@ fn Evidence.follow(self, last: Sighting, past: Past, tree: Tree) -> Followed {
     @round.is_lost(last)
   }
 
-  claim every page in result.past.led_to { @round.may_recall(last, past, page) }
-  claim every place in result.past.awaited { @round.may_await(last, past, place) }
-  claim every absence in result.past.absent { @round.may_miss(last, past, absence) }
+  claim @round.may_remember(last, past, result.past)
 
   if @follow_absent(past, tree) is some(followed) { return followed }
   var led_to = past.led_to.filter(page => @is_recent(page))
@@ -453,8 +449,6 @@ fn Site.trace(edit self, address: Str, last: Sighting, evidence: Evidence) {
   }
 
   followed = evidence.follow(last, past, @tree)
-  if not followed.past.led_to.is_empty() { @led_to[address] = followed.past.led_to }
-  if not followed.past.awaited.is_empty() { @awaited[address] = followed.past.awaited }
   if followed.page is some(target) {
     @add_move(address, target)
   } else {
@@ -462,7 +456,7 @@ fn Site.trace(edit self, address: Str, last: Sighting, evidence: Evidence) {
     @deleted[address] = last
   }
 
-  if not followed.past.absent.is_empty() { @absent[address] = followed.past.absent }
+  if not followed.past.is_empty() { @pasts[address] = followed.past }
 }
 
 // A page that moved twice before the site settled had an address in between. Returns any such.
@@ -517,6 +511,10 @@ fn Site.add_move(edit self, source: Str, target: Str) {
 
   if @tree.pages.has(source) { return }
   _ = @deleted.swap_remove(source)
-  _ = @absent.swap_remove(source)
   @moved[source] = target
+
+  // The address now means this page, even if one that it had lost comes back into sight.
+  edit past = @pasts.get(source) else return
+  past.absent = []
+  if past.is_empty() { _ = @pasts.swap_remove(source) }
 }
