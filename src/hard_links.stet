@@ -61,7 +61,7 @@ fn Evidence.likelihood(self, page: Sighting, tree: Tree) -> (Bool, Bool, Moment,
   (
     @renamed_to(page, tree) is not none,
     is_current,
-    // An awaited page is dated now, though it was lost earlier.
+    // A refilled vacancy is dated now, though it was lost earlier.
     if page.at == @now and not is_current { Moment.epoch() } else { page.at },
     @events.departure(@start(page)) is not none,
     not tree.pages.has(page.address),

@@ -9,7 +9,7 @@ type SiteV1 {
   led_to: Map<Address, List<Sighting>> = Map(),
   awaited: Map<Address, List<Sighting>> = Map(),
   decisions: Map<Address, Decision> = Map(),
-  absent: Map<Address, List<Absence>> = Map(),
+  absent: Map<Address, List<OutOfSight>> = Map(),
 }
   claim every source, target in @moved { @tree.pages.has(target) and not @tree.pages.has(source) }
   claim every address, _ in @deleted { not @tree.pages.has(address) and not @moved.has(address) }
@@ -27,7 +27,7 @@ fn SiteV1.pasts(self) -> Map<Address, Past> {
 
   var pasts = Map<Address, Past>()
   for address, pages in @led_to { pasts.get_or_insert(address, Past {}).led_to = pages }
-  for address, places in @awaited { pasts.get_or_insert(address, Past {}).awaited = places }
-  for address, absences in @absent { pasts.get_or_insert(address, Past {}).absent = absences }
+  for address, places in @awaited { pasts.get_or_insert(address, Past {}).vacancies = places }
+  for address, pages in @absent { pasts.get_or_insert(address, Past {}).out_of_sight = pages }
   pasts
 }

@@ -154,7 +154,7 @@ spec fn Round.passed_through(self, source: Str, target: Str) -> Bool {
 // Whether `page` stands for one that an address meant, at a place where that was lost within the
 // gap. Only this round's renames apply to a file that has turned up there.
 spec fn Round.awaits(self, past: Past, page: Sighting) -> Bool {
-  any place in past.awaited { @is_recent(place) and page == Sighting { ..place, at: @now } }
+  any place in past.vacancies { @is_recent(place) and page == Sighting { ..place, at: @now } }
 }
 
 spec fn Round.has_returned(self, past: Past, target: Str) -> Bool {
@@ -169,8 +169,8 @@ spec fn Round.is_still_waiting(self, past: Past) -> Bool {
 
 // Whether an address with this past meant this page until it went out of sight, and still may.
 spec fn Round.misses(self, past: Past, page: Sighting) -> Bool {
-  any absence in past.absent {
-    absence.page == page and (absence.is_displaced or @is_recent(page))
+  any missing in past.out_of_sight {
+    missing.page == page and (missing.is_displaced or @is_recent(page))
   }
 }
 
@@ -202,16 +202,16 @@ spec fn Round.is_trail_end(self, page: Sighting, round: Moment, place: Sighting)
       or (@events.found.get(page.file) is some(stop) and @events.leads(stop, place.address)))
 }
 
-spec fn Round.awaits_absent(self, past: Past, place: Sighting) -> Bool {
-  any absence in past.absent { @is_trail_end(absence.page, absence.page.at, place) }
+spec fn Round.awaits_out_of_sight(self, past: Past, place: Sighting) -> Bool {
+  any missing in past.out_of_sight { @is_trail_end(missing.page, missing.page.at, place) }
 }
 
-// A page is only awaited where the renames took one that the address means, or meant until lately.
+// A vacancy is only where the renames took a page that the address means, or meant until lately.
 spec fn Round.may_await(self, page: Sighting, past: Past, place: Sighting) -> Bool {
   @is_trail_end(page, page.at, place)
-    or @awaits_absent(past, place)
+    or @awaits_out_of_sight(past, place)
     or (any earlier in past.led_to { @is_trail_end(earlier, earlier.at, place) })
-    or any earlier in past.awaited { @is_trail_end(earlier, @now, place) }
+    or any earlier in past.vacancies { @is_trail_end(earlier, @now, place) }
 }
 
 // An address only remembers having led to pages that it did lead to.
@@ -220,7 +220,7 @@ spec fn Round.may_recall(self, page: Sighting, past: Past, earlier: Sighting) ->
     or @lately_meant(past, earlier)
     or @awaits(past, earlier)
     or @is_found_again(page, earlier)
-    or @recalls_absent(past, earlier)
+    or @recalls_out_of_sight(past, earlier)
 }
 
 // Whether `later` is this page, where its file was found as it came into sight.
@@ -229,23 +229,23 @@ spec fn Round.is_found_again(self, page: Sighting, later: Sighting) -> Bool {
     and later == Sighting { address: stop.address, file: page.file, at: @now }
 }
 
-spec fn Round.recalls_absent(self, past: Past, earlier: Sighting) -> Bool {
+spec fn Round.recalls_out_of_sight(self, past: Past, earlier: Sighting) -> Bool {
   any page: Sighting {
     @misses(past, page) and (earlier == page or @is_found_again(page, earlier))
   }
 }
 
 // And only misses those.
-spec fn Round.may_miss(self, page: Sighting, past: Past, absence: Absence) -> Bool {
-  absence.page == page or past.absent.has(absence)
+spec fn Round.may_miss(self, page: Sighting, past: Past, missing: OutOfSight) -> Bool {
+  missing.page == page or past.out_of_sight.has(missing)
 }
 
 // Whether an address that meant this page, and had the past `before`, may now have the past
 // `after`.
 spec fn Round.may_remember(self, page: Sighting, before: Past, after: Past) -> Bool {
   (every earlier in after.led_to { @may_recall(page, before, earlier) })
-    and (every place in after.awaited { @may_await(page, before, place) })
-    and every absence in after.absent { @may_miss(page, before, absence) }
+    and (every place in after.vacancies { @may_await(page, before, place) })
+    and every missing in after.out_of_sight { @may_miss(page, before, missing) }
 }
 
 spec fn Round.proves_moves(self, site: Site) -> Bool {

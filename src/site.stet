@@ -1,6 +1,6 @@
 // The site as it was when it last settled: its pages, and what became of each address that used to
 // have one, and what editors have decided.
-part absent_pages, awaited_pages, decisions, hard_links, older_sites, proven_moves, working_names
+part decisions, hard_links, older_sites, out_of_sight, proven_moves, vacancies, working_names
 
 import bytes { Bytes }
 import ./addresses { Address }
@@ -38,15 +38,18 @@ pub data Past {
   // Where it led, oldest first. A page that seems to have moved on from there may only have been
   // renamed aside, to be removed once its replacement is written.
   led_to: List<Sighting> = [],
-  // Where its page was lost, likeliest first. That may only be in the middle of a save, so a file
-  // that turns up there comes before the page that has stood in for it.
-  awaited: List<Sighting> = [],
-  // The pages that it meant until they went out of sight, oldest first.
-  absent: List<Absence> = [],
+  // The empty places where its page was lost, likeliest first. That may only be in the middle of a
+  // save, so any file that turns up at one of these places is the page again.
+  vacancies: List<Sighting> = [],
+  // The pages that it meant until they went out of sight, oldest first. Each is the page again if
+  // its own file turns up, at any address.
+  out_of_sight: List<OutOfSight> = [],
 }
 
+pub Past is Bytes { vacancies as "awaited", out_of_sight as "absent" }
+
 fn Past.is_empty(self) -> Bool {
-  @led_to.is_empty() and @awaited.is_empty() and @absent.is_empty()
+  @led_to.is_empty() and @vacancies.is_empty() and @out_of_sight.is_empty()
 }
 
 pub type Site {
@@ -370,12 +373,12 @@ fn Evidence.follow(self, last: Sighting, past: Past, tree: Tree) -> Followed {
 
   claim @round.may_remember(last, past, result.past)
 
-  if @follow_absent(past, tree) is some(followed) { return followed }
+  if @follow_back_into_sight(past, tree) is some(followed) { return followed }
   var led_to = past.led_to.filter(page => @is_recent(page))
-  returned = @returned_pages(past, tree)
-  replacement = if returned.is_empty() { @replacement(last, led_to, tree) } else { none }
+  refilled = @refilled_vacancies(past, tree)
+  replacement = if refilled.is_empty() { @replacement(last, led_to, tree) } else { none }
   found = replacement
-    else (if returned.first() is some(page) {
+    else (if refilled.first() is some(page) {
       @locate(page, tree)
     } else {
       @locate_again(last, tree)
@@ -384,17 +387,17 @@ fn Evidence.follow(self, last: Sighting, past: Past, tree: Tree) -> Followed {
   if replacement is none and found is some(target) {
     if target != last.address { led_to.push(last) }
     led_to.extend(@stopover(last, target, tree))
-    led_to.extend(returned.reversed())
+    led_to.extend(refilled.reversed())
   }
 
   // A page that's simply gone is waited for where it was last.
   is_simply_gone = found is none
-    and past.awaited.is_empty()
+    and past.vacancies.is_empty()
     and @later_find(last, tree) is none
-    and past.absent.all(absence => @later_find(absence.page, tree) is none)
-  awaited = if is_simply_gone { [] } else { @empty_places(last, past, tree) }
-  absent = @absences(last, past, found, tree)
-  Followed { page: found, past: Past { led_to, awaited, absent } }
+    and past.out_of_sight.all(missing => @later_find(missing.page, tree) is none)
+  vacancies = if is_simply_gone { [] } else { @vacancies(last, past, tree) }
+  out_of_sight = @pages_out_of_sight(last, past, found, tree)
+  Followed { page: found, past: Past { led_to, vacancies, out_of_sight } }
 }
 
 // A page may have stayed lost when another came to its address. Without the events that showed why,
@@ -443,9 +446,9 @@ fn Site.trace(edit self, address: Str, last: Sighting, evidence: Evidence) {
 
   if @tree.pages.has(address) { return }
   var past = evidence.before.past(address)
-  has_past = not past.led_to.is_empty() or not past.absent.is_empty()
+  has_past = not past.led_to.is_empty() or not past.out_of_sight.is_empty()
   if has_past and evidence.before.index_page(address, evidence.now) is not none {
-    (past.led_to, past.absent) = ([], [])
+    (past.led_to, past.out_of_sight) = ([], [])
   }
 
   followed = evidence.follow(last, past, @tree)
@@ -515,6 +518,6 @@ fn Site.add_move(edit self, source: Str, target: Str) {
 
   // The address now means this page, even if one that it had lost comes back into sight.
   edit past = @pasts.get(source) else return
-  past.absent = []
+  past.out_of_sight = []
   if past.is_empty() { _ = @pasts.swap_remove(source) }
 }

@@ -178,7 +178,7 @@ test "a page that was saved by renaming it aside keeps its readers from a much l
   desk.now += 1m
   desk.create("aside")
   desk.settle()
-  expect desk.moves() == "/old>/a" and desk.site.pasts.all((_, past) => past.awaited.is_empty())
+  expect desk.moves() == "/old>/a" and desk.site.pasts.all((_, past) => past.vacancies.is_empty())
 }
 
 test "a page that's deleted long after it was replaced doesn't hand its readers over" {
@@ -820,5 +820,6 @@ test "a site that was saved with a map for each kind of past still loads, with a
   desk.save("c", :rename_aside)
   desk.settle()
   expect bytes.try_decode<Site>(saved) == desk.site
-  expect not desk.site.past("/z").awaited.is_empty() and not desk.site.past("/x").absent.is_empty()
+  expect not desk.site.past("/z").vacancies.is_empty()
+    and not desk.site.past("/x").out_of_sight.is_empty()
 }

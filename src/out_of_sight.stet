@@ -4,62 +4,68 @@ part of site
 
 // A page whose readers went to another file, while its own may only have been out of sight. It's
 // looked for within the gap, or for good if the other file was a page already.
-pub data Absence { page: Sighting, is_displaced: Bool }
+pub data OutOfSight { page: Sighting, is_displaced: Bool }
 
-// Where the readers go if an absent page has come back. What they followed meanwhile is forgotten.
-fn Evidence.follow_absent(self, past: Past, tree: Tree) -> Followed? {
+// Where the readers go if their page has come back into sight. What they followed meanwhile is
+// forgotten.
+fn Evidence.follow_back_into_sight(self, past: Past, tree: Tree) -> Followed? {
   proved require identical(tree, @round.tree)
   claim if result is some(followed) {
     followed.page is some(target)
       and tree.pages.has(target)
       and @round.has_come_back(past, target)
-      and (every place in followed.past.awaited { @round.awaits_absent(past, place) })
-      and (every absence in followed.past.absent { past.absent.has(absence) })
+      and (every place in followed.past.vacancies { @round.awaits_out_of_sight(past, place) })
+      and (every missing in followed.past.out_of_sight { past.out_of_sight.has(missing) })
       and every page in followed.past.led_to {
-        @round.lately_meant(past, page) or @round.recalls_absent(past, page)
+        @round.lately_meant(past, page) or @round.recalls_out_of_sight(past, page)
       }
   }
 
-  for at, absence in past.absent {
-    page = absence.page
-    if not (absence.is_displaced or @is_recent(page)) { continue }
+  for at, missing in past.out_of_sight {
+    page = missing.page
+    if not (missing.is_displaced or @is_recent(page)) { continue }
     target = @find_file(page, tree) else @renamed_back(page, tree) else continue
     led_to = past.led_to.filter(earlier => @is_recent(earlier) and earlier.at < page.at)
       + [page]
       + @stopover(page, target, tree)
-    var awaited = Set<Sighting>()
-    _ = @note_empty_places(page, page.at, tree, edit awaited)
-    absent = copy past.absent[..at]
-    return Followed { page: target, past: Past { led_to, awaited: awaited.keys(), absent } }
+    var vacancies = Set<Sighting>()
+    _ = @note_vacancies(page, page.at, tree, edit vacancies)
+    out_of_sight = copy past.out_of_sight[..at]
+    return Followed {
+      page: target,
+      past: Past { led_to, vacancies: vacancies.keys(), out_of_sight },
+    }
   }
 
   none
 }
 
-// The absent pages of an address that led to the page in `last`, and now leads to `found`.
-fn Evidence.absences(
+// The next `Past.out_of_sight` of an address that led to the page in `last`, and now leads to
+// `found`.
+fn Evidence.pages_out_of_sight(
   self,
   last: Sighting,
   past: Past,
   found: Address?,
   tree: Tree,
-) -> List<Absence> {
+) -> List<OutOfSight> {
   proved require identical(tree, @round.tree)
-  claim every absence in result { absence.page == last or past.absent.has(absence) }
+  claim every missing in result { missing.page == last or past.out_of_sight.has(missing) }
 
-  absent = past.absent.filter(absence => absence.is_displaced or @is_recent(absence.page))
+  out_of_sight =
+    past.out_of_sight.filter(missing => missing.is_displaced or @is_recent(missing.page))
 
   // A page that's simply gone is looked for anyway.
-  if found is none and past.awaited.is_empty() { return absent }
-  if not @may_be_out_of_sight(last, tree) { return absent }
+  if found is none and past.vacancies.is_empty() { return out_of_sight }
+  if not @may_be_out_of_sight(last, tree) { return out_of_sight }
 
   // Only the latest is kept for good, or a page that's replaced every day would have no end of
   // them.
   is_displaced = found is some(page) and @owners.has(tree.pages[page])
-  kept = absent.filter(
-    absence => absence.page != last and (not is_displaced or @is_recent(absence.page))
+  kept = out_of_sight.filter(
+    missing => missing.page != last and (not is_displaced or @is_recent(missing.page))
   )
-  kept + [Absence { page: last, is_displaced }]
+  kept + [OutOfSight { page: last, is_displaced }]
 }
 
 // Where the page came back into sight, if it has gone on from there to `target`.

@@ -1,10 +1,10 @@
 // A page that's renamed and then removed looks like the original in a save that set it aside, so
 // the file at its former address stands in for it. But it may be in the middle of a save itself,
-// and then it has to get its readers back.
+// and then it has to get its readers back. So the place that it left empty is kept as a vacancy.
 part of site
 
-// The places where an address's page was lost, and a file has now turned up.
-fn Evidence.returned_pages(self, past: Past, tree: Tree) -> List<Sighting> {
+// The vacancies at which a file has turned up, each as a page that's seen now.
+fn Evidence.refilled_vacancies(self, past: Past, tree: Tree) -> List<Sighting> {
   proved require identical(tree, @round.tree)
   claim every page in result {
     @round.awaits(past, page) and @locate(page, tree) is not none
@@ -12,41 +12,37 @@ fn Evidence.returned_pages(self, past: Past, tree: Tree) -> List<Sighting> {
 
   claim if result.is_empty() { @round.is_still_waiting(past) }
 
-  var returned = List<Sighting>()
-  for place in past.awaited {
+  var refilled = List<Sighting>()
+  for place in past.vacancies {
     page = Sighting { ..place, at: @now }
     if not @is_recent(place) or @locate(page, tree) is none { continue }
     if not @has_made_way_unseen(page, (past.led_to.first() else place).at, place.at, tree) {
-      returned.push(page)
+      refilled.push(page)
     }
   }
 
-  returned
+  refilled
 }
 
-// The places that `follow` would have preferred, had there been a page at them.
-fn Evidence.empty_places(self, last: Sighting, past: Past, tree: Tree) -> List<Sighting> {
+// The next `Past.vacancies`: the places that `follow` would have preferred, had they had pages.
+fn Evidence.vacancies(self, last: Sighting, past: Past, tree: Tree) -> List<Sighting> {
   proved require identical(tree, @round.tree)
   claim every place in result { @round.may_await(last, past, place) }
 
   var places = Set<Sighting>()
-  for Absence { page, .. } in past.absent {
-    if @later_find(page, tree) is not none {
-      _ = @note_empty_places(page, page.at, tree, edit places)
-    }
+  for OutOfSight { page, .. } in past.out_of_sight {
+    if @later_find(page, tree) is not none { _ = @note_vacancies(page, page.at, tree, edit places) }
   }
 
-  for place in past.awaited {
-    if @note_empty_places(place, @now, tree, edit places) { return places.keys() }
+  for place in past.vacancies {
+    if @note_vacancies(place, @now, tree, edit places) { return places.keys() }
   }
 
   is_temporary = @events.was_temporary(@start(last))
-  if not is_temporary and @note_empty_places(last, last.at, tree, edit places) {
-    return places.keys()
-  }
+  if not is_temporary and @note_vacancies(last, last.at, tree, edit places) { return places.keys() }
 
   for page in reverse past.led_to {
-    if @note_empty_places(page, page.at, tree, edit places) { return places.keys() }
+    if @note_vacancies(page, page.at, tree, edit places) { return places.keys() }
   }
 
   places.keys()
@@ -54,7 +50,7 @@ fn Evidence.empty_places(self, last: Sighting, past: Past, tree: Tree) -> List<S
 
 // Follows a recent page from the start of a round, and adds each empty place that its trail ends at
 // until one has a page. Returns whether the page was found.
-fn Evidence.note_empty_places(
+fn Evidence.note_vacancies(
   self,
   page: Sighting,
   round: Moment,
