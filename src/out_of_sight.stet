@@ -24,7 +24,7 @@ fn Evidence.follow_back_into_sight(self, past: Past, tree: Tree) -> Followed? {
   for at, missing in past.out_of_sight {
     page = missing.page
     if not (missing.is_displaced or @is_recent(page)) { continue }
-    target = @find_file(page, tree) else @renamed_back(page, tree) else continue
+    target = @locate_by_file(page, tree) else @renamed_back(page, tree) else continue
     led_to = past.led_to.filter(earlier => @is_recent(earlier) and earlier.at < page.at)
       + [page]
       + @stopover(page, target, tree)
@@ -73,7 +73,7 @@ fn Evidence.stopover(self, page: Sighting, target: Str, tree: Tree) -> List<Sigh
   proved require identical(tree, @round.tree)
   claim every later in result { @round.is_found_again(page, later) }
 
-  stop = @later_find(page, tree) else return []
+  stop = @reappearance(page, tree) else return []
   if stop.address == target {
     []
   } else {
@@ -100,9 +100,9 @@ fn Evidence.renamed_back(self, page: Sighting, tree: Tree) -> Address? {
 fn Evidence.may_be_out_of_sight(self, page: Sighting, tree: Tree) -> Bool {
   proved require identical(tree, @round.tree)
 
-  if @find_file(page, tree) is some(address) {
+  if @locate_by_file(page, tree) is some(address) {
     if tree.pages[address] == page.file { return false }
-    return @later_find(page, tree) is some(stop) and @events.departure(stop) is not none
+    return @reappearance(page, tree) is some(stop) and @events.departure(stop) is not none
   }
 
   if @renamed_back(page, tree) is not none { return false }

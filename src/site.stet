@@ -1,6 +1,14 @@
 // The site as it was when it last settled: its pages, and what became of each address that used to
 // have one, and what editors have decided.
-part decisions, hard_links, older_sites, out_of_sight, proven_moves, vacancies, working_names
+part decisions
+part following
+part hard_links
+part locating
+part older_sites
+part out_of_sight
+part proven_moves
+part vacancies
+part working_names
 
 import bytes { Bytes }
 import ./addresses { Address }
@@ -268,169 +276,6 @@ pub fn arrivals(before: Tree, after: Tree) -> Map<FileId, Address> {
   arrived
 }
 
-// Finds the address that a page has now. The file's identity comes first, since events can be lost,
-// and can lag behind the disk. The renames find a page that was also saved as a new file.
-fn Evidence.locate(self, last: Sighting, tree: Tree) -> Address? {
-  proved require identical(tree, @round.tree)
-  claim if result is some(address) {
-    tree.pages.has(address) and @round.is_now_at(last, address)
-  } else {
-    @round.is_lost(last)
-  }
-
-  if tree.pages.get(last.address) == last.file { return last.address }
-  trail = @recent_trail(last, tree)
-
-  // A file with hard links can arrive at several addresses, and then a rename says which is meant.
-  if trail.last() is some(end) and tree.pages.get(end) == last.file { return end }
-  if (@find_file(last, tree) else trail.last()) is some(address) { return address }
-  if @was_replaced_unseen(last, tree) { last.address } else { none }
-}
-
-// Finds a page by its file, which may have been saved again since it was found.
-fn Evidence.find_file(self, page: Sighting, tree: Tree) -> Address? {
-  proved require identical(tree, @round.tree)
-  claim if result is some(address) {
-    tree.pages.has(address)
-      and @round.is_now_at(page, address)
-      and (@round.has_same_file(page, address) or @events.found.has(page.file))
-  } else {
-    not @round.survives(page)
-  }
-
-  if tree.pages.get(page.address) == page.file { return page.address }
-  if @arrivals.get(page.file) is some(address) and not @is_link_of(page, address, tree) {
-    return address
-  }
-
-  try @trail_from(try @later_find(page, tree), tree).last()
-}
-
-// Where the page's file was found, as it came back into sight.
-fn Evidence.later_find(self, page: Sighting, tree: Tree) -> Stop? {
-  proved require identical(tree, @round.tree)
-  claim result is none or result == @events.found.get(page.file)
-
-  stop = try @events.found.get(page.file)
-  if stop.event <= @events.start_of_round(page.at) { return none }
-
-  // After its round, a find only says from when the page was at that address.
-  if not @is_just_found(page.file) {
-    return if stop.address == page.address { stop } else { none }
-  }
-
-  if @is_link_of(page, stop.address, tree) { return none }
-  has_left = @events.departure(@start(page)) is some(event) and event < stop.event
-  if has_left and @renamed_back(page, tree) is none { return stop }
-  if tree.pages.get(page.address) == page.file { return none }
-
-  // If the kernel's renames take the file there, it was found by a late look for an earlier one.
-  position = @recent_trail(page, tree).find_last_where(address => address == stop.address)
-  if position is some(at) and at > 0 { none } else { stop }
-}
-
-// If no event says when a file came to a page's address, the time that it was made has to do.
-fn Evidence.was_replaced_unseen(self, last: Sighting, tree: Tree) -> Bool {
-  if not @events.has_missed_events or @is_recent(last) { return false }
-  tree.pages.get(last.address) is some(file) and @is_made_near(file, last)
-}
-
-fn Evidence.is_made_near(self, file: FileId, page: Sighting) -> Bool {
-  file.stamp.moment() is some(made) and (made - page.at).abs() <= @max_gap
-}
-
-fn Evidence.is_recent(self, sighting: Sighting) -> Bool {
-  // If the clock has been set back, a sighting can seem to be far in the future.
-  (@now - sighting.at).abs() <= @max_gap
-}
-
-fn Evidence.start(self, page: Sighting) -> Stop {
-  Stop { address: page.address, event: @events.start_of_round(page.at) }
-}
-
-fn Evidence.trail(self, last: Sighting, tree: Tree) -> List<Address> {
-  @trail_from(@start(last), tree)
-}
-
-fn Evidence.recent_trail(self, last: Sighting, tree: Tree) -> List<Address> {
-  if @is_recent(last) { @trail(last, tree) } else { [] }
-}
-
-fn Evidence.trail_from(self, start: Stop, tree: Tree) -> List<Address> {
-  @events.trail(start, stop => tree.pages.has(stop))
-}
-
-data Followed { page: Address?, past: Past }
-
-// Finds where the readers of an address go now, given that they went to the page in `last`.
-fn Evidence.follow(self, last: Sighting, past: Past, tree: Tree) -> Followed {
-  proved require identical(tree, @round.tree)
-  claim if result.page is some(target) {
-    tree.pages.has(target) and @round.leads_on(last, past, target)
-  } else {
-    @round.is_lost(last)
-  }
-
-  claim @round.may_remember(last, past, result.past)
-
-  if @follow_back_into_sight(past, tree) is some(followed) { return followed }
-  var led_to = past.led_to.filter(page => @is_recent(page))
-  refilled = @refilled_vacancies(past, tree)
-  replacement = if refilled.is_empty() { @replacement(last, led_to, tree) } else { none }
-  found = replacement
-    else (if refilled.first() is some(page) {
-      @locate(page, tree)
-    } else {
-      @locate_again(last, tree)
-    })
-    else @locate_from_earlier(led_to, tree)
-  if replacement is none and found is some(target) {
-    if target != last.address { led_to.push(last) }
-    led_to.extend(@stopover(last, target, tree))
-    led_to.extend(refilled.reversed())
-  }
-
-  // A page that's simply gone is waited for where it was last.
-  is_simply_gone = found is none
-    and past.vacancies.is_empty()
-    and @later_find(last, tree) is none
-    and past.out_of_sight.all(missing => @later_find(missing.page, tree) is none)
-  vacancies = if is_simply_gone { [] } else { @vacancies(last, past, tree) }
-  out_of_sight = @pages_out_of_sight(last, past, found, tree)
-  Followed { page: found, past: Past { led_to, vacancies, out_of_sight } }
-}
-
-// A page may have stayed lost when another came to its address. Without the events that showed why,
-// it can only come back as its own file.
-fn Evidence.locate_again(self, page: Sighting, tree: Tree) -> Address? {
-  proved require identical(tree, @round.tree)
-  claim if result is some(address) {
-    tree.pages.has(address) and @round.is_now_at(page, address)
-  } else {
-    @round.is_lost(page)
-  }
-
-  is_passed_over = @before.tree.pages.get(page.address) is some(file) and file != page.file
-  if is_passed_over and not @events.is_whole_since(page.at) {
-    @find_file(page, tree)
-  } else {
-    @locate(page, tree)
-  }
-}
-
-fn Evidence.locate_from_earlier(self, led_to: [Sighting], tree: Tree) -> Address? {
-  proved require identical(tree, @round.tree)
-  claim if result is some(target) {
-    tree.pages.has(target) and any page in led_to { @round.is_now_at(page, target) }
-  }
-
-  for sighting in reverse led_to {
-    if @locate(sighting, tree) is some(target) { return target }
-  }
-
-  none
-}
-
 // Records what became of an address that led to the page in `last`.
 fn Site.trace(edit self, address: Str, last: Sighting, evidence: Evidence) {
   proved require evidence.round.proves(self) and evidence.round.page_meant_by(address) == last
@@ -471,7 +316,7 @@ fn Site.add_page_stops(edit self, last: Sighting, evidence: Evidence) -> List<Ad
 
   trail = in_sight(evidence.trail(last, @tree))
   end = trail.last() else return []
-  if evidence.locate(last, @tree) != end { return [] }
+  if evidence.locate_by_any_proof(last, @tree) != end { return [] }
   for address in trail { @add_move(address, end) }
   trail.filter(address => address != last.address and address != end)
 }
@@ -492,8 +337,8 @@ fn Site.add_new_page_stops(
     in_sight(evidence.events.search(start, edit dead_ends, stop => @tree.pages.has(stop)).trail)
   end = trail.last() else return []
   before = evidence.before
-  is_save =
-    before.tree.pages.has(end) and evidence.locate(before.sighting(end, evidence.now), @tree) == end
+  is_save = before.tree.pages.has(end)
+    and evidence.locate_by_any_proof(before.sighting(end, evidence.now), @tree) == end
   if is_save { return [] }
   for address in trail { @add_move(address, end) }
   trail.filter(address => address != end)

@@ -7,7 +7,7 @@ part of site
 fn Evidence.refilled_vacancies(self, past: Past, tree: Tree) -> List<Sighting> {
   proved require identical(tree, @round.tree)
   claim every page in result {
-    @round.awaits(past, page) and @locate(page, tree) is not none
+    @round.awaits(past, page) and @locate_by_any_proof(page, tree) is not none
   }
 
   claim if result.is_empty() { @round.is_still_waiting(past) }
@@ -15,7 +15,7 @@ fn Evidence.refilled_vacancies(self, past: Past, tree: Tree) -> List<Sighting> {
   var refilled = List<Sighting>()
   for place in past.vacancies {
     page = Sighting { ..place, at: @now }
-    if not @is_recent(place) or @locate(page, tree) is none { continue }
+    if not @is_recent(place) or @locate_by_any_proof(page, tree) is none { continue }
     if not @has_made_way_unseen(page, (past.led_to.first() else place).at, place.at, tree) {
       refilled.push(page)
     }
@@ -31,7 +31,9 @@ fn Evidence.vacancies(self, last: Sighting, past: Past, tree: Tree) -> List<Sigh
 
   var places = Set<Sighting>()
   for OutOfSight { page, .. } in past.out_of_sight {
-    if @later_find(page, tree) is not none { _ = @note_vacancies(page, page.at, tree, edit places) }
+    if @reappearance(page, tree) is not none {
+      _ = @note_vacancies(page, page.at, tree, edit places)
+    }
   }
 
   for place in past.vacancies {
@@ -64,12 +66,13 @@ fn Evidence.note_vacancies(
 
   if not @is_recent(page) { return false }
   sighting = Sighting { ..page, at: round }
-  if @locate(sighting, tree) is some(address) and tree.pages.get(address) == page.file {
+  if @locate_by_any_proof(sighting, tree) is some(address)
+      and tree.pages.get(address) == page.file {
     return true
   }
 
   var dead_ends = DeadEnds.new()
-  start = @later_find(sighting, tree) else @start(sighting)
+  start = @reappearance(sighting, tree) else @start(sighting)
   search = @events.search(start, edit dead_ends, stop => tree.pages.has(stop))
   for address in search.misses {
     // The search also tries each old name of each folder above, where the page may never have been.

@@ -12,7 +12,7 @@ fn Evidence.replacement(self, last: Sighting, led_to: [Sighting], tree: Tree) ->
         or any earlier in led_to { @round.falls_back_on(last, earlier, target) })
   }
 
-  if @events.was_temporary(@start(last)) { return @locate_from_earlier(led_to, tree) }
+  if @events.was_temporary(@start(last)) { return @stand_in(led_to, tree) }
   (since, left_at) = ((led_to.first() else last).at, (led_to.last() else last).at)
   if not @has_made_way_unseen(last, since, left_at, tree) { return none }
   if @has_new_file(last, tree) { return last.address }
@@ -31,7 +31,7 @@ fn Evidence.has_made_way_unseen(
   proved require identical(tree, @round.tree)
   claim if result { @round.has_made_way(page) }
 
-  address = @locate(page, tree) else return false
+  address = @locate_by_any_proof(page, tree) else return false
   file = tree.pages[address]
   owner = @owners.get(file) else return false
   if file == page.file or @events.was_temporary(@start(owner)) { return false }
