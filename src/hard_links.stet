@@ -52,20 +52,30 @@ fn Evidence.is_link_of(self, page: Sighting, address: Str, tree: Tree) -> Bool {
 }
 
 fn Evidence.is_likelier(self, one: Sighting, other: Sighting, tree: Tree) -> Bool {
-  @likelihood(one, tree) > @likelihood(other, tree)
+  @signs_of_move(one, tree) > @signs_of_move(other, tree)
 }
 
-// The signs that it's this link which has moved, the surest first.
-fn Evidence.likelihood(self, page: Sighting, tree: Tree) -> (Bool, Bool, Moment, Bool, Bool) {
-  is_current = @before.has_page_now(page)
-  (
-    @renamed_to(page, tree) is not none,
-    is_current,
-    // A refilled vacancy is dated now, though it was lost earlier.
-    if page.at == @now and not is_current { Moment.epoch() } else { page.at },
-    @events.departure(@start(page)) is not none,
-    not tree.pages.has(page.address),
-  )
+// The signs that it's one link and not another which has moved. They're compared in this order.
+data SignsOfMove {
+  was_renamed: Bool,
+  was_still_a_page: Bool,  // When the site last settled.
+  last_seen: Moment,
+  went_out_of_sight: Bool,
+  left_address_empty: Bool,
+}
+
+SignsOfMove is Ordered
+
+fn Evidence.signs_of_move(self, page: Sighting, tree: Tree) -> SignsOfMove {
+  was_still_a_page = @before.has_page_now(page)
+  SignsOfMove {
+    was_renamed: @renamed_to(page, tree) is not none,
+    was_still_a_page,
+    // A refilled vacancy is dated now, though its page was lost earlier.
+    last_seen: if page.at == @now and not was_still_a_page { Moment.epoch() } else { page.at },
+    went_out_of_sight: @events.departure(@start(page)) is not none,
+    left_address_empty: not tree.pages.has(page.address),
+  }
 }
 
 // Where the kernel's renames have taken the page's very file.
