@@ -53,7 +53,7 @@ fn Evidence.follow(self, last: Sighting, past: Past, tree: Tree) -> Followed {
 // it can only come back as its own file.
 fn Evidence.needs_own_file(self, page: Sighting) -> Bool {
   is_passed_over = @before.tree.pages.get(page.address) is some(file) and file != page.file
-  is_passed_over and not @events.is_whole_since(page.at)
+  is_passed_over and not @events.rounds.is_whole_since(page.at)
 }
 
 // The page that's found from the latest of the places that an address has led to.

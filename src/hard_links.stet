@@ -24,7 +24,7 @@ fn Evidence.find_owners(self, tree: Tree) -> Map<FileId, Sighting> {
 }
 
 fn Evidence.is_just_found(self, file: FileId) -> Bool {
-  @events.found.get(file) is some(stop) and stop.event > @events.start_of_round(@now)
+  @events.found.get(file) is some(stop) and stop.event > @events.rounds.start_of(@now)
 }
 
 fn Evidence.consider(self, page: Sighting, tree: Tree, edit owners: Map<FileId, Sighting>) {
@@ -42,8 +42,8 @@ fn Evidence.is_link_of(self, page: Sighting, address: Str, tree: Tree) -> Bool {
 
   // Both may have moved.
   if @renamed_to(owner, tree) is some(end) and end != address and @before.has_page_now(page) {
-    is_gone_unseen = @events.has_missed_events and not tree.pages.has(page.address)
-    if is_gone_unseen or @events.departure(@start(page)) is not none { return false }
+    is_gone_unseen = @events.rounds.has_missed_events() and not tree.pages.has(page.address)
+    if is_gone_unseen or @events.history.departure(@start(page)) is not none { return false }
   }
 
   // One that has stayed only accounts for a new link, which is no page's way back into the site.
@@ -73,7 +73,7 @@ fn Evidence.signs_of_move(self, page: Sighting, tree: Tree) -> SignsOfMove {
     was_still_a_page,
     // A refilled vacancy is dated now, though its page was lost earlier.
     last_seen: if page.at == @now and not was_still_a_page { Moment.epoch() } else { page.at },
-    went_out_of_sight: @events.departure(@start(page)) is not none,
+    went_out_of_sight: @events.history.departure(@start(page)) is not none,
     left_address_empty: not tree.pages.has(page.address),
   }
 }

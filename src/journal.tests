@@ -1,5 +1,5 @@
 fn Journal.rename(edit self, source: Str, target: Str) {
-  move_id = @event_count + 1
+  move_id = @history.event_count + 1
   @record(unix.Change { id: 1, kind: :moved_away, move_id, name: source.bytes })
   @record(unix.Change { id: 1, kind: :moved_here, move_id, name: target.bytes })
 }
@@ -7,7 +7,7 @@ fn Journal.rename(edit self, source: Str, target: Str) {
 fn trail_of(start: Str, renames: [(Str, Str)], pages: [Str]) -> Text {
   var journal = Journal.new()
   for (source, target) in renames { journal.rename(source, target) }
-  journal.trail(Stop { address: start, event: 0 }, page => pages.has(page)).join(" ")
+  journal.history.trail(Stop { address: start, event: 0 }, page => pages.has(page)).join(" ")
 }
 
 test "a file is followed through its own renames and its folders'" {
@@ -32,7 +32,7 @@ test "halves of different renames aren't joined" {
   var journal = Journal.new()
   journal.record(unix.Change { id: 1, kind: :moved_away, move_id: 1, name: "a".bytes })
   journal.record(unix.Change { id: 1, kind: :moved_here, move_id: 2, name: "b".bytes })
-  expect journal.trail(Stop { address: "/a", event: 0 }, page => page == "/b").is_empty()
+  expect journal.history.trail(Stop { address: "/a", event: 0 }, page => page == "/b").is_empty()
   expect journal.touched == Set.of<Address>(["/a", "/b"])
 }
 
@@ -42,14 +42,13 @@ test "a round's renames are kept for a while after it, and don't apply to later 
   (first, second) = (Moment.epoch(), Moment.epoch() + each(61s, -61s))
   journal.end_round(first, 1m)
   expect journal.touched.is_empty()
-  expect journal.trail(Stop { address: "/a", event: journal.start_of_round(first) }, _ => true).size
-    == 2
-  expect journal.trail(
-    Stop { address: "/a", event: journal.start_of_round(second) },
-    _ => true,
-  ).size == 1
+  for (settled_at, trail_size) in [(first, 2), (second, 1)] {
+    start = Stop { address: "/a", event: journal.rounds.start_of(settled_at) }
+    expect journal.history.trail(start, _ => true).size == trail_size
+  }
+
   journal.end_round(second, 1m)
-  expect journal.renames.is_empty()
+  expect not history.has_renames(journal.history)
 }
 
 test "after lost events, the whole tree is looked at again" {
@@ -67,7 +66,10 @@ test "nor does a deleted file whose folders are each renamed, from the deepest u
   folders = List.filled_by(40, level => "d/".repeat(39 - level))
   var journal = Journal.new()
   for above in folders { journal.rename(above + "d", above + "e") }
-  expect journal.trail(Stop { address: "/" + "d/".repeat(40) + "page", event: 0 }, _ => false) == []
+  expect journal.history.trail(
+    Stop { address: "/" + "d/".repeat(40) + "page", event: 0 },
+    _ => false,
+  ) == []
 }
 
 test "a file that leaves a folder doesn't follow that folder's later rename" {
@@ -80,16 +82,18 @@ test "a rename's halves are joined even if a round ends between them" {
   journal.record(unix.Change { id: 1, kind: :moved_away, move_id: 1, name: "a".bytes })
   journal.end_round(Moment.epoch(), 1m)
   journal.record(unix.Change { id: 1, kind: :moved_here, move_id: 1, name: "b".bytes })
-  expect journal.trail(Stop { address: "/a", event: 0 }, page => page == "/b") == ["/a", "/b"]
+  expect journal.history.trail(Stop { address: "/a", event: 0 }, page => page == "/b")
+    == ["/a", "/b"]
 }
 
 test "a place was emptied if its file or folder left for nowhere known, and not if it was renamed" {
   var journal = Journal.new()
   journal.rename("news", "archive")
   journal.record(unix.Change { id: 1, kind: each(:removed, :moved_away), name: "press".bytes })
-  expect journal.was_emptied(each("/press", "/press/a")) and not journal.was_emptied("/news/a")
+  expect journal.history.was_emptied(each("/press", "/press/a"))
+    and not journal.history.was_emptied("/news/a")
   for minute in [0, 2] { journal.end_round(Moment.epoch() + 1m * minute, 1m) }
-  expect not journal.was_emptied("/press")
+  expect not journal.history.was_emptied("/press")
 }
 
 test "a page has reached each place that its folder paused at" {

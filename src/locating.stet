@@ -46,7 +46,7 @@ fn Evidence.reappearance(self, page: Sighting, tree: Tree) -> Stop? {
   claim result is none or result == @events.found.get(page.file)
 
   stop = try @events.found.get(page.file)
-  if stop.event <= @events.start_of_round(page.at) { return none }
+  if stop.event <= @events.rounds.start_of(page.at) { return none }
 
   // After its round, a find only says from when the page was at that address.
   if not @is_just_found(page.file) {
@@ -54,7 +54,7 @@ fn Evidence.reappearance(self, page: Sighting, tree: Tree) -> Stop? {
   }
 
   if @is_link_of(page, stop.address, tree) { return none }
-  has_left = @events.departure(@start(page)) is some(event) and event < stop.event
+  has_left = @events.history.departure(@start(page)) is some(event) and event < stop.event
   if has_left and @renamed_back(page, tree) is none { return stop }
   if tree.pages.get(page.address) == page.file { return none }
 
@@ -65,7 +65,7 @@ fn Evidence.reappearance(self, page: Sighting, tree: Tree) -> Stop? {
 
 // If no event says when a file came to a page's address, the time that it was made has to do.
 fn Evidence.was_replaced_unseen(self, last: Sighting, tree: Tree) -> Bool {
-  if not @events.has_missed_events or @is_recent(last) { return false }
+  if not @events.rounds.has_missed_events() or @is_recent(last) { return false }
   tree.pages.get(last.address) is some(file) and @is_made_near(file, last)
 }
 
@@ -79,7 +79,7 @@ fn Evidence.is_recent(self, sighting: Sighting) -> Bool {
 }
 
 fn Evidence.start(self, page: Sighting) -> Stop {
-  Stop { address: page.address, event: @events.start_of_round(page.at) }
+  Stop { address: page.address, event: @events.rounds.start_of(page.at) }
 }
 
 fn Evidence.trail(self, last: Sighting, tree: Tree) -> List<Address> {
@@ -91,5 +91,5 @@ fn Evidence.recent_trail(self, last: Sighting, tree: Tree) -> List<Address> {
 }
 
 fn Evidence.trail_from(self, start: Stop, tree: Tree) -> List<Address> {
-  @events.trail(start, stop => tree.pages.has(stop))
+  @events.history.trail(start, stop => tree.pages.has(stop))
 }

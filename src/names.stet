@@ -6,7 +6,7 @@
 // replacement, only a newly written file can be its save.
 import sorted { SortedMap }
 import ./addresses { Address }
-import ./journal { Stop }
+import ./history { Stop }
 import ./site { Tree }
 
 // What happened to a file or a folder.

@@ -86,7 +86,7 @@ fn Evidence.renamed_back(self, page: Sighting, tree: Tree) -> Address? {
   claim if result is some(address) {
     tree.pages.has(address)
       and @round.was_renamed_to(page, address)
-      and @events.is_renamed_after(@round.start(page))
+      and @events.history.is_renamed_after(@round.start(page))
   }
 
   trail = @recent_trail(page, tree)
@@ -102,11 +102,11 @@ fn Evidence.may_be_out_of_sight(self, page: Sighting, tree: Tree) -> Bool {
 
   if @locate_by_file(page, tree) is some(address) {
     if tree.pages[address] == page.file { return false }
-    return @reappearance(page, tree) is some(stop) and @events.departure(stop) is not none
+    return @reappearance(page, tree) is some(stop) and @events.history.departure(stop) is not none
   }
 
   if @renamed_back(page, tree) is not none { return false }
   not @before.has_page_now(page)
-    or @events.has_missed_events
-    or @events.departure(@start(page)) is not none
+    or @events.rounds.has_missed_events()
+    or @events.history.departure(@start(page)) is not none
 }

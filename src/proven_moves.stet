@@ -27,7 +27,7 @@ spec fn Round.is_recent(self, page: Sighting) -> Bool {
 }
 
 spec fn Round.start(self, page: Sighting) -> Stop {
-  Stop { address: page.address, event: @events.start_of_round(page.at) }
+  Stop { address: page.address, event: @events.rounds.start_of(page.at) }
 }
 
 // Whether the page's very file is at this address, having stayed or arrived there. A hard link that
@@ -70,8 +70,8 @@ pub spec fn Site.has_link(self, address: Str, file: FileId) -> Bool {
 spec fn Round.is_saved_in_place(self, page: Sighting) -> Bool {
   @tree.pages.has(page.address)
     and @is_recent(page)
-    and not @events.is_renamed_after(@start(page))
-    and not @events.is_reused_after(@start(page))
+    and not @events.history.is_renamed_after(@start(page))
+    and not @events.history.is_reused_after(@start(page))
 }
 
 // Whether the place where a page was has a file that was made within the gap.
@@ -85,7 +85,7 @@ spec fn Round.has_new_file(self, page: Sighting) -> Bool {
 // Whether the gap ran out while events were being missed, and the page's address has a file that
 // was made within it.
 spec fn Round.was_saved_unseen(self, page: Sighting) -> Bool {
-  @events.has_missed_events and not @is_recent(page) and @has_new_file(page)
+  @events.rounds.has_missed_events() and not @is_recent(page) and @has_new_file(page)
 }
 
 spec fn Round.is_lost(self, page: Sighting) -> Bool {
@@ -101,8 +101,8 @@ spec fn Round.was_passed_over(self, page: Sighting) -> Bool {
 // Whether the kernel's renames lead to this address, from where the page was within the gap, or
 // from where its very file was found in a new folder.
 spec fn Round.was_renamed_to(self, page: Sighting, address: Str) -> Bool {
-  (@is_recent(page) and @events.leads(@start(page), address))
-    or (@events.found.get(page.file) is some(stop) and @events.leads(stop, address))
+  (@is_recent(page) and @events.history.leads(@start(page), address))
+    or (@events.found.get(page.file) is some(stop) and @events.history.leads(stop, address))
 }
 
 // Another file can only stand for the page if the page's own is gone.
@@ -124,7 +124,7 @@ spec fn Round.has_made_way(self, page: Sighting) -> Bool {
 // Whether the page has left its name to another, and `target` has the replacement that it got at an
 // earlier address.
 spec fn Round.falls_back_on(self, page: Sighting, earlier: Sighting, target: Str) -> Bool {
-  (@events.is_reused_after(@start(page)) and @is_now_at(earlier, target))
+  (@events.history.is_reused_after(@start(page)) and @is_now_at(earlier, target))
     or (@has_made_way(page) and earlier.address == target and @has_new_file(earlier))
 }
 
@@ -147,8 +147,12 @@ spec fn Round.keeps_to_page(self, source: Str, target: Str) -> Bool {
 // Whether a page, or a file that was created in this round, was renamed by way of `source`.
 spec fn Round.passed_through(self, source: Str, target: Str) -> Bool {
   (any address, _ in @before.tree.pages {
-    @events.leads_through(Stop { address, event: @events.start_of_round(@now) }, source, target)
-  }) or any start in @events.created { @events.leads_through(start, source, target) }
+    @events.history.leads_through(
+      Stop { address, event: @events.rounds.start_of(@now) },
+      source,
+      target,
+    )
+  }) or any start in @events.created { @events.history.leads_through(start, source, target) }
 }
 
 // Whether `page` stands for one that an address meant, at a place where that was lost within the
@@ -181,7 +185,7 @@ spec fn Round.has_come_back(self, past: Past, target: Str) -> Bool {
       and @is_now_at(page, target)
       and (@has_same_file(page, target)
         or @events.found.has(page.file)
-        or @events.is_renamed_after(@start(page)))
+        or @events.history.is_renamed_after(@start(page)))
   }
 }
 
@@ -198,8 +202,9 @@ spec fn Round.is_trail_end(self, page: Sighting, round: Moment, place: Sighting)
   place == Sighting { ..page, address: place.address }
     and @is_recent(page)
     and not @tree.pages.has(place.address)
-    and (@events.leads(@start(Sighting { ..page, at: round }), place.address)
-      or (@events.found.get(page.file) is some(stop) and @events.leads(stop, place.address)))
+    and (@events.history.leads(@start(Sighting { ..page, at: round }), place.address)
+      or (@events.found.get(page.file) is some(stop)
+        and @events.history.leads(stop, place.address)))
 }
 
 spec fn Round.awaits_out_of_sight(self, past: Past, place: Sighting) -> Bool {

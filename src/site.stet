@@ -12,7 +12,8 @@ part working_names
 
 import bytes { Bytes }
 import ./addresses { Address }
-import ./journal { DeadEnds, Journal, Stop }
+import ./history { DeadEnds, Stop }
+import ./journal { Journal }
 
 // Identifies a file whatever its name. A disk soon gives a removed file's inode number to another
 // file, so the number alone proves nothing.
@@ -203,7 +204,7 @@ pub proof fn copy_is_not_a_move(
     every address, file in before.tree.pages {
       if after.moved.get(address) is some(target) and tree.pages.get(target) != file {
         events.found.has(file)
-          or events.is_renamed_after(Stop { address, event: events.start_of_round(now) })
+          or events.history.is_renamed_after(Stop { address, event: events.rounds.start_of(now) })
       }
     }
   }
@@ -333,8 +334,9 @@ fn Site.add_new_page_stops(
   claim evidence.round.proves(self)
   claim every address in result { evidence.round.had_passer(address) }
 
-  trail =
-    in_sight(evidence.events.search(start, edit dead_ends, stop => @tree.pages.has(stop)).trail)
+  trail = in_sight(
+    evidence.events.history.search(start, edit dead_ends, stop => @tree.pages.has(stop)).trail
+  )
   end = trail.last() else return []
   before = evidence.before
   is_save = before.tree.pages.has(end)

@@ -40,7 +40,7 @@ fn Evidence.vacancies(self, last: Sighting, past: Past, tree: Tree) -> List<Sigh
     if @note_vacancies(place, @now, tree, edit places) { return places.keys() }
   }
 
-  is_temporary = @events.was_temporary(@start(last))
+  is_temporary = @events.history.was_temporary(@start(last))
   if not is_temporary and @note_vacancies(last, last.at, tree, edit places) { return places.keys() }
 
   for page in reverse past.led_to {
@@ -73,10 +73,10 @@ fn Evidence.note_vacancies(
 
   var dead_ends = DeadEnds.new()
   start = @reappearance(sighting, tree) else @start(sighting)
-  search = @events.search(start, edit dead_ends, stop => tree.pages.has(stop))
+  search = @events.history.search(start, edit dead_ends, stop => tree.pages.has(stop))
   for address in search.misses {
     // The search also tries each old name of each folder above, where the page may never have been.
-    if address == start.address or @events.was_emptied(address) {
+    if address == start.address or @events.history.was_emptied(address) {
       places.add(Sighting { ..page, address })
     }
   }

@@ -403,7 +403,7 @@ fn Watcher.read_log(edit self) {
 fn Watcher.spare_unsettled_pages(edit self) {
   _ = @catch_up(Clock.monotonic() + max_reads_before_forgetting)
   var places = @journal.places_reached(@site.tree)
-  if @journal.has_missed_events {
+  if @journal.rounds.has_missed_events() {
     places.extend(scan.look(@options.site, @site.tree, @journal.touched).pages.keys()) catch e {
       @complaints.add("can't look at the site: {e}")
     }

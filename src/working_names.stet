@@ -12,7 +12,7 @@ fn Evidence.replacement(self, last: Sighting, led_to: [Sighting], tree: Tree) ->
         or any earlier in led_to { @round.falls_back_on(last, earlier, target) })
   }
 
-  if @events.was_temporary(@start(last)) { return @stand_in(led_to, tree) }
+  if @events.history.was_temporary(@start(last)) { return @stand_in(led_to, tree) }
   (since, left_at) = ((led_to.first() else last).at, (led_to.last() else last).at)
   if not @has_made_way_unseen(last, since, left_at, tree) { return none }
   if @has_new_file(last, tree) { return last.address }
@@ -34,12 +34,12 @@ fn Evidence.has_made_way_unseen(
   address = @locate_by_any_proof(page, tree) else return false
   file = tree.pages[address]
   owner = @owners.get(file) else return false
-  if file == page.file or @events.was_temporary(@start(owner)) { return false }
+  if file == page.file or @events.history.was_temporary(@start(owner)) { return false }
   if file.stamp.moment() is some(made) and made > left_at { return false }
   is_whole = if since == @now {
-    not @events.has_missed_events
+    not @events.rounds.has_missed_events()
   } else {
-    @events.is_whole_since(since)
+    @events.rounds.is_whole_since(since)
   }
 
   not is_whole or @trail(owner, tree).last() != address
