@@ -121,7 +121,7 @@ pub fn Journal.record(edit self, change: unix.Change) {
     @steps.push(Step { stop, action: done, is_folder: change.is_folder })
   }
 
-  if change.kind is :created | :moved_here { @history.note_filled(stop.address, stop.event) }
+  if change.kind is :created | :moved_here { @history.note_occupied(stop.address, stop.event) }
   if place_of(change) is some(place) { @touched.add(place) }
 }
 
@@ -129,10 +129,10 @@ pub fn Journal.record(edit self, change: unix.Change) {
 // renamed back.
 fn Journal.note_hidden(edit self, source: Stop, target: Stop) {
   @steps.push(Step { stop: source, action: :removed })
-  @history.note_reuse(target)
+  @history.note_reuse(target.address, :by_arrival(target.event))
 
   // Its save may come after a rename of its folder.
-  @history.note_filled(source.address, target.event + 1)
+  @history.note_occupied(source.address, target.event)
 }
 
 // A move into a folder that's too new to be watched is reported without its destination, and one
@@ -170,7 +170,7 @@ pub fn Journal.close_round(edit self, before: Tree, after: Tree, now: Moment, ma
   steps.sort_by_int(step => step.stop.event)
   horizon = @rounds.horizon(now, max_gap)
   findings = @names.replay(steps, before, after, horizon)
-  for stop in findings.reuses { @history.note_reuse(stop) }
+  for (address, reuse) in findings.reuses { @history.note_reuse(address, reuse) }
   for there, back in findings.exchanges { @history.note_exchange(there, back) }
   @found.retain((_, stop) => stop.event > horizon)
 }

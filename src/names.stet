@@ -6,7 +6,7 @@
 // replacement, only a newly written file can be its save.
 import sorted { SortedMap }
 import ./addresses { Address }
-import ./history { Stop }
+import ./history { Reuse, Stop }
 import ./site { Tree }
 
 // What happened to a file or a folder.
@@ -53,9 +53,14 @@ data Fate { event: Int, is_replaced: Bool = false, new_replacement: Address? = n
 pub fn Names.new() -> Names { Names {} }
 
 pub data Findings {
-  reuses: List<Stop> = [],  // Each time that a name began to stand for another page.
+  reuses: List<(Address, Reuse)> = [],
   // The kernel reports an exchange as a rename to this stop, and one back at this event.
   exchanges: Map<Stop, Int> = Map(),
+}
+
+// Takes note that the page which came to this stop has the name from then on.
+fn Findings.note_arrival(edit self, stop: Stop) {
+  @reuses.push((stop.address, :by_arrival(stop.event)))
 }
 
 // Takes the steps of the round that changed the tree from `before` to `after`, in order. Events up
@@ -67,7 +72,7 @@ pub fn Names.replay(edit self, steps: [Step], before: Tree, after: Tree, horizon
   returns = find_returns(steps)
   has_returning_folder = returns.any((at, _) => steps[at].is_folder)
   folders = if has_returning_folder { folders_of(before) } else { Set() }
-  var reuses = List<Stop>(), exchanges = Map<Stop, Int>(), done = Set<Int>(), is_whole = true
+  var findings = Findings {}, done = Set<Int>(), is_whole = true
   for at, Step { stop, action, is_folder } in steps {
     match action {
       :created => @write(stop, File { page: stop.event, made_at: stop.event }, is_new: true)
@@ -83,11 +88,10 @@ pub fn Names.replay(edit self, steps: [Step], before: Tree, after: Tree, horizon
         if is_over
             and returns.get(at) is some(Return { later, moves_on })
             and not (is_temporary and (moves_on else (not after.pages.has(stop.address)))) {
-          @exchange(stop, steps[later].stop, is_folder, edit reuses)
-          exchanges[stop] = steps[later].stop.event
+          @exchange(stop, steps[later].stop, is_folder, edit findings)
           done.add(later)
         } else {
-          @rename(source, stop, is_over, is_folder, edit reuses)
+          @rename(source, stop, is_over, is_folder, edit findings)
         }
       }
       :removed => @remove(stop)
@@ -101,7 +105,7 @@ pub fn Names.replay(edit self, steps: [Step], before: Tree, after: Tree, horizon
   }
 
   @round_start = steps.last()?.stop.event else @round_start
-  Findings { reuses, exchanges }
+  findings
 }
 
 // `moves_on` is none if no step follows at either name, and false if the first is next removed.
@@ -143,20 +147,21 @@ fn Names.rename(
   target: Stop,
   is_over: Bool,
   is_folder: Bool,
-  edit reuses: List<Stop>,
+  edit findings: Findings,
 ) {
   origin = if is_folder { @origin(source) } else { none }
-  file = @take(source, target, is_over, edit reuses)
-  @put(file, target, is_over, edit reuses)
+  file = @take(source, target, is_over, edit findings)
+  @put(file, target, is_over, edit findings)
   if is_folder { @attach(target.address, origin, @detach(source)) }
 }
 
-fn Names.exchange(edit self, there: Stop, back: Stop, is_folder: Bool, edit reuses: List<Stop>) {
+fn Names.exchange(edit self, there: Stop, back: Stop, is_folder: Bool, edit findings: Findings) {
+  findings.exchanges[there] = back.event
   origins = (@origin(back.address), @origin(there.address))
-  one = @take(back.address, there, is_over: true, edit reuses)
-  other = @take(there.address, back, is_over: false, edit reuses)
-  @put(one, Stop { ..there, event: back.event }, is_over: false, edit reuses)
-  @put(other, back, is_over: false, edit reuses)
+  one = @take(back.address, there, is_over: true, edit findings)
+  other = @take(there.address, back, is_over: false, edit findings)
+  @put(one, Stop { ..there, event: back.event }, is_over: false, edit findings)
+  @put(other, back, is_over: false, edit findings)
   if is_folder {
     contents = (@detach(back.address), @detach(there.address))
     @attach(there.address, origins.0, contents.0)
@@ -186,7 +191,7 @@ fn Names.take(
   source: Str,
   target: Stop,
   is_over: Bool,
-  edit reuses: List<Stop>,
+  edit findings: Findings,
 ) -> File {
   var file = @uses.get(source)?.file else File { page: target.event }
 
@@ -202,13 +207,13 @@ fn Names.take(
   // Two pages have passed through this name, and the first wasn't removed in favor of the second.
   if file.passer is some(Passer { page, successor }) and overwritten != page {
     was_removed = @fates.get(page) is some(fate) and fate.event > successor.event
-    if not was_removed { reuses.push(successor) }
+    if not was_removed { findings.note_arrival(successor) }
   }
 
   // It was only a temporary file, and so it neither saved nor replaced the name's last page.
   if is_over and file.made_at is some(made_at) {
     if @new_replacement(file) is not none {
-      reuses.push(Stop { address: source, event: target.event - 1 })
+      findings.reuses.push((source, :by_temporary_file(target.event)))
       file.page = made_at
     }
 
@@ -221,7 +226,7 @@ fn Names.take(
   file
 }
 
-fn Names.put(edit self, file: File, stop: Stop, is_over: Bool, edit reuses: List<Stop>) {
+fn Names.put(edit self, file: File, stop: Stop, is_over: Bool, edit findings: Findings) {
   is_save = is_over and file.made_at is not none
   var next = if is_save {
     File { page: stop.event }
@@ -248,7 +253,7 @@ fn Names.put(edit self, file: File, stop: Stop, is_over: Bool, edit reuses: List
       was_set_aside =
         fate.is_replaced and former.state is :removed and not former.file.has_taken_over
       if fate.new_replacement is not none or was_set_aside {
-        reuses.push(stop)
+        findings.note_arrival(stop)
         next.has_taken_over = false
       }
 

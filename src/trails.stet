@@ -51,8 +51,8 @@ spec fn History.is_step(self, stop: Stop, next: Stop) -> Bool {
 
 // Whether the name of this stop, or of a folder that it's in, later passed to another page.
 pub spec fn History.is_reused_after(self, stop: Stop) -> Bool {
-  any place, events in @reuses {
-    is_at_or_below(stop.address, place) and any event in events { event > stop.event }
+  any place, reuses in @reuses {
+    is_at_or_below(stop.address, place) and any reuse in reuses { reuse.event() > stop.event }
   }
 }
 
@@ -125,7 +125,7 @@ pub fn History.search(
     if @onward(stop) is some(next) {
       // Later renames matter here only if something took the file's place. Without this test, the
       // search would try every combination of the renames of the folders above.
-      stop.event = if @is_filled_after(stop.address, next.event) {
+      stop.event = if @is_occupied_after(stop.address, next.event) {
         next.event
       } else {
         @event_count
@@ -171,8 +171,7 @@ fn History.skip_dead_ends(self, stop: Stop, edit dead_ends: DeadEnds) -> Int {
 pub fn History.was_temporary(self, stop: Stop) -> Bool {
   claim if result { @is_reused_after(stop) }
 
-  // Only then does a name pass on just as its file leaves.
-  @next_reuse(stop) is some(reuse) and @next_stop(stop)?.event == reuse + 1
+  @next_reuse(stop) is some(:by_temporary_file(rename)) and @next_stop(stop)?.event == rename
 }
 
 // When the file at `start` next went out of sight, from there or from where it was renamed.
@@ -181,16 +180,16 @@ pub fn History.departure(self, start: Stop) -> Int? {
   var stop = copy start
   loop {
     next = @onward(stop)
-    event = first_after(stop, @departures)
+    event = first_after(stop, @departures, each => each)
     stop = next else return event
     if event is some(gone) and gone < stop.event { return gone }
     stop.event = @end_of_rename(stop.event)
   }
 }
 
-fn History.is_filled_after(self, address: Str, event: Int) -> Bool {
+fn History.is_occupied_after(self, address: Str, event: Int) -> Bool {
   addresses.with_folders(address)
-    .any(place => @filled.get(place) is some(latest) and latest > event)
+    .any(place => @occupied.get(place) is some(latest) and latest >= event)
 }
 
 // In an exchange, the rename that follows this one is the other file's.
@@ -205,25 +204,29 @@ fn History.onward(self, stop: Stop) -> Stop? {
   claim if result is some(next) { @is_step(stop, next) }
 
   next = try @next_stop(stop)
-  if @next_reuse(stop) is some(reuse) and reuse < next.event { none } else { next }
+  if @next_reuse(stop) is some(reuse) and reuse.event() < next.event { none } else { next }
 }
 
-// When this name, or that of a folder above, next began to stand for another page.
-fn History.next_reuse(self, stop: Stop) -> Int? {
+// The next time that this name, or that of a folder above, began to stand for another page.
+fn History.next_reuse(self, stop: Stop) -> Reuse? {
   claim result is none or @is_reused_after(stop)
 
-  first_after(stop, @reuses)
+  first_after(stop, @reuses, reuse => reuse.event())
 }
 
-// The first of the events that came later at this stop, or at a folder that it's in.
-fn first_after(stop: Stop, events_by_place: Map<Address, List<Int>>) -> Int? {
-  if events_by_place.is_empty() { return none }
+// The first of the items that came later at this stop, or at a folder that it's in.
+fn first_after<T: Plain>(
+  stop: Stop,
+  by_place: Map<Address, List<T>>,
+  event_of: fn(T) -> Int,
+) -> T? {
+  if by_place.is_empty() { return none }
   later = addresses.with_folders(stop.address).filter_map(place => {
-    events = try events_by_place.get(place)
-    try events.get(events.partition_point(event => event <= stop.event))
+    items = try by_place.get(place)
+    try items.get(items.partition_point(item => event_of(item) <= stop.event))
   })
 
-  later.min()
+  later.min_by(event_of)
 }
 
 // Where the first later rename of this file, or of a folder that it's in, took it.
