@@ -6,6 +6,7 @@
 // replacement, only a newly written file can be its save.
 import sorted { SortedMap }
 import ./addresses { Address }
+import ./exchanges
 import ./history { Reuse, Stop }
 import ./site { Tree }
 
@@ -69,7 +70,7 @@ pub fn Names.replay(edit self, steps: [Step], before: Tree, after: Tree, horizon
   @uses.retain((_, use) => use.event > horizon)
   @fates.retain((_, fate) => fate.event > horizon)
 
-  returns = find_returns(steps)
+  returns = exchanges.find_returns(steps)
   has_returning_folder = returns.any((at, _) => steps[at].is_folder)
   folders = if has_returning_folder { folders_of(before) } else { Set() }
   var findings = Findings {}, done = Set<Int>(), is_whole = true
@@ -83,13 +84,15 @@ pub fn Names.replay(edit self, steps: [Step], before: Tree, after: Tree, horizon
           is_whole and (before.pages.has(place) or folders.has(place))
         })
 
-        // A temporary file may be renamed over a page, which then goes on by way of that name.
-        is_temporary = @uses.get(source)?.file.made_at is not none
+        may_be_temporary = @uses.get(source)?.file.made_at is not none
         if is_over
-            and returns.get(at) is some(Return { later, moves_on })
-            and not (is_temporary and (moves_on else (not after.pages.has(stop.address)))) {
-          @exchange(stop, steps[later].stop, is_folder, edit findings)
-          done.add(later)
+            and returns.get(at) is some(back)
+            and back.is_exchange(
+              may_be_temporary,
+              is_left_occupied: after.pages.has(stop.address),
+            ) {
+          @exchange(stop, steps[back.at].stop, is_folder, edit findings)
+          done.add(back.at)
         } else {
           @rename(source, stop, is_over, is_folder, edit findings)
         }
@@ -106,33 +109,6 @@ pub fn Names.replay(edit self, steps: [Step], before: Tree, after: Tree, horizon
 
   @round_start = steps.last()?.stop.event else @round_start
   findings
-}
-
-// `moves_on` is none if no step follows at either name, and false if the first is next removed.
-data Return { later: Int, moves_on: Bool? }
-
-// The renames that are undone by the next step at either name, by their positions. That's how an
-// exchange is reported, though for one the new name has to have had a file.
-fn find_returns(steps: [Step]) -> Map<Int, Return> {
-  var returns = Map<Int, Return>(), next_at = Map<Str, Int>(), moves_on = Map<Int, Bool>()
-  for at, step in reverse steps {
-    if step.action is :renamed(source) {
-      if next_at.get(step.stop.address) is some(later) {
-        moves_on[at] = steps[later].action is not :removed
-        if next_at.get(source) == later and steps[later].stop.address == source {
-          returns[at] = Return { later, moves_on: moves_on.get(later) }
-        }
-      } else if next_at.has(source) {
-        moves_on[at] = true
-      }
-
-      next_at[source] = at
-    }
-
-    next_at[step.stop.address] = at
-  }
-
-  returns
 }
 
 fn folders_of(tree: Tree) -> Set<Str> {
