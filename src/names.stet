@@ -1,9 +1,11 @@
-// Replays the kernel's events, to tell when a name passes from one page to another, and when two
-// are exchanged.
+// Recognizes working names. It replays the kernel's events, to tell when a name passes from one
+// page to another, and when two are exchanged.
 //
 // A file that takes a page's name is usually a save of that page. But a script may set each page
 // aside under one working name while it writes the page's replacement. So once a page has a
 // replacement, only a newly written file can be its save.
+//
+// The comments give each branch's edits as shell commands, in which `write a` makes a new file.
 import sorted { SortedMap }
 import ./addresses { Address }
 import ./exchanges
@@ -26,7 +28,7 @@ pub type Names {
   // What each name that has lately been used has, or had last.
   uses: SortedMap<Address, Use> = SortedMap.new(),
   // By page, for those that have lately been replaced or removed.
-  fates: Map<Int, Fate> = Map(),
+  fates: Map<Page, Fate> = Map(),
   round_start: Int = 0,
   last_departure: Int = 0,
 }
@@ -35,17 +37,26 @@ pub type Names {
 data Use { file: File, state: State, event: Int, origin: Address? = none }
 type State = there | renamed_away | removed
 
+// A page is known by the event at which it was first seen, and its saves share that number.
+type Page = Int
+
 data File {
-  page: Int,              // A number that the page's saves share.
-  came_at: Int = 0,       // The event that renamed the page to this name.
-  made_at: Int? = none,   // The event that created the file, while it may only be a temporary one.
-  replaces: Int? = none,  // The page that had this name until it was renamed.
+  page: Page,
+  came_at: Int? = none,    // The event that renamed the page to this name.
+  made_at: Int? = none,    // The event that created the file, while it may only be a temporary one.
+  replaces: Page? = none,  // The page that had this name until it was renamed.
   passer: Passer? = none,
   has_taken_over: Bool = false,  // The name was another page's, so it's no working name.
 }
 
+// Whether this file is newer than the other's coming to its name, and so may be a save of it.
+fn File.is_written_since(self, other: File) -> Bool {
+  made_at = @made_at else return false
+  made_at > (other.came_at else return true)
+}
+
 // A page that had been renamed to a name and away, when another came there.
-data Passer { page: Int, successor: Stop }
+data Passer { page: Page, successor: Stop }
 
 // A page's replacement is the next file to have a name that the page was renamed from. It's new
 // unless it was a page already.
@@ -87,10 +98,7 @@ pub fn Names.replay(edit self, steps: [Step], before: Tree, after: Tree, horizon
         may_be_temporary = @uses.get(source)?.file.made_at is not none
         if is_over
             and returns.get(at) is some(back)
-            and back.is_exchange(
-              may_be_temporary,
-              is_left_occupied: after.pages.has(stop.address),
-            ) {
+            and back.is_exchange(may_be_temporary, after.pages.has(stop.address)) {
           @exchange(stop, steps[back.at].stop, is_folder, edit findings)
           done.add(back.at)
         } else {
@@ -145,15 +153,18 @@ fn Names.exchange(edit self, there: Stop, back: Stop, is_folder: Bool, edit find
   }
 }
 
-// Takes note of a new file, which is the next save of any page that was removed from this name.
+// Takes note of a file that's newly written, or that has come from out of sight.
 fn Names.write(edit self, stop: Stop, take file: File, is_new: Bool) {
   if @uses.get(stop.address) is some(former) {
     if former.state is :renamed_away {
+      // It's the replacement of the page that has left: `mv a work; write a`.
       if former.file.made_at is none { file.replaces = former.file.page }
       @note_replacement(stop.address, former, is_new)
     } else {
+      // It's the next save of the name's page: `rm a; write a`. But at a working name, it may yet
+      // turn out to be another page's temporary file: `mv a work; write a; rm work; write work`.
       may_be_temporary =
-        former.file.made_at is not none or @new_replacement(former.file) is not none
+        former.file.made_at is not none or @new_replacement(former.file.page) is not none
       file = File { ..former.file, made_at: if may_be_temporary { file.made_at } else { none } }
     }
   }
@@ -161,7 +172,8 @@ fn Names.write(edit self, stop: Stop, take file: File, is_new: Bool) {
   _ = @uses.put(stop.address, Use { file, state: :there, event: stop.event })
 }
 
-// Returns the file that's renamed from `source`, over another file or not.
+// The first half of a rename. Returns the file that leaves `source`, to go over another file or
+// not.
 fn Names.take(
   edit self,
   source: Str,
@@ -171,28 +183,27 @@ fn Names.take(
 ) -> File {
   var file = @uses.get(source)?.file else File { page: target.event }
 
-  if file.replaces is some(page) and @fates.get(page)?.new_replacement != source {
-    file.replaces = none
-  }
+  // The original has a later replacement: `mv a b; write a; mv b c; write b`, and now `mv a d`.
+  if file.replaces is some(page) and @new_replacement(page) != source { file.replaces = none }
 
+  // Doing away with its own original makes a replacement the page: `mv a b; write a; mv a b`.
   overwritten = if is_over { @uses.get(target.address)?.file.page } else { none }
-
-  // Doing away with its own original makes a replacement the page.
   if overwritten is not none and overwritten == file.replaces { file.made_at = none }
 
-  // Two pages have passed through this name, and the first wasn't removed in favor of the second.
-  if file.passer is some(Passer { page, successor }) and overwritten != page {
-    was_removed = @fates.get(page) is some(fate) and fate.event > successor.event
-    if not was_removed { findings.note_arrival(successor) }
+  // Two pages have passed through this name: `mv a work; mv work c; mv b work; mv work d`.
+  if file.passer is some(passer) and not @has_given_way(passer, overwritten) {
+    findings.note_arrival(passer.successor)
   }
 
-  // It was only a temporary file, and so it neither saved nor replaced the name's last page.
+  // A new file that goes over a page was only a temporary one: `write work; mv work a`.
   if is_over and file.made_at is some(made_at) {
-    if @new_replacement(file) is not none {
+    // So it didn't save the name's last page: `mv b work; write b; rm work; write work; mv work a`.
+    if @new_replacement(file.page) is not none {
       findings.reuses.push((source, :by_temporary_file(target.event)))
       file.page = made_at
     }
 
+    // Nor did it replace that page: `mv work b; write work; mv work a`.
     if file.replaces.take() is some(page) and edit @fates.get(page) is some(fate) {
       fate.new_replacement = none
     }
@@ -202,42 +213,71 @@ fn Names.take(
   file
 }
 
+// Whether the first of two pages that had a name has been overwritten by the second, or removed
+// since that came. The second was then its save.
+fn Names.has_given_way(self, passer: Passer, overwritten: Page?) -> Bool {
+  overwritten == passer.page
+    or (@fates.get(passer.page) is some(fate) and fate.event > passer.successor.event)
+}
+
+// The second half of a rename.
 fn Names.put(edit self, file: File, stop: Stop, is_over: Bool, edit findings: Findings) {
-  is_save = is_over and file.made_at is not none
-  var next = if is_save {
+  // A temporary file is no page of its own, so the page that it saves hasn't moved.
+  var next = if is_over and file.made_at is not none {
     File { page: stop.event }
   } else {
     File { page: file.page, came_at: stop.event }
   }
 
-  if @uses.get(stop.address) is some(former)
-      and former.file.page != file.page
-      and former.file.page != file.replaces {
-    is_written_since = file.made_at is some(made_at) and made_at > former.file.came_at
-    next.has_taken_over = true
-    if former.state is :renamed_away {
-      is_new = is_written_since and file.replaces is none
-      if not is_written_since and former.file.came_at > 0 {
-        next.passer = Passer { page: former.file.page, successor: stop }
-      }
+  if @uses.get(stop.address) is some(former) {
+    match @arrival(file, former) {
+      :at_own_name => {}
+      :after_move => {
+        // If this page leaves too, both may only have passed through, which `take` decides.
+        is_newer = file.is_written_since(former.file)
+        if not is_newer and former.file.came_at is not none {
+          next.passer = Passer { page: former.file.page, successor: stop }
+        }
 
-      @note_replacement(stop.address, former, is_new)
-    } else if is_written_since {
-      next = File { ..former.file, made_at: none }
-    } else if @fates.get(former.file.page) is some(fate) {
-      // A page that has moved, and whose old name has gone to another page, may well be saved over.
-      was_set_aside =
-        fate.is_replaced and former.state is :removed and not former.file.has_taken_over
-      if fate.new_replacement is not none or was_set_aside {
+        next.has_taken_over = true
+        @note_replacement(stop.address, former, is_new: is_newer and file.replaces is none)
+      }
+      :as_save => next = File { ..former.file, made_at: none }
+      :at_working_name => {
         findings.note_arrival(stop)
-        next.has_taken_over = false
+        @confirm_replacement(former.file)
       }
-
-      @confirm_replacement(former.file)
+      :over_page => next.has_taken_over = true
     }
   }
 
   _ = @uses.put(stop.address, Use { file: next, state: :there, event: stop.event })
+}
+
+// How a renamed file stands to the page that last had its new name. Each example ends with that
+// rename.
+type Arrival =
+  | at_own_name      // `mv a work; mv work a`, or over its original in `mv a b; write a; mv a b`
+  | after_move       // `mv a c; mv b a`
+  | as_save          // `write work; mv work a`
+  | at_working_name  // `mv a work; write a; rm work; mv b work`
+  | over_page        // `mv b a`
+
+fn Names.arrival(self, file: File, former: Use) -> Arrival {
+  if former.file.page == file.page or former.file.page == file.replaces { return :at_own_name }
+  if former.state is :renamed_away { return :after_move }
+  if file.is_written_since(former.file) { return :as_save }
+  if @was_set_aside(former) { :at_working_name } else { :over_page }
+}
+
+// Whether a page was only at this name while it was being replaced at its own.
+fn Names.was_set_aside(self, use: Use) -> Bool {
+  fate = @fates.get(use.file.page) else return false
+  if fate.new_replacement is not none { return true }
+
+  // A page whose old name has gone to another page may just have moved, unless it's been removed:
+  // `mv a work; mv draft a; rm work`. Even then, it may have been swapped to this name.
+  fate.is_replaced and use.state is :removed and not use.file.has_taken_over
 }
 
 fn Names.remove(edit self, stop: Stop) {
@@ -253,11 +293,11 @@ fn Names.note_replacement(edit self, address: Str, original: Use, is_new: Bool) 
   if is_new { fate.new_replacement = address }
 }
 
-fn Names.new_replacement(self, file: File) -> Address? { @fates.get(file.page)?.new_replacement }
+fn Names.new_replacement(self, page: Page) -> Address? { @fates.get(page)?.new_replacement }
 
 // Once its original is gone, a replacement is the page, and no temporary file.
 fn Names.confirm_replacement(edit self, original: File) {
-  edit use = @uses.get(@new_replacement(original) else return) else return
+  edit use = @uses.get(@new_replacement(original.page) else return) else return
   if use.file.replaces == original.page { use.file.made_at = none }
 }
 
