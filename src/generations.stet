@@ -4,6 +4,7 @@
 // down. So a generation of the log is known by its first line, which has a time in it, and not by
 // its name.
 import fnv
+import io
 
 // How much of one generation has been read.
 pub data Cursor {
@@ -16,15 +17,38 @@ pub data Cursor {
   created: Int? = none,
 }
 
-fn Cursor.give_to(edit self, whole: Cursor) {
-  (@inode, @created, @offset) = (whole.inode, whole.created, min(@offset, whole.offset))
+// A log's file as it is now, once it has a whole line.
+pub data LogFile { first_line_hash: u64, inode: Int, created: Int? = none, size: Size }
+
+pub fn describe(file: io.File) -> LogFile? {
+  var head = List.filled(first_line_bytes, u8(0))
+  head_size = file.read_at(0, edit head)
+  first_line_hash = try hash_first_line(head[..head_size])
+  stat = file.stat()
+  LogFile { first_line_hash, inode: stat.inode, created: created_at(file), size: stat.size }
+}
+
+pub fn created_at(file: io.File) -> Int? {
+  match FileInfo.id_of(file.handle) {
+    :ok(identity) => identity.created
+    :unsupported => none
+    :failed(reason) => fail file.error(reason)
+  }
+}
+
+pub fn LogFile.cursor_at(self, offset: Size) -> Cursor {
+  Cursor { first_line_hash: @first_line_hash, inode: @inode, created: @created, offset }
+}
+
+fn Cursor.give_to(edit self, file: LogFile) {
+  (@inode, @created, @offset) = (file.inode, file.created, min(@offset, file.size))
 }
 
 pub data Stamp { size: Int, modified: Moment }
 
 // The most that one read takes from a file. A line that's longer still isn't a request.
 pub const chunk_bytes = 1 << 20
-pub const first_line_bytes = 4096
+const first_line_bytes = 4096
 
 // Takes the start of a generation, and returns none until that has a whole line.
 pub fn hash_first_line(start: [u8]) -> u64? {
@@ -47,40 +71,48 @@ pub fn Cursor.pass_lines(edit self, chunk: [u8], each_line: fn([u8])) -> Bool {
   true
 }
 
+// Passes on the lines of the next chunk of a file that has this size. Returns whether there was
+// anything new.
+pub fn Cursor.read_chunk(edit self, file: io.File, size: Size, each_line: fn([u8])) -> Bool {
+  if size <= @offset { return false }
+
+  chunk = file.read_exact(@offset, min(size - @offset, chunk_bytes)) else return false
+  @pass_lines(chunk, each_line)
+}
+
 pub type Role =
   | resumed   // It had the log's name when the watcher started.
   | watched   // It has been given the log's name since then, or kept it.
   | replaced  // It has lost the log's name, but is still open.
   | rotated
 
-// Returns the position of a file's cursor, and adds one if the file is a new generation. `whole` is
-// the cursor that the file would have if all of it had been read.
-pub fn choose_cursor(edit cursors: List<Cursor>, whole: Cursor, role: Role) -> Int {
-  begins_alike = cursors.find_last_where(each => each.first_line_hash == whole.first_line_hash)
+// Returns the position of a file's cursor, and adds one if the file is a new generation.
+pub fn choose_cursor(edit cursors: List<Cursor>, file: LogFile, role: Role) -> Int {
+  begins_alike = cursors.find_last_where(each => each.first_line_hash == file.first_line_hash)
   own = cursors.find_last_where(each => {
-    each.first_line_hash == whole.first_line_hash and each.inode == whole.inode
+    each.first_line_hash == file.first_line_hash and each.inode == file.inode
   })
 
   match role {
     // If it has shrunk, it was emptied and happens to begin as it did.
-    :watched => if own is some(at) and cursors[at].offset <= whole.offset { return at }
+    :watched => if own is some(at) and cursors[at].offset <= file.size { return at }
     // Its cursor may be past its end, if more was added to a copy of it.
     :replaced => if own is some(at) { return at }
     // A copy shares the original's cursor, whether or not it's finished.
-    :rotated => if (own else furthest(cursors, whole)) is some(at) { return at }
+    :rotated => if (own else furthest(cursors, file)) is some(at) { return at }
     // The log may have been synced or moved to another disk, or have lost its end in a power cut.
     :resumed => if (own else begins_alike) is some(at) {
-      cursors[at].give_to(whole)
+      cursors[at].give_to(file)
       return at
     }
   }
 
-  cursors.push(Cursor { ..whole, offset: 0 })
+  cursors.push(file.cursor_at(0))
   cursors.size - 1
 }
 
 // The cursor of another file, which the log would take over at a start, having none of its own.
-pub fn left_behind(cursors: [Cursor], log: Cursor) -> Cursor? {
+pub fn left_behind(cursors: [Cursor], log: LogFile) -> Cursor? {
   alike = cursors.filter(each => each.first_line_hash == log.first_line_hash)
   if alike.any(each => each.inode == log.inode) { none } else { try alike.last() }
 }
@@ -89,30 +121,30 @@ pub fn left_behind(cursors: [Cursor], log: Cursor) -> Cursor? {
 const no_inode = 0
 
 // Gives a file's cursor, which is at `at`, to a copy of its first `size` bytes. Returns the one
-// that the original should go on with. `original` and `duplicate` are as `whole` is above.
+// that the original should go on with.
 pub fn hand_over(
   edit cursors: List<Cursor>,
   at: Int,
-  original: Cursor,
-  duplicate: Cursor,
+  original: LogFile,
+  duplicate: LogFile,
   size: Size,
 ) -> Cursor {
   edit cursor = cursors[at]
-  rest = Cursor { ..original, offset: max(cursor.offset, size) }
-  if size == original.offset {
+  rest = original.cursor_at(max(cursor.offset, size))
+  if size == original.size {
     cursor.give_to(duplicate)
   } else {
     // What only the original has may turn up in a compressed log, under a reused inode number.
     offset = min(cursor.offset, size)
-    (cursor.inode, cursor.offset) = (no_inode, max(cursor.offset, original.offset))
-    cursors.push(Cursor { ..duplicate, offset })
+    (cursor.inode, cursor.offset) = (no_inode, max(cursor.offset, original.size))
+    cursors.push(duplicate.cursor_at(offset))
   }
 
   rest
 }
 
-// Of the generations that begin as `whole` does, the one that was read furthest.
-fn furthest(cursors: [Cursor], whole: Cursor) -> Int? {
-  alike = cursors.filter(each => each.first_line_hash == whole.first_line_hash)
+// Of the generations that begin as this file does, the one that was read furthest.
+fn furthest(cursors: [Cursor], file: LogFile) -> Int? {
+  alike = cursors.filter(each => each.first_line_hash == file.first_line_hash)
   cursors.find(try alike.max_by(each => each.offset))
 }

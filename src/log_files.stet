@@ -6,7 +6,7 @@ import file_details
 import io
 import unix
 import ./compressed_logs { CompressedLogs }
-import ./generations { Cursor, Role, chunk_bytes }
+import ./generations { Cursor, LogFile, Role, chunk_bytes }
 
 // A read begins on no more rotated files once it has taken this much from them.
 const max_rotated_bytes = 8 * chunk_bytes
@@ -222,35 +222,35 @@ fn Follower.read_held(
   edit cursors: List<Cursor>,
   each_line: fn([u8]),
 ) -> Bool {
-  whole = whole_cursor(@held[inode].file) else return false
-  if role is :watched and not @held[inode].has_been_read { @take_over(whole, edit cursors) }
+  log = generations.describe(@held[inode].file) else return false
+  if role is :watched and not @held[inode].has_been_read { @take_over(log, edit cursors) }
   if role is not :rotated { @held[inode].has_been_read = true }
 
   edit held = @held[inode]
   if edit held.copied is some(copied) {
-    return read_chunk(held.file, whole.offset, edit copied.cursor, each_line)
+    return copied.cursor.read_chunk(held.file, log.size, each_line)
   }
 
   // Another file's cursor is taken over at a start only if that file is gone.
   is_successor = role is :resumed
-    and generations.left_behind(cursors, whole) is some(former)
-    and @was_rotated(former)
-  at = generations.choose_cursor(edit cursors, whole, if is_successor { :watched } else { role })
+    and generations.left_behind(cursors, log) is some(former)
+    and @was_rotated(former.inode, former.created)
+  at = generations.choose_cursor(edit cursors, log, if is_successor { :watched } else { role })
   edit cursor = cursors[at]
-  if role is :watched { @skip_late_copying(whole, edit cursor) }
-  read_chunk(@held[inode].file, whole.offset, edit cursor, each_line)
+  if role is :watched { @skip_late_copying(log, edit cursor) }
+  cursor.read_chunk(@held[inode].file, log.size, each_line)
 }
 
 // If the file that has just got the log's name is a copy of one that had it, it goes on from there.
-fn Follower.take_over(edit self, log: Cursor, edit cursors: List<Cursor>) {
+fn Follower.take_over(edit self, log: LogFile, edit cursors: List<Cursor>) {
   for inode in @held.keys() {
     former = @held[inode]
     if inode == log.inode or former.copied is not none { continue }
-    original = whole_cursor(former.file) else continue
+    original = generations.describe(former.file) else continue
     if original.first_line_hash != log.first_line_hash { continue }
-    size = copied_size(former.file, @held[log.inode].file, min(original.offset, log.offset))
-      else continue
-    if @was_rotated(original) { continue }
+    size =
+      copied_size(former.file, @held[log.inode].file, min(original.size, log.size)) else continue
+    if @was_rotated(original.inode, original.created) { continue }
 
     at = generations.choose_cursor(edit cursors, original, former.former_role())
     cursor = generations.hand_over(edit cursors, at, original, log, size)
@@ -259,24 +259,24 @@ fn Follower.take_over(edit self, log: Cursor, edit cursors: List<Cursor>) {
   }
 }
 
-// Whether a cursor's file is here under a rotated log's name. The next log is then a new one,
+// Whether a file is here under a rotated log's name. The next log is then a new one,
 // however alike they begin.
-fn Follower.was_rotated(self, cursor: Cursor) -> Bool {
+fn Follower.was_rotated(self, inode: Int, created: Int?) -> Bool {
   entries = io.list(@folder) catch io.Error { reason: :denied, .. } { return false }
   entry = entries.first_where(each => {
-    each.stat.inode == cursor.inode and is_rotation_of(@name, each.name)
+    each.stat.inode == inode and is_rotation_of(@name, each.name)
   }) else return false
 
   file = open_in(@folder, entry.name) catch io.Error { reason: :denied, .. } { none }
-  cursor.created is none or created_at(file else return true) == cursor.created
+  created is none or generations.created_at(file else return true) == created
 }
 
 // A copy may get the log's name before it's whole, or be followed by a fuller one. This moves its
 // cursor past the lines that have since come from an original, and were counted there.
-fn Follower.skip_late_copying(self, log: Cursor, edit cursor: Cursor) {
+fn Follower.skip_late_copying(self, log: LogFile, edit cursor: Cursor) {
   for _, former in @held {
     copied = former.copied else continue
-    end = min(copied.cursor.offset, log.offset)
+    end = min(copied.cursor.offset, log.size)
     if copied.cursor.first_line_hash == log.first_line_hash
         and copied.size <= cursor.offset < end
         and copied_size(former.file, @held[log.inode].file, end) is some(size) {
@@ -310,32 +310,7 @@ fn path_in(folder: Path, name: Str) -> Path {
 }
 
 fn read_rotated_chunk(file: io.File, edit cursors: List<Cursor>, each_line: fn([u8])) -> Bool {
-  whole = whole_cursor(file) else return false
-  edit cursor = cursors[generations.choose_cursor(edit cursors, whole, :rotated)]
-  read_chunk(file, whole.offset, edit cursor, each_line)
-}
-
-// Returns whether there was anything new.
-fn read_chunk(file: io.File, size: Size, edit cursor: Cursor, each_line: fn([u8])) -> Bool {
-  if size <= cursor.offset { return false }
-
-  chunk = file.read_exact(cursor.offset, min(size - cursor.offset, chunk_bytes)) else return false
-  cursor.pass_lines(chunk, each_line)
-}
-
-// The cursor that the file would have if all of it had been read, once it has a whole line.
-fn whole_cursor(file: io.File) -> Cursor? {
-  var head = List.filled(generations.first_line_bytes, u8(0))
-  size = file.read_at(0, edit head)
-  first_line_hash = try generations.hash_first_line(head[..size])
-  stat = file.stat()
-  Cursor { first_line_hash, inode: stat.inode, created: created_at(file), offset: stat.size }
-}
-
-fn created_at(file: io.File) -> Int? {
-  match FileInfo.id_of(file.handle) {
-    :ok(identity) => identity.created
-    :unsupported => none
-    :failed(reason) => fail file.error(reason)
-  }
+  log = generations.describe(file) else return false
+  edit cursor = cursors[generations.choose_cursor(edit cursors, log, :rotated)]
+  cursor.read_chunk(file, log.size, each_line)
 }

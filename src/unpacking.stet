@@ -10,7 +10,7 @@
 import gzip
 import io
 import streams
-import ./generations { Cursor, Stamp, chunk_bytes }
+import ./generations { Cursor, LogFile, Stamp, chunk_bytes }
 
 // About how much work one read does, in bytes.
 const piece_bytes = 1 << 16
@@ -62,8 +62,8 @@ pub fn Unpacker.read(edit self, edit cursors: List<Cursor>, each_line: fn([u8]))
     if @begins_generation(first_line_hash, cursors) {
       @pass_lines(start, edit cursors, each_line)
       @unpacked.skip(start - @unpacked.position())
-      unread = Cursor { first_line_hash, inode: @stat.inode, offset: 0 }
-      cursor_index = generations.choose_cursor(edit cursors, unread, :rotated)
+      file = LogFile { first_line_hash, inode: @stat.inode, size: @stat.size }
+      cursor_index = generations.choose_cursor(edit cursors, file, :rotated)
       @generation = Generation { cursor_index, start }
       if start == 0 { @first_cursor_index = cursor_index }
     }
