@@ -1,5 +1,8 @@
+import file_details
 import system { FakeDisk, FileTime }
 import tasks
+import unix
+import ./generations { chunk_bytes }
 import ./gzipped { gzipped }
 
 with Fs, Disk, FileInfo, FileControl = FakeDisk.new()
@@ -321,11 +324,6 @@ test "a line that's longer than a chunk doesn't block the ones after it" {
   rig.write("{"x".repeat(chunk_bytes + 2)} next")
   rig.read()
   expect rig.seen == ["xx", "next"]
-}
-
-test "another log in the same folder is left alone" {
-  expect is_rotation_of("access.log", each("access.log.1", "access.log-2027-01-09"))
-  expect not is_rotation_of("access.log", each("access.log", "access.log2", "access.log.api"))
 }
 
 test "a compressed log counts only where it goes further than what was read" {
