@@ -40,7 +40,8 @@ pub fn LogFile.cursor_at(self, offset: Size) -> Cursor {
   Cursor { first_line_hash: @first_line_hash, inode: @inode, created: @created, offset }
 }
 
-fn Cursor.give_to(edit self, file: LogFile) {
+// Makes this the cursor of another file, which has the same lines as far as it goes.
+pub fn Cursor.give_to(edit self, file: LogFile) {
   (@inode, @created, @offset) = (file.inode, file.created, min(@offset, file.size))
 }
 
@@ -81,66 +82,35 @@ pub fn Cursor.read_chunk(edit self, file: io.File, size: Size, each_line: fn([u8
 }
 
 pub type Role =
-  | resumed   // It had the log's name when the watcher started.
-  | watched   // It has been given the log's name since then, or kept it.
+  | current   // It has the log's name.
   | replaced  // It has lost the log's name, but is still open.
   | rotated
 
 // Returns the position of a file's cursor, and adds one if the file is a new generation.
 pub fn choose_cursor(edit cursors: List<Cursor>, file: LogFile, role: Role) -> Int {
-  begins_alike = cursors.find_last_where(each => each.first_line_hash == file.first_line_hash)
-  own = cursors.find_last_where(each => {
-    each.first_line_hash == file.first_line_hash and each.inode == file.inode
-  })
-
+  own = own_cursor(cursors, file)
   match role {
     // If it has shrunk, it was emptied and happens to begin as it did.
-    :watched => if own is some(at) and cursors[at].offset <= file.size { return at }
+    :current => if own is some(at) and cursors[at].offset <= file.size { return at }
     // Its cursor may be past its end, if more was added to a copy of it.
     :replaced => if own is some(at) { return at }
     // A copy shares the original's cursor, whether or not it's finished.
     :rotated => if (own else furthest(cursors, file)) is some(at) { return at }
-    // The log may have been synced or moved to another disk, or have lost its end in a power cut.
-    :resumed => if (own else begins_alike) is some(at) {
-      cursors[at].give_to(file)
-      return at
-    }
   }
 
+  add_cursor(edit cursors, file)
+}
+
+pub fn own_cursor(cursors: [Cursor], file: LogFile) -> Int? {
+  cursors.find_last_where(each => {
+    each.first_line_hash == file.first_line_hash and each.inode == file.inode
+  })
+}
+
+// Begins a new generation, and returns its cursor's position.
+pub fn add_cursor(edit cursors: List<Cursor>, file: LogFile) -> Int {
   cursors.push(file.cursor_at(0))
   cursors.size - 1
-}
-
-// The cursor of another file, which the log would take over at a start, having none of its own.
-pub fn left_behind(cursors: [Cursor], log: LogFile) -> Cursor? {
-  alike = cursors.filter(each => each.first_line_hash == log.first_line_hash)
-  if alike.any(each => each.inode == log.inode) { none } else { try alike.last() }
-}
-
-// No file has this inode number.
-const no_inode = 0
-
-// Gives a file's cursor, which is at `at`, to a copy of its first `size` bytes. Returns the one
-// that the original should go on with.
-pub fn hand_over(
-  edit cursors: List<Cursor>,
-  at: Int,
-  original: LogFile,
-  duplicate: LogFile,
-  size: Size,
-) -> Cursor {
-  edit cursor = cursors[at]
-  rest = original.cursor_at(max(cursor.offset, size))
-  if size == original.size {
-    cursor.give_to(duplicate)
-  } else {
-    // What only the original has may turn up in a compressed log, under a reused inode number.
-    offset = min(cursor.offset, size)
-    (cursor.inode, cursor.offset) = (no_inode, max(cursor.offset, original.size))
-    cursors.push(duplicate.cursor_at(offset))
-  }
-
-  rest
 }
 
 // Of the generations that begin as this file does, the one that was read furthest.
