@@ -75,6 +75,10 @@ fn Evidence.decisions(self, tree: Tree, passed: Set<Address>) -> Map<Address, De
 
   var kept = Map<Address, Decision>()
   for address, decision in @before.decisions {
+    invariant every each, after in kept {
+      @before.decisions.get(each) is some(before) and @round.continues(before, after)
+    }
+
     is_passed = passed.has(address) or passed.has(addresses.index_of(address))
     if tree.has_page(address) or is_passed { continue }
 

@@ -100,7 +100,8 @@ pub fn History.forget_up_to(edit self, horizon: Int) {
     every rename in renames { (old self).has_rename(source, rename) }
   }
 
-  retain_in_each(edit @renames, rename => rename.event > horizon)
+  for _, edit renames in @renames { renames.retain(rename => rename.event > horizon) }
+  @renames.retain((_, renames) => not renames.is_empty())
   retain_in_each(edit @reuses, reuse => reuse.event() > horizon)
   retain_in_each(edit @departures, event => event > horizon)
   @exchanges.retain((there, _) => there > horizon)

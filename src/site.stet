@@ -318,7 +318,7 @@ fn Site.add_page_stops(edit self, last: Sighting, evidence: Evidence) -> List<Ad
   trail = in_sight(evidence.trail(last, @tree))
   end = trail.last() else return []
   if evidence.locate_by_any_proof(last, @tree) != end { return [] }
-  for address in trail { @add_move(address, end) }
+  for address in trail { @add_stop(address, end, evidence) }
   trail.filter(address => address != last.address and address != end)
 }
 
@@ -342,7 +342,7 @@ fn Site.add_new_page_stops(
   is_save = before.tree.pages.has(end)
     and evidence.locate_by_any_proof(before.sighting(end, evidence.now), @tree) == end
   if is_save { return [] }
-  for address in trail { @add_move(address, end) }
+  for address in trail { @add_stop(address, end, evidence) }
   trail.filter(address => address != end)
 }
 
@@ -355,6 +355,18 @@ fn in_sight(take trail: List<Address>) -> List<Address> {
   trail[..end].filter(address => not addresses.is_hidden(address)) + [trail[end]]
 }
 
+// Sends an address's readers after a page that has passed through it, whatever they meant before.
+fn Site.add_stop(edit self, source: Str, target: Str, evidence: Evidence) {
+  proved require evidence.round.proves(self)
+  proved require @tree.pages.has(target) and evidence.round.passed_through(source, target)
+  claim evidence.round.proves(self)
+
+  @add_move(source, target)
+  edit past = @pasts.get(source) else return
+  past.out_of_sight = []
+  if past.is_empty() { _ = @pasts.swap_remove(source) }
+}
+
 // Does nothing if `source` has a page again.
 fn Site.add_move(edit self, source: Str, target: Str) {
   proved require @tree.pages.has(target)
@@ -362,9 +374,4 @@ fn Site.add_move(edit self, source: Str, target: Str) {
   if @tree.pages.has(source) { return }
   _ = @deleted.swap_remove(source)
   @moved[source] = target
-
-  // The address now means this page, even if one that it had lost comes back into sight.
-  edit past = @pasts.get(source) else return
-  past.out_of_sight = []
-  if past.is_empty() { _ = @pasts.swap_remove(source) }
 }
