@@ -2,6 +2,7 @@
 import file_details
 import io
 import system { FileTime }
+import time
 import zone
 import server/scenarios {
   CommandResult, HostProcess, checkpoint, main_host, power_loss, read_file, run_command,
@@ -16,14 +17,12 @@ const watch_command = "watch --site site --log logs/access.log --state state"
 // Long enough for changes to settle and be saved.
 const a_while = 5s
 
-fn with_site(scene: fn()) {
-  files = [
-    ("site/news/merger.html", "merger".bytes),
-    ("site/news/results.html", "results".bytes),
-    ("site/about.html", "about us".bytes),
-    ("logs/access.log", "".bytes),
-  ]
+const news_site = "news/merger.html news/results.html about.html"
 
+// Begins with fresh state, an empty log and a site with these pages.
+fn with_site(pages: Str, scene: fn()) {
+  paths = pages.words().map(page => "site/{page}")
+  files = paths.map(path => (path[..], path.bytes)) + [("logs/access.log", "".bytes)]
   scenarios.run(main, autostart: false, files: files, scene)
 }
 
@@ -35,8 +34,19 @@ fn start_watcher(options: Str = "") -> HostProcess {
 }
 
 fn stop(process: HostProcess) {
+  process.signal(:term)
+  expect process.wait_for_exit(a_while) == 0
+}
+
+// The test runs once for each signal.
+fn stop_by_each_signal(process: HostProcess) {
   process.signal(each(:term, :int, :hup))
   expect process.wait_for_exit(a_while) == 0
+}
+
+fn kill(process: HostProcess) {
+  process.signal(:kill)
+  _ = process.wait_for_exit(a_while)
 }
 
 // Does something on the watcher's machine, as an editor or the server would.
@@ -44,50 +54,123 @@ fn on_machine(action: fn() fails io.Error) {
   main_host().run_function(() => action() catch e { panic("{e}") })
 }
 
-fn move(source: Str, target: Str) {
-  top: Path = "site"
-  on_machine(
-    () => io.rename(top.inside(source) else panic("name"), top.inside(target) else panic("name"))
-  )
+// Runs commands in the site's folder. A name that begins with ../ is outside the site. There are
+// three ways to write a page:
+// - `write` makes it or adds to it in place, as `>>` does.
+// - `save` renames a new file over it, as `sed -i` does.
+// - `put` does that from a hidden name, and makes its folders, as a deploy does.
+fn shell(commands: Str) {
+  for command in commands.split(';') {
+    match command.words().list() {
+      ["mv", source, target] => on_machine(() => io.rename(site_path(source), site_path(target)))
+      ["rm", name] => on_machine(() => io.remove(site_path(name)))
+      ["rm", "-r", name] => on_machine(() => io.remove_tree(site_path(name)))
+      ["mkdir", name] => on_machine(() => io.make_folders(site_path(name)))
+      ["ln", source, target] => on_machine(() => {
+        file_details.make_hard_link(site_path(source), site_path(target))
+      })
+      ["chmod", "0", name] => on_machine(() => file_details.chmod(site_path(name), 0))
+      ["chmod", "755", name] => on_machine(() => file_details.chmod(site_path(name), 0o755))
+      ["write", name] => on_machine(() => io.append_lines(site_path(name), "new text\n"))
+      ["save", name] => shell("write sedXYZ; mv sedXYZ {name}")
+      ["put", name] => on_machine(() => {
+        if name.cut_last('/') is (folder, some(_)) { io.make_folders(site_path(folder)) }
+        io.save(site_path(name), name)
+      })
+      ["sleep", seconds] => wait(1s * (seconds.to_int() else panic("a number")))
+      else => panic("no such command")
+    }
+  }
 }
 
-fn miss(addresses: Str) {
-  stamp = zone.format("%d/%b/%Y:%H:%M:%S +0000", Moment.from_ms(checkpoint().at))
-  lines =
-    addresses.words().map(address => "1.2.3.4 - - [{stamp}] \"GET {address} HTTP/1.1\" 404 0\n")
-  on_machine(() => io.append_lines("logs/access.log", lines.join("")))
+fn site_path(name: Str) -> Path {
+  top: Path = if name.starts_with("../") { "." } else { "site" }
+  top.inside(name.trim_prefix("../")) else panic("name")
+}
+
+fn now() -> Moment { Moment.from_ms(checkpoint().at) }
+fn moment(text: Str) -> Moment { time.parse(text) else panic("it's a time") }
+
+const weeks_ago = moment("2027-01-01T09:00:00Z")
+
+fn log_line(request: Str, status: Int, client: Str, at: Moment) -> Text {
+  stamp = zone.format("%d/%b/%Y:%H:%M:%S +0000", at)
+  "{client} - - [{stamp}] \"{request} HTTP/1.1\" {status} 0\n"
+}
+
+// The log's lines for a failed request for each address, once a second. No two lines are alike, so
+// long as each call has its own client.
+fn misses(
+  addresses: Str,
+  times: Int = 1,
+  client: Str = "1.2.3.4",
+  from: Moment = weeks_ago,
+) -> Text {
+  var lines = ""
+  for second in 0..times {
+    for address in addresses.words() {
+      lines.add(log_line("GET {address}", 404, client, from + 1s * second))
+    }
+  }
+
+  lines
+}
+
+fn append_to_log(lines: Str) { on_machine(() => io.append_lines("logs/access.log", lines)) }
+
+// Has the server log a failed request for each address.
+fn miss(addresses: Str) { append_to_log(misses(addresses, from: now())) }
+
+fn as_editor(command: Str) -> CommandResult { run_command("{command} --state state") }
+
+fn printed_by(command: Str) -> Text {
+  result = as_editor(command)
+  expect result.exit_code == 0 and result.stderr == ""
+  result.stdout
+}
+
+fn refusal(exit_code: Int, message: Str) -> CommandResult {
+  CommandResult { exit_code, stderr: "missing-pages: {message}\n" }
+}
+
+fn table_now() -> Text {
+  read_file("state/redirects.txt") else panic("there's always a table")
 }
 
 fn settled_table() -> Text {
   wait(a_while)
-  read_file("state/redirects.txt") else panic("there's always a table")
+  table_now()
+}
+
+// The report's rows, without their times and notes.
+fn settled_report(options: Str = "") -> Text {
+  wait(a_while)
+  report = printed_by("report {options}")
+  lines = report.lines().map(line => line.words().list())
+  rows = lines.filter(words => words.first()?.to_int() is not none)
+  rows.map(row => "{row[0]} {row[3]} {row[4]}").join(", ")
 }
 
 test "a moved page is redirected once a reader asks for it, until a new page takes its address" {
-  with_site(() => {
+  with_site(news_site, () => {
     _ = start_watcher()
-    move("news", "archive")
+    shell("mv news archive")
     expect settled_table() == ""
     miss("/news/merger.html?from=mail /news/merger.htm")
     expect settled_table() == "/news/merger.html /archive/merger.html\n"
-    move("archive/merger.html", "merger.html")
+    shell("mv archive/merger.html merger.html")
     expect settled_table() == "/news/merger.html /merger.html\n"
-    on_machine(() => {
-      io.make_folders("site/news")
-      io.save("site/news/merger.html", "new")
-    })
-
+    shell("put news/merger.html")
     expect settled_table() == ""
   })
 }
 
 test "a stop keeps the moves that haven't settled, and a start finds those made meanwhile" {
-  with_site(() => {
+  with_site(news_site, () => {
     first = start_watcher()
-    move("about.html", "company.html")
-    on_machine(() => io.save("site/company.html", "rewritten"))
-    stop(first)
-    move("news", "archive")
+    shell("mv about.html company.html; put company.html")
+    stop_by_each_signal(first)
+    shell("mv news archive")
     miss("/about.html /news/results.html")
     _ = start_watcher()
     expect settled_table()
@@ -96,38 +179,35 @@ test "a stop keeps the moves that haven't settled, and a start finds those made 
 }
 
 test "a page that's moved into a brand-new folder and then rewritten is followed" {
-  with_site(() => {
+  with_site(news_site, () => {
     process = start_watcher()
     process.signal(:stop)
-    on_machine(() => io.make_folders("site/company/2027"))
-    move("about.html", "company/2027/about.html")
+    shell("mkdir company/2027; mv about.html company/2027/about.html")
     process.signal(:cont)
     wait(500ms)
-    on_machine(() => io.save("site/company/2027/about.html", "with its links mended"))
+    shell("put company/2027/about.html")
     miss("/about.html")
     expect settled_table() == "/about.html /company/2027/about.html\n"
   })
 }
 
 test "a page that's moved and then saved slowly is followed" {
-  with_site(() => {
+  with_site(news_site, () => {
     _ = start_watcher()
-    move("about.html", "company.html")
-    on_machine(() => io.remove("site/company.html"))
+    shell("mv about.html company.html; rm company.html")
     wait(a_while)
 
     // Another change settles while the page is still away.
-    on_machine(() => io.save("site/ticker.json", ""))
+    shell("put ticker.json")
     wait(a_while)
-    on_machine(() => io.save("site/company.html", "rewritten"))
+    shell("put company.html")
     miss("/about.html")
     expect settled_table() == "/about.html /company.html\n"
   })
 }
 
 test "a folder under a backup name is deleted, and has moved once it's renamed, however late" {
-  with_site(() => {
-    write_page("news/a.html")
+  with_site("news/a.html", () => {
     _ = start_watcher("--gap 5s")
     shell("mv news news.old")
     miss("/news/a.html")
@@ -138,38 +218,36 @@ test "a folder under a backup name is deleted, and has moved once it's renamed, 
 }
 
 test "a folder that becomes readable is looked at, and watched from then on" {
-  with_site(() => {
-    on_machine(() => io.make_folders("site/news/2026"))
-    move("about.html", "news/2026/about.html")
-    on_machine(() => file_details.chmod("site/news", 0))
+  with_site(news_site, () => {
+    shell("mkdir news/2026; mv about.html news/2026/about.html; chmod 0 news")
     _ = start_watcher()
-    on_machine(() => file_details.chmod("site/news", 0o755))
+    shell("chmod 755 news")
     wait(a_while)
-    move("news/2026/about.html", "news/2026/us.html")
+    shell("mv news/2026/about.html news/2026/us.html")
     miss("/news/2026/about.html")
     expect settled_table() == "/news/2026/about.html /news/2026/us.html\n"
   })
 }
 
 test "a site that's never quiet still gets its redirects" {
-  with_site(() => {
+  with_site(news_site, () => {
     _ = start_watcher()
-    move("about.html", "company.html")
+    shell("mv about.html company.html")
     miss("/about.html")
     for second in 0..12 {
-      if second < 10 { expect read_file("state/redirects.txt") == "" }
-      on_machine(() => io.save("site/ticker.json", "{second}"))
+      if second < 10 { expect table_now() == "" }
+      shell("put ticker.json")
       wait(1s)
     }
 
-    expect read_file("state/redirects.txt") == "/about.html /company.html\n"
+    expect table_now() == "/about.html /company.html\n"
   })
 }
 
 test "a full disk is complained of, and the table is saved once there's room" {
-  with_site(() => {
+  with_site(news_site, () => {
     process = start_watcher()
-    move("about.html", "company.html")
+    shell("mv about.html company.html")
     miss("/about.html")
     set_disk_fault(:full)
     expect settled_table() == "" and process.stderr().contains("can't save")
@@ -182,9 +260,9 @@ test "a full disk is complained of, and the table is saved once there's room" {
 }
 
 test "a stop that can't save the last changes says so" {
-  with_site(() => {
+  with_site(news_site, () => {
     process = start_watcher()
-    move("about.html", "company.html")
+    shell("mv about.html company.html")
     set_disk_fault(:full)
     process.signal(:term)
     expect process.wait_for_exit(a_while) == 1
@@ -192,19 +270,15 @@ test "a stop that can't save the last changes says so" {
   })
 }
 
-fn refusal(exit_code: Int, message: Str) -> CommandResult {
-  CommandResult { exit_code, stderr: "missing-pages: {message}\n" }
-}
-
 test "a second watcher can't share the state folder" {
-  with_site(() => {
+  with_site(news_site, () => {
     _ = start_watcher()
     expect run_command(watch_command) == refusal(1, "another watcher is using state")
   })
 }
 
 test "paths that can't be right are refused" {
-  with_site(() => {
+  with_site(news_site, () => {
     expect run_command("watch --site nowhere --log logs/access.log --state state")
       == refusal(2, "--site isn't a folder")
     expect run_command("watch --site site --log {each("logs", "nowhere/log")} --state state")
@@ -215,48 +289,38 @@ test "paths that can't be right are refused" {
 }
 
 test "a --settle of no time is refused before the state folder is made" {
-  with_site(() => {
+  with_site(news_site, () => {
     expect run_command("{watch_command} --settle 0s").exit_code == 2
     on_machine(() => expect not io.exists("state"))
   })
 }
 
 test "a table that's removed while the watcher is down is back after the next start" {
-  with_pages("olda.html", process => {
+  with_site("olda.html", () => {
+    process = start_watcher()
     shell("mv olda.html a.html")
     miss("/olda.html")
     expect settled_table() == "/olda.html /a.html\n"
-    stop(process)
-    on_machine(() => io.remove("state/redirects.txt"))
+    stop_by_each_signal(process)
+    shell("rm ../state/redirects.txt")
     _ = start_watcher()
     expect table_now() == "/olda.html /a.html\n"
   })
 }
 
 test "a damaged state file stops the watcher, and isn't replaced" {
-  with_site(() => {
+  with_site(news_site, () => {
     write_file("state/site.bin", "nonsense")
     expect run_command(watch_command).exit_code == 1
     expect read_file("state/site.bin") == "nonsense"
   })
 }
 
-// The report's rows, without their times and notes.
-fn settled_report(options: Str = "") -> Text {
-  wait(a_while)
-  result = run_command("report --state state {options}")
-  expect result.exit_code == 0
-  lines = result.stdout.lines().map(line => line.words().list())
-  rows = lines.filter(words => words.first()?.to_int() is not none)
-  rows.map(row => "{row[0]} {row[3]} {row[4]}").join(", ")
-}
-
 test "the report ranks what isn't redirected, while the watcher runs" {
-  with_site(() => {
-    expect run_command("report --state state") == refusal(1, "no watcher has used state yet")
+  with_site(news_site, () => {
+    expect as_editor("report") == refusal(1, "no watcher has used state yet")
     _ = start_watcher()
-    move("news", "archive")
-    move("about.html", ".about.html")
+    shell("mv news archive; mv about.html .about.html")
     miss("/wp-admin /about.html /news/merger.html /about.html /news/reslts.html")
     expect settled_report()
       == "2 deleted /about.html, 1 typo /news/reslts.html, 1 unknown /wp-admin"
@@ -265,16 +329,16 @@ test "the report ranks what isn't redirected, while the watcher runs" {
 }
 
 test "a request in the middle of a save is blamed on it, and the redirects to the page survive" {
-  with_site(() => {
+  with_site(news_site, () => {
     _ = start_watcher()
-    move("about.html", "company.html")
+    shell("mv about.html company.html")
     miss("/about.html")
     wait(a_while)
 
-    move("company.html", "company.html~")
+    shell("mv company.html company.html~")
     miss("/company.html")
     wait(each(0s, 1s, 30s))
-    on_machine(() => io.save("site/company.html", "rewritten"))
+    shell("put company.html")
     expect settled_report() == "1 saving /company.html"
     expect settled_table() == "/about.html /company.html\n"
 
@@ -286,16 +350,16 @@ test "a request in the middle of a save is blamed on it, and the redirects to th
 test "a page that's back within --gap was being saved, and one that's back later is a new page" {
   (option, gap) = each(("--gap 10s", 10s), ("", 1m), ("--gap 3m", 3m))
   is_in_time = each(true, false)
-  with_site(() => {
+  with_site(news_site, () => {
     _ = start_watcher(option)
-    move("about.html", "company.html")
+    shell("mv about.html company.html")
     miss("/about.html")
     wait(a_while)
 
-    on_machine(() => io.remove("site/company.html"))
+    shell("rm company.html")
     miss("/company.html")
     wait(if is_in_time { gap - 1s } else { gap + 1s })
-    on_machine(() => io.save("site/company.html", "written again"))
+    shell("put company.html")
     if is_in_time {
       expect settled_table() == "/about.html /company.html\n"
       expect settled_report() == "1 saving /company.html"
@@ -309,17 +373,17 @@ test "a page that's back within --gap was being saved, and one that's back later
 test "a save that's within --gap keeps its redirects, however late the site next settles" {
   removed_at = each(7..12)
   stays_busy = each(true, false)
-  with_site(() => {
+  with_site(news_site, () => {
     _ = start_watcher("--gap 1500ms")
-    move("about.html", "company.html")
+    shell("mv about.html company.html")
     miss("/about.html")
     wait(a_while)
 
     // The site is settled anyway after ten busy seconds, which may be in the middle of the save.
     for second in 0..(if stays_busy { 25 } else { removed_at + 2 }) {
-      on_machine(() => io.save("site/ticker.json", "{second}"))
-      if second == removed_at { on_machine(() => io.remove("site/company.html")) }
-      if second == removed_at + 1 { on_machine(() => io.save("site/company.html", "rewritten")) }
+      shell("put ticker.json")
+      if second == removed_at { shell("rm company.html") }
+      if second == removed_at + 1 { shell("put company.html") }
       wait(1s)
     }
 
@@ -329,16 +393,16 @@ test "a save that's within --gap keeps its redirects, however late the site next
 
 test "a save that ends in time keeps its redirects, though the watcher is down by then" {
   is_in_time = each(true, false)
-  with_site(() => {
+  with_site(news_site, () => {
     first = start_watcher()
-    move("about.html", "company.html")
+    shell("mv about.html company.html")
     miss("/about.html")
     wait(a_while)
 
-    on_machine(() => io.remove("site/company.html"))
-    stop(first)
+    shell("rm company.html")
+    stop_by_each_signal(first)
     wait(if is_in_time { 1s } else { 2m })
-    on_machine(() => io.save("site/company.html", "written again"))
+    shell("put company.html")
     wait(1h)
     _ = start_watcher()
     expect settled_table() == if is_in_time { "/about.html /company.html\n" } else { "" }
@@ -354,17 +418,15 @@ test "a save within --gap keeps its redirects, whenever the watcher goes down" (
   outage: Outage,
   is_long: Bool,
 ) {
-  with_site(() => {
+  with_site(news_site, () => {
     first = start_watcher("--gap 10s")
-    move("about.html", "company.html")
+    shell("mv about.html company.html")
     miss("/about.html")
     wait(a_while)
 
-    on_machine(() => io.remove("site/company.html"))
+    shell("rm company.html")
     for second in 0..10 {
-      if second == back_at {
-        on_machine(() => io.save("site/company.html", "written again"))
-      }
+      if second == back_at { shell("put company.html") }
 
       if second == down_at {
         match outage {
@@ -385,20 +447,20 @@ test "a save within --gap keeps its redirects, whenever the watcher goes down" (
 
 test "a change counts once the site has been quiet for --settle, and no sooner" {
   (option, settle) = each(("--settle 800ms", 800ms), ("", 2s), ("--settle 20s", 20s))
-  with_site(() => {
+  with_site(news_site, () => {
     _ = start_watcher(option)
     miss("/about.html")
     wait(a_while)
-    move("about.html", "company.html")
+    shell("mv about.html company.html")
     wait(settle - 400ms)
-    expect read_file("state/redirects.txt") == ""
+    expect table_now() == ""
     wait(800ms)
-    expect read_file("state/redirects.txt") == "/about.html /company.html\n"
+    expect table_now() == "/about.html /company.html\n"
   })
 }
 
 test "--top keeps the addresses that are hit most" {
-  with_site(() => {
+  with_site(news_site, () => {
     _ = start_watcher()
     miss("/x /y /y /z /z /z")
     expect settled_report("--top 2") == "3 unknown /z, 2 unknown /y"
@@ -408,7 +470,7 @@ test "--top keeps the addresses that are hit most" {
 }
 
 test "--top 0 leaves only the summary" {
-  with_site(() => {
+  with_site(news_site, () => {
     _ = start_watcher()
     miss("/x /y")
     wait(a_while)
@@ -417,7 +479,7 @@ test "--top 0 leaves only the summary" {
 }
 
 test "a made-up address of over 1,000 bytes is forgotten, but a page's is kept however long" {
-  with_site(() => {
+  with_site(news_site, () => {
     _ = start_watcher()
     (longest, too_long) = ("/{"a".repeat(999)}", "/{"a".repeat(1000)}")
     miss("{longest} {too_long} {too_long}")
@@ -425,27 +487,22 @@ test "a made-up address of over 1,000 bytes is forgotten, but a page's is kept h
 
     folder = List.filled(5, "b".repeat(199)).join("/")
     page = "{folder}/{"c".repeat(199)}"
-    top: Path = "site"
-    on_machine(() => {
-      io.make_folders(top.inside(folder) else panic("name"))
-      io.save(top.inside(page) else panic("name"), "story")
-    })
-
+    shell("put {page}")
     wait(a_while)
-    move(page, "short.html")
+    shell("mv {page} short.html")
     wait(a_while)
     miss("/{page}")
     expect settled_table() == "/{page} /short.html\n"
-    expect run_command("report --state state").stdout
+    expect printed_by("report")
       .ends_with("1 redirected, 1 remaining\nRequests for forgotten addresses: 2\n")
   })
 }
 
 test "a log that comes later is read, and a line in another format is skipped with a warning" {
-  with_site(() => {
-    on_machine(() => io.remove("logs/access.log"))
+  with_site(news_site, () => {
+    shell("rm ../logs/access.log")
     process = start_watcher()
-    on_machine(() => io.append_lines("logs/access.log", "nonsense\n"))
+    append_to_log("nonsense\n")
     miss("/wp-admin")
     expect settled_report() == "1 unknown /wp-admin"
     expect process.stderr().contains("skipping log lines")
@@ -453,16 +510,15 @@ test "a log that comes later is read, and a line in another format is skipped wi
 }
 
 test "whatever fails, each request is counted once and the move is redirected" {
-  with_site(() => {
+  with_site(news_site, () => {
     first = start_watcher()
-    move("about.html", "company.html")
+    shell("mv about.html company.html")
     miss("/about.html /wp-admin")
-    on_machine(() => io.rename("logs/access.log", "logs/access.log.1"))
+    shell("mv ../logs/access.log ../logs/access.log.1")
     miss("/wp-admin /about.html")
     simulate(() => wait(a_while))
 
-    first.signal(:kill)
-    _ = first.wait_for_exit(a_while)
+    kill(first)
     _ = start_watcher()
     miss("/wp-admin")
     expect settled_report() == "3 unknown /wp-admin"
@@ -471,15 +527,15 @@ test "whatever fails, each request is counted once and the move is redirected" {
 }
 
 test "a power cut at any moment loses no move, and counts no request twice" {
-  with_site(() => {
+  with_site(news_site, () => {
     _ = start_watcher()
-    move("about.html", "company.html")
+    shell("mv about.html company.html")
     miss("/about.html /wp-admin")
     wait(200ms * each(0..15))
     power_loss()
 
     // The server goes on using the table while the watcher is down.
-    table = read_file("state/redirects.txt")
+    table = table_now()
     expect table == "" or table == "/about.html /company.html\n"
     _ = start_watcher()
     expect settled_report() == "1 unknown /wp-admin"
@@ -489,70 +545,59 @@ test "a power cut at any moment loses no move, and counts no request twice" {
 
 test "whatever fails, each request for a forgotten address is in the total once" {
   too_long = "/{"a".repeat(1000)}"
-  with_site(() => {
+  with_site(news_site, () => {
     first = start_watcher()
     miss("{too_long} {too_long}b")
-    on_machine(() => io.rename("logs/access.log", "logs/access.log.1"))
+    shell("mv ../logs/access.log ../logs/access.log.1")
     miss("{too_long}c")
     simulate(() => wait(a_while))
 
-    first.signal(:kill)
-    _ = first.wait_for_exit(a_while)
+    kill(first)
     _ = start_watcher()
     miss(too_long)
     wait(a_while)
-    expect run_command("report --state state").stdout
+    expect printed_by("report")
       == "Failed addresses: 0 redirected, 0 remaining\nRequests for forgotten addresses: 4\n"
   })
 }
 
 test "a table that was published outlasts a power cut" {
-  with_site(() => {
+  with_site(news_site, () => {
     _ = start_watcher()
-    move("about.html", "company.html")
+    shell("mv about.html company.html")
     miss("/about.html")
     published = settled_table()
     power_loss()
-    expect published != "" and read_file("state/redirects.txt") == published
+    expect published != "" and table_now() == published
   })
 }
 
 test "a watcher that has to stop keeps the moves that only it has seen" {
-  with_site(() => {
+  with_site(news_site, () => {
     process = start_watcher()
-    move("about.html", "company.html")
-    on_machine(() => io.save("site/company.html", "rewritten"))
+    shell("mv about.html company.html; put company.html")
     miss("/about.html")
     wait(500ms)
     main_host().edit_disk((edit disk) => disk.max_watches = 1)
-    on_machine(() => io.make_folders("site/more"))
+    shell("mkdir more")
     expect process.wait_for_exit(a_while) == 1
     expect settled_table() == "/about.html /company.html\n"
   })
 }
 
 test "running out of watches stops the watcher, which says what to raise" {
-  with_site(() => {
+  with_site(news_site, () => {
     main_host().edit_disk((edit disk) => disk.max_watches = 1)
     result = run_command(watch_command)
     expect result.exit_code == 1 and result.stderr.contains("fs.inotify.max_user_watches")
   })
 }
 
-// Failed requests, of which no two are alike so long as each call has its own client.
-fn failures(client: Str, address: Str, count: Int, time: Str = "01/Jan/2027:09:00") -> Text {
-  lines = List.filled_by(count, second => {
-    "{client} - - [{time}:{second.zero_pad(2)} +0000] \"GET {address} HTTP/1.1\" 404 0\n"
-  })
-
-  lines.join("")
-}
-
 fn write_day_old_log(name: Str, contents: [u8]) {
-  time = FileTime.of(Moment.from_ms(checkpoint().at) - 24h)
+  yesterday = FileTime.of(now() - 24h)
   on_machine(() => {
     io.save("logs/{name}", contents)
-    file_details.set_times("logs/{name}", time, time)
+    file_details.set_times("logs/{name}", yesterday, yesterday)
   })
 }
 
@@ -562,25 +607,26 @@ fn warnings_of(process: HostProcess) -> List<Text> {
 }
 
 test "two weeks of logs are counted, of which all but two are compressed" {
-  with_site(() => {
-    write_day_old_log("access.log", failures("0", "/gone.html", 10, "08/Jan/2027:11:21"))
-    write_day_old_log("access.log.1", failures("1", "/gone.html", 10))
+  with_site(news_site, () => {
+    write_day_old_log("access.log", misses("/gone.html", 10, from: moment("2027-01-08T11:21:00Z")))
+    write_day_old_log("access.log.1", misses("/gone.html", 10, client: "1"))
     for day in 2..=14 {
-      write_day_old_log("access.log.{day}.gz", gzipped(failures("{day}", "/gone.html", 10)))
+      write_day_old_log("access.log.{day}.gz", gzipped(misses("/gone.html", 10, client: "{day}")))
     }
 
     process = start_watcher()
     expect settled_report() == "150 unknown /gone.html" and warnings_of(process).is_empty()
     expect printed_by("report").contains("150  2027-01-08 11:21")
-    stop(process)
+    stop_by_each_signal(process)
     _ = start_watcher()
     expect settled_report() == "150 unknown /gone.html"
   })
 }
 
 test "a compressed log that comes later is read as any log is" {
-  with_pages("news/a.html", _ => {
-    move("news", "archive")
+  with_site("news/a.html", () => {
+    _ = start_watcher()
+    shell("mv news archive")
     expect settled_table() == ""
     requests = [
       ("GET /news/a.html?from=mail", 404),
@@ -589,12 +635,10 @@ test "a compressed log that comes later is read as any log is" {
       ("HEAD /x", 410),
     ]
 
-    lines = requests.map(((request, status)) => {
-      "1.2.3.4 - - [08/Jan/2027:09:00:00 +0000] \"{request} HTTP/1.1\" {status} 0\n"
-    })
-
+    at = moment("2027-01-08T09:00:00Z")
+    lines = requests.map(((request, status)) => log_line(request, status, "1.2.3.4", at))
     write_file("elsewhere.gz", gzipped(lines.join("")))
-    on_machine(() => io.rename("elsewhere.gz", "logs/access.log-20270108.gz"))
+    shell("mv ../elsewhere.gz ../logs/access.log-20270108.gz")
     expect settled_table() == "/news/a.html /archive/a.html\n"
     expect settled_report() == "1 unknown /x"
     expect printed_by("report").ends_with("Failed addresses: 1 redirected, 1 remaining\n")
@@ -602,18 +646,18 @@ test "a compressed log that comes later is read as any log is" {
 }
 
 test "gzip files that are joined are all read, but not a last line with no newline" {
-  with_site(() => {
-    second = failures("b", "/x", 3) + failures("c", "/y", 1).trim_end()
-    write_day_old_log("access.log.2.gz", gzipped(failures("a", "/x", 2)) + gzipped(second))
+  with_site(news_site, () => {
+    second = misses("/x", 3, client: "b") + misses("/y", 1, client: "c").trim_end()
+    write_day_old_log("access.log.2.gz", gzipped(misses("/x", 2, client: "a")) + gzipped(second))
     _ = start_watcher()
     expect settled_report() == "5 unknown /x"
   })
 }
 
 test "other names and other kinds of compression are ignored" {
-  with_site(() => {
+  with_site(news_site, () => {
     for name in ["access.log.gz", "error.log.2.gz", "access.log.2.gz.tmp", "access.log.3.xz"] {
-      write_day_old_log(name, gzipped(failures(name, "/x", 1)))
+      write_day_old_log(name, gzipped(misses("/x", 1, client: name)))
     }
 
     process = start_watcher()
@@ -624,12 +668,12 @@ test "other names and other kinds of compression are ignored" {
 }
 
 test "a damaged compressed log gets a warning, and the lines before the damage count" {
-  with_site(() => {
-    packed = gzipped(failures("a", "/a", 3))
+  with_site(news_site, () => {
+    packed = gzipped(misses("/a", 3, client: "a"))
     write_day_old_log("access.log.2.gz", packed[..packed.size - 4])
-    write_day_old_log("access.log.3.gz", failures("d", "/d", 1))
-    write_day_old_log("access.log.4.gz", gzipped(failures("b", "/b", 2)))
-    write_day_old_log("access.log", failures("c", "/c", 1))
+    write_day_old_log("access.log.3.gz", misses("/d", 1, client: "d"))
+    write_day_old_log("access.log.4.gz", gzipped(misses("/b", 2, client: "b")))
+    write_day_old_log("access.log", misses("/c", 1, client: "c"))
     for _ in 0..2 {
       process = start_watcher()
       warnings = warnings_of(process)
@@ -639,25 +683,23 @@ test "a damaged compressed log gets a warning, and the lines before the damage c
       }
 
       expect settled_report() == "3 unknown /a, 2 unknown /b, 1 unknown /c"
-      process.signal(:term)
-      expect process.wait_for_exit(a_while) == 0
+      stop(process)
     }
   })
 }
 
 test "whatever fails, each request in a log that's compressed is counted once" {
-  with_site(() => {
-    (early, late) = (failures("a", "/x", 2), failures("b", "/x", 1))
+  with_site(news_site, () => {
+    (early, late) = (misses("/x", 2, client: "a"), misses("/x", 1, client: "b"))
     write_day_old_log("access.log", early)
     first = start_watcher()
-    on_machine(() => io.append_lines("logs/access.log", late))
+    append_to_log(late)
     write_day_old_log("access.log.1.gz", gzipped(early + late))
-    write_day_old_log("access.log.2.gz", gzipped(failures("c", "/x", 4)))
+    write_day_old_log("access.log.2.gz", gzipped(misses("/x", 4, client: "c")))
     write_day_old_log("access.log", "")
     simulate(() => wait(a_while))
 
-    first.signal(:kill)
-    _ = first.wait_for_exit(a_while)
+    kill(first)
     _ = start_watcher()
     expect settled_report() == "7 unknown /x"
   })
@@ -666,30 +708,30 @@ test "whatever fails, each request in a log that's compressed is counted once" {
 // Brings a log from another machine, as a tool that syncs logs does.
 fn sync_log(name: Str, contents: [u8]) {
   write_file("logs/.t", contents)
-  on_machine(() => io.rename("logs/.t", "logs/{name}"))
+  shell("mv ../logs/.t ../logs/{name}")
 }
 
 test "a log that's replaced by a longer copy of itself counts only its new lines" {
-  with_site(() => {
-    write_file("logs/access.log", failures("a", "/x", 10))
+  with_site(news_site, () => {
+    write_file("logs/access.log", misses("/x", 10, client: "a"))
     process = start_watcher()
     for hits in 11..=13 {
-      sync_log("access.log", failures("a", "/x", hits))
+      sync_log("access.log", misses("/x", hits, client: "a"))
       expect settled_report() == "{hits} unknown /x"
     }
 
-    stop(process)
+    stop_by_each_signal(process)
     _ = start_watcher()
     expect settled_report() == "13 unknown /x"
   })
 }
 
 test "nor is a log counted again when its last line is dropped" {
-  with_site(() => {
-    served = failures("b", "/health", 1).replace(" 404 ", " 200 ")
-    write_file("logs/access.log", failures("a", "/x", 10) + served)
+  with_site(news_site, () => {
+    served = log_line("GET /health", 200, "b", weeks_ago)
+    write_file("logs/access.log", misses("/x", 10, client: "a") + served)
     _ = start_watcher()
-    sync_log("access.log", failures("a", "/x", 10))
+    sync_log("access.log", misses("/x", 10, client: "a"))
     expect settled_report() == "10 unknown /x"
     miss("/x")
     expect settled_report() == "11 unknown /x"
@@ -697,9 +739,9 @@ test "nor is a log counted again when its last line is dropped" {
 }
 
 test "logs that are rotated on another machine and then synced are each counted once" {
-  (first, second) = (failures("a", "/x", 5), failures("b", "/x", 4))
-  with_site(() => {
-    sync_log("access.log", failures("a", "/x", 3))
+  (first, second) = (misses("/x", 5, client: "a"), misses("/x", 4, client: "b"))
+  with_site(news_site, () => {
+    sync_log("access.log", misses("/x", 3, client: "a"))
     process = start_watcher()
     expect settled_report() == "3 unknown /x"
 
@@ -708,54 +750,23 @@ test "logs that are rotated on another machine and then synced are each counted 
     sync_log("access.log.1", first)
     expect settled_report() == "9 unknown /x"
 
-    sync_log("access.log", failures("c", "/x", 1))
+    sync_log("access.log", misses("/x", 1, client: "c"))
     sync_log("access.log.1", second)
     sync_log("access.log.2.gz", gzipped(first))
     expect settled_report() == "10 unknown /x"
-    stop(process)
+    stop_by_each_signal(process)
     _ = start_watcher()
     expect settled_report() == "10 unknown /x"
   })
 }
 
-// Begins with fresh state, and a watcher that's running on a site with these pages.
-fn with_pages(pages: Str, scene: fn(HostProcess)) {
-  scenarios.run(main, autostart: false, files: [("logs/access.log", "".bytes)], () => {
-    for page in pages.words() { write_page(page) }
-    scene(start_watcher())
-  })
-}
-
-fn write_page(page: Str) {
-  top: Path = "site"
-  on_machine(() => {
-    io.make_folders(top)
-    if page.cut_last('/') is (folder, some(_)) {
-      io.make_folders(top.inside(folder) else panic("name"))
-    }
-
-    io.save(top.inside(page) else panic("name"), page)
-  })
-}
-
-fn as_editor(command: Str) -> CommandResult { run_command("{command} --state state") }
-
-fn printed_by(command: Str) -> Text {
-  result = as_editor(command)
-  expect result.exit_code == 0 and result.stderr == ""
-  result.stdout
-}
-
-fn table_now() -> Text {
-  read_file("state/redirects.txt") else panic("there's always a table")
-}
-
 test "an editor redirects a folder that was copied and removed, and again when it's copied on" {
-  with_pages("n/a.html news/b.html news/c.html news/index.html", _ => {
-    move("n/a.html", "news/a.html")
+  with_site("n/a.html news/b.html news/c.html news/index.html", () => {
+    _ = start_watcher()
+    shell("mv n/a.html news/a.html")
     wait(a_while)
-    for name in ["a", "b", "index"] { write_page("archive/{name}.html") }
-    on_machine(() => io.remove_tree("site/news"))
+    for name in ["a", "b", "index"] { shell("put archive/{name}.html") }
+    shell("rm -r news")
     miss("/news/ /news/c.html")
     wait(a_while)
 
@@ -774,8 +785,8 @@ test "an editor redirects a folder that was copied and removed, and again when i
     expect as_editor("redirect --folder /news /archive")
       == refusal(1, "no page that's gone from /news has a match below /archive")
 
-    for name in ["a", "b", "index"] { write_page("press/{name}.html") }
-    on_machine(() => io.remove_tree("site/archive"))
+    for name in ["a", "b", "index"] { shell("put press/{name}.html") }
+    shell("rm -r archive")
     expect printed_by("redirect --folder /archive /press") == """
       /archive/a.html /press/a.html
       /archive/b.html /press/b.html
@@ -786,8 +797,7 @@ test "an editor redirects a folder that was copied and removed, and again when i
 }
 
 test "redirecting the top folder to itself brings back the redirects that a slow rebuild ended" {
-  with_site(() => {
-    write_page("olda.html")
+  with_site("olda.html", () => {
     _ = start_watcher("--gap 5s")
     shell("mv olda.html a.html")
     miss("/olda.html")
@@ -800,7 +810,8 @@ test "redirecting the top folder to itself brings back the redirects that a slow
 }
 
 test "an editor's redirect is in the table at once, follows its page, and can be undone" {
-  with_pages("merger.html", _ => {
+  with_site("merger.html", () => {
+    _ = start_watcher()
     miss("/mreger.html")
     expect settled_table() == ""
     expect printed_by("redirect https://example.com/mreger.html?from=mail /merger.html")
@@ -808,11 +819,9 @@ test "an editor's redirect is in the table at once, follows its page, and can be
     expect table_now() == "/mreger.html /merger.html\n"
     expect printed_by("redirect /promo /mreger.html") == "/promo /merger.html\n"
 
-    on_machine(() => io.make_folders("site/2027"))
-    move("merger.html", "2027/merger.html")
+    shell("mkdir 2027; mv merger.html 2027/merger.html")
     wait(a_while)
-    write_page("2027/draft")
-    move("2027/draft", "2027/merger.html")
+    shell("put 2027/draft; mv 2027/draft 2027/merger.html")
     expect settled_table() == "/mreger.html /2027/merger.html\n/promo /2027/merger.html\n"
     expect printed_by("undo /mreger.html") == "" and table_now() == "/promo /2027/merger.html\n"
     expect settled_report() == "1 typo /mreger.html"
@@ -820,33 +829,35 @@ test "an editor's redirect is in the table at once, follows its page, and can be
 }
 
 test "an editor's redirect waits for its page to return, and a new page cancels it for good" {
-  with_pages("a.html", process => {
+  with_site("a.html", () => {
+    process = start_watcher()
     _ = printed_by("redirect /promo /a.html")
-    on_machine(() => io.rename("site/a.html", "elsewhere.html"))
+    shell("mv a.html ../elsewhere.html")
     miss("/promo")
     expect settled_table() == "" and printed_by("decisions") == "/promo gone\n"
     expect printed_by("report").contains("deleted  /promo  (sent to /a.html, and gone since ")
 
     wait(each(0s, 2m))
-    on_machine(() => io.rename("elsewhere.html", "site/b.html"))
+    shell("mv ../elsewhere.html b.html")
     expect settled_table() == "/promo /b.html\n"
-    write_page("promo/index.html")
+    shell("put promo/index.html")
     expect settled_table() == "" and printed_by("decisions") == ""
-    on_machine(() => io.remove("site/promo/index.html"))
-    stop(process)
+    shell("rm promo/index.html")
+    stop_by_each_signal(process)
     _ = start_watcher()
     expect settled_table() == "" and printed_by("decisions") == ""
   })
 }
 
 test "a decision outranks a proven move, which is still followed for an undo" {
-  with_pages("old.html b.html", _ => {
-    move("old.html", "a.html")
+  with_site("old.html b.html", () => {
+    _ = start_watcher()
+    shell("mv old.html a.html")
     miss("/old.html")
     wait(a_while)
     _ = printed_by("redirect /old.html /b.html")
     expect table_now() == "/old.html /b.html\n"
-    move("a.html", "c.html")
+    shell("mv a.html c.html")
     expect settled_table() == "/old.html /b.html\n"
     expect printed_by("dismiss /old.html") == "/old.html dismissed\n" and table_now() == ""
     expect printed_by("report") == "Failed addresses: 0 redirected, 1 dismissed, 0 remaining\n"
@@ -855,7 +866,8 @@ test "a decision outranks a proven move, which is still followed for an undo" {
 }
 
 test "a refusal gives its reason, and changes nothing" {
-  with_pages("a.html d/index.html", process => {
+  with_site("a.html d/index.html", () => {
+    process = start_watcher()
     on_machine(() => file_details.make_symlink("d", "site/l"))
     for (command, reason) in [
       ("redirect /a.html /d/", "/a.html has a page"),
@@ -873,7 +885,7 @@ test "a refusal gives its reason, and changes nothing" {
       expect as_editor(command).exit_code == 2
     }
 
-    stop(process)
+    stop_by_each_signal(process)
     expect as_editor("redirect /x /a.html") == refusal(1, "no watcher is running")
     _ = start_watcher()
     expect printed_by("decisions") == ""
@@ -881,8 +893,9 @@ test "a refusal gives its reason, and changes nothing" {
 }
 
 test "readers can only be sent to a path, though any other address may be a URL" {
-  with_pages("index.html archive/a.html news/a.html", _ => {
-    on_machine(() => io.remove("site/news/a.html"))
+  with_site("index.html archive/a.html news/a.html", () => {
+    _ = start_watcher()
+    shell("rm news/a.html")
     for command in [
       "redirect /shop.html https://shop.example.org/",
       "redirect /shop.html http://shop.example.org",
@@ -903,7 +916,8 @@ test "readers can only be sent to a path, though any other address may be a URL"
 }
 
 test "a command's addresses lose their queries, and two slashes begin a path and not a host" {
-  with_pages("archive/a.html", _ => {
+  with_site("archive/a.html", () => {
+    _ = start_watcher()
     expect printed_by("redirect /y //archive/a.html") == "/y /archive/a.html\n"
     expect printed_by("redirect /view.php?id=5 /archive/a.html?from=old")
       == "/view.php /archive/a.html\n"
@@ -913,32 +927,34 @@ test "a command's addresses lose their queries, and two slashes begin a path and
 }
 
 test "decisions can be listed with no watcher, even before the first" {
-  with_site(() => {
+  with_site(news_site, () => {
     expect as_editor("decisions") == refusal(0, "no watcher has used state yet")
     expect as_editor("dismiss /x") == refusal(1, "no watcher is running")
     process = start_watcher()
     _ = printed_by("dismiss /x /café")
-    stop(process)
+    stop_by_each_signal(process)
     expect printed_by("decisions") == "/caf%C3%A9 dismissed\n/x dismissed\n"
   })
 }
 
 test "twenty editors decide at once, and nothing is lost in a kill or missed before it settles" {
-  with_pages("a.html", process => {
+  with_site("a.html", () => {
+    process = start_watcher()
     numbers = List.filled_by(20, number => number + 1)
     commands = numbers.map(number => start_command("redirect /p{number} /a.html --state state"))
     for command in commands { expect command.wait_for_exit(a_while) == 0 }
     if each(true, false) { process.signal(:kill) } else { power_loss() }
-    move("a.html", "b.html")
+    shell("mv a.html b.html")
     _ = start_watcher()
     expect table_now() == numbers.map(number => "/p{number} /b.html\n").sorted().join("")
-    write_page("new.html")
+    shell("put new.html")
     expect printed_by("redirect /p1 /new.html") == "/p1 /new.html\n"
   })
 }
 
 test "a request that failed just before a command is in the table that it confirms" {
-  with_pages("a.html", _ => {
+  with_site("a.html", () => {
+    _ = start_watcher()
     wait(50ms * each(0..5))
     miss("/news/")
     _ = printed_by("redirect /news/index.html /a.html")
@@ -947,12 +963,13 @@ test "a request that failed just before a command is in the table that it confir
 }
 
 test "a command waits for the site to settle, even if that's never quiet" {
-  with_pages("a.html", _ => {
-    move("a.html", "b.html")
+  with_site("a.html", () => {
+    _ = start_watcher()
+    shell("mv a.html b.html")
     command = start_command("redirect /x /a.html --state state")
     for second in 0..12 {
       if second < 10 { expect command.exit_code() is none }
-      write_page("ticker.json")
+      shell("put ticker.json")
       wait(1s)
     }
 
@@ -961,8 +978,9 @@ test "a command waits for the site to settle, even if that's never quiet" {
 }
 
 test "a command that's waiting has no effect once it or its watcher has ended" {
-  with_pages("a.html", process => {
-    write_page("b.html")
+  with_site("a.html", () => {
+    process = start_watcher()
+    shell("put b.html")
     command = start_command("redirect /x /a.html --state state")
     wait(1s)
     if each(true, false) {
@@ -978,8 +996,9 @@ test "a command that's waiting has no effect once it or its watcher has ended" {
 }
 
 test "a command fails if the watcher can't save, and the next one works" {
-  with_pages("a.html", _ => {
-    write_page("b.html")
+  with_site("a.html", () => {
+    _ = start_watcher()
+    shell("put b.html")
     command = start_command("redirect /x /a.html --state state")
     wait(1s)
     set_disk_fault(each(:full, :error))
@@ -993,8 +1012,9 @@ test "a command fails if the watcher can't save, and the next one works" {
 test "whatever fails, a command's decisions last if it succeeds, and never come in part" {
   (rows, all_undone) = ("/a /new/a\n/b /new/b\n", "")
   is_undo = each(true, false)
-  with_pages("a b new/a new/b", first => {
-    for name in ["a", "b"] { on_machine(() => io.remove("site/{name}")) }
+  with_site("a b new/a new/b", () => {
+    first = start_watcher()
+    for name in ["a", "b"] { shell("rm {name}") }
     if is_undo { expect printed_by("redirect --folder / /new") == rows }
     arguments = if is_undo { "undo /a /b" } else { "redirect --folder / /new" }
     exit_code = simulate(() => {
@@ -1014,7 +1034,8 @@ test "whatever fails, a command's decisions last if it succeeds, and never come 
 
 // Begins with story A at a.html and story B at b.html, and a proven move to each in the table.
 fn with_stories(scene: fn(HostProcess)) {
-  with_pages("olda.html oldb.html", process => {
+  with_site("olda.html oldb.html", () => {
+    process = start_watcher()
     shell("mv olda.html a.html; mv oldb.html b.html")
     miss("/olda.html /oldb.html")
     expect settled_table() == stories_at("/a.html", "/b.html")
@@ -1025,37 +1046,13 @@ fn with_stories(scene: fn(HostProcess)) {
 
 fn stories_at(a: Str, b: Str) -> Text { "/olda.html {a}\n/oldb.html {b}\n" }
 
-// A name that begins with ../ is outside the site.
-fn site_path(name: Str) -> Path {
-  top: Path = if name.starts_with("../") { "logs" } else { "site" }
-  top.inside(name.trim_prefix("../")) else panic("name")
-}
-
-// Runs commands in the site's folder. `write` makes a file as `>` does, and `save` as `sed -i`
-// does.
-fn shell(commands: Str) {
-  for command in commands.split(';') {
-    match command.words().list() {
-      ["mv", source, target] => on_machine(() => io.rename(site_path(source), site_path(target)))
-      ["rm", name] => on_machine(() => io.remove(site_path(name)))
-      ["rm", "-r", name] => on_machine(() => io.remove_tree(site_path(name)))
-      ["mkdir", name] => on_machine(() => io.make_folders(site_path(name)))
-      ["write", name] => on_machine(() => io.append_lines(site_path(name), "new text\n"))
-      ["save", name] => shell("write sedXYZ; mv sedXYZ {name}")
-      ["sleep", seconds] => wait(1s * (seconds.to_int() else panic("a number")))
-      else => panic("no such command")
-    }
-  }
-}
-
 // The table once the site has settled, which has to be the same after the gap and a restart.
 fn lasting_table(process: HostProcess) -> Text {
   table = settled_table()
   wait(2m)
   shell("write ticker.json")
   expect settled_table() == table
-  process.signal(:term)
-  expect process.wait_for_exit(a_while) == 0
+  stop(process)
   _ = start_watcher()
   expect settled_table() == table
   table
@@ -1063,8 +1060,9 @@ fn lasting_table(process: HostProcess) -> Text {
 
 test "pages that are saved by way of one working name each keep their own readers" {
   names = List.filled_by(100, number => "{number.zero_pad(2)}.html")
-  with_pages(names.map(name => "old/{name}").join(" "), process => {
-    move("old", "news")
+  with_site(names.map(name => "old/{name}").join(" "), () => {
+    process = start_watcher()
+    shell("mv old news")
     miss(names.map(name => "/old/{name}").join(" "))
     wait(a_while)
     for name in names {
@@ -1091,15 +1089,13 @@ test "nor do they if the watcher is down for any part of the loop" {
   })
 
   (down_at, up_after) = (each(1..6), each(0..4))
-  with_pages("olda.html oldb.html", first => {
+  with_site("olda.html oldb.html", () => {
+    first = start_watcher()
     shell("mv olda.html a.html; mv oldb.html b.html")
     miss("/olda.html /oldb.html")
     wait(a_while)
     for number, step in steps {
-      if number == down_at {
-        first.signal(:term)
-        _ = first.wait_for_exit(a_while)
-      }
+      if number == down_at { stop(first) }
 
       if number == down_at + up_after { _ = start_watcher() }
       shell(step)
@@ -1113,8 +1109,7 @@ test "nor do they if the watcher is down for any part of the loop" {
 test "a restart doesn't make a slow save's temporary file pass for another page" {
   with_stories(process => {
     shell("mv a.html c.html; write a.html; sleep 3")
-    process.signal(:term)
-    _ = process.wait_for_exit(a_while)
+    stop(process)
     _ = start_watcher()
     shell("write work; sleep 3; mv work c.html")
     expect settled_table() == stories_at("/c.html", "/b.html")
@@ -1122,7 +1117,8 @@ test "a restart doesn't make a slow save's temporary file pass for another page"
 }
 
 test "a page that's set aside and replaced by a draft isn't taken for the next one to be" {
-  with_pages("olda.html oldb.html draft-a draft-b", _ => {
+  with_site("olda.html oldb.html draft-a draft-b", () => {
+    _ = start_watcher()
     shell("mv olda.html a.html; mv oldb.html b.html; sleep 3")
     miss("/olda.html /oldb.html")
     shell("mv a.html work; mv draft-a a.html; sleep {each(0, 3)}; rm work; mv b.html work")
@@ -1156,7 +1152,8 @@ test "old addresses follow two pages that are swapped, wherever one is set aside
 }
 
 test "old addresses follow three pages that slowly take one another's places" {
-  with_pages("olda.html oldb.html oldc.html", _ => {
+  with_site("olda.html oldb.html oldc.html", () => {
+    _ = start_watcher()
     shell("mv olda.html a.html; mv oldb.html b.html; mv oldc.html c.html")
     miss("/olda.html /oldb.html /oldc.html")
     expect settled_table() == "/olda.html /a.html\n/oldb.html /b.html\n/oldc.html /c.html\n"
@@ -1192,7 +1189,8 @@ test "a swap by way of a hidden name may be saved at once, and gives that name n
 
 test "a page that's replaced by one draft after another keeps its readers, whatever the backups" {
   (first, second) = each(("a~", "a~"), ("a.1~", "a.2~"), ("a-backup", "a-backup"))
-  with_pages("olda.html one two", _ => {
+  with_site("olda.html one two", () => {
+    _ = start_watcher()
     shell("mv olda.html a.html; sleep 3")
     shell("mv a.html {first}; mv one a.html; mv a.html {second}; mv two a.html; rm {second}")
     miss("/olda.html")
@@ -1202,7 +1200,8 @@ test "a page that's replaced by one draft after another keeps its readers, whate
 
 test "a page that has just been swapped may be replaced by a draft" {
   aside = each("t.html", "a.tmp", "../a.html")
-  with_pages("olda.html oldb.html draft", _ => {
+  with_site("olda.html oldb.html draft", () => {
+    _ = start_watcher()
     shell("mv olda.html a.html; mv oldb.html b.html; sleep 3")
     shell("mv a.html {aside}; mv b.html a.html; mv {aside} b.html; sleep {each(0, 3)}")
     page = each("a.html", "b.html")
@@ -1226,7 +1225,8 @@ test "a working name may be a folder's, or be in a folder that's made anew for e
     "mkdir work; sleep 1; mv X/page work/page; write X/page; sleep N; rm -r work",
   )
 
-  with_pages("olda/page oldb/page", process => {
+  with_site("olda/page oldb/page", () => {
+    process = start_watcher()
     shell("mv olda a; mv oldb b; sleep 3")
     miss("/olda/page /oldb/page")
     for folder in ["a", "b"] {
@@ -1257,13 +1257,13 @@ test "an old address follows a page that's archived, renamed over another or sav
 
 // Begins with story A at a.html, a proven move to it in the table, and a hard link at b.html.
 fn with_hard_link(scene: fn(HostProcess)) {
-  with_pages("olda.html", first => {
+  with_site("olda.html", () => {
+    first = start_watcher()
     shell("mv olda.html a.html")
     miss("/olda.html")
     wait(a_while)
-    first.signal(:term)
-    _ = first.wait_for_exit(a_while)
-    on_machine(() => file_details.make_hard_link("site/a.html", "site/b.html"))
+    stop(first)
+    shell("ln a.html b.html")
     scene(start_watcher())
   })
 }
@@ -1393,24 +1393,17 @@ fn Newsroom.carry(edit self, source: Place, target: Place) {
 fn Newsroom.act(edit self, step: Step, is_watcher_down: Bool = false) {
   match step {
     :write(place) => {
-      on_machine(() => {
-        io.make_folders("site/{place.folder.name}")
-        io.save("site/{place.folder.name}/{place.name.name}.html", "text")
-      })
-
+      shell("put {place.path()}")
       @article_count += 1
       if not @articles.has(place) { @put(place, @article_count) }
     }
-    :delete(place) => if @articles.swap_remove(place) is not none {
-      on_machine(() => io.remove("site/{place.folder.name}/{place.name.name}.html"))
-    }
+    :delete(place) => if @articles.swap_remove(place) is not none { shell("rm {place.path()}") }
     :move_page(source, target) => if @articles.has(source) and not @articles.has(target) {
-      on_machine(() => io.make_folders("site/{target.folder.name}"))
-      move(source.path(), target.path())
+      shell("mkdir {target.folder}; mv {source.path()} {target.path()}")
       @carry(source, target)
     }
     :move_folder(source, target) => if @has_pages_in(source) and not @has_pages_in(target) {
-      move(source.name, target.name)
+      shell("mv {source} {target}")
       for name in Name.all {
         @carry(Place { folder: source, name }, Place { folder: target, name })
       }
@@ -1478,7 +1471,7 @@ test "so they do once pages have gone, and editors have begun to decide" (action
 }
 
 fn compare_with_model(actions: [Action]) {
-  with_site(() => {
+  with_site(news_site, () => {
     var newsroom = Newsroom {}
     for name in Name.all {
       newsroom.act(:write(Place { folder: :archive, name }))
@@ -1486,13 +1479,10 @@ fn compare_with_model(actions: [Action]) {
       newsroom.act(:request(Place { folder: :archive, name }))
     }
 
-    on_machine(() => io.remove_tree("site/news"))
+    shell("rm -r news")
     var process = start_watcher("--gap 3s")
     for action in actions {
-      if action.is_watcher_down {
-        process.signal(:kill)
-        _ = process.wait_for_exit(a_while)
-      }
+      if action.is_watcher_down { kill(process) }
 
       newsroom.act(action.step, action.is_watcher_down)
       if action.is_watcher_down { process = start_watcher("--gap 3s") }
