@@ -62,7 +62,7 @@ test "a file that goes back and forth many times and is then removed doesn't hol
   expect trail_of("/a", renames, []) == ""
 }
 
-test "nor does a deleted file whose folders are each renamed, from the deepest up" {
+test "a deleted file whose folders are each renamed, from the deepest up, doesn't hold things up" {
   folders = List.filled_by(40, level => "d/".repeat(39 - level))
   var journal = Journal.new()
   for above in folders { journal.rename(above + "d", above + "e") }

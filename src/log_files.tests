@@ -238,7 +238,7 @@ test "a log that has moved to another disk, or lost its end, isn't read again" {
   expect rig.has_seen_each_once()
 }
 
-test "nor is it if the watcher's first read of it fails" {
+test "a log that has moved disks or lost its end isn't read again, though the first read fails" {
   var rig = Rig.new()
   rig.write("a b")
   rig.read()

@@ -35,7 +35,7 @@ test "a page that's found elsewhere isn't kept at its old address, even before t
   expect look_at(known, ["/fresh"]).listed() == "/a%20b.html /fresh/b"
 }
 
-test "but a page that gets a hard link has both addresses, even if the first can't be read" {
+test "a page that gets a hard link has both addresses, even if the first can't be read" {
   known = look_at(Tree {}, [addresses.top])
   file_details.make_hard_link("site/news/b", "site/twin")
   if each(true, false) { file_details.chmod("site/news", 0) }

@@ -105,7 +105,7 @@ test "a renamed folder stays watched, wherever a read ends, and its files aren't
   expect not changes.any(change => change.kind is :created) and Watch.remove never called
 }
 
-test "so does one that moves into a brand-new folder" {
+test "a folder that moves into a brand-new one stays watched" {
   var events = started()
   io.make_folders("site/2027")
   io.rename("site/news", "site/2027/news")
