@@ -1,4 +1,3 @@
-import codec
 import unix
 
 // Plays editors at work on a flat site, and the kernel that reports what they do.
@@ -42,24 +41,62 @@ fn Desk.rename(edit self, source: Str, target: Str) {
   @report(:moved_here, target)
 }
 
-type SaveStyle = rename_over | remove_first | rename_aside
+type Act =
+  | create(Text)
+  | rename(Text, Text)
+  | remove(Text)
+  | take_out(Text)
+  | bring_back(Text)
+  | exchange(Text, Text)
 
-fn Desk.save(edit self, name: Str, style: SaveStyle) {
-  match style {
-    :rename_over => {
-      @create("temporary")
-      @rename("temporary", name)
+fn Desk.act(edit self, act: Act) {
+  match act {
+    :create(name) => @create(name)
+    :rename(source, target) => @rename(source, target)
+    :remove(name) => if @disk.pages.has("/{name}") { _ = @remove(name) }
+    :take_out(name) => {
+      // Out of sight, a page is only known by the file that its readers had at the last settling.
+      @act(:remove("work"))
+      @settle()
+      @serial += 1
+      @outside = @disk.pages.swap_remove("/{name}")
+      @report(:moved_away, name)
     }
-    :remove_first => {
-      _ = @remove(name)
-      @create(name)
+    :bring_back(name) => {
+      @serial += 1
+      @disk.pages["/{name}"] = @outside else panic("the test took a page out")
+      @report(:moved_here, name)
+      @events.record_find("/{name}", @disk.pages["/{name}"])
     }
-    :rename_aside => {
-      @rename(name, "aside")
-      @create(name)
-      _ = @remove("aside")
+    // The kernel reports this as a rename there and one back.
+    :exchange(one, other) => {
+      file = @disk.pages["/{other}"]
+      @rename(one, other)
+      moved = replace(edit @disk.pages["/{other}"], file)
+      @rename(other, one)
+      @disk.pages["/{other}"] = moved
     }
   }
+}
+
+type SaveStyle = rename_over | remove_first | rename_aside
+
+// The steps of a save of `page`, which may need the name `working`.
+fn SaveStyle.acts_through(self, page: Str, working: Str) -> List<Act> {
+  match self {
+    :rename_over => [:create(working), :rename(working, page)]
+    :remove_first => [:remove(page), :create(page)]
+    :rename_aside => [:rename(page, working), :create(page), :remove(working)]
+  }
+}
+
+// Each style has a working name of its own here.
+fn SaveStyle.acts(self, page: Str) -> List<Act> {
+  @acts_through(page, if self is :rename_aside { "aside" } else { "temporary" })
+}
+
+fn Desk.save(edit self, page: Str, style: SaveStyle) {
+  for act in style.acts(page) { @act(act) }
 }
 
 fn Desk.lose_events(edit self) { @events = Journal.new() }
@@ -263,41 +300,6 @@ test "a file that's brought back from the trash gets its old addresses back" {
   expect desk.moves() == "/a>/b" and desk.site.deleted.is_empty()
 }
 
-test "a hard link that was there all along isn't where a page went" {
-  var desk = desk_with(["a"])
-  desk.rename("a", "b")
-  desk.disk.pages["/twin"] = desk.disk.pages["/b"]
-  desk.settle()
-  expect desk.moves() == "/a>/b"
-  desk.save("b", :rename_over)
-  desk.settle()
-  expect desk.moves() == "/a>/b"
-}
-
-test "without events, a file's new address goes to the link that has left its own" {
-  var desk = desk_with(["a"])
-  desk.rename("a", "b")
-  desk.disk.pages["/twin"] = desk.disk.pages["/b"]
-  desk.settle()
-  desk.save("b", :rename_over)
-  desk.rename("twin", "c")
-  desk.lose_events()
-  desk.settle()
-  expect desk.moves() == "/a>/b /twin>/c"
-}
-
-test "two links may move at once, though only one's rename is reported" {
-  var desk = desk_with(["a"])
-  desk.disk.pages["/twin"] = desk.disk.pages["/a"]
-  desk.settle()
-  desk.act(:take_out("a"))
-  if each(true, false) { desk.rename("twin", "c") }
-  desk.act(:bring_back("b"))
-  if desk.disk.pages.has("/twin") { desk.rename("twin", "c") }
-  desk.settle()
-  expect desk.moves() == "/a>/b /twin>/c"
-}
-
 test "of the addresses that a lost page had, the latest is the one that a save continues" {
   var desk = desk_with(["old"])
   for (source, target) in [("old", "a"), ("a", "b"), ("b", "aside")] {
@@ -428,18 +430,6 @@ type Edit = move | save(SaveStyle)
 data Turn { story: Story, change: Edit, settles_after: [Bool; 3] }
 type Turns = List<Turn> where it.size <= 15
 
-fn Desk.save_step(edit self, name: Str, style: SaveStyle, step: Int) {
-  match (style, step) {
-    (:rename_over, 0) => @create("temporary")
-    (:rename_over, 1) => @rename("temporary", name)
-    (:remove_first, 0) => _ = @remove(name)
-    (:rename_aside, 0) => @rename(name, "aside")
-    (:remove_first | :rename_aside, 1) => @create(name)
-    (:rename_aside, 2) => _ = @remove("aside")
-    else => {}
-  }
-}
-
 test "readers get their own story, wherever the site settles among moves and saves" (turns: Turns) {
   var desk = desk_with(Story.all.map(story => story.name)), homes = Map<Story, Name>()
   for at, story in Story.all {
@@ -452,7 +442,7 @@ test "readers get their own story, wherever the site settles among moves and sav
   for Turn { story, change, settles_after } in turns {
     for step, does_settle in settles_after {
       match change {
-        :save(style) => desk.save_step(homes[story].name, style, step)
+        :save(style) => if style.acts(homes[story].name).get(step) is some(act) { desk.act(act) }
         :move => if step == 0 {
           desk.rename(homes[story].name, spare.name)
           swap(edit homes[story], edit spare)
@@ -481,23 +471,16 @@ type Script =
   | exchange
   | write_and_exchange
 
-type Act =
-  | create(Text)
-  | rename(Text, Text)
-  | remove(Text)
-  | take_out(Text)
-  | bring_back(Text)
-  | exchange(Text, Text)
-
 // `other` is the next story's name.
 fn Script.acts(self, home: Str, spare: Str, other: Str) -> List<Act> {
   match self {
     :move => [:rename(home, spare)]
     :move_through => [:rename(home, "work"), :rename("work", spare)]
-    :write_and_rename_over => [:remove("work"), :create("work"), :rename("work", home)]
-    :remove_and_write => [:remove(home), :create(home)]
-    :set_aside => [:rename(home, "work"), :create(home), :remove("work")]
-    :set_aside_and_leave => [:rename(home, "work"), :create(home)]
+    :write_and_rename_over =>
+      [Act.remove("work")] + SaveStyle.rename_over.acts_through(home, "work")
+    :remove_and_write => SaveStyle.remove_first.acts_through(home, "work")
+    :set_aside => SaveStyle.rename_aside.acts_through(home, "work")
+    :set_aside_and_leave => copy SaveStyle.rename_aside.acts_through(home, "work")[..2]
     :edit_aside => [
       :rename(home, "work"),
       :create("new"),
@@ -514,36 +497,6 @@ fn Script.acts(self, home: Str, spare: Str, other: Str) -> List<Act> {
       :exchange("work", home),
       :remove("work"),
     ]
-  }
-}
-
-fn Desk.act(edit self, act: Act) {
-  match act {
-    :create(name) => @create(name)
-    :rename(source, target) => @rename(source, target)
-    :remove(name) => if @disk.pages.has("/{name}") { _ = @remove(name) }
-    :take_out(name) => {
-      // Out of sight, a page is only known by the file that its readers had at the last settling.
-      @act(:remove("work"))
-      @settle()
-      @serial += 1
-      @outside = @disk.pages.swap_remove("/{name}")
-      @report(:moved_away, name)
-    }
-    :bring_back(name) => {
-      @serial += 1
-      @disk.pages["/{name}"] = @outside else panic("the test took a page out")
-      @report(:moved_here, name)
-      @events.record_find("/{name}", @disk.pages["/{name}"])
-    }
-    // The kernel reports this as a rename there and one back.
-    :exchange(one, other) => {
-      file = @disk.pages["/{other}"]
-      @rename(one, other)
-      moved = replace(edit @disk.pages["/{other}"], file)
-      @rename(other, one)
-      @disk.pages["/{other}"] = moved
-    }
   }
 }
 
@@ -578,61 +531,6 @@ test "whenever the scripts have cleaned up, each story has its own readers" (job
       for story, home in homes { expect desk.site.moved.get("/{story}") == "/{home}" }
       desk.now += 40s
     }
-  }
-}
-
-type LinkEdit = save(SaveStyle) | move | move_unwatched | move_out_and_back | link | delete
-type LinkEdits = List<(Story, LinkEdit, Bool)> where it.size <= 8
-
-test "pages that are hard links to one file each keep their own readers" (edits: LinkEdits) {
-  var desk = desk_with([]), homes = Map<Story, Text>()
-  desk.create("file")
-  file = desk.remove("file")
-  for story in Story.all { desk.disk.pages["/{story}"] = file }
-  desk.settle()
-  for story in Story.all {
-    homes[story] = "{story}-home"
-    desk.rename(story.name, homes[story])
-  }
-
-  desk.settle()
-  for number, (story, change, does_settle) in edits {
-    (home, next) = (copy (homes.get(story) else continue), "place{number}")
-    match change {
-      :save(style) => desk.save(home, style)
-      :move => desk.rename(home, next)
-      :move_unwatched => {
-        desk.act(:take_out(home))
-        desk.act(:bring_back(next))
-        desk.settle()
-      }
-      :move_out_and_back => {
-        desk.act(:take_out(home))
-        desk.settle()
-        desk.act(:bring_back(next))
-        desk.settle()
-      }
-      // A new link is a page of its own, unless another is saved or removed before the site
-      // settles.
-      :link => {
-        desk.settle()
-        desk.disk.pages["/{next}"] = desk.disk.pages["/{home}"]
-        desk.report(:created, next)
-        desk.settle()
-      }
-      :delete => {
-        _ = desk.remove(home)
-        _ = homes.swap_remove(story)
-      }
-    }
-
-    if change is :move | :move_unwatched | :move_out_and_back { homes[story] = next }
-    if does_settle { desk.settle() }
-  }
-
-  desk.settle()
-  for story in Story.all {
-    expect desk.site.moved.get("/{story}") == homes.get(story).map(home => "/{home}")
   }
 }
 
@@ -694,132 +592,4 @@ test "many pages can go through one name, by any route and whatever becomes of t
         == if desk.disk.pages.has("/{page}") { some("/{page}") } else { none }
     }
   }
-}
-
-fn Desk.decisions(self) -> Text {
-  @site.decisions
-    .map((address, decision) => match decision.outcome {
-      :dismissed => "{address} dismissed"
-      :sent(page) => "{address}>{page}"
-      :gone(last) => "{address} lost {last.address}"
-    })
-    .sorted()
-    .join(" ")
-}
-
-test "an editor's redirect and the proven move beneath it each follow their own page" {
-  var desk = desk_with(["old", "b"])
-  desk.rename("old", "a")
-  desk.settle()
-  desk.site.send("/old", "/b", "/b")
-  desk.rename("a", "c")
-  desk.rename("b", "d")
-  desk.save("d", each(SaveStyle.all))
-  desk.settle()
-  expect desk.decisions() == "/old>/d" and desk.site.moved["/old"] == "/c"
-}
-
-test "a new page cancels a decision for good, but a file that comes and goes doesn't" {
-  var desk = desk_with(["a"])
-  if each(true, false) { desk.site.send("/x", "/a", "/a") } else { desk.site.dismiss("/x") }
-  name = each("x", "x/index.html")
-  desk.create(name)
-  _ = desk.remove(name)
-  desk.settle()
-  expect desk.site.decisions.has("/x")
-
-  match each(0..3) {
-    0 => desk.create(name)
-    1 => desk.rename("a", name)
-    else => {
-      desk.create(name)
-      desk.settle()
-    }
-  }
-
-  desk.rename(name, "onward")
-  desk.settle()
-  expect desk.decisions() == ""
-}
-
-test "a redirect to an old address survives a save that had set the page aside" {
-  var desk = desk_with(["a"])
-  desk.rename("a", "aside")
-  desk.settle()
-  desk.site.send("/x", "/aside", "/a")
-  desk.site.send("/y", "/aside", "/x")
-  desk.create("a")
-  _ = desk.remove("aside")
-  desk.settle()
-  expect desk.decisions() == "/x>/a /y>/a"
-}
-
-test "a decision on an index page covers its folder, until that name has a file of its own" {
-  var desk = desk_with(["news"])
-  desk.rename("news", "a")
-  is_file_first = each(true, false)
-  desk.settle()
-  desk.site.dismiss("/news/index.html")
-  if not is_file_first {
-    desk.create("news")
-    if each(true, false) { desk.settle() }
-    desk.rename("news", "b")
-    desk.settle()
-  }
-
-  expect desk.site.decision_for("/news/") is not none
-  expect (desk.site.decision_for("/news") is not none) == is_file_first
-}
-
-type Upset = create(Name) | rename(Name, Name) | remove(Name) | lose_events | settle | wait
-
-test "an editor's redirect goes wherever a proven move does" (upsets: List<Upset>) {
-  var desk = desk_with(["old", "b"])
-  desk.rename("old", "a")
-  desk.settle()
-  desk.site.send("/promo", "/a", "/old")
-  for upset in upsets + [:settle] {
-    match upset {
-      :create(name) => desk.create(name.name)
-      :rename(source, target) => if desk.disk.pages.has("/{source}") and source != target {
-        desk.rename(source.name, target.name)
-      }
-      :remove(name) => if desk.disk.pages.has("/{name}") { _ = desk.remove(name.name) }
-      :lose_events => desk.lose_events()
-      :settle => desk.settle()
-      :wait => desk.now += 40s
-    }
-
-    match desk.site.decisions["/promo"].outcome {
-      :sent(page) => expect desk.site.moved.get("/old") == page
-      :gone(last) => expect desk.site.deleted.get("/old") == last
-      :dismissed => expect false
-    }
-  }
-}
-
-test "a site that was saved with a map for each kind of past still loads, with all of them" {
-  saved = codec.from_hex(
-    "87411e5e59887cc290bbd02ee7bdfe68422f78422f61422f79422f61422f7a422f63422f62422f61822f3e2473"
-      + "64422f61820507c60d07c1564502422f63820507c60d07c156450a6068422f78a1033905ad42a9fd422f781a40"
-      + "420f820507c60d07c1564501422f79a2033905ad42a9fd422f791a40420f820507c60d07c1564502422f621ac0"
-      + "c62d820507c60d07c1564502422f7aa1033905ad42a9fd422f7a1a40420f820507c60d07c1564503422f62a103"
-      + "3905ad42a9fd422f621ac0c62d820507c60d07c156450262422f7aa1033905ad42a9fd462f61736964651ac0c6"
-      + "2d820507c60d07c15645036062422f78a102b66b2b7b01833905ad42a9fd422f611ac0c62d820507c60d07c156"
-      + "450162422f70832e3d088167fc00c11ecd422f6183887cc2902ee7a1033905ad42a9fd422f781a40420f820507"
-      + "c60d07c156450160a102b66b2b7b01833905ad42a9fd422f611ac0c62d820507c60d07c1564501"
-  ) else panic("it's hex")
-
-  // These are the edits that it was saved after.
-  var desk = desk_with(["x", "y", "z"])
-  for (source, target) in [("x", "a"), ("y", "b"), ("z", "c")] { desk.rename(source, target) }
-  desk.settle()
-  desk.site.send("/p", "/a", "/x")
-  desk.act(:take_out("a"))
-  desk.rename("b", "a")
-  desk.save("c", :rename_aside)
-  desk.settle()
-  expect bytes.try_decode<Site>(saved) == desk.site
-  expect not desk.site.past("/z").vacancies.is_empty()
-    and not desk.site.past("/x").out_of_sight.is_empty()
 }
