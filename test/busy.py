@@ -10,7 +10,9 @@ import time
 from concurrent.futures import ThreadPoolExecutor
 from itertools import count
 
-from rig import LOG, log_line, read, report, start_watcher, table, wait_for, write
+from rig import (
+    LOG, fresh_state, log_line, log_requests, read, table, wait_for, wait_for_hits, watching, write,
+)
 
 EDITORS, PAGES, STEPS, ROTATIONS, LINES = 4, 12, 400, 10, 200
 
@@ -71,20 +73,16 @@ def serve():
 
 
 firsts = [first_address(editor, page) for editor in range(EDITORS) for page in range(PAGES)]
-for address in firsts:
-    write("site" + address, address)
-write(LOG, "".join(log_line("10.1.0.1", address) for address in firsts))
+with fresh_state("busy", firsts):
+    log_requests(firsts)
+    with watching("50ms"):
+        with ThreadPoolExecutor(EDITORS + 1) as pool:
+            server = pool.submit(serve)
+            expected = {}
+            for homes in pool.map(edit, range(EDITORS)):
+                expected.update(homes)
+            server.result()
 
-watcher = start_watcher("50ms")
-try:
-    with ThreadPoolExecutor(EDITORS + 1) as pool:
-        server = pool.submit(serve)
-        expected = {first: home for homes in pool.map(edit, range(EDITORS)) for first, home in homes.items()}
-        server.result()
-
-    assert all(read("site" + home) == first for first, home in expected.items())
-    wait_for("every redirect", lambda: table() == expected, 20)
-    wait_for("every hit", lambda: report() == [(ROTATIONS * LINES, "unknown", "/never-there")], 20)
-finally:
-    watcher.terminate()
-    assert watcher.wait() == 0
+        assert all(read("site" + home) == first for first, home in expected.items())
+        wait_for("every redirect", lambda: table() == expected, 20)
+        wait_for_hits(ROTATIONS * LINES, "/never-there", 20)

@@ -6,8 +6,8 @@ import subprocess
 import time
 
 from rig import (
-    LOG, decide, fresh_state, log_line, log_requests, made_up, peak_megabytes, read, report,
-    start_watcher, wait_for, wait_for_ending, watching,
+    LOG, Stopwatch, fresh_state, log_line, log_requests, made_up, printed_by, read, report,
+    wait_for_ending, wait_for_hits, watching,
 )
 
 COMPRESSED = f"{LOG}.2.gz"
@@ -27,10 +27,6 @@ def busy_day(lines):
     ).encode()
 
 
-def wait_for_hits(hits, seconds):
-    wait_for(f"{hits} hits", lambda: report() == [(hits, "unknown", "/x")], seconds)
-
-
 with fresh_state("flood"):
     lines = (log_line("10.0.0.1", address) for address in made_up(250_000))
     write_day_old(gzip.compress("".join(lines).encode(), 1))
@@ -39,33 +35,31 @@ with fresh_state("flood"):
 
 with fresh_state("long"):
     write_day_old(gzip.compress(busy_day(2_000_000), 1))
-    started = time.monotonic()
+    stopwatch = Stopwatch()
     with watching() as watcher:
-        wait_for_hits(20_000, 10)
-        assert time.monotonic() - started < 10 and peak_megabytes(watcher) < 100
+        wait_for_hits(20_000, "/x", 10)
+        assert stopwatch.seconds() < 10 and watcher.peak_megabytes() < 100
 
 with fresh_state("endless-line"):
     write_day_old(gzip.compress(b"a" * 20_000_000) * 1000)
     with watching() as watcher:
         time.sleep(1)
-        started = time.monotonic()
+        stopwatch = Stopwatch()
         log_requests(["/c"])
-        decide("dismiss", "/z")
-        wait_for("the hit", lambda: report() == [(1, "unknown", "/c")], 5)
-        assert time.monotonic() - started < 5 and peak_megabytes(watcher) < 100
-        watcher.terminate()
-        assert watcher.wait(5) == 0
+        printed_by("dismiss", "/z")
+        wait_for_hits(1, "/c", 5)
+        assert stopwatch.seconds() < 5 and watcher.peak_megabytes() < 100
+        watcher.stop(seconds=5)
 
 with fresh_state("killed-while-gzip-runs"):
     with open(f"{LOG}.2", "wb") as file:
         file.write(busy_day(500_000))
     compressing = subprocess.Popen(["gzip", f"{LOG}.2"])
     for _ in range(3):
-        watcher = start_watcher("300ms")
-        watcher.kill()
-        watcher.wait()
+        with watching() as watcher:
+            watcher.kill()
     assert compressing.wait() == 0
     with watching():
-        wait_for_hits(5000, 10)
+        wait_for_hits(5000, "/x", 10)
         time.sleep(1)
     assert report() == [(5000, "unknown", "/x")] and "can't" not in read("watcher.log")

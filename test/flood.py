@@ -4,8 +4,8 @@ import os
 import time
 
 from rig import (
-    LOG, decide, fresh_state, log_requests, made_up, peak_megabytes, report, report_text, table,
-    wait_for, wait_for_ending, watching,
+    LOG, fresh_state, log_requests, made_up, printed_by, report, report_text, table, wait_for,
+    wait_for_ending, watching,
 )
 
 
@@ -30,7 +30,7 @@ with fresh_state("one-too-many"):
         pass
     assert report_text() == before
 
-with fresh_state("real-pages"), watching():
+with fresh_state("real-pages", ["/old.html", "/zgone.html"]), watching():
     os.rename("site/old.html", "site/new.html")
     os.remove("site/zgone.html")
     time.sleep(1)
@@ -40,14 +40,14 @@ with fresh_state("real-pages"), watching():
     rows = report(100_000)
     assert rows[0] == (2, "unknown", "/zz") and (1, "deleted", "/zgone.html") in rows
 
-with fresh_state("decided-addresses"), watching():
+with fresh_state("decided-addresses", ["/old.html"]), watching():
     long_address = "/" + "a" * 1200
-    decide("dismiss", "/zz")
-    decide("redirect", long_address, "/old.html")
+    printed_by("dismiss", "/zz")
+    printed_by("redirect", long_address, "/old.html")
     log_requests(["/zz", long_address, *made_up(250_000)])
     wait_for_ending("1 redirected, 1 dismissed, 100000 remaining, 50 shown", 150_000)
     assert table() == {long_address: "/old.html"}
-    decide("undo", "/zz")
+    printed_by("undo", "/zz")
     assert report_text().endswith(
         "1 redirected, 50000 remaining, 50 shown\nRequests for forgotten addresses: 200001\n"
     )
@@ -57,11 +57,11 @@ with fresh_state("long-addresses"), watching() as watcher:
     wait_for_ending("0 redirected, 0 remaining", 50_000)
     assert report_text().count("\n") == 2
     assert sum(entry.stat().st_size for entry in os.scandir("state")) < 1_000_000
-    assert peak_megabytes(watcher) < 50
+    assert watcher.peak_megabytes() < 50
 
 with fresh_state("rotated-meanwhile"):
     for number in range(100):
         log_requests(long_made_up(range(number * 250, (number + 1) * 250)), path=f"{LOG}.{number}")
     with watching() as watcher:
         wait_for_ending("0 redirected, 0 remaining", 25_000)
-        assert peak_megabytes(watcher) < 50
+        assert watcher.peak_megabytes() < 50

@@ -4,57 +4,40 @@
 Pass a number of pages to try another size.
 """
 import os
-import signal
 import sys
-import time
 
-from rig import LOG, log_line, report, start_watcher, table, wait_for, write
+from rig import LOG, Stopwatch, fresh_state, log_line, report, table, wait_for, watching
 
 PAGES = int(sys.argv[1]) if len(sys.argv) > 1 else 30_000
-started = time.monotonic()
 
-
-def done(step):
-    global started
-    print(f"{step}: {time.monotonic() - started:.1f} s")
-    started = time.monotonic()
-
-
+stopwatch = Stopwatch()
 names = [f"{page // 100}/story-number-{page}" for page in range(PAGES)]
-for name in names:
-    write(f"site/news/{name}.html", name)
-os.mkdir("logs")
-with open(LOG, "w") as log:
-    for number, name in enumerate(names):
-        log.write(log_line("10.0.0.1", f"/news/{name}.html", 200) * 8)
-        log.write(log_line("10.0.0.1", f"/news/{name}.html"))
-        log.write(log_line("10.0.0.2", f"/probe/{number}.php"))
-    log.write(log_line("10.0.0.3", "/news/0/stroy-number-7.html") * 5)
-done("setting up")
+with fresh_state("large", (f"/news/{name}.html" for name in names)):
+    with open(LOG, "w") as log:
+        for number, name in enumerate(names):
+            log.write(log_line("10.0.0.1", f"/news/{name}.html", 200) * 8)
+            log.write(log_line("10.0.0.1", f"/news/{name}.html"))
+            log.write(log_line("10.0.0.2", f"/probe/{number}.php"))
+        log.write(log_line("10.0.0.3", "/news/0/stroy-number-7.html") * 5)
+    stopwatch.lap("setting up")
 
-watcher = start_watcher("500ms")
-try:
-    done("the first look")
-    os.rename("site/news", "site/archive")
-    expected = {f"/news/{name}.html": f"/archive/{name}.html" for name in names}
-    wait_for("the moved folder", lambda: table() == expected)
-    done("reading the log and moving every page")
+    with watching("500ms") as watcher:
+        stopwatch.lap("the first look")
+        os.rename("site/news", "site/archive")
+        expected = {f"/news/{name}.html": f"/archive/{name}.html" for name in names}
+        wait_for("the moved folder", lambda: table() == expected)
+        stopwatch.lap("reading the log and moving every page")
 
-    watcher.send_signal(signal.SIGSTOP)
-    for name in names:
-        os.rename(f"site/archive/{name}.html", f"site/archive/{name}.htm")
-    watcher.send_signal(signal.SIGCONT)
-    expected = {f"/news/{name}.html": f"/archive/{name}.htm" for name in names}
-    wait_for("the renamed pages", lambda: table() == expected)
-    done("recovering from lost events")
+        watcher.pause()
+        for name in names:
+            os.rename(f"site/archive/{name}.html", f"site/archive/{name}.htm")
+        watcher.resume()
+        expected = {f"/news/{name}.html": f"/archive/{name}.htm" for name in names}
+        wait_for("the renamed pages", lambda: table() == expected)
+        stopwatch.lap("recovering from lost events")
+        print(f"peak memory: {watcher.peak_megabytes():.0f} MB")
 
-    with open(f"/proc/{watcher.pid}/status") as status:
-        print(next(line for line in status if line.startswith("VmHWM")), end="")
-finally:
-    watcher.send_signal(signal.SIGCONT)
-    watcher.terminate()
-    assert watcher.wait() == 0
-
-done("stopping")
-assert report()[:2] == [(5, "typo", "/news/0/stroy-number-7.html"), (1, "unknown", "/probe/0.php")]
-done("the report")
+    stopwatch.lap("stopping")
+    first_rows = [(5, "typo", "/news/0/stroy-number-7.html"), (1, "unknown", "/probe/0.php")]
+    assert report()[:2] == first_rows
+    stopwatch.lap("the report")

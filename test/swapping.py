@@ -3,7 +3,7 @@
 import ctypes
 import os
 
-from rig import LOG, log_requests, table, wait_for, watching, write
+from rig import fresh_state, log_requests, table, wait_for, watching, write
 
 AT_FDCWD, RENAME_EXCHANGE = -100, 2
 
@@ -25,10 +25,7 @@ def save(path):
 
 def check(swap, ending, saved):
     name = f"{swap.__name__} a{ending} and b{ending}, and save {saved}".replace("/", " ")
-    for path in ["site/olda/page", "site/oldb/page", LOG]:
-        write(f"{name}/{path}", "")
-    os.chdir(name)
-    with watching():
+    with fresh_state(name, ["/olda/page", "/oldb/page"]), watching():
         for folder in "ab":
             os.rename(f"site/old{folder}", f"site/{folder}")
         log_requests(["/olda/page", "/oldb/page"])
@@ -38,7 +35,6 @@ def check(swap, ending, saved):
         for folder in saved:
             save(f"site/{folder}/page")
         wait_for(name, lambda: table() == {"/olda/page": "/b/page", "/oldb/page": "/a/page"}, 10)
-    os.chdir("..")
 
 
 for swap in [exchange, set_aside]:

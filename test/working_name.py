@@ -2,9 +2,10 @@
 """However many pages go through one working name, the table and commands follow within seconds."""
 import os
 import shutil
-import time
 
-from rig import LOG, log_requests, start_command, start_watcher, stop_watcher, table, wait_for, write
+from rig import (
+    Stopwatch, fresh_state, log_requests, start_command, table, wait_for, watching, write,
+)
 
 PAGES = 50_000
 
@@ -26,26 +27,18 @@ def rename_another_folder():
 
 def check(existing, edit, afterward):
     name = f"{edit.__name__}, then {afterward.__name__}"
-    os.makedirs(f"{name}/site/news")
-    os.chdir(name)
-    for page in ["p", "other/o", *(f"news/{number}" for number in range(existing))]:
-        write(f"site/{page}.html", page)
-    write(LOG, "")
-
-    watcher = start_watcher("2s")
-    try:
-        edit()
-        afterward()
-        os.rename("site/p.html", "site/q.html")
-        log_requests(["/p.html"])
-        started = time.monotonic()
-        command = start_command("dismiss", "/z")
-        wait_for(name, lambda: table() == {"/p.html": "/q.html"} and command.poll() == 0, 10)
-        print(f"{name}: {time.monotonic() - started:.1f} s")
-        stop_watcher(watcher)
-    finally:
-        watcher.kill()
-    os.chdir("..")
+    pages = ["/p.html", "/other/o.html", *(f"/news/{number}.html" for number in range(existing))]
+    with fresh_state(name, pages):
+        os.makedirs("site/news", exist_ok=True)
+        with watching("2s"):
+            edit()
+            afterward()
+            os.rename("site/p.html", "site/q.html")
+            log_requests(["/p.html"])
+            stopwatch = Stopwatch()
+            command = start_command("dismiss", "/z")
+            wait_for(name, lambda: table() == {"/p.html": "/q.html"} and command.poll() == 0, 10)
+            stopwatch.lap(name)
 
 
 check(0, generate, remove_all)
