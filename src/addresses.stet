@@ -14,7 +14,8 @@ pub const index_name = "index.html"
 const unescaped =
   ascii_set_where(c => { c.is_letter() or c.is_digit() or "/-._~!$&'()*+,;=:@".has(c) })
 
-const scratch_endings: List<Text> = ["~", ".bak", ".old", ".orig", ".part", ".swp", ".tmp"]
+// Editors give these to backups and unfinished files.
+const hidden_endings: List<Text> = ["~", ".bak", ".old", ".orig", ".part", ".swp", ".tmp"]
 
 // Returns the address of a file or a folder, given its path below the site's folder.
 pub fn of_file(path: [u8]) -> Address {
@@ -87,14 +88,14 @@ pub fn is_within(address: Str, places: Set<Address>) -> Bool {
   not places.is_empty() and with_folders(address).any(place => places.has(place))
 }
 
-// Whether a path ends in a hidden name, or one that editors give to backups and unfinished files.
-// Those aren't pages, so readers are never sent to one.
-pub fn is_scratch(path: [u8]) -> Bool {
+// A hidden name is a dot file's, a backup's or an unfinished file's. Those aren't pages, so readers
+// are never sent to one.
+pub fn ends_in_hidden_name(path: [u8]) -> Bool {
   name = path.cut_last('/').1 else path
   name.starts_with(".")
     or name.starts_with("#")
-    or scratch_endings.any(ending => name.ends_with(ending))
+    or hidden_endings.any(ending => name.ends_with(ending))
 }
 
-// Whether any name in an address is of that kind.
-pub fn is_hidden(address: Str) -> Bool { decode(address).split('/').any(is_scratch) }
+// What's in a folder with a hidden name is hidden too.
+pub fn has_hidden_name(address: Str) -> Bool { decode(address).split('/').any(ends_in_hidden_name) }

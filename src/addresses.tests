@@ -33,7 +33,9 @@ test "an address is within its folders, and not within one that only begins alik
 }
 
 test "backups and hidden files aren't pages" {
-  expect is_scratch(each(".git", "news/.a.html.swp", "a.html~", "news.old", "news/#a.html#"))
-  expect is_scratch("a.html" + each(".bak", ".orig", ".part", ".swp", ".tmp"))
-  expect not is_scratch(each("a.html", "news/old", "news/bak.html"))
+  expect ends_in_hidden_name(
+    each(".git", "news/.a.html.swp", "a.html~", "news.old", "news/#a.html#")
+  )
+  expect ends_in_hidden_name("a.html" + each(".bak", ".orig", ".part", ".swp", ".tmp"))
+  expect not ends_in_hidden_name(each("a.html", "news/old", "news/bak.html"))
 }

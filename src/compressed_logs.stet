@@ -22,7 +22,7 @@ const patience = 1s
 pub type CompressedLogs {
   unread: List<Text> = [],  // By name, with the next one last.
   open: Deque<Turn> = Deque(),
-  last_passes: Map<FileId, Pass> = Map(),
+  last_passes: Map<Inode, Pass> = Map(),
   has_failed: Bool = false,  // Since the last listing.
   failing_since: MonotonicTime? = none,
 }
@@ -38,9 +38,9 @@ type Pass {
   rest: Duration,
 }
 
-data FileId { device: Int, inode: Int }
+data Inode { device: Int, number: Int }
 
-fn id_of(stat: io.Stat) -> FileId { FileId { device: stat.device, inode: stat.inode } }
+fn inode_of(stat: io.Stat) -> Inode { Inode { device: stat.device, number: stat.inode } }
 
 pub fn CompressedLogs.new() -> CompressedLogs { CompressedLogs {} }
 
@@ -48,10 +48,10 @@ pub fn CompressedLogs.new() -> CompressedLogs { CompressedLogs {} }
 pub fn CompressedLogs.note_listing(edit self, entries: [io.Entry], warn: fn(LogLine)) {
   now = Clock.monotonic()
   if not replace(edit @has_failed, false) { @failing_since = none }
-  present = Set.of(entries.map(entry => id_of(entry.stat)))
-  @last_passes.retain((id, _) => present.has(id))
+  present = Set.of(entries.map(entry => inode_of(entry.stat)))
+  @last_passes.retain((inode, _) => present.has(inode))
   for entry in entries {
-    if edit @last_passes.get(id_of(entry.stat)) is some(pass) { pass.warn_if_quiet(entry, warn) }
+    if edit @last_passes.get(inode_of(entry.stat)) is some(pass) { pass.warn_if_quiet(entry, warn) }
   }
 
   // The smallest come first, so the files that an archive was joined from are known before it is.
@@ -61,7 +61,7 @@ pub fn CompressedLogs.note_listing(edit self, entries: [io.Entry], warn: fn(LogL
 
 fn CompressedLogs.is_due(self, entry: io.Entry, now: MonotonicTime) -> Bool {
   if @open.any(turn => turn.unpacker.stat.is_same_file(entry.stat)) { return false }
-  pass = @last_passes.get(id_of(entry.stat)) else return true
+  pass = @last_passes.get(inode_of(entry.stat)) else return true
 
   // Under another name, it may be a new file that has been given the old one's inode.
   pass.exhausted != entry.stat and (pass.name != entry.name or now - pass.ended_at >= pass.rest)
@@ -149,5 +149,5 @@ fn CompressedLogs.end(edit self, turn: Turn, warn: fn(LogLine)) {
   }
 
   pass.warn_if_quiet(io.Entry { name, stat: unpacker.stat }, warn)
-  @last_passes[id_of(unpacker.stat)] = pass
+  @last_passes[inode_of(unpacker.stat)] = pass
 }

@@ -12,7 +12,7 @@ pub data Cursor {
   inode: Int,
   offset: Size,
   // A sound compressed file that begins with this generation, and has been read to its end.
-  unpacked_copy: Stamp? = none,
+  unpacked_copy: PackedVersion? = none,
   // In nanoseconds, if the disk records it. It tells the file from the next to get its inode.
   created: Int? = none,
 }
@@ -45,7 +45,8 @@ pub fn Cursor.give_to(edit self, file: LogFile) {
   (@inode, @created, @offset) = (file.inode, file.created, min(@offset, file.size))
 }
 
-pub data Stamp { size: Int, modified: Moment }
+// Tells whether a compressed file has changed since it was read.
+pub data PackedVersion { size: Int, modified: Moment }
 
 // The most that one read takes from a file. A line that's longer still isn't a request.
 pub const chunk_bytes = 1 << 20

@@ -28,7 +28,7 @@ pub fn Journal.new() -> Journal { Journal {} }
 // Any page at or below this address may be different after the change.
 pub fn place_of(change: unix.Change) -> Address? {
   if change.kind is :events_lost | :watch_ended { return addresses.top }
-  if addresses.is_scratch(change.name) { none } else { addresses.of_file(change.name) }
+  if addresses.ends_in_hidden_name(change.name) { none } else { addresses.of_file(change.name) }
 }
 
 // Returns false for a change that can't add, move or remove a page.
@@ -51,12 +51,14 @@ pub fn overtaken(changes: [unix.Change]) -> Set<Int> {
 // Whether a change that's about to be recorded brings a file from where it couldn't be seen.
 pub fn Journal.brings_into_sight(self, change: unix.Change) -> Bool {
   if change.was_listed { return change.kind is :created }
-  if change.kind is not :moved_here or change.is_folder or addresses.is_scratch(change.name) {
+  if change.kind is not :moved_here
+      or change.is_folder
+      or addresses.ends_in_hidden_name(change.name) {
     return false
   }
 
   source = @leaving.get(change.move_id) else return true
-  addresses.is_hidden(source.address)
+  addresses.has_hidden_name(source.address)
 }
 
 pub fn Journal.record(edit self, change: unix.Change) {
@@ -96,7 +98,7 @@ pub fn Journal.record(edit self, change: unix.Change) {
     :moved_here => if @leaving.swap_remove(change.move_id) is some(source) {
       @history.note_rename(source.address, stop)
       if change.is_folder { @has_moved_folders = true }
-      if addresses.is_scratch(change.name) {
+      if addresses.ends_in_hidden_name(change.name) {
         @note_hidden(source, stop)
       } else {
         @history.cancel_departure(source)

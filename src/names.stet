@@ -28,7 +28,7 @@ pub type Names {
   // What each name that has lately been used has, or had last.
   uses: SortedMap<Address, Use> = SortedMap.new(),
   // By page, for those that have lately been replaced or removed.
-  fates: Map<Page, Fate> = Map(),
+  successions: Map<Page, Succession> = Map(),
   round_start: Int = 0,
   last_departure: Int = 0,
 }
@@ -58,9 +58,9 @@ fn File.is_written_since(self, other: File) -> Bool {
 // A page that had been renamed to a name and away, when another came there.
 data Passer { page: Page, successor: Stop }
 
-// A page's replacement is the next file to have a name that the page was renamed from. It's new
-// unless it was a page already.
-data Fate { event: Int, is_replaced: Bool = false, new_replacement: Address? = none }
+// What has followed a page. Its replacement is the next file to have a name that the page was
+// renamed from. It's new unless it was a page already.
+data Succession { event: Int, is_replaced: Bool = false, new_replacement: Address? = none }
 
 pub fn Names.new() -> Names { Names {} }
 
@@ -79,7 +79,7 @@ fn Findings.note_arrival(edit self, stop: Stop) {
 // to `horizon` are no longer within the gap.
 pub fn Names.replay(edit self, steps: [Step], before: Tree, after: Tree, horizon: Int) -> Findings {
   @uses.retain((_, use) => use.event > horizon)
-  @fates.retain((_, fate) => fate.event > horizon)
+  @successions.retain((_, succession) => succession.event > horizon)
 
   returns = exchanges.find_returns(steps)
   has_returning_folder = returns.any((at, _) => steps[at].is_folder)
@@ -111,7 +111,7 @@ pub fn Names.replay(edit self, steps: [Step], before: Tree, after: Tree, horizon
         @last_departure = stop.event
       }
       :edited => {}
-      :unknown => (@uses, @fates, is_whole) = (SortedMap.new(), Map(), false)
+      :unknown => (@uses, @successions, is_whole) = (SortedMap.new(), Map(), false)
     }
   }
 
@@ -204,8 +204,8 @@ fn Names.take(
     }
 
     // Nor did it replace that page: `mv work b; write work; mv work a`.
-    if file.replaces.take() is some(page) and edit @fates.get(page) is some(fate) {
-      fate.new_replacement = none
+    if file.replaces.take() is some(page) and edit @successions.get(page) is some(succession) {
+      succession.new_replacement = none
     }
   }
 
@@ -217,7 +217,8 @@ fn Names.take(
 // since that came. The second was then its save.
 fn Names.has_given_way(self, passer: Passer, overwritten: Page?) -> Bool {
   overwritten == passer.page
-    or (@fates.get(passer.page) is some(fate) and fate.event > passer.successor.event)
+    or (@successions.get(passer.page) is some(succession)
+      and succession.event > passer.successor.event)
 }
 
 // The second half of a rename.
@@ -272,28 +273,29 @@ fn Names.arrival(self, file: File, former: Use) -> Arrival {
 
 // Whether a page was only at this name while it was being replaced at its own.
 fn Names.was_set_aside(self, use: Use) -> Bool {
-  fate = @fates.get(use.file.page) else return false
-  if fate.new_replacement is not none { return true }
+  succession = @successions.get(use.file.page) else return false
+  if succession.new_replacement is not none { return true }
 
   // A page whose old name has gone to another page may just have moved, unless it's been removed:
   // `mv a work; mv draft a; rm work`. Even then, it may have been swapped to this name.
-  fate.is_replaced and use.state is :removed and not use.file.has_taken_over
+  succession.is_replaced and use.state is :removed and not use.file.has_taken_over
 }
 
 fn Names.remove(edit self, stop: Stop) {
   file = @uses.get(stop.address)?.file else File { page: stop.event }
   _ = @uses.put(stop.address, Use { file, state: :removed, event: stop.event })
-  @fates.get_or_insert(file.page, Fate { event: stop.event }).event = stop.event
+  @successions.get_or_insert(file.page, Succession { event: stop.event }).event = stop.event
   @confirm_replacement(file)
 }
 
 fn Names.note_replacement(edit self, address: Str, original: Use, is_new: Bool) {
-  edit fate = @fates.get_or_insert(original.file.page, Fate { event: original.event })
-  (fate.event, fate.is_replaced) = (max(fate.event, original.event), true)
-  if is_new { fate.new_replacement = address }
+  edit succession =
+    @successions.get_or_insert(original.file.page, Succession { event: original.event })
+  (succession.event, succession.is_replaced) = (max(succession.event, original.event), true)
+  if is_new { succession.new_replacement = address }
 }
 
-fn Names.new_replacement(self, page: Page) -> Address? { @fates.get(page)?.new_replacement }
+fn Names.new_replacement(self, page: Page) -> Address? { @successions.get(page)?.new_replacement }
 
 // Once its original is gone, a replacement is the page, and no temporary file.
 fn Names.confirm_replacement(edit self, original: File) {

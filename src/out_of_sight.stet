@@ -90,7 +90,7 @@ fn Evidence.renamed_back(self, page: Sighting, tree: Tree) -> Address? {
   }
 
   trail = @recent_trail(page, tree)
-  if trail.size > 2 and trail.any(address => addresses.is_hidden(address)) {
+  if trail.size > 2 and trail.any(address => addresses.has_hidden_name(address)) {
     try trail.last()
   } else {
     none

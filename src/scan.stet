@@ -111,7 +111,9 @@ fn visit(top: io.Folder, address: Str, edit found: Tree, edit waiting: List<Addr
     :link => found.links.add(address)
     :folder => for name in top.list_names(path) {
       raw_name = system.raw_name_bytes(name)
-      if not addresses.is_scratch(raw_name) { waiting.push(address + addresses.of_file(raw_name)) }
+      if not addresses.ends_in_hidden_name(raw_name) {
+        waiting.push(address + addresses.of_file(raw_name))
+      }
     }
     :pipe | :socket | :char_device | :block_device | :unknown => {}
   }

@@ -7,8 +7,8 @@ part locating
 part older_sites
 part out_of_sight
 part proven_moves
+part replacements
 part vacancies
-part working_names
 
 import bytes { Bytes }
 import ./addresses { Address }
@@ -352,7 +352,7 @@ fn in_sight(take trail: List<Address>) -> List<Address> {
 
   if trail.size <= 2 { return trail }
   end = trail.size - 1
-  trail[..end].filter(address => not addresses.is_hidden(address)) + [trail[end]]
+  trail[..end].filter(address => not addresses.has_hidden_name(address)) + [trail[end]]
 }
 
 // Sends an address's readers after a page that has passed through it, whatever they meant before.

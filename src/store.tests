@@ -1,6 +1,6 @@
 import codec
 import system { FakeDisk, FakeLog }
-import ./generations { Stamp }
+import ./generations { PackedVersion }
 import ./sites { site_after, traffic_of }
 
 with Fs, Disk, FileInfo, FileControl = FakeDisk.new(), Log = FakeLog.new()
@@ -13,7 +13,7 @@ test "what's saved is loaded again" {
   var site = site_after(["/a=1 /b=2", "/c=1 /d=link"])
   site.dismiss("/a")
   site.send("/x", "/c", "/c")
-  unpacked_copy = Stamp { size: 4, modified: Moment.from_seconds(5) }
+  unpacked_copy = PackedVersion { size: 4, modified: Moment.from_seconds(5) }
   cursor = Cursor { first_line_hash: 1, inode: 2, offset: 3, unpacked_copy, created: 6 }
   var reading = Reading { traffic: traffic_of("/a /a /x"), cursors: [cursor] }
   reading.traffic.forget("/x")

@@ -115,8 +115,8 @@ fn Session.read(edit self, wait: Duration) -> List<unix.Change> {
   var changes = List<unix.Change>(), to_visit = Set<Text>()
   for change in reported {
     if change.kind is :events_lost { return changes + [events_lost] }
-    is_scratch = addresses.is_scratch(change.name)
-    if is_scratch and not @follow_set_aside(change) { continue }
+    is_hidden = addresses.ends_in_hidden_name(change.name)
+    if is_hidden and not @follow_set_aside(change) { continue }
     path = (@folders.path_of(change.id) else continue) + system.decode_file_name(change.name)
     if change.kind is :moved_away { @last_move = change.move_id }
     if change.kind is :watch_ended {
@@ -126,7 +126,7 @@ fn Session.read(edit self, wait: Duration) -> List<unix.Change> {
     } else if path == "" and change.kind is :metadata_changed {
       // No folder above reports this of the site's own.
       to_visit.add(path)
-    } else if change.is_folder and not change.name.is_empty() and not is_scratch {
+    } else if change.is_folder and not change.name.is_empty() and not is_hidden {
       folder = path + "/"
       @follow_folder(folder, change)
 
@@ -223,7 +223,7 @@ fn Session.watch_below(edit self, first: Str, is_up_to_date: Bool, report: fn(un
 
     for entry in entries {
       name = system.raw_name_bytes(folder + entry.name)
-      if addresses.is_scratch(name) { continue }
+      if addresses.ends_in_hidden_name(name) { continue }
       if entry.stat.kind is :folder {
         waiting.push("{folder}{entry.name}/")
       } else {

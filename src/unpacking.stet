@@ -10,7 +10,7 @@
 import gzip
 import io
 import streams
-import ./generations { Cursor, LogFile, Stamp, chunk_bytes }
+import ./generations { Cursor, LogFile, PackedVersion, chunk_bytes }
 
 // About how much work one read does, in bytes.
 const piece_bytes = 1 << 16
@@ -75,9 +75,9 @@ pub fn Unpacker.read(edit self, edit cursors: List<Cursor>, each_line: fn([u8]))
 
   // The first cursor keeps a note of the file, so that the next start needn't unpack it all again.
   edit first = cursors[@first_cursor_index else return]
-  stamp = Stamp { size: @stat.size, modified: @stat.modified.moment() }
-  if first.unpacked_copy == stamp { @ending = :sound }
-  if @ending is some(:sound) { first.unpacked_copy = stamp }
+  version = PackedVersion { size: @stat.size, modified: @stat.modified.moment() }
+  if first.unpacked_copy == version { @ending = :sound }
+  if @ending is some(:sound) { first.unpacked_copy = version }
 }
 
 fn Unpacker.unpack(edit self) {

@@ -1,5 +1,6 @@
 // A page that's set aside under a working name, and replaced, is done with that name once another
-// page has it. The journal's trails stop there. This is for what a trail can't show.
+// page has it. names.stet recognizes that, and the trails stop there. This finds the replacement
+// that keeps the page's readers, where a trail can't show it.
 part of site
 
 // The replacement that keeps an address's readers, if the file that they'd follow is another
