@@ -146,6 +146,10 @@ pub fn Site.settled(
   evidence.owners = evidence.find_owners(tree)
   var next = Site { tree, moved: Map(), deleted: Map() }
 
+  // Growing these by steps is slow when every page has moved.
+  next.moved.reserve(@moved.size + evidence.owners.size)
+  next.pasts.reserve(@pasts.size + evidence.owners.size)
+
   for address, last in @deleted {
     next.trace(address, @index_page(address, now) else last, evidence)
   }
