@@ -76,7 +76,7 @@ The table is only as fresh as the watcher, so keep that running. If it does go d
 | `--settle` | 2s | The site *settles* once it has been quiet for this long, and only then do its changes count. A site that's never quiet is settled after five times this. |
 | `--gap` | 1m | A page that's back within this time is taken to have been saved, and not deleted. |
 
-The watcher also reads all of the rotated logs beside `--log`, whether they're there at the start or come later. A rotated log has a number or a date after the log's own name, as in `access.log.1` or `access.log-20270109`. It may be compressed with gzip, as in `access.log.2.gz`, or be several gzip files joined end to end. Other names and other kinds of compression are ignored.
+The watcher reads all of `--log`, and all of the rotated logs beside it, whether they're there at the start or come later. A rotated log has a number or a date after the log's own name, as in `access.log.1` or `access.log-20270109`. It may be compressed with gzip, as in `access.log.2.gz`, or be several gzip files joined end to end. Other names and other kinds of compression are ignored.
 
 Apart from the limits below, a request counts once, though its log is renamed, copied, compressed or replaced by a copy of itself, as a tool that syncs logs does. A compressed log that's damaged or cut short gets a warning that names it, once it hasn't changed for 10 seconds, and the whole lines before the damage count.
 
@@ -221,7 +221,7 @@ A *page* is a regular file. One with a hidden or backup name in its path, such a
 
 **redirects.txt and the state files**
 - The text that's saved splits into exactly the table's rows, given that no address has a space or a newline in it.
-- A change to the table, the site or the counts is never taken as saved until a save of it has succeeded. The watcher keeps trying to write a table that it has changed, with a pause between tries, but doesn't notice if something else removes or edits the file. How soon it tries is only tested, and so is saving how far each log has been read.
+- A change to the table, the site or the counts is never taken as saved until a save of it has succeeded. The watcher keeps trying to write a table that it has changed, with a pause between tries. How soon it tries is only tested, and so is saving how far each log has been read. Nothing is proved about a file that something else removes or edits.
 
 **Strays**
 - Each failure that's counted adds exactly one hit, to its address or to the forgotten total, and forgetting an address loses none.

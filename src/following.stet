@@ -5,8 +5,9 @@ data Followed { page: Address?, past: Past }
 
 // Finds where the readers of an address go now, given that they went to the page in `last`.
 //
-// The first rule that finds a page wins. Rules 1 to 3 each show that `last` is no longer the page
-// that the readers mean, so they come before it. Rule 5 has the least proof, so it comes last.
+// The first rule that finds a page wins. Rule 1 has the very file, which is the surest proof. Rule
+// 2 shows that `last` was only a stand-in, so it comes before the rules that go by `last`. Rule 3
+// has to come before rule 4, which would follow the wrong file. Rule 5 has the least proof.
 fn Evidence.follow(self, last: Sighting, past: Past, tree: Tree) -> Followed {
   proved require identical(tree, @round.tree)
   claim if result.page is some(target) {
@@ -17,8 +18,8 @@ fn Evidence.follow(self, last: Sighting, past: Past, tree: Tree) -> Followed {
 
   claim @round.may_remember(last, past, result.past)
 
-  // 1. Their page is back from out of sight. It's the very file, so whatever they followed
-  //    meanwhile only had its place: `mv a a.tmp; mv b a`, and now `mv a.tmp b`.
+  // 1. Their page is back from out of sight, so whatever they followed meanwhile only had its
+  //    place: `mv a a.tmp; mv b a`, and now `mv a.tmp b`.
   if @follow_back_into_sight(past, tree) is some(followed) { return followed }
 
   // 2. A file has come to where their page was lost, so that was only being saved, and `last` stood
@@ -30,8 +31,8 @@ fn Evidence.follow(self, last: Sighting, past: Past, tree: Tree) -> Followed {
     return @conclude(last, past, target, route, tree)
   }
 
-  // 3. `last` was at a working name, which now has another page's file, so they keep to its
-  //    replacement: `mv a work; write a`, and now `rm work; mv b work`.
+  // 3. `last` was at a working name that has since had another page's file, so they keep to its
+  //    replacement: `mv a work; write a`, and now `rm work; write work; mv work b`.
   if @replacement(last, led_to, tree) is some(target) {
     return @conclude(last, past, target, led_to, tree)
   }
